@@ -1,0 +1,26 @@
+import server/scenarios { kill, start }
+import ./helpers { load, refusal, with_server }
+
+with scenarios
+
+test "batches add up, company by company, and outlast a crash" {
+  with_server(() => {
+    expect load("source", `{"groups":[{"name":"eng","grants":["git"]}]}`).int_at("groups") == 1
+    expect load("source", `{"groups":[{"name":"eng","grants":["ci"]}]}`).int_at("groups") == 1
+    expect load("target", `{"groups":[{"name":"eng","grants":[]}]}`).int_at("groups") == 1
+    kill()
+    start([])
+    expect load("source", `{"groups":[{"name":"hr","grants":[]}]}`).int_at("groups") == 2
+  })
+}
+
+test "a batch that can't be read is refused whole" {
+  with_server(() => {
+    twice = `{"groups":[{"name":"eng","grants":["git"]},{"name":"eng","grants":[]}]}`
+    expect refusal(load("source", twice)) == "400 listed_twice"
+    expect load("source", `{"groups":[{"name":"","grants":[]}]}`).status() == 400
+    expect load("source", `{"groups":[{"name":"a","grants":[],"groups":["b"]}]}`).status() == 400
+    expect load("third", `{}`).status() == 404
+    expect load("source", `{}`).int_at("groups") == 0
+  })
+}
