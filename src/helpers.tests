@@ -17,3 +17,24 @@ pub fn load(company: Str, batch: Str) -> Reply { ada().post("/directories/{compa
 
 // A refusal's status and code, as in "409 name_taken".
 pub fn refusal(reply: Reply) -> Text { "{reply.status()} {reply.text_at("error")}" }
+
+// The source's jsmith clashes with the target's. The target's developers can also reach prod.
+pub fn load_sample() {
+  source = """
+    \{"groups":[\{"name":"eng","grants":["git","ci","wiki"]},\{"name":"sales","grants":["crm","wiki"]}],
+     "users":[\{"id":"s1","username":"JSmith","groups":["eng"],"grants":["vpn"]},
+       \{"id":"s2","username":"bo","groups":["eng","sales"]},
+       \{"id":"s3","username":"cy","groups":["sales"]}]}
+    """
+
+  target = """
+    \{"groups":[\{"name":"developers","grants":["code","builds","prod"]},
+       \{"name":"field","grants":["leads","docs"]}],
+     "users":[\{"id":"t1","username":"jsmith","groups":["developers"]}]}
+    """
+
+  expect load("source", source).status() == 200 and load("target", target).status() == 200
+}
+
+// What one of the source's people can reach, as JSON.
+pub fn resources(id: Str) -> Text { ada().get("/users/source/{id}").json_at("resources") }

@@ -1,26 +1,29 @@
 // Loading a company's directory. A large one comes in several batches, and a later batch replaces
 // what it names again.
-import error
 import json { Json }
 import server/http { Request, Response, SignedIn }
 import server/verbs { Verbs }
-import ./state { database, Group, State }
-import ./terms { Company, Label, tidy }
+import ./refusals
+import ./state { Account, database, Group, Key, Person, State }
+import ./terms { Company, folded, Label, Resource, tidy, Username }
 
 pub fn add_routes(edit router: http.Router<Text>) {
   router.write("POST /directories/:company", load_batch)
 }
 
 type Grants = List<Label> where it.size <= 1_000, "may have at most 1,000 resources"
+type Memberships = List<Label> where it.size <= 200, "may have at most 200 groups"
 
 data GroupEntry { name: Label, grants: Grants }
+data UserEntry { id: Label, username: Username, groups: Memberships = [], grants: Grants = [] }
 
 type GroupEntries = List<GroupEntry> where it.size <= 2_000, "may have at most 2,000 groups"
+type UserEntries = List<UserEntry> where it.size <= 2_000, "may have at most 2,000 users"
 
-data Batch is Json { groups: GroupEntries = [] }
+data Batch is Json { groups: GroupEntries = [], users: UserEntries = [] }
 
-// How many the company has now.
-data Totals is Json { groups: Int }
+// How many have been loaded for the company so far.
+data Totals is Json { groups: Int, users: Int }
 
 fn load_batch(
   caller: SignedIn<Text>,
@@ -28,16 +31,39 @@ fn load_batch(
   company: Company,
   batch: Batch,
 ) -> Response {
-  if Set.of(batch.groups.map(group => group.name)).size != batch.groups.size {
-    fail error.bad_request("A group is listed twice.", code: "listed_twice")
-  }
+  refusals.require_no_repeats(batch.groups.map(group => Text(group.name)))
+  refusals.require_no_repeats(batch.users.map(user => Text(user.id)))
 
   database.write(request, caller, (state, _) => {
     for group in batch.groups { load_group(edit state, company, group) }
-    http.json_of(200, Totals { groups: state.groups.count_under(company.name) })
+    for user in batch.users { load_user(edit state, company, user) }
+
+    groups = state.groups.count_under(company.name)
+    http.json_of(200, Totals { groups, users: state.people.count_under(company.name) })
   })
 }
 
 fn load_group(edit state: State, company: Company, entry: GroupEntry) {
   state.groups.put((company.name, entry.name), Group { grants: tidy(entry.grants) })
+}
+
+fn load_user(edit state: State, company: Company, entry: UserEntry) {
+  for group in entry.groups { require_group(state, company, group) }
+
+  key: Key = (company.name, entry.id)
+  loaded = Account {
+    company,
+    username: folded(entry.username),
+    groups: tidy(entry.groups),
+    grants: tidy(entry.grants).map(name => Resource { company, name }),
+  }
+
+  state.people.put(key, Person { loaded })
+}
+
+pub fn require_group(state: State, company: Company, name: Str) {
+  if not state.groups.has((company.name, name)) {
+    about: List<(Text, Text)> = [("company", company.name), ("group", name)]
+    fail refusals.conflict("unknown_group", `The {company} company has no group {group}.`, about)
+  }
 }

@@ -24,3 +24,16 @@ test "a batch that can't be read is refused whole" {
     expect load("source", `{}`).int_at("groups") == 0
   })
 }
+
+test "a user's groups have to be in their own company, or nothing in the batch is saved" {
+  with_server(() => {
+    _ = load("target", `{"groups":[{"name":"eng","grants":["git"]}]}`)
+    reply = load(
+      "source",
+      `{"users":[{"id":"1","username":"a"},{"id":"2","username":"b","groups":["eng"]}]}`,
+    )
+    expect refusal(reply) == "409 unknown_group" and reply.text_at("about.group") == "eng"
+    expect reply.text_at("message") == `The "source" company has no group "eng".`
+    expect load("source", `{}`).int_at("users") == 0
+  })
+}

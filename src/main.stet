@@ -7,11 +7,14 @@ import server/auth
 import server/config
 import server/http
 import server/saved_state
+import ./directories
 import ./loading
+import ./refusals
 import ./state { database }
 
 fn add_routes(edit router: http.Router<Text>) {
   loading.add_routes(edit router)
+  directories.add_routes(edit router)
   router.health("/healthz", () => true)
 }
 
@@ -31,7 +34,7 @@ fn main() {
         port,
         http_config,
         request => auth.by_token(request.bearer(), administrators),
-        http.coded_errors,
+        refusals.respond,
         add_routes,
         store: database.upkeep(),
       )

@@ -1,5 +1,6 @@
 // The words that the rest of the program is written in.
 import json { Json }
+import unicode
 
 // People move from the source company into the target company.
 pub type Company = source | target
@@ -26,4 +27,37 @@ pub fn tidy(take labels: List<Label>) -> List<Label> {
   labels.sort()
   labels.dedup()
   labels
+}
+
+// A username as someone typed it.
+pub type Username = Text
+  where is_label(it) and not it.chars.any(char => char.is_space()),
+    "must be 1 to 200 bytes of printable text, with no spaces"
+
+// The one spelling in which a username is stored and compared, so that JSmith clashes with jsmith.
+pub fn folded(username: Str) -> Text { unicode.name_key(username) }
+
+// It's written as "source:wiki", since both companies may have a wiki.
+pub data Resource { company: Company, name: Label }
+
+pub Resource is Shown, FromText {
+  misfit = "must be source:NAME or target:NAME"
+  fn text(self) -> Text { "{@company.name}:{@name}" }
+
+  fn read(text: Str) -> Resource? {
+    (company, name) = text.cut(':')
+    Resource { company: try Company.from_name(company), name: try Label.of(try name) }
+  }
+}
+
+pub fn in_order(resources: Set<Resource>) -> List<Resource> {
+  resources.keys().sorted_by(resource => (resource.company.name, resource.name[..]))
+}
+
+test "a resource reads back as it's written" (resource: Resource) {
+  expect json.decode<Resource>(json.encode(resource)) == resource
+}
+
+test "a stored username is found by its own spelling" (typed: Username) {
+  expect folded(folded(typed)) == folded(typed)
 }

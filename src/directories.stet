@@ -1,0 +1,75 @@
+// Looking at the two directories.
+import error
+import json { Json }
+import server/http { Request, SignedIn, WithSlashes }
+import server/verbs { Verbs }
+import ./access
+import ./pages { Page, Wanted }
+import ./state { database, Key, Person }
+import ./terms { Company, Label, Resource, in_order }
+
+pub fn add_routes(edit router: http.Router<Text>) {
+  router.read("GET /directories/:company/groups", list_groups)
+  router.read("GET /directories/:company/users", list_users)
+  router.read("GET /users/:origin/:id*", show_user)
+}
+
+data GroupView is Json { name: Text, grants: List<Label>, members: Int }
+
+// A person is known for good by the company that they came from, and their id there.
+pub data UserView is Json {
+  origin: Text,
+  id: Text,
+  company: Company,
+  username: Text,
+  groups: List<Label>,
+  grants: List<Resource>,
+  resources: List<Resource>? = none,  // All that they can reach. It's left out of lists.
+}
+
+pub fn user_view(key: Key, person: Person) -> UserView {
+  account = person.account()
+  UserView {
+    origin: key.0,
+    id: key.1,
+    company: account.company,
+    username: account.username,
+    groups: account.groups,
+    grants: account.grants,
+  }
+}
+
+fn list_groups(
+  _: SignedIn<Text>,
+  request: Request,
+  company: Company,
+  wanted: Wanted,
+) -> Page<GroupView> {
+  database.read(request, state => {
+    groups = state.groups.all().under(company.name)
+    Page.of(groups.page(wanted.from, wanted.limit, ((_, name), group) => {
+      some(GroupView { name, grants: group.grants, members: state.member_count(company, name) })
+    }))
+  })
+}
+
+fn list_users(
+  _: SignedIn<Text>,
+  request: Request,
+  company: Company,
+  wanted: Wanted,
+) -> Page<UserView> {
+  database.read(request, state => {
+    people = state.people.all_with_key(it => it.company, company.name)
+    Page.of(people.page(wanted.from, wanted.limit, (key, person) => some(user_view(key, person))))
+  })
+}
+
+fn show_user(_: SignedIn<Text>, request: Request, origin: Company, id: WithSlashes) -> UserView {
+  key: Key = (origin.name, id.text)
+  database.read(request, state => {
+    person = error.found(state.people.get(key))
+    resources = access.resources_of(state, person.account())
+    UserView { ..user_view(key, person), resources: in_order(resources) }
+  })
+}
