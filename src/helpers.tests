@@ -20,21 +20,28 @@ pub fn refusal(reply: Reply) -> Text { "{reply.status()} {reply.text_at("error")
 
 // The source's jsmith clashes with the target's. The target's developers can also reach prod.
 pub fn load_sample() {
-  source = """
-    \{"groups":[\{"name":"eng","grants":["git","ci","wiki"]},\{"name":"sales","grants":["crm","wiki"]}],
-     "users":[\{"id":"s1","username":"JSmith","groups":["eng"],"grants":["vpn"]},
-       \{"id":"s2","username":"bo","groups":["eng","sales"]},
-       \{"id":"s3","username":"cy","groups":["sales"]}]}
-    """
+  source = `
+    {"groups":[{"name":"eng","grants":["git","ci","wiki"]},{"name":"sales","grants":["crm","wiki"]}],
+     "users":[{"id":"s1","username":"JSmith","groups":["eng"],"grants":["vpn"]},
+       {"id":"s2","username":"bo","groups":["eng","sales"]},
+       {"id":"s3","username":"cy","groups":["sales"]}]}
+    `
 
-  target = """
-    \{"groups":[\{"name":"developers","grants":["code","builds","prod"]},
-       \{"name":"field","grants":["leads","docs"]}],
-     "users":[\{"id":"t1","username":"jsmith","groups":["developers"]}]}
-    """
+  target = `
+    {"groups":[{"name":"developers","grants":["code","builds","prod"]},
+       {"name":"field","grants":["leads","docs"]}],
+     "users":[{"id":"t1","username":"jsmith","groups":["developers"]}]}
+    `
 
   expect load("source", source).status() == 200 and load("target", target).status() == 200
 }
 
 // What one of the source's people can reach, as JSON.
 pub fn resources(id: Str) -> Text { ada().get("/users/source/{id}").json_at("resources") }
+
+// Where a name leads, as in "alias s1" or "410 name_retired".
+pub fn who_is(company: Str, name: Str) -> Text {
+  reply = ada().get("/directories/{company}/names/{name}")
+  if reply.status() != 200 { return refusal(reply) }
+  "{reply.text_at("standing")} {reply.text_at("user.id")}"
+}

@@ -1,14 +1,17 @@
 // Loading a company's directory. A large one comes in several batches, and a later batch replaces
 // what it names again.
+import error
 import json { Json }
-import server/http { Request, Response, SignedIn }
+import server/http { Request, Response, SignedIn, WithSlashes }
 import server/verbs { Verbs }
+import ./names
 import ./refusals
 import ./state { Account, database, Group, Key, Person, State }
 import ./terms { Company, folded, Label, Resource, tidy, Username }
 
 pub fn add_routes(edit router: http.Router<Text>) {
   router.write("POST /directories/:company", load_batch)
+  router.write("DELETE /users/:origin/:id*", remove_user)
 }
 
 type Grants = List<Label> where it.size <= 1_000, "may have at most 1,000 resources"
@@ -34,9 +37,11 @@ fn load_batch(
   refusals.require_no_repeats(batch.groups.map(group => Text(group.name)))
   refusals.require_no_repeats(batch.users.map(user => Text(user.id)))
 
-  database.write(request, caller, (state, _) => {
+  database.write(request, caller, (state, tx) => {
     for group in batch.groups { load_group(edit state, company, group) }
-    for user in batch.users { load_user(edit state, company, user) }
+    for user in batch.users {
+      load_user(edit state, company, user, names.alias_end(tx.now))
+    }
 
     groups = state.groups.count_under(company.name)
     http.json_of(200, Totals { groups, users: state.people.count_under(company.name) })
@@ -47,7 +52,7 @@ fn load_group(edit state: State, company: Company, entry: GroupEntry) {
   state.groups.put((company.name, entry.name), Group { grants: tidy(entry.grants) })
 }
 
-fn load_user(edit state: State, company: Company, entry: UserEntry) {
+fn load_user(edit state: State, company: Company, entry: UserEntry, alias_end: Moment) {
   for group in entry.groups { require_group(state, company, group) }
 
   key: Key = (company.name, entry.id)
@@ -58,7 +63,27 @@ fn load_user(edit state: State, company: Company, entry: UserEntry) {
     grants: tidy(entry.grants).map(name => Resource { company, name }),
   }
 
+  names.assign(edit state, company, loaded.username, key)
+  if state.people.get(key) is some(known) and known.loaded.username != loaded.username {
+    names.keep_as_alias(edit state, known.loaded, alias_end)
+  }
+
   state.people.put(key, Person { loaded })
+}
+
+// Their names stay theirs, and no longer lead to anyone.
+fn remove_user(
+  caller: SignedIn<Text>,
+  request: Request,
+  origin: Company,
+  id: WithSlashes,
+) -> Response {
+  key: Key = (origin.name, id.text)
+  database.write(request, caller, (state, _) => {
+    if not state.people.has(key) { fail error.not_found() }
+    state.people.remove(key)
+    http.empty(204)
+  })
 }
 
 pub fn require_group(state: State, company: Company, name: Str) {

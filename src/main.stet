@@ -9,12 +9,14 @@ import server/http
 import server/saved_state
 import ./directories
 import ./loading
+import ./names
 import ./refusals
 import ./state { database }
 
 fn add_routes(edit router: http.Router<Text>) {
   loading.add_routes(edit router)
   directories.add_routes(edit router)
+  names.add_routes(edit router)
   router.health("/healthz", () => true)
 }
 
@@ -23,11 +25,12 @@ fn main() {
   host = settings.host("HOST") else "127.0.0.1"
   port = settings.port("PORT") else 8080
   administrators = config.tokens_from_env("ADMIN_TOKENS")
+  alias_policy = names.alias_policy_from_env()
   http_config = http.Config { max_body: 2 << 20 }
 
   // Check the settings first, since opening the data may upgrade it, and that can't be undone.
   http_config.validate(host)
-  with saved_state.Store = database.open() {
+  with saved_state.Store = database.open(), settings.Given = settings.give(alias_policy) {
     cores.each(config.core_count(port), _ => {
       http.serve(
         host,

@@ -1,6 +1,7 @@
 // The stored data. Rows are kept in memory, and each change is synced to disk before its reply.
 import server/saved_state
 import server/store
+import ./rules
 import ./terms { Company, Label, Resource }
 
 // A company's name, and then a label that's unique in that company.
@@ -27,10 +28,15 @@ pub PersonIndexes is store.Indexes<Key, Person> {
   }
 }
 
+// `alias_until` is set when the owner stops using the name.
+pub data Name { owner: Key, alias_until: Moment? = none }
+
 pub type State {
   pub groups: store.Table<Key, Group> = store.Table(),
   // By the company that they came from, and their id there.
   pub people: store.Table<Key, Person, store.InMemory, PersonIndexes> = store.Table(),
+  // Every username that a company has ever had.
+  pub names: store.Table<Key, Name> = store.Table(),
 }
 
 // For a name that's in a stored row. Groups are never removed.
@@ -45,7 +51,19 @@ pub fn State.member_count(self, company: Company, group: Str) -> Int {
 pub State is store.Tables
 
 pub State is saved_state.Stored {
-  fn rules(_before: State, _after: State, edit _tx: saved_state.Tx) {}
+  // This runs after every change, whichever route made it. One that breaks a rule saves nothing.
+  fn rules(before: State, after: State, edit tx: saved_state.Tx) {
+    // A new table won't compile until it's listed here.
+    State { groups: _, people: _, names: _ } = after
+
+    owners_stay = rules.names_keep_their_owners(before, after)
+    kept_owners = tx.keeps_rule("a name is never given to someone else", owners_stay)
+    proved require kept_owners
+
+    names_are_own = rules.people_take_their_own_names(before, after)
+    kept_own_names = tx.keeps_rule("a person only takes a name that's theirs", names_are_own)
+    proved require kept_own_names
+  }
 }
 
 pub const database = saved_state.Database<State>.new()

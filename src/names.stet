@@ -1,0 +1,82 @@
+// Usernames and aliases. A company's name has one owner for good, so whether it's in use, an alias
+// or retired only decides whether it still leads to them.
+import error
+import json { Json }
+import settings
+import server/http { Request, SignedIn, WithSlashes }
+import server/verbs { Verbs }
+import ./directories { user_view, UserView }
+import ./refusals
+import ./state { Account, database, Key, Name, State }
+import ./terms { Company, folded }
+
+pub fn add_routes(edit router: http.Router<Text>) {
+  router.read("GET /directories/:company/names/:name*", resolve)
+}
+
+pub data AliasPolicy { lifetime: Duration }
+
+pub fn alias_policy_from_env() -> AliasPolicy {
+  days = settings.int("ALIAS_DAYS", 1, 36_500) else 90
+  AliasPolicy { lifetime: 24h * days }
+}
+
+// When an alias that's made now will end.
+pub fn alias_end(now: Moment) -> Moment { now + settings.Given<AliasPolicy>.get().lifetime }
+
+pub fn is_free_for(state: State, company: Company, name: Str, person: Key) -> Bool {
+  held = state.names.get((company.name, name)) else return true
+  held.owner == person
+}
+
+// Makes the name theirs for good, or fails if it has ever been someone else's.
+pub fn assign(edit state: State, company: Company, name: Str, person: Key) {
+  if not is_free_for(state, company, name, person) { fail taken(company, name) }
+  if not state.names.has((company.name, name)) {
+    state.names.insert((company.name, name), Name { owner: person })
+  }
+}
+
+pub fn taken(company: Company, name: Str) -> error.Error {
+  refusals.conflict(
+    "name_taken",
+    `In the {company} company, {username} is or was someone else's name.`,
+    [("company", company.name), ("username", name)],
+  )
+}
+
+// Keeps the name of an account that its owner is leaving.
+pub fn keep_as_alias(edit state: State, left: Account, until: Moment) {
+  key: Key = (left.company.name, left.username)
+  if not state.names.update(key, name => { name.alias_until = until }) {
+    panic("an account's name isn't recorded")
+  }
+}
+
+type Standing = current | alias
+
+data Resolved is Json { standing: Standing, alias_until: Moment? = none, user: UserView }
+
+fn resolve(_: SignedIn<Text>, request: Request, company: Company, name: WithSlashes) -> Resolved {
+  now = Clock.now()
+  database.read(request, state => look_up(state, company, folded(name.text), now))
+}
+
+fn look_up(state: State, company: Company, name: Str, now: Moment) -> Resolved {
+  held = error.found(state.names.get((company.name, name)))
+  person = state.people.get(held.owner) else fail retired()
+  user = user_view(held.owner, person)
+  if user.company == company and user.username == name {
+    return Resolved { standing: :current, user }
+  }
+
+  if held.alias_until is some(until) and now < until {
+    return Resolved { standing: :alias, alias_until: until, user }
+  }
+
+  fail retired()
+}
+
+fn retired() -> error.Error {
+  error.new(410, "That name is retired.", code: "name_retired")
+}

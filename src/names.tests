@@ -1,0 +1,59 @@
+import server/scenarios { day, move_clock, start }
+import ./helpers { ada, load, load_sample, refusal, who_is, with_server }
+
+with scenarios
+
+fn rename_bo(username: Str) {
+  user = json.object().put("id", "s2").put("username", username).finish()
+  expect load("source", "\{\"users\":[{user}]}").status() == 200
+}
+
+test "a name leads to one person in each company, however it's typed" {
+  with_server(() => {
+    load_sample()
+    expect who_is("source", "jsmith") == "current s1" and who_is("target", "JSMITH") == "current t1"
+    expect who_is("target", "bo") == "404 not_found"
+    expect refusal(load("source", `{"users":[{"id":"s4","username":"BO"}]}`)) == "409 name_taken"
+
+    twins = `{"users":[{"id":"s4","username":"di"},{"id":"s5","username":"Di"}]}`
+    expect refusal(load("source", twins)) == "409 name_taken"
+  })
+}
+
+test "an old name is an alias for a while, and then it's retired, but stays its owner's" {
+  with_server(() => {
+    load_sample()
+    rename_bo("robert")
+    move_clock(day * 90 - 1m)
+    expect who_is("source", "bo") == "alias s2" and who_is("source", "robert") == "current s2"
+    expect refusal(load("source", `{"users":[{"id":"s4","username":"bo"}]}`)) == "409 name_taken"
+
+    move_clock(1m)
+    expect who_is("source", "bo") == "410 name_retired"
+    expect refusal(load("source", `{"users":[{"id":"s4","username":"bo"}]}`)) == "409 name_taken"
+
+    rename_bo("bo")
+    expect who_is("source", "bo") == "current s2" and who_is("source", "robert") == "alias s2"
+  })
+}
+
+test "ALIAS_DAYS says how long an alias lasts" {
+  with_server(() => {
+    start(["ALIAS_DAYS=2"])
+    load_sample()
+    rename_bo("robert")
+    expect ada().get("/directories/source/names/bo").is_time_near("alias_until", day * 2)
+  })
+}
+
+test "the names of someone who leaves are retired at once" {
+  with_server(() => {
+    load_sample()
+    rename_bo("robert")
+    expect ada().delete("/users/source/s2").status() == 204
+    expect ada().delete("/users/source/s2").status() == 404
+    expect who_is("source", each("bo", "robert")) == "410 name_retired"
+    expect refusal(load("source", `{"users":[{"id":"s4","username":"robert"}]}`))
+      == "409 name_taken"
+  })
+}
