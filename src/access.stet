@@ -1,13 +1,23 @@
-// What an account can reach.
+// What an account can reach. Two equivalent resources count as one, which goes by the target's
+// name.
 import ./state { Account, State }
-import ./terms { Label, Company, Resource }
+import ./terms { Company, Label, Resource }
 
 pub fn resources_of(state: State, account: Account) -> Set<Resource> {
-  var resources = Set.of(account.grants)
+  var resources = Set.of(account.grants.map(resource => merged(state, resource)))
   for name in account.groups { resources.add_all(granted_by(state, account.company, name)) }
   resources
 }
 
 pub fn granted_by(state: State, company: Company, group: Label) -> Set<Resource> {
-  Set.of(state.group(company, group).grants.map(name => Resource { company, name }))
+  Set.of(state.group(company, group).grants.map(name => merged(state, Resource { company, name })))
+}
+
+// What a resource counts as.
+pub fn merged(state: State, resource: Resource) -> Resource {
+  if resource.company == :source and state.equivalences.get(resource.name) is some(equivalence) {
+    return Resource { company: :target, name: equivalence.target }
+  }
+
+  resource
 }

@@ -1,4 +1,5 @@
 // What the scenes share. They run the real server on a simulated network, disk and clock.
+import json
 import server/scenarios { Reply, TestClient, as_user }
 import ./main
 
@@ -44,4 +45,16 @@ pub fn who_is(company: Str, name: Str) -> Text {
   reply = ada().get("/directories/{company}/names/{name}")
   if reply.status() != 200 { return refusal(reply) }
   "{reply.text_at("standing")} {reply.text_at("user.id")}"
+}
+
+pub fn equate(source: Str, target: Str) -> Reply {
+  pair = json.object().put("source", source).put("target", target).finish()
+  ada().post("/equivalences", "\{\"pairs\":[{pair}]}")
+}
+
+// This leaves the source's vpn and the target's prod without an equivalent.
+pub fn equate_sample() {
+  for (source, target) in [("git", "code"), ("ci", "builds"), ("wiki", "docs"), ("crm", "leads")] {
+    expect equate(source, target).status() == 204
+  }
 }

@@ -8,6 +8,7 @@ import server/config
 import server/http
 import server/saved_state
 import ./directories
+import ./equivalences
 import ./loading
 import ./names
 import ./refusals
@@ -17,6 +18,7 @@ fn add_routes(edit router: http.Router<Text>) {
   loading.add_routes(edit router)
   directories.add_routes(edit router)
   names.add_routes(edit router)
+  equivalences.add_routes(edit router)
   router.health("/healthz", () => true)
 }
 

@@ -10,6 +10,14 @@ pub type Key = (Text, Text)
 // A group only grants resources of its own company.
 pub data Group { grants: List<Label> }
 
+pub data GroupIndexes { grant: store.Index<Key> }
+
+pub GroupIndexes is store.Indexes<Key, Group> {
+  fn add_keys(edit self, key: Key, group: Group) {
+    for name in group.grants { @grant.add((key.0, name)) }
+  }
+}
+
 // `groups` are in `company`, and `grants` are what the account holds directly.
 pub data Account { company: Company, username: Text, groups: List<Label>, grants: List<Resource> }
 
@@ -18,25 +26,41 @@ pub data Person { loaded: Account }
 // The account that they use today.
 pub fn Person.account(self) -> read Account { @loaded }
 
-pub data PersonIndexes { company: store.Index<Text>, group: store.Index<Key> }
+pub data PersonIndexes {
+  company: store.Index<Text>,
+  group: store.Index<Key>,
+  grant: store.Index<Key>,
+}
 
 pub PersonIndexes is store.Indexes<Key, Person> {
   fn add_keys(edit self, _key: Key, person: Person) {
     account = person.account()
     @company.add(account.company.name)
     for name in account.groups { @group.add((account.company.name, name)) }
+    for resource in account.grants { @grant.add((resource.company.name, resource.name)) }
   }
 }
 
 // `alias_until` is set when the owner stops using the name.
 pub data Name { owner: Key, alias_until: Moment? = none }
 
+pub data Equivalence { target: Label, declared_by: Text }
+
+pub data EquivalenceIndexes { target: store.Index<Text> }
+
+pub EquivalenceIndexes is store.Indexes<Text, Equivalence> {
+  fn add_keys(edit self, _source: Text, row: Equivalence) { @target.add_unique(row.target) }
+}
+
 pub type State {
-  pub groups: store.Table<Key, Group> = store.Table(),
+  pub groups: store.Table<Key, Group, store.InMemory, GroupIndexes> = store.Table(),
   // By the company that they came from, and their id there.
   pub people: store.Table<Key, Person, store.InMemory, PersonIndexes> = store.Table(),
   // Every username that a company has ever had.
   pub names: store.Table<Key, Name> = store.Table(),
+  // By the source's resource.
+  pub equivalences: store.Table<Text, Equivalence, store.InMemory, EquivalenceIndexes> =
+    store.Table(),
 }
 
 // For a name that's in a stored row. Groups are never removed.
@@ -54,7 +78,7 @@ pub State is saved_state.Stored {
   // This runs after every change, whichever route made it. One that breaks a rule saves nothing.
   fn rules(before: State, after: State, edit tx: saved_state.Tx) {
     // A new table won't compile until it's listed here.
-    State { groups: _, people: _, names: _ } = after
+    State { groups: _, people: _, names: _, equivalences: _ } = after
 
     owners_stay = rules.names_keep_their_owners(before, after)
     kept_owners = tx.keeps_rule("a name is never given to someone else", owners_stay)

@@ -1,0 +1,82 @@
+// Which of the source's resources are the same thing as one of the target's.
+import error
+import json { Json }
+import server/http { Request, Response, SignedIn, WithSlashes }
+import server/verbs { Verbs }
+import ./pages { Page, Wanted }
+import ./refusals
+import ./state { database, Equivalence, Key, State }
+import ./terms { Company, Label }
+
+pub fn add_routes(edit router: http.Router<Text>) {
+  router.read("GET /equivalences", list)
+  router.write("POST /equivalences", declare_all)
+  router.write("DELETE /equivalences/:source*", withdraw)
+}
+
+data EquivalenceView is Json { source: Text, target: Text, declared_by: Text }
+
+fn list(_: SignedIn<Text>, request: Request, wanted: Wanted) -> Page<EquivalenceView> {
+  database.read(request, state => {
+    Page.of(state.equivalences.all().page(wanted.from, wanted.limit, (source, row) => {
+      some(EquivalenceView { source, target: row.target, declared_by: row.declared_by })
+    }))
+  })
+}
+
+data Pair { source: Label, target: Label }
+type Pairs = List<Pair> where it.size <= 5_000, "may have at most 5,000 pairs"
+data Declared is Json { pairs: Pairs }
+
+fn declare_all(caller: SignedIn<Text>, request: Request, declared: Declared) -> Response {
+  database.write(request, caller, (state, tx) => {
+    for pair in declared.pairs { declare(edit state, pair, tx.user_id) }
+    http.empty(204)
+  })
+}
+
+fn declare(edit state: State, pair: Pair, administrator: Str) {
+  if state.equivalences.get(pair.source) is some(known) {
+    if known.target == pair.target { return }
+    fail already_equivalent(pair.source, known.target)
+  }
+
+  if state.equivalences.find(it => it.target, pair.target) is some((other, _)) {
+    fail already_equivalent(other, pair.target)
+  }
+
+  require_resource(state, :source, pair.source)
+  require_resource(state, :target, pair.target)
+  state.equivalences.insert(pair.source, Equivalence {
+    target: pair.target,
+    declared_by: administrator,
+  })
+}
+
+fn already_equivalent(source: Str, target: Str) -> error.Error {
+  refusals.conflict(
+    "already_equivalent",
+    `{source} is already equivalent to {target}, and a resource has only one equivalent.`,
+    [("source", source), ("target", target)],
+  )
+}
+
+// A misspelled name would swap someone's real resource for one that doesn't exist.
+fn require_resource(state: State, company: Company, name: Str) {
+  key: Key = (company.name, name)
+  if state.groups.count_by(it => it.grant, key) > 0 { return }
+  if state.people.count_by(it => it.grant, key) > 0 { return }
+  fail refusals.conflict(
+    "unknown_resource",
+    `Nothing in the {company} company's directory grants {resource}.`,
+    [("company", company.name), ("resource", name)],
+  )
+}
+
+fn withdraw(caller: SignedIn<Text>, request: Request, source: WithSlashes) -> Response {
+  database.write(request, caller, (state, _) => {
+    if not state.equivalences.has(source.text) { fail error.not_found() }
+    state.equivalences.remove(source.text)
+    http.empty(204)
+  })
+}

@@ -1,0 +1,43 @@
+import server/scenarios
+import ./helpers { ada, equate, equate_sample, load, load_sample, refusal, resources, with_server }
+
+with scenarios
+
+test "equivalent resources count as one, under the target's name" {
+  with_server(() => {
+    load_sample()
+    equate_sample()
+    expect resources("s1") == `["source:vpn","target:builds","target:code","target:docs"]`
+    expect ada().get("/equivalences").json_at("items.0")
+      == `{"source":"ci","target":"builds","declared_by":"ada"}`
+
+    expect ada().delete("/equivalences/git").status() == 204
+    expect ada().delete("/equivalences/git").status() == 404
+    expect resources("s1") == `["source:git","source:vpn","target:builds","target:docs"]`
+  })
+}
+
+test "resources that only share a name aren't equivalent" {
+  with_server(() => {
+    load_sample()
+    _ = load("target", `{"groups":[{"name":"remote","grants":["vpn"]}]}`)
+    expect resources("s1").contains("source:vpn")
+    expect equate("vpn", "vpn").status() == 204
+    expect resources("s1").contains("target:vpn")
+  })
+}
+
+test "a resource has at most one equivalent, and has to exist" {
+  with_server(() => {
+    load_sample()
+    expect equate("git", "code").status() == 204 and equate("git", "code").status() == 204
+    expect refusal(equate("git", "prod")) == "409 already_equivalent"
+    expect refusal(equate("ci", "code")) == "409 already_equivalent"
+    expect refusal(equate("ci", "bilds")) == "409 unknown_resource"
+    expect refusal(equate("prod", "builds")) == "409 unknown_resource"
+
+    both = `{"pairs":[{"source":"ci","target":"docs"},{"source":"wiki","target":"docs"}]}`
+    expect refusal(ada().post("/equivalences", both)) == "409 already_equivalent"
+    expect ada().get("/equivalences").int_at("items.size") == 1
+  })
+}
