@@ -58,3 +58,7 @@ pub fn equate_sample() {
     expect equate(source, target).status() == 204
   }
 }
+
+pub fn pair_up(source: Str, target: Str) -> Reply {
+  ada().put("/pairings/{source}", json.object().put("target", target).finish())
+}

@@ -11,6 +11,7 @@ import ./directories
 import ./equivalences
 import ./loading
 import ./names
+import ./pairings
 import ./refusals
 import ./state { database }
 
@@ -19,6 +20,7 @@ fn add_routes(edit router: http.Router<Text>) {
   directories.add_routes(edit router)
   names.add_routes(edit router)
   equivalences.add_routes(edit router)
+  pairings.add_routes(edit router)
   router.health("/healthz", () => true)
 }
 

@@ -52,6 +52,8 @@ pub EquivalenceIndexes is store.Indexes<Text, Equivalence> {
   fn add_keys(edit self, _source: Text, row: Equivalence) { @target.add_unique(row.target) }
 }
 
+pub data Pairing { target: Label, paired_by: Text }
+
 pub type State {
   pub groups: store.Table<Key, Group, store.InMemory, GroupIndexes> = store.Table(),
   // By the company that they came from, and their id there.
@@ -61,6 +63,8 @@ pub type State {
   // By the source's resource.
   pub equivalences: store.Table<Text, Equivalence, store.InMemory, EquivalenceIndexes> =
     store.Table(),
+  // By the source's group.
+  pub pairings: store.Table<Text, Pairing> = store.Table(),
 }
 
 // For a name that's in a stored row. Groups are never removed.
@@ -78,7 +82,7 @@ pub State is saved_state.Stored {
   // This runs after every change, whichever route made it. One that breaks a rule saves nothing.
   fn rules(before: State, after: State, edit tx: saved_state.Tx) {
     // A new table won't compile until it's listed here.
-    State { groups: _, people: _, names: _, equivalences: _ } = after
+    State { groups: _, people: _, names: _, equivalences: _, pairings: _ } = after
 
     owners_stay = rules.names_keep_their_owners(before, after)
     kept_owners = tx.keeps_rule("a name is never given to someone else", owners_stay)
