@@ -1,15 +1,19 @@
 // What an account can reach. Two equivalent resources count as one, which goes by the target's
 // name.
 import ./state { Account, State }
-import ./terms { Company, Label, Resource }
+import ./terms { Company, Resource }
 
 pub fn resources_of(state: State, account: Account) -> Set<Resource> {
-  var resources = Set.of(account.grants.map(resource => merged(state, resource)))
+  var resources = held_directly(state, account)
   for name in account.groups { resources.add_all(granted_by(state, account.company, name)) }
   resources
 }
 
-pub fn granted_by(state: State, company: Company, group: Label) -> Set<Resource> {
+pub fn held_directly(state: State, account: Account) -> Set<Resource> {
+  Set.of(account.grants.map(resource => merged(state, resource)))
+}
+
+pub fn granted_by(state: State, company: Company, group: Str) -> Set<Resource> {
   Set.of(state.group(company, group).grants.map(name => merged(state, Resource { company, name })))
 }
 

@@ -12,6 +12,7 @@ import ./equivalences
 import ./loading
 import ./names
 import ./pairings
+import ./proposals
 import ./refusals
 import ./state { database }
 
@@ -21,6 +22,7 @@ fn add_routes(edit router: http.Router<Text>) {
   names.add_routes(edit router)
   equivalences.add_routes(edit router)
   pairings.add_routes(edit router)
+  proposals.add_routes(edit router)
   router.health("/healthz", () => true)
 }
 

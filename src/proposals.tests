@@ -1,0 +1,53 @@
+import server/scenarios
+import ./helpers { ada, equate_sample, load, load_sample, pair_up, with_server }
+
+with scenarios
+
+test "the groups that overlap most are proposed, with what each adds and takes away" {
+  with_server(() => {
+    load_sample()
+    expect ada().get("/proposals").int_at("items.0.candidates.size") == 0
+
+    equate_sample()
+    _ = pair_up("sales", "field")
+    proposals = ada().get("/proposals")
+    expect proposals.json_at("items.0.candidates.0")
+      == `{"target":"developers","overlap_percent":50,"gains":["target:prod"],"losses":["target:docs"]}`
+    expect proposals.int_at("items.0.candidates.1.overlap_percent") == 25
+    expect proposals.int_at("items.1.candidates.0.overlap_percent") == 100
+    expect proposals.text_at("items.1.paired_with") == "field"
+  })
+}
+
+test "of groups that overlap equally, the one that widens least comes first" {
+  with_server(() => {
+    load_sample()
+    equate_sample()
+    groups = `
+      {"groups":[{"name":"all","grants":["leads","docs","x","y"]},{"name":"readers","grants":["docs"]},
+        {"name":"empty","grants":[]},{"name":"writers","grants":["docs"]}]}
+      `
+
+    _ = load("target", groups)
+    sales = ada().get("/proposals")
+    expect sales.int_at("items.1.candidates.size") == 3
+    expect [0, 1, 2].map(at => sales.text_at("items.1.candidates.{at}.target"))
+      == ["field", "readers", "writers"]
+  })
+}
+
+test "a proposal shows what each member would gain and lose, given all else that they hold" {
+  with_server(() => {
+    load_sample()
+    equate_sample()
+    effects = ada().get("/proposals/eng/developers")
+    expect effects.json_at("items.0")
+      == `{"id":"s1","username":"jsmith","gains":["target:prod"],"losses":["target:docs"]}`
+
+    // Bo has the wiki through sales too, until that's paired with a group that lacks it.
+    expect effects.json_at("items.1.losses") == "[]"
+    _ = pair_up("sales", "developers")
+    expect ada().get("/proposals/eng/developers").json_at("items.1.losses") == `["target:docs"]`
+    expect ada().get("/proposals/eng/sales").status() == 404
+  })
+}
