@@ -22,6 +22,7 @@ pub data UserView is Json {
   id: Text,
   company: Company,
   username: Text,
+  new_name: Text?,
   groups: List<Label>,
   grants: List<Resource>,
   resources: List<Resource>? = none,  // All that they can reach. It's left out of lists.
@@ -34,6 +35,7 @@ pub fn user_view(key: Key, person: Person) -> UserView {
     id: key.1,
     company: account.company,
     username: account.username,
+    new_name: person.new_name,
     groups: account.groups,
     grants: account.grants,
   }

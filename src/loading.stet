@@ -64,11 +64,12 @@ fn load_user(edit state: State, company: Company, entry: UserEntry, alias_end: M
   }
 
   names.assign(edit state, company, loaded.username, key)
-  if state.people.get(key) is some(known) and known.loaded.username != loaded.username {
+  known = state.people.get(key) else return state.people.insert(key, Person { loaded })
+  if known.loaded.username != loaded.username {
     names.keep_as_alias(edit state, known.loaded, alias_end)
   }
 
-  state.people.put(key, Person { loaded })
+  state.people.put(key, Person { ..known, loaded })
 }
 
 // Their names stay theirs, and no longer lead to anyone.

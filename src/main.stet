@@ -7,6 +7,7 @@ import server/auth
 import server/config
 import server/http
 import server/saved_state
+import ./clashes
 import ./directories
 import ./equivalences
 import ./loading
@@ -23,6 +24,7 @@ fn add_routes(edit router: http.Router<Text>) {
   equivalences.add_routes(edit router)
   pairings.add_routes(edit router)
   proposals.add_routes(edit router)
+  clashes.add_routes(edit router)
   router.health("/healthz", () => true)
 }
 

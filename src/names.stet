@@ -74,6 +74,14 @@ fn look_up(state: State, company: Company, name: Str, now: Moment) -> Resolved {
     return Resolved { standing: :alias, alias_until: until, user }
   }
 
+  if company == :target and person.new_name == name {
+    fail error.new(
+      404,
+      "That name is reserved for someone who hasn't moved.",
+      code: "name_reserved",
+    )
+  }
+
   fail retired()
 }
 

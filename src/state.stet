@@ -21,7 +21,10 @@ pub GroupIndexes is store.Indexes<Key, Group> {
 // `groups` are in `company`, and `grants` are what the account holds directly.
 pub data Account { company: Company, username: Text, groups: List<Label>, grants: List<Resource> }
 
-pub data Person { loaded: Account }
+pub data Person {
+  loaded: Account,
+  new_name: Text? = none,  // The name that's reserved for them in the target.
+}
 
 // The account that they use today.
 pub fn Person.account(self) -> read Account { @loaded }

@@ -1,0 +1,83 @@
+// The name that each of the source's people will have in the target. In a clash it's always they
+// who get a new one, since a name that the target's person gave up could go to nobody else.
+import error
+import json { Json }
+import server/http { Request, Response, SignedIn, WithSlashes }
+import server/verbs { Verbs }
+import ./directories { user_view }
+import ./names
+import ./pages { Page, Wanted }
+import ./state { database, Key, State }
+import ./terms { Company, folded, Username }
+
+pub fn add_routes(edit router: http.Router<Text>) {
+  router.read("GET /clashes", list)
+  router.write("PUT /users/source/:id*/new-name", choose_name)
+}
+
+data Holder { origin: Text, id: Text }
+data Clash is Json { id: Text, username: Text, held_by: Holder, suggestion: Text }
+
+// The clashes that haven't been settled.
+fn list(_: SignedIn<Text>, request: Request, wanted: Wanted) -> Page<Clash> {
+  database.read(request, state => {
+    Page.of(state.people.all().under("source").page(wanted.from, wanted.limit, (key, person) => {
+      username = person.loaded.username
+      (origin, id) = (try state.names.get(("target", username))).owner
+      if person.new_name is not none or (origin, id) == key { return none }
+      some(Clash {
+        id: key.1,
+        username,
+        held_by: Holder { origin, id },
+        suggestion: suggest(state, key, username),
+      })
+    }))
+  })
+}
+
+// Their own name if that's free, and otherwise the first of NAME-2, NAME-3 and so on that is.
+fn suggest(state: State, person: Key, username: Str) -> Text {
+  var name: Text = username, number = 1
+  while company_that_refuses(state, name, person) is not none {
+    number += 1
+    name = "{username}-{number}"
+  }
+
+  name
+}
+
+// A new name has to be free in the source too. Otherwise it would start another clash, or pass on
+// a name that was retired there.
+fn company_that_refuses(state: State, name: Str, person: Key) -> Company? {
+  if not names.is_free_for(state, :target, name, person) { return :target }
+  if not names.is_free_for(state, :source, name, person) { return :source }
+  none
+}
+
+// Reserves a name in the target for one of the source's people. With none chosen, they keep the one
+// that's reserved already, or else get the suggestion.
+pub fn settle(edit state: State, key: Key, chosen: Text?) {
+  var person = error.found(state.people.get(key))
+  if person.new_name is not none and (chosen is none or chosen == person.new_name) { return }
+
+  name = chosen else suggest(state, key, person.loaded.username)
+  if company_that_refuses(state, name, key) is some(company) { fail names.taken(company, name) }
+  names.assign(edit state, :target, name, key)
+  person.new_name = name
+  state.people.put(key, person)
+}
+
+data Choice is Json { username: Username? = none }
+
+fn choose_name(
+  caller: SignedIn<Text>,
+  request: Request,
+  id: WithSlashes,
+  choice: Choice,
+) -> Response {
+  key: Key = ("source", id.text)
+  database.write(request, caller, (state, _) => {
+    settle(edit state, key, choice.username.map(typed => folded(typed)))
+    http.json_of(200, user_view(key, error.found(state.people.get(key))))
+  })
+}
