@@ -25,3 +25,10 @@ pub fn merged(state: State, resource: Resource) -> Resource {
 
   resource
 }
+
+pub data Difference { gains: Set<Resource>, losses: Set<Resource> }
+
+pub fn difference(state: State, from: Account, to: Account) -> Difference {
+  (had, has) = (resources_of(state, from), resources_of(state, to))
+  Difference { gains: has.difference(had), losses: had.difference(has) }
+}

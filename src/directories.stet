@@ -23,6 +23,7 @@ pub data UserView is Json {
   company: Company,
   username: Text,
   new_name: Text?,
+  wave: Text?,
   groups: List<Label>,
   grants: List<Resource>,
   resources: List<Resource>? = none,  // All that they can reach. It's left out of lists.
@@ -36,6 +37,7 @@ pub fn user_view(key: Key, person: Person) -> UserView {
     company: account.company,
     username: account.username,
     new_name: person.new_name,
+    wave: person.wave(),
     groups: account.groups,
     grants: account.grants,
   }

@@ -62,3 +62,15 @@ pub fn equate_sample() {
 pub fn pair_up(source: Str, target: Str) -> Reply {
   ada().put("/pairings/{source}", json.object().put("target", target).finish())
 }
+
+// The whole sample, ready for waves. Moving s1 would add prod and take away the wiki, moving s2
+// would add prod, and moving s3 changes nothing.
+pub fn pair_sample() {
+  load_sample()
+  equate_sample()
+  expect pair_up("eng", "developers").status() == 200 and pair_up("sales", "field").status() == 200
+}
+
+pub fn plan_wave(name: Str, users: List<Text>) -> Reply {
+  ada().post("/waves", json.object().put("name", name).put("users", users).finish())
+}

@@ -16,6 +16,7 @@ import ./pairings
 import ./proposals
 import ./refusals
 import ./state { database }
+import ./waves
 
 fn add_routes(edit router: http.Router<Text>) {
   loading.add_routes(edit router)
@@ -25,6 +26,7 @@ fn add_routes(edit router: http.Router<Text>) {
   pairings.add_routes(edit router)
   proposals.add_routes(edit router)
   clashes.add_routes(edit router)
+  waves.add_routes(edit router)
   router.health("/healthz", () => true)
 }
 

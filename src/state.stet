@@ -1,4 +1,5 @@
 // The stored data. Rows are kept in memory, and each change is synced to disk before its reply.
+import json { Json }
 import server/saved_state
 import server/store
 import ./rules
@@ -21,9 +22,20 @@ pub GroupIndexes is store.Indexes<Key, Group> {
 // `groups` are in `company`, and `grants` are what the account holds directly.
 pub data Account { company: Company, username: Text, groups: List<Label>, grants: List<Resource> }
 
+// How far someone has got. The target's own people are always unplanned.
+pub type Stage = unplanned | planned(wave: Text)
+
 pub data Person {
   loaded: Account,
   new_name: Text? = none,  // The name that's reserved for them in the target.
+  stage: Stage = :unplanned,
+}
+
+pub fn Person.wave(self) -> Str? {
+  match @stage {
+    :unplanned => none
+    :planned(wave) => wave
+  }
 }
 
 // The account that they use today.
@@ -33,6 +45,7 @@ pub data PersonIndexes {
   company: store.Index<Text>,
   group: store.Index<Key>,
   grant: store.Index<Key>,
+  wave: store.Index<Text>,
 }
 
 pub PersonIndexes is store.Indexes<Key, Person> {
@@ -41,6 +54,7 @@ pub PersonIndexes is store.Indexes<Key, Person> {
     @company.add(account.company.name)
     for name in account.groups { @group.add((account.company.name, name)) }
     for resource in account.grants { @grant.add((resource.company.name, resource.name)) }
+    if person.wave() is some(name) { @wave.add(name) }
   }
 }
 
@@ -57,6 +71,13 @@ pub EquivalenceIndexes is store.Indexes<Text, Equivalence> {
 
 pub data Pairing { target: Label, paired_by: Text }
 
+// Who did something, and when.
+pub data Stamp is Json { by: Text, at: Moment }
+
+pub fn Stamp.of(tx: saved_state.Tx) -> Stamp { Stamp { by: tx.user_id, at: tx.now } }
+
+pub data Wave { planned: Stamp }
+
 pub type State {
   pub groups: store.Table<Key, Group, store.InMemory, GroupIndexes> = store.Table(),
   // By the company that they came from, and their id there.
@@ -68,6 +89,7 @@ pub type State {
     store.Table(),
   // By the source's group.
   pub pairings: store.Table<Text, Pairing> = store.Table(),
+  pub waves: store.Table<Text, Wave> = store.Table(),
 }
 
 // For a name that's in a stored row. Groups are never removed.
@@ -79,13 +101,17 @@ pub fn State.member_count(self, company: Company, group: Str) -> Int {
   @people.count_by(it => it.group, (company.name, group))
 }
 
+pub fn State.people_in(self, wave: Str) -> List<Key> {
+  @people.all_with_key(it => it.wave, wave).keys()
+}
+
 pub State is store.Tables
 
 pub State is saved_state.Stored {
   // This runs after every change, whichever route made it. One that breaks a rule saves nothing.
   fn rules(before: State, after: State, edit tx: saved_state.Tx) {
     // A new table won't compile until it's listed here.
-    State { groups: _, people: _, names: _, equivalences: _, pairings: _ } = after
+    State { groups: _, people: _, names: _, equivalences: _, pairings: _, waves: _ } = after
 
     owners_stay = rules.names_keep_their_owners(before, after)
     kept_owners = tx.keeps_rule("a name is never given to someone else", owners_stay)

@@ -1,0 +1,63 @@
+import tasks
+import server/scenarios
+import ./helpers { ada, load_sample, pair_sample, plan_wave, refusal, with_server }
+
+with scenarios
+
+test "a planned wave shows what each move would do as things stand" {
+  with_server(() => {
+    pair_sample()
+    expect plan_wave("first", ["s1", "s3"]).status() == 201
+    users = ada().get("/waves/first/users")
+    expect users.text_at("items.0.new_name") == "jsmith-2"
+      and users.text_at("items.1.new_name") == "cy"
+    expect users.json_at("items.0.groups") == `["developers"]`
+    expect users.json_at("items.0.grants") == `["source:vpn"]`
+    expect users.json_at("items.0.gains") == `["target:prod"]`
+    expect users.json_at("items.0.losses") == `["target:docs"]`
+    expect users.json_at("items.1.gains") == "[]" and users.json_at("items.1.losses") == "[]"
+
+    _ = ada().delete("/pairings/sales")
+    expect ada().get("/waves/first/users").json_at("items.1.losses")
+      == `["target:docs","target:leads"]`
+  })
+}
+
+test "a person is in one wave at a time" {
+  with_server(() => {
+    load_sample()
+    _ = plan_wave("first", ["s1", "s2"])
+    load_sample()
+    expect refusal(plan_wave("second", ["s3", "s2"])) == "409 already_in_wave"
+    expect ada().get("/waves").int_at("items.size") == 1
+
+    expect ada().delete("/waves/other/users/s2").status() == 404
+    expect ada().delete("/waves/first/users/s2").status() == 204
+    expect plan_wave("second", ["s3", "s2"]).status() == 201
+    expect ada().get("/waves/first").int_at("users") == 1
+
+    expect ada().delete("/waves/first").status() == 204
+      and ada().get("/waves/first").status() == 404
+    expect plan_wave("third", ["s1"]).status() == 201
+  })
+}
+
+test "a wave needs a new name, and people of the source" {
+  with_server(() => {
+    load_sample()
+    _ = plan_wave("first", ["s1"])
+    expect refusal(plan_wave("first", ["s2"])) == "409 wave_exists"
+    expect refusal(plan_wave("second", ["t1"])) == "409 unknown_user"
+    expect refusal(plan_wave("second", ["s2", "s2"])) == "400 listed_twice"
+    expect plan_wave("second", []).status() == 400
+  })
+}
+
+test "when two waves want one person at once, only one gets them" {
+  with_server(() => {
+    load_sample()
+    statuses =
+      simulate(only: [], () => tasks.map_index(2, at => plan_wave("w{at}", ["s1"]).status()))
+    expect statuses.sorted() == [201, 409]
+  })
+}
