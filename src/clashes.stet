@@ -7,6 +7,7 @@ import server/verbs { Verbs }
 import ./directories { user_view }
 import ./names
 import ./pages { Page, Wanted }
+import ./refusals
 import ./state { database, Key, State }
 import ./terms { Company, folded, Username }
 
@@ -58,6 +59,7 @@ fn company_that_refuses(state: State, name: Str, person: Key) -> Company? {
 // that's reserved already, or else get the suggestion.
 pub fn settle(edit state: State, key: Key, chosen: Text?) {
   var person = error.found(state.people.get(key))
+  if person.stage is :moved(_, _) { fail refusals.has_moved(key.1) }
   if person.new_name is not none and (chosen is none or chosen == person.new_name) { return }
 
   name = chosen else suggest(state, key, person.loaded.username)

@@ -74,3 +74,5 @@ pub fn pair_sample() {
 pub fn plan_wave(name: Str, users: List<Text>) -> Reply {
   ada().post("/waves", json.object().put("name", name).put("users", users).finish())
 }
+
+pub fn run_wave(name: Str) -> Reply { ada().post("/waves/{name}/run", "") }

@@ -65,6 +65,8 @@ fn load_user(edit state: State, company: Company, entry: UserEntry, alias_end: M
 
   names.assign(edit state, company, loaded.username, key)
   known = state.people.get(key) else return state.people.insert(key, Person { loaded })
+  if known.loaded == loaded { return }
+  if known.stage is :moved(_, _) { fail refusals.has_moved(entry.id) }
   if known.loaded.username != loaded.username {
     names.keep_as_alias(edit state, known.loaded, alias_end)
   }

@@ -46,3 +46,7 @@ fn filled(sentence: Str, values: Map<Text, Text>) -> Text {
 }
 
 expect filled(`{a} has {b}.`, Map.of_pairs([("a", `{b}`), ("b", "x")])) == `"{b}" has "x".`
+
+pub fn has_moved(id: Str) -> error.Error {
+  conflict("user_has_moved", `{user} has already moved.`, [("user", id)])
+}

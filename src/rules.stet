@@ -1,6 +1,7 @@
 // The tests that `State.rules` makes of every change. They call none of the routes' helpers, so
 // that one slip can't be in both.
-import ./state { Account, Key, State }
+import ./state { Account, Key, Person, State }
+import ./terms { Resource }
 
 pub fn names_keep_their_owners(before: State, after: State) -> Bool {
   after.names.all_changes(before.names, (_, was, now) => was is none or now?.owner == was?.owner)
@@ -16,4 +17,44 @@ pub fn people_take_their_own_names(before: State, after: State) -> Bool {
 
 fn owns_name(state: State, person: Key, account: Account) -> Bool {
   state.names.get((account.company.name, account.username))?.owner == person
+}
+
+pub fn moves_keep_resources(before: State, after: State) -> Bool {
+  after.people.all_changes(before.people, (_, was, now) => {
+    some(:moved(_, account)) = now?.stage else return true
+    person = was else return false
+    if person.stage is :moved(_, same) { return account == same }
+    reach(before, person.loaded) == reach(after, account)
+  })
+}
+
+fn reach(state: State, account: Account) -> Set<Resource> {
+  var held = Set.of(account.grants)
+  for name in account.groups {
+    group = state.groups.get((account.company.name, name)) else continue
+    for grant in group.grants { held.add(Resource { company: account.company, name: grant }) }
+  }
+
+  Set.of(held.map(resource => match (resource.company, state.equivalences.get(resource.name)) {
+    (:source, some(same)) => Resource { company: :target, name: same.target }
+    else => resource
+  }))
+}
+
+pub fn waves_move_whole(before: State, after: State) -> Bool {
+  after.people.all_changes(before.people, (_, _, now) => is_with_wave(after, now else return true))
+    and after.waves.all_changes(before.waves, (name, _, _) => {
+      after.people
+        .all_with_key(it => it.wave, name)
+        .values()
+        .all(person => is_with_wave(after, person))
+    })
+}
+
+fn is_with_wave(state: State, person: Person) -> Bool {
+  match person.stage {
+    :unplanned => true
+    :planned(wave) => state.waves.get(wave)?.status() == :planned
+    :moved(wave, _) => state.waves.get(wave)?.status() == :moved
+  }
 }

@@ -1,7 +1,7 @@
 // These break each rule on purpose. The routes never do, so nothing else would notice a rule that
 // had been weakened.
 import server/saved_state
-import ./state { Name, Person }
+import ./state { Group, Name, Stamp, Wave }
 import ./terms { Company }
 
 const ann: Key = ("source", "1")
@@ -39,4 +39,49 @@ test "a person only takes a name that's theirs" {
   person = Person { loaded: named(:source, each("ann", "unrecorded")) }
   expect broken_by(with_ann(), state => state.people.put(bo, person))
     == "a person only takes a name that's theirs"
+}
+
+const stamp: Stamp = Stamp { by: "ada", at: Moment.epoch() }
+
+// Ann has no resources, and is ready to move in the wave "first".
+fn with_wave() -> State {
+  var state = with_ann()
+  state.groups.insert(("target", "ops"), Group { grants: ["prod"] })
+  state.names.insert(("target", "ann"), Name { owner: ann })
+  state.waves.insert("first", Wave { planned: stamp })
+  state.people.put(ann, Person { loaded: named(:source, "ann"), stage: :planned("first") })
+  state
+}
+
+fn move_ann(edit state: State, account: Account) {
+  expect state.people.update(ann, person => { person.stage = :moved("first", account) })
+  state.waves.put("first", Wave { planned: stamp, moved: stamp })
+}
+
+test "a move makes only accepted differences" {
+  rule = "a move makes only accepted differences"
+  (plain, in_ops) = (named(:target, "ann"), Account { ..named(:target, "ann"), groups: ["ops"] })
+  expect broken_by(with_wave(), state => move_ann(edit state, plain)) == ""
+  expect broken_by(with_wave(), state => move_ann(edit state, in_ops)) == rule
+
+  var with_vpn = with_wave()
+  vpn = Resource { company: :source, name: "vpn" }
+  expect with_vpn.people.update(ann, person => person.loaded.grants.push(vpn))
+  expect broken_by(with_vpn, state => move_ann(edit state, plain)) == rule
+
+  var moved = with_wave()
+  move_ann(edit moved, plain)
+  expect broken_by(moved, state => move_ann(edit state, in_ops)) == rule
+}
+
+test "a wave's people move together" {
+  rule = "a wave's people move together"
+  expect broken_by(with_wave(), state => state.waves.remove("first")) == rule
+  expect broken_by(with_wave(), state => state.waves.put("first", Wave {
+    planned: stamp,
+    moved: stamp,
+  })) == rule
+
+  alone = Person { loaded: named(:source, "ann"), stage: :moved("first", named(:target, "ann")) }
+  expect broken_by(with_wave(), state => state.people.put(ann, alone)) == rule
 }

@@ -23,10 +23,10 @@ pub GroupIndexes is store.Indexes<Key, Group> {
 pub data Account { company: Company, username: Text, groups: List<Label>, grants: List<Resource> }
 
 // How far someone has got. The target's own people are always unplanned.
-pub type Stage = unplanned | planned(wave: Text)
+pub type Stage = unplanned | planned(wave: Text) | moved(wave: Text, account: Account)
 
 pub data Person {
-  loaded: Account,
+  loaded: Account,  // Their account in the company that they came from. A move leaves it as it is.
   new_name: Text? = none,  // The name that's reserved for them in the target.
   stage: Stage = :unplanned,
 }
@@ -34,12 +34,14 @@ pub data Person {
 pub fn Person.wave(self) -> Str? {
   match @stage {
     :unplanned => none
-    :planned(wave) => wave
+    :planned(wave) | :moved(wave, _) => wave
   }
 }
 
 // The account that they use today.
-pub fn Person.account(self) -> read Account { @loaded }
+pub fn Person.account(self) -> read Account {
+  if @stage is :moved(_, account) { account } else { @loaded }
+}
 
 pub data PersonIndexes {
   company: store.Index<Text>,
@@ -76,7 +78,23 @@ pub data Stamp is Json { by: Text, at: Moment }
 
 pub fn Stamp.of(tx: saved_state.Tx) -> Stamp { Stamp { by: tx.user_id, at: tx.now } }
 
-pub data Wave { planned: Stamp }
+pub type WaveStatus = planned | moved
+
+pub data Wave { planned: Stamp, moved: Stamp? = none }
+
+pub fn Wave.status(self) -> WaveStatus {
+  if @moved is none { :planned } else { :moved }
+}
+
+// What a move did, or would do.
+pub data MoveReport is Json {
+  old_name: Text,
+  new_name: Text,
+  groups: List<Label>,
+  grants: List<Resource>,
+  gains: List<Resource>,
+  losses: List<Resource>,
+}
 
 pub type State {
   pub groups: store.Table<Key, Group, store.InMemory, GroupIndexes> = store.Table(),
@@ -90,6 +108,8 @@ pub type State {
   // By the source's group.
   pub pairings: store.Table<Text, Pairing> = store.Table(),
   pub waves: store.Table<Text, Wave> = store.Table(),
+  // By wave and person's id, once the wave has moved.
+  pub reports: store.Table<(Text, Text), MoveReport> = store.Table(),
 }
 
 // For a name that's in a stored row. Groups are never removed.
@@ -111,7 +131,8 @@ pub State is saved_state.Stored {
   // This runs after every change, whichever route made it. One that breaks a rule saves nothing.
   fn rules(before: State, after: State, edit tx: saved_state.Tx) {
     // A new table won't compile until it's listed here.
-    State { groups: _, people: _, names: _, equivalences: _, pairings: _, waves: _ } = after
+    State { groups: _, people: _, names: _, equivalences: _, pairings: _, waves: _, reports: _ } =
+      after
 
     owners_stay = rules.names_keep_their_owners(before, after)
     kept_owners = tx.keeps_rule("a name is never given to someone else", owners_stay)
@@ -120,6 +141,12 @@ pub State is saved_state.Stored {
     names_are_own = rules.people_take_their_own_names(before, after)
     kept_own_names = tx.keeps_rule("a person only takes a name that's theirs", names_are_own)
     proved require kept_own_names
+
+    tx.guard_rule(
+      "a move makes only accepted differences",
+      rules.moves_keep_resources(before, after),
+    )
+    tx.guard_rule("a wave's people move together", rules.waves_move_whole(before, after))
   }
 }
 

@@ -1,14 +1,16 @@
-// Planning waves, which are the sets of people who move together.
+// Planning and running waves, which are the sets of people who move together.
 import error
+import format
 import json { Json }
 import server/http { Request, Response, SignedIn, WithSlashes }
 import server/verbs { Verbs }
 import ./clashes
 import ./moves
+import ./names
 import ./pages { Page, Wanted }
 import ./refusals
-import ./state { database, Key, Person, Stamp, State, Wave }
-import ./terms { in_order, Label, Resource }
+import ./state { database, Key, MoveReport, Person, Stamp, State, Wave, WaveStatus }
+import ./terms { Label }
 
 pub fn add_routes(edit router: http.Router<Text>) {
   router.read("GET /waves", list)
@@ -17,12 +19,29 @@ pub fn add_routes(edit router: http.Router<Text>) {
   router.write("DELETE /waves/:name*", cancel)
   router.read("GET /waves/:name*/users", list_users)
   router.write("DELETE /waves/:name*/users/:id*", leave_out)
+  router.write("POST /waves/:name*/run", run)
 }
 
-data WaveView is Json { name: Text, users: Int, planned: Stamp }
+data WaveView is Json { name: Text, status: WaveStatus, users: Int, planned: Stamp, moved: Stamp? }
 
 fn view(state: State, name: Str, wave: Wave) -> WaveView {
-  WaveView { name, users: state.people.count_by(it => it.wave, name), planned: wave.planned }
+  status = wave.status()
+  users = if status == :planned {
+    state.people.count_by(it => it.wave, name)
+  } else {
+    state.reports.count_under(name)
+  }
+
+  WaveView { name, status, users, planned: wave.planned, moved: wave.moved }
+}
+
+fn planned_wave(state: State, name: Str) -> Wave {
+  wave = error.found(state.waves.get(name))
+  if wave.status() != :planned {
+    fail refusals.conflict("wave_not_planned", `The wave {wave} has already run.`, [("wave", name)])
+  }
+
+  wave
 }
 
 fn list(_: SignedIn<Text>, request: Request, wanted: Wanted) -> Page<WaveView> {
@@ -78,7 +97,7 @@ fn enlist(edit state: State, id: Str, wave: Str) {
 
 fn cancel(caller: SignedIn<Text>, request: Request, name: WithSlashes) -> Response {
   database.write(request, caller, (state, _) => {
-    _ = error.found(state.waves.get(name.text))
+    _ = planned_wave(state, name.text)
     for key in state.people_in(name.text) { release(edit state, key, name.text) }
     state.waves.remove(name.text)
     http.empty(204)
@@ -92,6 +111,7 @@ fn leave_out(
   id: WithSlashes,
 ) -> Response {
   database.write(request, caller, (state, _) => {
+    _ = planned_wave(state, name.text)
     release(edit state, ("source", id.text), name.text)
     http.empty(204)
   })
@@ -103,16 +123,23 @@ fn release(edit state: State, key: Key, wave: Str) {
   state.people.put(key, Person { ..person, stage: :unplanned })
 }
 
-data MoveView is Json {
-  id: Text,
-  old_name: Text,
-  new_name: Text,
-  groups: List<Label>,
-  grants: List<Resource>,
-  gains: List<Resource>,
-  losses: List<Resource>,
+fn run(caller: SignedIn<Text>, request: Request, name: WithSlashes) -> Response {
+  database.write(request, caller, (state, tx) => {
+    var wave = planned_wave(state, name.text)
+    for key in state.people_in(name.text) {
+      report = moves.move_across(edit state, key, names.alias_end(tx.now))
+      state.reports.insert((name.text, key.1), report)
+    }
+
+    wave.moved = Stamp.of(tx)
+    state.waves.put(name.text, wave)
+    http.json_of(200, view(state, name.text, wave))
+  })
 }
 
+data MoveView is Json { id: Text, report: format.Flat<MoveReport> }
+
+// What each move would do now, or once the wave has run, what it did.
 fn list_users(
   _: SignedIn<Text>,
   request: Request,
@@ -120,23 +147,16 @@ fn list_users(
   wanted: Wanted,
 ) -> Page<MoveView> {
   database.read(request, state => {
-    _ = error.found(state.waves.get(name.text))
-    people = state.people.all_with_key(it => it.wave, name.text)
-    Page.of(
-      people.page(wanted.from, wanted.limit, ((_, id), person) => some(preview(state, id, person)))
-    )
-  })
-}
+    if error.found(state.waves.get(name.text)).status() != :planned {
+      reports = state.reports.all().under(name.text)
+      return Page.of(reports.page(wanted.from, wanted.limit, ((_, id), report) => {
+        some(MoveView { id, report: format.Flat(report) })
+      }))
+    }
 
-fn preview(state: State, id: Str, person: Person) -> MoveView {
-  outlook = moves.outlook(state, person)
-  MoveView {
-    id,
-    old_name: person.loaded.username,
-    new_name: outlook.account.username,
-    groups: outlook.account.groups,
-    grants: outlook.account.grants,
-    gains: in_order(outlook.difference.gains),
-    losses: in_order(outlook.difference.losses),
-  }
+    people = state.people.all_with_key(it => it.wave, name.text)
+    Page.of(people.page(wanted.from, wanted.limit, ((_, id), person) => {
+      some(MoveView { id, report: format.Flat(moves.outlook(state, person).report(person)) })
+    }))
+  })
 }

@@ -1,0 +1,72 @@
+import server/scenarios { day, move_clock }
+import ./helpers {
+  ada, load, pair_sample, plan_wave, refusal, resources, run_wave, who_is, with_server,
+}
+
+with scenarios
+
+test "a move that changes nobody's resources goes through, and is recorded" {
+  with_server(() => {
+    pair_sample()
+    before = resources("s3")
+    _ = plan_wave("first", ["s3"])
+    expect run_wave("first").text_at("status") == "moved"
+    expect resources("s3") == before
+    expect ada().get("/users/source/s3").json_at("groups") == `["field"]`
+    expect ada().get("/directories/target/users").int_at("items.size") == 2
+    expect ada().get("/directories/source/users").int_at("items.size") == 2
+
+    _ = ada().delete("/pairings/sales")
+    expect ada().get("/waves/first/users").json_at("items.0.groups") == `["field"]`
+    expect ada().get("/waves/first").text_at("moved.by") == "ada"
+  })
+}
+
+test "one person's gain or loss holds back their whole wave" {
+  with_server(() => {
+    pair_sample()
+    _ = load("source", `{"users":[{"id":"s4","username":"di","groups":["eng"],"grants":["wiki"]}]}`)
+    _ = plan_wave("first", ["s3", "s4"])
+    gain = run_wave("first")
+    expect refusal(gain) == "409 gain_not_accepted"
+    expect gain.json_at("about") == `{"user":"s4","resource":"target:prod"}`
+
+    _ = ada().delete("/pairings/eng")
+    expect refusal(run_wave("first")) == "409 loss_not_accepted"
+    expect ada().get("/users/source/s3").text_at("company") == "source"
+    expect who_is("target", "cy") == "404 name_reserved"
+  })
+}
+
+test "a moved person's old name is an alias in their old company, until it's retired" {
+  with_server(() => {
+    pair_sample()
+    _ = load("source", `{"users":[{"id":"s1","username":"jsmith","groups":["sales"]}]}`)
+    _ = plan_wave("first", ["s1"])
+    _ = run_wave("first")
+    expect who_is("source", "jsmith") == "alias s1" and who_is("target", "jsmith") == "current t1"
+    expect who_is("target", "jsmith-2") == "current s1"
+    move_clock(day * 90)
+    expect who_is("source", "jsmith") == "410 name_retired"
+  })
+}
+
+test "a wave that has moved can't be changed, and nor can its people" {
+  with_server(() => {
+    pair_sample()
+    _ = plan_wave("first", ["s3"])
+    _ = run_wave("first")
+    expect refusal(run_wave("first")) == "409 wave_not_planned"
+    expect refusal(ada().delete("/waves/first")) == "409 wave_not_planned"
+    expect refusal(ada().delete("/waves/first/users/s3")) == "409 wave_not_planned"
+    expect refusal(plan_wave("second", ["s3"])) == "409 already_in_wave"
+    expect refusal(ada().put("/users/source/s3/new-name", `{"username":"x"}`))
+      == "409 user_has_moved"
+    expect refusal(load("source", `{"users":[{"id":"s3","username":"cy"}]}`))
+      == "409 user_has_moved"
+
+    // Loading them just as they were is harmless.
+    pair_sample()
+    expect who_is("target", "cy") == "current s3"
+  })
+}
