@@ -76,3 +76,7 @@ pub fn plan_wave(name: Str, users: List<Text>) -> Reply {
 }
 
 pub fn run_wave(name: Str) -> Reply { ada().post("/waves/{name}/run", "") }
+
+pub fn rule_on(wave: Str, decision: Str) -> Reply {
+  ada().post("/waves/{wave}/decisions", "\{\"decisions\":[{decision}]}")
+}

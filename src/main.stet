@@ -8,6 +8,7 @@ import server/config
 import server/http
 import server/saved_state
 import ./clashes
+import ./decisions
 import ./directories
 import ./equivalences
 import ./loading
@@ -27,6 +28,7 @@ fn add_routes(edit router: http.Router<Text>) {
   proposals.add_routes(edit router)
   clashes.add_routes(edit router)
   waves.add_routes(edit router)
+  decisions.add_routes(edit router)
   router.health("/healthz", () => true)
 }
 

@@ -2,30 +2,38 @@
 import ./access { Difference }
 import ./names
 import ./refusals
-import ./state { Account, Key, MoveReport, Person, State }
+import ./state { Account, Decision, Key, MoveReport, Person, State }
 import ./terms { in_order, Label, tidy }
 
 // What moving someone now would do.
-pub data Outlook { account: Account, difference: Difference }
+pub data Outlook { account: Account, difference: Difference, unaccepted: Difference }
 
 // It's worked out afresh each time, since groups, pairings and equivalences can change after a wave
 // is planned.
-pub fn outlook(state: State, person: Person) -> Outlook {
+pub fn outlook(state: State, person: Person, decision: Decision) -> Outlook {
+  kept = decision.kept.intersection(access.resources_of(state, person.loaded))
   account = Account {
     company: :target,
     username: person.new_name else panic("someone in a wave has no new name"),
-    groups: partners(state, person.loaded.groups),
-    grants: in_order(access.held_directly(state, person.loaded)),
+    groups: partners(state, person.loaded.groups)
+      .filter(group => not decision.declined_groups.has(group)),
+    grants: in_order(access.held_directly(state, person.loaded).union(kept)),
   }
 
-  Outlook { account, difference: access.difference(state, person.loaded, account) }
+  difference = access.difference(state, person.loaded, account)
+  unaccepted = Difference {
+    gains: difference.gains.difference(decision.accepted_gains),
+    losses: difference.losses.difference(decision.accepted_losses),
+  }
+
+  Outlook { account, difference, unaccepted }
 }
 
-fn partners(state: State, source_groups: [Label]) -> List<Label> {
+pub fn partners(state: State, source_groups: [Label]) -> List<Label> {
   tidy(source_groups.filter_map(group => state.pairings.get(group)?.target))
 }
 
-pub fn Outlook.report(self, person: Person) -> MoveReport {
+pub fn Outlook.report(self, person: Person, decision: Decision) -> MoveReport {
   MoveReport {
     old_name: person.loaded.username,
     new_name: @account.username,
@@ -33,20 +41,21 @@ pub fn Outlook.report(self, person: Person) -> MoveReport {
     grants: @account.grants,
     gains: in_order(@difference.gains),
     losses: in_order(@difference.losses),
+    decided_by: decision.by,
   }
 }
 
-// Fails if their resources would change.
+// Fails if their resources would change in a way that nobody has accepted.
 pub fn move_across(edit state: State, key: Key, alias_end: Moment) -> MoveReport {
   person = state.people.get(key) else panic("someone in a wave doesn't exist")
-  :planned(wave) = person.stage else panic("someone in a planned wave has moved")
-  move = outlook(state, person)
-  require_none(key.1, move.difference)
+  :planned(wave, decision) = person.stage else panic("someone in a planned wave has moved")
+  move = outlook(state, person, decision)
+  require_none(key.1, move.unaccepted)
 
   names.assign(edit state, :target, move.account.username, key)
   names.keep_as_alias(edit state, person.loaded, alias_end)
   state.people.put(key, Person { ..person, stage: :moved(wave, move.account) })
-  move.report(person)
+  move.report(person, decision)
 }
 
 fn require_none(id: Str, difference: Difference) {

@@ -24,7 +24,10 @@ pub fn moves_keep_resources(before: State, after: State) -> Bool {
     some(:moved(_, account)) = now?.stage else return true
     person = was else return false
     if person.stage is :moved(_, same) { return account == same }
-    reach(before, person.loaded) == reach(after, account)
+    :planned(_, decision) = person.stage else return false
+    (had, has) = (reach(before, person.loaded), reach(after, account))
+    has.all(resource => had.has(resource) or decision.accepted_gains.has(resource))
+      and had.all(resource => has.has(resource) or decision.accepted_losses.has(resource))
   })
 }
 
@@ -54,7 +57,7 @@ pub fn waves_move_whole(before: State, after: State) -> Bool {
 fn is_with_wave(state: State, person: Person) -> Bool {
   match person.stage {
     :unplanned => true
-    :planned(wave) => state.waves.get(wave)?.status() == :planned
+    :planned(wave, _) => state.waves.get(wave)?.status() == :planned
     :moved(wave, _) => state.waves.get(wave)?.status() == :moved
   }
 }

@@ -1,7 +1,7 @@
 // These break each rule on purpose. The routes never do, so nothing else would notice a rule that
 // had been weakened.
 import server/saved_state
-import ./state { Group, Name, Stamp, Wave }
+import ./state { Decision, Group, Name, Stamp, Wave }
 import ./terms { Company }
 
 const ann: Key = ("source", "1")
@@ -49,7 +49,17 @@ fn with_wave() -> State {
   state.groups.insert(("target", "ops"), Group { grants: ["prod"] })
   state.names.insert(("target", "ann"), Name { owner: ann })
   state.waves.insert("first", Wave { planned: stamp })
-  state.people.put(ann, Person { loaded: named(:source, "ann"), stage: :planned("first") })
+  state.people.put(ann, Person {
+    loaded: named(:source, "ann"),
+    stage: :planned("first", Decision {}),
+  })
+
+  state
+}
+
+fn decided(decision: Decision) -> State {
+  var state = with_wave()
+  expect state.people.update(ann, person => { person.stage = :planned("first", decision) })
   state
 }
 
@@ -63,6 +73,16 @@ test "a move makes only accepted differences" {
   (plain, in_ops) = (named(:target, "ann"), Account { ..named(:target, "ann"), groups: ["ops"] })
   expect broken_by(with_wave(), state => move_ann(edit state, plain)) == ""
   expect broken_by(with_wave(), state => move_ann(edit state, in_ops)) == rule
+
+  prod = Set.of([Resource { company: :target, name: "prod" }])
+  expect broken_by(
+    decided(Decision { accepted_gains: prod }),
+    state => move_ann(edit state, in_ops),
+  ) == ""
+  expect broken_by(
+    decided(Decision { accepted_losses: prod }),
+    state => move_ann(edit state, in_ops),
+  ) == rule
 
   var with_vpn = with_wave()
   vpn = Resource { company: :source, name: "vpn" }

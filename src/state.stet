@@ -22,8 +22,20 @@ pub GroupIndexes is store.Indexes<Key, Group> {
 // `groups` are in `company`, and `grants` are what the account holds directly.
 pub data Account { company: Company, username: Text, groups: List<Label>, grants: List<Resource> }
 
+// What an administrator has decided about one person's move.
+pub data Decision {
+  by: Text? = none,
+  accepted_gains: Set<Resource> = Set(),
+  accepted_losses: Set<Resource> = Set(),
+  kept: Set<Resource> = Set(),          // These become grants of their own.
+  declined_groups: Set<Label> = Set(),  // They don't join these target groups.
+}
+
 // How far someone has got. The target's own people are always unplanned.
-pub type Stage = unplanned | planned(wave: Text) | moved(wave: Text, account: Account)
+pub type Stage =
+  | unplanned
+  | planned(wave: Text, decision: Decision)
+  | moved(wave: Text, account: Account)
 
 pub data Person {
   loaded: Account,  // Their account in the company that they came from. A move leaves it as it is.
@@ -34,7 +46,7 @@ pub data Person {
 pub fn Person.wave(self) -> Str? {
   match @stage {
     :unplanned => none
-    :planned(wave) | :moved(wave, _) => wave
+    :planned(wave, _) | :moved(wave, _) => wave
   }
 }
 
@@ -94,6 +106,7 @@ pub data MoveReport is Json {
   grants: List<Resource>,
   gains: List<Resource>,
   losses: List<Resource>,
+  decided_by: Text?,
 }
 
 pub type State {

@@ -7,10 +7,10 @@ import server/verbs { Verbs }
 import ./clashes
 import ./moves
 import ./names
-import ./pages { Page, Wanted }
+import ./pages { Page, PageSize, Wanted }
 import ./refusals
-import ./state { database, Key, MoveReport, Person, Stamp, State, Wave, WaveStatus }
-import ./terms { Label }
+import ./state { database, Decision, Key, MoveReport, Person, Stamp, State, Wave, WaveStatus }
+import ./terms { in_order, Label, Resource }
 
 pub fn add_routes(edit router: http.Router<Text>) {
   router.read("GET /waves", list)
@@ -35,7 +35,7 @@ fn view(state: State, name: Str, wave: Wave) -> WaveView {
   WaveView { name, status, users, planned: wave.planned, moved: wave.moved }
 }
 
-fn planned_wave(state: State, name: Str) -> Wave {
+pub fn planned_wave(state: State, name: Str) -> Wave {
   wave = error.found(state.waves.get(name))
   if wave.status() != :planned {
     fail refusals.conflict("wave_not_planned", `The wave {wave} has already run.`, [("wave", name)])
@@ -91,7 +91,7 @@ fn enlist(edit state: State, id: Str, wave: Str) {
     ])
   }
 
-  state.people.put(key, Person { ..person, stage: :planned(wave) })
+  state.people.put(key, Person { ..person, stage: :planned(wave, Decision {}) })
   clashes.settle(edit state, key, chosen: none)
 }
 
@@ -119,7 +119,7 @@ fn leave_out(
 
 fn release(edit state: State, key: Key, wave: Str) {
   person = error.found(state.people.get(key))
-  if not (person.stage is :planned(theirs) and theirs == wave) { fail error.not_found() }
+  if not (person.stage is :planned(theirs, _) and theirs == wave) { fail error.not_found() }
   state.people.put(key, Person { ..person, stage: :unplanned })
 }
 
@@ -137,26 +137,45 @@ fn run(caller: SignedIn<Text>, request: Request, name: WithSlashes) -> Response 
   })
 }
 
-data MoveView is Json { id: Text, report: format.Flat<MoveReport> }
+data Unaccepted { gains: List<Resource>, losses: List<Resource> }
+data MoveView is Json { id: Text, report: format.Flat<MoveReport>, blocked_by: Unaccepted? = none }
+
+data WantedUsers is http.Query { from: Text = "", limit: PageSize = 50, blocked: Bool = false }
 
 // What each move would do now, or once the wave has run, what it did.
 fn list_users(
   _: SignedIn<Text>,
   request: Request,
   name: WithSlashes,
-  wanted: Wanted,
+  wanted: WantedUsers,
 ) -> Page<MoveView> {
   database.read(request, state => {
     if error.found(state.waves.get(name.text)).status() != :planned {
       reports = state.reports.all().under(name.text)
       return Page.of(reports.page(wanted.from, wanted.limit, ((_, id), report) => {
-        some(MoveView { id, report: format.Flat(report) })
+        if wanted.blocked { none } else { some(MoveView { id, report: format.Flat(report) }) }
       }))
     }
 
     people = state.people.all_with_key(it => it.wave, name.text)
     Page.of(people.page(wanted.from, wanted.limit, ((_, id), person) => {
-      some(MoveView { id, report: format.Flat(moves.outlook(state, person).report(person)) })
+      move = preview(state, id, person)
+      if wanted.blocked and move.blocked_by is none { none } else { some(move) }
     }))
   })
+}
+
+fn preview(state: State, id: Str, person: Person) -> MoveView {
+  :planned(_, decision) = person.stage else panic("someone in a planned wave has moved")
+  outlook = moves.outlook(state, person, decision)
+  (gains, losses) = (in_order(outlook.unaccepted.gains), in_order(outlook.unaccepted.losses))
+  MoveView {
+    id,
+    report: format.Flat(outlook.report(person, decision)),
+    blocked_by: if gains.is_empty() and losses.is_empty() {
+      none
+    } else {
+      Unaccepted { gains, losses }
+    },
+  }
 }

@@ -1,0 +1,94 @@
+import server/scenarios
+import ./helpers {
+  ada, load, pair_sample, plan_wave, refusal, resources, rule_on, run_wave, with_server,
+}
+
+with scenarios
+
+fn plan_first() {
+  pair_sample()
+  expect plan_wave("first", ["s1", "s3"]).status() == 201
+}
+
+const accept_both = `{"user":"s1","accept_gains":["target:prod"],"accept_losses":["target:docs"]}`
+
+test "a wave moves once every difference is accepted, and records who accepted" {
+  with_server(() => {
+    plan_first()
+    _ = rule_on("first", `{"user":"s1","accept_gains":["target:prod"]}`)
+    blocked = ada().get("/waves/first/users?blocked=true")
+    expect blocked.int_at("items.size") == 1
+    expect blocked.json_at("items.0.blocked_by") == `{"gains":[],"losses":["target:docs"]}`
+    expect refusal(run_wave("first")) == "409 loss_not_accepted"
+
+    expect rule_on("first", accept_both).status() == 204
+    expect ada().get("/waves/first/users?blocked=true").json_at("items") == "[]"
+    expect run_wave("first").status() == 200
+    expect resources("s1") == `["source:vpn","target:builds","target:code","target:prod"]`
+    expect ada().get("/waves/first/users").text_at("items.0.decided_by") == "ada"
+    expect refusal(rule_on("first", accept_both)) == "409 wave_not_planned"
+  })
+}
+
+test "someone can stay out of a wider group, and keep their resources as grants of their own" {
+  with_server(() => {
+    plan_first()
+    before = resources("s1")
+    keep = `{"user":"s1","stay_out_of":["developers"],"keep":["target:code","target:builds","target:docs"]}`
+    expect rule_on("first", keep).status() == 204 and run_wave("first").status() == 200
+    expect resources("s1") == before and ada().get("/users/source/s1").json_at("groups") == "[]"
+  })
+}
+
+test "an acceptance doesn't cover a later gain, or another person" {
+  with_server(() => {
+    plan_first()
+    _ = rule_on("first", accept_both)
+    _ = load(
+      "target",
+      `{"groups":[{"name":"developers","grants":["code","builds","prod","payroll"]}]}`,
+    )
+    expect run_wave("first").json_at("about") == `{"user":"s1","resource":"target:payroll"}`
+
+    pair_sample()
+    _ = load("target", `{"groups":[{"name":"field","grants":["leads","docs","prod"]}]}`)
+    expect run_wave("first").json_at("about") == `{"user":"s3","resource":"target:prod"}`
+  })
+}
+
+test "a resource that's revoked after the decision to keep it isn't brought back" {
+  with_server(() => {
+    plan_first()
+    _ = rule_on("first", `{"user":"s1","accept_gains":["target:prod"],"keep":["target:docs"]}`)
+    _ = load("source", `{"groups":[{"name":"eng","grants":["git","ci"]}]}`)
+    expect run_wave("first").status() == 200 and not resources("s1").contains("docs")
+  })
+}
+
+test "a decision ends when its person is left out of the wave" {
+  with_server(() => {
+    plan_first()
+    _ = rule_on("first", accept_both)
+    _ = ada().delete("/waves/first/users/s1")
+    _ = plan_wave("second", ["s1"])
+    expect refusal(run_wave("second")) == "409 gain_not_accepted"
+  })
+}
+
+test "a decision has to be about the move as it stands" {
+  with_server(() => {
+    plan_first()
+    for stray in [
+      `{"user":"s3","accept_gains":["target:prod"]}`,
+      `{"user":"s1","accept_losses":["target:prod"]}`,
+      `{"user":"s1","accept_losses":["target:docs"],"keep":["target:docs"]}`,
+      `{"user":"s1","keep":["target:prod"]}`,
+      `{"user":"s1","stay_out_of":["field"]}`,
+    ] {
+      expect refusal(rule_on("first", stray)) == "409 does_not_apply"
+    }
+
+    expect refusal(rule_on("first", `{"user":"s2"}`)) == "409 not_in_wave"
+    expect rule_on("first", `{"user":"s1","accept_gains":["prod"]}`).status() == 400
+  })
+}
