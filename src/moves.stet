@@ -1,4 +1,4 @@
-// Moving one person across.
+// Moving one person across, and back.
 import ./access { Difference }
 import ./names
 import ./refusals
@@ -74,4 +74,14 @@ fn require_none(id: Str, difference: Difference) {
       [("user", id), ("resource", "{resource}")],
     )
   }
+}
+
+// Their name in the target stays reserved for them, and what was decided about the move is dropped.
+pub fn move_back(edit state: State, key: Key, alias_end: Moment) {
+  person = state.people.get(key) else panic("someone in a wave doesn't exist")
+  :moved(_, account) = person.stage else panic("someone in a moved wave hasn't moved")
+
+  names.assign(edit state, person.loaded.company, person.loaded.username, key)
+  names.keep_as_alias(edit state, account, alias_end)
+  state.people.put(key, Person { ..person, stage: :unplanned })
 }

@@ -1,6 +1,7 @@
 import server/scenarios { day, move_clock }
 import ./helpers {
-  ada, load, pair_sample, plan_wave, refusal, resources, run_wave, who_is, with_server,
+  ada, load, move_sample, pair_sample, plan_wave, refusal, resources, run_wave, undo_wave, who_is,
+  with_server,
 }
 
 with scenarios
@@ -68,5 +69,52 @@ test "a wave that has moved can't be changed, and nor can its people" {
     // Loading them just as they were is harmless.
     pair_sample()
     expect who_is("target", "cy") == "current s3"
+  })
+}
+
+test "a rollback gives back the old name, groups and grants, even after the alias has ended" {
+  with_server(() => {
+    pair_sample()
+    _ = ada().put("/users/source/s1/new-name", `{}`)
+    before = ada().get("/users/source/s1").body
+    move_sample("first")
+    move_clock(day * 100)
+    expect undo_wave("first").text_at("status") == "rolled_back"
+    expect ada().get("/users/source/s1").body == before
+    expect who_is("source", "jsmith") == "current s1" and who_is("target", "jsmith-2") == "alias s1"
+
+    move_clock(day * 90)
+    expect who_is("target", "jsmith-2") == "404 name_reserved"
+    expect refusal(load("target", `{"users":[{"id":"t2","username":"jsmith-2"}]}`))
+      == "409 name_taken"
+  })
+}
+
+test "a wave is rolled back once, and its people can move again with new acceptances" {
+  with_server(() => {
+    pair_sample()
+    move_sample("first")
+    _ = undo_wave("first")
+    expect refusal(run_wave("first")) == "409 wave_not_planned"
+
+    _ = plan_wave("unaccepted", ["s1"])
+    expect refusal(undo_wave("unaccepted")) == "409 wave_not_moved"
+    expect refusal(run_wave("unaccepted")) == "409 gain_not_accepted"
+    _ = ada().delete("/waves/unaccepted")
+
+    move_sample("second")
+    expect refusal(undo_wave("first")) == "409 wave_not_moved"
+    expect who_is("target", "jsmith-2") == "current s1"
+    expect ada().get("/waves/first/users").json_at("items.0.gains") == `["target:prod"]`
+  })
+}
+
+test "a rollback doesn't bring back someone who has left" {
+  with_server(() => {
+    pair_sample()
+    move_sample("first")
+    _ = ada().delete("/users/source/s1")
+    expect undo_wave("first").status() == 200 and who_is("source", "cy") == "current s3"
+    expect who_is("source", "jsmith") == "410 name_retired"
   })
 }

@@ -44,6 +44,14 @@ fn reach(state: State, account: Account) -> Set<Resource> {
   }))
 }
 
+pub fn old_accounts_are_kept(before: State, after: State) -> Bool {
+  after.people.all_changes(before.people, (_, was, now) => {
+    (some(earlier), some(later)) = (was, now) else return true
+    earlier.loaded == later.loaded
+      or (earlier.stage is not :moved(_, _) and later.stage is not :moved(_, _))
+  })
+}
+
 pub fn waves_move_whole(before: State, after: State) -> Bool {
   after.people.all_changes(before.people, (_, _, now) => is_with_wave(after, now else return true))
     and after.waves.all_changes(before.waves, (name, _, _) => {

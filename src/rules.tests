@@ -105,3 +105,14 @@ test "a wave's people move together" {
   alone = Person { loaded: named(:source, "ann"), stage: :moved("first", named(:target, "ann")) }
   expect broken_by(with_wave(), state => state.people.put(ann, alone)) == rule
 }
+
+test "a move and its rollback leave the old account as it was" {
+  var moved = with_wave()
+  move_ann(edit moved, named(:target, "ann"))
+  vpn = Resource { company: :source, name: "vpn" }
+  broken = broken_by(moved, state => {
+    _ = state.people.update(ann, person => person.loaded.grants.push(vpn))
+  })
+
+  expect broken == "a move and its rollback leave the old account as it was"
+}

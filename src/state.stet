@@ -90,12 +90,18 @@ pub data Stamp is Json { by: Text, at: Moment }
 
 pub fn Stamp.of(tx: saved_state.Tx) -> Stamp { Stamp { by: tx.user_id, at: tx.now } }
 
-pub type WaveStatus = planned | moved
+pub type WaveStatus = planned | moved | rolled_back
 
-pub data Wave { planned: Stamp, moved: Stamp? = none }
+pub data Wave { planned: Stamp, moved: Stamp? = none, rolled_back: Stamp? = none }
 
 pub fn Wave.status(self) -> WaveStatus {
-  if @moved is none { :planned } else { :moved }
+  if @rolled_back is not none {
+    :rolled_back
+  } else if @moved is not none {
+    :moved
+  } else {
+    :planned
+  }
 }
 
 // What a move did, or would do.
@@ -159,6 +165,12 @@ pub State is saved_state.Stored {
       "a move makes only accepted differences",
       rules.moves_keep_resources(before, after),
     )
+
+    can_go_back = rules.old_accounts_are_kept(before, after)
+    kept_old_accounts =
+      tx.keeps_rule("a move and its rollback leave the old account as it was", can_go_back)
+    proved require kept_old_accounts
+
     tx.guard_rule("a wave's people move together", rules.waves_move_whole(before, after))
   }
 }

@@ -1,4 +1,4 @@
-// Planning and running waves, which are the sets of people who move together.
+// Planning, running and rolling back waves, which are the sets of people who move together.
 import error
 import format
 import json { Json }
@@ -20,9 +20,17 @@ pub fn add_routes(edit router: http.Router<Text>) {
   router.read("GET /waves/:name*/users", list_users)
   router.write("DELETE /waves/:name*/users/:id*", leave_out)
   router.write("POST /waves/:name*/run", run)
+  router.write("POST /waves/:name*/rollback", roll_back)
 }
 
-data WaveView is Json { name: Text, status: WaveStatus, users: Int, planned: Stamp, moved: Stamp? }
+data WaveView is Json {
+  name: Text,
+  status: WaveStatus,
+  users: Int,
+  planned: Stamp,
+  moved: Stamp?,
+  rolled_back: Stamp?,
+}
 
 fn view(state: State, name: Str, wave: Wave) -> WaveView {
   status = wave.status()
@@ -32,7 +40,14 @@ fn view(state: State, name: Str, wave: Wave) -> WaveView {
     state.reports.count_under(name)
   }
 
-  WaveView { name, status, users, planned: wave.planned, moved: wave.moved }
+  WaveView {
+    name,
+    status,
+    users,
+    planned: wave.planned,
+    moved: wave.moved,
+    rolled_back: wave.rolled_back,
+  }
 }
 
 pub fn planned_wave(state: State, name: Str) -> Wave {
@@ -132,6 +147,28 @@ fn run(caller: SignedIn<Text>, request: Request, name: WithSlashes) -> Response 
     }
 
     wave.moved = Stamp.of(tx)
+    state.waves.put(name.text, wave)
+    http.json_of(200, view(state, name.text, wave))
+  })
+}
+
+// The wave stays as a record, and its people are free to join another.
+fn roll_back(caller: SignedIn<Text>, request: Request, name: WithSlashes) -> Response {
+  database.write(request, caller, (state, tx) => {
+    var wave = error.found(state.waves.get(name.text))
+    if wave.status() != :moved {
+      fail refusals.conflict(
+        "wave_not_moved",
+        `The wave {wave} hasn't run, or is already rolled back.`,
+        [("wave", name.text)],
+      )
+    }
+
+    for key in state.people_in(name.text) {
+      moves.move_back(edit state, key, names.alias_end(tx.now))
+    }
+
+    wave.rolled_back = Stamp.of(tx)
     state.waves.put(name.text, wave)
     http.json_of(200, view(state, name.text, wave))
   })
