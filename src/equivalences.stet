@@ -76,6 +76,17 @@ fn require_resource(state: State, company: Company, name: Str) {
 fn withdraw(caller: SignedIn<Text>, request: Request, source: WithSlashes) -> Response {
   database.write(request, caller, (state, _) => {
     if not state.equivalences.has(source.text) { fail error.not_found() }
+
+    // Without it, those moves would have made a gain and a loss that nobody accepted.
+    if state.waves.all_with_key(it => it.relies_on, source.text).limit(1).keys().first()
+        is some(wave) {
+      fail refusals.conflict(
+        "equivalence_in_use",
+        `The wave {wave} relied on this equivalence. Roll it back first.`,
+        [("wave", wave)],
+      )
+    }
+
     state.equivalences.remove(source.text)
     http.empty(204)
   })

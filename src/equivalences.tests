@@ -1,5 +1,8 @@
 import server/scenarios
-import ./helpers { ada, equate, equate_sample, load, load_sample, refusal, resources, with_server }
+import ./helpers {
+  ada, equate, equate_sample, load, load_sample, move_sample, pair_sample, refusal, resources,
+  undo_wave, with_server,
+}
 
 with scenarios
 
@@ -39,5 +42,20 @@ test "a resource has at most one equivalent, and has to exist" {
     both = `{"pairs":[{"source":"ci","target":"docs"},{"source":"wiki","target":"docs"}]}`
     expect refusal(ada().post("/equivalences", both)) == "409 already_equivalent"
     expect ada().get("/equivalences").int_at("items.size") == 1
+  })
+}
+
+test "an equivalence that a move relied on stays until that's rolled back" {
+  with_server(() => {
+    pair_sample()
+    move_sample("first")
+    expect refusal(ada().delete("/equivalences/git")) == "409 equivalence_in_use"
+
+    // One that's declared afterward can still be corrected.
+    expect equate("vpn", "prod").status() == 204
+      and ada().delete("/equivalences/vpn").status() == 204
+
+    _ = undo_wave("first")
+    expect ada().delete("/equivalences/git").status() == 204
   })
 }

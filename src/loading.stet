@@ -17,7 +17,7 @@ pub fn add_routes(edit router: http.Router<Text>) {
 type Grants = List<Label> where it.size <= 1_000, "may have at most 1,000 resources"
 type Memberships = List<Label> where it.size <= 200, "may have at most 200 groups"
 
-data GroupEntry { name: Label, grants: Grants }
+data GroupEntry { name: Label, grants: Grants, accept_for_moved: Bool = false }
 data UserEntry { id: Label, username: Username, groups: Memberships = [], grants: Grants = [] }
 
 type GroupEntries = List<GroupEntry> where it.size <= 2_000, "may have at most 2,000 groups"
@@ -49,7 +49,21 @@ fn load_batch(
 }
 
 fn load_group(edit state: State, company: Company, entry: GroupEntry) {
-  state.groups.put((company.name, entry.name), Group { grants: tidy(entry.grants) })
+  key: Key = (company.name, entry.name)
+  grants = tidy(entry.grants)
+  known = state.groups.get(key) else return state.groups.insert(key, Group { grants })
+  if known.grants == grants { return }
+
+  // This would change what a move gave someone, or what its rollback would.
+  if state.people.count_by(it => it.moved_through, key) > 0 and not entry.accept_for_moved {
+    fail refusals.conflict(
+      "affects_moved_users",
+      `People have moved into or out of {group}. To change its grants, set accept_for_moved.`,
+      [("group", entry.name)],
+    )
+  }
+
+  state.groups.put(key, Group { ..known, grants })
 }
 
 fn load_user(edit state: State, company: Company, entry: UserEntry, alias_end: Moment) {

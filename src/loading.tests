@@ -1,5 +1,5 @@
 import server/scenarios { kill, start }
-import ./helpers { load, refusal, with_server }
+import ./helpers { load, move_sample, pair_sample, refusal, resources, undo_wave, with_server }
 
 with scenarios
 
@@ -35,5 +35,23 @@ test "a user's groups have to be in their own company, or nothing in the batch i
     expect refusal(reply) == "409 unknown_group" and reply.text_at("about.group") == "eng"
     expect reply.text_at("message") == `The "source" company has no group "eng".`
     expect load("source", `{}`).int_at("users") == 0
+  })
+}
+
+test "a group that people have moved into or out of only changes if that's accepted" {
+  with_server(() => {
+    pair_sample()
+    move_sample("first")
+    wider = `{"groups":[{"name":"field","grants":["leads","docs","payroll"]}]}`
+    expect refusal(load("target", wider)) == "409 affects_moved_users"
+    expect refusal(load("source", `{"groups":[{"name":"sales","grants":["git"]}]}`))
+      == "409 affects_moved_users"
+
+    expect load("target", wider.replace(`"grants"`, `"accept_for_moved":true,"grants"`)).status()
+      == 200
+    expect resources("s3").contains("payroll")
+
+    _ = undo_wave("first")
+    expect load("source", `{"groups":[{"name":"sales","grants":["git"]}]}`).status() == 200
   })
 }

@@ -60,6 +60,7 @@ pub data PersonIndexes {
   group: store.Index<Key>,
   grant: store.Index<Key>,
   wave: store.Index<Text>,
+  moved_through: store.Index<Key>,  // The groups that a move took them out of, or into.
 }
 
 pub PersonIndexes is store.Indexes<Key, Person> {
@@ -69,6 +70,10 @@ pub PersonIndexes is store.Indexes<Key, Person> {
     for name in account.groups { @group.add((account.company.name, name)) }
     for resource in account.grants { @grant.add((resource.company.name, resource.name)) }
     if person.wave() is some(name) { @wave.add(name) }
+    if person.stage is :moved(_, _) {
+      for name in person.loaded.groups { @moved_through.add(("source", name)) }
+      for name in account.groups { @moved_through.add(("target", name)) }
+    }
   }
 }
 
@@ -92,7 +97,23 @@ pub fn Stamp.of(tx: saved_state.Tx) -> Stamp { Stamp { by: tx.user_id, at: tx.no
 
 pub type WaveStatus = planned | moved | rolled_back
 
-pub data Wave { planned: Stamp, moved: Stamp? = none, rolled_back: Stamp? = none }
+pub data Wave {
+  planned: Stamp,
+  moved: Stamp? = none,
+  rolled_back: Stamp? = none,
+  // The source's resources that its moves swapped for their equivalents.
+  swapped: Set<Label> = Set(),
+}
+
+pub data WaveIndexes { relies_on: store.Index<Text> }
+
+pub WaveIndexes is store.Indexes<Text, Wave> {
+  fn add_keys(edit self, _name: Text, wave: Wave) {
+    if wave.status() == :moved {
+      for resource in wave.swapped { @relies_on.add(resource) }
+    }
+  }
+}
 
 pub fn Wave.status(self) -> WaveStatus {
   if @rolled_back is not none {
@@ -126,7 +147,7 @@ pub type State {
     store.Table(),
   // By the source's group.
   pub pairings: store.Table<Text, Pairing> = store.Table(),
-  pub waves: store.Table<Text, Wave> = store.Table(),
+  pub waves: store.Table<Text, Wave, store.InMemory, WaveIndexes> = store.Table(),
   // By wave and person's id, once the wave has moved.
   pub reports: store.Table<(Text, Text), MoveReport> = store.Table(),
 }

@@ -141,7 +141,9 @@ fn release(edit state: State, key: Key, wave: Str) {
 fn run(caller: SignedIn<Text>, request: Request, name: WithSlashes) -> Response {
   database.write(request, caller, (state, tx) => {
     var wave = planned_wave(state, name.text)
-    for key in state.people_in(name.text) {
+    people = state.people_in(name.text)
+    wave.swapped = swapped_resources(state, people)
+    for key in people {
       report = moves.move_across(edit state, key, names.alias_end(tx.now))
       state.reports.insert((name.text, key.1), report)
     }
@@ -150,6 +152,18 @@ fn run(caller: SignedIn<Text>, request: Request, name: WithSlashes) -> Response 
     state.waves.put(name.text, wave)
     http.json_of(200, view(state, name.text, wave))
   })
+}
+
+// The source's resources that these people hold, and that have an equivalent.
+fn swapped_resources(state: State, people: [Key]) -> Set<Label> {
+  var groups = Set<Label>(), resources = Set<Label>()
+  for (_, person) in state.people.get_all(people) {
+    groups.extend(person.loaded.groups)
+    for grant in person.loaded.grants { resources.add(grant.name) }
+  }
+
+  for group in groups { resources.extend(state.group(:source, group).grants) }
+  resources.filter(name => state.equivalences.has(name))
 }
 
 // The wave stays as a record, and its people are free to join another.
