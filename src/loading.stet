@@ -6,6 +6,7 @@ import server/http { Request, Response, SignedIn, WithSlashes }
 import server/verbs { Verbs }
 import ./names
 import ./refusals
+import ./retirement
 import ./state { Account, database, Group, Key, Person, State }
 import ./terms { Company, folded, Label, Resource, tidy, Username }
 
@@ -77,15 +78,20 @@ fn load_user(edit state: State, company: Company, entry: UserEntry, alias_end: M
     grants: tidy(entry.grants).map(name => Resource { company, name }),
   }
 
-  names.assign(edit state, company, loaded.username, key)
-  known = state.people.get(key) else return state.people.insert(key, Person { loaded })
-  if known.loaded == loaded { return }
-  if known.stage is :moved(_, _) { fail refusals.has_moved(entry.id) }
-  if known.loaded.username != loaded.username {
-    names.keep_as_alias(edit state, known.loaded, alias_end)
+  var person = state.people.get(key) else Person { loaded }
+  if person.stage is :moved(_, _) {
+    if person.loaded == loaded { return }
+    fail refusals.has_moved(entry.id)
   }
 
-  state.people.put(key, Person { ..known, loaded })
+  retirement.require_no_retired_group(state, loaded)
+  names.assign(edit state, company, loaded.username, key)
+  if person.loaded.username != loaded.username {
+    names.keep_as_alias(edit state, person.loaded, alias_end)
+  }
+
+  person.loaded = loaded
+  state.people.put(key, person)
 }
 
 // Their names stay theirs, and no longer lead to anyone.

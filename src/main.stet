@@ -16,6 +16,7 @@ import ./names
 import ./pairings
 import ./proposals
 import ./refusals
+import ./retirement
 import ./state { database }
 import ./waves
 
@@ -29,6 +30,7 @@ fn add_routes(edit router: http.Router<Text>) {
   clashes.add_routes(edit router)
   waves.add_routes(edit router)
   decisions.add_routes(edit router)
+  retirement.add_routes(edit router)
   router.health("/healthz", () => true)
 }
 

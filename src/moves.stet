@@ -2,6 +2,7 @@
 import ./access { Difference }
 import ./names
 import ./refusals
+import ./retirement
 import ./state { Account, Decision, Key, MoveReport, Person, State }
 import ./terms { in_order, Label, tidy }
 
@@ -81,6 +82,7 @@ pub fn move_back(edit state: State, key: Key, alias_end: Moment) {
   person = state.people.get(key) else panic("someone in a wave doesn't exist")
   :moved(_, account) = person.stage else panic("someone in a moved wave hasn't moved")
 
+  retirement.require_no_retired_group(state, person.loaded)
   names.assign(edit state, person.loaded.company, person.loaded.username, key)
   names.keep_as_alias(edit state, account, alias_end)
   state.people.put(key, Person { ..person, stage: :unplanned })

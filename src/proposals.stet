@@ -28,7 +28,8 @@ data Proposal is Json {
 fn list(_: SignedIn<Text>, request: Request, wanted: Wanted) -> Page<Proposal> {
   database.read(request, state => {
     groups = state.groups.all().under("source")
-    Page.of(groups.page(wanted.from, wanted.limit, ((_, source), _) => {
+    Page.of(groups.page(wanted.from, wanted.limit, ((_, source), group) => {
+      if group.retired is not none { return none }
       some(Proposal {
         source,
         members: state.member_count(:source, source),

@@ -69,3 +69,14 @@ fn is_with_wave(state: State, person: Person) -> Bool {
     :moved(wave, _) => state.waves.get(wave)?.status() == :moved
   }
 }
+
+pub fn retired_groups_are_empty(before: State, after: State) -> Bool {
+  none_left_behind = after.groups.all_changes(before.groups, (key, _, group) => {
+    group?.retired is none or after.people.count_by(it => it.group, key) == 0
+  })
+
+  none_left_behind and after.people.all_changes(before.people, (_, _, person) => {
+    account = person?.account() else return true
+    account.groups.all(name => after.groups.get((account.company.name, name))?.retired is none)
+  })
+}

@@ -116,3 +116,20 @@ test "a move and its rollback leave the old account as it was" {
 
   expect broken == "a move and its rollback leave the old account as it was"
 }
+
+test "nobody is in a retired group" {
+  (eng, member) =
+    (Group { grants: [] }, Person { loaded: Account { ..named(:source, "ann"), groups: ["eng"] } })
+  var in_use = with_ann(), retired = with_ann()
+  in_use.groups.insert(("source", "eng"), eng)
+  in_use.people.put(ann, member)
+  retired.groups.insert(("source", "eng"), Group { ..eng, retired: stamp })
+
+  rule = "nobody is in a retired group"
+  expect broken_by(in_use, state => state.groups.put(("source", "eng"), Group {
+    ..eng,
+    retired: stamp,
+  })) == rule
+
+  expect broken_by(retired, state => state.people.put(ann, member)) == rule
+}

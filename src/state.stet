@@ -9,7 +9,7 @@ import ./terms { Company, Label, Resource }
 pub type Key = (Text, Text)
 
 // A group only grants resources of its own company.
-pub data Group { grants: List<Label> }
+pub data Group { grants: List<Label>, retired: Stamp? = none }
 
 pub data GroupIndexes { grant: store.Index<Key> }
 
@@ -193,6 +193,7 @@ pub State is saved_state.Stored {
     proved require kept_old_accounts
 
     tx.guard_rule("a wave's people move together", rules.waves_move_whole(before, after))
+    tx.guard_rule("nobody is in a retired group", rules.retired_groups_are_empty(before, after))
   }
 }
 

@@ -1,0 +1,61 @@
+import tasks
+import server/scenarios { Reply }
+import ./helpers {
+  ada, load, move_sample, pair_sample, plan_wave, refusal, rule_on, run_wave, undo_wave, who_is,
+  with_server,
+}
+
+with scenarios
+
+fn retire_group(name: Str) -> Reply { ada().put("/old-groups/{name}/retirement", "") }
+
+fn move_everyone() {
+  pair_sample()
+  move_sample("first")
+  _ = plan_wave("second", ["s2"])
+  _ = rule_on("second", `{"user":"s2","accept_gains":["target:prod"]}`)
+  expect ada().get("/old-groups?status=ready").json_at("items") == "[]"
+  expect refusal(retire_group("eng")) == "409 group_in_use"
+  expect run_wave("second").status() == 200
+}
+
+test "a group is ready to retire once its last member has moved, and until one comes back" {
+  with_server(() => {
+    move_everyone()
+    expect ada().get("/old-groups?status=ready").json_at("items.0")
+      == `{"name":"eng","status":"ready","members":0,"needed_to_roll_back":["first","second"]}`
+
+    _ = undo_wave("first")
+    expect ada().get("/old-groups").json_at("items.0")
+      == `{"name":"eng","status":"in_use","members":1,"needed_to_roll_back":["second"]}`
+  })
+}
+
+test "nobody is loaded or rolled back into a retired group, until it's reinstated" {
+  with_server(() => {
+    move_everyone()
+    expect retire_group("sales").status() == 204 and retire_group("field").status() == 404
+    pair_sample()
+    expect ada().get("/old-groups?status=retired").text_at("items.0.retired.by") == "ada"
+    expect ada().get("/proposals").int_at("items.size") == 1
+
+    newcomer = `{"users":[{"id":"s4","username":"di","groups":["sales"]}]}`
+    expect refusal(load("source", newcomer)) == "409 group_retired"
+    expect refusal(undo_wave("first")) == "409 group_retired"
+    expect who_is("target", "jsmith-2") == "current s1"
+
+    expect ada().delete("/old-groups/sales/retirement").status() == 204
+    expect undo_wave("first").status() == 200
+  })
+}
+
+test "of a retirement and a rollback at the same time, only one happens" {
+  with_server(() => {
+    move_everyone()
+    replies = simulate(only: [], () => {
+      tasks.map_index(2, at => if at == 0 { retire_group("eng") } else { undo_wave("first") })
+    })
+
+    expect replies.count(reply => reply.status() == 409) == 1
+  })
+}
