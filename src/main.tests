@@ -1,6 +1,12 @@
 // Tests of the server as a whole. Each feature's own scenes are beside its module.
-import server/scenarios { anonymous }
-import ./helpers { administrator, with_server }
+import tasks
+import server/access_test { Customer }
+import server/request_search
+import server/scenarios { anonymous, Reply }
+import ./helpers {
+  ada, administrator, load, move_sample, pair_sample, plan_wave, resources, rule_on, run_wave,
+  undo_wave, who_is, with_server,
+}
 
 with scenarios
 
@@ -10,4 +16,107 @@ test "only an administrator gets in" {
     expect administrator("eve").post("/directories/source", `{}`).status() == 401
     expect administrator("max").post("/directories/source", `{}`).status() == 200
   })
+}
+
+// Where the people of `move_sample` are, by every sign of it.
+fn whereabouts() -> List<Text> {
+  [
+    ada().get("/waves/first").text_at("status"),
+    ada().get("/users/source/s1").text_at("company"),
+    ada().get("/users/source/s3").text_at("company"),
+    who_is("source", "jsmith"),
+    who_is("source", "cy"),
+  ]
+}
+
+const at_home: List<Text> = ["source", "source", "current s1", "current s3"]
+const across: List<Text> = ["target", "target", "alias s1", "alias s3"]
+
+fn send_once(path: Str) -> Reply { ada().with_header("idempotency-key", "once").post(path, "") }
+
+test "whatever fails, a wave moves whole or not at all, and a retry finishes it" {
+  with_server(() => {
+    pair_sample()
+    _ = plan_wave("first", ["s1", "s3"])
+    _ = rule_on("first", `{"user":"s1","accept_gains":["target:prod"],"keep":["target:docs"]}`)
+    reply = simulate(() => send_once("/waves/first/run"))
+
+    found = whereabouts()
+    expect found == ["moved"] + across
+      or (reply.end is not :status(200) and found == ["planned"] + at_home)
+    expect send_once("/waves/first/run").status() == 200 and whereabouts() == ["moved"] + across
+  })
+}
+
+test "whatever fails, a wave is rolled back whole or not at all, and a retry finishes it" {
+  with_server(() => {
+    pair_sample()
+    move_sample("first")
+    reply = simulate(() => send_once("/waves/first/rollback"))
+
+    found = whereabouts()
+    expect found == ["rolled_back"] + at_home
+      or (reply.end is not :status(200) and found == ["moved"] + across)
+    expect send_once("/waves/first/rollback").status() == 200
+    expect whereabouts() == ["rolled_back"] + at_home
+  })
+}
+
+test "a group that's widened while a wave runs gives its people nothing" {
+  with_server(() => {
+    pair_sample()
+    before = resources("s3")
+    _ = plan_wave("first", ["s3"])
+    wider = `{"groups":[{"name":"field","grants":["leads","docs","payroll"]}]}`
+    replies = simulate(only: [], () => {
+      tasks.map_index(2, at => if at == 0 { run_wave("first") } else { load("target", wider) })
+    })
+
+    expect replies.map(reply => reply.status()).sorted() == [200, 409]
+    expect resources("s3") == before
+  })
+}
+
+// Takes two people through every stage, for the next two tests to copy its requests. They call it
+// for two "customers", who here share the one merger, so each `@` becomes the customer's name.
+fn set_up(name: Str) -> Customer {
+  script = `
+    POST /directories/source {"groups":[{"name":"@-eng","grants":["@-git"]},{"name":"@-idle","grants":[]}]}
+    POST /directories/source {"users":[{"id":"@-1","username":"@","groups":["@-eng"],"grants":["@-vpn"]}]}
+    POST /directories/source {"users":[{"id":"@-2","username":"@-bo"},{"id":"@-3","username":"@-cy"}]}
+    POST /directories/target {"groups":[{"name":"@-dev","grants":["@-code","@-prod"]}]}
+    POST /directories/target {"users":[{"id":"@-1","username":"@"},{"id":"@-3","username":"@-cy"}]}
+    POST /equivalences {"pairs":[{"source":"@-git","target":"@-code"},{"source":"@-vpn","target":"@-prod"}]}
+    DELETE /equivalences/@-vpn
+    PUT /pairings/@-eng {"target":"@-dev"}
+    PUT /users/source/@-1/new-name {"username":"@-new"}
+    PUT /old-groups/@-idle/retirement
+    POST /waves {"name":"@-trial","users":["@-2"]}
+    POST /waves/@-trial/run
+    POST /waves/@-trial/rollback
+    POST /waves {"name":"@-first","users":["@-1","@-2"]}
+    POST /waves/@-first/decisions {"decisions":[{"user":"@-1","accept_gains":["target:@-prod"]}]}
+    DELETE /waves/@-first/users/@-2
+    POST /waves/@-first/run
+    POST /waves {"name":"@-second","users":["@-2"]}
+    GET /proposals/@-eng/@-dev
+    GET /directories/source/names/@
+    `
+
+  for line in script.replace("@", name).lines() {
+    words = line.words().list()
+    expect ada().call(words[0], words[1], words.get(2) else "").status() < 300
+  }
+
+  Customer { people: [ada(), administrator("max")] }
+}
+
+test "every route turns away a stranger" {
+  set_time_limit(5m)
+  access_test.run(with_server, set_up, [:shared("/*")])
+}
+
+// This fails if a generated request breaks one of `State.rules`, panics or gets a 500.
+test "no sequence of requests breaks a rule" (seed: request_search.Seed) {
+  request_search.run(with_server, seed, set_up)
 }
