@@ -90,7 +90,10 @@ fn Model.apply(edit self, step: Step) {
   match step {
     :grant(side, team, things) => {
       group = json.object().put("name", team.name).put("grants", things.map(thing => "{thing}"))
-      if is_done(load(side.name, batch("groups", group.finish()))) {
+      reply = load(side.name, batch("groups", group.finish()))
+      if things.size > 1_000 {
+        expect reply.status() == 400
+      } else if is_done(reply) {
         @grants["{side}:{team}"] = things.map(thing => "{side}:{thing}")
       }
     }
@@ -131,7 +134,13 @@ fn Model.enroll(edit self, who: Who, handle: Handle, teams: [Team], things: [Thi
     .put("groups", teams.map(team => "{team}"))
     .put("grants", things.map(thing => "{thing}"))
 
-  if not is_done(load("source", batch("users", user.finish()))) { return }
+  reply = load("source", batch("users", user.finish()))
+  if teams.size > 200 or things.size > 1_000 {
+    expect reply.status() == 400
+    return
+  }
+
+  if not is_done(reply) { return }
   home = Holdings {
     groups: teams.map(team => "source:{team}"),
     own: things.map(thing => "source:{thing}"),
