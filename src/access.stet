@@ -28,7 +28,6 @@ pub fn merged(state: State, resource: Resource) -> Resource {
 
 pub data Difference { gains: Set<Resource>, losses: Set<Resource> }
 
-pub fn difference(state: State, from: Account, to: Account) -> Difference {
-  (had, has) = (resources_of(state, from), resources_of(state, to))
+pub fn difference(had: Set<Resource>, has: Set<Resource>) -> Difference {
   Difference { gains: has.difference(had), losses: had.difference(has) }
 }

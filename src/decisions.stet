@@ -34,6 +34,7 @@ fn decide_all(
   refusals.require_no_repeats(decided.decisions.map(entry => Text(entry.user)))
   database.write(request, caller, (state, tx) => {
     _ = waves.planned_wave(state, name.text)
+    waves.require_manageable(state, name.text)
     for entry in decided.decisions { decide(edit state, name.text, entry, tx.user_id) }
     http.empty(204)
   })

@@ -21,6 +21,15 @@ import ./state { database }
 import ./waves
 
 fn add_routes(edit router: http.Router<Text>) {
+  // A batch or a wave is one change to the store, and a large one needs more than the usual second.
+  router.with(
+    http.Options { cpu: 60s, time_limit: 2m, memory: 1 << 30 },
+    group => add_administrators_routes(edit group),
+  )
+  router.health("/healthz", () => true)
+}
+
+fn add_administrators_routes(edit router: http.Router<Text>) {
   loading.add_routes(edit router)
   directories.add_routes(edit router)
   names.add_routes(edit router)
@@ -31,7 +40,6 @@ fn add_routes(edit router: http.Router<Text>) {
   waves.add_routes(edit router)
   decisions.add_routes(edit router)
   retirement.add_routes(edit router)
-  router.health("/healthz", () => true)
 }
 
 fn main() {

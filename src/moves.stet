@@ -12,7 +12,8 @@ pub data Outlook { account: Account, difference: Difference, unaccepted: Differe
 // It's worked out afresh each time, since groups, pairings and equivalences can change after a wave
 // is planned.
 pub fn outlook(state: State, person: Person, decision: Decision) -> Outlook {
-  kept = decision.kept.intersection(access.resources_of(state, person.loaded))
+  had = access.resources_of(state, person.loaded)
+  kept = decision.kept.intersection(had)
   account = Account {
     company: :target,
     username: person.new_name else panic("someone in a wave has no new name"),
@@ -21,7 +22,7 @@ pub fn outlook(state: State, person: Person, decision: Decision) -> Outlook {
     grants: in_order(access.held_directly(state, person.loaded).union(kept)),
   }
 
-  difference = access.difference(state, person.loaded, account)
+  difference = access.difference(had, access.resources_of(state, account))
   unaccepted = Difference {
     gains: difference.gains.difference(decision.accepted_gains),
     losses: difference.losses.difference(decision.accepted_losses),

@@ -85,10 +85,34 @@ fn plan(caller: SignedIn<Text>, request: Request, new: NewWave) -> Response {
     }
 
     for id in new.users { enlist(edit state, id, new.name) }
+    require_manageable(state, new.name)
     wave = Wave { planned: Stamp.of(tx) }
     state.waves.insert(new.name, wave)
     http.json_of(201, view(state, new.name, wave))
   })
+}
+
+// One person has at most 401,000, so everyone fits in some wave.
+const max_grants = 500_000
+
+// The work of a wave grows with its people's grants, in their old groups and their new ones. Groups
+// and pairings can change, so this is tested again before that work is done.
+pub fn require_manageable(state: State, wave: Str) {
+  var total = 0
+  for row in state.people.all_with_key(it => it.wave, wave) {
+    account = row.value().loaded
+    total += account.grants.size
+      + account.groups.sum(name => state.group(:source, name).grants.size)
+      + moves.partners(state, account.groups).sum(name => state.group(:target, name).grants.size)
+
+    if total > max_grants {
+      fail refusals.conflict(
+        "wave_too_large",
+        `The people of {wave} have over 500,000 grants between them. Split them into smaller waves.`,
+        [("wave", wave)],
+      )
+    }
+  }
 }
 
 // Their name in the target is reserved now, so that no clash can come up before the wave runs.
@@ -141,6 +165,7 @@ fn release(edit state: State, key: Key, wave: Str) {
 fn run(caller: SignedIn<Text>, request: Request, name: WithSlashes) -> Response {
   database.write(request, caller, (state, tx) => {
     var wave = planned_wave(state, name.text)
+    require_manageable(state, name.text)
     people = state.people_in(name.text)
     wave.swapped = swapped_resources(state, people)
     for key in people {
