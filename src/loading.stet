@@ -56,7 +56,7 @@ fn load_group(edit state: State, company: Company, entry: GroupEntry) {
   if known.grants == grants { return }
 
   // This would change what a move gave someone, or what its rollback would.
-  if state.people.count_by(it => it.moved_through, key) > 0 and not entry.accept_for_moved {
+  if not entry.accept_for_moved and not state.waves_through(company, entry.name).is_empty() {
     fail refusals.conflict(
       "affects_moved_users",
       `People have moved into or out of {group}. To change its grants, set accept_for_moved.`,

@@ -30,16 +30,11 @@ data OldGroup is Json {
 }
 
 fn view(state: State, name: Str, group: Group) -> OldGroup {
-  var waves = Set<Text>()
-  for row in state.people.all_with_key(it => it.moved_through, ("source", name)) {
-    if row.value().wave() is some(wave) { waves.add(wave) }
-  }
-
   OldGroup {
     name,
     status: status_of(state, name, group),
     members: state.member_count(:source, name),
-    needed_to_roll_back: waves.keys().sorted(),
+    needed_to_roll_back: state.waves_through(:source, name),
     retired: group.retired,
   }
 }

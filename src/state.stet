@@ -60,7 +60,8 @@ pub data PersonIndexes {
   group: store.Index<Key>,
   grant: store.Index<Key>,
   wave: store.Index<Text>,
-  moved_through: store.Index<Key>,  // The groups that a move took them out of, or into.
+  // The company and name of each group that a move took them out of or into, and then the wave.
+  moved_through: store.Index<(Text, Text, Text)>,
 }
 
 pub PersonIndexes is store.Indexes<Key, Person> {
@@ -70,9 +71,9 @@ pub PersonIndexes is store.Indexes<Key, Person> {
     for name in account.groups { @group.add((account.company.name, name)) }
     for resource in account.grants { @grant.add((resource.company.name, resource.name)) }
     if person.wave() is some(name) { @wave.add(name) }
-    if person.stage is :moved(_, _) {
-      for name in person.loaded.groups { @moved_through.add(("source", name)) }
-      for name in account.groups { @moved_through.add(("target", name)) }
+    if person.stage is :moved(wave, _) {
+      for name in person.loaded.groups { @moved_through.add(("source", name, wave)) }
+      for name in account.groups { @moved_through.add(("target", name, wave)) }
     }
   }
 }
@@ -163,6 +164,18 @@ pub fn State.member_count(self, company: Company, group: Str) -> Int {
 
 pub fn State.people_in(self, wave: Str) -> List<Key> {
   @people.all_with_key(it => it.wave, wave).keys()
+}
+
+// The waves that took someone out of or into this group, and haven't been rolled back. It reads one
+// person of each wave.
+pub fn State.waves_through(self, company: Company, group: Str) -> List<Text> {
+  var waves = List<Text>()
+  loop {
+    moved = @people.all_by(it => it.moved_through).under((company.name, group))
+    later = moved.after((company.name, group, waves.last() else "")).limit(1).values()
+    person = later.first() else return waves
+    waves.push(person.wave() else panic("someone who has moved has no wave"))
+  }
 }
 
 pub State is store.Tables
