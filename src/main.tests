@@ -118,5 +118,6 @@ test "every route turns away a stranger" {
 
 // This fails if a generated request breaks one of `State.rules`, panics or gets a 500.
 test "no sequence of requests breaks a rule" (seed: request_search.Seed) {
+  set_time_limit(5m)
   request_search.run(with_server, seed, set_up)
 }

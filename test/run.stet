@@ -1,0 +1,107 @@
+// Runs a large merger through the built server, with the largest batches and the largest wave that
+// the limits allow, and kills the server before rolling that wave back.
+import exec
+import json
+import settings
+import web
+
+const token = "only-for-this-test-0123456789"
+const group_count = 2_000
+const user_count = 20_000
+const batch_size = 2_000
+const wave_size = 1_000
+
+// Ten groups of 25 grants, on both sides, bring the wave to its limit of 500,000.
+const groups_each = 10
+const grants_each = 25
+
+// Starts the server, and waits until it says that it's ready.
+fn start() -> exec.Child {
+  program = settings.program("PROGRAM") else panic("PROGRAM isn't set")
+  tokens = exec.Variable { name: "ADMIN_TOKENS", value: "ada:{token}" }
+  options = exec.Start { output: :pipe, env: [tokens], overrides: exec.any_environment() }
+  :started(server) = exec.start(program, options) else panic("the server didn't start")
+  if Exec.stream(server, :output)?.next() is none { panic("the server didn't start") }
+  server
+}
+
+fn send(api: web.Client, method: Str, path: Url, body: Str = `{}`) {
+  _ = api.request(path, web.Request { method, body: :bytes("application/json", body) })
+}
+
+fn fetch(api: web.Client, path: Url) -> json.Doc { json.parse(api.get(path).body) }
+
+fn batch(name: Str, entries: [Text]) -> Text { "\{\"{name}\":[{entries.join(",")}]}" }
+
+// Both companies get the same directory, so every name clashes. Each group shares most of its
+// resources with its neighbors.
+fn load(api: web.Client, company: Str) {
+  groups = List.filled_by(group_count, at => {
+    grants = List.filled_by(grants_each, offset => "r{(at + offset) % group_count}")
+    Text(json.object().put("name", "g{at}").put("grants", grants).finish())
+  })
+
+  send(api, "POST", "/directories/{company}", batch("groups", groups))
+  for first in 0..user_count by batch_size {
+    users = List.filled_by(batch_size, offset => {
+      at = first + offset
+      memberships = List.filled_by(groups_each, nth => "g{(at + 100 * nth) % 1_000}")
+      Text(
+        json.object()
+          .put("id", "u{at}")
+          .put("username", "n{at}")
+          .put("groups", memberships)
+          .finish()
+      )
+    })
+
+    send(api, "POST", "/directories/{company}", batch("users", users))
+  }
+}
+
+fn pair_by_proposals(api: web.Client) {
+  pairs = List.filled_by(group_count, at => "\{\"source\":\"r{at}\",\"target\":\"r{at}\"}")
+  send(api, "POST", "/equivalences", batch("pairs", pairs))
+
+  var from = ""
+  loop {
+    page = fetch(api, "/proposals?limit=200&from={from}")
+    for proposal in page.at("items").items() {
+      if proposal.at("members").int() == 0 { continue }
+      best = json.object().put("target", proposal.at("candidates").item(0).at("target").text())
+      send(api, "PUT", "/pairings/{proposal.at("source").text()}", best.finish())
+    }
+
+    from = page.at("next").opt_text() else return
+  }
+}
+
+fn check(holds: Bool, what: Literal) {
+  if not holds { panic(what) }
+}
+
+fn main() {
+  url = settings.url("URL") else panic("URL isn't set")
+  api = web.Client { site: web.site(url), auth: web.bearer_from_secret(token, url), timeout: 2m }
+  var server = start()
+  for company in ["source", "target"] { load(api, company) }
+  pair_by_proposals(api)
+
+  before = fetch(api, "/users/source/u999").at("resources").json()
+  wave = json.object().put("name", "big").put("users", List.filled_by(wave_size, at => "u{at}"))
+  send(api, "POST", "/waves", wave.finish())
+  send(api, "POST", "/waves/big/run")
+
+  _ = exec.stop(server, :kill, 0s)
+  server = start()
+  moved = fetch(api, "/users/source/u999")
+  check(moved.at("username").text() == "n999-2", "the move is lost")
+  check(moved.at("resources").json() == before, "the move changed someone's resources")
+
+  needed = fetch(api, "/old-groups?limit=200").at("items").item(0).at("needed_to_roll_back")
+  check(needed.json() == `["big"]`, "the old group doesn't list the wave")
+
+  send(api, "POST", "/waves/big/rollback")
+  check(fetch(api, "/users/source/u999").at("username").text() == "n999", "the rollback is lost")
+  check(exec.stop(server, :term, 10s) is :exited(0), "the server didn't stop cleanly")
+}
