@@ -3,17 +3,57 @@
 import ./state { Account, State }
 import ./terms { Company, Resource }
 
+// The meaning of "their set of resources", for claims.
+pub spec fn reaches(state: State, account: Account, resource: Resource) -> Bool {
+  holds(state, account, resource)
+    or any group in account.groups { gives(state, account.company, group, resource) }
+}
+
+pub spec fn holds(state: State, account: Account, resource: Resource) -> Bool {
+  any grant in account.grants { counts_as(state, grant.company, grant.name, resource) }
+}
+
+pub spec fn gives(state: State, company: Company, group: Str, resource: Resource) -> Bool {
+  state.groups.row((company.name, group)) is some(row)
+    and any name in row.grants { counts_as(state, company, name, resource) }
+}
+
+pub spec fn counts_as(state: State, company: Company, name: Str, resource: Resource) -> Bool {
+  if company == :source and state.equivalences.row(name) is some(equivalence) {
+    resource.company == :target and resource.name == equivalence.target
+  } else {
+    resource.company == company and resource.name == name
+  }
+}
+
 pub fn resources_of(state: State, account: Account) -> Set<Resource> {
+  claim every resource: Resource { result.has(resource) == reaches(state, account, resource) }
+
   var resources = held_directly(state, account)
-  for name in account.groups { resources.add_all(granted_by(state, account.company, name)) }
+  for at, name in account.groups {
+    invariant every resource: Resource {
+      resources.has(resource)
+        == (holds(state, account, resource)
+          or any group in account.groups[..at] { gives(state, account.company, group, resource) })
+    }
+
+    resources.add_all(granted_by(state, account.company, name))
+  }
+
   resources
 }
 
 pub fn held_directly(state: State, account: Account) -> Set<Resource> {
+  claim every resource: Resource { result.has(resource) == holds(state, account, resource) }
+
   Set.of(account.grants.map(resource => merged(state, resource)))
 }
 
 pub fn granted_by(state: State, company: Company, group: Str) -> Set<Resource> {
+  claim every resource: Resource {
+    result.has(resource) == gives(state, company, group, resource)
+  }
+
   Set.of(state.group(company, group).grants.map(name => merged(state, Resource { company, name })))
 }
 

@@ -40,7 +40,16 @@ fn load_batch(
 
   database.write(request, caller, (state, tx) => {
     for group in batch.groups { load_group(edit state, company, group) }
+    spec at_start = state.people
     for user in batch.users {
+      invariant every key: Key {
+        if at_start.row(key) is some(was) {
+          state.people.row(key) is some(now)
+            and now.stage == was.stage
+            and (now.loaded == was.loaded or was.stage is not :moved(_, _))
+        }
+      }
+
       load_user(edit state, company, user, names.alias_end(tx.now))
     }
 

@@ -4,7 +4,7 @@ import ./names
 import ./refusals
 import ./retirement
 import ./state { Account, Decision, Key, MoveReport, Person, State }
-import ./terms { in_order, Label, tidy }
+import ./terms { Resource, in_order, Label, tidy }
 
 // What moving someone now would do.
 pub data Outlook { account: Account, difference: Difference, unaccepted: Difference }
@@ -12,6 +12,18 @@ pub data Outlook { account: Account, difference: Difference, unaccepted: Differe
 // It's worked out afresh each time, since groups, pairings and equivalences can change after a wave
 // is planned.
 pub fn outlook(state: State, person: Person, decision: Decision) -> Outlook {
+  // It shows every difference and nothing else, and holds back just those that aren't accepted.
+  claim every resource: Resource {
+    before = access.reaches(state, person.loaded, resource)
+    after = access.reaches(state, result.account, resource)
+    result.difference.gains.has(resource) == (after and not before)
+      and result.difference.losses.has(resource) == (before and not after)
+      and result.unaccepted.gains.has(resource)
+        == (after and not before and not decision.accepted_gains.has(resource))
+      and result.unaccepted.losses.has(resource)
+        == (before and not after and not decision.accepted_losses.has(resource))
+  }
+
   had = access.resources_of(state, person.loaded)
   kept = decision.kept.intersection(had)
   account = Account {
@@ -49,6 +61,23 @@ pub fn Outlook.report(self, person: Person, decision: Decision) -> MoveReport {
 
 // Fails if their resources would change in a way that nobody has accepted.
 pub fn move_across(edit state: State, key: Key, alias_end: Moment) -> MoveReport {
+  claim if succeeds {
+    (old state).people.row(key) is some(was)
+      and was.stage is :planned(_, decision)
+      and state.people.row(key) is some(now)
+      and now.stage is :moved(_, account)
+      and every resource: Resource {
+        match (
+          access.reaches(old state, was.loaded, resource),
+          access.reaches(state, account, resource),
+        ) {
+          (false, true) => decision.accepted_gains.has(resource)
+          (true, false) => decision.accepted_losses.has(resource)
+          else => true
+        }
+      }
+  }
+
   person = state.people.get(key) else panic("someone in a wave doesn't exist")
   :planned(wave, decision) = person.stage else panic("someone in a planned wave has moved")
   move = outlook(state, person, decision)

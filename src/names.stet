@@ -63,6 +63,11 @@ fn resolve(_: SignedIn<Text>, request: Request, company: Company, name: WithSlas
 }
 
 fn look_up(state: State, company: Company, name: Str, now: Moment) -> Resolved {
+  // Whether it's in use or an alias, a name only ever leads to its owner.
+  claim if succeeds {
+    state.names.row((company.name, name))?.owner == (result.user.origin, result.user.id)
+  }
+
   held = error.found(state.names.get((company.name, name)))
   person = state.people.get(held.owner) else fail retired()
   user = user_view(held.owner, person)

@@ -168,7 +168,12 @@ fn run(caller: SignedIn<Text>, request: Request, name: WithSlashes) -> Response 
     require_manageable(state, name.text)
     people = state.people_in(name.text)
     wave.swapped = swapped_resources(state, people)
+    spec at_start = state.people
     for key in people {
+      invariant every other: Key {
+        state.people.row(other)?.loaded == at_start.row(other)?.loaded
+      }
+
       report = moves.move_across(edit state, key, names.alias_end(tx.now))
       state.reports.insert((name.text, key.1), report)
     }
