@@ -48,7 +48,11 @@ fn main() {
   port = settings.port("PORT") else 8080
   administrators = config.tokens_from_env("ADMIN_TOKENS")
   alias_policy = names.alias_policy_from_env()
-  http_config = http.Config { max_body: 2 << 20 }
+  http_config = http.Config {
+    max_body: 2 << 20,
+    // The log says which administrator made each write, and to what.
+    logged_params: ["company", "origin", "id", "name", "source"],
+  }
 
   // Check the settings first, since opening the data may upgrade it, and that can't be undone.
   http_config.validate(host)
