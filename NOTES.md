@@ -8,6 +8,8 @@ SPEC.md is a short brief. These are the readings that the program takes, until t
 - **Can one human have an account in both companies?** They count as two people. Accounts are never joined, since that would widen both.
 - **Can a group contain a group?** No. Flatten nested groups before loading them.
 - **Can one resource be equivalent to several?** No. Two resources with one equivalent would give the holders of each the other's access.
+- **Is a retired name barred in both companies?** A name that the service suggests or an administrator chooses has to be free in both. A loaded name only has to be free in its own company, since that company has already given it out.
+- **Who manages a person after their move?** The service keeps the account that the move made, and can't edit it, short of rolling the wave back or removing the person. Leave moved people out of later loads of the target. It pushes nothing to a real directory.
 
 ## Rules that must always hold
 1. Moving me leaves my resources exactly the same, apart from the gains and losses that an administrator accepted for me.
@@ -16,3 +18,19 @@ SPEC.md is a short brief. These are the readings that the program takes, until t
 4. A wave moves all of its people or none, and rolling it back gives each of them their old name, groups and grants.
 5. A group that still has a member is never called ready to retire, and nobody is ever in a retired group.
 6. Only an administrator can see or change anything.
+
+## Other rules
+- A load replaces the groups and users that it names, and leaves the rest. It's saved whole or not at all. Groups are never removed, but can be emptied.
+- An id stands for one person for good. Loading it with another username renames them, and loading it after they were removed brings the same person back.
+- Usernames are stored in lower case, and match whatever their case or Unicode composition. Letters that only look alike count as different. All other names are compared exactly.
+- Any name that someone stops using, by a rename, a move or a rollback, becomes an alias in the company where they used it. The names of someone who's removed are retired at once.
+- In a clash it's the source's person who gets a new name: the first free one of NAME-2, NAME-3 and so on. A reserved name stays theirs for good, even if it's never used, and a later rename in the source doesn't change it.
+- Resources that only share a name aren't equivalent. Both resources of an equivalence have to be granted somewhere in their directories.
+- Overlap is the resources that two groups share, over those that either grants. A tie goes to the group that adds fewer, and then to the first by name. Groups that share nothing aren't proposed.
+- Several source groups may be paired with one target group. An unpaired group's resources count as losses.
+- A person is in one wave at a time. A wave runs once, and can be rolled back at any time and in any order. It then stays as a record, and its people need a new wave and new decisions.
+- A decision replaces the last one about that person, and is refused if any of it doesn't apply to the move as it stands. A resource that's revoked before the wave runs isn't kept.
+- While someone is moved, loading them with different details is refused, and so is withdrawing an equivalence that their wave relied on. Changing the grants of a group that they left or joined needs `"accept_for_moved": true` on that group.
+- A wave can't be rolled back while a group that its people would return to is retired.
+- A request has at most 2 MiB, 2,000 groups, 2,000 users or 5,000 equivalences. A name has at most 200 bytes. A user lists at most 200 groups, and a user or a group at most 1,000 grants.
+- A wave has at most 1,000 people, with 500,000 grants between them, counting those of their old groups and their new ones.
