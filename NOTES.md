@@ -24,7 +24,7 @@ SPEC.md is a short brief. These are the readings that the program takes, until t
 - An id stands for one person for good. Loading it with another username renames them, and loading it after they were removed brings the same person back.
 - Usernames are stored in lower case, and match whatever their case or Unicode composition. Letters that only look alike count as different. All other names are compared exactly.
 - Any name that someone stops using, by a rename, a move or a rollback, becomes an alias in the company where they used it. The names of someone who's removed are retired at once.
-- In a clash it's the source's person who gets a new name: the first free one of NAME-2, NAME-3 and so on. A reserved name stays theirs for good, even if it's never used, and a later rename in the source doesn't change it.
+- In a clash it's the source's person who gets a new name: the first free one of NAME-2, NAME-3 and so on, with NAME shortened if the whole would be over 200 bytes. A reserved name stays theirs for good, even if it's never used, and a later rename in the source doesn't change it.
 - Resources that only share a name aren't equivalent. Both resources of an equivalence have to be granted somewhere in their directories.
 - Overlap is the resources that two groups share, over those that either grants. A tie goes to the group that adds fewer, and then to the first by name. Groups that share nothing aren't proposed.
 - Several source groups may be paired with one target group. An unpaired group's resources count as losses.
@@ -32,5 +32,5 @@ SPEC.md is a short brief. These are the readings that the program takes, until t
 - A decision replaces the last one about that person, and is refused if any of it doesn't apply to the move as it stands. A resource that's revoked before the wave runs isn't kept.
 - While someone is moved, loading them with different details is refused, and so is withdrawing an equivalence that their wave relied on. Changing the grants of a group that they left or joined needs `"accept_for_moved": true` on that group.
 - A wave can't be rolled back while a group that its people would return to is retired.
-- A request has at most 2 MiB, 2,000 groups, 2,000 users or 5,000 equivalences. A name has at most 200 bytes. A user lists at most 200 groups, and a user or a group at most 1,000 grants.
+- A request has at most 2 MiB, 2,000 groups, 2,000 users or 5,000 equivalences. A name has at most 200 bytes, and a username has to fit both as typed and in lower case. A longer one that an earlier release stored is kept. A user lists at most 200 groups, and a user or a group at most 1,000 grants.
 - A wave has at most 1,000 people, with 500,000 grants between them, counting those of their old groups and their new ones.

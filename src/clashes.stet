@@ -9,7 +9,7 @@ import ./names
 import ./pages { Page, Wanted }
 import ./refusals
 import ./state { database, Key, State }
-import ./terms { Company, folded, Username }
+import ./terms { Company, folded, max_username_bytes, Username }
 
 pub fn add_routes(edit router: http.Router<Text>) {
   router.read("GET /clashes", list)
@@ -38,13 +38,25 @@ fn list(_: SignedIn<Text>, request: Request, wanted: Wanted) -> Page<Clash> {
 
 // Their own name if that's free, and otherwise the first of NAME-2, NAME-3 and so on that is.
 fn suggest(state: State, person: Key, username: Str) -> Text {
-  var name: Text = username, number = 1
+  claim result.size <= 200
+
+  // It has never been anyone else's, in either company.
+  claim every company: Company {
+    if state.names.row((company.name, result)) is some(held) { held.owner == person }
+  }
+
+  var name = with_suffix(username, ""), number = 1
   while company_that_refuses(state, name, person) is not none {
     number += 1
-    name = "{username}-{number}"
+    name = with_suffix(username, "-{number}")
   }
 
   name
+}
+
+// Shortens the name if that's needed to make room.
+fn with_suffix(username: Str, suffix: Str) -> Text {
+  username.first_bytes(max_username_bytes - suffix.size) + suffix
 }
 
 // A new name has to be free in the source too. Otherwise it would start another clash, or pass on

@@ -1,6 +1,9 @@
 import tasks
 import server/scenarios { Reply }
-import ./helpers { ada, load, load_sample, refusal, who_is, with_server }
+import ./helpers {
+  ada, load, load_named, load_sample, plan_wave, refusal, run_wave, who_is, with_server,
+}
+import ./state { Name }
 
 with scenarios
 
@@ -48,4 +51,48 @@ test "when two people ask for one name at once, only one gets it" {
       simulate(only: [], () => tasks.map_index(2, at => choose("s{at + 1}", "boss").status()))
     expect statuses.sorted() == [200, 409]
   })
+}
+
+test "a long name is shortened to make room for its number" {
+  with_server(() => {
+    (long, settled) = ("a".repeat(200), "a".repeat(198) + "-2")
+    for company in ["source", "target"] { expect load_named(company, "1", long).status() == 200 }
+    expect ada().get("/clashes").text_at("items.0.suggestion") == settled
+    expect plan_wave("first", ["1"]).status() == 201 and run_wave("first").status() == 200
+    expect ada().get("/users/source/1").text_at("username") == settled
+  })
+}
+
+test "a name has to fit in lower case too" {
+  with_server(() => {
+    // İ has two bytes, and three in lower case.
+    expect load_named("source", "1", "İ".repeat(66) + "ab").status() == 200
+    expect load_named("source", "1", "İ".repeat(67)).status() == 400
+    expect choose("1", "İ".repeat(67)).status() == 400
+  })
+}
+
+// The suggestions for a name, if each in turn goes to someone else.
+fn suggestions(username: Str, count: Int) -> List<Text> {
+  var state = State {}, found = List<Text>()
+  for at in 0..count {
+    name = suggest(state, ("source", "1"), username)
+    state.names.insert(("target", name), Name { owner: ("target", "{at}") })
+    found.push(name)
+  }
+
+  found
+}
+
+test "a longer number takes more room, and no letter is cut in two" {
+  found = suggestions("é".repeat(100), 10)
+  expect found[0] == "é".repeat(100)
+  expect found[8] == "é".repeat(99) + "-9" and found[9] == "é".repeat(98) + "-10"
+}
+
+test "a suggestion can be typed back in as it is" (typed: Username) {
+  stored = folded(typed)
+  for name in suggestions(stored, 3) + suggestions("0".repeat(200 - stored.size) + stored, 11) {
+    expect Username.of(name) is not none and folded(name) == name
+  }
 }

@@ -16,6 +16,12 @@ pub fn ada() -> TestClient { administrator("ada") }
 
 pub fn load(company: Str, batch: Str) -> Reply { ada().post("/directories/{company}", batch) }
 
+// Loads someone who has no groups or grants.
+pub fn load_named(company: Str, id: Str, username: Str) -> Reply {
+  user = json.object().put("id", id).put("username", username).finish()
+  load(company, "\{\"users\":[{user}]}")
+}
+
 // A refusal's status and code, as in "409 name_taken".
 pub fn refusal(reply: Reply) -> Text { "{reply.status()} {reply.text_at("error")}" }
 

@@ -7,6 +7,11 @@ pub fn names_keep_their_owners(before: State, after: State) -> Bool {
   after.names.all_changes(before.names, (_, was, now) => was is none or now?.owner == was?.owner)
 }
 
+// An earlier release could store a longer name, which stays as it is.
+pub fn new_names_fit(before: State, after: State) -> Bool {
+  after.names.all_changes(before.names, (key, was, _) => was is not none or key.1.size <= 200)
+}
+
 // A name has one owner, so this also keeps two people from sharing one.
 pub fn people_take_their_own_names(before: State, after: State) -> Bool {
   after.people.all_changes(before.people, (key, was, now) => {

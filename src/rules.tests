@@ -41,6 +41,13 @@ test "a person only takes a name that's theirs" {
     == "a person only takes a name that's theirs"
 }
 
+test "a new name has at most 200 bytes" {
+  size = each(200, 201)
+  key: Key = ("target", "a".repeat(size))
+  expect broken_by(with_ann(), state => state.names.put(key, Name { owner: ann }))
+    == if size == 200 { "" } else { "a new name has at most 200 bytes" }
+}
+
 const stamp: Stamp = Stamp { by: "ada", at: Moment.epoch() }
 
 // Ann has no resources, and is ready to move in the wave "first".

@@ -195,6 +195,8 @@ pub State is saved_state.Stored {
     kept_own_names = tx.keeps_rule("a person only takes a name that's theirs", names_are_own)
     proved require kept_own_names
 
+    tx.guard_rule("a new name has at most 200 bytes", rules.new_names_fit(before, after))
+
     tx.guard_rule(
       "a move makes only accepted differences",
       rules.moves_keep_resources(before, after),

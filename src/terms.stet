@@ -29,10 +29,14 @@ pub fn tidy(take labels: List<Label>) -> List<Label> {
   labels
 }
 
-// A username as someone typed it.
+pub const max_username_bytes = 200
+
+// A username as someone typed it. A few letters take more bytes in lower case.
 pub type Username = Text
-  where is_label(it) and not it.chars.any(char => char.is_space()),
-    "must be 1 to 200 bytes of printable text, with no spaces"
+  where is_label(it)
+      and not it.chars.any(char => char.is_space())
+      and folded(it).size <= max_username_bytes,
+    "must be 1 to 200 bytes of printable text, even in lower case, with no spaces"
 
 // The one spelling in which a username is stored and compared, so that JSmith clashes with jsmith.
 pub fn folded(username: Str) -> Text { unicode.name_key(username) }
