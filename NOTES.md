@@ -23,7 +23,7 @@ SPEC.md is a short brief. These are the readings that the program takes, until t
 - A load replaces the groups and users that it names, and leaves the rest. It's saved whole or not at all. Groups are never removed, but can be emptied.
 - An id stands for one person for good. Loading it with another username renames them, and loading it after they were removed brings the same person back.
 - Usernames are stored in lower case, and match whatever their case or Unicode composition. Letters that only look alike count as different. All other names are compared exactly.
-- Any name that someone stops using, by a rename, a move or a rollback, becomes an alias in the company where they used it. The names of someone who's removed are retired at once.
+- Any name that someone stops using, by a rename, a move or a rollback, becomes an alias in the company where they used it. The names of someone who's removed are retired at once, and stay retired if they come back, but for the one that they come back with.
 - In a clash it's the source's person who gets a new name: the first free one of NAME-2, NAME-3 and so on, with NAME shortened if the whole would be over 200 bytes. A reserved name stays theirs for good, even if it's never used, and a later rename in the source doesn't change it.
 - Resources that only share a name aren't equivalent. Both resources of an equivalence have to be granted somewhere in their directories.
 - Overlap is the resources that two groups share, over those that either grants. A tie goes to the group that adds fewer, and then to the first by name. Groups that share nothing aren't proposed.

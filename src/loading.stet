@@ -87,6 +87,9 @@ fn load_user(edit state: State, company: Company, entry: UserEntry, alias_end: M
     grants: tidy(entry.grants).map(name => Resource { company, name }),
   }
 
+  // If they were removed, that retired their names, and coming back mustn't revive an alias.
+  if not state.people.has(key) { names.end_aliases(edit state, key) }
+
   var person = state.people.get(key) else Person { loaded }
   if person.stage is :moved(_, _) {
     if person.loaded == loaded { return }

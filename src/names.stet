@@ -53,6 +53,28 @@ pub fn keep_as_alias(edit state: State, left: Account, until: Moment) {
   }
 }
 
+pub fn end_aliases(edit state: State, person: Key) {
+  claim every key: Key {
+    match (old state).names.row(key) {
+      some(was) if was.owner == person => state.names.row(key) == Name { owner: person }
+      other => state.names.row(key) == other
+    }
+  }
+
+  aliases = state.names.all_with_key(it => it.alias_of, person).keys()
+  for at, key in aliases {
+    invariant every other: Key {
+      if aliases[..at].has(other) {
+        state.names.row(other) == Name { owner: person }
+      } else {
+        state.names.row(other) == (old state).names.row(other)
+      }
+    }
+
+    state.names.put(key, Name { owner: person })
+  }
+}
+
 type Standing = current | alias
 
 data Resolved is Json { standing: Standing, alias_until: Moment? = none, user: UserView }
@@ -67,6 +89,13 @@ fn look_up(state: State, company: Company, name: Str, now: Moment) -> Resolved {
   claim if succeeds {
     state.names.row((company.name, name))?.owner == (result.user.origin, result.user.id)
   }
+
+  // It leads to them just while they're here, and either use it or have it as an alias.
+  claim succeeds
+    == (state.names.row((company.name, name)) is some(row)
+      and state.people.row(row.owner) is some(owner)
+      and ((owner.account().company == company and owner.account().username == name)
+        or (row.alias_until is some(end) and now < end)))
 
   held = error.found(state.names.get((company.name, name)))
   person = state.people.get(held.owner) else fail retired()

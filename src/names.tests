@@ -1,12 +1,12 @@
 import server/scenarios { day, move_clock, start }
-import ./helpers { ada, load, load_sample, refusal, who_is, with_server }
+import ./helpers {
+  ada, load, load_named, load_sample, move_sample, pair_sample, refusal, undo_wave, who_is,
+  with_server,
+}
 
 with scenarios
 
-fn rename_bo(username: Str) {
-  user = json.object().put("id", "s2").put("username", username).finish()
-  expect load("source", "\{\"users\":[{user}]}").status() == 200
-}
+fn rename_bo(username: Str) { expect load_named("source", "s2", username).status() == 200 }
 
 test "a name leads to one person in each company, however it's typed" {
   with_server(() => {
@@ -55,5 +55,34 @@ test "the names of someone who leaves are retired at once" {
     expect who_is("source", each("bo", "robert")) == "410 name_retired"
     expect refusal(load("source", `{"users":[{"id":"s4","username":"robert"}]}`))
       == "409 name_taken"
+  })
+}
+
+test "someone who comes back has only the name that they come back with" {
+  with_server(() => {
+    load_sample()
+    expect load("source", `{"users":[{"id":"s3","username":"cyril"}]}`).status() == 200
+    for name in ["k1", "k2", each("k2", "k1")] { rename_bo(name) }
+    expect ada().delete("/users/source/s2").status() == 204
+
+    back = each("k1", "k3")
+    rename_bo(back)
+    for name in ["bo", "k1", "k2", back] {
+      expect who_is("source", name) == if name == back { "current s2" } else { "410 name_retired" }
+    }
+
+    expect who_is("source", "cy") == "alias s3"
+  })
+}
+
+test "coming back doesn't revive the alias that a move or a rollback left" {
+  with_server(() => {
+    pair_sample()
+    move_sample("first")
+    if each(false, true) { expect undo_wave("first").status() == 200 }
+    expect ada().delete("/users/source/s1").status() == 204
+    expect load_named("source", "s1", "jo").status() == 200
+    expect who_is("source", "jsmith") == "410 name_retired"
+    expect who_is("target", "jsmith-2") == "410 name_retired"
   })
 }

@@ -24,6 +24,12 @@ fn owns_name(state: State, person: Key, account: Account) -> Bool {
   state.names.get((account.company.name, account.username))?.owner == person
 }
 
+pub fn aliases_stay_retired(before: State, after: State) -> Bool {
+  after.people.all_changes(before.people, (key, was, _) => {
+    was is not none or after.names.count_by(it => it.alias_of, key) == 0
+  })
+}
+
 pub fn moves_keep_resources(before: State, after: State) -> Bool {
   after.people.all_changes(before.people, (_, was, now) => {
     some(:moved(_, account)) = now?.stage else return true

@@ -48,6 +48,17 @@ test "a new name has at most 200 bytes" {
     == if size == 200 { "" } else { "a new name has at most 200 bytes" }
 }
 
+test "someone who comes back has no alias" {
+  var state = with_ann()
+  state.names.insert(("source", "bo"), Name { owner: bo })
+  person = Person { loaded: named(:source, "bo") }
+  expect broken_by(state, later => later.people.put(bo, person)) == ""
+
+  state.names.insert(("target", "bob"), Name { owner: bo, alias_until: Moment.epoch() + 1h })
+  expect broken_by(state, later => later.people.put(bo, person))
+    == "someone who comes back has no alias"
+}
+
 const stamp: Stamp = Stamp { by: "ada", at: Moment.epoch() }
 
 // Ann has no resources, and is ready to move in the wave "first".

@@ -81,6 +81,14 @@ pub PersonIndexes is store.Indexes<Key, Person> {
 // `alias_until` is set when the owner stops using the name.
 pub data Name { owner: Key, alias_until: Moment? = none }
 
+pub data NameIndexes { alias_of: store.Index<Key> }
+
+pub NameIndexes is store.Indexes<Key, Name> {
+  fn add_keys(edit self, _key: Key, name: Name) {
+    if name.alias_until is not none { @alias_of.add(name.owner) }
+  }
+}
+
 pub data Equivalence { target: Label, declared_by: Text }
 
 pub data EquivalenceIndexes { target: store.Index<Text> }
@@ -142,7 +150,7 @@ pub type State {
   // By the company that they came from, and their id there.
   pub people: store.Table<Key, Person, store.InMemory, PersonIndexes> = store.Table(),
   // Every username that a company has ever had.
-  pub names: store.Table<Key, Name> = store.Table(),
+  pub names: store.Table<Key, Name, store.InMemory, NameIndexes> = store.Table(),
   // By the source's resource.
   pub equivalences: store.Table<Text, Equivalence, store.InMemory, EquivalenceIndexes> =
     store.Table(),
@@ -196,6 +204,7 @@ pub State is saved_state.Stored {
     proved require kept_own_names
 
     tx.guard_rule("a new name has at most 200 bytes", rules.new_names_fit(before, after))
+    tx.guard_rule("someone who comes back has no alias", rules.aliases_stay_retired(before, after))
 
     tx.guard_rule(
       "a move makes only accepted differences",
