@@ -27,7 +27,8 @@ SPEC.md is a short brief. These are the readings that the program takes, until t
 - In a clash it's the source's person who gets a new name: the first free one of NAME-2, NAME-3 and so on, with NAME shortened if the whole would be over 200 bytes. A reserved name stays theirs for good, even if it's never used, and a later rename in the source doesn't change it.
 - Resources that only share a name aren't equivalent. Both resources of an equivalence have to be granted somewhere in their directories.
 - Overlap is the resources that two groups share, over those that either grants. A tie goes to the group that adds fewer, and then to the first by name. Groups that share nothing aren't proposed.
-- Several source groups may be paired with one target group. An unpaired group's resources count as losses.
+- Several source groups may be paired with one target group. An unpaired group gives its members nothing after their move, so its resources count as losses unless they have them another way.
+- A pairing's preview shows the gains and losses that a wave would, with that pairing made and nothing decided, among the resources that either of its two groups grants.
 - A person is in one wave at a time. A wave runs once, and can be rolled back at any time and in any order. It then stays as a record, and its people need a new wave and new decisions.
 - A decision replaces the last one about that person, and is refused if any of it doesn't apply to the move as it stands. A resource that's revoked before the wave runs isn't kept.
 - While someone is moved, loading them with different details is refused, and so is withdrawing an equivalence that their wave relied on. Changing the grants of a group that they left or joined needs `"accept_for_moved": true` on that group.

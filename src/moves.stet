@@ -9,9 +9,30 @@ import ./terms { Resource, in_order, Label, tidy }
 // What moving someone now would do.
 pub data Outlook { account: Account, difference: Difference, unaccepted: Difference }
 
+// What someone with this source account would have after a move, for claims.
+pub spec fn would_reach(
+  state: State,
+  account: Account,
+  decision: Decision,
+  resource: Resource,
+) -> Bool {
+  access.holds(state, account, resource)
+    or (decision.kept.has(resource) and access.reaches(state, account, resource))
+    or any group in account.groups {
+      state.pairings.row(group) is some(pairing)
+        and not decision.declined_groups.has(pairing.target)
+        and access.gives(state, :target, pairing.target, resource)
+    }
+}
+
 // It's worked out afresh each time, since groups, pairings and equivalences can change after a wave
 // is planned.
 pub fn outlook(state: State, person: Person, decision: Decision) -> Outlook {
+  claim every resource: Resource {
+    access.reaches(state, result.account, resource)
+      == would_reach(state, person.loaded, decision, resource)
+  }
+
   // It shows every difference and nothing else, and holds back just those that aren't accepted.
   claim every resource: Resource {
     before = access.reaches(state, person.loaded, resource)
@@ -34,6 +55,27 @@ pub fn outlook(state: State, person: Person, decision: Decision) -> Outlook {
     grants: in_order(access.held_directly(state, person.loaded).union(kept)),
   }
 
+  prove every grant in account.grants { access.reaches(state, person.loaded, grant) }
+  prove every grant in account.grants {
+    grant.company == :target or state.equivalences.row(grant.name) is none
+  }
+
+  prove every resource: Resource {
+    access.holds(state, account, resource) == account.grants.has(resource)
+  }
+
+  prove every group in person.loaded.groups {
+    if state.pairings.row(group) is some(pairing)
+        and not decision.declined_groups.has(pairing.target) {
+      account.groups.has(pairing.target)
+    }
+  }
+
+  prove every partner in account.groups {
+    not decision.declined_groups.has(partner)
+      and any group in person.loaded.groups { state.pairings.row(group)?.target == partner }
+  }
+
   difference = access.difference(had, access.resources_of(state, account))
   unaccepted = Difference {
     gains: difference.gains.difference(decision.accepted_gains),
@@ -44,6 +86,14 @@ pub fn outlook(state: State, person: Person, decision: Decision) -> Outlook {
 }
 
 pub fn partners(state: State, source_groups: [Label]) -> List<Label> {
+  claim every group in source_groups {
+    if state.pairings.row(group) is some(pairing) { result.has(pairing.target) }
+  }
+
+  claim every partner in result {
+    any group in source_groups { state.pairings.row(group)?.target == partner }
+  }
+
   tidy(source_groups.filter_map(group => state.pairings.get(group)?.target))
 }
 

@@ -3,10 +3,11 @@ import error
 import json { Json }
 import server/http { Request, SignedIn, WithSlashes }
 import server/verbs { Verbs }
-import ./access { granted_by }
+import ./access { Difference, granted_by }
+import ./moves
 import ./pages { Page, Wanted }
-import ./state { Account, database, State }
-import ./terms { in_order, Resource }
+import ./state { Account, database, Decision, State }
+import ./terms { Company, in_order, Label, Resource }
 
 pub fn add_routes(edit router: http.Router<Text>) {
   router.read("GET /proposals", list)
@@ -95,34 +96,126 @@ fn list_effects(
       fail error.not_found()
     }
 
-    granted = granted_by(state, :source, source.text)
-    offered = granted_by(state, :target, target.text)
+    trial = Trial.of(state, source.text, target.text)
     members = state.people.all_with_key(it => it.group, ("source", source.text))
     Page.of(members.page(wanted.from, wanted.limit, ((_, id), person) => {
       account = person.account()
-      gains = offered.difference(access.resources_of(state, account))
-      losses = granted.difference(offered).difference(reached_without(state, account, source.text))
+      effect = effect_on(state, account, trial)
       some(Effect {
         id,
         username: account.username,
-        gains: in_order(gains),
-        losses: in_order(losses),
+        gains: in_order(effect.gains),
+        losses: in_order(effect.losses),
       })
     }))
   })
 }
 
-// What a source account will have apart from one of its groups. Another group that's paired counts
-// as its partner, so that two pairings can't each rely on the other's old group for a resource.
+// A pairing that needn't have been made, with what each of its groups grants.
+data Trial { source: Text, target: Text, granted: Set<Resource>, offered: Set<Resource> }
+
+fn Trial.of(state: State, source: Str, target: Str) -> Trial {
+  claim result.source == source, result.target == target, result.is_true_of(state)
+
+  Trial {
+    source,
+    target,
+    granted: granted_by(state, :source, source),
+    offered: granted_by(state, :target, target),
+  }
+}
+
+spec fn Trial.is_true_of(self, state: State) -> Bool {
+  every resource: Resource {
+    @granted.has(resource) == access.gives(state, :source, @source, resource)
+      and @offered.has(resource) == access.gives(state, :target, @target, resource)
+  }
+}
+
+fn effect_on(state: State, account: Account, trial: Trial) -> Difference {
+  // Of the resources that either group grants, a member is shown just the gains and losses that
+  // their wave would show, with this pairing made and nothing decided.
+  claim every paired: State, resource: Resource {
+    if trial.is_true_of(state)
+        and account.is_in(:source, trial.source)
+        and is_made(trial, state, paired) {
+      is_theirs = trial.granted.has(resource) or trial.offered.has(resource)
+      before = access.reaches(paired, account, resource)
+      after = moves.would_reach(paired, account, Decision {}, resource)
+      result.gains.has(resource) == (is_theirs and after and not before)
+        and result.losses.has(resource) == (is_theirs and before and not after)
+    }
+  } by {
+    after_pairing(state, paired, account, trial, resource)
+  }
+
+  Difference {
+    gains: trial.offered.difference(access.resources_of(state, account)),
+    losses: trial.granted
+      .difference(trial.offered)
+      .difference(reached_without(state, account, trial.source)),
+  }
+}
+
+// What a source account will have after its move, apart from one of its groups. As in a wave,
+// another group counts as its partner, or as nothing if it has none.
 fn reached_without(state: State, account: Account, left_out: Str) -> Set<Resource> {
+  claim every resource: Resource {
+    result.has(resource)
+      == (access.holds(state, account, resource) or any group in account.groups {
+        group != left_out and partner_gives(state, group, resource)
+      })
+  }
+
   var resources = access.held_directly(state, account)
-  for group in account.groups {
-    if group == left_out { continue }
-    resources.add_all(match state.pairings.get(group) {
-      some(pairing) => granted_by(state, :target, pairing.target)
-      none => granted_by(state, :source, group)
-    })
+  for at, name in account.groups {
+    invariant every resource: Resource {
+      resources.has(resource)
+        == (access.holds(state, account, resource) or any group in account.groups[..at] {
+          group != left_out and partner_gives(state, group, resource)
+        })
+    }
+
+    if name != left_out and state.pairings.get(name) is some(pairing) {
+      resources.add_all(granted_by(state, :target, pairing.target))
+    }
   }
 
   resources
+}
+
+spec fn partner_gives(state: State, group: Str, resource: Resource) -> Bool {
+  state.pairings.row(group) is some(pairing)
+    and access.gives(state, :target, pairing.target, resource)
+}
+
+// Whether `paired` is `state` with this pairing made.
+spec fn is_made(trial: Trial, state: State, paired: State) -> Bool {
+  identical(paired.groups, state.groups)
+    and identical(paired.equivalences, state.equivalences)
+    and paired.pairings.differs_only_at(state.pairings, trial.source)
+    and paired.pairings.row(trial.source) is some(pairing)
+    and pairing.target == trial.target
+}
+
+proof fn after_pairing(
+  state: State,
+  paired: State,
+  account: Account,
+  trial: Trial,
+  resource: Resource,
+) {
+  require account.is_in(:source, trial.source), is_made(trial, state, paired)
+  claim access.reaches(paired, account, resource) == access.reaches(state, account, resource)
+  claim moves.would_reach(paired, account, Decision {}, resource)
+    == (access.holds(state, account, resource)
+      or access.gives(state, :target, trial.target, resource)
+      or any group in account.groups {
+        group != trial.source and partner_gives(state, group, resource)
+      })
+
+  prove access.holds(paired, account, resource) == access.holds(state, account, resource)
+  prove every company: Company, group: Text {
+    access.gives(paired, company, group, resource) == access.gives(state, company, group, resource)
+  }
 }

@@ -1,5 +1,5 @@
 import server/scenarios
-import ./helpers { ada, equate_sample, load, load_sample, pair_up, with_server }
+import ./helpers { ada, equate_sample, load, load_sample, pair_up, plan_wave, with_server }
 
 with scenarios
 
@@ -44,10 +44,31 @@ test "a proposal shows what each member would gain and lose, given all else that
     expect effects.json_at("items.0")
       == `{"id":"s1","username":"jsmith","gains":["target:prod"],"losses":["target:docs"]}`
 
-    // Bo has the wiki through sales too, until that's paired with a group that lacks it.
-    expect effects.json_at("items.1.losses") == "[]"
+    // Bo has the wiki through sales too, but only keeps it if that's paired with a group that has
+    // it.
+    expect effects.json_at("items.1.losses") == `["target:docs"]`
+    _ = pair_up("sales", "field")
+    expect ada().get("/proposals/eng/developers").json_at("items.1.losses") == "[]"
     _ = pair_up("sales", "developers")
     expect ada().get("/proposals/eng/developers").json_at("items.1.losses") == `["target:docs"]`
     expect ada().get("/proposals/eng/sales").status() == 404
+  })
+}
+
+test "a pairing's preview doesn't count on an unpaired group, any more than the wave does" {
+  with_server(() => {
+    source = `
+      {"groups":[{"name":"a","grants":["wiki"]},{"name":"b","grants":["wiki","crm"]}],
+       "users":[{"id":"s1","username":"jo","groups":["a","b"]}]}
+      `
+
+    _ = load("source", source)
+    _ = load("target", `{"groups":[{"name":"t","grants":[]}]}`)
+    expect ada().get("/proposals/a/t").json_at("items.0.losses") == `["source:wiki"]`
+
+    // The wave also shows the loss of crm, which has nothing to do with this pairing.
+    expect pair_up("a", "t").status() == 200 and plan_wave("first", ["s1"]).status() == 201
+    expect ada().get("/waves/first/users").json_at("items.0.losses")
+      == `["source:crm","source:wiki"]`
   })
 }

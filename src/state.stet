@@ -22,6 +22,10 @@ pub GroupIndexes is store.Indexes<Key, Group> {
 // `groups` are in `company`, and `grants` are what the account holds directly.
 pub data Account { company: Company, username: Text, groups: List<Label>, grants: List<Resource> }
 
+pub spec fn Account.is_in(self, company: Company, group: Str) -> Bool {
+  @company == company and any name in @groups { name == group }
+}
+
 // What an administrator has decided about one person's move.
 pub data Decision {
   by: Text? = none,

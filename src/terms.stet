@@ -24,6 +24,8 @@ expect not is_label(each("", " hr", "..", "a\nb", "x".repeat(201)))
 
 // Returns the labels in order, without repeats.
 pub fn tidy(take labels: List<Label>) -> List<Label> {
+  claim every label: Label { result.has(label) == (old labels).has(label) }
+
   labels.sort()
   labels.dedup()
   labels
@@ -55,6 +57,8 @@ pub Resource is Shown, FromText {
 }
 
 pub fn in_order(resources: Set<Resource>) -> List<Resource> {
+  claim every resource: Resource { result.has(resource) == resources.has(resource) }
+
   resources.keys().sorted_by(resource => (resource.company.name, resource.name[..]))
 }
 
