@@ -8,11 +8,12 @@ SPEC.md is a short brief. These are the readings that the program takes, until t
 - **Can one human have an account in both companies?** They count as two people. Accounts are never joined, since that would widen both.
 - **Can a group contain a group?** No. Flatten nested groups before loading them.
 - **Can one resource be equivalent to several?** No. Two resources with one equivalent would give the holders of each the other's access.
+- **May an equivalence be declared after a move?** Yes. Whoever holds the source's resource, moved or not, then counts as holding the target's. It's the administrator's word that the two are one, so it needs no other acceptance.
 - **Is a retired name barred in both companies?** A name that the service suggests or an administrator chooses has to be free in both. A loaded name only has to be free in its own company, since that company has already given it out.
 - **Who manages a person after their move?** The service keeps the account that the move made, and can't edit it, short of rolling the wave back or removing the person. Leave moved people out of later loads of the target. It pushes nothing to a real directory.
 
 ## Rules that must always hold
-1. Moving me leaves my resources exactly the same, apart from the gains and losses that an administrator accepted for me.
+1. Moving me leaves my resources exactly the same, apart from the gains and losses that an administrator accepted for me. No later edit of a group or an equivalence quietly adds to that difference.
 2. Within a company, a name or an alias leads to one person.
 3. A name that was mine is never given to someone else, even after it's retired.
 4. A wave moves all of its people or none, and rolling it back gives each of them their old name, groups and grants.

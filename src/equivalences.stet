@@ -3,10 +3,11 @@ import error
 import json { Json }
 import server/http { Request, Response, SignedIn, WithSlashes }
 import server/verbs { Verbs }
+import ./access
 import ./pages { Page, Wanted }
 import ./refusals
-import ./state { database, Equivalence, Key, State }
-import ./terms { Company, Label }
+import ./state { Account, database, Equivalence, Key, State }
+import ./terms { Company, Label, Resource }
 
 pub fn add_routes(edit router: http.Router<Text>) {
   router.read("GET /equivalences", list)
@@ -36,6 +37,19 @@ fn declare_all(caller: SignedIn<Text>, request: Request, declared: Declared) -> 
 }
 
 fn declare(edit state: State, pair: Pair, administrator: Str) {
+  // It opens no new difference between two accounts, such as a moved person's old one and new one.
+  // So unlike a withdrawal, it needn't look at who has moved.
+  claim every one: Account, another: Account, resource: Resource {
+    if only_first_reaches(state, one, another, resource) {
+      only_first_reaches(old state, one, another, resource)
+        or (resource == Resource { company: :target, name: pair.target }
+          and only_first_reaches(old state, one, another, Resource {
+            company: :source,
+            name: pair.source,
+          }))
+    }
+  }
+
   if state.equivalences.get(pair.source) is some(known) {
     if known.target == pair.target { return }
     fail already_equivalent(pair.source, known.target)
@@ -51,6 +65,26 @@ fn declare(edit state: State, pair: Pair, administrator: Str) {
     target: pair.target,
     declared_by: administrator,
   })
+
+  spec (old_name, new_name) = (
+    Resource { company: :source, name: pair.source },
+    Resource { company: :target, name: pair.target },
+  )
+  prove every account: Account, resource: Resource {
+    access.reaches(state, account, resource)
+      == (resource != old_name
+        and (access.reaches(old state, account, resource)
+          or (resource == new_name and access.reaches(old state, account, old_name))))
+  }
+}
+
+spec fn only_first_reaches(
+  state: State,
+  first: Account,
+  second: Account,
+  resource: Resource,
+) -> Bool {
+  access.reaches(state, first, resource) and not access.reaches(state, second, resource)
 }
 
 fn already_equivalent(source: Str, target: Str) -> error.Error {

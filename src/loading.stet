@@ -59,6 +59,13 @@ fn load_batch(
 }
 
 fn load_group(edit state: State, company: Company, entry: GroupEntry) {
+  // A change is only marked as accepted if the administrator said so.
+  claim entry.accept_for_moved or every other: Key {
+    if (old state).groups.row(other) is some(was) {
+      state.groups.row(other)?.accepted_changes == was.accepted_changes
+    }
+  }
+
   key: Key = (company.name, entry.name)
   grants = tidy(entry.grants)
   known = state.groups.get(key) else return state.groups.insert(key, Group { grants })
@@ -73,7 +80,8 @@ fn load_group(edit state: State, company: Company, entry: GroupEntry) {
     )
   }
 
-  state.groups.put(key, Group { ..known, grants })
+  accepted_changes = known.accepted_changes + if entry.accept_for_moved { 1 } else { 0 }
+  state.groups.put(key, Group { ..known, grants, accepted_changes })
 }
 
 fn load_user(edit state: State, company: Company, entry: UserEntry, alias_end: Moment) {

@@ -1,7 +1,7 @@
 // The tests that `State.rules` makes of every change. They call none of the routes' helpers, so
 // that one slip can't be in both.
-import ./state { Account, Key, Person, State }
-import ./terms { Resource }
+import ./state { Account, Key, Person, State, Wave }
+import ./terms { Label, Resource }
 
 pub fn names_keep_their_owners(before: State, after: State) -> Bool {
   after.names.all_changes(before.names, (_, was, now) => was is none or now?.owner == was?.owner)
@@ -53,6 +53,53 @@ fn reach(state: State, account: Account) -> Set<Resource> {
     (:source, some(same)) => Resource { company: :target, name: same.target }
     else => resource
   }))
+}
+
+// A moved person's resources also hang on the groups that they left and joined.
+pub fn group_changes_are_accepted(before: State, after: State) -> Bool {
+  after.groups.all_changes(before.groups, (key, was, now) => {
+    if was?.grants == now?.grants { return true }
+    if (was, now) is (some(earlier), some(later))
+        and later.accepted_changes > earlier.accepted_changes {
+      return true
+    }
+
+    after.people.all_by(it => it.moved_through).under(key).limit(1).count() == 0
+  })
+}
+
+// A wave lists each equivalence that one of its moves relies on.
+pub fn swaps_are_recorded(before: State, after: State) -> Bool {
+  after.people.all_changes(before.people, (_, was, now) => {
+    person = now else return true
+    :moved(name, _) = person.stage else return true
+    if was?.stage == person.stage { return true }
+
+    wave = after.waves.get(name) else return false
+    person.loaded.grants.all(grant => is_recorded(after, wave, grant.name))
+      and person.loaded.groups.all(group => {
+        row = before.groups.get(("source", group)) else return true
+        row.grants.all(grant => is_recorded(after, wave, grant))
+      })
+  })
+}
+
+fn is_recorded(state: State, wave: Wave, resource: Label) -> Bool {
+  wave.swapped.has(resource) or not state.equivalences.has(resource)
+}
+
+// Until that wave is rolled back, its list doesn't shrink, and what's on it doesn't change.
+pub fn recorded_swaps_stay(before: State, after: State) -> Bool {
+  lists_stay = after.waves.all_changes(before.waves, (_, was, now) => {
+    (some(earlier), some(later)) = (was, now) else return true
+    earlier.status() != :moved or later.status() != :moved or later.swapped.has_all(earlier.swapped)
+  })
+
+  lists_stay and after.equivalences.all_changes(before.equivalences, (source, was, now) => {
+    was is none
+      or was?.target == now?.target
+      or after.waves.count_by(it => it.relies_on, source) == 0
+  })
 }
 
 pub fn old_accounts_are_kept(before: State, after: State) -> Bool {

@@ -1,7 +1,7 @@
 // These break each rule on purpose. The routes never do, so nothing else would notice a rule that
 // had been weakened.
 import server/saved_state
-import ./state { Decision, Group, Name, Stamp, Wave }
+import ./state { Decision, Equivalence, Group, Name, Stamp }
 import ./terms { Company }
 
 const ann: Key = ("source", "1")
@@ -110,6 +110,65 @@ test "a move makes only accepted differences" {
   var moved = with_wave()
   move_ann(edit moved, plain)
   expect broken_by(moved, state => move_ann(edit state, in_ops)) == rule
+}
+
+// Ann has git through eng and a vpn of her own, and both have equivalents.
+fn with_equivalents() -> State {
+  var state = with_wave()
+  state.groups.insert(("source", "eng"), Group { grants: ["git"] })
+  state.groups.insert(("target", "dev"), Group { grants: ["code", "tunnel"] })
+  for (source, target) in [("git", "code"), ("vpn", "tunnel"), ("crm", "leads")] {
+    state.equivalences.insert(source, Equivalence { target, declared_by: "ada" })
+  }
+
+  expect state.people.update(ann, person => {
+    person.loaded.groups.push("eng")
+    person.loaded.grants.push(Resource { company: :source, name: "vpn" })
+  })
+
+  state
+}
+
+fn move_ann_to_dev(edit state: State, swapped: List<Label>) {
+  move_ann(edit state, Account { ..named(:target, "ann"), groups: ["dev"] })
+  expect state.waves.update("first", wave => { wave.swapped = Set.of(swapped) })
+}
+
+fn with_ann_in_dev() -> State {
+  var state = with_equivalents()
+  move_ann_to_dev(edit state, ["git", "vpn"])
+  state
+}
+
+test "a moved person's groups only change if that's accepted" {
+  (rule, moved) = ("a moved person's groups only change if that's accepted", with_ann_in_dev())
+  key: Key = each(("source", "eng"), ("target", "dev"))
+  other = Group { grants: ["payroll"] }
+  expect broken_by(moved, state => state.groups.put(key, other)) == rule
+  expect broken_by(moved, state => state.groups.put(key, Group { grants: [] })) == rule
+  expect broken_by(moved, state => state.groups.remove(key)) == rule
+  expect broken_by(moved, state => state.groups.put(("target", "ops"), other)) == ""
+
+  // An acceptance covers one change.
+  accepted = Group { ..other, accepted_changes: 1 }
+  expect broken_by(moved, state => state.groups.put(key, accepted)) == ""
+  var later = copy moved
+  later.groups.put(key, accepted)
+  expect broken_by(later, state => state.groups.put(key, Group { ..accepted, grants: [] })) == rule
+}
+
+test "an equivalence that a move relied on stays" {
+  (rule, moved) = ("an equivalence that a move relied on stays", with_ann_in_dev())
+  source: Label = each("git", "vpn")
+  to_prod = Equivalence { target: "prod", declared_by: "ada" }
+  expect broken_by(moved, state => state.equivalences.remove(source)) == rule
+  expect broken_by(moved, state => state.equivalences.put(source, to_prod)) == rule
+  expect broken_by(moved, state => state.equivalences.remove("crm")) == ""
+
+  // Nor can a wave leave one off its list, when it moves or afterward.
+  expect broken_by(with_equivalents(), state => move_ann_to_dev(edit state, ["git", "vpn"])) == ""
+  expect broken_by(with_equivalents(), state => move_ann_to_dev(edit state, [source])) == rule
+  expect broken_by(moved, state => move_ann_to_dev(edit state, [source])) == rule
 }
 
 test "a wave's people move together" {

@@ -9,7 +9,13 @@ import ./terms { Company, Label, Resource }
 pub type Key = (Text, Text)
 
 // A group only grants resources of its own company.
-pub data Group { grants: List<Label>, retired: Stamp? = none }
+pub data Group {
+  grants: List<Label>,
+  retired: Stamp? = none,
+  // How many changes to its grants were accepted for moved people. A rule can't see the request, so
+  // this is how it tells such a change from a quiet one.
+  accepted_changes: Int = 0,
+}
 
 pub data GroupIndexes { grant: store.Index<Key> }
 
@@ -213,6 +219,15 @@ pub State is saved_state.Stored {
     tx.guard_rule(
       "a move makes only accepted differences",
       rules.moves_keep_resources(before, after),
+    )
+
+    tx.guard_rule(
+      "a moved person's groups only change if that's accepted",
+      rules.group_changes_are_accepted(before, after),
+    )
+    tx.guard_rule(
+      "an equivalence that a move relied on stays",
+      rules.swaps_are_recorded(before, after) and rules.recorded_swaps_stay(before, after),
     )
 
     can_go_back = rules.old_accounts_are_kept(before, after)
