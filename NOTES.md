@@ -13,7 +13,7 @@ SPEC.md is a short brief. These are the readings that the program takes, until t
 - **Who manages a person after their move?** The service keeps the account that the move made, and can't edit it, short of rolling the wave back or removing the person. Leave moved people out of later loads of the target. It pushes nothing to a real directory.
 
 ## Rules that must always hold
-1. Moving me leaves my resources exactly the same, apart from the gains and losses that an administrator accepted for me. No later edit of a group or an equivalence quietly adds to that difference.
+1. Moving me leaves my resources exactly the same, apart from the gains and losses that an administrator accepted for me in that wave. No later edit of a group or an equivalence quietly adds to that difference.
 2. Within a company, a name or an alias leads to one person.
 3. A name that was mine is never given to someone else, even after it's retired.
 4. A wave moves all of its people or none, and rolling it back gives each of them their old name, groups and grants.

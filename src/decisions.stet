@@ -31,13 +31,63 @@ fn decide_all(
   name: WithSlashes,
   decided: Decided,
 ) -> Response {
+  claim before record(_, wave, entries, _) { wave == name.text and entries == decided.decisions }
+
   refusals.require_no_repeats(decided.decisions.map(entry => Text(entry.user)))
   database.write(request, caller, (state, tx) => {
-    _ = waves.planned_wave(state, name.text)
-    waves.require_manageable(state, name.text)
-    for entry in decided.decisions { decide(edit state, name.text, entry, tx.user_id) }
+    record(edit state, name.text, decided.decisions, tx.user_id)
     http.empty(204)
   })
+}
+
+fn record(edit state: State, wave: Str, entries: [Entry], administrator: Str) {
+  // Each person who's listed gets just what was sent about them, and nothing else changes.
+  claim identical(state, State { ..old state, people: state.people })
+  claim if succeeds { are_recorded(old state, state, wave, entries, administrator) }
+
+  _ = waves.planned_wave(state, wave)
+  waves.require_manageable(state, wave)
+  for at, entry in entries {
+    invariant are_recorded(old state, state, wave, entries[..at], administrator)
+
+    decide(edit state, wave, entry, administrator)
+  }
+}
+
+spec fn are_recorded(
+  before: State,
+  after: State,
+  wave: Str,
+  entries: [Entry],
+  administrator: Str,
+) -> Bool {
+  every key: Key {
+    if any entry in entries { key == ("source", entry.user) } {
+      before.people.row(key) is some(was)
+        and was.stage is :planned(theirs, _)
+        and theirs == wave
+        and after.people.row(key) is some(now)
+        and now.loaded == was.loaded
+        and now.new_name == was.new_name
+        and now.stage is :planned(same, decision)
+        and same == wave
+        and decision.by == administrator
+        and any entry in entries { entry.user == key.1 and says_just(decision, entry) }
+    } else {
+      identical(after.people.row(key), before.people.row(key))
+    }
+  }
+}
+
+spec fn says_just(decision: Decision, entry: Entry) -> Bool {
+  every resource: Resource {
+    decision.accepted_gains.has(resource) == entry.accept_gains.has(resource)
+      and decision.accepted_losses.has(resource) == entry.accept_losses.has(resource)
+      and decision.kept.has(resource) == entry.keep.has(resource)
+  }
+    and every group: Label {
+      decision.declined_groups.has(group) == entry.stay_out_of.has(group)
+    }
 }
 
 // Replaces any earlier decision about this person.
@@ -46,14 +96,10 @@ fn decide(edit state: State, wave: Str, entry: Entry, administrator: Str) {
   person = state.people.get(key) else fail not_in_wave(entry.user)
   if not (person.stage is :planned(theirs, _) and theirs == wave) { fail not_in_wave(entry.user) }
 
-  decision = Decision {
-    by: administrator,
-    accepted_gains: Set.of(entry.accept_gains),
-    accepted_losses: Set.of(entry.accept_losses),
-    kept: Set.of(entry.keep),
-    declined_groups: Set.of(entry.stay_out_of),
-  }
-
+  decision = Decision.of(
+    administrator, entry.accept_gains, entry.accept_losses, entry.keep, entry.stay_out_of,
+  )
+  prove says_just(decision, entry)
   require_relevant(state, entry.user, person, decision)
   state.people.put(key, Person { ..person, stage: :planned(wave, decision) })
 }

@@ -30,6 +30,22 @@ pub fn aliases_stay_retired(before: State, after: State) -> Bool {
   })
 }
 
+// Everyone joins a wave with nothing decided.
+pub fn decisions_are_signed(before: State, after: State, caller: Str) -> Bool {
+  after.people.all_changes(before.people, (_, was, now) => {
+    some(:planned(wave, decision)) = now?.stage else return true
+    if was?.stage is some(:planned(same, earlier)) and same == wave {
+      return decision == earlier or decision.by == caller
+    }
+
+    decision.by is none
+      and decision.accepted_gains.is_empty()
+      and decision.accepted_losses.is_empty()
+      and decision.kept.is_empty()
+      and decision.declined_groups.is_empty()
+  })
+}
+
 pub fn moves_keep_resources(before: State, after: State) -> Bool {
   after.people.all_changes(before.people, (_, was, now) => {
     some(:moved(_, account)) = now?.stage else return true

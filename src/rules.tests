@@ -59,6 +59,7 @@ test "someone who comes back has no alias" {
     == "someone who comes back has no alias"
 }
 
+const prod: Resource = Resource { company: :target, name: "prod" }
 const stamp: Stamp = Stamp { by: "ada", at: Moment.epoch() }
 
 // Ann has no resources, and is ready to move in the wave "first".
@@ -69,15 +70,19 @@ fn with_wave() -> State {
   state.waves.insert("first", Wave { planned: stamp })
   state.people.put(ann, Person {
     loaded: named(:source, "ann"),
-    stage: :planned("first", Decision {}),
+    stage: :planned("first", Decision.blank()),
   })
 
   state
 }
 
+fn plan_ann(edit state: State, wave: Str, decision: Decision) {
+  expect state.people.update(ann, person => { person.stage = :planned(wave, decision) })
+}
+
 fn decided(decision: Decision) -> State {
   var state = with_wave()
-  expect state.people.update(ann, person => { person.stage = :planned("first", decision) })
+  plan_ann(edit state, "first", decision)
   state
 }
 
@@ -92,13 +97,12 @@ test "a move makes only accepted differences" {
   expect broken_by(with_wave(), state => move_ann(edit state, plain)) == ""
   expect broken_by(with_wave(), state => move_ann(edit state, in_ops)) == rule
 
-  prod = Set.of([Resource { company: :target, name: "prod" }])
   expect broken_by(
-    decided(Decision { accepted_gains: prod }),
+    decided(Decision.of("ada", gains: [prod], losses: [], kept: [], declined_groups: [])),
     state => move_ann(edit state, in_ops),
   ) == ""
   expect broken_by(
-    decided(Decision { accepted_losses: prod }),
+    decided(Decision.of("ada", gains: [], losses: [prod], kept: [], declined_groups: [])),
     state => move_ann(edit state, in_ops),
   ) == rule
 
@@ -110,6 +114,20 @@ test "a move makes only accepted differences" {
   var moved = with_wave()
   move_ann(edit moved, plain)
   expect broken_by(moved, state => move_ann(edit state, in_ops)) == rule
+}
+
+test "a decision is only changed by the administrator who signs it" {
+  rule = "a decision is only changed by the administrator who signs it"
+  (adas, maxs) = (Decision.of("ada", [prod], [], [], []), Decision.of("max", [prod], [], [], []))
+  expect broken_by(decided(maxs), state => plan_ann(edit state, "first", adas)) == ""
+  expect broken_by(with_wave(), state => plan_ann(edit state, "first", maxs)) == rule
+  expect broken_by(decided(maxs), state => plan_ann(edit state, "first", Decision.blank())) == rule
+
+  // It isn't carried into another wave.
+  var two_waves = decided(adas)
+  two_waves.waves.insert("second", Wave { planned: stamp })
+  expect broken_by(two_waves, state => plan_ann(edit state, "second", adas)) == rule
+  expect broken_by(two_waves, state => plan_ann(edit state, "second", Decision.blank())) == ""
 }
 
 // Ann has git through eng and a vpn of her own, and both have equivalents.

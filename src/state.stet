@@ -33,12 +33,34 @@ pub spec fn Account.is_in(self, company: Company, group: Str) -> Bool {
 }
 
 // What an administrator has decided about one person's move.
-pub data Decision {
-  by: Text? = none,
-  accepted_gains: Set<Resource> = Set(),
-  accepted_losses: Set<Resource> = Set(),
-  kept: Set<Resource> = Set(),          // These become grants of their own.
-  declined_groups: Set<Label> = Set(),  // They don't join these target groups.
+pub type Decision {
+  pub readonly by: Text? = none,
+  pub readonly accepted_gains: Set<Resource> = Set(),
+  pub readonly accepted_losses: Set<Resource> = Set(),
+  pub readonly kept: Set<Resource> = Set(),          // These become grants of their own.
+  pub readonly declined_groups: Set<Label> = Set(),  // They don't join these target groups.
+}
+
+pub Decision is store.Row
+pub Decision is Equal
+
+pub fn Decision.blank() -> Decision { Decision {} }
+
+// package.stet lets only the route for decisions call this.
+pub fn Decision.of(
+  by: Str,
+  gains: [Resource],
+  losses: [Resource],
+  kept: [Resource],
+  declined_groups: [Label],
+) -> Decision {
+  Decision {
+    by,
+    accepted_gains: Set.of(gains),
+    accepted_losses: Set.of(losses),
+    kept: Set.of(kept),
+    declined_groups: Set.of(declined_groups),
+  }
 }
 
 // How far someone has got. The target's own people are always unplanned.
@@ -215,6 +237,11 @@ pub State is saved_state.Stored {
 
     tx.guard_rule("a new name has at most 200 bytes", rules.new_names_fit(before, after))
     tx.guard_rule("someone who comes back has no alias", rules.aliases_stay_retired(before, after))
+
+    are_signed = rules.decisions_are_signed(before, after, tx.user_id)
+    kept_signed =
+      tx.keeps_rule("a decision is only changed by the administrator who signs it", are_signed)
+    proved require kept_signed
 
     tx.guard_rule(
       "a move makes only accepted differences",

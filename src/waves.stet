@@ -84,12 +84,35 @@ fn plan(caller: SignedIn<Text>, request: Request, new: NewWave) -> Response {
       fail refusals.conflict("wave_exists", `There's already a wave {wave}.`, [("wave", new.name)])
     }
 
-    for id in new.users { enlist(edit state, id, new.name) }
+    enlist_all(edit state, new.users, new.name)
     require_manageable(state, new.name)
     wave = Wave { planned: Stamp.of(tx) }
     state.waves.insert(new.name, wave)
     http.json_of(201, view(state, new.name, wave))
   })
+}
+
+fn enlist_all(edit state: State, ids: [Label], wave: Str) {
+  claim every key: Key {
+    is_same_or_enlisted((old state).people.row(key), state.people.row(key), wave)
+  }
+
+  for id in ids {
+    invariant every key: Key {
+      is_same_or_enlisted((old state).people.row(key), state.people.row(key), wave)
+    }
+
+    enlist(edit state, id, wave)
+  }
+}
+
+spec fn is_same_or_enlisted(was: Person?, now: Person?, wave: Str) -> Bool {
+  identical(was, now)
+    or (was?.stage is some(:unplanned)
+      and now?.loaded == was?.loaded
+      and now?.stage is some(:planned(theirs, decision))
+      and theirs == wave
+      and identical(decision, Decision.blank()))
 }
 
 // One person has at most 401,000, so everyone fits in some wave.
@@ -130,7 +153,7 @@ fn enlist(edit state: State, id: Str, wave: Str) {
     ])
   }
 
-  state.people.put(key, Person { ..person, stage: :planned(wave, Decision {}) })
+  state.people.put(key, Person { ..person, stage: :planned(wave, Decision.blank()) })
   clashes.settle(edit state, key, chosen: none)
 }
 
