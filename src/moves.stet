@@ -109,23 +109,49 @@ pub fn Outlook.report(self, person: Person, decision: Decision) -> MoveReport {
   }
 }
 
+// Whether they're in a planned wave, and each difference that their move would make is accepted.
+pub spec fn is_cleared(state: State, person: Person) -> Bool {
+  person.stage is :planned(_, decision) and every resource: Resource {
+    decision.allows(
+      resource,
+      had: access.reaches(state, person.loaded, resource),
+      has: would_reach(state, person.loaded, decision, resource),
+    )
+  }
+}
+
+// Whether they've moved with their wave, and have the same resources but for accepted differences.
+pub spec fn has_moved(before: State, after: State, key: Key) -> Bool {
+  before.people.row(key) is some(was)
+    and was.stage is :planned(wave, decision)
+    and after.people.row(key) is some(now)
+    and now.stage is :moved(same, account)
+    and same == wave
+    and now.loaded == was.loaded
+    and now.new_name == was.new_name
+    and account.company == :target
+    and account.username == was.new_name
+    and every resource: Resource {
+      decision.allows(
+        resource,
+        had: access.reaches(before, was.loaded, resource),
+        has: access.reaches(after, account, resource),
+      )
+    }
+}
+
 // Fails if their resources would change in a way that nobody has accepted.
 pub fn move_across(edit state: State, key: Key, alias_end: Moment) -> MoveReport {
-  claim if succeeds {
-    (old state).people.row(key) is some(was)
-      and was.stage is :planned(_, decision)
-      and state.people.row(key) is some(now)
-      and now.stage is :moved(_, account)
-      and every resource: Resource {
-        match (
-          access.reaches(old state, was.loaded, resource),
-          access.reaches(state, account, resource),
-        ) {
-          (false, true) => decision.accepted_gains.has(resource)
-          (true, false) => decision.accepted_losses.has(resource)
-          else => true
-        }
-      }
+  claim if succeeds { has_moved(old state, state, key) }
+
+  // Nothing else holds a move back, so long as the name that's reserved for them is theirs.
+  claim if (old state).people.row(key) is some(was) and (old state).has_own_names(key, was) {
+    succeeds == is_cleared(old state, was)
+  }
+
+  claim state.people.differs_only_at((old state).people, key)
+  claim if (old state).people.row(key) is some(was) and (old state).has_own_names(key, was) {
+    state.has_same_owners(old state)
   }
 
   person = state.people.get(key) else panic("someone in a wave doesn't exist")
@@ -140,6 +166,10 @@ pub fn move_across(edit state: State, key: Key, alias_end: Moment) -> MoveReport
 }
 
 fn require_none(id: Str, difference: Difference) {
+  claim succeeds == every resource: Resource {
+    not difference.gains.has(resource) and not difference.losses.has(resource)
+  }
+
   if in_order(difference.gains).first() is some(resource) {
     fail refusals.conflict(
       "gain_not_accepted",

@@ -63,6 +63,14 @@ pub fn Decision.of(
   }
 }
 
+pub spec fn Decision.allows(self, resource: Resource, had: Bool, has: Bool) -> Bool {
+  match (had, has) {
+    (false, true) => @accepted_gains.has(resource)
+    (true, false) => @accepted_losses.has(resource)
+    else => true
+  }
+}
+
 // How far someone has got. The target's own people are always unplanned.
 pub type Stage =
   | unplanned
@@ -98,6 +106,10 @@ pub data PersonIndexes {
 
 pub PersonIndexes is store.Indexes<Key, Person> {
   fn add_keys(edit self, _key: Key, person: Person) {
+    claim every name: Text {
+      @wave.has(name) == ((old @wave).has(name) or person.wave() == name)
+    }
+
     account = person.account()
     @company.add(account.company.name)
     for name in account.groups { @group.add((account.company.name, name)) }
@@ -198,11 +210,41 @@ pub fn State.group(self, company: Company, name: Str) -> Group {
   @groups.get((company.name, name)) else panic("a stored row names a group that doesn't exist")
 }
 
+pub spec fn State.owner_of(self, company: Company, name: Str) -> Key? {
+  @names.row((company.name, name))?.owner
+}
+
+// Whether they own their old name, the one that they use, and any that's reserved for them.
+pub spec fn State.has_own_names(self, key: Key, person: Person) -> Bool {
+  @owner_of(person.loaded.company, person.loaded.username) == key
+    and (if person.stage is :moved(_, account) {
+      @owner_of(account.company, account.username) == key
+    })
+    and (if person.new_name is some(name) { @owner_of(:target, name) == key })
+}
+
+pub spec fn State.all_have_own_names(self) -> Bool {
+  every key: Key {
+    if @people.row(key) is some(person) { @has_own_names(key, person) }
+  }
+}
+
+pub spec fn State.has_same_owners(self, other: State) -> Bool {
+  every name: Key { @names.row(name)?.owner == other.names.row(name)?.owner }
+}
+
 pub fn State.member_count(self, company: Company, group: Str) -> Int {
   @people.count_by(it => it.group, (company.name, group))
 }
 
+pub spec fn State.is_in_wave(self, person: Key, wave: Str) -> Bool {
+  @people.row(person)?.stage is some(:planned(theirs, _) | :moved(theirs, _)) and theirs == wave
+}
+
 pub fn State.people_in(self, wave: Str) -> List<Key> {
+  claim every key: Key { result.has(key) == @is_in_wave(key, wave) }
+  claim every later in 0..result.size { not result[..later].has(result[later]) }
+
   @people.all_with_key(it => it.wave, wave).keys()
 }
 

@@ -189,22 +189,56 @@ fn run(caller: SignedIn<Text>, request: Request, name: WithSlashes) -> Response 
   database.write(request, caller, (state, tx) => {
     var wave = planned_wave(state, name.text)
     require_manageable(state, name.text)
-    people = state.people_in(name.text)
-    wave.swapped = swapped_resources(state, people)
-    spec at_start = state.people
-    for key in people {
-      invariant every other: Key {
-        state.people.row(other)?.loaded == at_start.row(other)?.loaded
-      }
-
-      report = moves.move_across(edit state, key, names.alias_end(tx.now))
-      state.reports.insert((name.text, key.1), report)
-    }
-
+    wave.swapped = swapped_resources(state, state.people_in(name.text))
+    move_all(edit state, name.text, names.alias_end(tx.now))
     wave.moved = Stamp.of(tx)
     state.waves.put(name.text, wave)
     http.json_of(200, view(state, name.text, wave))
   })
+}
+
+fn move_all(edit state: State, wave: Str, alias_end: Moment) {
+  // It moves all of the wave's people, and nobody else.
+  claim if succeeds {
+    every key: Key {
+      if (old state).is_in_wave(key, wave) {
+        moves.has_moved(old state, state, key)
+      } else {
+        identical(state.people.row(key), (old state).people.row(key))
+      }
+    }
+  }
+
+  // It's refused only for a difference that isn't accepted.
+  claim if (old state).all_have_own_names() {
+    state.has_same_owners(old state)
+      and succeeds == every key: Key {
+        if (old state).is_in_wave(key, wave) and (old state).people.row(key) is some(person) {
+          moves.is_cleared(old state, person)
+        }
+      }
+  }
+
+  people = state.people_in(wave)
+  for at, key in people {
+    invariant every other: Key {
+      if people[..at].has(other) {
+        moves.has_moved(old state, state, other)
+      } else {
+        identical(state.people.row(other), (old state).people.row(other))
+      }
+    }
+
+    invariant if (old state).all_have_own_names() {
+      state.has_same_owners(old state) and every other in people[..at] {
+        (old state).people.row(other) is some(person) and moves.is_cleared(old state, person)
+      }
+    }
+
+    prove not people[..at].has(key)
+    report = moves.move_across(edit state, key, alias_end)
+    state.reports.insert((wave, key.1), report)
+  }
 }
 
 // The source's resources that these people hold, and that have an equivalent.
