@@ -47,6 +47,8 @@ fn load_batch(
           state.people.row(key) is some(now)
             and now.stage == was.stage
             and (now.loaded == was.loaded or was.stage is not :moved(_, _))
+        } else {
+          state.people.row(key)?.stage is none | some(:unplanned)
         }
       }
 

@@ -127,13 +127,23 @@ pub fn old_accounts_are_kept(before: State, after: State) -> Bool {
 }
 
 pub fn waves_move_whole(before: State, after: State) -> Bool {
-  after.people.all_changes(before.people, (_, _, now) => is_with_wave(after, now else return true))
-    and after.waves.all_changes(before.waves, (name, _, _) => {
-      after.people
-        .all_with_key(it => it.wave, name)
-        .values()
-        .all(person => is_with_wave(after, person))
-    })
+  each_is_with_wave = after.people.all_changes(before.people, (_, was, now) => {
+    person = now else return true
+    if was?.wave() is some(left)
+        and person.wave() != left
+        and after.waves.get(left)?.status() == :moved {
+      return false
+    }
+
+    is_with_wave(after, person)
+  })
+
+  each_is_with_wave and after.waves.all_changes(before.waves, (name, _, _) => {
+    after.people
+      .all_with_key(it => it.wave, name)
+      .values()
+      .all(person => is_with_wave(after, person))
+  })
 }
 
 fn is_with_wave(state: State, person: Person) -> Bool {

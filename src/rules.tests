@@ -199,6 +199,16 @@ test "a wave's people move together" {
 
   alone = Person { loaded: named(:source, "ann"), stage: :moved("first", named(:target, "ann")) }
   expect broken_by(with_wave(), state => state.people.put(ann, alone)) == rule
+
+  // She's dropped from the wave as it runs, or sent back alone afterward.
+  var before = with_wave()
+  if each(false, true) { move_ann(edit before, named(:target, "ann")) }
+  dropped = broken_by(before, state => {
+    state.people.put(ann, Person { loaded: named(:source, "ann") })
+    state.waves.put("first", Wave { planned: stamp, moved: stamp })
+  })
+
+  expect dropped == rule
 }
 
 test "a move and its rollback leave the old account as it was" {

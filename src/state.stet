@@ -2,6 +2,7 @@
 import json { Json }
 import server/saved_state
 import server/store
+import ./guarantees
 import ./rules
 import ./terms { Company, Label, Resource }
 
@@ -306,6 +307,12 @@ pub State is saved_state.Stored {
 
     tx.guard_rule("a wave's people move together", rules.waves_move_whole(before, after))
     tx.guard_rule("nobody is in a retired group", rules.retired_groups_are_empty(before, after))
+
+    // Only a test that breaks a rule on purpose skips these, as package.stet makes sure.
+    if not tx.skips_proof {
+      proved require if guarantees.waves_are_whole(before) { guarantees.waves_are_whole(after) }
+      proved require guarantees.nobody_leaves_a_moved_wave(before, after)
+    }
   }
 }
 

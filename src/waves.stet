@@ -160,10 +160,40 @@ fn enlist(edit state: State, id: Str, wave: Str) {
 fn cancel(caller: SignedIn<Text>, request: Request, name: WithSlashes) -> Response {
   database.write(request, caller, (state, _) => {
     _ = planned_wave(state, name.text)
-    for key in state.people_in(name.text) { release(edit state, key, name.text) }
+    release_all(edit state, name.text)
     state.waves.remove(name.text)
     http.empty(204)
   })
+}
+
+fn release_all(edit state: State, wave: Str) {
+  claim if succeeds { is_emptied(old state, state, wave) }
+
+  people = state.people_in(wave)
+  for at, key in people {
+    invariant every other: Key {
+      is_released_if(people[..at].has(other), old state, state, other)
+    }
+
+    release(edit state, key, wave)
+  }
+}
+
+// Whether all of the wave's people are out of it, with the accounts that they were loaded with, and
+// nobody else has changed.
+spec fn is_emptied(before: State, after: State, wave: Str) -> Bool {
+  every key: Key {
+    is_released_if(before.is_in_wave(key, wave), before, after, key)
+  }
+}
+
+spec fn is_released_if(is_chosen: Bool, before: State, after: State, key: Key) -> Bool {
+  if is_chosen {
+    before.people.row(key) is some(was)
+      and identical(after.people.row(key), some(Person { ..was, stage: :unplanned }))
+  } else {
+    identical(after.people.row(key), before.people.row(key))
+  }
 }
 
 fn leave_out(
@@ -265,14 +295,24 @@ fn roll_back(caller: SignedIn<Text>, request: Request, name: WithSlashes) -> Res
       )
     }
 
-    for key in state.people_in(name.text) {
-      moves.move_back(edit state, key, names.alias_end(tx.now))
-    }
-
+    move_all_back(edit state, name.text, names.alias_end(tx.now))
     wave.rolled_back = Stamp.of(tx)
     state.waves.put(name.text, wave)
     http.json_of(200, view(state, name.text, wave))
   })
+}
+
+fn move_all_back(edit state: State, wave: Str, alias_end: Moment) {
+  claim if succeeds { is_emptied(old state, state, wave) }
+
+  people = state.people_in(wave)
+  for at, key in people {
+    invariant every other: Key {
+      is_released_if(people[..at].has(other), old state, state, other)
+    }
+
+    moves.move_back(edit state, key, alias_end)
+  }
 }
 
 data Unaccepted { gains: List<Resource>, losses: List<Resource> }

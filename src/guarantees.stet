@@ -1,0 +1,34 @@
+// What's proved of every change, about the whole of the stored data. None of this runs. rules.stet
+// has the tests that do, which only look at the rows that changed.
+import ./state { Key, State }
+
+// Rule 4: each of a wave's people has moved if it has, and hasn't if it hasn't.
+pub spec fn waves_are_whole(state: State) -> Bool {
+  every key: Key {
+    match state.people.row(key)?.stage {
+      some(:planned(wave, _)) => is_planned(state, wave)
+      some(:moved(wave, _)) => is_moved(state, wave)
+      else => true
+    }
+  }
+}
+
+// Nor is a wave kept whole by dropping someone as it runs, or by sending one of them back alone.
+pub spec fn nobody_leaves_a_moved_wave(before: State, after: State) -> Bool {
+  every key: Key {
+    if before.people.row(key)?.stage is some(:planned(wave, _) | :moved(wave, _))
+        and is_moved(after, wave) {
+      after.people.row(key) is none or after.is_in_wave(key, wave)
+    }
+  }
+}
+
+spec fn is_planned(state: State, name: Str) -> Bool {
+  state.waves.row(name) is some(wave) and wave.moved is none and wave.rolled_back is none
+}
+
+spec fn is_moved(state: State, name: Str) -> Bool {
+  state.waves.row(name) is some(wave) and wave.moved is not none and wave.rolled_back is none
+}
+
+pub proof fn hold_of_a_new_server() { claim waves_are_whole(State {}) }
