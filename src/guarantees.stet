@@ -1,6 +1,6 @@
 // What's proved of every change, about the whole of the stored data. None of this runs. rules.stet
 // has the tests that do, which only look at the rows that changed.
-import ./state { Key, State }
+import ./state { Account, Key, State }
 
 // Rule 4: each of a wave's people has moved if it has, and hasn't if it hasn't.
 pub spec fn waves_are_whole(state: State) -> Bool {
@@ -31,4 +31,19 @@ spec fn is_moved(state: State, name: Str) -> Bool {
   state.waves.row(name) is some(wave) and wave.moved is not none and wave.rolled_back is none
 }
 
-pub proof fn hold_of_a_new_server() { claim waves_are_whole(State {}) }
+// Rule 5. A move doesn't look at the groups that it joins, since none of the target's is retired.
+pub spec fn retired_groups_are_empty(state: State) -> Bool {
+  every name: Text { state.groups.row(("target", name))?.retired is none } and every key: Key {
+    if state.people.row(key) is some(person) { has_no_retired_group(state, person.account()) }
+  }
+}
+
+pub spec fn has_no_retired_group(state: State, account: Account) -> Bool {
+  every name in account.groups {
+    state.groups.row((account.company.name, name))?.retired is none
+  }
+}
+
+pub proof fn hold_of_a_new_server() {
+  claim waves_are_whole(State {}), retired_groups_are_empty(State {})
+}

@@ -4,6 +4,7 @@ import error
 import json { Json }
 import server/http { Request, Response, SignedIn, WithSlashes }
 import server/verbs { Verbs }
+import ./guarantees
 import ./names
 import ./refusals
 import ./retirement
@@ -39,25 +40,25 @@ fn load_batch(
   refusals.require_no_repeats(batch.users.map(user => Text(user.id)))
 
   database.write(request, caller, (state, tx) => {
-    for group in batch.groups { load_group(edit state, company, group) }
-    spec at_start = state.people
-    for user in batch.users {
-      invariant every key: Key {
-        if at_start.row(key) is some(was) {
-          state.people.row(key) is some(now)
-            and now.stage == was.stage
-            and (now.loaded == was.loaded or was.stage is not :moved(_, _))
-        } else {
-          state.people.row(key)?.stage is none | some(:unplanned)
-        }
-      }
-
-      load_user(edit state, company, user, names.alias_end(tx.now))
-    }
-
+    load_groups(edit state, company, batch.groups)
+    load_users(edit state, company, batch.users, names.alias_end(tx.now))
     groups = state.groups.count_under(company.name)
     http.json_of(200, Totals { groups, users: state.people.count_under(company.name) })
   })
+}
+
+fn load_groups(edit state: State, company: Company, entries: [GroupEntry]) {
+  claim every key: Key {
+    state.groups.row(key)?.retired == (old state).groups.row(key)?.retired
+  }
+
+  for entry in entries {
+    invariant every key: Key {
+      state.groups.row(key)?.retired == (old state).groups.row(key)?.retired
+    }
+
+    load_group(edit state, company, entry)
+  }
 }
 
 fn load_group(edit state: State, company: Company, entry: GroupEntry) {
@@ -86,7 +87,35 @@ fn load_group(edit state: State, company: Company, entry: GroupEntry) {
   state.groups.put(key, Group { ..known, grants, accepted_changes })
 }
 
+fn load_users(edit state: State, company: Company, entries: [UserEntry], alias_end: Moment) {
+  claim if succeeds { is_safe_load(old state, state) }
+
+  for entry in entries {
+    invariant is_safe_load(old state, state)
+
+    load_user(edit state, company, entry, alias_end)
+  }
+}
+
+// A load leaves waves, decisions and moved people as they were, and keeps the guarantees.
+spec fn is_safe_load(before: State, after: State) -> Bool {
+  every key: Key {
+    if before.people.row(key) is some(was) {
+      after.people.row(key) is some(now)
+        and identical(now.stage, was.stage)
+        and (now.loaded == was.loaded or was.stage is not :moved(_, _))
+    } else {
+      after.people.row(key)?.stage is none | some(:unplanned)
+    }
+  }
+    and (if guarantees.retired_groups_are_empty(before) {
+      guarantees.retired_groups_are_empty(after)
+    })
+}
+
 fn load_user(edit state: State, company: Company, entry: UserEntry, alias_end: Moment) {
+  claim if succeeds { is_safe_load(old state, state) }
+
   for group in entry.groups { require_group(state, company, group) }
 
   key: Key = (company.name, entry.id)

@@ -3,6 +3,7 @@ import error
 import json { Json }
 import server/http { Request, Response, SignedIn, WithSlashes }
 import server/verbs { Verbs }
+import ./guarantees
 import ./pages { Page, PageSize }
 import ./refusals
 import ./state { Account, database, Group, Key, Stamp, State }
@@ -30,6 +31,9 @@ data OldGroup is Json {
 }
 
 fn view(state: State, name: Str, group: Group) -> OldGroup {
+  claim result.name == name
+  claim (result.status == :ready) == (not state.has_member(:source, name) and group.retired is none)
+
   OldGroup {
     name,
     status: status_of(state, name, group),
@@ -78,6 +82,8 @@ fn reinstate(caller: SignedIn<Text>, request: Request, name: WithSlashes) -> Res
 
 // Call this before giving someone this account.
 pub fn require_no_retired_group(state: State, account: Account) {
+  claim succeeds == guarantees.has_no_retired_group(state, account)
+
   for name in account.groups {
     if state.group(account.company, name).retired is not none {
       fail refusals.conflict("group_retired", `{group} is retired. Reinstate it first.`, [

@@ -111,9 +111,23 @@ pub PersonIndexes is store.Indexes<Key, Person> {
       @wave.has(name) == ((old @wave).has(name) or person.wave() == name)
     }
 
+    claim every company: Company, name: Text {
+      @group.has((company.name, name))
+        == ((old @group).has((company.name, name)) or person.account().is_in(company, name))
+    }
+
     account = person.account()
     @company.add(account.company.name)
-    for name in account.groups { @group.add((account.company.name, name)) }
+    for at, name in account.groups {
+      invariant every key: Key {
+        @group.has(key)
+          == ((old @group).has(key)
+            or any added in account.groups[..at] { key == (account.company.name, added) })
+      }
+
+      @group.add((account.company.name, name))
+    }
+
     for resource in account.grants { @grant.add((resource.company.name, resource.name)) }
     if person.wave() is some(name) { @wave.add(name) }
     if person.stage is :moved(wave, _) {
@@ -234,7 +248,15 @@ pub spec fn State.has_same_owners(self, other: State) -> Bool {
   every name: Key { @names.row(name)?.owner == other.names.row(name)?.owner }
 }
 
+pub spec fn State.has_member(self, company: Company, group: Str) -> Bool {
+  any key: Key {
+    @people.row(key) is some(person) and person.account().is_in(company, group)
+  }
+}
+
 pub fn State.member_count(self, company: Company, group: Str) -> Int {
+  claim (result > 0) == @has_member(company, group)
+
   @people.count_by(it => it.group, (company.name, group))
 }
 
@@ -312,6 +334,9 @@ pub State is saved_state.Stored {
     if not tx.skips_proof {
       proved require if guarantees.waves_are_whole(before) { guarantees.waves_are_whole(after) }
       proved require guarantees.nobody_leaves_a_moved_wave(before, after)
+      proved require if guarantees.retired_groups_are_empty(before) {
+        guarantees.retired_groups_are_empty(after)
+      }
     }
   }
 }

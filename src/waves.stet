@@ -5,6 +5,7 @@ import json { Json }
 import server/http { Request, Response, SignedIn, WithSlashes }
 import server/verbs { Verbs }
 import ./clashes
+import ./guarantees
 import ./moves
 import ./names
 import ./pages { Page, PageSize, Wanted }
@@ -303,6 +304,12 @@ fn roll_back(caller: SignedIn<Text>, request: Request, name: WithSlashes) -> Res
 }
 
 fn move_all_back(edit state: State, wave: Str, alias_end: Moment) {
+  // It's refused if someone would return to a retired group, and for nothing else.
+  claim if succeeds { can_return(old state, wave) }
+  claim if (old state).all_have_own_names() {
+    state.has_same_owners(old state) and succeeds == can_return(old state, wave)
+  }
+
   claim if succeeds { is_emptied(old state, state, wave) }
 
   people = state.people_in(wave)
@@ -311,7 +318,22 @@ fn move_all_back(edit state: State, wave: Str, alias_end: Moment) {
       is_released_if(people[..at].has(other), old state, state, other)
     }
 
+    invariant if (old state).all_have_own_names() { state.has_same_owners(old state) }
+    invariant every other in people[..at] {
+      (old state).people.row(other) is some(person)
+        and guarantees.has_no_retired_group(old state, person.loaded)
+    }
+
+    prove not people[..at].has(key)
     moves.move_back(edit state, key, alias_end)
+  }
+}
+
+spec fn can_return(state: State, wave: Str) -> Bool {
+  every key: Key {
+    if state.is_in_wave(key, wave) and state.people.row(key) is some(person) {
+      guarantees.has_no_retired_group(state, person.loaded)
+    }
   }
 }
 
