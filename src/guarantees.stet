@@ -1,6 +1,28 @@
 // What's proved of every change, about the whole of the stored data. None of this runs. rules.stet
 // has the tests that do, which only look at the rows that changed.
+import ./moves
 import ./state { Account, Key, State }
+
+// Rule 1: a move makes only the differences that were accepted before this change began, and the
+// account that it made is never edited.
+pub spec fn moves_are_accepted(before: State, after: State) -> Bool {
+  every key: Key {
+    if after.people.row(key) is some(now) and now.stage is :moved(_, _) {
+      identical(before.people.row(key)?.stage, some(now.stage))
+        or moves.has_moved(before, after, key)
+    }
+  }
+}
+
+// Rule 2: a name has one owner, so people who own theirs never share one. A new name fits the
+// limit.
+pub spec fn names_stay_sound(before: State, after: State) -> Bool {
+  if before.all_have_own_names() {
+    after.all_have_own_names() and every key: Key {
+      if before.names.row(key) is none and after.names.row(key) is not none { key.1.size <= 200 }
+    }
+  }
+}
 
 // Rule 4: each of a wave's people has moved if it has, and hasn't if it hasn't.
 pub spec fn waves_are_whole(state: State) -> Bool {
@@ -45,5 +67,5 @@ pub spec fn has_no_retired_group(state: State, account: Account) -> Bool {
 }
 
 pub proof fn hold_of_a_new_server() {
-  claim waves_are_whole(State {}), retired_groups_are_empty(State {})
+  claim State {}.all_have_own_names(), waves_are_whole(State {}), retired_groups_are_empty(State {})
 }

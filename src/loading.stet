@@ -99,21 +99,31 @@ fn load_users(edit state: State, company: Company, entries: [UserEntry], alias_e
 
 // A load leaves waves, decisions and moved people as they were, and keeps the guarantees.
 spec fn is_safe_load(before: State, after: State) -> Bool {
-  every key: Key {
-    if before.people.row(key) is some(was) {
-      after.people.row(key) is some(now)
-        and identical(now.stage, was.stage)
-        and (now.loaded == was.loaded or was.stage is not :moved(_, _))
-    } else {
-      after.people.row(key)?.stage is none | some(:unplanned)
+  guarantees.names_stay_sound(before, after)
+    and every key: Key {
+      if before.people.row(key) is some(was) {
+        after.people.row(key) is some(now)
+          and identical(now.stage, was.stage)
+          and (now.loaded == was.loaded or was.stage is not :moved(_, _))
+      } else {
+        after.people.row(key)?.stage is none | some(:unplanned)
+      }
     }
-  }
     and (if guarantees.retired_groups_are_empty(before) {
       guarantees.retired_groups_are_empty(after)
     })
 }
 
 fn load_user(edit state: State, company: Company, entry: UserEntry, alias_end: Moment) {
+  // Someone who comes back has no alias.
+  claim if succeeds and (old state).people.row((company.name, entry.id)) is none {
+    every name: Key {
+      if state.names.row(name) is some(held) and held.owner == (company.name, entry.id) {
+        held.alias_until is none
+      }
+    }
+  }
+
   claim if succeeds { is_safe_load(old state, state) }
 
   for group in entry.groups { require_group(state, company, group) }

@@ -21,6 +21,11 @@ import ./state { database }
 import ./waves
 
 fn add_routes(edit router: http.Router<Text>) {
+  // Rule 6. Only an administrator can sign in.
+  claim before http.Router.adds(_, route, _) {
+    route.entry is :credential or route.text == "GET /healthz"
+  }
+
   // A batch or a wave is one change to the store, and a large one needs more than the usual second.
   router.with(
     http.Options { cpu: 60s, time_limit: 2m, memory: 1 << 30 },

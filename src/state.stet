@@ -332,6 +332,8 @@ pub State is saved_state.Stored {
 
     // Only a test that breaks a rule on purpose skips these, as package.stet makes sure.
     if not tx.skips_proof {
+      proved require guarantees.moves_are_accepted(before, after)
+      proved require guarantees.names_stay_sound(before, after)
       proved require if guarantees.waves_are_whole(before) { guarantees.waves_are_whole(after) }
       proved require guarantees.nobody_leaves_a_moved_wave(before, after)
       proved require if guarantees.retired_groups_are_empty(before) {

@@ -94,11 +94,13 @@ fn plan(caller: SignedIn<Text>, request: Request, new: NewWave) -> Response {
 }
 
 fn enlist_all(edit state: State, ids: [Label], wave: Str) {
+  claim if succeeds { guarantees.names_stay_sound(old state, state) }
   claim every key: Key {
     is_same_or_enlisted((old state).people.row(key), state.people.row(key), wave)
   }
 
   for id in ids {
+    invariant guarantees.names_stay_sound(old state, state)
     invariant every key: Key {
       is_same_or_enlisted((old state).people.row(key), state.people.row(key), wave)
     }
