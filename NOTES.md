@@ -32,7 +32,7 @@ SPEC.md is a short brief. These are the readings that the program takes, until t
 - A pairing's preview shows the gains and losses that a wave would, with that pairing made and nothing decided, among the resources that either of its two groups grants.
 - A person is in one wave at a time. A wave runs once, and can be rolled back at any time and in any order. It then stays as a record, and its people need a new wave and new decisions.
 - A decision replaces the last one about that person, and is refused if any of it doesn't apply to the move as it stands. A resource that's revoked before the wave runs isn't kept.
-- While someone is moved, loading them with different details is refused, and so is withdrawing an equivalence that their wave relied on. Changing the grants of a group that they left or joined needs `"accept_for_moved": true` on that group.
+- While someone is moved, loading them with different details is refused, and until a wave is rolled back, so is withdrawing an equivalence that it relied on. Changing the grants of a group that they left or joined needs `"accept_for_moved": true` on that group.
 - A wave can't be rolled back while a group that its people would return to is retired.
 - A request has at most 2 MiB, 2,000 groups, 2,000 users or 5,000 equivalences. A name has at most 200 bytes, and a username has to fit both as typed and in lower case. A longer one that an earlier release stored is kept. A user lists at most 200 groups, and a user or a group at most 1,000 grants.
 - A wave has at most 1,000 people, with 500,000 grants between them, counting those of their old groups and their new ones.

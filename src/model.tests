@@ -4,7 +4,8 @@
 import json
 import server/scenarios { day, move_clock, Reply }
 import ./helpers {
-  ada, equate, load, pair_up, plan_wave, resources, rule_on, run_wave, undo_wave, with_server,
+  ada, equate, load, load_named, pair_up, plan_wave, refusal, rule_on, run_wave, undo_wave, who_is,
+  with_server,
 }
 
 with scenarios
@@ -18,7 +19,7 @@ type Handle = Int where 0 <= it < 3
 const handles: List<Text> = ["x", "y", "x-2"]
 
 type Step =
-  | grant(Side, Team, List<Thing>)
+  | grant(Side, Team, List<Thing>, is_accepted: Bool)
   | enroll(Who, Handle, List<Team>, List<Thing>)
   | hire(Handle)
   | dismiss(Who)
@@ -33,28 +34,40 @@ type Step =
 // Groups and resources are written as "source:g".
 data Holdings { groups: List<Text>, own: List<Text> }
 
+data Ruling { may_gain: List<Text> = [], may_lose: List<Text> = [], keeps: List<Text> = [] }
+
 data Mover {
+  name: Text,
   home: Holdings,
+  new_name: Text? = none,
   away: Holdings? = none,
   wave: Text? = none,
-  may_gain: List<Text> = [],
-  may_lose: List<Text> = [],
-  keeps: List<Text> = [],
+  ruling: Ruling = Ruling {},
 }
+
+data Title { owner: Text, alias_until: Int = 0 }
 
 data Model {
   grants: Map<Text, List<Text>> = Map(),
   same_as: Map<Text, Text> = Map(),
   partners: Map<Text, Text> = Map(),
   movers: Map<Text, Mover> = Map(),
-  owners: Map<Text, Text> = Map(),  // The first person that each name was seen to lead to.
+  native: Text? = none,                      // The name of the target's one person.
+  titles: Map<(Side, Text), Title> = Map(),  // Every name that has been given out.
+  today: Int = 0,
   waves: Int = 0,
+  relied_on: Map<Text, List<Text>> = Map(),  // The resources that each moved wave swapped.
+}
+
+fn Model.held(self, holdings: Holdings) -> List<Text> {
+  holdings.own + holdings.groups.flat_map(group => copy @grants[group])
 }
 
 fn Model.reach(self, holdings: Holdings) -> List<Text> {
-  held = holdings.own + holdings.groups.flat_map(group => copy @grants[group])
-  Set.of(held.map(resource => Text(@same_as.get(resource) else resource))).keys().sorted()
+  distinct(@held(holdings).map(resource => Text(@same_as.get(resource) else resource)))
 }
+
+fn distinct(items: [Text]) -> List<Text> { Set.of(items).keys().sorted() }
 
 fn Model.destination(self, mover: Mover) -> Holdings {
   Holdings {
@@ -62,7 +75,7 @@ fn Model.destination(self, mover: Mover) -> Holdings {
       group => @partners.get(group).map(partner => Text(partner))
     ),
     own: @reach(Holdings { groups: [], own: mover.home.own })
-      + @reach(mover.home).filter(resource => mover.keeps.has(resource)),
+      + @reach(mover.home).filter(resource => mover.ruling.keeps.has(resource)),
   }
 }
 
@@ -78,39 +91,37 @@ fn Model.losses(self, mover: Mover) -> List<Text> {
   without(@reach(mover.home), @reach(@destination(mover)))
 }
 
-// Whether the server did it. It has to refuse cleanly if it doesn't.
-fn is_done(reply: Reply) -> Bool {
-  expect reply.status() is 200 | 201 | 204 | 404 | 409
-  reply.status() < 300
+// Takes each refusal that a request could get, with whether it applies. The server has to give one
+// that does, or succeed if none does. Returns whether it's done.
+fn is_done(reply: Reply, refusals: [(Text, Bool)]) -> Bool {
+  due = refusals.filter(((_, applies)) => applies).map(((code, _)) => Text(code))
+  if due.is_empty() {
+    expect reply.status() is 200 | 201 | 204
+  } else {
+    expect due.has(refusal(reply))
+  }
+
+  due.is_empty()
 }
 
 fn batch(kind: Str, entry: Str) -> Text { "\{\"{kind}\":[{entry}]}" }
 
 fn Model.apply(edit self, step: Step) {
   match step {
-    :grant(side, team, things) => {
-      group = json.object().put("name", team.name).put("grants", things.map(thing => "{thing}"))
-      reply = load(side.name, batch("groups", group.finish()))
-      if things.size > 1_000 {
-        expect reply.status() == 400
-      } else if is_done(reply) {
-        @grants["{side}:{team}"] = things.map(thing => "{side}:{thing}")
+    :grant(side, team, things, is_accepted) => @grant(side, team, things, is_accepted)
+    :enroll(who, handle, teams, things) => @enroll(who, handles[handle], teams, things)
+    :hire(handle) => @hire(handles[handle])
+    :dismiss(who) => {
+      _ = is_done(ada().delete("/users/source/{who}"), [
+        ("404 not_found", not @movers.has(who.name)),
+      ])
+      _ = @movers.swap_remove(who.name)
+      for _, edit title in @titles {
+        if title.owner == who.name { title.alias_until = 0 }
       }
     }
-    :enroll(who, handle, teams, things) => @enroll(who, handle, teams, things)
-    :hire(handle) => {
-      user = json.object().put("id", "native").put("username", handles[handle])
-      _ = is_done(load("target", batch("users", user.finish())))
-    }
-    :dismiss(who) => if is_done(ada().delete("/users/source/{who}")) {
-      _ = @movers.swap_remove(who.name)
-    }
-    :equate(old_one, new_one) => if is_done(equate(old_one.name, new_one.name)) {
-      @same_as["source:{old_one}"] = "target:{new_one}"
-    }
-    :withdraw(thing) => if is_done(ada().delete("/equivalences/{thing}")) {
-      _ = @same_as.swap_remove("source:{thing}")
-    }
+    :equate(old_one, new_one) => @equate(old_one, new_one)
+    :withdraw(thing) => @withdraw(thing)
     :pair(old_one, new_one) => {
       expect pair_up(old_one.name, new_one.name).status() == 200
       @partners["source:{old_one}"] = "target:{new_one}"
@@ -118,19 +129,54 @@ fn Model.apply(edit self, step: Step) {
     :decide(who, accepts_gains, accepts_losses, keeps) =>
       @decide(who, accepts_gains, accepts_losses, keeps)
     :move(who) => @move(who)
-    :roll_back(who) => {
-      mover = copy (@movers.get(who.name) else return)
-      expect is_done(undo_wave(mover.wave else return)) == (mover.away is not none)
-      if mover.away is not none { @movers[who.name] = Mover { home: mover.home } }
+    :roll_back(who) => @roll_back(who)
+    :wait => {
+      move_clock(day * 60)
+      @today += 60
     }
-    :wait => move_clock(day * 60)
   }
 }
 
-fn Model.enroll(edit self, who: Who, handle: Handle, teams: [Team], things: [Thing]) {
+fn Model.grant(edit self, side: Side, team: Team, things: [Thing], is_accepted: Bool) {
+  entry = json.object()
+    .put("name", team.name)
+    .put("grants", things.map(thing => "{thing}"))
+    .put("accept_for_moved", is_accepted)
+  reply = load(side.name, batch("groups", entry.finish()))
+  if things.size > 1_000 {
+    expect reply.status() == 400
+    return
+  }
+
+  group = "{side}:{team}"
+  grants = distinct(things.map(thing => "{side}:{thing}"))
+  affects_moved = @movers.any((_, mover) => {
+    mover.away is some(away)
+      and (mover.home.groups + away.groups).has(group)
+      and @grants[group] != grants
+  })
+
+  if is_done(reply, [("409 affects_moved_users", affects_moved and not is_accepted)]) {
+    @grants[group] = grants
+  }
+}
+
+fn Model.is_taken(self, side: Side, name: Str, asker: Str) -> Bool {
+  @titles.get((side, name)) is some(title) and title.owner != asker
+}
+
+fn Model.take_name(edit self, side: Side, name: Str, owner: Str) {
+  expect @titles.get_or_insert((side, name), Title { owner }).owner == owner
+}
+
+fn Model.leave_name(edit self, side: Side, name: Str) {
+  @titles[(side, name)].alias_until = @today + 90
+}
+
+fn Model.enroll(edit self, who: Who, name: Str, teams: [Team], things: [Thing]) {
   user = json.object()
     .put("id", who.name)
-    .put("username", handles[handle])
+    .put("username", name)
     .put("groups", teams.map(team => "{team}"))
     .put("grants", things.map(thing => "{thing}"))
 
@@ -140,42 +186,98 @@ fn Model.enroll(edit self, who: Who, handle: Handle, teams: [Team], things: [Thi
     return
   }
 
-  if not is_done(reply) { return }
   home = Holdings {
-    groups: teams.map(team => "source:{team}"),
-    own: things.map(thing => "source:{thing}"),
+    groups: distinct(teams.map(team => "source:{team}")),
+    own: distinct(things.map(thing => "source:{thing}")),
   }
 
-  edit mover = @movers.get_or_insert(who.name, Mover { home })
-  mover.home = home
+  was = copy (@movers.get(who.name) else Mover { name, home })
+  is_loaded = is_done(reply, [
+    ("409 user_has_moved", was.away is not none and (was.name != name or was.home != home)),
+    ("409 name_taken", @is_taken(:source, name, who.name)),
+  ])
+
+  if not is_loaded { return }
+  @take_name(:source, name, who.name)
+  if was.name != name { @leave_name(:source, was.name) }
+  @movers[who.name] = Mover { ..was, name, home }
+}
+
+fn Model.hire(edit self, name: Str) {
+  reply = load_named("target", "native", name)
+  if not is_done(reply, [("409 name_taken", @is_taken(:target, name, "native"))]) { return }
+  @take_name(:target, name, "native")
+  if @native is some(earlier) and earlier != name { @leave_name(:target, earlier) }
+  @native = name
+}
+
+fn Model.is_granted(self, resource: Str) -> Bool {
+  @grants.any((_, grants) => grants.has(resource))
+    or @movers.any((_, mover) => (mover.away else mover.home).own.has(resource))
+}
+
+fn Model.equate(edit self, old_one: Thing, new_one: Thing) {
+  (source, target) = ("source:{old_one}", "target:{new_one}")
+  is_new = @same_as.get(source) != target
+  is_declared = is_done(equate(old_one.name, new_one.name), [
+    ("409 already_equivalent", is_new and (@same_as.has(source) or @same_as.values().has(target))),
+    ("409 unknown_resource", is_new and not (@is_granted(source) and @is_granted(target))),
+  ])
+
+  if is_declared { @same_as[source] = target }
+}
+
+fn Model.withdraw(edit self, thing: Thing) {
+  source = "source:{thing}"
+  is_withdrawn = is_done(ada().delete("/equivalences/{thing}"), [
+    ("404 not_found", not @same_as.has(source)),
+    ("409 equivalence_in_use", @relied_on.any((_, resources) => resources.has(source))),
+  ])
+
+  if is_withdrawn { _ = @same_as.swap_remove(source) }
+}
+
+fn Model.is_free(self, name: Str, asker: Str) -> Bool {
+  not Side.all.any(side => @is_taken(side, name, asker))
+}
+
+fn Model.suggestion(self, id: Str) -> Text {
+  name = @movers[id].name
+  candidates = List.filled_by(20, at => if at == 0 { "{name}" } else { "{name}-{at + 1}" })
+  candidates.filter(candidate => @is_free(candidate, id))[0]
+}
+
+fn Model.reserve(edit self, id: Str, name: Str) {
+  @take_name(:target, name, id)
+  @movers[id].new_name = name
 }
 
 // Returns someone who hasn't moved, after giving them a wave if they had none.
 fn Model.planned(edit self, who: Who) -> (Text, Mover)? {
-  var mover = copy (try @movers.get(who.name))
+  mover = copy (try @movers.get(who.name))
   if mover.away is not none { return none }
   if mover.wave is none {
     @waves += 1
-    mover.wave = "w{@waves}"
     expect plan_wave("w{@waves}", [who.name]).status() == 201
-    @movers[who.name] = mover
+    @movers[who.name].wave = "w{@waves}"
+    @reserve(who.name, mover.new_name else @suggestion(who.name))
   }
 
-  (try mover.wave, mover)
+  (try @movers[who.name].wave, @movers[who.name])
 }
 
 fn Model.decide(edit self, who: Who, accepts_gains: Bool, accepts_losses: Bool, keeps: Bool) {
   (wave, earlier) = @planned(who) else return
-  var mover = Mover { home: earlier.home, wave }
-  if keeps { mover.keeps = @losses(mover) }
-  if accepts_gains { mover.may_gain = @gains(mover) }
-  if accepts_losses { mover.may_lose = @losses(mover) }
+  var mover = Mover { ..earlier, ruling: Ruling {} }
+  if keeps { mover.ruling.keeps = @losses(mover) }
+  if accepts_gains { mover.ruling.may_gain = @gains(mover) }
+  if accepts_losses { mover.ruling.may_lose = @losses(mover) }
 
   decision = json.object()
     .put("user", who.name)
-    .put("accept_gains", mover.may_gain)
-    .put("accept_losses", mover.may_lose)
-    .put("keep", mover.keeps)
+    .put("accept_gains", mover.ruling.may_gain)
+    .put("accept_losses", mover.ruling.may_lose)
+    .put("keep", mover.ruling.keeps)
 
   expect rule_on(wave, decision.finish()).status() == 204
   @movers[who.name] = mover
@@ -187,17 +289,48 @@ fn Model.move(edit self, who: Who) {
   expect preview.json_at("items.0.gains") == json.encode(@gains(mover))
   expect preview.json_at("items.0.losses") == json.encode(@losses(mover))
 
-  unaccepted = without(@gains(mover), mover.may_gain) + without(@losses(mover), mover.may_lose)
-  expect is_done(run_wave(wave)) == unaccepted.is_empty()
-  if unaccepted.is_empty() {
-    @movers[who.name] = Mover { ..mover, away: @destination(mover) }
-  }
+  has_run = is_done(run_wave(wave), [
+    ("409 gain_not_accepted", not without(@gains(mover), mover.ruling.may_gain).is_empty()),
+    ("409 loss_not_accepted", not without(@losses(mover), mover.ruling.may_lose).is_empty()),
+  ])
+
+  if not has_run { return }
+  @relied_on[wave] = @held(mover.home).filter(resource => @same_as.has(resource))
+  @leave_name(:source, mover.name)
+  @movers[who.name].away = @destination(mover)
 }
 
-fn Model.compare(edit self) {
+fn Model.roll_back(edit self, who: Who) {
+  mover = copy (@movers.get(who.name) else return)
+  wave = mover.wave else return
+  if not is_done(undo_wave(wave), [("409 wave_not_moved", mover.away is none)]) { return }
+  _ = @relied_on.swap_remove(wave)
+  @leave_name(:target, mover.name_today().1)
+  @movers[who.name] = Mover { name: mover.name, home: mover.home, new_name: mover.new_name }
+}
+
+fn Mover.name_today(self) -> (Side, Text) {
+  if @away is none { return (:source, @name) }
+  (:target, @new_name else panic("someone has moved without a name"))
+}
+
+// What `who_is` should say.
+fn Model.who_is(self, side: Side, name: Str) -> Text {
+  title = @titles.get((side, name)) else return "404 not_found"
+  mover = @movers.get(title.owner)
+  if mover?.name_today() == (side, name) or (side == :target and @native == name) {
+    return "current {title.owner}"
+  }
+
+  if @today < title.alias_until { return "alias {title.owner}" }
+  if side == :target and mover?.new_name == name { "404 name_reserved" } else { "410 name_retired" }
+}
+
+fn Model.compare(self) {
   for id, mover in @movers {
-    now = @reach(mover.away else mover.home)
-    expect resources(id) == json.encode(now)
+    user = ada().get("/users/source/{id}")
+    expect user.json_at("resources") == json.encode(@reach(mover.away else mover.home))
+    expect user.text_at("username") == mover.name_today().1
   }
 
   old_groups = ada().get("/old-groups")
@@ -208,20 +341,17 @@ fn Model.compare(edit self) {
   }
 
   for side in Side.all {
-    for handle in handles {
-      reply = ada().get("/directories/{side}/names/{handle}")
-      if reply.status() != 200 { continue }
-      person = reply.text_at("user.id")
-      expect @owners.get_or_insert("{side}/{handle}", person) == person
+    for name in distinct(handles + @titles.map((key, _) => Text(key.1))) {
+      expect who_is(side.name, name) == @who_is(side, name)
     }
   }
 }
 
 const opening: List<Step> = [
-  :grant(:source, :g, [:a, :b]),
-  :grant(:source, :h, [:b, :c]),
-  :grant(:target, :g, [:a, :c]),
-  :grant(:target, :h, [:b]),
+  :grant(:source, :g, [:a, :b], false),
+  :grant(:source, :h, [:b, :c], false),
+  :grant(:target, :g, [:a, :c], false),
+  :grant(:target, :h, [:b], false),
   :hire(0),
   :enroll(:p, 0, [:g], [:c]),
   :enroll(:q, 1, [:g, :h], []),
