@@ -11,12 +11,19 @@ import ./helpers {
 with scenarios
 
 type Side = source | target
-type Who = p | q
+type Who = p | q | r
 type Team = g | h
 type Thing = a | b | c
-type Handle = Int where 0 <= it < 3
+type Handle = Int where 0 <= it < 5
 
-const handles: List<Text> = ["x", "y", "x-2"]
+const handles: List<Text> = ["x", "y", "z", "x-2", "w"]
+
+data Stance {
+  accepts_gains: Bool = false,
+  accepts_losses: Bool = false,
+  keeps: Bool = false,
+  stays_out_of: Team? = none,
+}
 
 type Step =
   | grant(Side, Team, List<Thing>, is_accepted: Bool)
@@ -26,15 +33,28 @@ type Step =
   | equate(Thing, Thing)
   | withdraw(Thing)
   | pair(Team, Team)
-  | decide(Who, accepts_gains: Bool, accepts_losses: Bool, keeps: Bool)
+  | unpair(Team)
+  | choose_name(Who, Handle?)
+  | plan(List<Who>)
+  | leave_out(Who)
+  | decide(Who, Stance)
+  // These three act on the person's whole wave.
+  | cancel(Who)
   | move(Who)
   | roll_back(Who)
+  | retire(Team)
+  | reinstate(Team)
   | wait
 
 // Groups and resources are written as "source:g".
 data Holdings { groups: List<Text>, own: List<Text> }
 
-data Ruling { may_gain: List<Text> = [], may_lose: List<Text> = [], keeps: List<Text> = [] }
+data Ruling {
+  may_gain: List<Text> = [],
+  may_lose: List<Text> = [],
+  keeps: List<Text> = [],
+  shuns: Text? = none,
+}
 
 data Mover {
   name: Text,
@@ -51,6 +71,7 @@ data Model {
   grants: Map<Text, List<Text>> = Map(),
   same_as: Map<Text, Text> = Map(),
   partners: Map<Text, Text> = Map(),
+  retired: Set<Text> = Set(),
   movers: Map<Text, Mover> = Map(),
   native: Text? = none,                      // The name of the target's one person.
   titles: Map<(Side, Text), Title> = Map(),  // Every name that has been given out.
@@ -69,11 +90,15 @@ fn Model.reach(self, holdings: Holdings) -> List<Text> {
 
 fn distinct(items: [Text]) -> List<Text> { Set.of(items).keys().sorted() }
 
+fn Model.partners_of(self, mover: Mover) -> List<Text> {
+  distinct(
+    mover.home.groups.filter_map(group => @partners.get(group).map(partner => Text(partner)))
+  )
+}
+
 fn Model.destination(self, mover: Mover) -> Holdings {
   Holdings {
-    groups: mover.home.groups.filter_map(
-      group => @partners.get(group).map(partner => Text(partner))
-    ),
+    groups: @partners_of(mover).filter(group => group != mover.ruling.shuns),
     own: @reach(Holdings { groups: [], own: mover.home.own })
       + @reach(mover.home).filter(resource => mover.ruling.keeps.has(resource)),
   }
@@ -126,8 +151,27 @@ fn Model.apply(edit self, step: Step) {
       expect pair_up(old_one.name, new_one.name).status() == 200
       @partners["source:{old_one}"] = "target:{new_one}"
     }
-    :decide(who, accepts_gains, accepts_losses, keeps) =>
-      @decide(who, accepts_gains, accepts_losses, keeps)
+    :unpair(team) => {
+      _ = is_done(ada().delete("/pairings/{team}"), [
+        ("404 not_found", not @partners.has("source:{team}")),
+      ])
+      _ = @partners.swap_remove("source:{team}")
+    }
+    :choose_name(who, handle) => @choose_name(who.name, handle.map(at => Text(handles[at])))
+    :plan(people) => @plan(Set.of(people.map(who => "{who}")).keys())
+    :leave_out(who) => @leave_out(who)
+    :decide(who, stance) => @decide(who, stance)
+    :cancel(who) => @cancel(who)
+    :retire(team) => {
+      reply = ada().put("/old-groups/{team}/retirement", "")
+      if is_done(reply, [("409 group_in_use", not @members(team).is_empty())]) {
+        @retired.add("source:{team}")
+      }
+    }
+    :reinstate(team) => {
+      expect ada().delete("/old-groups/{team}/retirement").status() == 204
+      _ = @retired.swap_remove("source:{team}")
+    }
     :move(who) => @move(who)
     :roll_back(who) => @roll_back(who)
     :wait => {
@@ -195,6 +239,7 @@ fn Model.enroll(edit self, who: Who, name: Str, teams: [Team], things: [Thing]) 
   is_loaded = is_done(reply, [
     ("409 user_has_moved", was.away is not none and (was.name != name or was.home != home)),
     ("409 name_taken", @is_taken(:source, name, who.name)),
+    ("409 group_retired", was.away is none and @has_retired_group(home)),
   ])
 
   if not is_loaded { return }
@@ -252,61 +297,148 @@ fn Model.reserve(edit self, id: Str, name: Str) {
   @movers[id].new_name = name
 }
 
-// Returns someone who hasn't moved, after giving them a wave if they had none.
-fn Model.planned(edit self, who: Who) -> (Text, Mover)? {
-  mover = copy (try @movers.get(who.name))
-  if mover.away is not none { return none }
-  if mover.wave is none {
-    @waves += 1
-    expect plan_wave("w{@waves}", [who.name]).status() == 201
-    @movers[who.name].wave = "w{@waves}"
-    @reserve(who.name, mover.new_name else @suggestion(who.name))
-  }
+fn Model.choose_name(edit self, id: Str, chosen: Text?) {
+  body = if chosen is some(name) { json.object().put("username", name) } else { json.object() }
+  is_reserved = is_done(ada().put("/users/source/{id}/new-name", body.finish()), [
+    ("404 not_found", not @movers.has(id)),
+    ("409 user_has_moved", @movers.get(id)?.away is not none),
+    (
+      "409 name_taken",
+      chosen is some(wanted) and wanted != @movers.get(id)?.new_name and not @is_free(wanted, id),
+    ),
+  ])
 
-  (try @movers[who.name].wave, @movers[who.name])
+  if is_reserved {
+    @reserve(id, chosen else @movers[id].new_name else @suggestion(id))
+  }
 }
 
-fn Model.decide(edit self, who: Who, accepts_gains: Bool, accepts_losses: Bool, keeps: Bool) {
-  (wave, earlier) = @planned(who) else return
-  var mover = Mover { ..earlier, ruling: Ruling {} }
-  if keeps { mover.ruling.keeps = @losses(mover) }
-  if accepts_gains { mover.ruling.may_gain = @gains(mover) }
-  if accepts_losses { mover.ruling.may_lose = @losses(mover) }
+fn Model.plan(edit self, ids: [Text]) {
+  if ids.is_empty() {
+    expect plan_wave("empty", ids).status() == 400
+    return
+  }
+
+  @waves += 1
+  is_planned = is_done(plan_wave("w{@waves}", ids), [
+    ("409 unknown_user", ids.any(id => not @movers.has(id))),
+    ("409 already_in_wave", ids.any(id => @movers.get(id)?.wave is not none)),
+  ])
+
+  if not is_planned { return }
+  for id in ids {
+    @movers[id].wave = "w{@waves}"
+    @reserve(id, @movers[id].new_name else @suggestion(id))
+  }
+}
+
+// Someone who has no wave is first given one of their own.
+fn Model.wave_for(edit self, who: Who) -> Text? {
+  if @movers.get(who.name)?.wave is none { @plan(["{who}"]) }
+  @movers.get(who.name)?.wave
+}
+
+fn Model.people_in(self, wave: Str) -> List<Text> {
+  @movers.keys().filter(id => @movers[id].wave == wave).sorted()
+}
+
+fn Model.has_moved(self, wave: Str) -> Bool { @relied_on.has(wave) }
+
+fn Model.release(edit self, id: Str) {
+  @movers[id] = Mover { ..@movers[id], away: none, wave: none, ruling: Ruling {} }
+}
+
+fn Model.leave_out(edit self, who: Who) {
+  wave = @wave_for(who) else return
+  reply = ada().delete("/waves/{wave}/users/{who}")
+  if is_done(reply, [("409 wave_not_planned", @has_moved(wave))]) { @release(who.name) }
+}
+
+fn Model.cancel(edit self, who: Who) {
+  wave = @wave_for(who) else return
+  if is_done(ada().delete("/waves/{wave}"), [("409 wave_not_planned", @has_moved(wave))]) {
+    for id in @people_in(wave) { @release(id) }
+    expect run_wave(wave).status() == 404
+  }
+}
+
+fn Model.decide(edit self, who: Who, stance: Stance) {
+  wave = @wave_for(who) else return
+  shuns = stance.stays_out_of.map(team => "target:{team}")
+  var mover = Mover { ..@movers[who.name], ruling: Ruling { shuns } }
+  if stance.keeps { mover.ruling.keeps = @losses(mover) }
+  if stance.accepts_gains { mover.ruling.may_gain = @gains(mover) }
+  if stance.accepts_losses { mover.ruling.may_lose = @losses(mover) }
 
   decision = json.object()
     .put("user", who.name)
     .put("accept_gains", mover.ruling.may_gain)
     .put("accept_losses", mover.ruling.may_lose)
     .put("keep", mover.ruling.keeps)
+    .put("stay_out_of", Team.all.filter(team => team == stance.stays_out_of).map(team => "{team}"))
 
-  expect rule_on(wave, decision.finish()).status() == 204
-  @movers[who.name] = mover
+  is_decided = is_done(rule_on(wave, decision.finish()), [
+    ("409 wave_not_planned", @has_moved(wave)),
+    ("409 does_not_apply", shuns is some(group) and not @partners_of(mover).has(group)),
+  ])
+
+  if is_decided { @movers[who.name] = mover }
 }
 
 fn Model.move(edit self, who: Who) {
-  (wave, mover) = @planned(who) else return
-  preview = ada().get("/waves/{wave}/users")
-  expect preview.json_at("items.0.gains") == json.encode(@gains(mover))
-  expect preview.json_at("items.0.losses") == json.encode(@losses(mover))
+  wave = @wave_for(who) else return
+  if @has_moved(wave) {
+    expect refusal(run_wave(wave)) == "409 wave_not_planned"
+    return
+  }
 
+  people = @people_in(wave).map(id => copy @movers[id])
+  preview = ada().get("/waves/{wave}/users")
+  expect preview.int_at("items.size") == people.size
+  for at, mover in people {
+    expect preview.json_at("items.{at}.gains") == json.encode(@gains(mover))
+    expect preview.json_at("items.{at}.losses") == json.encode(@losses(mover))
+  }
+
+  blocked = ada().get("/waves/{wave}/users?blocked=true").int_at("items.size")
   has_run = is_done(run_wave(wave), [
-    ("409 gain_not_accepted", not without(@gains(mover), mover.ruling.may_gain).is_empty()),
-    ("409 loss_not_accepted", not without(@losses(mover), mover.ruling.may_lose).is_empty()),
+    ("409 gain_not_accepted", people.any(it => without(@gains(it), it.ruling.may_gain).size > 0)),
+    ("409 loss_not_accepted", people.any(it => without(@losses(it), it.ruling.may_lose).size > 0)),
   ])
 
+  expect has_run == (blocked == 0)
   if not has_run { return }
-  @relied_on[wave] = @held(mover.home).filter(resource => @same_as.has(resource))
-  @leave_name(:source, mover.name)
-  @movers[who.name].away = @destination(mover)
+  @relied_on[wave] =
+    people.flat_map(it => @held(it.home)).filter(resource => @same_as.has(resource))
+  for id in @people_in(wave) {
+    @leave_name(:source, @movers[id].name)
+    @movers[id].away = @destination(@movers[id])
+  }
 }
 
 fn Model.roll_back(edit self, who: Who) {
-  mover = copy (@movers.get(who.name) else return)
-  wave = mover.wave else return
-  if not is_done(undo_wave(wave), [("409 wave_not_moved", mover.away is none)]) { return }
+  wave = @wave_for(who) else return
+  is_back = is_done(undo_wave(wave), [
+    ("409 wave_not_moved", not @has_moved(wave)),
+    ("409 group_retired", @people_in(wave).any(id => @has_retired_group(@movers[id].home))),
+  ])
+
+  if not is_back { return }
   _ = @relied_on.swap_remove(wave)
-  @leave_name(:target, mover.name_today().1)
-  @movers[who.name] = Mover { name: mover.name, home: mover.home, new_name: mover.new_name }
+  for id in @people_in(wave) {
+    @leave_name(:target, @movers[id].name_today().1)
+    @release(id)
+  }
+}
+
+fn Model.has_retired_group(self, holdings: Holdings) -> Bool {
+  holdings.groups.any(group => @retired.has(group))
+}
+
+fn Model.members(self, team: Team) -> List<Text> {
+  @movers.keys()
+    .filter(id => @movers[id].away is none and @movers[id].home.groups.has("source:{team}"))
+    .sorted()
 }
 
 fn Mover.name_today(self) -> (Side, Text) {
@@ -326,18 +458,44 @@ fn Model.who_is(self, side: Side, name: Str) -> Text {
   if side == :target and mover?.new_name == name { "404 name_reserved" } else { "410 name_retired" }
 }
 
+// A pairing's preview has to show what a wave would, of the resources that either group grants.
+fn Model.compare_preview(self, old_one: Team, new_one: Team) {
+  (source, target) = ("source:{old_one}", "target:{new_one}")
+  var paired = copy self
+  paired.partners[source] = target
+  theirs = @reach(Holdings { groups: [source, target], own: [] })
+
+  preview = ada().get("/proposals/{old_one}/{new_one}")
+  expect preview.int_at("items.size") == @members(old_one).size
+  for at, id in @members(old_one) {
+    mover = Mover { ..@movers[id], ruling: Ruling {} }
+    for (kind, in_wave) in [("gains", paired.gains(mover)), ("losses", paired.losses(mover))] {
+      expect preview.json_at("items.{at}.{kind}")
+        == json.encode(in_wave.filter(resource => theirs.has(resource)))
+    }
+  }
+}
+
 fn Model.compare(self) {
   for id, mover in @movers {
     user = ada().get("/users/source/{id}")
-    expect user.json_at("resources") == json.encode(@reach(mover.away else mover.home))
-    expect user.text_at("username") == mover.name_today().1
+    holdings = mover.away else mover.home
+    (side, name) = mover.name_today()
+    expect user.json_at("resources") == json.encode(@reach(holdings))
+    expect user.text_at("company") == side.name and user.text_at("username") == name
+    expect user.json_at("groups") == json.encode(holdings.groups).replace("{side}:", "")
+    expect user.json_at("grants") == json.encode(distinct(holdings.own))
+    expect json.parse(user.body).at("wave").opt_text() == mover.wave
   }
 
   old_groups = ada().get("/old-groups")
   for at, team in Team.all {
-    is_used =
-      @movers.any((_, mover) => mover.away is none and mover.home.groups.has("source:{team}"))
-    expect old_groups.text_at("items.{at}.status") == if is_used { "in_use" } else { "ready" }
+    (is_used, is_retired) = (not @members(team).is_empty(), @retired.has("source:{team}"))
+    expect not (is_used and is_retired)
+    expect old_groups.text_at("items.{at}.status")
+      == if is_used { "in_use" } else if is_retired { "retired" } else { "ready" }
+
+    for partner in Team.all { @compare_preview(team, partner) }
   }
 
   for side in Side.all {
@@ -346,6 +504,8 @@ fn Model.compare(self) {
     }
   }
 }
+
+const accept_all: Stance = Stance { accepts_gains: true, accepts_losses: true }
 
 const opening: List<Step> = [
   :grant(:source, :g, [:a, :b], false),
@@ -357,20 +517,103 @@ const opening: List<Step> = [
   :enroll(:q, 1, [:g, :h], []),
   :equate(:a, :a),
   :pair(:g, :g),
-  :decide(:p, true, false, true),
-  :decide(:q, true, true, false),
+  :enroll(:r, 2, [:h], []),
+  :plan([:p, :r]),
+  :decide(:p, Stance { accepts_gains: true, keeps: true }),
+  :decide(:q, accept_all),
+  :decide(:r, accept_all),
 ]
 
-test "the server agrees with a plain model" (steps: List<Step>) {
-  set_time_limit(120s)
+// Whatever the steps have done, end by moving everyone, with new decisions if the old ones won't
+// do, and trying to bring them back.
+fn ending() -> List<Step> {
+  var steps = List<Step>()
+  for who in Who.all { steps.push(:move(who)) }
+  for who in Who.all { steps.extend([:decide(who, accept_all), :move(who)]) }
+  for who in Who.all { steps.push(:roll_back(who)) }
+  steps
+}
+
+fn play(steps: [Step]) {
   with_server(() => {
     var model = Model {}
     for step in opening { model.apply(step) }
-
-    // Whatever the steps have done, end by trying to move everyone and bring them back.
-    for step in steps + [:move(:p), :move(:q), :roll_back(:p), :roll_back(:q)] {
+    for step in steps + ending() {
       model.apply(step)
       model.compare()
     }
   })
+}
+
+test "the server agrees with a plain model" (steps: List<Step>) {
+  set_time_limit(120s)
+  play(steps)
+}
+
+// Generated steps seldom line up like these.
+test "the server agrees with a plain model through long stories" {
+  set_time_limit(120s)
+  retirement: List<Step> = [
+    :move(:p),
+    :retire(:g),
+    :move(:q),
+    :retire(:g),
+    :enroll(:q, 1, [:g, :h], []),
+    :roll_back(:r),
+    :dismiss(:p),
+    :enroll(:p, 0, [:g], []),
+    :roll_back(:r),
+    :roll_back(:q),
+    :reinstate(:g),
+    :roll_back(:q),
+  ]
+
+  later_edits: List<Step> = [
+    :move(:r),
+    :withdraw(:a),
+    :equate(:c, :b),
+    :withdraw(:c),
+    :grant(:target, :g, [:c, :a], false),
+    :grant(:target, :g, [:b], false),
+    :grant(:source, :h, [], false),
+    :grant(:target, :g, [:b], true),
+    :grant(:target, :g, [], false),
+    :equate(:b, :c),
+    :enroll(:p, 0, [:h], []),
+    :leave_out(:p),
+    :cancel(:p),
+    :roll_back(:p),
+    :withdraw(:a),
+  ]
+
+  replanning: List<Step> = [
+    :leave_out(:r),
+    :cancel(:p),
+    :plan([:p, :q]),
+    :cancel(:q),
+    :plan([:q, :r, :p]),
+    :choose_name(:p, 0),
+    :choose_name(:p, 1),
+    :choose_name(:p, 4),
+    :hire(3),
+    :decide(:p, Stance { keeps: true, stays_out_of: :h }),
+    :decide(:p, Stance { keeps: true, stays_out_of: :g }),
+    :decide(:r, accept_all),
+    :move(:p),
+    :decide(:q, accept_all),
+    :move(:p),
+    :choose_name(:q, none),
+    :wait,
+    :wait,
+  ]
+
+  // The source gives q the name that's reserved for p, who can still ask for it again.
+  renaming: List<Step> = [
+    :enroll(:q, 3, [], []),
+    :choose_name(:p, 3),
+    :dismiss(:q),
+    :enroll(:q, 4, [], []),
+  ]
+
+  play(each(retirement, later_edits, replanning, renaming))
 }
