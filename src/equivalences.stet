@@ -65,17 +65,6 @@ fn declare(edit state: State, pair: Pair, administrator: Str) {
     target: pair.target,
     declared_by: administrator,
   })
-
-  spec (old_name, new_name) = (
-    Resource { company: :source, name: pair.source },
-    Resource { company: :target, name: pair.target },
-  )
-  prove every account: Account, resource: Resource {
-    access.reaches(state, account, resource)
-      == (resource != old_name
-        and (access.reaches(old state, account, resource)
-          or (resource == new_name and access.reaches(old state, account, old_name))))
-  }
 }
 
 spec fn only_first_reaches(

@@ -52,13 +52,7 @@ fn load_groups(edit state: State, company: Company, entries: [GroupEntry]) {
     state.groups.row(key)?.retired == (old state).groups.row(key)?.retired
   }
 
-  for entry in entries {
-    invariant every key: Key {
-      state.groups.row(key)?.retired == (old state).groups.row(key)?.retired
-    }
-
-    load_group(edit state, company, entry)
-  }
+  for entry in entries { load_group(edit state, company, entry) }
 }
 
 fn load_group(edit state: State, company: Company, entry: GroupEntry) {

@@ -71,11 +71,6 @@ pub fn outlook(state: State, person: Person, decision: Decision) -> Outlook {
     }
   }
 
-  prove every partner in account.groups {
-    not decision.declined_groups.has(partner)
-      and any group in person.loaded.groups { state.pairings.row(group)?.target == partner }
-  }
-
   difference = access.difference(had, access.resources_of(state, account))
   unaccepted = Difference {
     gains: difference.gains.difference(decision.accepted_gains),

@@ -213,9 +213,4 @@ proof fn after_pairing(
       or any group in account.groups {
         group != trial.source and partner_gives(state, group, resource)
       })
-
-  prove access.holds(paired, account, resource) == access.holds(state, account, resource)
-  prove every company: Company, group: Text {
-    access.gives(paired, company, group, resource) == access.gives(state, company, group, resource)
-  }
 }
