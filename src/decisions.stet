@@ -92,6 +92,8 @@ spec fn says_just(decision: Decision, entry: Entry) -> Bool {
 
 // Replaces any earlier decision about this person.
 fn decide(edit state: State, wave: Str, entry: Entry, administrator: Str) {
+  claim if succeeds { are_recorded(old state, state, wave, [entry], administrator) }
+
   key: Key = ("source", entry.user)
   person = state.people.get(key) else fail not_in_wave(entry.user)
   if not (person.stage is :planned(theirs, _) and theirs == wave) { fail not_in_wave(entry.user) }
@@ -99,7 +101,7 @@ fn decide(edit state: State, wave: Str, entry: Entry, administrator: Str) {
   decision = Decision.of(
     administrator, entry.accept_gains, entry.accept_losses, entry.keep, entry.stay_out_of,
   )
-  prove says_just(decision, entry)
+
   require_relevant(state, entry.user, person, decision)
   state.people.put(key, Person { ..person, stage: :planned(wave, decision) })
 }

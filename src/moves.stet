@@ -55,6 +55,7 @@ pub fn outlook(state: State, person: Person, decision: Decision) -> Outlook {
     grants: in_order(access.held_directly(state, person.loaded).union(kept)),
   }
 
+  // Each of the new grants already goes by the name that it counts as.
   prove every grant in account.grants { access.reaches(state, person.loaded, grant) }
   prove every grant in account.grants {
     grant.company == :target or state.equivalences.row(grant.name) is none

@@ -93,6 +93,11 @@ pub fn Person.wave(self) -> Str? {
 
 // The account that they use today.
 pub fn Person.account(self) -> read Account {
+  claim match @stage {
+    :unplanned | :planned(_, _) => result == @loaded
+    :moved(_, made) => result == made
+  }
+
   if @stage is :moved(_, account) { account } else { @loaded }
 }
 
@@ -137,7 +142,8 @@ pub PersonIndexes is store.Indexes<Key, Person> {
   }
 }
 
-// `alias_until` is set when the owner stops using the name.
+// `alias_until` is set when the owner stops using the name, and cleared if they're removed and come
+// back.
 pub data Name { owner: Key, alias_until: Moment? = none }
 
 pub data NameIndexes { alias_of: store.Index<Key> }
