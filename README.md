@@ -77,12 +77,38 @@ A resource is written as `source:wiki` or `target:code`, and one that has an equ
 
 ## What's proved, and what isn't
 
-**Proved,** taking the store's word for how it keeps rows:
+The numbers are those of NOTES.md's rules.
 
-- The step that moves a person leaves their resources the same, apart from the gains and losses in the decision that's stored for them. The gains and losses that it works out for a preview are exactly the real ones. That an administrator's request is stored as that decision, and the reply's JSON, are only tested.
-- No route takes a name from its owner or gives it to someone else in that company, whether it's in use, an alias or retired. Nobody takes a name that isn't theirs, and looking a name up never finds anyone but its owner.
-- No route changes the old name, group memberships or direct grants that are kept for someone's rollback, short of removing the person.
+**Proved of every route,** including any that's added later (`State.rules` and src/guarantees.stet):
 
-**Checked on every write,** by separate code, which saves nothing if it fails: a move makes only accepted differences, a wave's people move and return together, and nobody is in a retired group.
+1. A move leaves a person's resources the same, apart from the gains and losses in the decision that's stored for them, and the account that it makes is never edited. Everyone joins a wave with nothing decided, and a decision is only replaced by one in the caller's own name. The compiler lets only the route for decisions build one.
+2. Everyone owns the name that they use, the one that they'd go back to and the one that's reserved for them, so no two people in a company share one. No new name has over 200 bytes.
+3. A name is never taken from its owner or given to someone else in that company, whether it's in use, an alias or retired.
+4. A wave's people have all moved if it has, and none has if it hasn't or is rolled back. Short of being removed, nobody is dropped from a wave as it runs or sent back alone, and the old name, group memberships and direct grants that are kept for a rollback don't change.
+5. Nobody is in a retired group.
+6. Every route but `/healthz` needs its caller to sign in.
 
-**Only tested:** everything else. That includes sign-in, proposals, suggested names, how spellings of a name are matched, when aliases end, which groups are listed as ready, the refusal of edits that would affect moved people, and that a move with nothing unaccepted goes through. The tests also compare the server with a plain model, crash it during moves, race its requests, and run a merger of 20,000 people a side through the built program.
+**Proved of one step.** That a route gives the step the right values, and sends what it returns, is only tested, unless this says otherwise.
+
+| Proved | Only tested |
+|-|-|
+| Recording decisions stores just the four lists that were sent for each person named, and changes nobody else. The route hands it the request's own wave and decisions | Reading the JSON, and which decisions are refused |
+| Moving a wave's people moves all of them and nobody else. It's refused just when one of them has a difference that isn't accepted | The refusal, before that, of a wave that's too large or has already run |
+| Moving them back gives each their old account. It's refused just when one would return to a retired group | The refusal, before that, of a wave that hasn't run or is already rolled back |
+| The gains and losses in a wave's preview are exactly the real ones. A pairing's preview has those that a wave would with that pairing made and nothing decided, among the resources that its two groups grant | Who is listed, and which pairings are proposed |
+| Declaring an equivalence opens no new difference between a moved person's old account and their new one | That it's saved, and which are refused |
+| Loading a group marks its change as accepted for moved people only if it has `accept_for_moved`. Loading someone who was removed leaves them no alias | What a load saves, and which are refused |
+| A lookup finds only a name's owner, and finds them just while they're here and either use the name or have it as an alias that hasn't ended | How spellings are matched, that a name that's left becomes an alias, and for how long |
+| A suggested name has at most 200 bytes, and has never been anyone else's in either company | That it's the first such name |
+| An old group is called ready just when it has no member and isn't retired | The list's filter and pages |
+
+**Where all of the proofs stop.** They take the store's word for how it keeps rows and indexes. They're about calls that return, so they don't rule out a panic or a time limit, which fails the request and saves nothing. That people own their names, waves are whole and retired groups are empty is proved of a new server and kept by every change. Nothing checks it of data that an earlier release saved.
+
+**Checked on every write,** by separate code that saves nothing if it fails (src/rules.stet). These two parts of rule 1 aren't proved:
+
+- The grants of a group that someone has moved out of or into only change if that's marked as accepted.
+- A wave records each equivalence that its moves rely on, and none of those is changed or withdrawn until it's rolled back.
+
+That code also checks the rows that a write changes for moves, decisions, names, whole waves and retired groups.
+
+**Only tested:** everything else, including which tokens sign in. The tests compare the server with a plain model, which takes every kind of write and says for itself which should be refused, and why. They also crash the server during moves, race its requests, and run a merger of 20,000 people a side through the built program.
