@@ -1,6 +1,7 @@
 import server/scenarios
 import ./helpers {
-  ada, load, pair_sample, plan_wave, refusal, resources, rule_on, run_wave, with_server,
+  ada, equate, load, pair_sample, pair_up, plan_wave, refusal, resources, rule_on, run_wave,
+  with_server,
 }
 
 with scenarios
@@ -90,5 +91,33 @@ test "a decision has to be about the move as it stands" {
 
     expect refusal(rule_on("first", `{"user":"s2"}`)) == "409 not_in_wave"
     expect rule_on("first", `{"user":"s1","accept_gains":["prod"]}`).status() == 400
+  })
+}
+
+test "a decision doesn't pass to another resource when equivalences are corrected" {
+  with_server(() => {
+    source = `
+      {"groups":[{"name":"eng","grants":["wiki","git"]}],
+       "users":[{"id":"s1","username":"jo","groups":["eng"]}]}
+      `
+
+    _ = load("source", source)
+    _ = load(
+      "target",
+      `{"groups":[{"name":"dev","grants":["pages"]},{"name":"ops","grants":["code"]}]}`,
+    )
+    _ = pair_up("eng", "dev")
+    _ = plan_wave("first", ["s1"])
+
+    // Jo is to keep git, and may lose the wiki, which by mistake goes by target:code.
+    expect equate("wiki", "code").status() == 204
+    decision = `{"user":"s1","keep":["source:git"],"accept_losses":["target:code"],"accept_gains":["target:pages"]}`
+    expect rule_on("first", decision).status() == 204
+
+    expect ada().delete("/equivalences/wiki").status() == 204
+    expect equate("wiki", "pages").status() == 204
+    _ = equate("git", "code")
+    _ = run_wave("first")
+    expect ada().get("/waves/first/users").json_at("items.0.losses") == "[]"
   })
 }
