@@ -1,7 +1,9 @@
 // What's proved of every change, about the whole of the stored data. None of this runs. rules.stet
 // has the tests that do, which only look at the rows that changed.
+import ./access
 import ./moves
 import ./state { Account, Key, State }
+import ./terms { Resource }
 
 // Rule 1: a move makes only the differences that were accepted before this change began, and the
 // account that it made is never edited.
@@ -10,6 +12,18 @@ pub spec fn moves_are_accepted(before: State, after: State) -> Bool {
     if after.people.row(key) is some(now) and now.stage is :moved(_, _) {
       identical(before.people.row(key)?.stage, some(now.stage))
         or moves.has_moved(before, after, key)
+    }
+  }
+}
+
+// What an administrator has said to keep or give up never comes to mean another of the source's
+// resources.
+pub spec fn decisions_keep_their_meaning(before: State, after: State) -> Bool {
+  every name: Text, resource: Resource {
+    if resource.company == :target
+        and before.has_decision_about(resource)
+        and access.counts_as(after, :source, name, resource) {
+      access.counts_as(before, :source, name, resource)
     }
   }
 }

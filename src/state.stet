@@ -266,6 +266,14 @@ pub fn State.member_count(self, company: Company, group: Str) -> Int {
   @people.count_by(it => it.group, (company.name, group))
 }
 
+// Whether someone who has yet to move is to keep this resource, or may lose it.
+pub spec fn State.has_decision_about(self, resource: Resource) -> Bool {
+  any key: Key {
+    @people.row(key)?.stage is some(:planned(_, decision))
+      and (decision.kept.has(resource) or decision.accepted_losses.has(resource))
+  }
+}
+
 pub spec fn State.is_in_wave(self, person: Key, wave: Str) -> Bool {
   @people.row(person)?.stage is some(:planned(theirs, _) | :moved(theirs, _)) and theirs == wave
 }
@@ -339,6 +347,7 @@ pub State is saved_state.Stored {
     // Only a test that breaks a rule on purpose skips these, as package.stet makes sure.
     if not tx.skips_proof {
       proved require guarantees.moves_are_accepted(before, after)
+      proved require guarantees.decisions_keep_their_meaning(before, after)
       proved require guarantees.names_stay_sound(before, after)
       proved require if guarantees.waves_are_whole(before) { guarantees.waves_are_whole(after) }
       proved require guarantees.nobody_leaves_a_moved_wave(before, after)
