@@ -13,7 +13,7 @@ SPEC.md is a short brief. These are the readings that the program takes, until t
 - **Who manages a person after their move?** The service keeps the account that the move made, and can't edit it, short of rolling the wave back or removing the person. Leave moved people out of later loads of the target. It pushes nothing to a real directory.
 
 ## Rules that must always hold
-1. Moving me leaves my resources exactly the same, apart from the gains and losses that an administrator accepted for me in that wave. No later edit of a group or an equivalence quietly adds to that difference.
+1. Moving me leaves my resources exactly the same, apart from the gains and losses that an administrator accepted for me in that wave. A decision about one of my resources never passes to another. No later edit of a group or an equivalence quietly adds to that difference.
 2. Within a company, a name or an alias leads to one person.
 3. A name that was mine is never given to someone else, even after it's retired.
 4. A wave moves all of its people or none, and rolling it back gives each of them their old name, groups and grants.
@@ -32,6 +32,7 @@ SPEC.md is a short brief. These are the readings that the program takes, until t
 - A pairing's preview shows the gains and losses that a wave would, with that pairing made and nothing decided, among the resources that either of its two groups grants.
 - A person is in one wave at a time. A wave runs once, and can be rolled back at any time and in any order. It then stays as a record, and its people need a new wave and new decisions.
 - A decision replaces the last one about that person, and is refused if any of it doesn't apply to the move as it stands. A resource that's revoked before the wave runs isn't kept.
+- If a decision keeps or gives up a resource by the target's name, and that equivalence is withdrawn, the target's resource can't be given an equivalent again until the decision is replaced, or its person has moved or left the wave.
 - While someone is moved, loading them with different details is refused, and until a wave is rolled back, so is withdrawing an equivalence that it relied on. Changing the grants of a group that they left or joined needs `"accept_for_moved": true` on that group.
 - A wave can't be rolled back while a group that its people would return to is retired.
 - A request has at most 2 MiB, 2,000 groups, 2,000 users or 5,000 equivalences. A name has at most 200 bytes, and a username has to fit both as typed and in lower case. A longer one that an earlier release stored is kept. A user lists at most 200 groups, and a user or a group at most 1,000 grants.

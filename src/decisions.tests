@@ -116,8 +116,15 @@ test "a decision doesn't pass to another resource when equivalences are correcte
 
     expect ada().delete("/equivalences/wiki").status() == 204
     expect equate("wiki", "pages").status() == 204
-    _ = equate("git", "code")
-    _ = run_wave("first")
+    refused = equate("git", "code")
+    expect refusal(refused) == "409 decision_out_of_date"
+    expect refused.json_at("about") == `{"user":"s1","resource":"target:code"}`
+
+    expect rule_on("first", `{"user":"s1"}`).status() == 204
+    expect equate("git", "code").status() == 204
+    expect refusal(run_wave("first")) == "409 loss_not_accepted"
+    expect rule_on("first", `{"user":"s1","keep":["target:code"]}`).status() == 204
+    expect run_wave("first").status() == 200
     expect ada().get("/waves/first/users").json_at("items.0.losses") == "[]"
   })
 }

@@ -61,6 +61,7 @@ fn declare(edit state: State, pair: Pair, administrator: Str) {
 
   require_resource(state, :source, pair.source)
   require_resource(state, :target, pair.target)
+  require_undecided(state, pair.target)
   state.equivalences.insert(pair.source, Equivalence {
     target: pair.target,
     declared_by: administrator,
@@ -93,6 +94,20 @@ fn require_resource(state: State, company: Company, name: Str) {
     "unknown_resource",
     `Nothing in the {company} company's directory grants {resource}.`,
     [("company", company.name), ("resource", name)],
+  )
+}
+
+// A decision calls a resource by its equivalent's name. If that equivalence has been withdrawn, a
+// new one could turn the decision into one about a resource that its administrator never
+// considered.
+fn require_undecided(state: State, target: Label) {
+  claim fails == state.has_decision_about(Resource { company: :target, name: target })
+
+  (_, id) = state.people.all_with_key(it => it.decided, target).keys().first() else return
+  fail refusals.conflict(
+    "decision_out_of_date",
+    `The decision about {user} names {resource} by an equivalence that's been withdrawn. Replace it first.`,
+    [("user", id), ("resource", "target:{target}")],
   )
 }
 

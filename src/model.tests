@@ -267,6 +267,10 @@ fn Model.equate(edit self, old_one: Thing, new_one: Thing) {
   is_declared = is_done(equate(old_one.name, new_one.name), [
     ("409 already_equivalent", is_new and (@same_as.has(source) or @same_as.values().has(target))),
     ("409 unknown_resource", is_new and not (@is_granted(source) and @is_granted(target))),
+    (
+      "409 decision_out_of_date",
+      is_new and @movers.any((_, it) => (it.ruling.keeps + it.ruling.may_lose).has(target)),
+    ),
   ])
 
   if is_declared { @same_as[source] = target }
@@ -615,5 +619,20 @@ test "the server agrees with a plain model through long stories" {
     :enroll(:q, 4, [], []),
   ]
 
-  play(each(retirement, later_edits, replanning, renaming))
+  // First p is to keep b by the name target:b, and then r may lose it by that name.
+  corrections: List<Step> = [
+    :equate(:b, :b),
+    :decide(:p, Stance { keeps: true }),
+    :withdraw(:b),
+    :equate(:c, :b),
+    :decide(:p, Stance {}),
+    :equate(:b, :b),
+    :decide(:r, accept_all),
+    :withdraw(:b),
+    :equate(:c, :b),
+    :leave_out(:r),
+    :equate(:c, :b),
+  ]
+
+  play(each(retirement, later_edits, replanning, renaming, corrections))
 }

@@ -91,6 +91,12 @@ pub fn Person.wave(self) -> Str? {
   }
 }
 
+// Whether they have yet to move, and are to keep this resource or may lose it.
+pub spec fn Person.has_decision_about(self, resource: Resource) -> Bool {
+  @stage is :planned(_, decision)
+    and (decision.kept.has(resource) or decision.accepted_losses.has(resource))
+}
+
 // The account that they use today.
 pub fn Person.account(self) -> read Account {
   claim match @stage {
@@ -108,6 +114,8 @@ pub data PersonIndexes {
   wave: store.Index<Text>,
   // The company and name of each group that a move took them out of or into, and then the wave.
   moved_through: store.Index<(Text, Text, Text)>,
+  // The target's name for each resource that they're to keep, or may lose.
+  decided: store.Index<Text>,
 }
 
 pub PersonIndexes is store.Indexes<Key, Person> {
@@ -119,6 +127,12 @@ pub PersonIndexes is store.Indexes<Key, Person> {
     claim every company: Company, name: Text {
       @group.has((company.name, name))
         == ((old @group).has((company.name, name)) or person.account().is_in(company, name))
+    }
+
+    claim every name: Label {
+      @decided.has(name)
+        == ((old @decided).has(name)
+          or person.has_decision_about(Resource { company: :target, name }))
     }
 
     account = person.account()
@@ -135,6 +149,19 @@ pub PersonIndexes is store.Indexes<Key, Person> {
 
     for resource in account.grants { @grant.add((resource.company.name, resource.name)) }
     if person.wave() is some(name) { @wave.add(name) }
+    if person.stage is :planned(_, decision) {
+      resources = decision.kept.union(decision.accepted_losses).keys()
+      for at, resource in resources {
+        invariant every name: Label {
+          @decided.has(name)
+            == ((old @decided).has(name)
+              or resources[..at].has(Resource { company: :target, name }))
+        }
+
+        if resource.company == :target { @decided.add(resource.name) }
+      }
+    }
+
     if person.stage is :moved(wave, _) {
       for name in person.loaded.groups { @moved_through.add(("source", name, wave)) }
       for name in account.groups { @moved_through.add(("target", name, wave)) }
@@ -266,11 +293,9 @@ pub fn State.member_count(self, company: Company, group: Str) -> Int {
   @people.count_by(it => it.group, (company.name, group))
 }
 
-// Whether someone who has yet to move is to keep this resource, or may lose it.
 pub spec fn State.has_decision_about(self, resource: Resource) -> Bool {
   any key: Key {
-    @people.row(key)?.stage is some(:planned(_, decision))
-      and (decision.kept.has(resource) or decision.accepted_losses.has(resource))
+    @people.row(key) is some(person) and person.has_decision_about(resource)
   }
 }
 
