@@ -4,8 +4,8 @@ import server/access_test { Customer }
 import server/request_search
 import server/scenarios { anonymous, Reply }
 import ./helpers {
-  ada, administrator, load, move_sample, pair_sample, plan_wave, resources, rule_on, run_wave,
-  undo_wave, who_is, with_server,
+  ada, administrator, load, load_named, move_sample, pair_sample, plan_wave, resources, rule_on,
+  run_wave, undo_wave, who_is, with_server,
 }
 
 with scenarios
@@ -74,6 +74,20 @@ test "a group that's widened while a wave runs gives its people nothing" {
 
     expect replies.map(reply => reply.status()).sorted() == [200, 409]
     expect resources("s3") == before
+  })
+}
+
+// How README.md says to write any name in a path.
+fn in_path(name: Str) -> Text { name.percent_encode() }
+
+test "someone who has left can be removed, whatever their id" {
+  with_server(() => {
+    id = each("m\u{fffd}ller", "staff/./jo", "/staff/jo")
+    expect load_named("source", id, "jo").status() == 200
+    expect plan_wave("first", [id]).status() == 201
+    expect ada().delete("/waves/first/users/{in_path(id)}").status() == 204
+    expect ada().delete("/users/source/{in_path(id)}").status() == 204
+    expect who_is("source", "jo") == "410 name_retired"
   })
 }
 
