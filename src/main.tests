@@ -1,4 +1,5 @@
 // Tests of the server as a whole. Each feature's own scenes are beside its module.
+import json
 import tasks
 import server/access_test { Customer }
 import server/request_search
@@ -89,6 +90,58 @@ test "someone who has left can be removed, whatever their id" {
     expect ada().delete("/users/source/{in_path(id)}").status() == 204
     expect who_is("source", "jo") == "410 name_retired"
   })
+}
+
+// Gives one name to a person, two groups, two resources and a wave, and calls each route that has a
+// name in its path.
+fn reach_everything(name: Str, segment: Str) {
+  script = `
+    POST /directories/source {"groups":[{"name":@,"grants":[@]}]}
+    POST /directories/source {"users":[{"id":@,"username":@,"groups":[@]}]}
+    POST /directories/target {"groups":[{"name":@,"grants":[@]}]}
+    POST /equivalences {"pairs":[{"source":@,"target":@}]}
+    GET /users/source/@
+    GET /directories/source/names/@
+    GET /proposals/@/@
+    PUT /pairings/@ {"target":@}
+    PUT /users/source/@/new-name {}
+    POST /waves {"name":@,"users":[@]}
+    DELETE /waves/@/users/@
+    DELETE /waves/@
+    POST /waves {"name":@,"users":[@]}
+    GET /waves/@
+    GET /waves/@/users
+    POST /waves/@/decisions {"decisions":[{"user":@}]}
+    POST /waves/@/run
+    PUT /old-groups/@/retirement
+    DELETE /old-groups/@/retirement
+    POST /waves/@/rollback
+    DELETE /equivalences/@
+    DELETE /pairings/@
+    DELETE /users/source/@
+    `
+
+  with_server(() => {
+    for line in script.lines() {
+      words = line.words().list()
+      body = (words.get(2) else "").replace("@", json.quote(name))
+      expect ada().call(words[0], words[1].replace("@", segment), body).status() < 300
+    }
+  })
+}
+
+const awkward: List<Text> = ["a", "/", "\\", ".", "..", ";", "%2e", "%", "?", "#", "é", "\u{fffd}"]
+
+type Awkward = Int where 0 <= it < 12
+
+test "every route can reach any name" (parts: [Awkward; 3]) {
+  name = parts.map(at => awkward[at]).join("")
+  reach_everything(name, in_path(name))
+}
+
+test "an ordinary name only has to be escaped" {
+  name = each("R&D/Zürich", "CORP\\jo", "100%", "6162")
+  reach_everything(name, name.percent_encode())
 }
 
 // Takes two people through every stage, for the next two tests to copy its requests. They call it
