@@ -2,11 +2,12 @@
 // who get a new one, since a name that the target's person gave up could go to nobody else.
 import error
 import json { Json }
-import server/http { Request, Response, SignedIn, WithSlashes }
+import server/http { Request, Response, SignedIn }
 import server/verbs { Verbs }
 import ./directories { user_view }
 import ./names
 import ./pages { Page, Wanted }
+import ./path_names { PathName }
 import ./refusals
 import ./state { database, Key, State }
 import ./terms { Company, folded, max_username_bytes, Username }
@@ -83,12 +84,7 @@ pub fn settle(edit state: State, key: Key, chosen: Text?) {
 
 data Choice is Json { username: Username? = none }
 
-fn choose_name(
-  caller: SignedIn<Text>,
-  request: Request,
-  id: WithSlashes,
-  choice: Choice,
-) -> Response {
+fn choose_name(caller: SignedIn<Text>, request: Request, id: PathName, choice: Choice) -> Response {
   key: Key = ("source", id.text)
   database.write(request, caller, (state, _) => {
     settle(edit state, key, choice.username.map(typed => folded(typed)))

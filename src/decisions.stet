@@ -2,10 +2,11 @@
 // person and exact resources, so it never covers a difference that comes up later.
 import error
 import json { Json }
-import server/http { Request, Response, SignedIn, WithSlashes }
+import server/http { Request, Response, SignedIn }
 import server/verbs { Verbs }
 import ./access
 import ./moves
+import ./path_names { PathName }
 import ./refusals
 import ./state { database, Decision, Key, Person, State }
 import ./terms { in_order, Label, Resource }
@@ -28,7 +29,7 @@ data Decided is Json { decisions: List<Entry> }
 fn decide_all(
   caller: SignedIn<Text>,
   request: Request,
-  name: WithSlashes,
+  name: PathName,
   decided: Decided,
 ) -> Response {
   claim before record(_, wave, entries, _) { wave == name.text and entries == decided.decisions }

@@ -1,10 +1,11 @@
 // Looking at the two directories.
 import error
 import json { Json }
-import server/http { Request, SignedIn, WithSlashes }
+import server/http { Request, SignedIn }
 import server/verbs { Verbs }
 import ./access
 import ./pages { Page, Wanted }
+import ./path_names { PathName }
 import ./state { database, Key, Person }
 import ./terms { Company, Label, Resource, in_order }
 
@@ -69,7 +70,7 @@ fn list_users(
   })
 }
 
-fn show_user(_: SignedIn<Text>, request: Request, origin: Company, id: WithSlashes) -> UserView {
+fn show_user(_: SignedIn<Text>, request: Request, origin: Company, id: PathName) -> UserView {
   key: Key = (origin.name, id.text)
   database.read(request, state => {
     person = error.found(state.people.get(key))

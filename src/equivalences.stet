@@ -1,10 +1,11 @@
 // Which of the source's resources are the same thing as one of the target's.
 import error
 import json { Json }
-import server/http { Request, Response, SignedIn, WithSlashes }
+import server/http { Request, Response, SignedIn }
 import server/verbs { Verbs }
 import ./access
 import ./pages { Page, Wanted }
+import ./path_names { PathName }
 import ./refusals
 import ./state { Account, database, Equivalence, Key, State }
 import ./terms { Company, Label, Resource }
@@ -111,7 +112,7 @@ fn require_undecided(state: State, target: Label) {
   )
 }
 
-fn withdraw(caller: SignedIn<Text>, request: Request, source: WithSlashes) -> Response {
+fn withdraw(caller: SignedIn<Text>, request: Request, source: PathName) -> Response {
   database.write(request, caller, (state, _) => {
     if not state.equivalences.has(source.text) { fail error.not_found() }
 

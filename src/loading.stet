@@ -2,10 +2,11 @@
 // what it names again.
 import error
 import json { Json }
-import server/http { Request, Response, SignedIn, WithSlashes }
+import server/http { Request, Response, SignedIn }
 import server/verbs { Verbs }
 import ./guarantees
 import ./names
+import ./path_names { PathName }
 import ./refusals
 import ./retirement
 import ./state { Account, database, Group, Key, Person, State }
@@ -154,7 +155,7 @@ fn remove_user(
   caller: SignedIn<Text>,
   request: Request,
   origin: Company,
-  id: WithSlashes,
+  id: PathName,
 ) -> Response {
   key: Key = (origin.name, id.text)
   database.write(request, caller, (state, _) => {

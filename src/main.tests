@@ -1,4 +1,5 @@
 // Tests of the server as a whole. Each feature's own scenes are beside its module.
+import codec
 import json
 import tasks
 import server/access_test { Customer }
@@ -79,7 +80,7 @@ test "a group that's widened while a wave runs gives its people nothing" {
 }
 
 // How README.md says to write any name in a path.
-fn in_path(name: Str) -> Text { name.percent_encode() }
+fn in_path(name: Str) -> Text { "%20{codec.hex(name)}" }
 
 test "someone who has left can be removed, whatever their id" {
   with_server(() => {

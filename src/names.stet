@@ -3,9 +3,10 @@
 import error
 import json { Json }
 import settings
-import server/http { Request, SignedIn, WithSlashes }
+import server/http { Request, SignedIn }
 import server/verbs { Verbs }
 import ./directories { user_view, UserView }
+import ./path_names { PathName }
 import ./refusals
 import ./state { Account, database, Key, Name, State }
 import ./terms { Company, folded }
@@ -79,7 +80,7 @@ type Standing = current | alias
 
 data Resolved is Json { standing: Standing, alias_until: Moment? = none, user: UserView }
 
-fn resolve(_: SignedIn<Text>, request: Request, company: Company, name: WithSlashes) -> Resolved {
+fn resolve(_: SignedIn<Text>, request: Request, company: Company, name: PathName) -> Resolved {
   now = Clock.now()
   database.read(request, state => look_up(state, company, folded(name.text), now))
 }

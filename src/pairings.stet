@@ -2,10 +2,11 @@
 // access by itself, and accepts no difference.
 import error
 import json { Json }
-import server/http { Request, Response, SignedIn, WithSlashes }
+import server/http { Request, Response, SignedIn }
 import server/verbs { Verbs }
 import ./loading { require_group }
 import ./pages { Page, Wanted }
+import ./path_names { PathName }
 import ./state { database, Pairing }
 import ./terms { Label }
 
@@ -31,7 +32,7 @@ fn list(_: SignedIn<Text>, request: Request, wanted: Wanted) -> Page<PairingView
 
 data Chosen is Json { target: Label }
 
-fn pair(caller: SignedIn<Text>, request: Request, source: WithSlashes, chosen: Chosen) -> Response {
+fn pair(caller: SignedIn<Text>, request: Request, source: PathName, chosen: Chosen) -> Response {
   database.write(request, caller, (state, tx) => {
     if not state.groups.has(("source", source.text)) { fail error.not_found() }
     require_group(state, :target, chosen.target)
@@ -41,7 +42,7 @@ fn pair(caller: SignedIn<Text>, request: Request, source: WithSlashes, chosen: C
   })
 }
 
-fn unpair(caller: SignedIn<Text>, request: Request, source: WithSlashes) -> Response {
+fn unpair(caller: SignedIn<Text>, request: Request, source: PathName) -> Response {
   database.write(request, caller, (state, _) => {
     if not state.pairings.has(source.text) { fail error.not_found() }
     state.pairings.remove(source.text)

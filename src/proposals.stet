@@ -1,11 +1,12 @@
 // Proposes pairings by how far two groups' resources overlap, and shows who each would affect.
 import error
 import json { Json }
-import server/http { Request, SignedIn, WithSlashes }
+import server/http { Request, SignedIn }
 import server/verbs { Verbs }
 import ./access { Difference, granted_by }
 import ./moves
 import ./pages { Page, Wanted }
+import ./path_names { PathName }
 import ./state { Account, database, Decision, State }
 import ./terms { Company, in_order, Label, Resource }
 
@@ -86,8 +87,8 @@ data Effect is Json { id: Text, username: Text, gains: List<Resource>, losses: L
 fn list_effects(
   _: SignedIn<Text>,
   request: Request,
-  source: WithSlashes,
-  target: WithSlashes,
+  source: PathName,
+  target: PathName,
   wanted: Wanted,
 ) -> Page<Effect> {
   database.read(request, state => {

@@ -1,10 +1,11 @@
 // Which of the source's groups nobody needs any more.
 import error
 import json { Json }
-import server/http { Request, Response, SignedIn, WithSlashes }
+import server/http { Request, Response, SignedIn }
 import server/verbs { Verbs }
 import ./guarantees
 import ./pages { Page, PageSize }
+import ./path_names { PathName }
 import ./refusals
 import ./state { Account, database, Group, Key, Stamp, State }
 
@@ -56,7 +57,7 @@ fn list(_: SignedIn<Text>, request: Request, wanted: Wanted) -> Page<OldGroup> {
   })
 }
 
-fn retire(caller: SignedIn<Text>, request: Request, name: WithSlashes) -> Response {
+fn retire(caller: SignedIn<Text>, request: Request, name: PathName) -> Response {
   key: Key = ("source", name.text)
   database.write(request, caller, (state, tx) => {
     group = error.found(state.groups.get(key))
@@ -71,7 +72,7 @@ fn retire(caller: SignedIn<Text>, request: Request, name: WithSlashes) -> Respon
   })
 }
 
-fn reinstate(caller: SignedIn<Text>, request: Request, name: WithSlashes) -> Response {
+fn reinstate(caller: SignedIn<Text>, request: Request, name: PathName) -> Response {
   key: Key = ("source", name.text)
   database.write(request, caller, (state, _) => {
     group = error.found(state.groups.get(key))

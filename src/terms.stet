@@ -6,8 +6,7 @@ import unicode
 pub type Company = source | target
 pub Company is Json
 
-// A person's id, or the name of a group, a resource or a wave. It's compared exactly, and has to be
-// usable as one segment of a URL's path.
+// A person's id, or the name of a group, a resource or a wave. It's compared exactly.
 pub type Label = Text
   where is_label(it), "must be 1 to 200 bytes of printable text, with no space at either end"
 

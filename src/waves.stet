@@ -2,13 +2,14 @@
 import error
 import format
 import json { Json }
-import server/http { Request, Response, SignedIn, WithSlashes }
+import server/http { Request, Response, SignedIn }
 import server/verbs { Verbs }
 import ./clashes
 import ./guarantees
 import ./moves
 import ./names
 import ./pages { Page, PageSize, Wanted }
+import ./path_names { PathName }
 import ./refusals
 import ./state { database, Decision, Key, MoveReport, Person, Stamp, State, Wave, WaveStatus }
 import ./terms { in_order, Label, Resource }
@@ -69,7 +70,7 @@ fn list(_: SignedIn<Text>, request: Request, wanted: Wanted) -> Page<WaveView> {
   })
 }
 
-fn show(_: SignedIn<Text>, request: Request, name: WithSlashes) -> WaveView {
+fn show(_: SignedIn<Text>, request: Request, name: PathName) -> WaveView {
   database.read(request, state => view(state, name.text, error.found(state.waves.get(name.text))))
 }
 
@@ -160,7 +161,7 @@ fn enlist(edit state: State, id: Str, wave: Str) {
   clashes.settle(edit state, key, chosen: none)
 }
 
-fn cancel(caller: SignedIn<Text>, request: Request, name: WithSlashes) -> Response {
+fn cancel(caller: SignedIn<Text>, request: Request, name: PathName) -> Response {
   database.write(request, caller, (state, _) => {
     _ = planned_wave(state, name.text)
     release_all(edit state, name.text)
@@ -199,12 +200,7 @@ spec fn is_released_if(is_chosen: Bool, before: State, after: State, key: Key) -
   }
 }
 
-fn leave_out(
-  caller: SignedIn<Text>,
-  request: Request,
-  name: WithSlashes,
-  id: WithSlashes,
-) -> Response {
+fn leave_out(caller: SignedIn<Text>, request: Request, name: PathName, id: PathName) -> Response {
   database.write(request, caller, (state, _) => {
     _ = planned_wave(state, name.text)
     release(edit state, ("source", id.text), name.text)
@@ -218,7 +214,7 @@ fn release(edit state: State, key: Key, wave: Str) {
   state.people.put(key, Person { ..person, stage: :unplanned })
 }
 
-fn run(caller: SignedIn<Text>, request: Request, name: WithSlashes) -> Response {
+fn run(caller: SignedIn<Text>, request: Request, name: PathName) -> Response {
   database.write(request, caller, (state, tx) => {
     var wave = planned_wave(state, name.text)
     require_manageable(state, name.text)
@@ -287,7 +283,7 @@ fn swapped_resources(state: State, people: [Key]) -> Set<Label> {
 }
 
 // The wave stays as a record, and its people are free to join another.
-fn roll_back(caller: SignedIn<Text>, request: Request, name: WithSlashes) -> Response {
+fn roll_back(caller: SignedIn<Text>, request: Request, name: PathName) -> Response {
   database.write(request, caller, (state, tx) => {
     var wave = error.found(state.waves.get(name.text))
     if wave.status() != :moved {
@@ -348,7 +344,7 @@ data WantedUsers is http.Query { from: Text = "", limit: PageSize = 50, blocked:
 fn list_users(
   _: SignedIn<Text>,
   request: Request,
-  name: WithSlashes,
+  name: PathName,
   wanted: WantedUsers,
 ) -> Page<MoveView> {
   database.read(request, state => {
