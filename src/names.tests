@@ -86,3 +86,14 @@ test "coming back doesn't revive the alias that a move or a rollback left" {
     expect who_is("target", "jsmith-2") == "410 name_retired"
   })
 }
+
+test "a retired name isn't given to someone else with an invisible character in it" {
+  with_server(() => {
+    load_sample()
+    expect ada().delete("/users/source/s2").status() == 204
+    disguised = each("\u{feff}bo", "bo\u{200b}", "b\u{ad}o")
+    expect load_named("source", "s4", disguised).status() == 400
+    choice = json.object().put("username", disguised).finish()
+    expect ada().put("/users/source/s1/new-name", choice).status() == 400
+  })
+}
