@@ -68,3 +68,15 @@ test "a resource reads back as it's written" (resource: Resource) {
 test "a stored username is found by its own spelling" (typed: Username) {
   expect folded(folded(typed)) == folded(typed)
 }
+
+test "no invisible character makes a name into another one" {
+  ranges = unicode.property_ranges("Default_Ignorable_Code_Point") else panic("it's a property")
+  for range in ranges.chunks(2) {
+    for code in range[0]..=range[1] {
+      typed = "j{Char.of(u32(code)) else panic("it's a character")}o"
+      expect Username.of(typed) is none or folded(typed) == "jo"
+    }
+  }
+}
+
+expect Username.of(each("José", "Jose\u{301}", "o'neil", "山田", "प्रिया")) is not none
