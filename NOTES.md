@@ -10,6 +10,9 @@ SPEC.md is a short brief. These are the readings that the program takes, until t
 - **Can one resource be equivalent to several?** No. Two resources with one equivalent would give the holders of each the other's access.
 - **May an equivalence be declared after a move?** Yes. Whoever holds the source's resource, moved or not, then counts as holding the target's. It's the administrator's word that the two are one, so it needs no other acceptance.
 - **Is a retired name barred in both companies?** A name that the service suggests or an administrator chooses has to be free in both. A loaded name only has to be free in its own company, since that company has already given it out.
+- **May a username have an invisible character?** No, since it would pass for another name. That includes the joiners U+200C and U+200D, which some Persian and Indic names use. The alternative is to ignore them when names are compared. One that an earlier release stored is kept, but can't be loaded again.
+- **Are names that look alike the same name?** No, so jsmith with a Cyrillic or a full-width letter doesn't clash with jsmith, even if that's retired.
+- **Should a username keep its own spelling?** It doesn't. Only its case-folded form is stored, so Weiß is shown and moved as weiss, and one company can't have both.
 - **Who manages a person after their move?** The service keeps the account that the move made, and can't edit it, short of rolling the wave back or removing the person. Leave moved people out of later loads of the target. It pushes nothing to a real directory.
 
 ## Rules that must always hold
@@ -23,7 +26,7 @@ SPEC.md is a short brief. These are the readings that the program takes, until t
 ## Other rules
 - A load replaces the groups and users that it names, and leaves the rest. It's saved whole or not at all. Groups are never removed, but can be emptied.
 - An id stands for one person for good. Loading it with another username renames them, and loading it after they were removed brings the same person back.
-- Usernames are stored in lower case, and match whatever their case or Unicode composition. Letters that only look alike count as different. All other names are compared exactly.
+- Usernames are stored in lower case, and match whatever their case or Unicode composition. All other names are compared exactly.
 - Any name that someone stops using, by a rename, a move or a rollback, becomes an alias in the company where they used it. The names of someone who's removed are retired at once, and stay retired if they come back, but for the one that they come back with.
 - In a clash it's the source's person who gets a new name: the first free one of NAME-2, NAME-3 and so on, with NAME shortened if the whole would be over 200 bytes. A reserved name stays theirs for good, even if it's never used, and a later rename in the source doesn't change it. Choosing the name that's already reserved for them does nothing, even if the source has since given it to someone else.
 - Resources that only share a name aren't equivalent. Both resources of an equivalence have to be granted somewhere in their directories.
