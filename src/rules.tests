@@ -238,3 +238,21 @@ test "nobody is in a retired group" {
 
   expect broken_by(retired, state => state.people.put(ann, member)) == rule
 }
+
+// This takes about a second, and runs out of time if the rows are copied for each person.
+test "the work of checking a wave doesn't grow with its people times its resources" {
+  many: List<Label> = List.filled_by(500_000, at => Label("resource-{at}".pad_end(50, 'x')))
+  var after = State {}
+  after.groups.insert(("target", "ops"), Group { grants: many })
+  after.waves.insert("first", Wave { planned: stamp, moved: stamp, swapped: Set.of(many) })
+  for at in 0..1_000 {
+    after.people.insert(("source", "{at}"), Person {
+      loaded: named(:source, "{at}"),
+      stage: :moved("first", Account { ..named(:target, "{at}"), groups: ["ops"] }),
+    })
+  }
+
+  expect swaps_are_recorded(State {}, after)
+  expect waves_move_whole(State {}, after)
+  expect retired_groups_are_empty(State {}, after)
+}
