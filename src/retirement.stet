@@ -86,7 +86,7 @@ pub fn require_no_retired_group(state: State, account: Account) {
   claim succeeds == guarantees.has_no_retired_group(state, account)
 
   for name in account.groups {
-    if state.group(account.company, name).retired is not none {
+    if state.is_retired(account.company, name) {
       fail refusals.conflict("group_retired", `{group} is retired. Reinstate it first.`, [
         ("group", name),
       ])

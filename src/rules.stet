@@ -1,6 +1,6 @@
 // The tests that `State.rules` makes of every change. They call none of the routes' helpers, so
 // that one slip can't be in both.
-import ./state { Account, Key, Person, State, Wave }
+import ./state { Account, Key, Person, State, Wave, WaveStatus }
 import ./terms { Label, Resource }
 
 pub fn names_keep_their_owners(before: State, after: State) -> Bool {
@@ -91,12 +91,13 @@ pub fn swaps_are_recorded(before: State, after: State) -> Bool {
     :moved(name, _) = person.stage else return true
     if was?.stage == person.stage { return true }
 
-    wave = after.waves.get(name) else return false
-    person.loaded.grants.all(grant => is_recorded(after, wave, grant.name))
-      and person.loaded.groups.all(group => {
-        row = before.groups.get(("source", group)) else return true
-        row.grants.all(grant => is_recorded(after, wave, grant))
-      })
+    after.waves.read(name, wave => {
+      person.loaded.grants.all(grant => is_recorded(after, wave, grant.name))
+        and person.loaded.groups.all(group => {
+          row = before.groups.get(("source", group)) else return true
+          row.grants.all(grant => is_recorded(after, wave, grant))
+        })
+    }) else false
   })
 }
 
@@ -129,9 +130,7 @@ pub fn old_accounts_are_kept(before: State, after: State) -> Bool {
 pub fn waves_move_whole(before: State, after: State) -> Bool {
   each_is_with_wave = after.people.all_changes(before.people, (_, was, now) => {
     person = now else return true
-    if was?.wave() is some(left)
-        and person.wave() != left
-        and after.waves.get(left)?.status() == :moved {
+    if was?.wave() is some(left) and person.wave() != left and status_of(after, left) == :moved {
       return false
     }
 
@@ -149,10 +148,13 @@ pub fn waves_move_whole(before: State, after: State) -> Bool {
 fn is_with_wave(state: State, person: Person) -> Bool {
   match person.stage {
     :unplanned => true
-    :planned(wave, _) => state.waves.get(wave)?.status() == :planned
-    :moved(wave, _) => state.waves.get(wave)?.status() == :moved
+    :planned(wave, _) => status_of(state, wave) == :planned
+    :moved(wave, _) => status_of(state, wave) == :moved
   }
 }
+
+// A wave's row can list 500,000 resources, so it mustn't be copied for each of its people.
+fn status_of(state: State, wave: Str) -> WaveStatus? { state.waves.read(wave, row => row.status()) }
 
 pub fn retired_groups_are_empty(before: State, after: State) -> Bool {
   none_left_behind = after.groups.all_changes(before.groups, (key, _, group) => {
@@ -161,6 +163,8 @@ pub fn retired_groups_are_empty(before: State, after: State) -> Bool {
 
   none_left_behind and after.people.all_changes(before.people, (_, _, person) => {
     account = person?.account() else return true
-    account.groups.all(name => after.groups.get((account.company.name, name))?.retired is none)
+    account.groups.all(name => {
+      after.groups.read((account.company.name, name), group => group.retired is none) else true
+    })
   })
 }

@@ -258,6 +258,12 @@ pub fn State.group(self, company: Company, name: Str) -> Group {
   @groups.get((company.name, name)) else panic("a stored row names a group that doesn't exist")
 }
 
+// Unlike `group`, this doesn't copy the group's grants.
+pub fn State.is_retired(self, company: Company, name: Str) -> Bool {
+  @groups.read((company.name, name), group => group.retired is not none)
+    else panic("a stored row names a group that doesn't exist")
+}
+
 pub spec fn State.owner_of(self, company: Company, name: Str) -> Key? {
   @names.row((company.name, name))?.owner
 }
