@@ -1,5 +1,6 @@
 // Runs a large merger through the built server, with the largest batches and the largest wave that
-// the limits allow, and kills the server before rolling that wave back.
+// the limits allow, and kills the server before rolling that wave back. Then it runs the wave that
+// has the most bytes to save.
 import exec
 import json
 import settings
@@ -80,6 +81,35 @@ fn check(holds: Bool, what: Literal) {
   if not holds { panic(what) }
 }
 
+// Every id and resource has 200 bytes, and each grant is someone's own, with its own equivalent.
+fn move_heaviest_wave(api: web.Client) {
+  ids = List.filled_by(wave_size, at => Text("{at}".pad_end(200, 'u')))
+  for first in 0..wave_size by 8 {
+    var users = List<Text>(), pairs = List<Text>()
+    for at in first..first + 8 {
+      grants = List.filled_by(500, nth => Text("{at}-{nth}".pad_end(200, 'r')))
+      users.push(
+        json.object().put("id", ids[at]).put("username", "h{at}").put("grants", grants).finish()
+      )
+      for name in grants {
+        pairs.push(json.object().put("source", name).put("target", name).finish())
+      }
+    }
+
+    for company in ["source", "target"] {
+      send(api, "POST", "/directories/{company}", batch("users", users))
+    }
+
+    send(api, "POST", "/equivalences", batch("pairs", pairs))
+  }
+
+  wave = json.object().put("name", "heavy").put("users", ids).finish()
+  send(api, "POST", "/waves", wave)
+  send(api, "DELETE", "/waves/heavy")
+  send(api, "POST", "/waves", wave)
+  send(api, "POST", "/waves/heavy/run")
+}
+
 fn main() {
   url = settings.url("URL") else panic("URL isn't set")
   api = web.Client { site: web.site(url), auth: web.bearer_from_secret(token, url), timeout: 2m }
@@ -103,5 +133,18 @@ fn main() {
 
   send(api, "POST", "/waves/big/rollback")
   check(fetch(api, "/users/source/u999").at("username").text() == "n999", "the rollback is lost")
+
+  move_heaviest_wave(api)
+  _ = exec.stop(server, :kill, 0s)
+  server = start()
+  check(
+    fetch(api, "/directories/target/names/h999-2").at("standing").text() == "current",
+    "the heaviest move is lost",
+  )
+  send(api, "POST", "/waves/heavy/rollback")
+  check(
+    fetch(api, "/directories/source/names/h999").at("standing").text() == "current",
+    "the heaviest rollback is lost",
+  )
   check(exec.stop(server, :term, 10s) is :exited(0), "the server didn't stop cleanly")
 }
