@@ -39,4 +39,4 @@ SPEC.md is a short brief. These are the readings that the program takes, until t
 - While someone is moved, loading them with different details is refused, and until a wave is rolled back, so is withdrawing an equivalence that it relied on. Changing the grants of a group that they left or joined needs `"accept_for_moved": true` on that group.
 - A wave can't be rolled back while a group that its people would return to is retired.
 - A request has at most 2 MiB, 2,000 groups, 2,000 users or 5,000 equivalences. A name has at most 200 bytes, and a username has to fit both as typed and in lower case. A longer one that an earlier release stored is kept. A user lists at most 200 groups, and a user or a group at most 1,000 grants.
-- A wave has at most 1,000 people, with 500,000 grants between them, counting those of their old groups and their new ones.
+- A wave has at most 1,000 people, with 500,000 grants between them, counting those of their old groups and their new ones. The source's names for those of their resources that have equivalents come to at most 60 MB, counting each once.

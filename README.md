@@ -113,4 +113,4 @@ The numbers are those of NOTES.md's rules.
 
 That code also checks the rows that a write changes for moves, decisions, names, whole waves and retired groups.
 
-**Only tested:** everything else, including which tokens sign in. The tests compare the server with a plain model, which takes every kind of write and says for itself which should be refused, and why. They also crash the server during moves, race its requests, and run a merger of 20,000 people a side through the built program.
+**Only tested:** everything else, including which tokens sign in. The tests compare the server with a plain model, which takes every kind of write and says for itself which should be refused, and why. They also crash the server during moves, race its requests, and run a merger of 20,000 people a side through the built program. slow/heaviest_wave.stet, which is run by hand, moves a wave that's at all of its limits, and needs about 3 GB of memory.

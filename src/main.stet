@@ -28,7 +28,7 @@ fn add_routes(edit router: http.Router<Text>) {
 
   // A batch or a wave is one change to the store, and a large one needs more than the usual second.
   router.with(
-    http.Options { cpu: 60s, time_limit: 2m, memory: 1 << 30 },
+    http.Options { cpu: 60s, time_limit: 2m, memory: 4 << 30 },
     group => add_administrators_routes(edit group),
   )
   router.health("/healthz", () => true)
@@ -59,9 +59,13 @@ fn main() {
     logged_params: ["company", "origin", "id", "name", "source"],
   }
 
+  // The limits on a batch and a wave bound each change. The heaviest wave saves hundreds of MB.
+  store_options = saved_state.Options { max_change_bytes: system.no_limit }
+
   // Check the settings first, since opening the data may upgrade it, and that can't be undone.
   http_config.validate(host)
-  with saved_state.Store = database.open(), settings.Given = settings.give(alias_policy) {
+  with saved_state.Store = database.open(store_options),
+      settings.Given = settings.give(alias_policy) {
     cores.each(config.core_count(port), _ => {
       http.serve(
         host,

@@ -122,6 +122,9 @@ spec fn is_same_or_enlisted(was: Person?, now: Person?, wave: Str) -> Bool {
 // One person has at most 401,000, so everyone fits in some wave.
 const max_grants = 500_000
 
+// A wave's row lists the resources that it swaps, and the store can't save a row of over 64 MiB.
+const max_swapped_bytes = 60_000_000
+
 // The work of a wave grows with its people's grants, in their old groups and their new ones. Groups
 // and pairings can change, so this is tested again before that work is done.
 pub fn require_manageable(state: State, wave: Str) {
@@ -139,6 +142,15 @@ pub fn require_manageable(state: State, wave: Str) {
         [("wave", wave)],
       )
     }
+  }
+
+  swapped = swapped_resources(state, state.people_in(wave))
+  if swapped.map(name => name.size).sum() > max_swapped_bytes {
+    fail refusals.conflict(
+      "wave_too_large",
+      `The resources that {wave} would swap have over 60 MB of names. Split it into smaller waves.`,
+      [("wave", wave)],
+    )
   }
 }
 

@@ -1,6 +1,5 @@
 // Runs a large merger through the built server, with the largest batches and the largest wave that
-// the limits allow, and kills the server before rolling that wave back. Then it runs the wave that
-// has the most bytes to save.
+// the limits allow, and kills the server before rolling that wave back.
 import exec
 import json
 import settings
@@ -10,14 +9,14 @@ const token = "only-for-this-test-0123456789"
 const group_count = 2_000
 const user_count = 20_000
 const batch_size = 2_000
-const wave_size = 1_000
+pub const wave_size = 1_000
 
 // Ten groups of 25 grants, on both sides, bring the wave to its limit of 500,000.
 const groups_each = 10
 const grants_each = 25
 
 // Starts the server, and waits until it says that it's ready.
-fn start() -> exec.Child {
+pub fn start() -> exec.Child {
   program = settings.program("PROGRAM") else panic("PROGRAM isn't set")
   tokens = exec.Variable { name: "ADMIN_TOKENS", value: "ada:{token}" }
   options = exec.Start { output: :pipe, env: [tokens], overrides: exec.any_environment() }
@@ -26,13 +25,13 @@ fn start() -> exec.Child {
   server
 }
 
-fn send(api: web.Client, method: Str, path: Url, body: Str = `{}`) {
+pub fn send(api: web.Client, method: Str, path: Url, body: Str = `{}`) {
   _ = api.request(path, web.Request { method, body: :bytes("application/json", body) })
 }
 
-fn fetch(api: web.Client, path: Url) -> json.Doc { json.parse(api.get(path).body) }
+pub fn fetch(api: web.Client, path: Url) -> json.Doc { json.parse(api.get(path).body) }
 
-fn batch(name: Str, entries: [Text]) -> Text { "\{\"{name}\":[{entries.join(",")}]}" }
+pub fn batch(name: Str, entries: [Text]) -> Text { "\{\"{name}\":[{entries.join(",")}]}" }
 
 // Both companies get the same directory, so every name clashes. Each group shares most of its
 // resources with its neighbors.
@@ -77,42 +76,34 @@ fn pair_by_proposals(api: web.Client) {
   }
 }
 
-fn check(holds: Bool, what: Literal) {
+pub fn check(holds: Bool, what: Literal) {
   if not holds { panic(what) }
 }
 
-// Every id and resource has 200 bytes, and each grant is someone's own, with its own equivalent.
-fn move_heaviest_wave(api: web.Client) {
-  ids = List.filled_by(wave_size, at => Text("{at}".pad_end(200, 'u')))
-  for first in 0..wave_size by 8 {
-    var users = List<Text>(), pairs = List<Text>()
-    for at in first..first + 8 {
-      grants = List.filled_by(500, nth => Text("{at}-{nth}".pad_end(200, 'r')))
-      users.push(
-        json.object().put("id", ids[at]).put("username", "h{at}").put("grants", grants).finish()
-      )
-      for name in grants {
-        pairs.push(json.object().put("source", name).put("target", name).finish())
-      }
-    }
+pub fn user(id: Str, grants: List<Text>) -> Text {
+  json.object().put("id", id).put("username", id).put("grants", grants).finish()
+}
 
-    for company in ["source", "target"] {
-      send(api, "POST", "/directories/{company}", batch("users", users))
-    }
-
-    send(api, "POST", "/equivalences", batch("pairs", pairs))
+// This saves more in one change than the store allows by default.
+fn move_direct_grants(api: web.Client) {
+  ids = List.filled_by(wave_size, at => Text("d{at}"))
+  grants = List.filled_by(500, nth => Text("{nth}".pad_end(50, 'r')))
+  for some_ids in ids.chunks(50) {
+    send(api, "POST", "/directories/source", batch("users", some_ids.map(id => user(id, grants))))
   }
 
-  wave = json.object().put("name", "heavy").put("users", ids).finish()
-  send(api, "POST", "/waves", wave)
-  send(api, "DELETE", "/waves/heavy")
-  send(api, "POST", "/waves", wave)
-  send(api, "POST", "/waves/heavy/run")
+  send(api, "POST", "/waves", json.object().put("name", "direct").put("users", ids).finish())
+  send(api, "POST", "/waves/direct/run")
+  send(api, "POST", "/waves/direct/rollback")
+}
+
+pub fn client() -> web.Client {
+  url = settings.url("URL") else panic("URL isn't set")
+  web.Client { site: web.site(url), auth: web.bearer_from_secret(token, url), timeout: 2m }
 }
 
 fn main() {
-  url = settings.url("URL") else panic("URL isn't set")
-  api = web.Client { site: web.site(url), auth: web.bearer_from_secret(token, url), timeout: 2m }
+  api = client()
   var server = start()
   for company in ["source", "target"] { load(api, company) }
   pair_by_proposals(api)
@@ -134,17 +125,6 @@ fn main() {
   send(api, "POST", "/waves/big/rollback")
   check(fetch(api, "/users/source/u999").at("username").text() == "n999", "the rollback is lost")
 
-  move_heaviest_wave(api)
-  _ = exec.stop(server, :kill, 0s)
-  server = start()
-  check(
-    fetch(api, "/directories/target/names/h999-2").at("standing").text() == "current",
-    "the heaviest move is lost",
-  )
-  send(api, "POST", "/waves/heavy/rollback")
-  check(
-    fetch(api, "/directories/source/names/h999").at("standing").text() == "current",
-    "the heaviest rollback is lost",
-  )
+  move_direct_grants(api)
   check(exec.stop(server, :term, 10s) is :exited(0), "the server didn't stop cleanly")
 }
