@@ -97,14 +97,14 @@ The numbers are those of NOTES.md's rules.
 | Recording decisions stores just the four lists that were sent for each person named, and changes nobody else. The route hands it the request's own wave and decisions | Reading the JSON, and which decisions are refused |
 | Moving a wave's people moves all of them and nobody else. It's refused just when one of them has a difference that isn't accepted | The refusal, before that, of a wave that's too large or has already run |
 | Moving them back gives each their old account. It's refused just when one would return to a retired group | The refusal, before that, of a wave that hasn't run or is already rolled back |
-| The gains and losses in a wave's preview are exactly the real ones. A pairing's preview has those that a wave would with that pairing made and nothing decided, among the resources that its two groups grant | Who is listed, and which pairings are proposed |
+| The gains and losses in a wave's preview are exactly the real ones, and someone is shown as blocked just when one of theirs isn't accepted. A pairing's preview has those that a wave would with that pairing made and nothing decided, among the resources that its two groups grant | Who is listed, and which pairings are proposed |
 | Declaring an equivalence opens no new difference between a moved person's old account and their new one | That it's saved, and which are refused |
 | Loading a group marks its change as accepted for moved people only if it has `accept_for_moved`. Loading someone who was removed leaves them no alias | What a load saves, and which are refused |
 | A lookup finds only a name's owner, and finds them just while they're here and either use the name or have it as an alias that hasn't ended | How spellings are matched, that a name that's left becomes an alias, and for how long |
-| A suggested name has at most 200 bytes, and has never been anyone else's in either company | That it's the first such name |
+| A suggested name has at most 200 bytes. One that's suggested or newly reserved has never been anyone else's in either company | That a suggestion is the first such name, and that a free name isn't refused |
 | An old group is called ready just when it has no member and isn't retired | The list's filter and pages |
 
-**Where all of the proofs stop.** They take the store's word for how it keeps rows and indexes. They're about calls that return, so they don't rule out a panic or a time limit, which fails the request and saves nothing. That people own their names, waves are whole and retired groups are empty is proved of a new server and kept by every change. Nothing checks it of data that an earlier release saved.
+**Where all of the proofs stop.** They compare names by their stored spelling, so it's only tested that case and invisible characters can't disguise one. They take the store's word for how it keeps rows and indexes. They're about calls that return, so they don't rule out a panic or a time limit, which fails the request and saves nothing. That people own their names, waves are whole and retired groups are empty is proved of a new server and kept by every change. Nothing checks it of data that an earlier release saved.
 
 **Checked on every write,** by separate code that saves nothing if it fails (src/rules.stet). These two parts of rule 1 aren't proved:
 

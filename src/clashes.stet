@@ -71,6 +71,14 @@ fn company_that_refuses(state: State, name: Str, person: Key) -> Company? {
 // Reserves a name in the target for one of the source's people. With none chosen, they keep the one
 // that's reserved already, or else get the suggestion.
 pub fn settle(edit state: State, key: Key, chosen: Text?) {
+  // A name that's newly reserved has never been anyone else's, in either company.
+  claim if state.people.row(key)?.new_name is some(reserved)
+      and (old state).people.row(key)?.new_name != reserved {
+    every company: Company {
+      if (old state).owner_of(company, reserved) is some(owner) { owner == key }
+    }
+  }
+
   var person = error.found(state.people.get(key))
   if person.stage is :moved(_, _) { fail refusals.has_moved(key.1) }
   if person.new_name is not none and (chosen is none or chosen == person.new_name) { return }

@@ -4,6 +4,7 @@ import format
 import json { Json }
 import server/http { Request, Response, SignedIn }
 import server/verbs { Verbs }
+import ./access
 import ./clashes
 import ./guarantees
 import ./moves
@@ -376,9 +377,24 @@ fn list_users(
 }
 
 fn preview(state: State, id: Str, person: Person) -> MoveView {
+  // What the administrator is shown is every difference that the move would make, and no other.
+  claim if person.stage is :planned(_, decided) {
+    every resource: Resource {
+      had = access.reaches(state, person.loaded, resource)
+      has = moves.would_reach(state, person.loaded, decided, resource)
+      result.report.value.gains.has(resource) == (has and not had)
+        and result.report.value.losses.has(resource) == (had and not has)
+    }
+  }
+
+  claim (result.blocked_by is none) == moves.is_cleared(state, person)
+
   :planned(_, decision) = person.stage else panic("someone in a planned wave has moved")
   outlook = moves.outlook(state, person, decision)
   (gains, losses) = (in_order(outlook.unaccepted.gains), in_order(outlook.unaccepted.losses))
+  prove if gains.first() is some(resource) { outlook.unaccepted.gains.has(resource) }
+  prove if losses.first() is some(resource) { outlook.unaccepted.losses.has(resource) }
+
   MoveView {
     id,
     report: format.Flat(outlook.report(person, decision)),
