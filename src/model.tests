@@ -63,6 +63,8 @@ data Mover {
   away: Holdings? = none,
   wave: Text? = none,
   ruling: Ruling = Ruling {},
+  // What accepted edits have added to their groups or taken from them since they moved.
+  accepted_since: List<Text> = [],
 }
 
 data Title { owner: Text, alias_until: Int = 0 }
@@ -106,6 +108,10 @@ fn Model.destination(self, mover: Mover) -> Holdings {
 
 fn without(items: [Text], others: [Text]) -> List<Text> {
   items.filter(item => not others.has(item))
+}
+
+fn differences(one: [Text], another: [Text]) -> List<Text> {
+  without(one, another) + without(another, one)
 }
 
 fn Model.gains(self, mover: Mover) -> List<Text> {
@@ -194,15 +200,19 @@ fn Model.grant(edit self, side: Side, team: Team, things: [Thing], is_accepted: 
 
   group = "{side}:{team}"
   grants = distinct(things.map(thing => "{side}:{thing}"))
-  affects_moved = @movers.any((_, mover) => {
-    mover.away is some(away)
-      and (mover.home.groups + away.groups).has(group)
-      and @grants[group] != grants
-  })
-
+  changes = differences(grants, @grants.get(group) else [])
+  affects_moved = not changes.is_empty() and @movers.any((_, it) => it.has_moved_through(group))
   if is_done(reply, [("409 affects_moved_users", affects_moved and not is_accepted)]) {
+    for _, edit mover in @movers {
+      if mover.has_moved_through(group) { mover.accepted_since += changes }
+    }
+
     @grants[group] = grants
   }
+}
+
+fn Mover.has_moved_through(self, group: Str) -> Bool {
+  @away is some(away) and (@home.groups + away.groups).has(group)
 }
 
 fn Model.is_taken(self, side: Side, name: Str, asker: Str) -> Bool {
@@ -269,7 +279,10 @@ fn Model.equate(edit self, old_one: Thing, new_one: Thing) {
     ("409 unknown_resource", is_new and not (@is_granted(source) and @is_granted(target))),
     (
       "409 decision_out_of_date",
-      is_new and @movers.any((_, it) => (it.ruling.keeps + it.ruling.may_lose).has(target)),
+      is_new
+        and @movers.any(
+          (_, it) => it.away is none and (it.ruling.keeps + it.ruling.may_lose).has(target)
+        ),
     ),
   ])
 
@@ -349,7 +362,13 @@ fn Model.people_in(self, wave: Str) -> List<Text> {
 fn Model.has_moved(self, wave: Str) -> Bool { @relied_on.has(wave) }
 
 fn Model.release(edit self, id: Str) {
-  @movers[id] = Mover { ..@movers[id], away: none, wave: none, ruling: Ruling {} }
+  @movers[id] = Mover {
+    ..@movers[id],
+    away: none,
+    wave: none,
+    ruling: Ruling {},
+    accepted_since: [],
+  }
 }
 
 fn Model.leave_out(edit self, who: Who) {
@@ -480,6 +499,14 @@ fn Model.compare_preview(self, old_one: Team, new_one: Team) {
   }
 }
 
+// The harm itself, whatever the rules about refusals say: no run of later edits leaves a moved
+// person with a difference that nobody accepted.
+fn Model.expect_only_accepted(self, mover: Mover, has: [Text]) {
+  had = @reach(mover.home)
+  accepted = mover.ruling.may_gain + mover.ruling.may_lose + mover.accepted_since
+  expect without(differences(had, has), @reach(Holdings { groups: [], own: accepted })).is_empty()
+}
+
 fn Model.compare(self) {
   for id, mover in @movers {
     user = ada().get("/users/source/{id}")
@@ -490,6 +517,7 @@ fn Model.compare(self) {
     expect user.json_at("groups") == json.encode(holdings.groups).replace("{side}:", "")
     expect user.json_at("grants") == json.encode(distinct(holdings.own))
     expect json.parse(user.body).at("wave").opt_text() == mover.wave
+    @expect_only_accepted(mover, json.decode<List<Text>>(user.json_at("resources")))
   }
 
   old_groups = ada().get("/old-groups")
@@ -634,5 +662,21 @@ test "the server agrees with a plain model through long stories" {
     :equate(:c, :b),
   ]
 
-  play(each(retirement, later_edits, replanning, renaming, corrections))
+  // Once p has moved, a decision that was out of date holds up no equivalence.
+  late_equivalences: List<Step> = [
+    :equate(:b, :b),
+    :decide(:p, Stance { accepts_gains: true, keeps: true }),
+    :withdraw(:b),
+    :grant(:source, :g, [:a], false),
+    :move(:p),
+    :equate(:c, :b),
+    :withdraw(:c),
+    :equate(:b, :b),
+    :grant(:source, :g, [:a, :b], true),
+    :grant(:target, :g, [:a, :b, :c], true),
+    :withdraw(:b),
+    :equate(:b, :c),
+  ]
+
+  play(each(retirement, later_edits, replanning, renaming, corrections, late_equivalences))
 }
