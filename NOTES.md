@@ -13,7 +13,8 @@ SPEC.md is a short brief. These are the readings that the program takes, until t
 - **May a username have an invisible character?** No, since it would pass for another name. That includes the joiners U+200C and U+200D, which some Persian and Indic names use. The alternative is to ignore them when names are compared. One that an earlier release stored is kept, but can't be loaded again.
 - **Are names that look alike the same name?** No, so jsmith with a Cyrillic or a full-width letter doesn't clash with jsmith, even if that's retired.
 - **Should a username keep its own spelling?** It doesn't. Only its case-folded form is stored, so Weiß is shown and moved as weiss, and one company can't have both.
-- **Who manages a person after their move?** The service keeps the account that the move made, and can't edit it, short of rolling the wave back or removing the person. Leave moved people out of later loads of the target. It pushes nothing to a real directory.
+- **Who manages a person after their move?** The service keeps the account that the move made, and can't edit it, short of rolling the wave back or removing the person. So a membership or a direct grant that the source revokes meanwhile can't be loaded, and is theirs again after a rollback, until the next load. Leave moved people out of later loads of the target. It pushes nothing to a real directory.
+- **Does a decision ever need more than one request?** It has to fit in 2 MiB, since it replaces the last one. So someone whose difference is over about 10,000 resources with the longest names can't move until pairings or loads make it smaller. The alternative is a way to add to a decision.
 
 ## Rules that must always hold
 1. Moving me leaves my resources exactly the same, apart from the gains and losses that an administrator accepted for me in that wave. A decision about one of my resources never passes to another. No later edit of a group or an equivalence quietly adds to that difference.
