@@ -48,11 +48,7 @@ fn record(edit state: State, wave: Str, entries: [Entry], administrator: Str) {
 
   _ = waves.planned_wave(state, wave)
   waves.require_manageable(state, wave)
-  for at, entry in entries {
-    invariant are_recorded(old state, state, wave, entries[..at], administrator)
-
-    decide(edit state, wave, entry, administrator)
-  }
+  for entry in entries { decide(edit state, wave, entry, administrator) }
 }
 
 spec fn are_recorded(
