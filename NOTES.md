@@ -1,20 +1,7 @@
 # Notes
 
 ## Open questions
-SPEC.md is a short brief. These are the readings that the program takes, until the owner says otherwise.
-
-- **Which way do people move?** From one company, the *source*, into the other, the *target*. The target's own people stay where they are, and the "old groups" are the source's. A server holds one merger.
-- **What overlaps, when two groups are paired?** The resources that they grant, since the two companies have no people in common.
-- **Can one human have an account in both companies?** They count as two people. Accounts are never joined, since that would widen both.
-- **Can a group contain a group?** No. Flatten nested groups before loading them.
-- **Can one resource be equivalent to several?** No. Two resources with one equivalent would give the holders of each the other's access.
-- **May an equivalence be declared after a move?** Yes. Whoever holds the source's resource, moved or not, then counts as holding the target's. It's the administrator's word that the two are one, so it needs no other acceptance.
-- **Is a retired name barred in both companies?** A name that the service suggests or an administrator chooses has to be free in both. A loaded name only has to be free in its own company, since that company has already given it out.
-- **May a username have an invisible character?** No, since it would pass for another name. That includes the joiners U+200C and U+200D, which some Persian and Indic names use. The alternative is to ignore them when names are compared. One that an earlier release stored is kept, but can't be loaded again.
-- **Are names that look alike the same name?** No, so jsmith with a Cyrillic or a full-width letter doesn't clash with jsmith, even if that's retired.
-- **Should a username keep its own spelling?** It doesn't. Only its case-folded form is stored, so Weiß is shown and moved as weiss, and one company can't have both.
-- **Who manages a person after their move?** The service keeps the account that the move made, and can't edit it, short of rolling the wave back or removing the person. So a membership or a direct grant that the source revokes meanwhile can't be loaded, and is theirs again after a rollback, until the next load. Leave moved people out of later loads of the target. It pushes nothing to a real directory.
-- **Does a decision ever need more than one request?** It has to fit in 2 MiB, since it replaces the last one. So someone whose difference is over about 10,000 resources with the longest names can't move until pairings or loads make it smaller. The alternative is a way to add to a decision.
+None.
 
 ## Rules that must always hold
 1. Moving me leaves my resources exactly the same, apart from the gains and losses that an administrator accepted for me in that wave. A decision about one of my resources never passes to another. No later edit of a group or an equivalence quietly adds to that difference.
@@ -23,6 +10,22 @@ SPEC.md is a short brief. These are the readings that the program takes, until t
 4. A wave moves all of its people or none, and rolling it back gives each of them their old name, groups and grants.
 5. A group that still has a member is never called ready to retire, and nobody is ever in a retired group.
 6. Only an administrator can see or change anything.
+
+## Settled questions
+SPEC.md is a short brief. The owner has decided on these readings of it.
+
+- **Which way do people move?** From one company, the *source*, into the other, the *target*. The target's own people stay where they are, and the "old groups" are the source's. A server holds one merger.
+- **What overlaps, when two groups are paired?** The resources that they grant, since the two companies have no people in common.
+- **Can one human have an account in both companies?** They count as two people. Accounts are never joined, since that would widen both.
+- **Can a group contain a group?** No. Flatten nested groups before loading them.
+- **Can one resource be equivalent to several?** No. Two resources with one equivalent would give the holders of each the other's access.
+- **May an equivalence be declared after a move?** Yes. Whoever holds the source's resource, moved or not, then counts as holding the target's. It's the administrator's word that the two are one, so it needs no other acceptance.
+- **Is a retired name barred in both companies?** A name that the service suggests or an administrator chooses has to be free in both. A loaded name only has to be free in its own company, since that company has already given it out.
+- **May a username have an invisible character?** No, since it would pass for another name. That includes the joiners U+200C and U+200D, which some Persian and Indic names use. One that an earlier release stored is kept, but can't be loaded again.
+- **Are names that look alike the same name?** No, so jsmith with a Cyrillic or a full-width letter doesn't clash with jsmith, even if that's retired.
+- **Should a username keep its own spelling?** It doesn't. Only its case-folded form is stored, so Weiß is shown and moved as weiss, and one company can't have both.
+- **Who manages a person after their move?** The service keeps the account that the move made, and can't edit it, short of rolling the wave back or removing the person. Leave moved people out of later loads of the target. It pushes nothing to a real directory.
+- **Does a decision ever need more than one request?** It has to fit in 2 MiB, since it replaces the last one. So someone whose difference is over about 10,000 resources with the longest names can't move until pairings or loads make it smaller.
 
 ## Other rules
 - A load replaces the groups and users that it names, and leaves the rest. It's saved whole or not at all. Groups are never removed, but can be emptied.

@@ -1,6 +1,6 @@
 # Two Directories Become One
 
-An HTTP service that moves the people of one company, the *source*, into the directory of another, the *target*, without quietly widening anyone's access. Administrators load both directories, say which resources are equivalent, pair up groups, and move people in waves that can be rolled back. NOTES.md has the rules, and the questions that the brief left open.
+An HTTP service that moves the people of one company, the *source*, into the directory of another, the *target*, without quietly widening anyone's access. Administrators load both directories, say which resources are equivalent, pair up groups, and move people in waves that can be rolled back. NOTES.md has the rules, and what the owner has decided where the brief is silent.
 
 ## Running it
 
