@@ -1,5 +1,8 @@
 import server/scenarios { kill, start }
-import ./helpers { load, move_sample, pair_sample, refusal, resources, undo_wave, with_server }
+import ./helpers {
+  ada, equate, load, move_sample, pair_sample, pair_up, plan_wave, refusal, resources, run_wave,
+  undo_wave, with_server,
+}
 
 with scenarios
 
@@ -53,5 +56,41 @@ test "a group that people have moved into or out of only changes if that's accep
 
     _ = undo_wave("first")
     expect load("source", `{"groups":[{"name":"sales","grants":["git"]}]}`).status() == 200
+  })
+}
+
+// Jo is in eng and fin and has a vpn of her own, and has moved in the wave w. Al, in fin, hasn't.
+fn with_jo_moved(scene: fn()) {
+  source = `
+    {"groups":[{"name":"eng","grants":["git"]},{"name":"fin","grants":["payroll"]}],
+     "users":[{"id":"s1","username":"jo","groups":["eng","fin"],"grants":["vpn"]},
+       {"id":"s2","username":"al","groups":["fin"]}]}
+    `
+
+  target = `{"groups":[{"name":"dev","grants":["code"]},{"name":"money","grants":["pay"]}]}`
+  with_server(() => {
+    expect load("source", source).status() == 200 and load("target", target).status() == 200
+    expect equate("git", "code").status() == 204 and equate("payroll", "pay").status() == 204
+    expect pair_up("eng", "dev").status() == 200 and pair_up("fin", "money").status() == 200
+    expect plan_wave("w", ["s1"]).status() == 201 and run_wave("w").status() == 200
+    scene()
+  })
+}
+
+const revocation = `
+  {"users":[{"id":"s1","username":"jo","groups":["eng"]},{"id":"s2","username":"al"}]}
+  `
+
+test "a rollback doesn't give back what a load has taken, even after a crash" {
+  with_jo_moved(() => {
+    expect load("source", revocation).status() == 200 and resources("s2") == "[]"
+    kill()
+    start([])
+    expect undo_wave("w").status() == 200
+
+    jo = ada().get("/users/source/s1")
+    expect jo.text_at("company") == "source" and jo.text_at("username") == "jo"
+    expect jo.json_at("groups") == `["eng"]` and jo.json_at("grants") == "[]"
+    expect jo.json_at("resources") == `["target:code"]`
   })
 }
