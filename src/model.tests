@@ -28,6 +28,8 @@ data Stance {
 type Step =
   | grant(Side, Team, List<Thing>, is_accepted: Bool)
   | enroll(Who, Handle, List<Team>, List<Thing>)
+  // This loads someone as they were, less these groups and grants.
+  | revoke(Who, List<Team>, List<Thing>)
   | hire(Handle)
   | dismiss(Who)
   | equate(Thing, Thing)
@@ -63,7 +65,8 @@ data Mover {
   away: Holdings? = none,
   wave: Text? = none,
   ruling: Ruling = Ruling {},
-  // What accepted edits have added to their groups or taken from them since they moved.
+  // What accepted edits have added to their groups or taken from them since they moved, and what
+  // loads have taken from their old account.
   accepted_since: List<Text> = [],
 }
 
@@ -141,6 +144,7 @@ fn Model.apply(edit self, step: Step) {
   match step {
     :grant(side, team, things, is_accepted) => @grant(side, team, things, is_accepted)
     :enroll(who, handle, teams, things) => @enroll(who, handles[handle], teams, things)
+    :revoke(who, teams, things) => @revoke(who, teams, things)
     :hire(handle) => @hire(handles[handle])
     :dismiss(who) => {
       _ = is_done(ada().delete("/users/source/{who}"), [
@@ -246,8 +250,9 @@ fn Model.enroll(edit self, who: Who, name: Str, teams: [Team], things: [Thing]) 
   }
 
   was = copy (@movers.get(who.name) else Mover { name, home })
+  added = without(home.groups, was.home.groups) + without(home.own, was.home.own)
   is_loaded = is_done(reply, [
-    ("409 user_has_moved", was.away is not none and (was.name != name or was.home != home)),
+    ("409 user_has_moved", was.away is not none and (was.name != name or not added.is_empty())),
     ("409 name_taken", @is_taken(:source, name, who.name)),
     ("409 group_retired", was.away is none and @has_retired_group(home)),
   ])
@@ -256,6 +261,19 @@ fn Model.enroll(edit self, who: Who, name: Str, teams: [Team], things: [Thing]) 
   @take_name(:source, name, who.name)
   if was.name != name { @leave_name(:source, was.name) }
   @movers[who.name] = Mover { ..was, name, home }
+  if was.away is not none {
+    @movers[who.name].accepted_since += without(@held(was.home), @held(home))
+  }
+}
+
+fn Model.revoke(edit self, who: Who, teams: [Team], things: [Thing]) {
+  was = copy (@movers.get(who.name) else return)
+  @enroll(
+    who,
+    was.name,
+    Team.all.filter(team => was.home.groups.has("source:{team}") and not teams.has(team)),
+    Thing.all.filter(thing => was.home.own.has("source:{thing}") and not things.has(thing)),
+  )
 }
 
 fn Model.hire(edit self, name: Str) {
@@ -582,6 +600,31 @@ test "the server agrees with a plain model" (steps: List<Step>) {
   play(steps)
 }
 
+// A revocation takes these away. Any other load lists just these, and so may try to give some back.
+data Reload { is_revocation: Bool, teams: List<Team>, things: List<Thing> }
+
+test "the server agrees with a plain model about loads of someone who has moved" (
+  reloads: [Reload; 4],
+) {
+  set_time_limit(120s)
+  var steps: List<Step> = [
+    :enroll(:q, 1, [:g, :h], [:a, :b, :c]),
+    :decide(:q, accept_all),
+    :move(:q),
+  ]
+  for reload in reloads {
+    steps.push(
+      if reload.is_revocation {
+        :revoke(:q, reload.teams, reload.things)
+      } else {
+        :enroll(:q, 1, reload.teams, reload.things)
+      }
+    )
+  }
+
+  play(steps)
+}
+
 // Generated steps seldom line up like these.
 test "the server agrees with a plain model through long stories" {
   set_time_limit(120s)
@@ -678,5 +721,27 @@ test "the server agrees with a plain model through long stories" {
     :equate(:b, :c),
   ]
 
-  play(each(retirement, later_edits, replanning, renaming, corrections, late_equivalences))
+  // What's taken from q holds up nothing more, though what q's wave relied on stays.
+  revocations: List<Step> = [
+    :move(:p),
+    :move(:q),
+    :retire(:g),
+    :retire(:h),
+    :revoke(:p, [], [:c]),
+    :revoke(:q, [:h], []),
+    :enroll(:q, 1, [:h], []),
+    :enroll(:q, 4, [], []),
+    :roll_back(:q),
+    :revoke(:q, [:g], []),
+    :grant(:source, :g, [:c], false),
+    :revoke(:p, [:g], []),
+    :grant(:source, :g, [:c], false),
+    :grant(:target, :g, [], false),
+    :withdraw(:a),
+    :roll_back(:q),
+  ]
+
+  play(
+    each(retirement, later_edits, replanning, renaming, corrections, late_equivalences, revocations)
+  )
 }
