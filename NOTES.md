@@ -7,9 +7,10 @@ None.
 1. Moving me leaves my resources exactly the same, apart from the gains and losses that an administrator accepted for me in that wave. A decision about one of my resources never passes to another. No later edit of a group or an equivalence quietly adds to that difference.
 2. Within a company, a name or an alias leads to one person.
 3. A name that was mine is never given to someone else, even after it's retired.
-4. A wave moves all of its people or none, and rolling it back gives each of them their old name, groups and grants.
+4. A wave moves all of its people or none. Rolling it back never gives me a membership or a direct grant that a load has taken from me. It gives me my old name and all of my other old groups and grants.
 5. A group that still has a member is never called ready to retire, and nobody is ever in a retired group.
 6. Only an administrator can see or change anything.
+7. While I'm moved, loading me never adds to my *old account*, the one that a rollback would give me, and never changes my account in the target.
 
 ## Settled questions
 SPEC.md is a short brief. The owner has decided on these readings of it.
@@ -40,7 +41,9 @@ SPEC.md is a short brief. The owner has decided on these readings of it.
 - A person is in one wave at a time. A wave runs once, and can be rolled back at any time and in any order. It then stays as a record, and its people need a new wave and new decisions.
 - A decision replaces the last one about that person, and is refused if any of it doesn't apply to the move as it stands. A resource that's revoked before the wave runs isn't kept.
 - If a decision keeps or gives up a resource by the target's name, and that equivalence is withdrawn, the target's resource can't be given an equivalent again until the decision is replaced, or its person has moved or left the wave.
-- While someone is moved, loading them with different details is refused, and until a wave is rolled back, so is withdrawing an equivalence that it relied on. Changing the grants of a group that they left or joined needs `"accept_for_moved": true` on that group.
+- A load of the source may name a moved person with the same username and any subset of their old account's groups, even retired ones, and direct grants. That becomes their old account, and their names, aliases and wave's record stay as they are. Any other change to them is refused, including giving back what a load took.
+- Until a wave is rolled back, withdrawing an equivalence that it relied on is refused, whatever has been revoked since.
+- Changing the grants of a group that a moved person joined, or that's in their old account, needs `"accept_for_moved": true` on that group. A group that the same batch takes from their old account doesn't count.
 - A wave can't be rolled back while a group that its people would return to is retired.
 - A request has at most 2 MiB, 2,000 groups, 2,000 users or 5,000 equivalences. A name has at most 200 bytes, and a username has to fit both as typed and in lower case. A longer one that an earlier release stored is kept. A user lists at most 200 groups, and a user or a group at most 1,000 grants.
 - A wave has at most 1,000 people, with 500,000 grants between them, counting those of their old groups and their new ones. The source's names for those of their resources that have equivalents come to at most 60 MB, counting each once.

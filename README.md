@@ -86,7 +86,7 @@ The numbers are those of NOTES.md's rules.
 1. A move leaves a person's resources the same, apart from the gains and losses in the decision that's stored for them, and the account that it makes is never edited. Everyone joins a wave with nothing decided, and a decision is only replaced by one in the caller's own name. The compiler lets only the route for decisions build one. While a decision keeps or gives up a resource by the target's name, no other resource comes to go by that name.
 2. Everyone owns the name that they use, the one that they'd go back to and the one that's reserved for them, so no two people in a company share one. No new name has over 200 bytes.
 3. A name is never taken from its owner or given to someone else in that company, whether it's in use, an alias or retired.
-4. A wave's people have all moved if it has, and none has if it hasn't or is rolled back. Short of being removed, nobody is dropped from a wave as it runs or sent back alone, and the old name, group memberships and direct grants that are kept for a rollback don't change.
+4. A wave's people have all moved if it has, and none has if it hasn't or is rolled back. Short of being removed, nobody is dropped from a wave as it runs or sent back alone. A move and a rollback leave the old account as it is. In between, it keeps its name, and never gains a membership or a direct grant (rule 7).
 5. Nobody is in a retired group.
 6. Every route but `/healthz` needs its caller to sign in.
 

@@ -41,11 +41,45 @@ fn load_batch(
   refusals.require_no_repeats(batch.users.map(user => Text(user.id)))
 
   database.write(request, caller, (state, tx) => {
+    // This comes first, so that a group that it takes from someone can change in the same batch.
+    revoke_all(edit state, company, batch.users)
     load_groups(edit state, company, batch.groups)
     load_users(edit state, company, batch.users, names.alias_end(tx.now))
     groups = state.groups.count_under(company.name)
     http.json_of(200, Totals { groups, users: state.people.count_under(company.name) })
   })
+}
+
+fn UserEntry.account(self, company: Company) -> Account {
+  Account {
+    company,
+    username: folded(@username),
+    groups: tidy(@groups),
+    grants: tidy(@grants).map(name => Resource { company, name }),
+  }
+}
+
+fn revoke_all(edit state: State, company: Company, entries: [UserEntry]) {
+  for entry in entries { revoke(edit state, company, entry) }
+}
+
+// If they've moved, and the entry only takes groups or grants away, it becomes their old account.
+// `load_user` refuses any other change to them.
+fn revoke(edit state: State, company: Company, entry: UserEntry) {
+  key: Key = (company.name, entry.id)
+  person = state.people.get(key) else return
+  if person.stage is not :moved(_, _) { return }
+
+  loaded = entry.account(company)
+  if loaded == person.loaded or not is_within(loaded, person.loaded) { return }
+  state.people.put(key, Person { ..person, loaded })
+}
+
+fn is_within(part: Account, whole: Account) -> Bool {
+  part.company == whole.company
+    and part.username == whole.username
+    and Set.of(whole.groups).has_all(Set.of(part.groups))
+    and Set.of(whole.grants).has_all(Set.of(part.grants))
 }
 
 fn load_groups(edit state: State, company: Company, entries: [GroupEntry]) {
@@ -92,7 +126,8 @@ fn load_users(edit state: State, company: Company, entries: [UserEntry], alias_e
   }
 }
 
-// A load leaves waves, decisions and moved people as they were, and keeps the guarantees.
+// Past its revocations, a load leaves waves, decisions and moved people as they were, and keeps the
+// guarantees.
 spec fn is_safe_load(before: State, after: State) -> Bool {
   guarantees.names_stay_sound(before, after)
     and every key: Key {
@@ -124,12 +159,7 @@ fn load_user(edit state: State, company: Company, entry: UserEntry, alias_end: M
   for group in entry.groups { require_group(state, company, group) }
 
   key: Key = (company.name, entry.id)
-  loaded = Account {
-    company,
-    username: folded(entry.username),
-    groups: tidy(entry.groups),
-    grants: tidy(entry.grants).map(name => Resource { company, name }),
-  }
+  loaded = entry.account(company)
 
   // If they were removed, that retired their names, and coming back mustn't revive an alias.
   if not state.people.has(key) { names.end_aliases(edit state, key) }

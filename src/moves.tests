@@ -52,7 +52,7 @@ test "a moved person's old name is an alias in their old company, until it's ret
   })
 }
 
-test "a wave that has moved can't be changed, and nor can its people" {
+test "a wave that has moved can't be changed, and its people can't be given more" {
   with_server(() => {
     pair_sample()
     _ = plan_wave("first", ["s3"])
@@ -63,7 +63,7 @@ test "a wave that has moved can't be changed, and nor can its people" {
     expect refusal(plan_wave("second", ["s3"])) == "409 already_in_wave"
     expect refusal(ada().put("/users/source/s3/new-name", `{"username":"x"}`))
       == "409 user_has_moved"
-    expect refusal(load("source", `{"users":[{"id":"s3","username":"cy"}]}`))
+    expect refusal(load("source", `{"users":[{"id":"s3","username":"cy","groups":["eng"]}]}`))
       == "409 user_has_moved"
 
     // Loading them just as they were is harmless.

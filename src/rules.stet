@@ -119,12 +119,25 @@ pub fn recorded_swaps_stay(before: State, after: State) -> Bool {
   })
 }
 
+// A move and a rollback leave the old account as it is. In between, it can only lose groups and
+// grants.
 pub fn old_accounts_are_kept(before: State, after: State) -> Bool {
   after.people.all_changes(before.people, (_, was, now) => {
     (some(earlier), some(later)) = (was, now) else return true
-    earlier.loaded == later.loaded
-      or (earlier.stage is not :moved(_, _) and later.stage is not :moved(_, _))
+    earlier.loaded == later.loaded or match (earlier.stage, later.stage) {
+      (:moved(_, _), :moved(_, _)) => adds_nothing(earlier.loaded, later.loaded)
+      (:moved(_, _), _) | (_, :moved(_, _)) => false
+      else => true
+    }
   })
+}
+
+fn adds_nothing(earlier: Account, later: Account) -> Bool {
+  (groups, grants) = (Set.of(earlier.groups), Set.of(earlier.grants))
+  later.company == earlier.company
+    and later.username == earlier.username
+    and later.groups.all(name => groups.has(name))
+    and later.grants.all(resource => grants.has(resource))
 }
 
 pub fn waves_move_whole(before: State, after: State) -> Bool {

@@ -211,15 +211,37 @@ test "a wave's people move together" {
   expect dropped == rule
 }
 
-test "a move and its rollback leave the old account as it was" {
-  var moved = with_wave()
-  move_ann(edit moved, named(:target, "ann"))
-  vpn = Resource { company: :source, name: "vpn" }
-  broken = broken_by(moved, state => {
-    _ = state.people.update(ann, person => person.loaded.grants.push(vpn))
-  })
+test "a rollback gives the old account, which never gains" {
+  (rule, moved) = ("a rollback gives the old account, which never gains", with_ann_in_dev())
+  had = (moved.people.get(ann) else panic("she's there")).loaded
+  (no_groups, no_grants) = (Account { ..had, groups: [] }, Account { ..had, grants: [] })
+  less = each(no_groups, no_grants)
+  expect broken_by(moved, state => set_old_account(edit state, less)) == ""
 
-  expect broken == "a move and its rollback leave the old account as it was"
+  other = each(
+    Account { ..had, grants: had.grants + [Resource { company: :source, name: "crm" }] },
+    Account { ..no_groups, grants: [prod] },
+    Account { ..no_grants, groups: ["fin"] },
+    Account { ..had, username: "anna" },
+    Account { ..had, company: :target },
+  )
+
+  expect broken_by(moved, state => set_old_account(edit state, other)) == rule
+
+  // Neither the move nor the rollback may take anything from it.
+  expect broken_by(with_equivalents(), state => {
+    move_ann_to_dev(edit state, ["git", "vpn"])
+    set_old_account(edit state, less)
+  }) == rule
+
+  expect broken_by(moved, state => {
+    state.people.put(ann, Person { loaded: less })
+    expect state.waves.update("first", wave => { wave.rolled_back = stamp })
+  }) == rule
+}
+
+fn set_old_account(edit state: State, account: Account) {
+  expect state.people.update(ann, person => { person.loaded = account })
 }
 
 test "nobody is in a retired group" {

@@ -79,7 +79,9 @@ pub type Stage =
   | moved(wave: Text, account: Account)
 
 pub data Person {
-  loaded: Account,  // Their account in the company that they came from. A move leaves it as it is.
+  // Their account in the company that they came from. Once they've moved, it's their old account:
+  // the one that a rollback would give them.
+  loaded: Account,
   new_name: Text? = none,  // The name that's reserved for them in the target.
   stage: Stage = :unplanned,
 }
@@ -369,7 +371,7 @@ pub State is saved_state.Stored {
 
     can_go_back = rules.old_accounts_are_kept(before, after)
     kept_old_accounts =
-      tx.keeps_rule("a move and its rollback leave the old account as it was", can_go_back)
+      tx.keeps_rule("a rollback gives the old account, which never gains", can_go_back)
     proved require kept_old_accounts
 
     tx.guard_rule("a wave's people move together", rules.waves_move_whole(before, after))
