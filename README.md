@@ -73,6 +73,8 @@ A person who moves joins their groups' partners and keeps their own grants. If t
 - `keep`: resources that they have now, to give them as grants of their own.
 - `stay_out_of`: target groups that they shouldn't join. With `keep`, this lets anyone move with no difference at all, if the decision fits in one request.
 
+When the source takes a group or a direct grant from someone who has moved, load them without it. That changes their *old account*, the one that a rollback would give them, and not their account in the target. So that you can revoke it there too, the load's reply lists the ids of those people in `moved_users_changed`, if there are any. And `GET /users/source/:id` has `not_in_source` for anyone who has moved: the resources that they have and their old account doesn't give, including accepted gains.
+
 A resource is written as `source:wiki` or `target:code`, and one that has an equivalent goes by the target's name. Lists take `limit` (up to 200) and `from`, which is the last page's `next`. A page of large items ends early, so go on until there's no `next`. A refusal has an `error` code and a `message`, and often says who or what it's `about`. A write may be retried under an `Idempotency-Key` header.
 
 In a path, percent-encode a name, including its slashes. That isn't enough for one with U+FFFD, or with `.` or `..` between slashes, backslashes or semicolons. Nor is it for one with a leading, trailing or double slash, in a route that takes two names. **Any name can be written as `%20` and then its UTF-8 bytes in hex,** so `./bin` is `%202e2f62696e`. A script should always do that.

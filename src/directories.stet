@@ -6,7 +6,7 @@ import server/verbs { Verbs }
 import ./access
 import ./pages { Page, Wanted }
 import ./path_names { PathName }
-import ./state { database, Key, Person }
+import ./state { database, Key, Person, State }
 import ./terms { Company, Label, Resource, in_order }
 
 pub fn add_routes(edit router: http.Router<Text>) {
@@ -28,6 +28,9 @@ pub data UserView is Json {
   groups: List<Label>,
   grants: List<Resource>,
   resources: List<Resource>? = none,  // All that they can reach. It's left out of lists.
+  // Those of a moved person's resources that their old account doesn't give. It's left out of lists
+  // too.
+  not_in_source: List<Resource>? = none,
 }
 
 pub fn user_view(key: Key, person: Person) -> UserView {
@@ -72,9 +75,15 @@ fn list_users(
 
 fn show_user(_: SignedIn<Text>, request: Request, origin: Company, id: PathName) -> UserView {
   key: Key = (origin.name, id.text)
-  database.read(request, state => {
-    person = error.found(state.people.get(key))
-    resources = access.resources_of(state, person.account())
-    UserView { ..user_view(key, person), resources: in_order(resources) }
-  })
+  database.read(request, state => full_view(state, key, error.found(state.people.get(key))))
+}
+
+fn full_view(state: State, key: Key, person: Person) -> UserView {
+  resources = access.resources_of(state, person.account())
+  var view = UserView { ..user_view(key, person), resources: in_order(resources) }
+  if person.stage is :moved(_, _) {
+    view.not_in_source = in_order(resources.difference(access.resources_of(state, person.loaded)))
+  }
+
+  view
 }

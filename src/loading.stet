@@ -28,8 +28,8 @@ type UserEntries = List<UserEntry> where it.size <= 2_000, "may have at most 2,0
 
 data Batch is Json { groups: GroupEntries = [], users: UserEntries = [] }
 
-// How many have been loaded for the company so far.
-data Totals is Json { groups: Int, users: Int }
+// `groups` and `users` are how many have been loaded for the company so far.
+data Loaded is Json { groups: Int, users: Int, moved_users_changed: List<Label>? }
 
 fn load_batch(
   caller: SignedIn<Text>,
@@ -42,11 +42,14 @@ fn load_batch(
 
   database.write(request, caller, (state, tx) => {
     // This comes first, so that a group that it takes from someone can change in the same batch.
-    revoke_all(edit state, company, batch.users)
+    changed = revoke_all(edit state, company, batch.users)
     load_groups(edit state, company, batch.groups)
     load_users(edit state, company, batch.users, names.alias_end(tx.now))
-    groups = state.groups.count_under(company.name)
-    http.json_of(200, Totals { groups, users: state.people.count_under(company.name) })
+    http.json_of(200, Loaded {
+      groups: state.groups.count_under(company.name),
+      users: state.people.count_under(company.name),
+      moved_users_changed: if changed.is_empty() { none } else { changed },
+    })
   })
 }
 
@@ -59,20 +62,27 @@ fn UserEntry.account(self, company: Company) -> Account {
   }
 }
 
-fn revoke_all(edit state: State, company: Company, entries: [UserEntry]) {
-  for entry in entries { revoke(edit state, company, entry) }
+// Returns the sorted ids of the moved people who had something taken away.
+fn revoke_all(edit state: State, company: Company, entries: [UserEntry]) -> List<Label> {
+  var changed = List<Label>()
+  for entry in entries {
+    if revoke(edit state, company, entry) { changed.push(entry.id) }
+  }
+
+  tidy(changed)
 }
 
 // If they've moved, and the entry only takes groups or grants away, it becomes their old account.
-// `load_user` refuses any other change to them.
-fn revoke(edit state: State, company: Company, entry: UserEntry) {
+// Returns whether that changed it. `load_user` refuses any other change to them.
+fn revoke(edit state: State, company: Company, entry: UserEntry) -> Bool {
   key: Key = (company.name, entry.id)
-  person = state.people.get(key) else return
-  if person.stage is not :moved(_, _) { return }
+  person = state.people.get(key) else return false
+  if person.stage is not :moved(_, _) { return false }
 
   loaded = entry.account(company)
-  if loaded == person.loaded or not is_within(loaded, person.loaded) { return }
+  if loaded == person.loaded or not is_within(loaded, person.loaded) { return false }
   state.people.put(key, Person { ..person, loaded })
+  true
 }
 
 fn is_within(part: Account, whole: Account) -> Bool {

@@ -106,6 +106,30 @@ fn load_jo(username: Str, groups: List<Text>, grants: List<Text>) -> Reply {
   load("source", "\{\"users\":[{jo.finish()}]}")
 }
 
+fn not_in_source(id: Str) -> Text { ada().get("/users/source/{id}").json_at("not_in_source") }
+
+test "administrators are shown whose access to revoke in the target, and what" {
+  with_jo_moved(() => {
+    expect not_in_source("s1") == "[]"
+    expect not ada().get("/users/source/s2").contains("not_in_source")
+    expect load_jo("JO", ["fin", "eng"], ["vpn"]).body == `{"groups":2,"users":2}`
+
+    expect load("source", revocation).body == `{"groups":2,"users":2,"moved_users_changed":["s1"]}`
+    expect not_in_source("s1") == `["source:vpn","target:pay"]`
+    expect load("source", revocation).body == `{"groups":2,"users":2}`
+  })
+}
+
+test "the changed people are sorted, and accepted gains aren't in the source either" {
+  with_server(() => {
+    pair_sample()
+    move_sample("first")
+    expect not_in_source("s1") == `["target:prod"]`
+    batch = `{"users":[{"id":"s3","username":"cy"},{"id":"s1","username":"jsmith"}]}`
+    expect load("source", batch).json_at("moved_users_changed") == `["s1","s3"]`
+  })
+}
+
 // All that shows of Jo's move.
 fn traces_of_move() -> List<Text> {
   jo = ada().get("/users/source/s1")
@@ -201,7 +225,7 @@ test "someone who's rolled back moves again without what was revoked" {
     expect load("source", revocation).status() == 200 and undo_wave("w").status() == 200
     expect plan_wave("again", ["s1"]).status() == 201 and run_wave("again").status() == 200
     expect ada().get("/users/source/s1").json_at("groups") == `["dev"]`
-    expect resources("s1") == `["target:code"]`
+    expect resources("s1") == `["target:code"]` and not_in_source("s1") == "[]"
   })
 }
 

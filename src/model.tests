@@ -261,8 +261,11 @@ fn Model.enroll(edit self, who: Who, name: Str, teams: [Team], things: [Thing]) 
   @take_name(:source, name, who.name)
   if was.name != name { @leave_name(:source, was.name) }
   @movers[who.name] = Mover { ..was, name, home }
-  if was.away is not none {
+  if was.away is not none and was.home != home {
+    expect reply.json_at("moved_users_changed") == json.encode(["{who}"])
     @movers[who.name].accepted_since += without(@held(was.home), @held(home))
+  } else {
+    expect not reply.contains("moved_users_changed")
   }
 }
 
@@ -535,6 +538,12 @@ fn Model.compare(self) {
     expect user.json_at("groups") == json.encode(holdings.groups).replace("{side}:", "")
     expect user.json_at("grants") == json.encode(distinct(holdings.own))
     expect json.parse(user.body).at("wave").opt_text() == mover.wave
+    if mover.away is some(away) {
+      expect user.json_at("not_in_source") == json.encode(without(@reach(away), @reach(mover.home)))
+    } else {
+      expect not user.contains("not_in_source")
+    }
+
     @expect_only_accepted(mover, json.decode<List<Text>>(user.json_at("resources")))
   }
 
