@@ -1,5 +1,6 @@
+import json
 import server/scenarios
-import ./helpers { ada, equate_sample, load, load_sample, pair_up, plan_wave, with_server }
+import ./helpers { ada, equate, equate_sample, load, load_sample, pair_up, plan_wave, with_server }
 
 with scenarios
 
@@ -70,5 +71,62 @@ test "a pairing's preview doesn't count on an unpaired group, any more than the 
     expect pair_up("a", "t").status() == 200 and plan_wave("first", ["s1"]).status() == 201
     expect ada().get("/waves/first/users").json_at("items.0.losses")
       == `["source:crm","source:wiki"]`
+  })
+}
+
+// Which of five resources a group grants. The first four have equivalents, of the same name.
+type Grants = [Bool; 5]
+
+fn load_drawn(company: Str, groups: [Grants]) {
+  entries = List.filled_by(groups.size, at => {
+    grants = [0, 1, 2, 3, 4].filter(nth => groups[at][nth]).map(nth => "r{nth}")
+    Text(json.object().put("name", "g{at}").put("grants", grants).finish())
+  })
+
+  expect load(company, "\{\"groups\":[{entries.join(",")}]}").status() == 200
+}
+
+// As NOTES.md words it: by overlap, then by how few it adds, and then by name.
+fn plain_candidates(source: Grants, targets: [Grants]) -> List<Text> {
+  var ranked = List<(Int, Int, Int)>()
+  for at, target in targets {
+    shared = [0, 1, 2, 3].count(nth => source[nth] and target[nth])
+    added = target.count(is_granted => is_granted) - shared
+    either = source.count(is_granted => is_granted) + added
+    if shared > 0 { ranked.push((-100 * shared / either, added, at)) }
+  }
+
+  ranked.sorted().first_items(3).map(((percent, _, at)) => "g{at} {-percent}")
+}
+
+type Limit = Int where 1 <= it <= 5
+
+test "pages of any size propose what a plain ranking does" (
+  sources: [Grants; 5],
+  targets: [Grants; 8],
+  limit: Limit,
+) {
+  with_server(() => {
+    for company in ["source", "target"] { load_drawn(company, [[true; 5]]) }
+    for nth in 0..4 { expect equate("r{nth}", "r{nth}").status() == 204 }
+    load_drawn("source", sources)
+    load_drawn("target", targets)
+
+    var from = "", seen = 0
+    loop {
+      page = json.parse(ada().get("/proposals?limit={limit}&from={from}").body)
+      for proposal in page.at("items").items() {
+        expect proposal.at("source").text() == "g{seen}"
+        expect proposal.at("candidates").items().map(candidate => {
+          "{candidate.at("target").text()} {candidate.at("overlap_percent").int()}"
+        }) == plain_candidates(sources[seen], targets)
+
+        seen += 1
+      }
+
+      from = page.at("next").opt_text() else break
+    }
+
+    expect seen == sources.size
   })
 }

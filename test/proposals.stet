@@ -1,59 +1,79 @@
-// Times a full page of proposals in the built server, when its groups overlap heavily.
+// Times full pages of proposals in the built server, for groups that overlap heavily in each way.
 import exec
 import json
 import web
 import /test/run { batch, check, client, fetch, send, start }
 
+const source_groups = 200
+
+// Each group grants a run of `grants` of the `resources`, which starts one after the last group's.
+data Shape { target_groups: Int, resources: Int, grants: Int }
+
+// Each replaces all of the groups of the one before.
+const shapes: List<Shape> = [
+  Shape { target_groups: 2_000, resources: 1_000, grants: 1_000 },  // Large groups, all the same.
+  Shape { target_groups: 2_000, resources: 1_100, grants: 1_000 },  // Large groups that differ.
+  Shape { target_groups: 100_000, resources: 2, grants: 2 },        // A great many small ones.
+]
+
 fn group_name(at: Int) -> Text { "g{at.zero_pad(4)}" }
 
-fn load_groups(api: web.Client, company: Str, count: Int, grants: List<Text>) {
-  groups = List.filled_by(count, at => {
-    Text(json.object().put("name", group_name(at)).put("grants", grants).finish())
+fn load(api: web.Client, shape: Shape) {
+  for (company, count) in [("source", source_groups), ("target", shape.target_groups)] {
+    groups = List.filled_by(count, at => {
+      grants = List.filled_by(shape.grants, offset => "r{(at + offset) % shape.resources}")
+      Text(json.object().put("name", group_name(at)).put("grants", grants).finish())
+    })
+
+    for some_groups in groups.chunks(200) {
+      send(api, "POST", "/directories/{company}", batch("groups", some_groups))
+    }
+  }
+
+  pairs = List.filled_by(shape.resources, at => "\{\"source\":\"r{at}\",\"target\":\"r{at}\"}")
+  send(api, "POST", "/equivalences", batch("pairs", pairs))
+}
+
+fn check_candidates(proposal: json.Node, shape: Shape) {
+  best = proposal.at("candidates").items().map(candidate => {
+    "{candidate.at("target").text()} {candidate.at("overlap_percent").int()}"
   })
 
-  for some_groups in groups.chunks(200) {
-    send(api, "POST", "/directories/{company}", batch("groups", some_groups))
+  is_right = if shape.grants == shape.resources {
+    best == ["g0000 100", "g0001 100", "g0002 100"]
+  } else {
+    best.size == 3 and best[0] == "{proposal.at("source").text()} 100"
   }
+
+  check(is_right, "the candidates are wrong")
 }
 
-fn fetch_in_time(api: web.Client, path: Url) -> json.Doc {
-  began = Clock.monotonic()
-  page = fetch(api, path)
-  check(Clock.monotonic() - began < 10s, "a page of proposals took over 10 seconds")
-  page
-}
-
-// Every group grants the same resources, so each source group's candidates are the first three.
-fn propose_among_equals(api: web.Client) {
-  resources = List.filled_by(1_000, at => Text("r{at}"))
-  load_groups(api, "source", 200, resources)
-  load_groups(api, "target", 2_000, resources)
-  pairs =
-    resources.map(name => Text(json.object().put("source", name).put("target", name).finish()))
-  send(api, "POST", "/equivalences", batch("pairs", pairs))
-
+fn check_pages(api: web.Client, shape: Shape) {
   var from = "", seen = 0
   loop {
-    page = fetch_in_time(api, "/proposals?limit=200&from={from}")
+    began = Clock.monotonic()
+    page = fetch(api, "/proposals?limit=200&from={from}")
+    check(Clock.monotonic() - began < 10s, "a page of proposals took over 10 seconds")
     check(page.at("items").items().count() > 0, "a page is empty")
     for proposal in page.at("items").items() {
       check(proposal.at("source").text() == group_name(seen), "a group is out of place")
-      best = proposal.at("candidates").items().map(candidate => {
-        "{candidate.at("target").text()} {candidate.at("overlap_percent").int()}"
-      })
-
-      check(best == ["g0000 100", "g0001 100", "g0002 100"], "the candidates are wrong")
+      check_candidates(proposal, shape)
       seen += 1
     }
 
     from = page.at("next").opt_text() else break
   }
 
-  check(seen == 200, "a group is missing")
+  check(seen == source_groups, "a group is missing")
 }
 
 fn main() {
+  api = client()
   var server = start()
-  propose_among_equals(client())
+  for shape in shapes {
+    load(api, shape)
+    check_pages(api, shape)
+  }
+
   check(exec.stop(server, :term, 10s) is :exited(0), "the server didn't stop cleanly")
 }
