@@ -5,6 +5,7 @@ import server/http { Request, SignedIn }
 import server/verbs { Verbs }
 import ./access { Difference, granted_by }
 import ./moves
+import ./overlaps
 import ./pages { Page, Wanted }
 import ./path_names { PathName }
 import ./state { Account, database, Decision, State }
@@ -29,6 +30,7 @@ data Proposal is Json {
 
 fn list(_: SignedIn<Text>, request: Request, wanted: Wanted) -> Page<Proposal> {
   database.read(request, state => {
+    var finder = overlaps.Finder()
     groups = state.groups.all().under("source")
     Page.of(groups.page(wanted.from, wanted.limit, ((_, source), group) => {
       if group.retired is not none { return none }
@@ -36,29 +38,16 @@ fn list(_: SignedIn<Text>, request: Request, wanted: Wanted) -> Page<Proposal> {
         source,
         members: state.member_count(:source, source),
         paired_with: state.pairings.get(source).map(pairing => Text(pairing.target)),
-        candidates: candidates(state, source),
+        candidates: candidates(state, edit finder, source),
       })
     }))
   })
 }
 
-// How many resources a target group shares with a source group, and how many either of them grants.
-data Overlap { target: Text, shared: Int, either: Int }
-
-// The target groups that overlap most, best first. Of two that tie, the one that shares fewer
-// resources is the one that adds fewer, so it comes first.
-fn candidates(state: State, source: Str) -> List<Candidate> {
+// The target groups that overlap most, best first.
+fn candidates(state: State, edit finder: overlaps.Finder, source: Str) -> List<Candidate> {
   granted = granted_by(state, :source, source)
-  var overlaps = shared_counts(state, granted).map((target, shared) => {
-    Overlap {
-      target,
-      shared,
-      either: granted.size + state.group(:target, target).grants.size - shared,
-    }
-  })
-
-  overlaps.sort_by(it => (-F64(it.shared) / F64(it.either), it.shared, it.target[..]))
-  overlaps.first_items(candidates_shown).map(overlap => {
+  finder.best(state, granted, candidates_shown).map(overlap => {
     offered = granted_by(state, :target, overlap.target)
     Candidate {
       target: overlap.target,
@@ -67,19 +56,6 @@ fn candidates(state: State, source: Str) -> List<Candidate> {
       losses: in_order(granted.difference(offered)),
     }
   })
-}
-
-// How many of these resources each target group grants, if it grants any.
-fn shared_counts(state: State, resources: Set<Resource>) -> Map<Text, Int> {
-  var counts = Map<Text, Int>()
-  for resource in resources {
-    if resource.company != :target { continue }
-    for (_, group) in state.groups.all_with_key(it => it.grant, ("target", resource.name)).keys() {
-      counts.increment(group)
-    }
-  }
-
-  counts
 }
 
 data Effect is Json { id: Text, username: Text, gains: List<Resource>, losses: List<Resource> }
