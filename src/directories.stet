@@ -79,6 +79,15 @@ fn show_user(_: SignedIn<Text>, request: Request, origin: Company, id: PathName)
 }
 
 fn full_view(state: State, key: Key, person: Person) -> UserView {
+  claim (result.not_in_source is not none) == (person.stage is :moved(_, _))
+  claim if result.not_in_source is some(listed) and person.stage is :moved(_, account) {
+    every resource: Resource {
+      listed.has(resource)
+        == (access.reaches(state, account, resource)
+          and not access.reaches(state, person.loaded, resource))
+    }
+  }
+
   resources = access.resources_of(state, person.account())
   var view = UserView { ..user_view(key, person), resources: in_order(resources) }
   if person.stage is :moved(_, _) {

@@ -54,6 +54,8 @@ fn load_batch(
 }
 
 fn UserEntry.account(self, company: Company) -> Account {
+  claim is_as_listed(result, company, self)
+
   Account {
     company,
     username: folded(@username),
@@ -62,30 +64,85 @@ fn UserEntry.account(self, company: Company) -> Account {
   }
 }
 
+// Whether the account has just the name, groups and direct grants that the entry lists.
+spec fn is_as_listed(account: Account, company: Company, entry: UserEntry) -> Bool {
+  account.company == company
+    and account.username == folded(entry.username)
+    and every name: Label { account.groups.has(name) == entry.groups.has(name) }
+    and every grant: Resource {
+      account.grants.has(grant) == (grant.company == company and entry.grants.has(grant.name))
+    }
+}
+
 // Returns the sorted ids of the moved people who had something taken away.
 fn revoke_all(edit state: State, company: Company, entries: [UserEntry]) -> List<Label> {
+  claim only_revokes(old state, state)
+  claim every id: Label {
+    result.has(id) == has_lost_access(old state, state, (company.name, id))
+  }
+
   var changed = List<Label>()
   for entry in entries {
+    invariant only_revokes(old state, state)
+    invariant every id: Label {
+      changed.has(id) == has_lost_access(old state, state, (company.name, id))
+    }
+
     if revoke(edit state, company, entry) { changed.push(entry.id) }
   }
 
   tidy(changed)
 }
 
+// Whether nobody has changed, but for moved people's old accounts, which have gained nothing.
+spec fn only_revokes(before: State, after: State) -> Bool {
+  every key: Key {
+    if before.people.row(key) is some(was) and was.stage is :moved(_, _) {
+      after.people.row(key) is some(now)
+        and identical(now, Person { ..was, loaded: now.loaded })
+        and is_part_of(now.loaded, was.loaded)
+    } else {
+      identical(after.people.row(key), before.people.row(key))
+    }
+  }
+}
+
+spec fn has_lost_access(before: State, after: State, key: Key) -> Bool {
+  before.people.row(key) is some(was)
+    and after.people.row(key) is some(now)
+    and not is_part_of(was.loaded, now.loaded)
+}
+
+spec fn is_part_of(part: Account, whole: Account) -> Bool {
+  part.company == whole.company
+    and part.username == whole.username
+    and every name in part.groups { whole.groups.has(name) }
+    and every grant in part.grants { whole.grants.has(grant) }
+}
+
 // If they've moved, and the entry only takes groups or grants away, it becomes their old account.
 // Returns whether that changed it. `load_user` refuses any other change to them.
 fn revoke(edit state: State, company: Company, entry: UserEntry) -> Bool {
+  claim if (old state).people.row((company.name, entry.id)) is some(was)
+      and was.stage is :moved(_, _)
+      and is_part_of(entry.account(company), was.loaded) {
+    state.people.row((company.name, entry.id)) is some(now)
+      and is_as_listed(now.loaded, company, entry)
+  }
+
   key: Key = (company.name, entry.id)
   person = state.people.get(key) else return false
   if person.stage is not :moved(_, _) { return false }
 
   loaded = entry.account(company)
-  if loaded == person.loaded or not is_within(loaded, person.loaded) { return false }
+  if not is_within(loaded, person.loaded) or is_within(person.loaded, loaded) { return false }
   state.people.put(key, Person { ..person, loaded })
   true
 }
 
 fn is_within(part: Account, whole: Account) -> Bool {
+  claim result == is_part_of(part, whole)
+
   part.company == whole.company
     and part.username == whole.username
     and Set.of(whole.groups).has_all(Set.of(part.groups))
@@ -129,10 +186,24 @@ fn load_group(edit state: State, company: Company, entry: GroupEntry) {
 fn load_users(edit state: State, company: Company, entries: [UserEntry], alias_end: Moment) {
   claim if succeeds { is_safe_load(old state, state) }
 
-  for entry in entries {
+  // A load that's saved leaves nobody with a group or a grant that it left out, even after a
+  // rollback.
+  claim if succeeds { are_as_listed(state, company, entries) }
+
+  for at, entry in entries {
     invariant is_safe_load(old state, state)
+    invariant are_as_listed(state, company, entries[..at])
 
     load_user(edit state, company, entry, alias_end)
+  }
+}
+
+// The route refuses a batch that lists an id twice.
+spec fn are_as_listed(state: State, company: Company, entries: [UserEntry]) -> Bool {
+  every listed in entries {
+    state.people.row((company.name, listed.id)) is some(person) and any entry in entries {
+      entry.id == listed.id and is_as_listed(person.loaded, company, entry)
+    }
   }
 }
 
@@ -165,6 +236,8 @@ fn load_user(edit state: State, company: Company, entry: UserEntry, alias_end: M
   }
 
   claim if succeeds { is_safe_load(old state, state) }
+  claim if succeeds { are_as_listed(state, company, [entry]) }
+  claim state.people.differs_only_at((old state).people, (company.name, entry.id))
 
   for group in entry.groups { require_group(state, company, group) }
 
