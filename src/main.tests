@@ -166,6 +166,7 @@ fn set_up(name: Str) -> Customer {
     POST /waves/@-first/decisions {"decisions":[{"user":"@-1","accept_gains":["target:@-prod"]}]}
     DELETE /waves/@-first/users/@-2
     POST /waves/@-first/run
+    POST /directories/source {"users":[{"id":"@-1","username":"@","groups":["@-eng"]}]}
     POST /waves {"name":"@-second","users":["@-2"]}
     GET /proposals/@-eng/@-dev
     GET /directories/source/names/@

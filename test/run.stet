@@ -95,6 +95,20 @@ fn move_direct_grants(api: web.Client) {
   send(api, "POST", "/waves", json.object().put("name", "direct").put("users", ids).finish())
   send(api, "POST", "/waves/direct/run")
   send(api, "POST", "/waves/direct/rollback")
+  revoke_from_wave(api, ids)
+}
+
+// Moves these people again, and takes everything from them in one load.
+fn revoke_from_wave(api: web.Client, ids: List<Text>) {
+  send(api, "POST", "/waves", json.object().put("name", "revoked").put("users", ids).finish())
+  send(api, "POST", "/waves/revoked/run")
+  send(api, "POST", "/directories/source", batch("users", ids.map(id => user(id, []))))
+  moved = fetch(api, "/users/source/{ids[0]}")
+  check(moved.at("not_in_source").json() == moved.at("resources").json(), "a grant is still there")
+
+  send(api, "POST", "/waves/revoked/rollback")
+  back = fetch(api, "/users/source/{ids[0]}")
+  check(back.at("resources").json() == "[]", "the rollback gave back what was revoked")
 }
 
 pub fn client() -> web.Client {
