@@ -1,7 +1,10 @@
 # Notes
 
 ## Open questions
-None.
+These are the readings that the program takes, until the owner says otherwise.
+
+- **Can one load take a group from a moved person, and change that group's grants?** Yes, with no `accept_for_moved` on their account, just as two loads in that order could. The alternative is to refuse it, which would hold up the revocation.
+- **How is access revoked from a moved person whose username can no longer be loaded?** An earlier release could store one with an invisible character, or of over 200 bytes. A load that has it gets 400, and any other name is a rename, so the only ways are to remove them, or to roll their wave back and then load them under a new name. The alternative is to accept a moved person's stored name as it is.
 
 ## Rules that must always hold
 1. Moving me leaves my resources exactly the same, apart from the gains and losses that an administrator accepted for me in that wave. A decision about one of my resources never passes to another. No later edit of a group or an equivalence quietly adds to that difference.
@@ -30,7 +33,7 @@ SPEC.md is a short brief. The owner has decided on these readings of it.
 
 ## Other rules
 - A load replaces the groups and users that it names, and leaves the rest. It's saved whole or not at all. Groups are never removed, but can be emptied.
-- An id stands for one person for good. Loading it with another username renames them, and loading it after they were removed brings the same person back.
+- An id stands for one person for good. Loading it with another username renames them, unless they've moved, and loading it after they were removed brings the same person back.
 - Usernames are stored in lower case, and match whatever their case or Unicode composition. All other names are compared exactly.
 - Any name that someone stops using, by a rename, a move or a rollback, becomes an alias in the company where they used it. The names of someone who's removed are retired at once, and stay retired if they come back, but for the one that they come back with.
 - In a clash it's the source's person who gets a new name: the first free one of NAME-2, NAME-3 and so on, with NAME shortened if the whole would be over 200 bytes. A reserved name stays theirs for good, even if it's never used, and a later rename in the source doesn't change it. Choosing the name that's already reserved for them does nothing, even if the source has since given it to someone else.
@@ -43,7 +46,7 @@ SPEC.md is a short brief. The owner has decided on these readings of it.
 - If a decision keeps or gives up a resource by the target's name, and that equivalence is withdrawn, the target's resource can't be given an equivalent again until the decision is replaced, or its person has moved or left the wave.
 - A load of the source may name a moved person with the same username and any subset of their old account's groups, even retired ones, and direct grants. That becomes their old account, and their names, aliases and wave's record stay as they are. Any other change to them is refused, including giving back what a load took.
 - Until a wave is rolled back, withdrawing an equivalence that it relied on is refused, whatever has been revoked since.
-- Changing the grants of a group that a moved person joined, or that's in their old account, needs `"accept_for_moved": true` on that group. A group that the same batch takes from their old account doesn't count.
-- A wave can't be rolled back while a group that its people would return to is retired.
+- Changing the grants of a group that a moved person joined, or that's in their old account, needs `"accept_for_moved": true` on that group.
+- A wave can't be rolled back while a group in one of its people's old accounts is retired.
 - A request has at most 2 MiB, 2,000 groups, 2,000 users or 5,000 equivalences. A name has at most 200 bytes, and a username has to fit both as typed and in lower case. A longer one that an earlier release stored is kept. A user lists at most 200 groups, and a user or a group at most 1,000 grants.
 - A wave has at most 1,000 people, with 500,000 grants between them, counting those of their old groups and their new ones. The source's names for those of their resources that have equivalents come to at most 60 MB, counting each once.

@@ -1,6 +1,6 @@
 # Two Directories Become One
 
-An HTTP service that moves the people of one company, the *source*, into the directory of another, the *target*, without quietly widening anyone's access. Administrators load both directories, say which resources are equivalent, pair up groups, and move people in waves that can be rolled back. NOTES.md has the rules, and what the owner has decided where the brief is silent.
+An HTTP service that moves the people of one company, the *source*, into the directory of another, the *target*, without quietly widening anyone's access. Administrators load both directories, say which resources are equivalent, pair up groups, and move people in waves that can be rolled back. NOTES.md has the rules, what the owner has decided where the brief is silent, and the questions that are still open.
 
 ## Running it
 
@@ -85,7 +85,7 @@ The numbers are those of NOTES.md's rules.
 
 **Proved of every route,** including any that's added later (`State.rules` and src/guarantees.stet):
 
-1. A move leaves a person's resources the same, apart from the gains and losses in the decision that's stored for them, and the account that it makes is never edited. Everyone joins a wave with nothing decided, and a decision is only replaced by one in the caller's own name. The compiler lets only the route for decisions build one. While a decision keeps or gives up a resource by the target's name, no other resource comes to go by that name.
+1. A move leaves a person's resources the same, apart from the gains and losses in the decision that's stored for them, and the account that it makes is never edited (rule 7). Everyone joins a wave with nothing decided, and a decision is only replaced by one in the caller's own name. The compiler lets only the route for decisions build one. While a decision keeps or gives up a resource by the target's name, no other resource comes to go by that name.
 2. Everyone owns the name that they use, the one that they'd go back to and the one that's reserved for them, so no two people in a company share one. No new name has over 200 bytes.
 3. A name is never taken from its owner or given to someone else in that company, whether it's in use, an alias or retired.
 4. A wave's people have all moved if it has, and none has if it hasn't or is rolled back. Short of being removed, nobody is dropped from a wave as it runs or sent back alone. A move and a rollback leave the old account as it is. In between, it keeps its name, and never gains a membership or a direct grant (rule 7).
@@ -101,7 +101,10 @@ The numbers are those of NOTES.md's rules.
 | Moving them back gives each their old account. It's refused just when one would return to a retired group | The refusal, before that, of a wave that hasn't run or is already rolled back |
 | The gains and losses in a wave's preview are exactly the real ones, and someone is shown as blocked just when one of theirs isn't accepted. A pairing's preview has those that a wave would with that pairing made and nothing decided, among the resources that its two groups grant | Who is listed, and which pairings are proposed |
 | Declaring an equivalence opens no new difference between a moved person's old account and their new one | That it's saved, and which are refused |
-| Loading a group marks its change as accepted for moved people only if it has `accept_for_moved`. Loading someone who was removed leaves them no alias | What a load saves, and which are refused |
+| Loading a group marks its change as accepted for moved people only if it has `accept_for_moved`. Loading someone who was removed leaves them no alias | What a load saves of groups, and which loads are refused |
+| Once a load's users are saved, each has just the username, groups and direct grants that it listed. For a moved person that's their old account, so it's what a rollback gives | That nothing but a load takes from an old account |
+| A load's revocations change only moved people's old accounts, and an entry with the same username and a subset of one is applied. The ids that they report are just those of the people who lost something | That the rest of the load doesn't then refuse that entry, and that the ids are sorted |
+| `not_in_source` is there just for a moved person, and has exactly the resources that they have and their old account doesn't give | Its order |
 | A lookup finds only a name's owner, and finds them just while they're here and either use the name or have it as an alias that hasn't ended | How spellings are matched, that a name that's left becomes an alias, and for how long |
 | A suggested name has at most 200 bytes. One that's suggested or newly reserved has never been anyone else's in either company | That a suggestion is the first such name, and that a free name isn't refused |
 | An old group is called ready just when it has no member and isn't retired | The list's filter and pages |
@@ -115,4 +118,4 @@ The numbers are those of NOTES.md's rules.
 
 That code also checks the rows that a write changes for moves, decisions, names, whole waves and retired groups.
 
-**Only tested:** everything else, including which tokens sign in. The tests compare the server with a plain model, which takes every kind of write and says for itself which should be refused, and why. They also crash the server during moves, race its requests, and run a merger of 20,000 people a side through the built program. slow/heaviest_wave.stet, which is run by hand, moves a wave that's at all of its limits, and needs about 3 GB of memory.
+**Only tested:** everything else, including which tokens sign in. The tests compare the server with a plain model, which takes every kind of write and says for itself which should be refused, and why. They also crash the server during moves, race its requests, and run a merger of 20,000 people a side through the built program. Proposals are compared with a plain ranking, and a page of 200 has to come within 10 seconds when 2,000 target groups share 1,000 resources, or 100,000 share two. slow/heaviest_wave.stet, which is run by hand, moves a wave that's at all of its limits, and needs about 3 GB of memory.
