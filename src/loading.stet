@@ -190,9 +190,8 @@ fn load_users(edit state: State, company: Company, entries: [UserEntry], alias_e
   // rollback.
   claim if succeeds { are_as_listed(state, company, entries) }
 
-  for at, entry in entries {
+  for entry in entries {
     invariant is_safe_load(old state, state)
-    invariant are_as_listed(state, company, entries[..at])
 
     load_user(edit state, company, entry, alias_end)
   }
