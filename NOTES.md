@@ -3,17 +3,17 @@
 ## Open questions
 These are the readings that the program takes, until the owner says otherwise.
 
-- **Can one load take a group from a moved person, and change that group's grants?** Yes, with no `accept_for_moved` on their account, just as two loads in that order could. The alternative is to refuse it, which would hold up the revocation.
-- **How is access revoked from a moved person whose username can no longer be loaded?** An earlier release could store one with an invisible character, or of over 200 bytes. A load that has it gets 400, and any other name is a rename, so the only ways are to remove them, or to roll their wave back and then load them under a new name. The alternative is to accept a moved person's stored name as it is.
+- **Is a resource undecided if it's in the wrong list?** Yes. If groups change so that a pairing's accepted gain becomes a loss, or the other way around, the old item doesn't fit and doesn't count. So the resource shows in `undecided`, and also in the list that it was put in. The alternative is to leave it out of `undecided`, though it blocks waves.
 
 ## Rules that must always hold
-1. Moving me leaves my resources exactly the same, apart from the gains and losses that an administrator accepted for me in that wave. A decision about one of my resources never passes to another. No later edit of a group or an equivalence quietly adds to that difference.
+1. Moving me leaves my resources exactly the same, apart from the gains and losses that an administrator accepted for me in that wave, or for a pairing that covered me. Keeping never gives me something that I didn't have. A decision about one resource never passes to another. No later edit of a group or an equivalence quietly adds to that difference.
 2. Within a company, a name or an alias leads to one person.
 3. A name that was mine is never given to someone else, even after it's retired.
 4. A wave moves all of its people or none. Rolling it back never gives me a membership or a direct grant that a load has taken from me. It gives me my old name and all of my other old groups and grants.
 5. A group that still has a member is never called ready to retire, and nobody is ever in a retired group.
 6. Only an administrator can see or change anything.
 7. While I'm moved, loading me never adds to my *old account*, the one that a rollback would give me, and never changes my account in the target.
+8. A pairing's decision never reaches anyone that it doesn't *cover*, never accepts a gain that its target group doesn't give, and never takes away what another of my groups gives me. It covers those who are in its source group when their wave runs, unless they stay out of its target group.
 
 ## Settled questions
 SPEC.md is a short brief. The owner has decided on these readings of it.
@@ -29,7 +29,9 @@ SPEC.md is a short brief. The owner has decided on these readings of it.
 - **Are names that look alike the same name?** No, so jsmith with a Cyrillic or a full-width letter doesn't clash with jsmith, even if that's retired.
 - **Should a username keep its own spelling?** It doesn't. Only its case-folded form is stored, so Weiß is shown and moved as weiss, and one company can't have both.
 - **Who manages a person after their move?** The service keeps the account that the move made, and can't edit it, short of rolling the wave back or removing the person. Leave moved people out of later loads of the target. It pushes nothing to a real directory.
-- **Does a decision ever need more than one request?** It has to fit in 2 MiB, since it replaces the last one. So someone whose difference is over about 10,000 resources with the longest names can't move until pairings or loads make it smaller.
+- **Does a decision ever need more than one request?** It has to fit in 2 MiB, since it replaces the last one. So someone whose difference is over about 10,000 resources with the longest names can't move until pairings, their decisions or loads leave less to decide.
+- **Can one load take a group from a moved person, and change that group's grants?** Yes, with no `accept_for_moved` on their account, just as two loads in that order could.
+- **How is access revoked from a moved person whose username can no longer be loaded?** An earlier release could store one with an invisible character, or of over 200 bytes. A load that has it gets 400, and any other name is a rename, so the only ways are to remove them, or to roll their wave back and then load them under a new name.
 
 ## Other rules
 - A load replaces the groups and users that it names, and leaves the rest. It's saved whole or not at all. Groups are never removed, but can be emptied.
@@ -40,10 +42,14 @@ SPEC.md is a short brief. The owner has decided on these readings of it.
 - Resources that only share a name aren't equivalent. Both resources of an equivalence have to be granted somewhere in their directories.
 - Overlap is the resources that two groups share, over those that either grants. A tie goes to the group that adds fewer, and then to the first by name. Groups that share nothing aren't proposed.
 - Several source groups may be paired with one target group. An unpaired group gives its members nothing after their move, so its resources count as losses unless they have them another way.
-- A pairing's preview shows the gains and losses that a wave would, with that pairing made and nothing decided, among the resources that either of its two groups grants.
-- A person is in one wave at a time. A wave runs once, and can be rolled back at any time and in any order. It then stays as a record, and its people need a new wave and new decisions.
-- A decision replaces the last one about that person, and is refused if any of it doesn't apply to the move as it stands. A resource that's revoked before the wave runs isn't kept.
-- If a decision keeps or gives up a resource by the target's name, and that equivalence is withdrawn, the target's resource can't be given an equivalent again until the decision is replaced, or its person has moved or left the wave.
+- Making a pairing replaces its whole decision, and unpairing drops it. The decision outlasts a rollback. Changing it never changes anyone who has moved, or a wave's record.
+- A pairing's gain *fits* if its target group grants it and its source group doesn't. A loss or a resource to keep fits if it's the other way around. A decision is refused if an item doesn't fit or is in two lists. Later changes leave its lists as they are, but an item counts only while it fits.
+- A gain is accepted if any pairing that covers the person accepts it. What they'd otherwise lose becomes a direct grant if any of those keeps it. Failing that, its loss is accepted only if each of their source groups that grants it has a pairing that covers them and accepts the loss.
+- A person's own decision comes before a pairing's, and is allowed or refused as though no pairing had one.
+- A pairing's preview shows the gains and losses that a wave would, with that pairing made and nothing decided for any person or pairing, among the resources that either of its two groups grants.
+- A person is in one wave at a time. A wave runs once, and can be rolled back at any time and in any order. It then stays as a record, and its people need a new wave. Their own decisions don't carry over.
+- A person's decision replaces the last one about them, and is refused if any of it doesn't apply to the move as it stands. A resource that's revoked before the wave runs isn't kept.
+- If a decision keeps or gives up a resource by the target's name, and that equivalence is withdrawn, the target's resource can't be given an equivalent again until the decision is replaced, its person has moved or left the wave, or its pairing is undone.
 - A load of the source may name a moved person with the same username and any subset of their old account's groups, even retired ones, and direct grants. That becomes their old account, and their names, aliases and wave's record stay as they are. Any other change to them is refused, including giving back what a load took.
 - Until a wave is rolled back, withdrawing an equivalence that it relied on is refused, whatever has been revoked since.
 - Changing the grants of a group that a moved person joined, or that's in their old account, needs `"accept_for_moved": true` on that group.
