@@ -8,4 +8,5 @@ limits src/main.stet
   may edit ($DATA or data) including $MORE_DATA
   // No other route can accept a difference.
   only src/decisions may use src/state.Decision.of
+  only src/pairings may use src/state.Pairing.of
   nobody may use saved_state.Tx.skip_proof

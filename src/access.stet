@@ -71,3 +71,8 @@ pub data Difference { gains: Set<Resource>, losses: Set<Resource> }
 pub fn difference(had: Set<Resource>, has: Set<Resource>) -> Difference {
   Difference { gains: has.difference(had), losses: had.difference(has) }
 }
+
+// What the target group grants and the source group doesn't, and the other way around.
+pub fn between_groups(state: State, source: Str, target: Str) -> Difference {
+  difference(granted_by(state, :source, source), granted_by(state, :target, target))
+}

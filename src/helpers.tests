@@ -95,3 +95,34 @@ pub fn move_sample(wave: Str) {
   _ = rule_on(wave, `{"user":"s1","accept_gains":["target:prod"],"accept_losses":["target:docs"]}`)
   expect run_wave(wave).status() == 200
 }
+
+// Two inexact pairings, with nothing decided. Both groups gain prod and lose the wiki, and eng also
+// loses ci.
+pub fn pair_inexactly() {
+  source = `
+    {"groups":[{"name":"eng","grants":["git","wiki","ci"]},{"name":"ops","grants":["pager","wiki"]}],
+     "users":[{"id":"s1","username":"al","groups":["eng"]},
+       {"id":"s2","username":"bo","groups":["eng","ops"]},
+       {"id":"s3","username":"cy","groups":["ops"]}]}
+    `
+
+  target = `
+    {"groups":[{"name":"dev","grants":["code","prod"]},{"name":"sre","grants":["page","prod"]}]}
+    `
+
+  expect load("source", source).status() == 200 and load("target", target).status() == 200
+  expect equate("git", "code").status() == 204 and equate("pager", "page").status() == 204
+  expect pair_up("eng", "dev").status() == 200 and pair_up("ops", "sre").status() == 200
+}
+
+pub fn put_pairing(source: Str, body: Str) -> Reply { ada().put("/pairings/{source}", body) }
+
+// Decides about each of eng's differences, after `pair_inexactly`.
+pub fn decide_for_eng() {
+  body = `
+    {"target":"dev","accept_gains":["target:prod"],"accept_losses":["source:wiki"],
+     "keep":["source:ci"]}
+    `
+
+  expect put_pairing("eng", body).status() == 200
+}

@@ -90,7 +90,7 @@ pub fn partners(state: State, source_groups: [Label]) -> List<Label> {
     any group in source_groups { state.pairings.row(group)?.target == partner }
   }
 
-  tidy(source_groups.filter_map(group => state.pairings.get(group)?.target))
+  tidy(source_groups.filter_map(group => state.partner(group)))
 }
 
 pub fn Outlook.report(self, person: Person, decision: Decision) -> MoveReport {

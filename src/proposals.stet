@@ -37,7 +37,7 @@ fn list(_: SignedIn<Text>, request: Request, wanted: Wanted) -> Page<Proposal> {
       some(Proposal {
         source,
         members: state.member_count(:source, source),
-        paired_with: state.pairings.get(source).map(pairing => Text(pairing.target)),
+        paired_with: state.partner(source).map(partner => Text(partner)),
         candidates: candidates(state, edit finder, source),
       })
     }))
@@ -153,8 +153,8 @@ fn reached_without(state: State, account: Account, left_out: Str) -> Set<Resourc
         })
     }
 
-    if name != left_out and state.pairings.get(name) is some(pairing) {
-      resources.add_all(granted_by(state, :target, pairing.target))
+    if name != left_out and state.partner(name) is some(partner) {
+      resources.add_all(granted_by(state, :target, partner))
     }
   }
 

@@ -46,6 +46,12 @@ pub fn decisions_are_signed(before: State, after: State, caller: Str) -> Bool {
   })
 }
 
+pub fn pairings_are_signed(before: State, after: State, caller: Str) -> Bool {
+  after.pairings.all_changes(before.pairings, (_, was, now) => {
+    now is none or now == was or now?.paired_by == caller
+  })
+}
+
 pub fn moves_keep_resources(before: State, after: State) -> Bool {
   after.people.all_changes(before.people, (_, was, now) => {
     some(:moved(_, account)) = now?.stage else return true

@@ -1,7 +1,7 @@
 // These break each rule on purpose. The routes never do, so nothing else would notice a rule that
 // had been weakened.
 import server/saved_state
-import ./state { Decision, Equivalence, Group, Name, Stamp }
+import ./state { Decision, Equivalence, Group, Name, Pairing, Stamp }
 import ./terms { Company }
 
 const ann: Key = ("source", "1")
@@ -128,6 +128,20 @@ test "a decision is only changed by the administrator who signs it" {
   two_waves.waves.insert("second", Wave { planned: stamp })
   expect broken_by(two_waves, state => plan_ann(edit state, "second", adas)) == rule
   expect broken_by(two_waves, state => plan_ann(edit state, "second", Decision.blank())) == ""
+}
+
+test "a pairing is only made by the administrator who signs it" {
+  rule = "a pairing is only made by the administrator who signs it"
+  var before = with_wave()
+  if each(false, true) {
+    before.pairings.insert("eng", Pairing.of("ops", "max", [], [], []))
+  }
+
+  (adas, maxs) =
+    (Pairing.of("ops", "ada", [prod], [], []), Pairing.of("ops", "max", [prod], [], []))
+  expect broken_by(before, state => state.pairings.put("eng", adas)) == ""
+  expect broken_by(before, state => state.pairings.put("eng", maxs)) == rule
+  expect broken_by(before, state => state.pairings.remove("eng")) == ""
 }
 
 // Ann has git through eng and a vpn of her own, and both have equivalents.

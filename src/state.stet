@@ -191,7 +191,34 @@ pub EquivalenceIndexes is store.Indexes<Text, Equivalence> {
   fn add_keys(edit self, _source: Text, row: Equivalence) { @target.add_unique(row.target) }
 }
 
-pub data Pairing { target: Label, paired_by: Text }
+// A source group's partner, and what's been decided for the members who join it.
+pub type Pairing {
+  pub readonly target: Label,
+  pub readonly paired_by: Text,
+  pub readonly accepted_gains: Set<Resource> = Set(),
+  pub readonly accepted_losses: Set<Resource> = Set(),
+  pub readonly kept: Set<Resource> = Set(),
+}
+
+pub Pairing is store.Row
+pub Pairing is Equal
+
+// package.stet lets only the route for pairings call this.
+pub fn Pairing.of(
+  target: Label,
+  by: Str,
+  gains: [Resource],
+  losses: [Resource],
+  kept: [Resource],
+) -> Pairing {
+  Pairing {
+    target,
+    paired_by: by,
+    accepted_gains: Set.of(gains),
+    accepted_losses: Set.of(losses),
+    kept: Set.of(kept),
+  }
+}
 
 // Who did something, and when.
 pub data Stamp is Json { by: Text, at: Moment }
@@ -264,6 +291,11 @@ pub fn State.group(self, company: Company, name: Str) -> Group {
 pub fn State.is_retired(self, company: Company, name: Str) -> Bool {
   @groups.read((company.name, name), group => group.retired is not none)
     else panic("a stored row names a group that doesn't exist")
+}
+
+// The target group that a source group is paired with. It doesn't copy the pairing's decision.
+pub fn State.partner(self, source: Str) -> Label? {
+  @pairings.read(source, pairing => copy pairing.target)
 }
 
 pub spec fn State.owner_of(self, company: Company, name: Str) -> Key? {
@@ -354,6 +386,11 @@ pub State is saved_state.Stored {
     kept_signed =
       tx.keeps_rule("a decision is only changed by the administrator who signs it", are_signed)
     proved require kept_signed
+
+    pairings_are_signed = rules.pairings_are_signed(before, after, tx.user_id)
+    kept_pairings_signed =
+      tx.keeps_rule("a pairing is only made by the administrator who signs it", pairings_are_signed)
+    proved require kept_pairings_signed
 
     tx.guard_rule(
       "a move makes only accepted differences",
