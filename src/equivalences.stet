@@ -104,12 +104,21 @@ fn require_resource(state: State, company: Company, name: Str) {
 fn require_undecided(state: State, target: Label) {
   claim fails == state.has_decision_about(Resource { company: :target, name: target })
 
-  (_, id) = state.people.all_with_key(it => it.decided, target).keys().first() else return
-  fail refusals.conflict(
-    "decision_out_of_date",
-    `The decision about {user} names {resource} by an equivalence that's been withdrawn. Replace it first.`,
-    [("user", id), ("resource", "target:{target}")],
-  )
+  if state.people.all_with_key(it => it.decided, target).keys().first() is some((_, id)) {
+    fail refusals.conflict(
+      "decision_out_of_date",
+      `The decision about {user} names {resource} by an equivalence that's been withdrawn. Replace it first.`,
+      [("user", id), ("resource", "target:{target}")],
+    )
+  }
+
+  if state.pairings.all_with_key(it => it.decided, target).keys().first() is some(source) {
+    fail refusals.conflict(
+      "decision_out_of_date",
+      `The pairing of {group} names {resource} by an equivalence that's been withdrawn. Replace it first.`,
+      [("group", source), ("resource", "target:{target}")],
+    )
+  }
 }
 
 fn withdraw(caller: SignedIn<Text>, request: Request, source: PathName) -> Response {

@@ -110,3 +110,27 @@ test "later loads leave the lists as they are, and change what's undecided" {
     expect eng("undecided") == `{"gains":["target:billing"],"losses":["target:prod"]}`
   })
 }
+
+test "a pairing's decision doesn't pass to another resource when equivalences are corrected" {
+  with_server(() => {
+    pair_inexactly()
+    decision = each(
+      `{"target":"sre","keep":["target:code"]}`,
+      `{"target":"sre","accept_losses":["target:code"]}`,
+    )
+    expect put_pairing("eng", decision).status() == 200
+    expect ada().delete("/equivalences/git").status() == 204
+
+    refused = equate("wiki", "code")
+    expect refusal(refused) == "409 decision_out_of_date"
+    expect refused.json_at("about") == `{"group":"eng","resource":"target:code"}`
+
+    if each(false, true) {
+      expect ada().delete("/pairings/eng").status() == 204
+    } else {
+      expect pair_up("eng", "sre").status() == 200
+    }
+
+    expect equate("wiki", "code").status() == 204
+  })
+}

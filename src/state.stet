@@ -152,16 +152,7 @@ pub PersonIndexes is store.Indexes<Key, Person> {
     for resource in account.grants { @grant.add((resource.company.name, resource.name)) }
     if person.wave() is some(name) { @wave.add(name) }
     if person.stage is :planned(_, decision) {
-      resources = decision.kept.union(decision.accepted_losses).keys()
-      for at, resource in resources {
-        invariant every name: Label {
-          @decided.has(name)
-            == ((old @decided).has(name)
-              or resources[..at].has(Resource { company: :target, name }))
-        }
-
-        if resource.company == :target { @decided.add(resource.name) }
-      }
+      add_target_names(edit @decided, decision.kept.union(decision.accepted_losses).keys())
     }
 
     if person.stage is :moved(wave, _) {
@@ -217,6 +208,41 @@ pub fn Pairing.of(
     accepted_gains: Set.of(gains),
     accepted_losses: Set.of(losses),
     kept: Set.of(kept),
+  }
+}
+
+pub spec fn Pairing.has_decision_about(self, resource: Resource) -> Bool {
+  @kept.has(resource) or @accepted_losses.has(resource)
+}
+
+// `decided` has the target's name for each resource that it keeps or gives up, even one that no
+// longer fits.
+pub data PairingIndexes { decided: store.Index<Text> }
+
+pub PairingIndexes is store.Indexes<Text, Pairing> {
+  fn add_keys(edit self, _source: Text, pairing: Pairing) {
+    claim every name: Label {
+      @decided.has(name)
+        == ((old @decided).has(name)
+          or pairing.has_decision_about(Resource { company: :target, name }))
+    }
+
+    add_target_names(edit @decided, pairing.kept.union(pairing.accepted_losses).keys())
+  }
+}
+
+fn add_target_names(edit index: store.Index<Text>, resources: [Resource]) {
+  claim every name: Label {
+    index.has(name) == ((old index).has(name) or resources.has(Resource { company: :target, name }))
+  }
+
+  for at, resource in resources {
+    invariant every name: Label {
+      index.has(name)
+        == ((old index).has(name) or resources[..at].has(Resource { company: :target, name }))
+    }
+
+    if resource.company == :target { index.add(resource.name) }
   }
 }
 
@@ -276,7 +302,7 @@ pub type State {
   pub equivalences: store.Table<Text, Equivalence, store.InMemory, EquivalenceIndexes> =
     store.Table(),
   // By the source's group.
-  pub pairings: store.Table<Text, Pairing> = store.Table(),
+  pub pairings: store.Table<Text, Pairing, store.InMemory, PairingIndexes> = store.Table(),
   pub waves: store.Table<Text, Wave, store.InMemory, WaveIndexes> = store.Table(),
   // By wave and person's id, once the wave has moved.
   pub reports: store.Table<(Text, Text), MoveReport> = store.Table(),
@@ -337,6 +363,9 @@ pub spec fn State.has_decision_about(self, resource: Resource) -> Bool {
   any key: Key {
     @people.row(key) is some(person) and person.has_decision_about(resource)
   }
+    or any source: Text {
+      @pairings.row(source) is some(pairing) and pairing.has_decision_about(resource)
+    }
 }
 
 pub spec fn State.is_in_wave(self, person: Key, wave: Str) -> Bool {
