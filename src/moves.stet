@@ -1,5 +1,6 @@
 // Moving one person across, and back.
 import ./access { Difference }
+import ./covering
 import ./names
 import ./refusals
 import ./retirement
@@ -26,8 +27,29 @@ pub spec fn would_reach(
 }
 
 // It's worked out afresh each time, since groups, pairings and equivalences can change after a wave
-// is planned.
-pub fn outlook(state: State, person: Person, decision: Decision) -> Outlook {
+// is planned. The person's own decision comes first, and their pairings' settle what it leaves.
+pub fn outlook(
+  state: State,
+  edit cache: covering.Cache,
+  person: Person,
+  decision: Decision,
+) -> Outlook {
+  var move = outlook_alone(state, person, decision)
+  covers = cache.covers(state, person.loaded, decision)
+  settled = covering.settle(state, person.loaded, covers, move.unaccepted)
+  if not settled.kept.is_empty() {
+    move.account.grants = in_order(Set.of(move.account.grants).union(settled.kept))
+  }
+
+  move.difference.losses.remove_all(settled.kept)
+  move.unaccepted.gains.remove_all(settled.gains)
+  move.unaccepted.losses.remove_all(settled.kept)
+  move.unaccepted.losses.remove_all(settled.losses)
+  move
+}
+
+// The outlook if no pairing had a decision.
+pub fn outlook_alone(state: State, person: Person, decision: Decision) -> Outlook {
   claim every resource: Resource {
     access.reaches(state, result.account, resource)
       == would_reach(state, person.loaded, decision, resource)
@@ -137,7 +159,12 @@ pub spec fn has_moved(before: State, after: State, key: Key) -> Bool {
 }
 
 // Fails if their resources would change in a way that nobody has accepted.
-pub fn move_across(edit state: State, key: Key, alias_end: Moment) -> MoveReport {
+pub fn move_across(
+  edit state: State,
+  edit cache: covering.Cache,
+  key: Key,
+  alias_end: Moment,
+) -> MoveReport {
   claim if succeeds { has_moved(old state, state, key) }
 
   // Nothing else holds a move back, so long as the name that's reserved for them is theirs.
@@ -152,7 +179,7 @@ pub fn move_across(edit state: State, key: Key, alias_end: Moment) -> MoveReport
 
   person = state.people.get(key) else panic("someone in a wave doesn't exist")
   :planned(wave, decision) = person.stage else panic("someone in a planned wave has moved")
-  move = outlook(state, person, decision)
+  move = outlook(state, edit cache, person, decision)
   require_none(key.1, move.unaccepted)
 
   names.assign(edit state, :target, move.account.username, key)

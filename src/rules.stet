@@ -1,7 +1,7 @@
 // The tests that `State.rules` makes of every change. They call none of the routes' helpers, so
 // that one slip can't be in both.
-import ./state { Account, Key, Person, State, Wave, WaveStatus }
-import ./terms { Label, Resource }
+import ./state { Account, Decision, Key, Person, State, Wave, WaveStatus }
+import ./terms { Company, Label, Resource }
 
 pub fn names_keep_their_owners(before: State, after: State) -> Bool {
   after.names.all_changes(before.names, (_, was, now) => was is none or now?.owner == was?.owner)
@@ -59,9 +59,55 @@ pub fn moves_keep_resources(before: State, after: State) -> Bool {
     if person.stage is :moved(_, same) { return account == same }
     :planned(_, decision) = person.stage else return false
     (had, has) = (reach(before, person.loaded), reach(after, account))
-    has.all(resource => had.has(resource) or decision.accepted_gains.has(resource))
-      and had.all(resource => has.has(resource) or decision.accepted_losses.has(resource))
+    gains = has.filter(it => not had.has(it) and not decision.accepted_gains.has(it))
+    losses = had.filter(it => not has.has(it) and not decision.accepted_losses.has(it))
+    (gains.is_empty() or pairings_accept_gains(before, person.loaded, decision, gains))
+      and (losses.is_empty() or pairings_accept_losses(before, person.loaded, decision, losses))
   })
+}
+
+// Each has to be accepted by a pairing that covers them, and whose target group gives it.
+fn pairings_accept_gains(
+  state: State,
+  account: Account,
+  decision: Decision,
+  take gains: Set<Resource>,
+) -> Bool {
+  var offers = Map<Label, Set<Resource>>()
+  for group in account.groups {
+    _ = state.pairings.read(group, pairing => {
+      if decision.declined_groups.has(pairing.target) { return }
+      offered = offers.get_or_insert_by(pairing.target, () => {
+        reach_of_group(state, :target, pairing.target)
+      })
+
+      gains.remove_all(pairing.accepted_gains.filter(gain => gains.has(gain) and offered.has(gain)))
+    })
+  }
+
+  gains.is_empty()
+}
+
+// None may be a direct grant, and each group that grants one needs a pairing that covers them and
+// accepts its loss.
+fn pairings_accept_losses(
+  state: State,
+  account: Account,
+  decision: Decision,
+  losses: Set<Resource>,
+) -> Bool {
+  if losses.has_any(reach(state, Account { ..account, groups: [] })) { return false }
+  account.groups.all(group => {
+    lost = losses.intersection(reach_of_group(state, :source, group))
+    lost.is_empty()
+      or (state.pairings.read(group, pairing => {
+        not decision.declined_groups.has(pairing.target) and pairing.accepted_losses.has_all(lost)
+      }) else false)
+  })
+}
+
+fn reach_of_group(state: State, company: Company, group: Label) -> Set<Resource> {
+  reach(state, Account { company, username: "", groups: [group], grants: [] })
 }
 
 fn reach(state: State, account: Account) -> Set<Resource> {

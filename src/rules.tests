@@ -2,7 +2,6 @@
 // had been weakened.
 import server/saved_state
 import ./state { Decision, Equivalence, Group, Name, Pairing, Stamp }
-import ./terms { Company }
 
 const ann: Key = ("source", "1")
 const bo: Key = ("source", "2")
@@ -114,6 +113,64 @@ test "a move makes only accepted differences" {
   var moved = with_wave()
   move_ann(edit moved, plain)
   expect broken_by(moved, state => move_ann(edit state, in_ops)) == rule
+}
+
+const wiki: Resource = Resource { company: :source, name: "wiki" }
+
+// Ann has the wiki through eng, which is paired with ops. Both her gain and her loss are accepted.
+fn with_decided_pairing() -> State {
+  var state = with_wave()
+  for name in ["eng", "sales"] {
+    state.groups.insert(("source", name), Group { grants: ["wiki"] })
+  }
+
+  state.groups.insert(("target", "idle"), Group { grants: [] })
+  state.pairings.insert("eng", Pairing.of("ops", "ada", gains: [prod], losses: [wiki], kept: []))
+  expect state.people.update(ann, person => person.loaded.groups.push("eng"))
+  state
+}
+
+// She moves with just her gain, or just her loss.
+fn move_with(edit state: State, is_gain: Bool) {
+  plain = named(:target, "ann")
+  move_ann(
+    edit state,
+    if is_gain { Account { ..plain, groups: ["ops"], grants: [wiki] } } else { plain },
+  )
+}
+
+test "a pairing accepts differences only for those that it covers" {
+  is_gain = each(true, false)
+  var before = with_decided_pairing()
+  expect broken_by(before, state => move_with(edit state, is_gain)) == ""
+
+  if each(true, false) {
+    plan_ann(edit before, "first", Decision.of("ada", [], [], [], declined_groups: ["ops"]))
+  } else {
+    expect before.people.update(ann, person => { person.loaded.groups = ["sales"] })
+  }
+
+  expect broken_by(before, state => move_with(edit state, is_gain))
+    == "a move makes only accepted differences"
+}
+
+test "a pairing doesn't accept a gain that its target group doesn't give" {
+  var before = with_decided_pairing()
+  before.pairings.put("eng", Pairing.of("idle", "ada", gains: [prod], losses: [], kept: []))
+  expect broken_by(before, state => move_with(edit state, is_gain: true))
+    == "a move makes only accepted differences"
+}
+
+test "a pairing doesn't give up what it keeps, or what's held another way" {
+  var before = with_decided_pairing()
+  match each(0..3) {
+    0 => before.pairings.put("eng", Pairing.of("ops", "ada", gains: [], losses: [], kept: [wiki]))
+    1 => expect before.people.update(ann, person => person.loaded.groups.push("sales"))
+    else => expect before.people.update(ann, person => person.loaded.grants.push(wiki))
+  }
+
+  expect broken_by(before, state => move_with(edit state, is_gain: false))
+    == "a move makes only accepted differences"
 }
 
 test "a decision is only changed by the administrator who signs it" {

@@ -211,6 +211,21 @@ pub fn Pairing.of(
   }
 }
 
+pub fn Pairing.is_blank(self) -> Bool {
+  @accepted_gains.is_empty() and @accepted_losses.is_empty() and @kept.is_empty()
+}
+
+// The same pairing, deciding only about these gains and losses.
+pub fn Pairing.narrowed(self, gains: Set<Resource>, losses: Set<Resource>) -> Pairing {
+  Pairing {
+    target: @target,
+    paired_by: @paired_by,
+    accepted_gains: @accepted_gains.intersection(gains),
+    accepted_losses: @accepted_losses.intersection(losses),
+    kept: @kept.intersection(losses),
+  }
+}
+
 pub spec fn Pairing.has_decision_about(self, resource: Resource) -> Bool {
   @kept.has(resource) or @accepted_losses.has(resource)
 }

@@ -6,6 +6,7 @@ import server/http { Request, Response, SignedIn }
 import server/verbs { Verbs }
 import ./access
 import ./clashes
+import ./covering
 import ./guarantees
 import ./moves
 import ./names
@@ -261,6 +262,7 @@ fn move_all(edit state: State, wave: Str, alias_end: Moment) {
       }
   }
 
+  var cache = covering.Cache()
   people = state.people_in(wave)
   for at, key in people {
     invariant every other: Key {
@@ -278,7 +280,7 @@ fn move_all(edit state: State, wave: Str, alias_end: Moment) {
     }
 
     prove not people[..at].has(key)
-    report = moves.move_across(edit state, key, alias_end)
+    report = moves.move_across(edit state, edit cache, key, alias_end)
     state.reports.insert((wave, key.1), report)
   }
 }
@@ -368,15 +370,16 @@ fn list_users(
       }))
     }
 
+    var cache = covering.Cache()
     people = state.people.all_with_key(it => it.wave, name.text)
     Page.of(people.page(wanted.from, wanted.limit, ((_, id), person) => {
-      move = preview(state, id, person)
+      move = preview(state, edit cache, id, person)
       if wanted.blocked and move.blocked_by is none { none } else { some(move) }
     }))
   })
 }
 
-fn preview(state: State, id: Str, person: Person) -> MoveView {
+fn preview(state: State, edit cache: covering.Cache, id: Str, person: Person) -> MoveView {
   // What the administrator is shown is every difference that the move would make, and no other.
   claim if person.stage is :planned(_, decided) {
     every resource: Resource {
@@ -390,7 +393,7 @@ fn preview(state: State, id: Str, person: Person) -> MoveView {
   claim (result.blocked_by is none) == moves.is_cleared(state, person)
 
   :planned(_, decision) = person.stage else panic("someone in a planned wave has moved")
-  outlook = moves.outlook(state, person, decision)
+  outlook = moves.outlook(state, edit cache, person, decision)
   (gains, losses) = (in_order(outlook.unaccepted.gains), in_order(outlook.unaccepted.losses))
   prove if gains.first() is some(resource) { outlook.unaccepted.gains.has(resource) }
   prove if losses.first() is some(resource) { outlook.unaccepted.losses.has(resource) }

@@ -1,0 +1,152 @@
+import tasks
+import server/scenarios { kill, start }
+import ./helpers {
+  ada, decide_for_eng, load, pair_inexactly, pair_up, plan_wave, put_pairing, refusal, resources,
+  rule_on, run_wave, undo_wave, with_server,
+}
+
+with scenarios
+
+// Plans the wave "first", once eng's pairing has its decision.
+fn plan_decided(users: List<Text>) {
+  pair_inexactly()
+  decide_for_eng()
+  expect plan_wave("first", users).status() == 201
+}
+
+// A field of what the wave "first" shows for the person in this place.
+fn shown(at: Int, field: Str) -> Text {
+  ada().get("/waves/first/users").json_at("items.{at}.{field}")
+}
+
+fn direct_grants(id: Str) -> Text { ada().get("/users/source/{id}").json_at("grants") }
+
+fn expect_s1_moved_by_eng() {
+  expect ada().get("/users/source/s1").json_at("groups") == `["dev"]`
+  expect direct_grants("s1") == `["source:ci"]`
+  expect resources("s1") == `["source:ci","target:code","target:prod"]`
+  expect shown(0, "gains") == `["target:prod"]` and shown(0, "losses") == `["source:wiki"]`
+  expect shown(0, "grants") == `["source:ci"]`
+}
+
+test "a pairing's decision moves someone who has none of their own" {
+  with_server(() => {
+    pair_inexactly()
+    decide_for_eng()
+    kill()
+    start([])
+    expect plan_wave("first", ["s1"]).status() == 201 and run_wave("first").status() == 200
+    expect_s1_moved_by_eng()
+  })
+}
+
+test "a loss needs every group that grants it, but one pairing can keep it" {
+  with_server(() => {
+    plan_decided(["s1", "s2", "s3"])
+    expect shown(1, "blocked_by") == `{"gains":[],"losses":["source:wiki"]}`
+    expect shown(2, "blocked_by") == `{"gains":["target:prod"],"losses":["source:wiki"]}`
+    expect run_wave("first").status() == 409
+    expect ada().get("/directories/source/users").int_at("items.size") == 3
+
+    decision = `{"target":"sre","accept_gains":["target:prod"],"keep":["source:wiki"]}`
+    expect put_pairing("ops", decision).status() == 200 and run_wave("first").status() == 200
+    expect direct_grants("s1") == `["source:ci"]`
+    expect direct_grants("s2") == `["source:ci","source:wiki"]`
+    expect direct_grants("s3") == `["source:wiki"]`
+  })
+}
+
+test "a person's own decision comes first, and staying out leaves them uncovered" {
+  with_server(() => {
+    plan_decided(["s1"])
+    expect rule_on("first", `{"user":"s1","stay_out_of":["dev"]}`).status() == 204
+    expect shown(0, "blocked_by")
+      == `{"gains":[],"losses":["source:ci","source:wiki","target:code"]}`
+
+    own = `{"user":"s1","accept_losses":["source:ci"],"keep":["source:wiki"]}`
+    expect rule_on("first", own).status() == 204 and run_wave("first").status() == 200
+    expect direct_grants("s1") == `["source:wiki"]`
+  })
+}
+
+test "a decision that's cleared, or dropped by unpairing, accepts nothing" {
+  with_server(() => {
+    plan_decided(["s1"])
+    if each(false, true) {
+      expect ada().delete("/pairings/eng").status() == 204
+      expect shown(0, "blocked_by.losses") == `["source:ci","source:wiki","target:code"]`
+    }
+
+    expect pair_up("eng", "dev").status() == 200
+    expect shown(0, "blocked_by")
+      == `{"gains":["target:prod"],"losses":["source:ci","source:wiki"]}`
+  })
+}
+
+test "an item counts only while it fits" {
+  with_server(() => {
+    plan_decided(["s1", "s2"])
+    _ = load("target", `{"groups":[{"name":"dev","grants":["code","billing"]}]}`)
+    _ = load("source", `{"groups":[{"name":"eng","grants":["git","wiki"]}]}`)
+    expect shown(0, "blocked_by") == `{"gains":["target:billing"],"losses":[]}`
+    expect shown(0, "grants") == "[]"
+    expect shown(1, "blocked_by")
+      == `{"gains":["target:billing","target:prod"],"losses":["source:wiki"]}`
+
+    // Nor does eng keep ci when it comes from another group.
+    _ = load("source", `{"groups":[{"name":"ops","grants":["pager","ci"]}]}`)
+    expect shown(1, "blocked_by.losses") == `["source:ci"]`
+  })
+}
+
+test "a decision covers later members and later waves, and never changes a past move" {
+  with_server(() => {
+    pair_inexactly()
+    decide_for_eng()
+    _ = load("source", `{"users":[{"id":"s4","username":"di","groups":["eng"],"grants":["wiki"]}]}`)
+    expect plan_wave("trial", ["s1", "s4"]).status() == 201 and run_wave("trial").status() == 200
+    expect ada().get("/waves/trial/users").json_at("items.1.losses") == "[]"
+
+    expect undo_wave("trial").status() == 200 and direct_grants("s1") == "[]"
+    expect ada().get("/users/source/s1").json_at("groups") == `["eng"]`
+
+    expect plan_wave("first", ["s1"]).status() == 201 and run_wave("first").status() == 200
+    expect ada().delete("/pairings/eng").status() == 204
+    expect_s1_moved_by_eng()
+  })
+}
+
+test "one decision moves a wave of 1,000, and proposals don't take it into account" {
+  with_server(() => {
+    pair_inexactly()
+    proposals = ada().get("/proposals").body
+    decide_for_eng()
+    expect ada().get("/proposals").body == proposals
+
+    ids = List.filled_by(1_000, at => Text("u{at}"))
+    users = ids.map(id => "\{\"id\":\"{id}\",\"username\":\"{id}\",\"groups\":[\"eng\"]}")
+    expect load("source", "\{\"users\":[{users.join(",")}]}").status() == 200
+    expect plan_wave("first", ids).status() == 201
+    expect ada().get("/waves/first/users?blocked=true").body == `{"items":[]}`
+    expect run_wave("first").status() == 200
+    expect ada().get("/proposals/eng/dev").json_at("items.0")
+      == `{"id":"s1","username":"al","gains":["target:prod"],"losses":["source:ci","source:wiki"]}`
+  })
+}
+
+test "a decision that's cleared while a wave runs applies whole or not at all" {
+  with_server(() => {
+    plan_decided(["s1"])
+    before = resources("s1")
+    replies = simulate(only: [], () => {
+      tasks.map_index(2, at => if at == 0 { run_wave("first") } else { pair_up("eng", "dev") })
+    })
+
+    expect replies[1].status() == 200
+    if replies[0].status() == 200 {
+      expect_s1_moved_by_eng()
+    } else {
+      expect refusal(replies[0]) == "409 gain_not_accepted" and resources("s1") == before
+    }
+  })
+}
