@@ -1,7 +1,7 @@
 // What pairings' decisions settle for the people that they cover.
 import ./access { Difference }
 import ./state { Account, Decision, Pairing, State }
-import ./terms { Label, Resource }
+import ./terms { in_order, Label, Resource }
 
 // The pairings that cover one person and decide anything, by source group. Each has only the items
 // that fit.
@@ -36,7 +36,11 @@ fn Cache.look_up(edit self, state: State, source: Label) -> Frozen<Pairing>? {
 }
 
 // The gains and losses that pairings accept for one person, and the resources that they keep.
-pub data Settled { gains: Set<Resource>, losses: Set<Resource>, kept: Set<Resource> }
+pub data Settled {
+  gains: Set<Resource> = Set(),
+  losses: Set<Resource> = Set(),
+  kept: Set<Resource> = Set(),
+}
 
 // `open` is the difference that the person's own decision leaves unaccepted.
 pub fn settle(state: State, account: Account, covers: Covers, open: Difference) -> Settled {
@@ -60,4 +64,19 @@ fn not_given_up(state: State, account: Account, covers: Covers) -> Set<Resource>
   }
 
   resources
+}
+
+pub data ByPairing { source: Label, paired_by: Text, resources: List<Resource> }
+
+// Each pairing's share of what was settled, in the order of their source groups.
+pub fn by_pairing(covers: Covers, settled: Settled) -> List<ByPairing> {
+  covers.keys().sorted().filter_map(source => {
+    pairing = covers[source]
+    resources = pairing.accepted_gains.intersection(settled.gains)
+      .union(pairing.accepted_losses.intersection(settled.losses))
+      .union(pairing.kept.intersection(settled.kept))
+
+    if resources.is_empty() { return none }
+    ByPairing { source, paired_by: pairing.paired_by, resources: in_order(resources) }
+  })
 }

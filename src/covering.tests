@@ -1,8 +1,9 @@
+import json
 import tasks
 import server/scenarios { kill, start }
 import ./helpers {
-  ada, decide_for_eng, load, pair_inexactly, pair_up, plan_wave, put_pairing, refusal, resources,
-  rule_on, run_wave, undo_wave, with_server,
+  ada, administrator, decide_for_eng, load, pair_inexactly, pair_up, plan_wave, put_pairing,
+  refusal, resources, rule_on, run_wave, undo_wave, with_server,
 }
 
 with scenarios
@@ -19,6 +20,15 @@ fn shown(at: Int, field: Str) -> Text {
   ada().get("/waves/first/users").json_at("items.{at}.{field}")
 }
 
+// Each entry of that person's `by_pairing`, as in "eng source:ci", or none if it's left out.
+fn shares(at: Int, wave: Str = "first") -> List<Text>? {
+  person = json.parse(ada().get("/waves/{wave}/users").json_at("items.{at}"))
+  if not person.root().json().contains("by_pairing") { return none }
+  person.at("by_pairing").items().map(entry => {
+    "{entry.at("source").text()} {entry.at("resources").decode<List<Text>>().join(" ")}"
+  })
+}
+
 fn direct_grants(id: Str) -> Text { ada().get("/users/source/{id}").json_at("grants") }
 
 fn expect_s1_moved_by_eng() {
@@ -27,6 +37,8 @@ fn expect_s1_moved_by_eng() {
   expect resources("s1") == `["source:ci","target:code","target:prod"]`
   expect shown(0, "gains") == `["target:prod"]` and shown(0, "losses") == `["source:wiki"]`
   expect shown(0, "grants") == `["source:ci"]`
+  expect shown(0, "by_pairing")
+    == `[{"source":"eng","paired_by":"ada","resources":["source:ci","source:wiki","target:prod"]}]`
 }
 
 test "a pairing's decision moves someone who has none of their own" {
@@ -45,6 +57,7 @@ test "a loss needs every group that grants it, but one pairing can keep it" {
     plan_decided(["s1", "s2", "s3"])
     expect shown(1, "blocked_by") == `{"gains":[],"losses":["source:wiki"]}`
     expect shown(2, "blocked_by") == `{"gains":["target:prod"],"losses":["source:wiki"]}`
+    expect shares(1) == ["eng source:ci target:prod"] and shares(2) is none
     expect run_wave("first").status() == 409
     expect ada().get("/directories/source/users").int_at("items.size") == 3
 
@@ -53,6 +66,7 @@ test "a loss needs every group that grants it, but one pairing can keep it" {
     expect direct_grants("s1") == `["source:ci"]`
     expect direct_grants("s2") == `["source:ci","source:wiki"]`
     expect direct_grants("s3") == `["source:wiki"]`
+    expect shares(1) == ["eng source:ci target:prod", "ops source:wiki target:prod"]
   })
 }
 
@@ -62,10 +76,11 @@ test "a person's own decision comes first, and staying out leaves them uncovered
     expect rule_on("first", `{"user":"s1","stay_out_of":["dev"]}`).status() == 204
     expect shown(0, "blocked_by")
       == `{"gains":[],"losses":["source:ci","source:wiki","target:code"]}`
+    expect shares(0) is none
 
     own = `{"user":"s1","accept_losses":["source:ci"],"keep":["source:wiki"]}`
     expect rule_on("first", own).status() == 204 and run_wave("first").status() == 200
-    expect direct_grants("s1") == `["source:wiki"]`
+    expect direct_grants("s1") == `["source:wiki"]` and shares(0) == ["eng target:prod"]
   })
 }
 
@@ -106,6 +121,7 @@ test "a decision covers later members and later waves, and never changes a past 
     _ = load("source", `{"users":[{"id":"s4","username":"di","groups":["eng"],"grants":["wiki"]}]}`)
     expect plan_wave("trial", ["s1", "s4"]).status() == 201 and run_wave("trial").status() == 200
     expect ada().get("/waves/trial/users").json_at("items.1.losses") == "[]"
+    expect shares(1, "trial") == ["eng source:ci target:prod"]
 
     expect undo_wave("trial").status() == 200 and direct_grants("s1") == "[]"
     expect ada().get("/users/source/s1").json_at("groups") == `["eng"]`
@@ -113,6 +129,31 @@ test "a decision covers later members and later waves, and never changes a past 
     expect plan_wave("first", ["s1"]).status() == 201 and run_wave("first").status() == 200
     expect ada().delete("/pairings/eng").status() == 204
     expect_s1_moved_by_eng()
+  })
+}
+
+test "a wave's record is what its preview showed, whatever happens afterward" {
+  with_server(() => {
+    plan_decided(["s1", "s2", "s3"])
+    decision = `{"target":"sre","accept_gains":["target:prod"],"accept_losses":["source:wiki"]}`
+    expect administrator("max").put("/pairings/ops", decision).status() == 200
+    _ = rule_on("first", `{"user":"s2","accept_gains":["target:prod"],"keep":["target:page"]}`)
+    expect shares(1) == ["eng source:ci source:wiki", "ops source:wiki"]
+    expect shown(1, "by_pairing.1.paired_by") == `"max"`
+
+    preview = ada().get("/waves/first/users").body
+    expect not preview.contains("covered_by") and run_wave("first").status() == 200
+    expect pair_up("ops", "dev").status() == 200
+    expect load("source", `{"users":[{"id":"s2","username":"bo"}]}`).status() == 200
+    expect ada().delete("/users/source/s3").status() == 204 and undo_wave("first").status() == 200
+
+    // A later wave saves the same pairing with another decision.
+    keep = `{"target":"dev","accept_gains":["target:prod"],"keep":["source:ci","source:wiki"]}`
+    expect put_pairing("eng", keep).status() == 200 and plan_wave("second", ["s1"]).status() == 201
+    expect run_wave("second").status() == 200
+    kill()
+    start([])
+    expect ada().get("/waves/first/users").body == preview
   })
 }
 

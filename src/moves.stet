@@ -1,14 +1,21 @@
 // Moving one person across, and back.
 import ./access { Difference }
-import ./covering
+import ./covering { Covers, Settled }
 import ./names
+import ./records { Record }
 import ./refusals
 import ./retirement
 import ./state { Account, Decision, Key, MoveReport, Person, State }
 import ./terms { Resource, in_order, Label, tidy }
 
 // What moving someone now would do.
-pub data Outlook { account: Account, difference: Difference, unaccepted: Difference }
+pub data Outlook {
+  account: Account,
+  difference: Difference,
+  unaccepted: Difference,
+  covers: Covers = Map(),
+  settled: Settled = Settled {},
+}
 
 // What someone with this source account would have after a move, for claims.
 pub spec fn would_reach(
@@ -45,7 +52,7 @@ pub fn outlook(
   move.unaccepted.gains.remove_all(settled.gains)
   move.unaccepted.losses.remove_all(settled.kept)
   move.unaccepted.losses.remove_all(settled.losses)
-  move
+  Outlook { ..move, covers, settled }
 }
 
 // The outlook if no pairing had a decision.
@@ -115,8 +122,8 @@ pub fn partners(state: State, source_groups: [Label]) -> List<Label> {
   tidy(source_groups.filter_map(group => state.partner(group)))
 }
 
-pub fn Outlook.report(self, person: Person, decision: Decision) -> MoveReport {
-  MoveReport {
+pub fn Outlook.record(self, person: Person, decision: Decision) -> Record {
+  report = MoveReport {
     old_name: person.loaded.username,
     new_name: @account.username,
     groups: @account.groups,
@@ -125,6 +132,8 @@ pub fn Outlook.report(self, person: Person, decision: Decision) -> MoveReport {
     losses: in_order(@difference.losses),
     decided_by: decision.by,
   }
+
+  Record { report, covers: @covers, settled: @settled }
 }
 
 // Whether they're in a planned wave, and each difference that their move would make is accepted.
@@ -164,7 +173,7 @@ pub fn move_across(
   edit cache: covering.Cache,
   key: Key,
   alias_end: Moment,
-) -> MoveReport {
+) -> Record {
   claim if succeeds { has_moved(old state, state, key) }
 
   // Nothing else holds a move back, so long as the name that's reserved for them is theirs.
@@ -185,7 +194,7 @@ pub fn move_across(
   names.assign(edit state, :target, move.account.username, key)
   names.keep_as_alias(edit state, person.loaded, alias_end)
   state.people.put(key, Person { ..person, stage: :moved(wave, move.account) })
-  move.report(person, decision)
+  move.record(person, decision)
 }
 
 fn require_none(id: Str, difference: Difference) {

@@ -297,7 +297,7 @@ pub fn Wave.status(self) -> WaveStatus {
 }
 
 // What a move did, or would do.
-pub data MoveReport is Json {
+pub data MoveReport {
   old_name: Text,
   new_name: Text,
   groups: List<Label>,
@@ -305,7 +305,11 @@ pub data MoveReport is Json {
   gains: List<Resource>,
   losses: List<Resource>,
   decided_by: Text?,
+  covered_by: List<Label> = [],  // In a stored row, the source groups whose pairings covered them.
 }
+
+pub MoveReport is Json { skip covered_by }
+pub MoveReport is store.Row
 
 pub type State {
   pub groups: store.Table<Key, Group, store.InMemory, GroupIndexes> = store.Table(),
@@ -319,8 +323,13 @@ pub type State {
   // By the source's group.
   pub pairings: store.Table<Text, Pairing, store.InMemory, PairingIndexes> = store.Table(),
   pub waves: store.Table<Text, Wave, store.InMemory, WaveIndexes> = store.Table(),
-  // By wave and person's id, once the wave has moved.
+  // By wave and person's id, once the wave has moved. A row leaves out what's in `settled`.
   pub reports: store.Table<(Text, Text), MoveReport> = store.Table(),
+  // What pairings settled in a move, by wave, person's id and the name of a `records.Part`.
+  pub settled: store.Table<(Text, Text, Text), Set<Resource>> = store.Table(),
+  // By wave and source group, the pairings that covered its people, with the items that then
+  // fitted.
+  pub wave_pairings: store.Table<(Text, Text), Frozen<Pairing>> = store.Table(),
 }
 
 // For a name that's in a stored row. Groups are never removed.
@@ -412,8 +421,17 @@ pub State is saved_state.Stored {
   // This runs after every change, whichever route made it. One that breaks a rule saves nothing.
   fn rules(before: State, after: State, edit tx: saved_state.Tx) {
     // A new table won't compile until it's listed here.
-    State { groups: _, people: _, names: _, equivalences: _, pairings: _, waves: _, reports: _ } =
-      after
+    State {
+      groups: _,
+      people: _,
+      names: _,
+      equivalences: _,
+      pairings: _,
+      waves: _,
+      reports: _,
+      settled: _,
+      wave_pairings: _,
+    } = after
 
     owners_stay = rules.names_keep_their_owners(before, after)
     kept_owners = tx.keeps_rule("a name is never given to someone else", owners_stay)

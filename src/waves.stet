@@ -6,12 +6,13 @@ import server/http { Request, Response, SignedIn }
 import server/verbs { Verbs }
 import ./access
 import ./clashes
-import ./covering
+import ./covering { ByPairing }
 import ./guarantees
 import ./moves
 import ./names
 import ./pages { Page, PageSize, Wanted }
 import ./path_names { PathName }
+import ./records { Record }
 import ./refusals
 import ./state { database, Decision, Key, MoveReport, Person, Stamp, State, Wave, WaveStatus }
 import ./terms { in_order, Label, Resource }
@@ -280,8 +281,8 @@ fn move_all(edit state: State, wave: Str, alias_end: Moment) {
     }
 
     prove not people[..at].has(key)
-    report = moves.move_across(edit state, edit cache, key, alias_end)
-    state.reports.insert((wave, key.1), report)
+    record = moves.move_across(edit state, edit cache, key, alias_end)
+    records.save(edit state, wave, key.1, record)
   }
 }
 
@@ -351,7 +352,23 @@ spec fn can_return(state: State, wave: Str) -> Bool {
 }
 
 data Unaccepted { gains: List<Resource>, losses: List<Resource> }
-data MoveView is Json { id: Text, report: format.Flat<MoveReport>, blocked_by: Unaccepted? = none }
+
+data MoveView is Json {
+  id: Text,
+  report: format.Flat<MoveReport>,
+  by_pairing: List<ByPairing>?,
+  blocked_by: Unaccepted?,
+}
+
+fn move_view(id: Str, take record: Record, take blocked_by: Unaccepted?) -> MoveView {
+  shares = covering.by_pairing(record.covers, record.settled)
+  MoveView {
+    id,
+    report: format.Flat(record.report),
+    by_pairing: if shares.is_empty() { none } else { shares },
+    blocked_by,
+  }
+}
 
 data WantedUsers is http.Query { from: Text = "", limit: PageSize = 50, blocked: Bool = false }
 
@@ -365,28 +382,32 @@ fn list_users(
   database.read(request, state => {
     if error.found(state.waves.get(name.text)).status() != :planned {
       reports = state.reports.all().under(name.text)
-      return Page.of(reports.page(wanted.from, wanted.limit, ((_, id), report) => {
-        if wanted.blocked { none } else { some(MoveView { id, report: format.Flat(report) }) }
+      return Page.of(reports.page(wanted.from, wanted.limit, ((_, id), row) => {
+        if wanted.blocked { return none }
+        some(move_view(id, records.restore(state, name.text, id, row), blocked_by: none))
       }))
     }
 
     var cache = covering.Cache()
     people = state.people.all_with_key(it => it.wave, name.text)
     Page.of(people.page(wanted.from, wanted.limit, ((_, id), person) => {
-      move = preview(state, edit cache, id, person)
-      if wanted.blocked and move.blocked_by is none { none } else { some(move) }
+      Preview { record, blocked_by } = preview(state, edit cache, person)
+      if wanted.blocked and blocked_by is none { return none }
+      some(move_view(id, record, blocked_by))
     }))
   })
 }
 
-fn preview(state: State, edit cache: covering.Cache, id: Str, person: Person) -> MoveView {
+data Preview { record: Record, blocked_by: Unaccepted? }
+
+fn preview(state: State, edit cache: covering.Cache, person: Person) -> Preview {
   // What the administrator is shown is every difference that the move would make, and no other.
   claim if person.stage is :planned(_, decided) {
     every resource: Resource {
       had = access.reaches(state, person.loaded, resource)
       has = moves.would_reach(state, person.loaded, decided, resource)
-      result.report.value.gains.has(resource) == (has and not had)
-        and result.report.value.losses.has(resource) == (had and not has)
+      result.record.report.gains.has(resource) == (has and not had)
+        and result.record.report.losses.has(resource) == (had and not has)
     }
   }
 
@@ -398,9 +419,8 @@ fn preview(state: State, edit cache: covering.Cache, id: Str, person: Person) ->
   prove if gains.first() is some(resource) { outlook.unaccepted.gains.has(resource) }
   prove if losses.first() is some(resource) { outlook.unaccepted.losses.has(resource) }
 
-  MoveView {
-    id,
-    report: format.Flat(outlook.report(person, decision)),
+  Preview {
+    record: outlook.record(person, decision),
     blocked_by: if gains.is_empty() and losses.is_empty() {
       none
     } else {
