@@ -1,11 +1,11 @@
 // Takes generated steps on the real server and on a plain model, which is written from the spec and
 // calls none of the server's code. There are few of each thing, so that the steps run into each
 // other.
-import json
+import json { Json }
 import server/scenarios { day, move_clock, Reply }
 import ./helpers {
-  ada, equate, load, load_named, pair_up, plan_wave, refusal, rule_on, run_wave, undo_wave, who_is,
-  with_server,
+  ada, equate, load, load_named, pair_up, plan_wave, put_pairing, refusal, rule_on, run_wave,
+  undo_wave, who_is, with_server,
 }
 
 with scenarios
@@ -25,6 +25,12 @@ data Stance {
   stays_out_of: Team? = none,
 }
 
+type Fate = undecided | lost | kept | lost_and_kept
+
+// What to decide about each of the target's things, and each of the source's. Unless it's careless,
+// what would be refused is left out.
+data Policy { gained: [Bool; 3], fates: [Fate; 3], is_careless: Bool = false }
+
 type Step =
   | grant(Side, Team, List<Thing>, is_accepted: Bool)
   | enroll(Who, Handle, List<Team>, List<Thing>)
@@ -35,6 +41,7 @@ type Step =
   | equate(Thing, Thing)
   | withdraw(Thing)
   | pair(Team, Team)
+  | pair_with(Team, Team, Policy)
   | unpair(Team)
   | choose_name(Who, Handle?)
   | plan(List<Who>)
@@ -65,8 +72,8 @@ data Mover {
   away: Holdings? = none,
   wave: Text? = none,
   ruling: Ruling = Ruling {},
-  // What accepted edits have added to their groups or taken from them since they moved, and what
-  // loads have taken from their old account.
+  // What pairings accepted when they moved, what accepted edits have added to their groups or taken
+  // from them since, and what loads have taken from their old account.
   accepted_since: List<Text> = [],
 }
 
@@ -76,6 +83,7 @@ data Model {
   grants: Map<Text, List<Text>> = Map(),
   same_as: Map<Text, Text> = Map(),
   partners: Map<Text, Text> = Map(),
+  rulings: Map<Text, Ruling> = Map(),  // The decision of each source group's pairing.
   retired: Set<Text> = Set(),
   movers: Map<Text, Mover> = Map(),
   native: Text? = none,                      // The name of the target's one person.
@@ -83,6 +91,7 @@ data Model {
   today: Int = 0,
   waves: Int = 0,
   relied_on: Map<Text, List<Text>> = Map(),  // The resources that each moved wave swapped.
+  records: Map<Text, Text> = Map(),          // What each wave showed just before it ran.
 }
 
 fn Model.held(self, holdings: Holdings) -> List<Text> {
@@ -101,7 +110,70 @@ fn Model.partners_of(self, mover: Mover) -> List<Text> {
   )
 }
 
+fn Model.only_in(self, group: Text, other: Text) -> List<Text> {
+  without(@granted_by(group), @granted_by(other))
+}
+
+fn Model.granted_by(self, group: Text) -> List<Text> {
+  @reach(Holdings { groups: [group], own: [] })
+}
+
+// What counts of the decision of this group's pairing, for one of its members.
+fn Model.ruling_for(self, mover: Mover, group: Text) -> Ruling {
+  ruling = @rulings.get(group) else return Ruling {}
+  partner = @partners[group]
+  if partner == mover.ruling.shuns { return Ruling {} }
+  Ruling {
+    may_gain: among(ruling.may_gain, @only_in(partner, group)),
+    may_lose: among(ruling.may_lose, @only_in(group, partner)),
+    keeps: among(ruling.keeps, @only_in(group, partner)),
+  }
+}
+
+// What their pairings settle, of what their own decision doesn't.
+fn Model.settled(self, mover: Mover) -> Ruling {
+  groups = mover.home.groups
+  otherwise_lost = without(@losses_alone(mover), mover.ruling.may_lose)
+  keeps = among(otherwise_lost, groups.flat_map(group => @ruling_for(mover, group).keeps))
+  Ruling {
+    may_gain: among(
+      without(
+        without(@reach(@destination_alone(mover)), @reach(mover.home)),
+        mover.ruling.may_gain,
+      ),
+      groups.flat_map(group => @ruling_for(mover, group).may_gain),
+    ),
+    may_lose: without(otherwise_lost, keeps).filter(resource => {
+      groups
+        .filter(group => @granted_by(group).has(resource))
+        .all(group => @ruling_for(mover, group).may_lose.has(resource))
+    }),
+    keeps,
+  }
+}
+
+data Share is Json { source: Text, paired_by: Text = "ada", resources: List<Text> }
+
+fn Model.shares(self, mover: Mover) -> List<Share> {
+  settled = @settled(mover)
+  shares = mover.home.groups.map(group => {
+    ruling = @ruling_for(mover, group)
+    resources = among(ruling.may_gain, settled.may_gain)
+      + among(ruling.may_lose, settled.may_lose)
+      + among(ruling.keeps, settled.keeps)
+    Share { source: group.trim_prefix("source:"), resources: resources.sorted() }
+  })
+
+  shares.filter(share => not share.resources.is_empty())
+}
+
 fn Model.destination(self, mover: Mover) -> Holdings {
+  alone = @destination_alone(mover)
+  Holdings { ..alone, own: alone.own + @settled(mover).keeps }
+}
+
+// Where they'd be if no pairing had a decision.
+fn Model.destination_alone(self, mover: Mover) -> Holdings {
   Holdings {
     groups: @partners_of(mover).filter(group => group != mover.ruling.shuns),
     own: @reach(Holdings { groups: [], own: mover.home.own })
@@ -113,6 +185,8 @@ fn without(items: [Text], others: [Text]) -> List<Text> {
   items.filter(item => not others.has(item))
 }
 
+fn among(items: [Text], others: [Text]) -> List<Text> { items.filter(item => others.has(item)) }
+
 fn differences(one: [Text], another: [Text]) -> List<Text> {
   without(one, another) + without(another, one)
 }
@@ -123,6 +197,20 @@ fn Model.gains(self, mover: Mover) -> List<Text> {
 
 fn Model.losses(self, mover: Mover) -> List<Text> {
   without(@reach(mover.home), @reach(@destination(mover)))
+}
+
+fn Model.losses_alone(self, mover: Mover) -> List<Text> {
+  without(@reach(mover.home), @reach(@destination_alone(mover)))
+}
+
+data Blockers is Json { gains: List<Text>, losses: List<Text> }
+
+fn Model.blockers(self, mover: Mover) -> Blockers {
+  settled = @settled(mover)
+  Blockers {
+    gains: without(@gains(mover), mover.ruling.may_gain + settled.may_gain),
+    losses: without(@losses(mover), mover.ruling.may_lose + settled.may_lose),
+  }
 }
 
 // Takes each refusal that a request could get, with whether it applies. The server has to give one
@@ -160,12 +248,15 @@ fn Model.apply(edit self, step: Step) {
     :pair(old_one, new_one) => {
       expect pair_up(old_one.name, new_one.name).status() == 200
       @partners["source:{old_one}"] = "target:{new_one}"
+      @rulings["source:{old_one}"] = Ruling {}
     }
+    :pair_with(old_one, new_one, policy) => @pair_with(old_one, new_one, policy)
     :unpair(team) => {
       _ = is_done(ada().delete("/pairings/{team}"), [
         ("404 not_found", not @partners.has("source:{team}")),
       ])
       _ = @partners.swap_remove("source:{team}")
+      _ = @rulings.swap_remove("source:{team}")
     }
     :choose_name(who, handle) => @choose_name(who.name, handle.map(at => Text(handles[at])))
     :plan(people) => @plan(Set.of(people.map(who => "{who}")).keys())
@@ -295,15 +386,13 @@ fn Model.is_granted(self, resource: Str) -> Bool {
 fn Model.equate(edit self, old_one: Thing, new_one: Thing) {
   (source, target) = ("source:{old_one}", "target:{new_one}")
   is_new = @same_as.get(source) != target
+  pending = @rulings.values() + @movers.values().filter(it => it.away is none).map(it => it.ruling)
   is_declared = is_done(equate(old_one.name, new_one.name), [
     ("409 already_equivalent", is_new and (@same_as.has(source) or @same_as.values().has(target))),
     ("409 unknown_resource", is_new and not (@is_granted(source) and @is_granted(target))),
     (
       "409 decision_out_of_date",
-      is_new
-        and @movers.any(
-          (_, it) => it.away is none and (it.ruling.keeps + it.ruling.may_lose).has(target)
-        ),
+      is_new and pending.any(it => (it.keeps + it.may_lose).has(target)),
     ),
   ])
 
@@ -318,6 +407,36 @@ fn Model.withdraw(edit self, thing: Thing) {
   ])
 
   if is_withdrawn { _ = @same_as.swap_remove(source) }
+}
+
+fn Model.pair_with(edit self, old_one: Team, new_one: Team, policy: Policy) {
+  (source, target) = ("source:{old_one}", "target:{new_one}")
+  (gains, losses) = (@only_in(target, source), @only_in(source, target))
+  var ruling = Ruling {}
+  for at, thing in Thing.all {
+    resource = Text(@same_as.get("source:{thing}") else "source:{thing}")
+    if policy.gained[at] { ruling.may_gain.push("target:{thing}") }
+    if policy.fates[at] is :lost | :lost_and_kept { ruling.may_lose.push(resource) }
+    if policy.fates[at] is :kept | :lost_and_kept { ruling.keeps.push(resource) }
+  }
+
+  allowed = Ruling {
+    may_gain: among(ruling.may_gain, gains),
+    may_lose: without(among(ruling.may_lose, losses), ruling.keeps),
+    keeps: among(ruling.keeps, losses),
+  }
+
+  sent = if policy.is_careless { ruling } else { allowed }
+  body = json.object()
+    .put("target", new_one.name)
+    .put("accept_gains", sent.may_gain)
+    .put("accept_losses", sent.may_lose)
+    .put("keep", sent.keeps)
+
+  if is_done(put_pairing(old_one.name, body.finish()), [("409 does_not_apply", sent != allowed)]) {
+    @partners[source] = target
+    @rulings[source] = sent
+  }
 }
 
 fn Model.is_free(self, name: Str, asker: Str) -> Bool {
@@ -410,9 +529,9 @@ fn Model.decide(edit self, who: Who, stance: Stance) {
   wave = @wave_for(who) else return
   shuns = stance.stays_out_of.map(team => "target:{team}")
   var mover = Mover { ..@movers[who.name], ruling: Ruling { shuns } }
-  if stance.keeps { mover.ruling.keeps = @losses(mover) }
+  if stance.keeps { mover.ruling.keeps = @losses_alone(mover) }
   if stance.accepts_gains { mover.ruling.may_gain = @gains(mover) }
-  if stance.accepts_losses { mover.ruling.may_lose = @losses(mover) }
+  if stance.accepts_losses { mover.ruling.may_lose = @losses_alone(mover) }
 
   decision = json.object()
     .put("user", who.name)
@@ -429,6 +548,8 @@ fn Model.decide(edit self, who: Who, stance: Stance) {
   if is_decided { @movers[who.name] = mover }
 }
 
+data Previewed is Json { by_pairing: List<Share>?, blocked_by: Blockers? }
+
 fn Model.move(edit self, who: Who) {
   wave = @wave_for(who) else return
   if @has_moved(wave) {
@@ -442,20 +563,26 @@ fn Model.move(edit self, who: Who) {
   for at, mover in people {
     expect preview.json_at("items.{at}.gains") == json.encode(@gains(mover))
     expect preview.json_at("items.{at}.losses") == json.encode(@losses(mover))
+    shown = json.decode<Previewed>(preview.json_at("items.{at}"))
+    expect (shown.by_pairing else []) == @shares(mover) and shown.by_pairing != some([])
+    expect (shown.blocked_by else Blockers { gains: [], losses: [] }) == @blockers(mover)
   }
 
   blocked = ada().get("/waves/{wave}/users?blocked=true").int_at("items.size")
   has_run = is_done(run_wave(wave), [
-    ("409 gain_not_accepted", people.any(it => without(@gains(it), it.ruling.may_gain).size > 0)),
-    ("409 loss_not_accepted", people.any(it => without(@losses(it), it.ruling.may_lose).size > 0)),
+    ("409 gain_not_accepted", people.any(it => @blockers(it).gains.size > 0)),
+    ("409 loss_not_accepted", people.any(it => @blockers(it).losses.size > 0)),
   ])
 
   expect has_run == (blocked == 0)
   if not has_run { return }
+  @records[wave] = preview.body
   @relied_on[wave] =
     people.flat_map(it => @held(it.home)).filter(resource => @same_as.has(resource))
   for id in @people_in(wave) {
     @leave_name(:source, @movers[id].name)
+    settled = @settled(@movers[id])
+    @movers[id].accepted_since = settled.may_gain + settled.may_lose
     @movers[id].away = @destination(@movers[id])
   }
 }
@@ -507,6 +634,7 @@ fn Model.compare_preview(self, old_one: Team, new_one: Team) {
   (source, target) = ("source:{old_one}", "target:{new_one}")
   var paired = copy self
   paired.partners[source] = target
+  paired.rulings.clear()
   theirs = @reach(Holdings { groups: [source, target], own: [] })
 
   preview = ada().get("/proposals/{old_one}/{new_one}")
@@ -518,6 +646,24 @@ fn Model.compare_preview(self, old_one: Team, new_one: Team) {
         == json.encode(in_wave.filter(resource => theirs.has(resource)))
     }
   }
+}
+
+fn Model.compare_pairings(self) {
+  (all, undecided) = (ada().get("/pairings"), ada().get("/pairings?undecided=true"))
+  expect all.int_at("items.size") == @partners.size
+  var open = List<Text>()
+  for at, source in @partners.keys().sorted() {
+    (target, ruling) = (@partners[source], @rulings[source])
+    gains = without(@only_in(target, source), ruling.may_gain)
+    losses = without(@only_in(source, target), ruling.may_lose + ruling.keeps)
+    expect all.json_at("items.{at}.accept_gains") == json.encode(distinct(ruling.may_gain))
+    expect all.json_at("items.{at}.accept_losses") == json.encode(distinct(ruling.may_lose))
+    expect all.json_at("items.{at}.keep") == json.encode(distinct(ruling.keeps))
+    expect all.json_at("items.{at}.undecided") == json.encode(Blockers { gains, losses })
+    if gains.size + losses.size > 0 { open.push(all.json_at("items.{at}")) }
+  }
+
+  expect undecided.json_at("items") == "[{open.join(",")}]"
 }
 
 // The harm itself, whatever the rules about refusals say: no run of later edits leaves a moved
@@ -546,6 +692,9 @@ fn Model.compare(self) {
 
     @expect_only_accepted(mover, json.decode<List<Text>>(user.json_at("resources")))
   }
+
+  @compare_pairings()
+  for wave, record in @records { expect ada().get("/waves/{wave}/users").body == record }
 
   old_groups = ada().get("/old-groups")
   for at, team in Team.all {
@@ -632,6 +781,26 @@ test "the server agrees with a plain model about loads of someone who has moved"
   }
 
   play(steps)
+}
+
+// One source group's grants, and its pairing.
+data Paired { things: [Bool; 3], partner: Team, policy: Policy }
+
+// The later steps may leave a decision out of date, and the ending tries each wave as it is.
+test "the server agrees with a plain model about pairings' decisions" (
+  pairings: [Paired; 2],
+  stance: Stance,
+  later: [Step; 2],
+) {
+  set_time_limit(120s)
+  var steps: List<Step> = [:cancel(:p), :cancel(:q)]
+  for at, paired in pairings {
+    things = Thing.all.filter(thing => paired.things[Int(thing)])
+    steps.push(:grant(:source, Team.all[at], things, false))
+    steps.push(:pair_with(Team.all[at], paired.partner, paired.policy))
+  }
+
+  play(steps + [:decide(:q, stance)] + later)
 }
 
 // Generated steps seldom line up like these.
@@ -750,7 +919,32 @@ test "the server agrees with a plain model through long stories" {
     :roll_back(:q),
   ]
 
+  // Both of q's groups grant b, which g's pairing gives up by the name target:b.
+  lose_all = Policy { gained: [true; 3], fates: [Fate.lost; 3] }
+  shared_losses: List<Step> = [
+    :cancel(:p),
+    :cancel(:q),
+    :equate(:b, :b),
+    :pair_with(:g, :g, lose_all),
+    :move(:q),
+    :move(:p),
+    :roll_back(:p),
+    :withdraw(:b),
+    :equate(:c, :b),
+    :pair_with(:h, :g, lose_all),
+    :move(:q),
+    :pair_with(:g, :g, Policy { gained: [false; 3], fates: [Fate.kept; 3] }),
+    :equate(:c, :b),
+    :move(:q),
+    :decide(:q, Stance { accepts_losses: true }),
+    :move(:q),
+    :unpair(:g),
+  ]
+
   play(
-    each(retirement, later_edits, replanning, renaming, corrections, late_equivalences, revocations)
+    each(
+      retirement, later_edits, replanning, renaming, corrections, late_equivalences, revocations,
+      shared_losses,
+    )
   )
 }
