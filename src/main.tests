@@ -149,14 +149,15 @@ test "an ordinary name only has to be escaped" {
 // for two "customers", who here share the one merger, so each `@` becomes the customer's name.
 fn set_up(name: Str) -> Customer {
   script = `
-    POST /directories/source {"groups":[{"name":"@-eng","grants":["@-git"]},{"name":"@-idle","grants":[]}]}
+    POST /directories/source {"groups":[{"name":"@-eng","grants":["@-git","@-ci","@-wiki"]},{"name":"@-idle","grants":[]}]}
     POST /directories/source {"users":[{"id":"@-1","username":"@","groups":["@-eng"],"grants":["@-vpn"]}]}
     POST /directories/source {"users":[{"id":"@-2","username":"@-bo"},{"id":"@-3","username":"@-cy"}]}
     POST /directories/target {"groups":[{"name":"@-dev","grants":["@-code","@-prod"]}]}
     POST /directories/target {"users":[{"id":"@-1","username":"@"},{"id":"@-3","username":"@-cy"}]}
     POST /equivalences {"pairs":[{"source":"@-git","target":"@-code"},{"source":"@-vpn","target":"@-prod"}]}
     DELETE /equivalences/@-vpn
-    PUT /pairings/@-eng {"target":"@-dev"}
+    PUT /pairings/@-eng {"target":"@-dev","accept_gains":["target:@-prod"],"accept_losses":["source:@-wiki"],"keep":["source:@-ci"]}
+    PUT /pairings/@-idle {"target":"@-dev"}
     PUT /users/source/@-1/new-name {"username":"@-new"}
     PUT /old-groups/@-idle/retirement
     POST /waves {"name":"@-trial","users":["@-2"]}

@@ -29,7 +29,10 @@ pub fn send(api: web.Client, method: Str, path: Url, body: Str = `{}`) {
   _ = api.request(path, web.Request { method, body: :bytes("application/json", body) })
 }
 
-pub fn fetch(api: web.Client, path: Url) -> json.Doc { json.parse(api.get(path).body) }
+// The widest move that the limits allow takes 170 MB to show.
+pub fn fetch(api: web.Client, path: Url) -> json.Doc {
+  json.parse(api.request(path, web.Request { max_body: 200_000_000 }).body)
+}
 
 pub fn batch(name: Str, entries: [Text]) -> Text { "\{\"{name}\":[{entries.join(",")}]}" }
 
