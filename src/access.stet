@@ -72,7 +72,21 @@ pub fn difference(had: Set<Resource>, has: Set<Resource>) -> Difference {
   Difference { gains: has.difference(had), losses: had.difference(has) }
 }
 
+// Whether it fits a pairing of these two groups as a gain, or as a loss.
+pub spec fn is_gain(state: State, source: Str, target: Str, resource: Resource) -> Bool {
+  gives(state, :target, target, resource) and not gives(state, :source, source, resource)
+}
+
+pub spec fn is_loss(state: State, source: Str, target: Str, resource: Resource) -> Bool {
+  gives(state, :source, source, resource) and not gives(state, :target, target, resource)
+}
+
 // What the target group grants and the source group doesn't, and the other way around.
 pub fn between_groups(state: State, source: Str, target: Str) -> Difference {
+  claim every resource: Resource {
+    result.gains.has(resource) == is_gain(state, source, target, resource)
+      and result.losses.has(resource) == is_loss(state, source, target, resource)
+  }
+
   difference(granted_by(state, :source, source), granted_by(state, :target, target))
 }

@@ -3,19 +3,120 @@ import ./access { Difference }
 import ./state { Account, Decision, Pairing, State }
 import ./terms { in_order, Label, Resource }
 
+// A pairing's three lists, for claims.
+pub spec type Choice = accept_gain | accept_loss | keep
+
+spec fn lists(pairing: Pairing, choice: Choice, resource: Resource) -> Bool {
+  match choice {
+    :accept_gain => pairing.accepted_gains.has(resource)
+    :accept_loss => pairing.accepted_losses.has(resource)
+    :keep => pairing.kept.has(resource)
+  }
+}
+
+// Whether this group's pairing has the item in that list, and it fits now.
+spec fn counts(state: State, source: Str, choice: Choice, resource: Resource) -> Bool {
+  state.pairings.row(source) is some(pairing)
+    and lists(pairing, choice, resource)
+    and match choice {
+      :accept_gain => access.is_gain(state, source, pairing.target, resource)
+      :accept_loss | :keep => access.is_loss(state, source, pairing.target, resource)
+    }
+}
+
+// Whether it counts for a member of that group, who has this decision of their own.
+spec fn decides(
+  state: State,
+  source: Str,
+  decision: Decision,
+  choice: Choice,
+  resource: Resource,
+) -> Bool {
+  state.pairings.row(source) is some(pairing)
+    and not decision.declined_groups.has(pairing.target)
+    and counts(state, source, choice, resource)
+}
+
+pub spec fn any_decides(
+  state: State,
+  account: Account,
+  decision: Decision,
+  choice: Choice,
+  resource: Resource,
+) -> Bool {
+  any group in account.groups { decides(state, group, decision, choice, resource) }
+}
+
+// Whether each of their groups that grants it has a pairing that covers them and accepts its loss.
+pub spec fn all_give_up(
+  state: State,
+  account: Account,
+  decision: Decision,
+  resource: Resource,
+) -> Bool {
+  every group in account.groups {
+    if access.gives(state, :source, group, resource) {
+      decides(state, group, decision, :accept_loss, resource)
+    }
+  }
+}
+
 // The pairings that cover one person and decide anything, by source group. Each has only the items
 // that fit.
 pub type Covers = Map<Label, Frozen<Pairing>>
+
+pub spec fn are_covers_of(
+  covers: Covers,
+  state: State,
+  account: Account,
+  decision: Decision,
+) -> Bool {
+  every group: Label, choice: Choice, resource: Resource {
+    (covers.get(group) is some(pairing) and lists(pairing.value, choice, resource))
+      == (account.groups.has(group) and decides(state, group, decision, choice, resource))
+  }
+}
 
 // The pairings that have been read, with only the items that fit. A wave's people share their
 // groups, so each pairing is worked out once. It lasts for one request.
 pub type Cache { pairings: Map<Label, Frozen<Pairing>> = Map() }
 
-pub fn Cache.new() -> Cache { Cache {} }
+pub fn Cache.new() -> Cache {
+  claim every state: State { result.is_true_of(state) }
+
+  Cache {}
+}
+
+pub spec fn Cache.is_true_of(self, state: State) -> Bool {
+  every source: Label {
+    if @pairings.get(source) is some(known) { is_narrowed(known.value, state, source) }
+  }
+}
+
+// Whether it's that group's pairing, with just the items that count.
+spec fn is_narrowed(pairing: Pairing, state: State, source: Str) -> Bool {
+  state.pairings.row(source)?.target == pairing.target
+    and every choice: Choice, resource: Resource {
+      lists(pairing, choice, resource) == counts(state, source, choice, resource)
+    }
+}
 
 pub fn Cache.covers(edit self, state: State, account: Account, decision: Decision) -> Covers {
+  spec is_fresh = (old self).is_true_of(state)
+  claim if is_fresh {
+    @is_true_of(state) and are_covers_of(result, state, account, decision)
+  }
+
   var covers = Covers()
-  for group in account.groups {
+  for at, group in account.groups {
+    invariant if is_fresh {
+      @is_true_of(state) and every source: Label, choice: Choice, resource: Resource {
+        (covers.get(source) is some(found) and lists(found.value, choice, resource))
+          == (account.groups[..at].has(source)
+            and decides(state, source, decision, choice, resource))
+      }
+    }
+
     pairing = @look_up(state, group) else continue
     if not decision.declined_groups.has(pairing.target) { covers[group] = pairing }
   }
@@ -25,6 +126,14 @@ pub fn Cache.covers(edit self, state: State, account: Account, decision: Decisio
 
 // Returns none if the group is unpaired, or its pairing has no decision.
 fn Cache.look_up(edit self, state: State, source: Label) -> Frozen<Pairing>? {
+  claim if (old self).is_true_of(state) {
+    @is_true_of(state) and (if result is some(found) { is_narrowed(found.value, state, source) })
+  }
+
+  claim if result is none {
+    every choice: Choice, resource: Resource { not counts(state, source, choice, resource) }
+  }
+
   if @pairings.get(source) is some(known) { return known }
   pairing = try state.pairings.get(source)
   if pairing.is_blank() { return none }
@@ -44,11 +153,51 @@ pub data Settled {
 
 // `open` is the difference that the person's own decision leaves unaccepted.
 pub fn settle(state: State, account: Account, covers: Covers, open: Difference) -> Settled {
+  // Whatever the pairings say, they settle nothing but what was open.
+  claim every resource: Resource {
+    (if result.gains.has(resource) { open.gains.has(resource) })
+      and (if result.losses.has(resource) or result.kept.has(resource) {
+        open.losses.has(resource)
+      })
+  }
+
+  claim every decision: Decision, resource: Resource {
+    if are_covers_of(covers, state, account, decision) {
+      is_kept = any_decides(state, account, decision, :keep, resource)
+      result.gains.has(resource)
+          == (open.gains.has(resource)
+            and any_decides(state, account, decision, :accept_gain, resource))
+        and result.kept.has(resource) == (open.losses.has(resource) and is_kept)
+        and result.losses.has(resource)
+          == (open.losses.has(resource)
+            and not is_kept
+            and any_decides(state, account, decision, :accept_loss, resource)
+            and all_give_up(state, account, decision, resource))
+    }
+  } by {
+    read_from_covers(covers, state, account, decision, resource)
+  }
+
   gains = open.gains.filter(gain => covers.any((_, pairing) => pairing.accepted_gains.has(gain)))
   kept = open.losses.filter(loss => covers.any((_, pairing) => pairing.kept.has(loss)))
   var losses = open.losses.filter(loss => {
     not kept.has(loss) and covers.any((_, pairing) => pairing.accepted_losses.has(loss))
   })
+
+  prove every resource: Resource {
+    gains.has(resource) == (open.gains.has(resource) and any_lists(covers, :accept_gain, resource))
+  }
+
+  prove every resource: Resource {
+    kept.has(resource) == (open.losses.has(resource) and any_lists(covers, :keep, resource))
+  }
+
+  prove every resource: Resource {
+    losses.has(resource)
+      == (open.losses.has(resource)
+        and not kept.has(resource)
+        and any_lists(covers, :accept_loss, resource))
+  }
 
   if not losses.is_empty() { losses.remove_all(not_given_up(state, account, covers)) }
   Settled { gains, losses, kept }
@@ -56,14 +205,63 @@ pub fn settle(state: State, account: Account, covers: Covers, open: Difference) 
 
 // What any of the account's groups grants, with no pairing to accept its loss.
 fn not_given_up(state: State, account: Account, covers: Covers) -> Set<Resource> {
+  claim every resource: Resource {
+    result.has(resource) == any group in account.groups { holds_on(state, covers, group, resource) }
+  }
+
   var resources = Set<Resource>()
-  for group in account.groups {
+  for at, group in account.groups {
+    invariant every resource: Resource {
+      resources.has(resource)
+        == any done in account.groups[..at] { holds_on(state, covers, done, resource) }
+    }
+
     var granted = access.granted_by(state, :source, group)
     if covers.get(group) is some(pairing) { granted.remove_all(pairing.accepted_losses) }
     resources.add_all(granted)
   }
 
   resources
+}
+
+spec fn holds_on(state: State, covers: Covers, group: Label, resource: Resource) -> Bool {
+  access.gives(state, :source, group, resource)
+    and not (covers.get(group) is some(pairing) and pairing.accepted_losses.has(resource))
+}
+
+spec fn any_lists(covers: Covers, choice: Choice, resource: Resource) -> Bool {
+  any _, pairing in covers { lists(pairing.value, choice, resource) }
+}
+
+proof fn read_from_covers(
+  covers: Covers,
+  state: State,
+  account: Account,
+  decision: Decision,
+  resource: Resource,
+) {
+  require are_covers_of(covers, state, account, decision)
+  claim every choice: Choice {
+    any_decides(state, account, decision, choice, resource) == any_lists(covers, choice, resource)
+  }
+
+  claim all_give_up(state, account, decision, resource)
+    == not any group in account.groups { holds_on(state, covers, group, resource) }
+
+  prove every group: Label {
+    (covers.get(group) is some(pairing) and pairing.accepted_gains.has(resource))
+      == (account.groups.has(group) and decides(state, group, decision, :accept_gain, resource))
+  }
+
+  prove every group: Label {
+    (covers.get(group) is some(pairing) and pairing.accepted_losses.has(resource))
+      == (account.groups.has(group) and decides(state, group, decision, :accept_loss, resource))
+  }
+
+  prove every group: Label {
+    (covers.get(group) is some(pairing) and pairing.kept.has(resource))
+      == (account.groups.has(group) and decides(state, group, decision, :keep, resource))
+  }
 }
 
 pub data ByPairing { source: Label, paired_by: Text, resources: List<Resource> }

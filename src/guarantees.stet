@@ -5,14 +5,45 @@ import ./moves
 import ./state { Account, Key, State }
 import ./terms { Resource }
 
-// Rule 1: a move makes only the differences that were accepted before this change began, and the
-// account that it made is never edited.
+// Rules 1 and 8: a move makes only the differences that were accepted before this change began, and
+// the account that it made is never edited.
 pub spec fn moves_are_accepted(before: State, after: State) -> Bool {
   every key: Key {
     if after.people.row(key) is some(now) and now.stage is :moved(_, _) {
       identical(before.people.row(key)?.stage, some(now.stage))
         or moves.has_moved(before, after, key)
     }
+  }
+}
+
+// Rule 8, from the side of someone who has moved.
+// difference.
+pub proof fn pairings_do_no_harm(before: State, after: State, key: Key, resource: Resource) {
+  claim if moves.has_moved(before, after, key)
+      and before.people.row(key) is some(was)
+      and was.stage is :planned(_, decision)
+      and after.people.row(key)?.stage is some(:moved(_, account)) {
+    had = access.reaches(before, was.loaded, resource)
+    has = access.reaches(after, account, resource)
+
+    // I only gain it by the word of one of my own groups' pairings, whose target group gives it.
+    is_fair_gain = any group in was.loaded.groups {
+      before.pairings.row(group) is some(pairing)
+        and pairing.accepted_gains.has(resource)
+        and not decision.declined_groups.has(pairing.target)
+        and access.gives(before, :target, pairing.target, resource)
+    }
+
+    // I don't lose what I hold directly, or have by a group whose own pairing didn't give it up.
+    is_still_mine = access.holds(before, was.loaded, resource) or any group in was.loaded.groups {
+      access.gives(before, :source, group, resource)
+        and not (before.pairings.row(group) is some(pairing)
+          and pairing.accepted_losses.has(resource)
+          and not decision.declined_groups.has(pairing.target))
+    }
+
+    (if has and not had { is_fair_gain or decision.accepted_gains.has(resource) })
+      and (if had and is_still_mine { has or decision.accepted_losses.has(resource) })
   }
 }
 

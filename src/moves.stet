@@ -24,6 +24,19 @@ pub spec fn would_reach(
   decision: Decision,
   resource: Resource,
 ) -> Bool {
+  would_reach_alone(state, account, decision, resource)
+    or (access.reaches(state, account, resource)
+      and covering.any_decides(state, account, decision, :keep, resource)
+      and not decision.accepted_losses.has(resource))
+}
+
+// What they'd have if no pairing had a decision.
+pub spec fn would_reach_alone(
+  state: State,
+  account: Account,
+  decision: Decision,
+  resource: Resource,
+) -> Bool {
   access.holds(state, account, resource)
     or (decision.kept.has(resource) and access.reaches(state, account, resource))
     or any group in account.groups {
@@ -33,25 +46,100 @@ pub spec fn would_reach(
     }
 }
 
+// Whether it's no change for them to have this resource, or not to, or is one that's been accepted.
+// No pairing can accept the loss of a direct grant.
+pub spec fn is_accepted(
+  state: State,
+  account: Account,
+  decision: Decision,
+  resource: Resource,
+  has: Bool,
+) -> Bool {
+  match (access.reaches(state, account, resource), has) {
+    (false, true) => decision.accepted_gains.has(resource)
+      or covering.any_decides(state, account, decision, :accept_gain, resource)
+    (true, false) => decision.accepted_losses.has(resource)
+      or (not access.holds(state, account, resource)
+        and covering.any_decides(state, account, decision, :accept_loss, resource)
+        and covering.all_give_up(state, account, decision, resource))
+    else => true
+  }
+}
+
 // It's worked out afresh each time, since groups, pairings and equivalences can change after a wave
-// is planned. The person's own decision comes first, and their pairings' settle what it leaves.
+// is planned. The person's own decision comes first, and their pairings settle what it leaves.
 pub fn outlook(
   state: State,
   edit cache: covering.Cache,
   person: Person,
   decision: Decision,
 ) -> Outlook {
+  spec is_fresh = (old cache).is_true_of(state)
+  claim result.account.company == :target, result.account.username == person.new_name
+  claim if is_fresh { cache.is_true_of(state) }
+  claim if is_fresh {
+    every resource: Resource {
+      access.reaches(state, result.account, resource)
+        == would_reach(state, person.loaded, decision, resource)
+    }
+  }
+
+  // Keeping never gives them something that they didn't have.
+  claim every resource: Resource {
+    if access.holds(state, result.account, resource) {
+      access.reaches(state, person.loaded, resource)
+    }
+  }
+
+  // Nor does a pairing add a direct grant of what they'd have anyway.
+  claim every resource: Resource {
+    if access.holds(state, result.account, resource)
+        and would_reach_alone(state, person.loaded, decision, resource) {
+      access.holds(state, person.loaded, resource) or decision.kept.has(resource)
+    }
+  }
+
+  // It shows every difference and nothing else, and holds back just those that aren't accepted.
+  claim if is_fresh {
+    every resource: Resource {
+      before = access.reaches(state, person.loaded, resource)
+      after = access.reaches(state, result.account, resource)
+      is_open = not is_accepted(state, person.loaded, decision, resource, has: after)
+      result.difference.gains.has(resource) == (after and not before)
+        and result.difference.losses.has(resource) == (before and not after)
+        and result.unaccepted.gains.has(resource) == (after and is_open)
+        and result.unaccepted.losses.has(resource) == (before and is_open)
+    }
+  }
+
   var move = outlook_alone(state, person, decision)
   covers = cache.covers(state, person.loaded, decision)
   settled = covering.settle(state, person.loaded, covers, move.unaccepted)
+  spec alone = move.account
   if not settled.kept.is_empty() {
     move.account.grants = in_order(Set.of(move.account.grants).union(settled.kept))
+  }
+
+  prove every resource: Resource {
+    move.account.grants.has(resource) == (alone.grants.has(resource) or settled.kept.has(resource))
+  }
+
+  prove every grant in move.account.grants { access.reaches(state, person.loaded, grant) }
+  proof grants_as_named(state, person.loaded, alone)
+  proof grants_as_named(state, person.loaded, move.account)
+  prove every resource: Resource {
+    access.reaches(state, move.account, resource)
+      == (access.reaches(state, alone, resource) or settled.kept.has(resource))
   }
 
   move.difference.losses.remove_all(settled.kept)
   move.unaccepted.gains.remove_all(settled.gains)
   move.unaccepted.losses.remove_all(settled.kept)
   move.unaccepted.losses.remove_all(settled.losses)
+  prove every resource: Resource {
+    if settled.losses.has(resource) { not access.holds(state, person.loaded, resource) }
+  }
+
   Outlook { ..move, covers, settled }
 }
 
@@ -59,7 +147,13 @@ pub fn outlook(
 pub fn outlook_alone(state: State, person: Person, decision: Decision) -> Outlook {
   claim every resource: Resource {
     access.reaches(state, result.account, resource)
-      == would_reach(state, person.loaded, decision, resource)
+      == would_reach_alone(state, person.loaded, decision, resource)
+  }
+
+  claim result.account.company == :target, result.account.username == person.new_name
+  claim every grant in result.account.grants {
+    access.holds(state, person.loaded, grant)
+      or (decision.kept.has(grant) and access.reaches(state, person.loaded, grant))
   }
 
   // It shows every difference and nothing else, and holds back just those that aren't accepted.
@@ -84,15 +178,8 @@ pub fn outlook_alone(state: State, person: Person, decision: Decision) -> Outloo
     grants: in_order(access.held_directly(state, person.loaded).union(kept)),
   }
 
-  // Each of the new grants already goes by the name that it counts as.
   prove every grant in account.grants { access.reaches(state, person.loaded, grant) }
-  prove every grant in account.grants {
-    grant.company == :target or state.equivalences.row(grant.name) is none
-  }
-
-  prove every resource: Resource {
-    access.holds(state, account, resource) == account.grants.has(resource)
-  }
+  proof grants_as_named(state, person.loaded, account)
 
   prove every group in person.loaded.groups {
     if state.pairings.row(group) is some(pairing)
@@ -108,6 +195,19 @@ pub fn outlook_alone(state: State, person: Person, decision: Decision) -> Outloo
   }
 
   Outlook { account, difference, unaccepted }
+}
+
+// What an account reaches already goes by the name that it counts as, so a grant of it means no
+// more.
+proof fn grants_as_named(state: State, had: Account, account: Account) {
+  require every grant in account.grants { access.reaches(state, had, grant) }
+  claim every resource: Resource {
+    access.holds(state, account, resource) == account.grants.has(resource)
+  }
+
+  prove every grant in account.grants {
+    grant.company == :target or state.equivalences.row(grant.name) is none
+  }
 }
 
 pub fn partners(state: State, source_groups: [Label]) -> List<Label> {
@@ -139,15 +239,13 @@ pub fn Outlook.record(self, person: Person, decision: Decision) -> Record {
 // Whether they're in a planned wave, and each difference that their move would make is accepted.
 pub spec fn is_cleared(state: State, person: Person) -> Bool {
   person.stage is :planned(_, decision) and every resource: Resource {
-    decision.allows(
-      resource,
-      had: access.reaches(state, person.loaded, resource),
-      has: would_reach(state, person.loaded, decision, resource),
-    )
+    has = would_reach(state, person.loaded, decision, resource)
+    is_accepted(state, person.loaded, decision, resource, has)
   }
 }
 
 // Whether they've moved with their wave, and have the same resources but for accepted differences.
+// Each of their direct grants is of something that they had.
 pub spec fn has_moved(before: State, after: State, key: Key) -> Bool {
   before.people.row(key) is some(was)
     and was.stage is :planned(wave, decision)
@@ -159,11 +257,11 @@ pub spec fn has_moved(before: State, after: State, key: Key) -> Bool {
     and account.company == :target
     and account.username == was.new_name
     and every resource: Resource {
-      decision.allows(
-        resource,
-        had: access.reaches(before, was.loaded, resource),
-        has: access.reaches(after, account, resource),
-      )
+      has = access.reaches(after, account, resource)
+      is_accepted(before, was.loaded, decision, resource, has)
+        and (if access.holds(after, account, resource) {
+          access.reaches(before, was.loaded, resource)
+        })
     }
 }
 
@@ -174,6 +272,8 @@ pub fn move_across(
   key: Key,
   alias_end: Moment,
 ) -> Record {
+  proved require cache.is_true_of(state)
+  claim cache.is_true_of(state)
   claim if succeeds { has_moved(old state, state, key) }
 
   // Nothing else holds a move back, so long as the name that's reserved for them is theirs.

@@ -31,6 +31,16 @@ data PairingView is Json {
 }
 
 fn view(state: State, source: Str, pairing: Pairing) -> PairingView {
+  // What's undecided is every difference between the two groups that has no decision, and no other.
+  claim every resource: Resource {
+    result.undecided.gains.has(resource)
+        == (access.is_gain(state, source, pairing.target, resource)
+          and not pairing.accepted_gains.has(resource))
+      and result.undecided.losses.has(resource)
+        == (access.is_loss(state, source, pairing.target, resource)
+          and not pairing.has_decision_about(resource))
+  }
+
   fitting = access.between_groups(state, source, pairing.target)
   PairingView {
     source,
@@ -74,6 +84,23 @@ fn pair(caller: SignedIn<Text>, request: Request, source: PathName, chosen: Chos
 
 // Replaces any earlier pairing of this group, and all of its decision.
 fn record(edit state: State, source: Str, chosen: Chosen, administrator: Str) -> Pairing {
+  // The pairing gets just what was sent, and nothing else changes.
+  claim identical(state, State { ..old state, pairings: state.pairings })
+  claim state.pairings.differs_only_at((old state).pairings, source)
+  claim if succeeds {
+    identical(state.pairings.row(source), some(result))
+      and result.target == chosen.target
+      and every resource: Resource {
+        result.accepted_gains.has(resource) == chosen.accept_gains.has(resource)
+          and result.accepted_losses.has(resource) == chosen.accept_losses.has(resource)
+          and result.kept.has(resource) == chosen.keep.has(resource)
+      }
+  }
+
+  claim if succeeds {
+    every resource: Resource { applies(state, source, result, resource) }
+  }
+
   if not state.groups.has(("source", source)) { fail error.not_found() }
   require_group(state, :target, chosen.target)
   pairing =
@@ -84,15 +111,54 @@ fn record(edit state: State, source: Str, chosen: Chosen, administrator: Str) ->
   pairing
 }
 
+spec fn applies(state: State, source: Str, pairing: Pairing, resource: Resource) -> Bool {
+  fits_loss = access.is_loss(state, source, pairing.target, resource)
+  (if pairing.accepted_gains.has(resource) {
+    access.is_gain(state, source, pairing.target, resource)
+  })
+    and (if pairing.accepted_losses.has(resource) { fits_loss and not pairing.kept.has(resource) })
+    and (if pairing.kept.has(resource) { fits_loss })
+}
+
 // Nothing can be accepted in advance, and a misspelled name doesn't pass unnoticed.
 fn require_relevant(state: State, source: Str, pairing: Pairing) {
+  // It's refused just if an item doesn't fit, or is in two lists.
+  claim succeeds == every resource: Resource { applies(state, source, pairing, resource) }
+
   fitting = access.between_groups(state, source, pairing.target)
   strays = pairing.accepted_gains.difference(fitting.gains)
     .union(pairing.accepted_losses.difference(fitting.losses))
     .union(pairing.kept.difference(fitting.losses))
     .union(pairing.kept.intersection(pairing.accepted_losses))
 
+  prove every resource: Resource {
+    (if pairing.accepted_gains.has(resource) and not fitting.gains.has(resource) {
+      strays.has(resource)
+    })
+  }
+
+  prove every resource: Resource {
+    (if pairing.accepted_losses.has(resource) and not fitting.losses.has(resource) {
+      strays.has(resource)
+    })
+  }
+
+  prove every resource: Resource {
+    (if pairing.kept.has(resource) and not fitting.losses.has(resource) { strays.has(resource) })
+  }
+
+  prove every resource: Resource {
+    (if pairing.kept.has(resource) and pairing.accepted_losses.has(resource) {
+      strays.has(resource)
+    })
+  }
+
+  prove every resource: Resource {
+    strays.has(resource) == not applies(state, source, pairing, resource)
+  }
+
   if in_order(strays).first() is some(resource) {
+    prove strays.has(resource)
     fail refusals.conflict(
       "does_not_apply",
       `The decision about {item} doesn't apply to the pairing of {group}.`,

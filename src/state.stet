@@ -64,14 +64,6 @@ pub fn Decision.of(
   }
 }
 
-pub spec fn Decision.allows(self, resource: Resource, had: Bool, has: Bool) -> Bool {
-  match (had, has) {
-    (false, true) => @accepted_gains.has(resource)
-    (true, false) => @accepted_losses.has(resource)
-    else => true
-  }
-}
-
 // How far someone has got. The target's own people are always unplanned.
 pub type Stage =
   | unplanned

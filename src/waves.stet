@@ -266,6 +266,7 @@ fn move_all(edit state: State, wave: Str, alias_end: Moment) {
   var cache = covering.Cache()
   people = state.people_in(wave)
   for at, key in people {
+    invariant cache.is_true_of(state)
     invariant every other: Key {
       if people[..at].has(other) {
         moves.has_moved(old state, state, other)
@@ -401,8 +402,12 @@ fn list_users(
 data Preview { record: Record, blocked_by: Unaccepted? }
 
 fn preview(state: State, edit cache: covering.Cache, person: Person) -> Preview {
+  // An empty cache is true of any state, so this holds for each person on a page.
+  spec is_fresh = (old cache).is_true_of(state)
+  claim if is_fresh { cache.is_true_of(state) }
+
   // What the administrator is shown is every difference that the move would make, and no other.
-  claim if person.stage is :planned(_, decided) {
+  claim if is_fresh and person.stage is :planned(_, decided) {
     every resource: Resource {
       had = access.reaches(state, person.loaded, resource)
       has = moves.would_reach(state, person.loaded, decided, resource)
@@ -411,7 +416,9 @@ fn preview(state: State, edit cache: covering.Cache, person: Person) -> Preview 
     }
   }
 
-  claim (result.blocked_by is none) == moves.is_cleared(state, person)
+  claim if is_fresh {
+    (result.blocked_by is none) == moves.is_cleared(state, person)
+  }
 
   :planned(_, decision) = person.stage else panic("someone in a planned wave has moved")
   outlook = moves.outlook(state, edit cache, person, decision)
