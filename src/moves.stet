@@ -115,6 +115,32 @@ pub fn outlook(
   var move = outlook_alone(state, person, decision)
   covers = cache.covers(state, person.loaded, decision)
   settled = covering.settle(state, person.loaded, covers, move.unaccepted)
+  prove if is_fresh {
+    covering.are_covers_of(covers, state, person.loaded, decision)
+  }
+
+  prove every resource: Resource {
+    if is_fresh and settled.losses.has(resource) {
+      is_accepted(state, person.loaded, decision, resource, has: false)
+    }
+  }
+
+  prove every resource: Resource {
+    if is_fresh
+        and move.unaccepted.losses.has(resource)
+        and not settled.kept.has(resource)
+        and not settled.losses.has(resource) {
+      not is_accepted(state, person.loaded, decision, resource, has: false)
+    }
+  }
+
+  prove every resource: Resource {
+    if is_fresh and move.unaccepted.gains.has(resource) {
+      settled.gains.has(resource)
+        == is_accepted(state, person.loaded, decision, resource, has: true)
+    }
+  }
+
   spec alone = move.account
   if not settled.kept.is_empty() {
     move.account.grants = in_order(Set.of(move.account.grants).union(settled.kept))
