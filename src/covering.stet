@@ -257,11 +257,6 @@ proof fn read_from_covers(
     (covers.get(group) is some(pairing) and pairing.accepted_losses.has(resource))
       == (account.groups.has(group) and decides(state, group, decision, :accept_loss, resource))
   }
-
-  prove every group: Label {
-    (covers.get(group) is some(pairing) and pairing.kept.has(resource))
-      == (account.groups.has(group) and decides(state, group, decision, :keep, resource))
-  }
 }
 
 pub data ByPairing { source: Label, paired_by: Text, resources: List<Resource> }

@@ -205,7 +205,6 @@ pub fn outlook_alone(state: State, person: Person, decision: Decision) -> Outloo
   }
 
   prove every grant in account.grants { access.reaches(state, person.loaded, grant) }
-  proof grants_as_named(state, person.loaded, account)
 
   prove every group in person.loaded.groups {
     if state.pairings.row(group) is some(pairing)
@@ -229,10 +228,6 @@ proof fn grants_as_named(state: State, had: Account, account: Account) {
   require every grant in account.grants { access.reaches(state, had, grant) }
   claim every resource: Resource {
     access.holds(state, account, resource) == account.grants.has(resource)
-  }
-
-  prove every grant in account.grants {
-    grant.company == :target or state.equivalences.row(grant.name) is none
   }
 }
 

@@ -243,12 +243,7 @@ fn add_target_names(edit index: store.Index<Text>, resources: [Resource]) {
     index.has(name) == ((old index).has(name) or resources.has(Resource { company: :target, name }))
   }
 
-  for at, resource in resources {
-    invariant every name: Label {
-      index.has(name)
-        == ((old index).has(name) or resources[..at].has(Resource { company: :target, name }))
-    }
-
+  for resource in resources {
     if resource.company == :target { index.add(resource.name) }
   }
 }

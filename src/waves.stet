@@ -282,6 +282,13 @@ fn move_all(edit state: State, wave: Str, alias_end: Moment) {
     }
 
     prove not people[..at].has(key)
+
+    // Earlier moves make no difference to whether this one is cleared.
+    prove (old state).is_in_wave(key, wave)
+      and (old state).people.row(key) is some(person)
+      and identical(state.people.row(key), some(person))
+      and moves.is_cleared(state, person) == moves.is_cleared(old state, person)
+
     record = moves.move_across(edit state, edit cache, key, alias_end)
     records.save(edit state, wave, key.1, record)
   }
