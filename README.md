@@ -24,21 +24,27 @@ api() {
 }
 
 api POST /directories/source '{"groups": [{"name": "eng", "grants": ["git", "wiki"]}],
-  "users": [{"id": "s1", "username": "jsmith", "groups": ["eng"], "grants": ["vpn"]}]}'
+  "users": [{"id": "s1", "username": "jsmith", "groups": ["eng"], "grants": ["vpn"]},
+    {"id": "s2", "username": "mlee", "groups": ["eng"]}]}'
 api POST /directories/target '{"groups": [{"name": "developers", "grants": ["code", "prod"]}],
   "users": [{"id": "t1", "username": "jsmith", "groups": ["developers"]}]}'
 api POST /equivalences '{"pairs": [{"source": "git", "target": "code"}]}'
 
 api GET /proposals                 # eng overlaps with developers
-api GET /proposals/eng/developers  # s1 would gain target:prod and lose source:wiki
+api GET /proposals/eng/developers  # both would gain target:prod and lose source:wiki
 api PUT /pairings/eng '{"target": "developers"}'
 api GET /clashes                   # jsmith would become jsmith-2
 
-api POST /waves '{"name": "pilot", "users": ["s1"]}'
+api POST /waves '{"name": "pilot", "users": ["s1", "s2"]}'
 api POST /waves/pilot/run          # refused, since nobody has accepted the gain
-api POST /waves/pilot/decisions \
-  '{"decisions": [{"user": "s1", "accept_gains": ["target:prod"], "keep": ["source:wiki"]}]}'
+api GET '/pairings?undecided=true' # eng, with that gain and that loss
+
+# Decide once for all of eng, and then make an exception of s1.
+api PUT /pairings/eng \
+  '{"target": "developers", "accept_gains": ["target:prod"], "accept_losses": ["source:wiki"]}'
+api POST /waves/pilot/decisions '{"decisions": [{"user": "s1", "keep": ["source:wiki"]}]}'
 api POST /waves/pilot/run
+api GET /waves/pilot/users         # by_pairing has target:prod for s1, and source:wiki too for s2
 
 api GET /directories/source/names/jsmith  # an alias of jsmith-2
 api GET '/old-groups?status=ready'        # eng
@@ -55,8 +61,8 @@ api POST /waves/pilot/rollback
 | `GET`, `DELETE /users/:origin/:id` | Shows a person and all of their resources, or removes one who has left. `origin` is the company that they were loaded into |
 | `GET`, `POST /equivalences`, `DELETE /equivalences/:source` | Lists, declares and withdraws equivalent resources |
 | `GET /proposals` | Lists each source group with the three target groups that overlap it most |
-| `GET /proposals/:source/:target` | Shows what each member would gain and lose by any pairing |
-| `GET /pairings`, `PUT`, `DELETE /pairings/:source` | Lists, makes and undoes pairings |
+| `GET /proposals/:source/:target` | Shows what each member would gain and lose by any pairing, with nothing decided |
+| `GET /pairings`, `PUT`, `DELETE /pairings/:source` | Lists, makes and undoes pairings, each with its decision (below). `?undecided=true` keeps those that leave a difference undecided |
 | `GET /clashes` | Lists the unsettled username clashes, each with a suggestion |
 | `PUT /users/source/:id/new-name` | Reserves `{"username": …}` in the target, or with `{}` the suggestion. Planning a wave does this for anyone who still needs it |
 | `GET`, `POST /waves`, `GET`, `DELETE /waves/:name` | Lists, plans, shows and cancels waves |
@@ -67,11 +73,19 @@ api POST /waves/pilot/rollback
 | `GET /old-groups` | Lists the source's groups. `?status=` is `in_use`, `ready` or `retired` |
 | `PUT`, `DELETE /old-groups/:name/retirement` | Retires a group that's ready, or reinstates it |
 
-A person who moves joins their groups' partners and keeps their own grants. If that changes their resources, the wave waits for a decision about them, which has any of these lists:
+A person who moves joins their groups' partners and keeps their own grants. If that changes their resources, the wave waits for a decision, either about them or about their groups' pairings. One about a person has any of these lists:
 
 - `accept_gains` and `accept_losses`: the differences that they may have.
 - `keep`: resources that they have now, to give them as grants of their own.
 - `stay_out_of`: target groups that they shouldn't join. With `keep`, this lets anyone move with no difference at all, if the decision fits in one request.
+
+A pairing takes the first three lists beside its `target`, and each `PUT` replaces them all. They may only name differences between its two groups, and `undecided` shows those that are left. When a wave is previewed or run, the decision *covers* everyone who's then in the source group, unless they stay out of the target group:
+
+- A gain is accepted, or a resource that they'd lose is kept, if any pairing that covers them says so.
+- A loss is accepted only if each of their groups that grants it has a pairing that covers them and accepts it.
+- A person's own decision comes first.
+
+A wave's `by_pairing` shows what each pairing accepted or kept for a person, and who made it.
 
 When the source takes a group or a direct grant from someone who has moved, load them without it. That changes their *old account*, the one that a rollback would give them, and not their account in the target. So that you can revoke it there too, the load's reply lists the ids of those people in `moved_users_changed`, if there are any. And `GET /users/source/:id` has `not_in_source` for anyone who has moved: the resources that they have and their old account doesn't give, including accepted gains.
 
@@ -85,7 +99,7 @@ The numbers are those of NOTES.md's rules.
 
 **Proved of every route,** including any that's added later (`State.rules` and src/guarantees.stet):
 
-1. A move leaves a person's resources the same, apart from the gains and losses in the decision that's stored for them, and the account that it makes is never edited (rule 7). Everyone joins a wave with nothing decided, and a decision is only replaced by one in the caller's own name. The compiler lets only the route for decisions build one. While a decision keeps or gives up a resource by the target's name, no other resource comes to go by that name.
+1. A move leaves a person's resources the same, apart from the gains and losses that their own stored decision accepts, or the pairings that cover them do. Each direct grant that it makes is of something that they had, and the account that it makes is never edited (rule 7). A pairing only accepts a gain that its target group gives, and never the loss of a direct grant, or of what they also have by a group whose own pairing doesn't accept it (rule 8). Everyone joins a wave with nothing decided, and a decision or a pairing is only made or replaced in the caller's own name. The compiler lets only their own routes fill in their lists. While either keeps or gives up a resource by the target's name, no other resource comes to go by that name.
 2. Everyone owns the name that they use, the one that they'd go back to and the one that's reserved for them, so no two people in a company share one. No new name has over 200 bytes.
 3. A name is never taken from its owner or given to someone else in that company, whether it's in use, an alias or retired.
 4. A wave's people have all moved if it has, and none has if it hasn't or is rolled back. Short of being removed, nobody is dropped from a wave as it runs or sent back alone. A move and a rollback leave the old account as it is. In between, it keeps its name, and never gains a membership or a direct grant (rule 7).
@@ -97,9 +111,11 @@ The numbers are those of NOTES.md's rules.
 | Proved | Only tested |
 |-|-|
 | Recording decisions stores just the four lists that were sent for each person named, and changes nobody else. The route hands it the request's own wave and decisions | Reading the JSON, and which decisions are refused |
+| Making a pairing stores just the target and the three lists that were sent, and changes nothing else. The check of its decision refuses it just when an item doesn't fit or is in two lists. `undecided` has exactly the gains that fit and aren't accepted, and the losses that fit and are neither accepted nor kept | Reading the JSON, the refusal of an unknown group, the lists' order, and the `?undecided=true` filter |
+| The account that's worked out for a move has just the person's own grants, what their new groups give, and what they or a covering pairing keep. A pairing adds no grant of what they'd have anyway, or of a loss that their own decision accepts | `by_pairing`, and that a wave's record is saved and read back as it was |
 | Moving a wave's people moves all of them and nobody else. It's refused just when one of them has a difference that isn't accepted | The refusal, before that, of a wave that's too large or has already run |
 | Moving them back gives each their old account. It's refused just when one would return to a retired group | The refusal, before that, of a wave that hasn't run or is already rolled back |
-| The gains and losses in a wave's preview are exactly the real ones, and someone is shown as blocked just when one of theirs isn't accepted. A pairing's preview has those that a wave would with that pairing made and nothing decided, among the resources that its two groups grant | Who is listed, and which pairings are proposed |
+| The gains and losses in a wave's preview are exactly the real ones, and someone is shown as blocked just when one of theirs isn't accepted. A pairing's preview has those that a wave would with that pairing made and nothing decided, among the resources that its two groups grant | Who is listed, and which pairings are proposed. That each page of a wave's preview starts with an empty cache of pairings, which nothing else edits |
 | Declaring an equivalence opens no new difference between a moved person's old account and their new one | That it's saved, and which are refused |
 | Loading a group marks its change as accepted for moved people only if it has `accept_for_moved`. Loading someone who was removed leaves them no alias | What a load saves of groups, and which loads are refused |
 | Once a load's users are saved, each has just the username, groups and direct grants that it listed. For a moved person that's their old account, so it's what a rollback gives | That nothing but a load takes from an old account |
@@ -116,6 +132,6 @@ The numbers are those of NOTES.md's rules.
 - The grants of a group that someone has moved out of or into only change if that's marked as accepted.
 - A wave records each equivalence that its moves rely on, and none of those is changed or withdrawn until it's rolled back.
 
-That code also checks the rows that a write changes for moves, decisions, names, whole waves and retired groups.
+That code also checks the rows that a write changes for moves, decisions, pairings, names, whole waves and retired groups.
 
-**Only tested:** everything else, including which tokens sign in. The tests compare the server with a plain model, which takes every kind of write and says for itself which should be refused, and why. They also crash the server during moves, race its requests, and run a merger of 20,000 people a side through the built program. Proposals are compared with a plain ranking, and a page of 200 has to come within 10 seconds when 2,000 target groups share 1,000 resources, or 100,000 share two. slow/heaviest_wave.stet, which is run by hand, moves a wave that's at all of its limits, and needs about 3 GB of memory.
+**Only tested:** everything else, including which tokens sign in. The tests compare the server with a plain model, which takes every kind of write and says for itself which should be refused, and why. They also crash the server during moves, race its requests, and run a merger of 20,000 people a side through the built program. Proposals are compared with a plain ranking, and a page of 200 has to come within 10 seconds when 2,000 target groups share 1,000 resources, or 100,000 share two. A wave of 1,000 people that only a pairing decides for has to run within 10 seconds. Two scripts are run by hand: slow/heaviest_wave.stet moves a wave that's at all of its limits, and needs about 3 GB of memory, and slow/widest_move.stet moves someone for whom pairings settle 400,000 resources, and needs about 2 GB.
