@@ -3,17 +3,20 @@
 ## Open questions
 These are the readings that the program takes, until the owner says otherwise.
 
-- **Is a resource undecided if it's in the wrong list?** Yes. If groups change so that a pairing's accepted gain becomes a loss, or the other way around, the old item doesn't fit and doesn't count. So the resource shows in `undecided`, and also in the list that it was put in. The alternative is to leave it out of `undecided`, though it blocks waves.
+- **Does giving back free a name that its owner has used?** No. Someone who moved and was rolled back still has that name reserved. Giving it back gets 204 and ends the reservation, but the name stays their alias and is then retired, as rule 3 requires. That holds even if they've been removed and have come back since.
+- **Does it free a name that was retired without ever being used?** Yes, once it's reserved for them again. The ticket says so of a name that another choice replaced, and the program treats one that their removal retired in the same way.
 
 ## Rules that must always hold
 1. Moving me leaves my resources exactly the same, apart from the gains and losses that an administrator accepted for me in that wave, or for a pairing that covered me. Keeping never gives me something that I didn't have. A decision about one resource never passes to another. No later edit of a group or an equivalence quietly adds to that difference.
 2. Within a company, a name or an alias leads to one person.
-3. A name that was mine is never given to someone else, even after it's retired.
+3. A name that was mine is never given to someone else, even after it's retired. The one exception is a name that was only ever reserved for me, and that an administrator gave back.
 4. A wave moves all of its people or none. Rolling it back never gives me a membership or a direct grant that a load has taken from me. It gives me my old name and all of my other old groups and grants.
 5. A group that still has a member is never called ready to retire, and nobody is ever in a retired group.
 6. Only an administrator can see or change anything.
 7. While I'm moved, loading me never adds to my *old account*, the one that a rollback would give me, and never changes my account in the target.
 8. A pairing's decision never reaches anyone that it doesn't *cover*, never accepts a gain that its target group doesn't give, and never takes away what another of my groups gives me. It covers those who are in its source group when their wave runs, unless they stay out of its target group.
+9. Giving back a name changes nobody's username, groups or resources, and nobody else's reservation.
+10. Everyone in a planned wave has a name reserved for them.
 
 ## Settled questions
 SPEC.md is a short brief. The owner has decided on these readings of it.
@@ -32,13 +35,15 @@ SPEC.md is a short brief. The owner has decided on these readings of it.
 - **Does a decision ever need more than one request?** It has to fit in 2 MiB, since it replaces the last one. So someone whose difference is over about 10,000 resources with the longest names can't move until pairings, their decisions or loads leave less to decide.
 - **Can one load take a group from a moved person, and change that group's grants?** Yes, with no `accept_for_moved` on their account, just as two loads in that order could.
 - **How is access revoked from a moved person whose username can no longer be loaded?** An earlier release could store one with an invisible character, or of over 200 bytes. A load that has it gets 400, and any other name is a rename, so the only ways are to remove them, or to roll their wave back and then load them under a new name.
+- **Is a resource undecided if it's in the wrong list?** Yes. If groups change so that a pairing's accepted gain becomes a loss, or the other way around, the old item doesn't fit and doesn't count. So the resource shows in `undecided`, and also in the list that it was put in.
 
 ## Other rules
 - A load replaces the groups and users that it names, and leaves the rest. It's saved whole or not at all. Groups are never removed, but can be emptied.
 - An id stands for one person for good. Loading it with another username renames them, unless they've moved, and loading it after they were removed brings the same person back.
 - Usernames are stored in lower case, and match whatever their case or Unicode composition. All other names are compared exactly.
 - Any name that someone stops using, by a rename, a move or a rollback, becomes an alias in the company where they used it. The names of someone who's removed are retired at once, and stay retired if they come back, but for the one that they come back with.
-- In a clash it's the source's person who gets a new name: the first free one of NAME-2, NAME-3 and so on, with NAME shortened if the whole would be over 200 bytes. A reserved name stays theirs for good, even if it's never used, and a later rename in the source doesn't change it. Choosing the name that's already reserved for them does nothing, even if the source has since given it to someone else.
+- In a clash it's the source's person who gets a new name: the first free one of NAME-2, NAME-3 and so on, with NAME shortened if the whole would be over 200 bytes. A reserved name stays theirs until it's given back, even if it's never used, and a later rename in the source doesn't change it. Choosing the name that's already reserved for them does nothing, even if the source has since given it to someone else.
+- Only the name that's reserved now can be given back, and only for someone who's in no wave. Cancelling a wave, leaving someone out, choosing another name and removing a person give nothing back. Nor is a name freed in the source, if it's also theirs there.
 - Resources that only share a name aren't equivalent. Both resources of an equivalence have to be granted somewhere in their directories.
 - Overlap is the resources that two groups share, over those that either grants. A tie goes to the group that adds fewer, and then to the first by name. Groups that share nothing aren't proposed.
 - Several source groups may be paired with one target group. An unpaired group gives its members nothing after their move, so its resources count as losses unless they have them another way.
