@@ -9,12 +9,13 @@ import ./names
 import ./pages { Page, Wanted }
 import ./path_names { PathName }
 import ./refusals
-import ./state { database, Key, State }
+import ./state { database, Key, Person, State }
 import ./terms { Company, folded, max_username_bytes, Username }
 
 pub fn add_routes(edit router: http.Router<Text>) {
   router.read("GET /clashes", list)
   router.write("PUT /users/source/:id*/new-name", choose_name)
+  router.write("DELETE /users/source/:id*/new-name", give_back_name)
 }
 
 data Holder { origin: Text, id: Text }
@@ -98,4 +99,26 @@ fn choose_name(caller: SignedIn<Text>, request: Request, id: PathName, choice: C
     settle(edit state, key, choice.username.map(typed => folded(typed)))
     http.json_of(200, user_view(key, error.found(state.people.get(key))))
   })
+}
+
+fn give_back_name(caller: SignedIn<Text>, request: Request, id: PathName) -> Response {
+  database.write(request, caller, (state, _) => {
+    give_back(edit state, id.text)
+    http.empty(204)
+  })
+}
+
+// Ends the reservation of one of the source's people, if they have one.
+fn give_back(edit state: State, id: Str) {
+  key: Key = ("source", id)
+  person = error.found(state.people.get(key))
+  match person.stage {
+    :planned(wave, _) => fail refusals.already_in_wave(id, wave)
+    :moved(_, _) => fail refusals.has_moved(id)
+    :unplanned => {}
+  }
+
+  name = person.new_name else return
+  names.free_if_unused(edit state, name, key)
+  state.people.put(key, Person { ..person, new_name: none })
 }

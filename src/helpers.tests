@@ -77,6 +77,12 @@ pub fn pair_sample() {
   expect pair_up("eng", "developers").status() == 200 and pair_up("sales", "field").status() == 200
 }
 
+pub fn choose(id: Str, username: Str) -> Reply {
+  ada().put("/users/source/{id}/new-name", json.object().put("username", username).finish())
+}
+
+pub fn give_name_back(id: Str) -> Reply { ada().delete("/users/source/{id}/new-name") }
+
 pub fn plan_wave(name: Str, users: List<Text>) -> Reply {
   ada().post("/waves", json.object().put("name", name).put("users", users).finish())
 }

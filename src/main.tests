@@ -106,6 +106,7 @@ fn reach_everything(name: Str, segment: Str) {
     GET /proposals/@/@
     PUT /pairings/@ {"target":@}
     PUT /users/source/@/new-name {}
+    DELETE /users/source/@/new-name
     POST /waves {"name":@,"users":[@]}
     DELETE /waves/@/users/@
     DELETE /waves/@
@@ -159,6 +160,8 @@ fn set_up(name: Str) -> Customer {
     PUT /pairings/@-eng {"target":"@-dev","accept_gains":["target:@-prod"],"accept_losses":["source:@-wiki"],"keep":["source:@-ci"]}
     PUT /pairings/@-idle {"target":"@-dev"}
     PUT /users/source/@-1/new-name {"username":"@-new"}
+    PUT /users/source/@-3/new-name {"username":"@-spare"}
+    DELETE /users/source/@-3/new-name
     PUT /old-groups/@-idle/retirement
     POST /waves {"name":"@-trial","users":["@-2"]}
     POST /waves/@-trial/run

@@ -1,5 +1,6 @@
-// Usernames and aliases. A company's name has one owner for good, so whether it's in use, an alias
-// or retired only decides whether it still leads to them.
+// Usernames and aliases. A company's name has one owner for good, unless it's only reserved and is
+// given back. So whether it's in use, an alias or retired only decides whether it still leads to
+// them.
 import error
 import json { Json }
 import settings
@@ -30,12 +31,20 @@ pub fn is_free_for(state: State, company: Company, name: Str, person: Key) -> Bo
   held.owner == person
 }
 
-// Makes the name theirs for good, or fails if it has ever been someone else's.
+// Makes the name theirs, or fails if it's someone else's, even as a retired one.
 pub fn assign(edit state: State, company: Company, name: Str, person: Key) {
   if not is_free_for(state, company, name, person) { fail taken(company, name) }
   if not state.names.has((company.name, name)) {
     state.names.insert((company.name, name), Name { owner: person })
   }
+}
+
+// Frees the name that was reserved for them in the target. If they've moved under it before, it
+// stays theirs, like any other name that they've used.
+pub fn free_if_unused(edit state: State, name: Str, person: Key) {
+  key: Key = ("target", name)
+  if state.names.get(key)?.owner != person { panic("a reserved name isn't its owner's") }
+  if not state.was_moved_into(name) { state.names.remove(key) }
 }
 
 pub fn taken(company: Company, name: Str) -> error.Error {

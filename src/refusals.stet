@@ -50,3 +50,8 @@ expect filled(`{a} has {b}.`, Map.of_pairs([("a", `{b}`), ("b", "x")])) == `"{b}
 pub fn has_moved(id: Str) -> error.Error {
   conflict("user_has_moved", `{user} has already moved.`, [("user", id)])
 }
+
+pub fn already_in_wave(id: Str, wave: Str) -> error.Error {
+  about: List<(Text, Text)> = [("user", id), ("wave", wave)]
+  conflict("already_in_wave", `{user} is already in the wave {wave}.`, about)
+}

@@ -4,7 +4,20 @@ import ./state { Account, Decision, Key, Person, State, Wave, WaveStatus }
 import ./terms { Company, Label, Resource }
 
 pub fn names_keep_their_owners(before: State, after: State) -> Bool {
-  after.names.all_changes(before.names, (_, was, now) => was is none or now?.owner == was?.owner)
+  after.names.all_changes(before.names, (key, was, now) => {
+    owner = was?.owner else return true
+    now?.owner == owner or (now is none and is_given_back(before, after, key, owner))
+  })
+}
+
+// Whether it was their reservation, they're still here without one, and nobody has moved under it.
+fn is_given_back(before: State, after: State, name: Key, owner: Key) -> Bool {
+  name.0 == "target"
+    and owner.0 == "source"
+    and before.people.get(owner)?.new_name == name.1
+    and after.people.get(owner) is some(person)
+    and person.new_name is none
+    and after.reports.count_by(it => it.new_name, name.1) == 0
 }
 
 // An earlier release could store a longer name, which stays as it is.

@@ -1,7 +1,7 @@
 // These break each rule on purpose. The routes never do, so nothing else would notice a rule that
 // had been weakened.
 import server/saved_state
-import ./state { Decision, Equivalence, Group, Name, Pairing, Stamp }
+import ./state { Decision, Equivalence, Group, MoveReport, Name, Pairing, Stamp }
 
 const ann: Key = ("source", "1")
 const bo: Key = ("source", "2")
@@ -32,6 +32,55 @@ test "a name is never given to someone else" {
   expect broken_by(with_ann(), state => state.names.remove(("source", "ann"))) == rule
   expect broken_by(with_ann(), state => state.names.put(("target", "ann"), Name { owner: bo }))
     == ""
+}
+
+fn reserve_for_ann(edit state: State, name: Text?) {
+  expect state.people.update(ann, person => { person.new_name = name })
+}
+
+// The target's ann is reserved for her, and its annie was before that.
+fn with_reservation() -> State {
+  var state = with_ann()
+  for name in ["annie", "ann"] { state.names.insert(("target", name), Name { owner: ann }) }
+  reserve_for_ann(edit state, "ann")
+  state
+}
+
+fn give_back(edit state: State, name: Key) {
+  reserve_for_ann(edit state, none)
+  state.names.remove(name)
+}
+
+test "a name is only freed by giving back a reservation that was never used" {
+  rule = "a name is never given to someone else"
+  reserved: Key = ("target", "ann")
+  var before = with_reservation()
+  expect broken_by(before, state => give_back(edit state, reserved)) == ""
+  expect broken_by(before, state => give_back(edit state, ("target", "annie"))) == rule
+  expect broken_by(before, state => give_back(edit state, ("source", "ann"))) == rule
+
+  // It doesn't go straight to someone else, or go when she does or when she chooses another.
+  expect broken_by(before, state => {
+    give_back(edit state, reserved)
+    match each(0..4) {
+      0 => state.names.insert(reserved, Name { owner: bo })
+      1 => state.people.remove(ann)
+      2 => reserve_for_ann(edit state, "annie")
+      else => reserve_for_ann(edit state, "ann")
+    }
+  }) == rule
+
+  before.reports.insert(("first", "1"), MoveReport {
+    old_name: "ann",
+    new_name: "ann",
+    groups: [],
+    grants: [],
+    gains: [],
+    losses: [],
+    decided_by: none,
+  })
+
+  expect broken_by(before, state => give_back(edit state, reserved)) == rule
 }
 
 test "a person only takes a name that's theirs" {

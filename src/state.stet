@@ -298,11 +298,17 @@ pub data MoveReport {
 pub MoveReport is Json { skip covered_by }
 pub MoveReport is store.Row
 
+pub data ReportIndexes { new_name: store.Index<Text> }
+
+pub ReportIndexes is store.Indexes<(Text, Text), MoveReport> {
+  fn add_keys(edit self, _key: (Text, Text), report: MoveReport) { @new_name.add(report.new_name) }
+}
+
 pub type State {
   pub groups: store.Table<Key, Group, store.InMemory, GroupIndexes> = store.Table(),
   // By the company that they came from, and their id there.
   pub people: store.Table<Key, Person, store.InMemory, PersonIndexes> = store.Table(),
-  // Every username that a company has ever had.
+  // Every username that a company has ever had, and each reservation that hasn't been given back.
   pub names: store.Table<Key, Name, store.InMemory, NameIndexes> = store.Table(),
   // By the source's resource.
   pub equivalences: store.Table<Text, Equivalence, store.InMemory, EquivalenceIndexes> =
@@ -311,7 +317,7 @@ pub type State {
   pub pairings: store.Table<Text, Pairing, store.InMemory, PairingIndexes> = store.Table(),
   pub waves: store.Table<Text, Wave, store.InMemory, WaveIndexes> = store.Table(),
   // By wave and person's id, once the wave has moved. A row leaves out what's in `settled`.
-  pub reports: store.Table<(Text, Text), MoveReport> = store.Table(),
+  pub reports: store.Table<(Text, Text), MoveReport, store.InMemory, ReportIndexes> = store.Table(),
   // What pairings settled in a move, by wave, person's id and the name of a `records.Part`.
   pub settled: store.Table<(Text, Text, Text), Set<Resource>> = store.Table(),
   // By wave and source group, the pairings that covered its people, with the items that then
@@ -356,6 +362,12 @@ pub spec fn State.all_have_own_names(self) -> Bool {
 
 pub spec fn State.has_same_owners(self, other: State) -> Bool {
   every name: Key { @names.row(name)?.owner == other.names.row(name)?.owner }
+}
+
+// Whether a move has ever given someone this name in the target. Only the waves' records can say,
+// since removing a person ends their aliases and may leave no other sign.
+pub fn State.was_moved_into(self, name: Str) -> Bool {
+  @reports.count_by(it => it.new_name, name) > 0
 }
 
 pub spec fn State.has_member(self, company: Company, group: Str) -> Bool {

@@ -165,12 +165,7 @@ fn enlist(edit state: State, id: Str, wave: Str) {
       ("user", id),
     ])
 
-  if person.wave() is some(other) {
-    fail refusals.conflict("already_in_wave", `{user} is already in the wave {wave}.`, [
-      ("user", id),
-      ("wave", other),
-    ])
-  }
+  if person.wave() is some(other) { fail refusals.already_in_wave(id, other) }
 
   state.people.put(key, Person { ..person, stage: :planned(wave, Decision.blank()) })
   clashes.settle(edit state, key, chosen: none)
