@@ -37,6 +37,12 @@ fn owns_name(state: State, person: Key, account: Account) -> Bool {
   state.names.get((account.company.name, account.username))?.owner == person
 }
 
+pub fn planned_people_have_names(before: State, after: State) -> Bool {
+  after.people.all_changes(before.people, (_, _, now) => {
+    now?.stage is not some(:planned(_, _)) or now?.new_name is not none
+  })
+}
+
 pub fn aliases_stay_retired(before: State, after: State) -> Bool {
   after.people.all_changes(before.people, (key, was, _) => {
     was is not none or after.names.count_by(it => it.alias_of, key) == 0

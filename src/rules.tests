@@ -118,10 +118,22 @@ fn with_wave() -> State {
   state.waves.insert("first", Wave { planned: stamp })
   state.people.put(ann, Person {
     loaded: named(:source, "ann"),
+    new_name: "ann",
     stage: :planned("first", Decision.blank()),
   })
 
   state
+}
+
+test "everyone in a planned wave has a name reserved" {
+  rule = "everyone in a planned wave has a name reserved"
+  expect broken_by(with_wave(), state => give_back(edit state, ("target", "ann"))) == rule
+
+  var before = with_reservation()
+  before.waves.insert("first", Wave { planned: stamp })
+  expect broken_by(before, state => plan_ann(edit state, "first", Decision.blank())) == ""
+  give_back(edit before, ("target", "ann"))
+  expect broken_by(before, state => plan_ann(edit state, "first", Decision.blank())) == rule
 }
 
 fn plan_ann(edit state: State, wave: Str, decision: Decision) {

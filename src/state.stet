@@ -440,6 +440,10 @@ pub State is saved_state.Stored {
     kept_own_names = tx.keeps_rule("a person only takes a name that's theirs", names_are_own)
     proved require kept_own_names
 
+    are_reserved = rules.planned_people_have_names(before, after)
+    kept_reserved = tx.keeps_rule("everyone in a planned wave has a name reserved", are_reserved)
+    proved require kept_reserved
+
     tx.guard_rule("a new name has at most 200 bytes", rules.new_names_fit(before, after))
     tx.guard_rule("someone who comes back has no alias", rules.aliases_stay_retired(before, after))
 
