@@ -4,8 +4,8 @@
 import json { Json }
 import server/scenarios { day, move_clock, Reply }
 import ./helpers {
-  ada, equate, load, load_named, pair_up, plan_wave, put_pairing, refusal, rule_on, run_wave,
-  undo_wave, who_is, with_server,
+  ada, equate, give_name_back, load, load_named, pair_up, plan_wave, put_pairing, refusal, rule_on,
+  run_wave, undo_wave, who_is, with_server,
 }
 
 with scenarios
@@ -44,6 +44,7 @@ type Step =
   | pair_with(Team, Team, Policy)
   | unpair(Team)
   | choose_name(Who, Handle?)
+  | give_back(Who)
   | plan(List<Who>)
   | leave_out(Who)
   | decide(Who, Stance)
@@ -88,6 +89,7 @@ data Model {
   movers: Map<Text, Mover> = Map(),
   native: Text? = none,                      // The name of the target's one person.
   titles: Map<(Side, Text), Title> = Map(),  // Every name that has been given out.
+  moved_under: Set<Text> = Set(),            // The names that people have had after a move.
   today: Int = 0,
   waves: Int = 0,
   relied_on: Map<Text, List<Text>> = Map(),  // The resources that each moved wave swapped.
@@ -259,6 +261,7 @@ fn Model.apply(edit self, step: Step) {
       _ = @rulings.swap_remove("source:{team}")
     }
     :choose_name(who, handle) => @choose_name(who.name, handle.map(at => Text(handles[at])))
+    :give_back(who) => @give_back(who.name)
     :plan(people) => @plan(Set.of(people.map(who => "{who}")).keys())
     :leave_out(who) => @leave_out(who)
     :decide(who, stance) => @decide(who, stance)
@@ -470,6 +473,19 @@ fn Model.choose_name(edit self, id: Str, chosen: Text?) {
   }
 }
 
+fn Model.give_back(edit self, id: Str) {
+  mover = @movers.get(id)
+  is_given_back = is_done(give_name_back(id), [
+    ("404 not_found", mover is none),
+    ("409 already_in_wave", mover?.wave is not none and mover?.away is none),
+    ("409 user_has_moved", mover?.away is not none),
+  ])
+
+  if not is_given_back { return }
+  name = @movers[id].new_name.take() else return
+  if not @moved_under.has(name) { _ = @titles.swap_remove((:target, name)) }
+}
+
 fn Model.plan(edit self, ids: [Text]) {
   if ids.is_empty() {
     expect plan_wave("empty", ids).status() == 400
@@ -584,6 +600,7 @@ fn Model.move(edit self, who: Who) {
     settled = @settled(@movers[id])
     @movers[id].accepted_since = settled.may_gain + settled.may_lose
     @movers[id].away = @destination(@movers[id])
+    @moved_under.add(@movers[id].name_today().1)
   }
 }
 
@@ -666,6 +683,19 @@ fn Model.compare_pairings(self) {
   expect undecided.json_at("items") == "[{open.join(",")}]"
 }
 
+fn Model.compare_clashes(self) {
+  clashing = @movers.keys().sorted().filter(id => {
+    @movers[id].new_name is none and @is_taken(:target, @movers[id].name, id)
+  })
+
+  clashes = ada().get("/clashes")
+  expect clashes.int_at("items.size") == clashing.size
+  for at, id in clashing {
+    expect clashes.text_at("items.{at}.id") == id
+    expect clashes.text_at("items.{at}.suggestion") == @suggestion(id)
+  }
+}
+
 // The harm itself, whatever the rules about refusals say: no run of later edits leaves a moved
 // person with a difference that nobody accepted.
 fn Model.expect_only_accepted(self, mover: Mover, has: [Text]) {
@@ -684,6 +714,7 @@ fn Model.compare(self) {
     expect user.json_at("groups") == json.encode(holdings.groups).replace("{side}:", "")
     expect user.json_at("grants") == json.encode(distinct(holdings.own))
     expect json.parse(user.body).at("wave").opt_text() == mover.wave
+    expect json.parse(user.body).at("new_name").opt_text() == mover.new_name
     if mover.away is some(away) {
       expect user.json_at("not_in_source") == json.encode(without(@reach(away), @reach(mover.home)))
     } else {
@@ -694,6 +725,7 @@ fn Model.compare(self) {
   }
 
   @compare_pairings()
+  @compare_clashes()
   for wave, record in @records { expect ada().get("/waves/{wave}/users").body == record }
 
   old_groups = ada().get("/old-groups")
@@ -781,6 +813,35 @@ test "the server agrees with a plain model about loads of someone who has moved"
   }
 
   play(steps)
+}
+
+// These are all about p, and about one name that q or the target's person may want too.
+type NameStep =
+  | reserve
+  | reserve_another
+  | give_back
+  | move
+  | roll_back
+  | leave_and_return
+  | hire
+  | offer_to_q
+
+table steps_for(step: NameStep) -> List<Step> {
+  :reserve          => [:choose_name(:p, 4)]
+  :reserve_another  => [:choose_name(:p, 3)]
+  :give_back        => [:give_back(:p)]
+  :move             => [:decide(:p, accept_all), :move(:p)]
+  :roll_back        => [:roll_back(:p)]
+  :leave_and_return => [:dismiss(:p), :enroll(:p, 0, [], [])]
+  :hire             => [:hire(4)]
+  :offer_to_q       => [:choose_name(:q, 4)]
+}
+
+test "the server agrees with a plain model about giving back names" (story: [NameStep; 6]) {
+  set_time_limit(120s)
+  var steps: List<Step> = [:cancel(:p), :choose_name(:p, 4)]
+  for step in story { steps.extend(steps_for(step)) }
+  play(steps + [:choose_name(:p, 4), :give_back(:p), :hire(4)])
 }
 
 // One source group's grants, and its pairing.
@@ -941,10 +1002,30 @@ test "the server agrees with a plain model through long stories" {
     :unpair(:g),
   ]
 
+  // The name that p has moved under stays theirs, though they leave and come back. The one that was
+  // only reserved for r goes to the target's person.
+  giving_back: List<Step> = [
+    :give_back(:r),
+    :move(:p),
+    :give_back(:p),
+    :dismiss(:p),
+    :give_back(:p),
+    :enroll(:p, 0, [], []),
+    :choose_name(:p, none),
+    :give_back(:p),
+    :hire(3),
+    :roll_back(:r),
+    :choose_name(:r, 4),
+    :hire(4),
+    :give_back(:r),
+    :hire(4),
+    :hire(2),
+  ]
+
   play(
     each(
       retirement, later_edits, replanning, renaming, corrections, late_equivalences, revocations,
-      shared_losses,
+      shared_losses, giving_back,
     )
   )
 }
