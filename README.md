@@ -118,7 +118,7 @@ The numbers are those of NOTES.md's rules.
 | The account that's worked out for a move has just the person's own grants, what their new groups give, and what they or a covering pairing keep. A pairing adds no grant of what they'd have anyway, or of a loss that their own decision accepts | `by_pairing`, and that a wave's record is saved and read back as it was |
 | Moving a wave's people moves all of them and nobody else. It's refused just when one of them has a difference that isn't accepted | The refusal, before that, of a wave that's too large or has already run |
 | Moving them back gives each their old account. It's refused just when one would return to a retired group | The refusal, before that, of a wave that hasn't run or is already rolled back |
-| The gains and losses in a wave's preview are exactly the real ones, and someone is shown as blocked just when one of theirs isn't accepted. A pairing's preview has those that a wave would with that pairing made and nothing decided, among the resources that its two groups grant | Who is listed, and which pairings are proposed. That each page of a wave's preview starts with an empty cache of pairings, which nothing else edits |
+| The gains and losses in a wave's preview are exactly the real ones, and someone is shown as blocked just when one of theirs isn't accepted. A pairing's preview has those that a wave would with that pairing made and nothing decided, among the resources that its two groups grant | Who is listed, and which pairings are proposed |
 | Declaring an equivalence opens no new difference between a moved person's old account and their new one | That it's saved, and which are refused |
 | Loading a group marks its change as accepted for moved people only if it has `accept_for_moved`. Loading someone who was removed leaves them no alias | What a load saves of groups, and which loads are refused |
 | Once a load's users are saved, each has just the username, groups and direct grants that it listed. For a moved person that's their old account, so it's what a rollback gives | That nothing but a load takes from an old account |

@@ -391,10 +391,10 @@ fn list_users(
       }))
     }
 
-    var cache = covering.Cache()
+    var previewer = Previewer { state, cache: covering.Cache() }
     people = state.people.all_with_key(it => it.wave, name.text)
     Page.of(people.page(wanted.from, wanted.limit, ((_, id), person) => {
-      Preview { record, blocked_by } = preview(state, edit cache, person)
+      Preview { record, blocked_by } = previewer.preview(person)
       if wanted.blocked and blocked_by is none { return none }
       some(move_view(id, record, blocked_by))
     }))
@@ -403,27 +403,28 @@ fn list_users(
 
 data Preview { record: Record, blocked_by: Unaccepted? }
 
-fn preview(state: State, edit cache: covering.Cache, person: Person) -> Preview {
-  // An empty cache is true of any state, so this holds for each person on a page.
-  spec is_fresh = (old cache).is_true_of(state)
-  claim if is_fresh { cache.is_true_of(state) }
+// Previews moves in one state, and remembers its pairings from one person to the next. A proof
+// can't follow a cache through the store's `page`, so it's this type that keeps the cache current.
+type Previewer { state: read State, cache: covering.Cache }
+  claim @cache.is_true_of(@state)
+
+fn Previewer.preview(edit self, person: Person) -> Preview {
+  claim identical(@state, old @state)
 
   // What the administrator is shown is every difference that the move would make, and no other.
-  claim if is_fresh and person.stage is :planned(_, decided) {
+  claim if person.stage is :planned(_, decided) {
     every resource: Resource {
-      had = access.reaches(state, person.loaded, resource)
-      has = moves.would_reach(state, person.loaded, decided, resource)
+      had = access.reaches(@state, person.loaded, resource)
+      has = moves.would_reach(@state, person.loaded, decided, resource)
       result.record.report.gains.has(resource) == (has and not had)
         and result.record.report.losses.has(resource) == (had and not has)
     }
   }
 
-  claim if is_fresh {
-    (result.blocked_by is none) == moves.is_cleared(state, person)
-  }
+  claim (result.blocked_by is none) == moves.is_cleared(@state, person)
 
   :planned(_, decision) = person.stage else panic("someone in a planned wave has moved")
-  outlook = moves.outlook(state, edit cache, person, decision)
+  outlook = moves.outlook(@state, edit @cache, person, decision)
   (gains, losses) = (in_order(outlook.unaccepted.gains), in_order(outlook.unaccepted.losses))
   prove if gains.first() is some(resource) { outlook.unaccepted.gains.has(resource) }
   prove if losses.first() is some(resource) { outlook.unaccepted.losses.has(resource) }
