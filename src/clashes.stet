@@ -103,22 +103,46 @@ fn choose_name(caller: SignedIn<Text>, request: Request, id: PathName, choice: C
 
 fn give_back_name(caller: SignedIn<Text>, request: Request, id: PathName) -> Response {
   database.write(request, caller, (state, _) => {
-    give_back(edit state, id.text)
+    give_back(edit state, ("source", id.text))
     http.empty(204)
   })
 }
 
 // Ends the reservation of one of the source's people, if they have one.
-fn give_back(edit state: State, id: Str) {
-  key: Key = ("source", id)
+fn give_back(edit state: State, key: Key) {
+  // Rule 9. Nothing changes but their reservation, and who owns that name.
+  claim identical(state, State { ..old state, people: state.people, names: state.names })
+  claim state.people.differs_only_at((old state).people, key)
+  claim if fails { identical(state, old state) }
+  claim succeeds == ((old state).people.row(key)?.stage is some(:unplanned))
+  claim if succeeds and (old state).people.row(key) is some(was) {
+    identical(state.people.row(key), some(Person { ..was, new_name: none })) and every name: Key {
+      if name.0 == "target" and name.1 == was.new_name and not (old state).has_record_of(name.1) {
+        state.names.row(name) is none
+      } else {
+        state.names.row(name) == (old state).names.row(name)
+      }
+    }
+  }
+
+  // Everyone else still owns the names that they use, and the one that's reserved for them.
+  claim every other: Key {
+    if other != key
+        and (old state).people.row(other) is some(person)
+        and (old state).has_own_names(other, person) {
+      state.has_own_names(other, person)
+    }
+  }
+
   person = error.found(state.people.get(key))
   match person.stage {
-    :planned(wave, _) => fail refusals.already_in_wave(id, wave)
-    :moved(_, _) => fail refusals.has_moved(id)
+    :planned(wave, _) => fail refusals.already_in_wave(key.1, wave)
+    :moved(_, _) => fail refusals.has_moved(key.1)
     :unplanned => {}
   }
 
   name = person.new_name else return
+  if person.loaded.company != :source { panic("one of the source's people was loaded elsewhere") }
   names.free_if_unused(edit state, name, key)
   state.people.put(key, Person { ..person, new_name: none })
 }

@@ -69,6 +69,32 @@ pub spec fn names_stay_sound(before: State, after: State) -> Bool {
   }
 }
 
+// Rule 3, for a change that gives nothing back.
+pub spec fn owners_stay(before: State, after: State) -> Bool {
+  every name: Key {
+    if before.names.row(name) is some(held) { after.names.row(name)?.owner == held.owner }
+  }
+}
+
+// Rule 3: a name that's in a wave's record is never freed. So each move has to put its name there,
+// and the record has to keep it.
+pub spec fn moves_are_recorded(before: State, after: State) -> Bool {
+  every key: Key {
+    if after.people.row(key)?.stage is some(:moved(wave, account))
+        and before.people.row(key)?.stage is not some(:moved(_, _)) {
+      after.reports.row((wave, key.1))?.new_name == account.username
+    }
+  }
+}
+
+pub spec fn records_stay(before: State, after: State) -> Bool {
+  every key: (Text, Text) {
+    if before.reports.row(key) is some(report) {
+      after.reports.row(key)?.new_name == report.new_name
+    }
+  }
+}
+
 // Rule 4: each of a wave's people has moved if it has, and hasn't if it hasn't.
 pub spec fn waves_are_whole(state: State) -> Bool {
   every key: Key {

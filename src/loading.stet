@@ -210,6 +210,7 @@ spec fn are_as_listed(state: State, company: Company, entries: [UserEntry]) -> B
 // guarantees.
 spec fn is_safe_load(before: State, after: State) -> Bool {
   guarantees.names_stay_sound(before, after)
+    and guarantees.owners_stay(before, after)
     and every key: Key {
       if before.people.row(key) is some(was) {
         after.people.row(key) is some(now)

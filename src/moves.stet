@@ -1,6 +1,7 @@
 // Moving one person across, and back.
 import ./access { Difference }
 import ./covering { Covers, Settled }
+import ./guarantees
 import ./names
 import ./records { Record }
 import ./refusals
@@ -277,6 +278,7 @@ pub spec fn has_moved(before: State, after: State, key: Key) -> Bool {
     and now.new_name == was.new_name
     and account.company == :target
     and account.username == was.new_name
+    and after.owner_of(:target, account.username) == key
     and every resource: Resource {
       has = access.reaches(after, account, resource)
       is_accepted(before, was.loaded, decision, resource, has)
@@ -296,6 +298,11 @@ pub fn move_across(
   proved require cache.is_true_of(state)
   claim cache.is_true_of(state)
   claim if succeeds { has_moved(old state, state, key) }
+  claim if succeeds {
+    result.report.new_name == (old state).people.row(key)?.new_name
+  }
+
+  claim guarantees.owners_stay(old state, state)
 
   // Nothing else holds a move back, so long as the name that's reserved for them is theirs.
   claim if (old state).people.row(key) is some(was) and (old state).has_own_names(key, was) {

@@ -38,9 +38,11 @@ fn owns_name(state: State, person: Key, account: Account) -> Bool {
 }
 
 pub fn planned_people_have_names(before: State, after: State) -> Bool {
-  after.people.all_changes(before.people, (_, _, now) => {
-    now?.stage is not some(:planned(_, _)) or now?.new_name is not none
-  })
+  after.people.all_changes(before.people, (_, was, now) => lacks_name(was) or not lacks_name(now))
+}
+
+fn lacks_name(person: Person?) -> Bool {
+  person?.stage is some(:planned(_, _)) and person?.new_name is none
 }
 
 pub fn aliases_stay_retired(before: State, after: State) -> Bool {

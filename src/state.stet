@@ -364,9 +364,15 @@ pub spec fn State.has_same_owners(self, other: State) -> Bool {
   every name: Key { @names.row(name)?.owner == other.names.row(name)?.owner }
 }
 
+pub spec fn State.has_record_of(self, name: Str) -> Bool {
+  any key: (Text, Text) { @reports.row(key)?.new_name == name }
+}
+
 // Whether a move has ever given someone this name in the target. Only the waves' records can say,
 // since removing a person ends their aliases and may leave no other sign.
 pub fn State.was_moved_into(self, name: Str) -> Bool {
+  claim result == @has_record_of(name)
+
   @reports.count_by(it => it.new_name, name) > 0
 }
 
@@ -484,6 +490,8 @@ pub State is saved_state.Stored {
       proved require guarantees.moves_are_accepted(before, after)
       proved require guarantees.decisions_keep_their_meaning(before, after)
       proved require guarantees.names_stay_sound(before, after)
+      proved require guarantees.moves_are_recorded(before, after)
+      proved require guarantees.records_stay(before, after)
       proved require if guarantees.waves_are_whole(before) { guarantees.waves_are_whole(after) }
       proved require guarantees.nobody_leaves_a_moved_wave(before, after)
       proved require if guarantees.retired_groups_are_empty(before) {

@@ -99,12 +99,14 @@ fn plan(caller: SignedIn<Text>, request: Request, new: NewWave) -> Response {
 
 fn enlist_all(edit state: State, ids: [Label], wave: Str) {
   claim if succeeds { guarantees.names_stay_sound(old state, state) }
+  claim guarantees.owners_stay(old state, state)
   claim every key: Key {
     is_same_or_enlisted((old state).people.row(key), state.people.row(key), wave)
   }
 
   for id in ids {
     invariant guarantees.names_stay_sound(old state, state)
+    invariant guarantees.owners_stay(old state, state)
     invariant every key: Key {
       is_same_or_enlisted((old state).people.row(key), state.people.row(key), wave)
     }
@@ -248,6 +250,9 @@ fn move_all(edit state: State, wave: Str, alias_end: Moment) {
     }
   }
 
+  claim guarantees.owners_stay(old state, state), guarantees.records_stay(old state, state)
+  claim if succeeds { guarantees.moves_are_recorded(old state, state) }
+
   // It's refused only for a difference that isn't accepted.
   claim if (old state).all_have_own_names() {
     state.has_same_owners(old state)
@@ -262,6 +267,8 @@ fn move_all(edit state: State, wave: Str, alias_end: Moment) {
   people = state.people_in(wave)
   for at, key in people {
     invariant cache.is_true_of(state)
+    invariant guarantees.owners_stay(old state, state), guarantees.records_stay(old state, state)
+    invariant guarantees.moves_are_recorded(old state, state)
     invariant every other: Key {
       if people[..at].has(other) {
         moves.has_moved(old state, state, other)
@@ -328,6 +335,7 @@ fn move_all_back(edit state: State, wave: Str, alias_end: Moment) {
   }
 
   claim if succeeds { is_emptied(old state, state, wave) }
+  claim guarantees.owners_stay(old state, state)
 
   people = state.people_in(wave)
   for at, key in people {
@@ -335,6 +343,7 @@ fn move_all_back(edit state: State, wave: Str, alias_end: Moment) {
       is_released_if(people[..at].has(other), old state, state, other)
     }
 
+    invariant guarantees.owners_stay(old state, state)
     invariant if (old state).all_have_own_names() { state.has_same_owners(old state) }
     invariant every other in people[..at] {
       (old state).people.row(other) is some(person)
