@@ -114,6 +114,19 @@ fn revoke_from_wave(api: web.Client, ids: List<Text>) {
   check(back.at("resources").json() == "[]", "the rollback gave back what was revoked")
 }
 
+// The first 1,000 people have moved and come back. The next 1,000 are only planned for.
+fn give_back_names(api: web.Client) {
+  unused = List.filled_by(wave_size, at => "u{wave_size + at}")
+  send(api, "POST", "/waves", json.object().put("name", "off").put("users", unused).finish())
+  send(api, "DELETE", "/waves/off")
+  for at in 0..2 * wave_size { send(api, "DELETE", "/users/source/u{at}/new-name") }
+
+  used = fetch(api, "/directories/target/names/n999-2")
+  check(used.at("standing").text() == "alias", "a name that was used has been freed")
+  hired = List.filled_by(wave_size, at => user("n{wave_size + at}-2", []))
+  send(api, "POST", "/directories/target", batch("users", hired))
+}
+
 pub fn client() -> web.Client {
   url = settings.url("URL") else panic("URL isn't set")
   web.Client { site: web.site(url), auth: web.bearer_from_secret(token, url), timeout: 2m }
@@ -142,6 +155,7 @@ fn main() {
   send(api, "POST", "/waves/big/rollback")
   check(fetch(api, "/users/source/u999").at("username").text() == "n999", "the rollback is lost")
 
+  give_back_names(api)
   move_direct_grants(api)
   check(exec.stop(server, :term, 10s) is :exited(0), "the server didn't stop cleanly")
 }
