@@ -103,8 +103,8 @@ The numbers are those of NOTES.md's rules.
 **Proved of every route,** including any that's added later (`State.rules` and src/guarantees.stet):
 
 1. A move leaves a person's resources the same, apart from the gains and losses that their own stored decision accepts, or the pairings that cover them do. Each direct grant that it makes is of something that they had, and the account that it makes is never edited (rule 7). A pairing only accepts a gain that its target group gives, and never the loss of a direct grant, or of what they also have by a group whose own pairing doesn't accept it (rule 8). Everyone joins a wave with nothing decided, and a decision or a pairing is only made or replaced in the caller's own name. The compiler lets only their own routes fill in their lists. While either keeps or gives up a resource by the target's name, no other resource comes to go by that name.
-2. Everyone owns the name that they use, the one that they'd go back to and the one that's reserved for them, so no two people in a company share one. No new name has over 200 bytes.
-3. A name is never taken from its owner or given to someone else in that company, whether it's in use, an alias or retired.
+2. Everyone owns the name that they use, the one that they'd go back to and the one that's reserved for them, so no two people in a company share one. No new name has over 200 bytes. Everyone in a planned wave has one reserved (rule 10).
+3. A name is never taken from its owner or given to someone else in that company, whether it's in use, an alias or retired. The one exception is a name in the target that's reserved for one of the source's people, and that no wave's record has: it can be freed as they give up the reservation. Every move puts its name in its wave's record, where it stays, so a name that someone has moved under is never freed.
 4. A wave's people have all moved if it has, and none has if it hasn't or is rolled back. Short of being removed, nobody is dropped from a wave as it runs or sent back alone. A move and a rollback leave the old account as it is. In between, it keeps its name, and never gains a membership or a direct grant (rule 7).
 5. Nobody is in a retired group.
 6. Every route but `/healthz` needs its caller to sign in.
@@ -125,16 +125,17 @@ The numbers are those of NOTES.md's rules.
 | A load's revocations change only moved people's old accounts, and an entry with the same username and a subset of one is applied. The ids that they report are just those of the people who lost something | That the rest of the load doesn't then refuse that entry, and that the ids are sorted |
 | `not_in_source` is there just for a moved person, and has exactly the resources that they have and their old account doesn't give | Its order |
 | A lookup finds only a name's owner, and finds them just while they're here and either use the name or have it as an alias that hasn't ended | How spellings are matched, that a name that's left becomes an alias, and for how long |
-| A suggested name has at most 200 bytes. One that's suggested or newly reserved has never been anyone else's in either company | That a suggestion is the first such name, and that a free name isn't refused |
+| Giving back ends that person's reservation, and frees that name in the target unless someone has moved under it. It changes nothing else, and everyone else still owns their names (rule 9). It's refused just for an unknown person or one who's in a wave | Which refusal they get, and that they're listed in the clashes again |
+| A suggested name has at most 200 bytes. One that's suggested or newly reserved isn't anyone else's in either company, even as a retired name | That a suggestion is the first such name, and that a free name isn't refused |
 | An old group is called ready just when it has no member and isn't retired | The list's filter and pages |
 
-**Where all of the proofs stop.** They compare names by their stored spelling, so it's only tested that case and invisible characters can't disguise one. They take the store's word for how it keeps rows and indexes. They're about calls that return, so they don't rule out a panic or a time limit, which fails the request and saves nothing. That people own their names, waves are whole and retired groups are empty is proved of a new server and kept by every change. Nothing checks it of data that an earlier release saved.
+**Where all of the proofs stop.** They compare names by their stored spelling, so it's only tested that case and invisible characters can't disguise one. They take the store's word for how it keeps rows and indexes. They're about calls that return, so they don't rule out a panic or a time limit, which fails the request and saves nothing. That people own their names, moves are recorded, planned people have a reservation, waves are whole and retired groups are empty is proved of a new server and kept by every change. Nothing checks it of data that an earlier release saved.
 
 **Checked on every write,** by separate code that saves nothing if it fails (src/rules.stet). These two parts of rule 1 aren't proved:
 
 - The grants of a group that someone has moved out of or into only change if that's marked as accepted.
 - A wave records each equivalence that its moves rely on, and none of those is changed or withdrawn until it's rolled back.
 
-That code also checks the rows that a write changes for moves, decisions, pairings, names, whole waves and retired groups.
+That code also checks the rows that a write changes for moves, decisions, pairings, names, reservations, whole waves and retired groups.
 
 **Only tested:** everything else, including which tokens sign in. The tests compare the server with a plain model, which takes every kind of write and says for itself which should be refused, and why. They also crash the server during moves, race its requests, and run a merger of 20,000 people a side through the built program. Proposals are compared with a plain ranking, and a page of 200 has to come within 10 seconds when 2,000 target groups share 1,000 resources, or 100,000 share two. A wave of 1,000 people that only a pairing decides for has to run within 10 seconds. Two scripts are run by hand: slow/heaviest_wave.stet moves a wave that's at all of its limits, and needs about 3 GB of memory, and slow/widest_move.stet moves someone for whom pairings settle 400,000 resources, and needs about 2 GB.

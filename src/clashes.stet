@@ -42,7 +42,7 @@ fn list(_: SignedIn<Text>, request: Request, wanted: Wanted) -> Page<Clash> {
 fn suggest(state: State, person: Key, username: Str) -> Text {
   claim result.size <= 200
 
-  // It has never been anyone else's, in either company.
+  // It isn't anyone else's in either company, even as a retired name.
   claim every company: Company {
     if state.names.row((company.name, result)) is some(held) { held.owner == person }
   }
@@ -72,7 +72,7 @@ fn company_that_refuses(state: State, name: Str, person: Key) -> Company? {
 // Reserves a name in the target for one of the source's people. With none chosen, they keep the one
 // that's reserved already, or else get the suggestion.
 pub fn settle(edit state: State, key: Key, chosen: Text?) {
-  // A name that's newly reserved has never been anyone else's, in either company.
+  // A name that's newly reserved isn't anyone else's in either company, even as a retired one.
   claim if state.people.row(key)?.new_name is some(reserved)
       and (old state).people.row(key)?.new_name != reserved {
     every company: Company {
