@@ -102,10 +102,14 @@ The numbers are those of NOTES.md's rules.
 
 **Proved of every route,** including any that's added later (`State.rules` and src/guarantees.stet):
 
-1. A move leaves a person's resources the same, apart from the gains and losses that their own stored decision accepts, or the pairings that cover them do. Each direct grant that it makes is of something that they had, and the account that it makes is never edited (rule 7). A pairing only accepts a gain that its target group gives, and never the loss of a direct grant, or of what they also have by a group whose own pairing doesn't accept it (rule 8). Everyone joins a wave with nothing decided, and a decision or a pairing is only made or replaced in the caller's own name. The compiler lets only their own routes fill in their lists. While either keeps or gives up a resource by the target's name, no other resource comes to go by that name.
-2. Everyone owns the name that they use, the one that they'd go back to and the one that's reserved for them, so no two people in a company share one. No new name has over 200 bytes. Everyone in a planned wave has one reserved (rule 10).
-3. A name is never taken from its owner or given to someone else in that company, whether it's in use, an alias or retired. The one exception is a name in the target that's reserved for one of the source's people, and that no wave's record has: it can be freed as they give up the reservation. Every move puts its name in its wave's record, where it stays, so a name that someone has moved under is never freed.
-4. A wave's people have all moved if it has, and none has if it hasn't or is rolled back. Short of being removed, nobody is dropped from a wave as it runs or sent back alone. A move and a rollback leave the old account as it is. In between, it keeps its name, and never gains a membership or a direct grant (rule 7).
+1. A move leaves a person's resources the same, apart from the gains and losses that are accepted by their own decision, or by the pairings that cover them.
+   - Each direct grant that a move makes is of something that they had. The account that it makes is never edited (rule 7).
+   - A pairing only accepts a gain that its target group gives. It never takes away a direct grant. Nor does it take away what another of their groups gives, unless that group's pairing accepts the loss too (rule 8).
+   - Everyone joins a wave with nothing decided about them. A decision or a pairing is only made or replaced in the caller's own name, and the compiler lets no other route fill in its lists.
+   - While a person's decision or a pairing keeps or gives up a resource by the target's name, that name can't come to mean another resource.
+2. No two people in a company share a name. Everyone owns the name that they use, the one that they'd go back to and the one that's reserved for them. No new name has over 200 bytes. Everyone in a planned wave has one reserved (rule 10).
+3. A name is never taken from its owner or given to someone else in that company, whether it's in use, an alias or retired. The one exception is a reserved name that's given back, if nobody has ever moved under it.
+4. A wave's people move together and come back together. Nobody is dropped from a wave as it runs, unless they're removed altogether. A move and a rollback leave a person's old account as it is. In between, it keeps its name, and never gains a membership or a direct grant (rule 7).
 5. Nobody is in a retired group.
 6. Every route but `/healthz` needs its caller to sign in.
 
@@ -114,27 +118,33 @@ The numbers are those of NOTES.md's rules.
 | Proved | Only tested |
 |-|-|
 | Recording decisions stores just the four lists that were sent for each person named, and changes nobody else. The route hands it the request's own wave and decisions | Reading the JSON, and which decisions are refused |
-| Making a pairing stores just the target and the three lists that were sent, and changes nothing else. The check of its decision refuses it just when an item doesn't fit or is in two lists. `undecided` has exactly the gains that fit and aren't accepted, and the losses that fit and are neither accepted nor kept | Reading the JSON, the refusal of an unknown group, the lists' order, and the `?undecided=true` filter |
-| The account that's worked out for a move has just the person's own grants, what their new groups give, and what they or a covering pairing keep. A pairing adds no grant of what they'd have anyway, or of a loss that their own decision accepts | `by_pairing`, and that a wave's record is saved and read back as it was |
+| Making a pairing stores just the target and the three lists that were sent, and changes nothing else. Its decision is refused just when an item isn't that kind of difference between the two groups, or is in two lists. `undecided` has exactly the gains that aren't accepted, and the losses that are neither accepted nor kept | Reading the JSON, the refusal of an unknown group, the lists' order, and the `?undecided=true` filter |
+| After a move, a person has just these resources: those that they held directly, those that their groups' partners give (unless they stay out), and those that their own decision or a covering pairing keeps. A pairing adds no direct grant of what they'd have anyway, or of a loss that their own decision accepts | Which groups they join, that a direct grant stays one if a new group gives it too, `by_pairing`, and that a wave's record is saved and read back as it was |
 | Moving a wave's people moves all of them and nobody else. It's refused just when one of them has a difference that isn't accepted | The refusal, before that, of a wave that's too large or has already run |
 | Moving them back gives each their old account. It's refused just when one would return to a retired group | The refusal, before that, of a wave that hasn't run or is already rolled back |
-| The gains and losses in a wave's preview are exactly the real ones, and someone is shown as blocked just when one of theirs isn't accepted. A pairing's preview has those that a wave would with that pairing made and nothing decided, among the resources that its two groups grant | Who is listed, and which pairings are proposed |
+| The gains and losses in a wave's preview are exactly the real ones, and someone is shown as blocked just when one of theirs isn't accepted. A pairing's preview has those that a wave would with that pairing made and nothing decided, among the resources that its two groups grant | Who is listed, what `blocked_by` lists, and which pairings are proposed |
 | Declaring an equivalence opens no new difference between a moved person's old account and their new one | That it's saved, and which are refused |
-| Loading a group marks its change as accepted for moved people only if it has `accept_for_moved`. Loading someone who was removed leaves them no alias | What a load saves of groups, and which loads are refused |
+| A change to a group only counts as accepted for moved people if its load has `accept_for_moved`. Loading someone who was removed leaves them no alias | What a load saves of groups, and which loads are refused |
 | Once a load's users are saved, each has just the username, groups and direct grants that it listed. For a moved person that's their old account, so it's what a rollback gives | That nothing but a load takes from an old account |
-| A load's revocations change only moved people's old accounts, and an entry with the same username and a subset of one is applied. The ids that they report are just those of the people who lost something | That the rest of the load doesn't then refuse that entry, and that the ids are sorted |
+| Loading a moved person with the same username, and only some of their old groups and grants, takes the rest from their old account. Their account in the target stays as it is. `moved_users_changed` has just the people who lost something | That the rest of the load doesn't then refuse that person, and that the ids are sorted |
 | `not_in_source` is there just for a moved person, and has exactly the resources that they have and their old account doesn't give | Its order |
 | A lookup finds only a name's owner, and finds them just while they're here and either use the name or have it as an alias that hasn't ended | How spellings are matched, that a name that's left becomes an alias, and for how long |
 | Giving back ends that person's reservation, and frees that name in the target unless someone has moved under it. It changes nothing else, and everyone else still owns their names (rule 9). It's refused just for an unknown person or one who's in a wave | Which refusal they get, and that they're listed in the clashes again |
-| A suggested name has at most 200 bytes. One that's suggested or newly reserved isn't anyone else's in either company, even as a retired name | That a suggestion is the first such name, and that a free name isn't refused |
+| A suggested name has at most 200 bytes. One that's suggested or newly reserved isn't anyone else's in either company, even as a retired name | That a suggestion is the first such name, that the name that's reserved is the one that was chosen, and that a free name isn't refused |
 | An old group is called ready just when it has no member and isn't retired | The list's filter and pages |
 
-**Where all of the proofs stop.** They compare names by their stored spelling, so it's only tested that case and invisible characters can't disguise one. They take the store's word for how it keeps rows and indexes. They're about calls that return, so they don't rule out a panic or a time limit, which fails the request and saves nothing. That people own their names, moves are recorded, planned people have a reservation, waves are whole and retired groups are empty is proved of a new server and kept by every change. Nothing checks it of data that an earlier release saved.
+**Where all of the proofs stop.**
+
+- They match a decision to a resource by the name that it goes by now. Declaring or withdrawing its equivalence changes that name, and an earlier decision about it then stops counting. So a person's own decision is only proved to come first while the name stays the same. Otherwise a pairing can override it with no warning, which is a bug (see REVIEWS.md).
+- They compare usernames by their stored spelling, so it's only tested that case and invisible characters can't disguise one.
+- They don't rule out a panic or a time limit, which fails the request and saves nothing.
+- They trust the store to keep its rows and indexes.
+- They start from a new server, and show that each change keeps the rules. Nothing checks that an earlier release's data kept rules 2 to 5 and 10.
 
 **Checked on every write,** by separate code that saves nothing if it fails (src/rules.stet). These two parts of rule 1 aren't proved:
 
-- The grants of a group that someone has moved out of or into only change if that's marked as accepted.
-- A wave records each equivalence that its moves rely on, and none of those is changed or withdrawn until it's rolled back.
+- If a moved person joined a group, or has it in their old account, its grants only change with `accept_for_moved`.
+- A wave records each equivalence that its moves rely on, and none of those is changed or withdrawn until it's rolled back. Any other equivalence can be withdrawn, even one that a moved person's groups have come to rely on since.
 
 That code also checks the rows that a write changes for moves, decisions, pairings, names, reservations, whole waves and retired groups.
 
