@@ -40,3 +40,34 @@ These follow the rules as they're written, or nearly, but could hurt.
 - 100,000 people a side, and people with 200 groups of 1,000 grants each. The slowest request was a pairing's preview of 200 such people, at 14 seconds.
 
 An alias's expiry and an earlier release's data weren't tried.
+
+## 2027-01-07, of 4c363ff
+This one looked where the review above didn't, and found one small bug. The code hasn't changed since, so that review's bug and questions are still open. Everything below was seen in the built server, but for aliases' expiry, which was seen on a test's clock.
+
+### Bug: a username can have a blank character, and so pass for someone else's
+Start afresh, and send these. U+2800 is the blank braille pattern, which shows as nothing.
+
+    POST   /directories/target  {"users": [{"id": "t1", "username": "jsmith"}]}
+    DELETE /users/target/t1
+    POST   /directories/target  {"users": [{"id": "t2", "username": "jsmith\u2800"}]}
+
+**The right answer:** the last request gets 400, as it does with `jsmith\u200b`. NOTES.md has settled that a username may not have an invisible character, "since it would pass for another name", and the server's own refusal says "with nothing blank or invisible". This isn't a look-alike letter, which NOTES.md allows.
+
+**What it did:** it got 200, so t2 has what reads as t1's retired name.
+
+- If the source has `jsmith\u2800` and the target has jsmith, `GET /clashes` is empty and the wave runs. The target then lists two people who both read as jsmith.
+- `PUT /users/source/:id/new-name` takes such names too, and even `\u2800` alone.
+- A load also takes the format characters U+FFF9, U+FFFA and U+FFFB, and U+1D159, the null notehead.
+
+### For the owner to decide
+1. **Should a move carry an earlier release's invisible character into the target?** With the first release (00281f5), load `jsmith\u200b` into the source and jsmith into the target, and then upgrade. No clash is listed, and a wave gives them `jsmith\u200b` in the target, beside jsmith. NOTES.md says that such a name is kept, but here it's newly given out in the other company, where it couldn't be loaded or chosen.
+2. **Should running or rolling back a wave refuse a body?** Both ignore one, though a load refuses a field that it doesn't know. `POST /waves/w/rollback` with `{"users": ["s1"]}` gets 200 and moves everyone back, and their own decisions don't carry over to a new wave. `POST /waves/w/run` with `{"dry_run": true}` moves them.
+3. **Should the preview of a wave that has outgrown its limit be refused?** Plan 1,000 people who are each in the same 200 empty groups. Then give each group 1,000 resources of its own, and an exact partner. Running the wave gets 409 `wave_too_large` at once, but `GET /waves/w/users?blocked=true&limit=1` works for two minutes and gets 504. With 100 resources a group it takes 9 seconds. It isn't counted as a bug, since few directories are that large and the wave couldn't run anyway.
+
+### What else was tried, with nothing found
+- **Earlier releases' data.** 60 random histories, each begun on one of the five earlier releases and upgraded to this one, with 149 upgrades, 26,000 writes and 864 waves run in all. No upgrade changed a list, a record or a lookup. Moves matched their previews, rollbacks gave the old account, and no used name changed hands. The first release's reservations can be given back, its used names stay taken, and its decisions still hold back a new equivalence.
+- **Aliases' expiry** after a move, a rollback, giving back and a second move, across restarts and a change of `ALIAS_DAYS`.
+- **Two administrators at once.** 300 races of a run against widening its target group or withdrawing its equivalence, and 160 of a rollback against both a retirement and a revocation.
+- **Storage.** A limit on file size or memory refuses the load, and a kill then loses nothing that was saved. The data opens through a link, a write gets 503 once the folder is replaced, and a changed byte in the journal stops the server from starting.
+- **Slips in a request,** such as an empty id, a trailing slash, the id `s2/new-name`, nulls, and misspelled or repeated fields.
+- **Pairings' work that a wave's limit doesn't count:** 200 groups that share one partner and each accept 1,000 gains, and long lists that no longer fit. The slowest run took 17 seconds.
