@@ -2,8 +2,9 @@ import json
 import tasks
 import server/scenarios { kill, start }
 import ./helpers {
-  ada, administrator, decide_for_eng, load, pair_inexactly, pair_up, plan_wave, put_pairing,
-  refusal, resources, rule_on, run_wave, undo_wave, with_server,
+  ada, administrator, decide_for_eng, equate, keep_for_eng, load, pair_inexactly, pair_up,
+  plan_wave, put_pairing, refusal, resources, rule_on, run_wave, undo_wave, with_server,
+  with_wiki_at_stake,
 }
 
 with scenarios
@@ -81,6 +82,63 @@ test "a person's own decision comes first, and staying out leaves them uncovered
     own = `{"user":"s1","accept_losses":["source:ci"],"keep":["source:wiki"]}`
     expect rule_on("first", own).status() == 204 and run_wave("first").status() == 200
     expect direct_grants("s1") == `["source:wiki"]` and shares(0) == ["eng target:prod"]
+  })
+}
+
+// The first person of the wave "first" is blocked by this loss alone, and no pairing settles it.
+fn expect_blocked_by_loss_of(resource: Str) {
+  expect shown(0, "grants") == "[]" and shares(0) is none
+  expect shown(0, "blocked_by") == `{"gains":[],"losses":["@"]}`.replace("@", resource)
+  expect refusal(run_wave("first")) == "409 loss_not_accepted"
+}
+
+test "a pairing doesn't keep what a person's own decision gives up by another name" {
+  with_wiki_at_stake(() => {
+    expect plan_wave("first", ["s1", "s2"]).status() == 201
+    expect rule_on("first", `{"user":"s1","accept_losses":["source:wiki"]}`).status() == 204
+    expect equate("wiki", "docs").status() == 204
+    keep_for_eng("target:docs")
+    expect_blocked_by_loss_of("target:docs")
+    expect shown(1, "grants") == `["target:docs"]`
+    expect ada().get("/waves/first/users?blocked=true").int_at("items.size") == 1
+    expect ada().get("/directories/source/users").int_at("items.size") == 2
+
+    expect rule_on("first", `{"user":"s1","accept_losses":["target:docs"]}`).status() == 204
+    expect run_wave("first").status() == 200
+    expect resources("s1") == "[]" and resources("s2") == `["target:docs"]`
+  })
+}
+
+test "a pairing doesn't give up what a person's own decision keeps by another name" {
+  with_wiki_at_stake(() => {
+    expect plan_wave("first", ["s1"]).status() == 201
+    expect rule_on("first", `{"user":"s1","keep":["source:wiki"]}`).status() == 204
+    expect equate("wiki", "docs").status() == 204
+    expect put_pairing("eng", `{"target":"dev","accept_losses":["target:docs"]}`).status() == 200
+    expect_blocked_by_loss_of("target:docs")
+
+    expect ada().delete("/equivalences/wiki").status() == 204
+    expect ada().get("/waves/first/users?blocked=true").json_at("items") == "[]"
+    expect run_wave("first").status() == 200 and direct_grants("s1") == `["source:wiki"]`
+  })
+}
+
+test "a person's own decision still comes first after a withdrawal, a crash and a new name" {
+  with_wiki_at_stake(() => {
+    keep_for_eng("source:wiki")
+    expect equate("wiki", "docs").status() == 204 and plan_wave("first", ["s1"]).status() == 201
+    expect rule_on("first", `{"user":"s1","accept_losses":["target:docs"]}`).status() == 204
+    expect administrator(each("ada", "max")).delete("/equivalences/wiki").status() == 204
+    kill()
+    start([])
+    expect_blocked_by_loss_of("source:wiki")
+
+    expect equate("wiki", "notes").status() == 204
+    keep_for_eng("target:notes")
+    expect_blocked_by_loss_of("target:notes")
+
+    expect rule_on("first", `{"user":"s1"}`).status() == 204 and run_wave("first").status() == 200
+    expect direct_grants("s1") == `["target:notes"]`
   })
 }
 

@@ -132,3 +132,26 @@ pub fn decide_for_eng() {
 
   expect put_pairing("eng", body).status() == 200
 }
+
+// s1 (jsmith) and s2 (mlee) have the wiki through eng, whose partner dev grants nothing. Nothing is
+// decided, and the target's docs and notes have no equivalents.
+pub fn with_wiki_at_stake(scene: fn()) {
+  source = `
+    {"groups":[{"name":"eng","grants":["wiki"]}],
+     "users":[{"id":"s1","username":"jsmith","groups":["eng"]},
+       {"id":"s2","username":"mlee","groups":["eng"]}]}
+    `
+
+  target = `{"groups":[{"name":"dev","grants":[]},{"name":"writers","grants":["docs","notes"]}]}`
+  with_server(() => {
+    expect load("source", source).status() == 200 and load("target", target).status() == 200
+    expect pair_up("eng", "dev").status() == 200
+    scene()
+  })
+}
+
+// Has eng's pairing with dev keep this resource, and decide nothing else.
+pub fn keep_for_eng(resource: Text) {
+  body = json.object().put("target", "dev").put("keep", [resource]).finish()
+  expect put_pairing("eng", body).status() == 200
+}
