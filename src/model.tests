@@ -1,6 +1,7 @@
 // Takes generated steps on the real server and on a plain model, which is written from the spec and
 // calls none of the server's code. There are few of each thing, so that the steps run into each
 // other.
+import arrays
 import json { Json }
 import server/scenarios { day, move_clock, Reply }
 import ./helpers {
@@ -23,6 +24,7 @@ data Stance {
   accepts_losses: Bool = false,
   keeps: Bool = false,
   stays_out_of: Team? = none,
+  passes_over: Thing? = none,  // It neither keeps nor gives up this one of the source's things.
 }
 
 type Fate = undecided | lost | kept | lost_and_kept
@@ -64,6 +66,8 @@ data Ruling {
   may_lose: List<Text> = [],
   keeps: List<Text> = [],
   shuns: Text? = none,
+  // For a person's own, the source's things that it keeps or gives up, whatever it calls them.
+  is_about: List<Text> = [],
 }
 
 data Mover {
@@ -101,8 +105,11 @@ fn Model.held(self, holdings: Holdings) -> List<Text> {
 }
 
 fn Model.reach(self, holdings: Holdings) -> List<Text> {
-  distinct(@held(holdings).map(resource => Text(@same_as.get(resource) else resource)))
+  distinct(@held(holdings).map(resource => @name_of(resource)))
 }
+
+// What a resource is called now.
+fn Model.name_of(self, resource: Str) -> Text { @same_as.get(resource) else resource }
 
 fn distinct(items: [Text]) -> List<Text> { Set.of(items).keys().sorted() }
 
@@ -135,7 +142,8 @@ fn Model.ruling_for(self, mover: Mover, group: Text) -> Ruling {
 // What their pairings settle, of what their own decision doesn't.
 fn Model.settled(self, mover: Mover) -> Ruling {
   groups = mover.home.groups
-  otherwise_lost = without(@losses_alone(mover), mover.ruling.may_lose)
+  spoken_for = mover.ruling.is_about.map(thing => @name_of(thing))
+  otherwise_lost = without(@losses_alone(mover), spoken_for)
   keeps = among(otherwise_lost, groups.flat_map(group => @ruling_for(mover, group).keeps))
   Ruling {
     may_gain: among(
@@ -417,7 +425,7 @@ fn Model.pair_with(edit self, old_one: Team, new_one: Team, policy: Policy) {
   (gains, losses) = (@only_in(target, source), @only_in(source, target))
   var ruling = Ruling {}
   for at, thing in Thing.all {
-    resource = Text(@same_as.get("source:{thing}") else "source:{thing}")
+    resource = @name_of("source:{thing}")
     if policy.gained[at] { ruling.may_gain.push("target:{thing}") }
     if policy.fates[at] is :lost | :lost_and_kept { ruling.may_lose.push(resource) }
     if policy.fates[at] is :kept | :lost_and_kept { ruling.keeps.push(resource) }
@@ -545,9 +553,13 @@ fn Model.decide(edit self, who: Who, stance: Stance) {
   wave = @wave_for(who) else return
   shuns = stance.stays_out_of.map(team => "target:{team}")
   var mover = Mover { ..@movers[who.name], ruling: Ruling { shuns } }
-  if stance.keeps { mover.ruling.keeps = @losses_alone(mover) }
+  things = Thing.all.filter(thing => thing != stance.passes_over).map(thing => "source:{thing}")
+  names = things.map(thing => @name_of(thing))
+  if stance.keeps { mover.ruling.keeps = among(@losses_alone(mover), names) }
   if stance.accepts_gains { mover.ruling.may_gain = @gains(mover) }
-  if stance.accepts_losses { mover.ruling.may_lose = @losses_alone(mover) }
+  if stance.accepts_losses { mover.ruling.may_lose = among(@losses_alone(mover), names) }
+  mover.ruling.is_about =
+    things.filter(thing => (mover.ruling.keeps + mover.ruling.may_lose).has(@name_of(thing)))
 
   decision = json.object()
     .put("user", who.name)
@@ -862,6 +874,42 @@ test "the server agrees with a plain model about pairings' decisions" (
   }
 
   play(steps + [:decide(:q, stance)] + later)
+}
+
+// One of the source's things loses any equivalent that it has, and may get another.
+data Renaming { thing: Thing, equivalent: Thing? }
+
+fn Renaming.steps(self) -> List<Step> {
+  var steps: List<Step> = [:withdraw(@thing)]
+  if @equivalent is some(other) { steps.push(:equate(@thing, other)) }
+  steps
+}
+
+// p would lose all three things, and has a decision of their own. Their pairing decides by the
+// names that the things end up with. q, who has no decision, is in the same group.
+test "the server agrees with a plain model about decisions whose resources change names" (
+  earlier: Renaming,
+  keeps: Bool,
+  passes_over: Thing?,
+  later: [Renaming; 3],
+  pairing_keeps: [Bool; 3],
+) {
+  set_time_limit(120s)
+  var steps: List<Step> = [
+    :cancel(:p),
+    :cancel(:q),
+    :grant(:source, :g, [:a, :b, :c], false),
+    :grant(:target, :g, [], false),
+    :grant(:target, :h, [:a, :b, :c], false),
+    :enroll(:p, 0, [:g], []),
+    :enroll(:q, 1, [:g], []),
+  ]
+
+  steps.extend(earlier.steps())
+  steps.push(:decide(:p, Stance { keeps, accepts_losses: not keeps, passes_over }))
+  for renaming in later { steps.extend(renaming.steps()) }
+  fates = arrays.map(pairing_keeps, is_kept => if is_kept { Fate.kept } else { Fate.lost })
+  play(steps + [:pair_with(:g, :g, Policy { gained: [false; 3], fates })])
 }
 
 // Generated steps seldom line up like these.
