@@ -17,6 +17,7 @@ These are the readings that the program takes, until the owner says otherwise.
 8. A pairing's decision never reaches anyone that it doesn't *cover*, never accepts a gain that its target group doesn't give, and never takes away what another of my groups gives me. It covers those who are in its source group when their wave runs, unless they stay out of its target group.
 9. Giving back a name changes nobody's username, groups or resources, and nobody else's reservation.
 10. Everyone in a planned wave has a name reserved for them.
+11. No pairing keeps for me what my own decision gives up, or gives up what it keeps, whatever that resource is now called.
 
 ## Settled questions
 SPEC.md is a short brief. The owner has decided on these readings of it.
@@ -51,6 +52,7 @@ SPEC.md is a short brief. The owner has decided on these readings of it.
 - A pairing's gain *fits* if its target group grants it and its source group doesn't. A loss or a resource to keep fits if it's the other way around. A decision is refused if an item doesn't fit or is in two lists. Later changes leave its lists as they are, but an item counts only while it fits.
 - A gain is accepted if any pairing that covers the person accepts it. What they'd otherwise lose becomes a direct grant if any of those keeps it. Failing that, its loss is accepted only if each of their source groups that grants it has a pairing that covers them and accepts the loss.
 - A person's own decision comes before a pairing's, and is allowed or refused as though no pairing had one.
+- While a resource goes by another name than the one that a person's own decision keeps it or gives it up by, neither that decision nor a pairing settles its loss. If they'd lose it, they're blocked until the decision is replaced or the name comes back. Only a withdrawal that was made under an earlier release goes unnoticed.
 - A pairing's preview shows the gains and losses that a wave would, with that pairing made and nothing decided for any person or pairing, among the resources that either of its two groups grants.
 - A person is in one wave at a time. A wave runs once, and can be rolled back at any time and in any order. It then stays as a record, and its people need a new wave. Their own decisions don't carry over.
 - A person's decision replaces the last one about them, and is refused if any of it doesn't apply to the move as it stands. A resource that's revoked before the wave runs isn't kept.

@@ -66,6 +66,15 @@ pub fn merged(state: State, resource: Resource) -> Resource {
   resource
 }
 
+// What a resource goes by now, given what an earlier decision called it.
+pub fn current_name(state: State, named: Resource) -> Resource {
+  if named.company == :target and state.withdrawn.get(named.name) is some(name) {
+    return merged(state, Resource { company: :source, name })
+  }
+
+  merged(state, named)
+}
+
 pub data Difference { gains: Set<Resource>, losses: Set<Resource> }
 
 pub fn difference(had: Set<Resource>, has: Set<Resource>) -> Difference {

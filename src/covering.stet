@@ -151,7 +151,7 @@ pub data Settled {
   kept: Set<Resource> = Set(),
 }
 
-// `open` is the difference that the person's own decision leaves unaccepted.
+// `open` is the difference that the person's own decision leaves to their pairings.
 pub fn settle(state: State, account: Account, covers: Covers, open: Difference) -> Settled {
   // Whatever the pairings say, they settle nothing but what was open.
   claim every resource: Resource {

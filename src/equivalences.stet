@@ -63,6 +63,7 @@ fn declare(edit state: State, pair: Pair, administrator: Str) {
   require_resource(state, :source, pair.source)
   require_resource(state, :target, pair.target)
   require_undecided(state, pair.target)
+  state.withdrawn.remove(pair.target)
   state.equivalences.insert(pair.source, Equivalence {
     target: pair.target,
     declared_by: administrator,
@@ -123,7 +124,7 @@ fn require_undecided(state: State, target: Label) {
 
 fn withdraw(caller: SignedIn<Text>, request: Request, source: PathName) -> Response {
   database.write(request, caller, (state, _) => {
-    if not state.equivalences.has(source.text) { fail error.not_found() }
+    equivalence = error.found(state.equivalences.get(source.text))
 
     // Without it, those moves would have made a gain and a loss that nobody accepted.
     if state.waves.all_with_key(it => it.relies_on, source.text).limit(1).keys().first()
@@ -136,6 +137,7 @@ fn withdraw(caller: SignedIn<Text>, request: Request, source: PathName) -> Respo
     }
 
     state.equivalences.remove(source.text)
+    state.withdrawn.insert(equivalence.target, source.text)
     http.empty(204)
   })
 }

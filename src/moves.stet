@@ -28,7 +28,24 @@ pub spec fn would_reach(
   would_reach_alone(state, account, decision, resource)
     or (access.reaches(state, account, resource)
       and covering.any_decides(state, account, decision, :keep, resource)
-      and not decision.accepted_losses.has(resource))
+      and not decision.accepted_losses.has(resource)
+      and not is_spoken_for(state, decision, resource))
+}
+
+// Whether their own decision keeps this resource or gives it up, whatever it was called then.
+pub spec fn is_spoken_for(state: State, decision: Decision, resource: Resource) -> Bool {
+  any named: Resource {
+    decision.is_about(named) and access.current_name(state, named) == resource
+  }
+}
+
+fn spoken_for(state: State, decision: Decision) -> Set<Resource> {
+  claim every resource: Resource {
+    result.has(resource) == is_spoken_for(state, decision, resource)
+  }
+
+  named = decision.kept.union(decision.accepted_losses)
+  Set.of(named.keys().map(resource => access.current_name(state, resource)))
 }
 
 // What they'd have if no pairing had a decision.
@@ -48,7 +65,7 @@ pub spec fn would_reach_alone(
 }
 
 // Whether it's no change for them to have this resource, or not to, or is one that's been accepted.
-// No pairing can accept the loss of a direct grant.
+// No pairing can accept the loss of a direct grant, or of what their own decision is about.
 pub spec fn is_accepted(
   state: State,
   account: Account,
@@ -61,6 +78,7 @@ pub spec fn is_accepted(
       or covering.any_decides(state, account, decision, :accept_gain, resource)
     (true, false) => decision.accepted_losses.has(resource)
       or (not access.holds(state, account, resource)
+        and not is_spoken_for(state, decision, resource)
         and covering.any_decides(state, account, decision, :accept_loss, resource)
         and covering.all_give_up(state, account, decision, resource))
     else => true
@@ -115,7 +133,14 @@ pub fn outlook(
 
   var move = outlook_alone(state, person, decision)
   covers = cache.covers(state, person.loaded, decision)
-  settled = covering.settle(state, person.loaded, covers, move.unaccepted)
+
+  // A decision only counts by the name that it used. By any other, the loss stays unaccepted.
+  open = Difference {
+    gains: move.unaccepted.gains,
+    losses: move.unaccepted.losses.difference(spoken_for(state, decision)),
+  }
+
+  settled = covering.settle(state, person.loaded, covers, open)
   prove if is_fresh {
     covering.are_covers_of(covers, state, person.loaded, decision)
   }

@@ -47,6 +47,11 @@ pub Decision is Equal
 
 pub fn Decision.blank() -> Decision { Decision {} }
 
+// Whether it keeps or gives up a resource by this name.
+pub spec fn Decision.is_about(self, resource: Resource) -> Bool {
+  @kept.has(resource) or @accepted_losses.has(resource)
+}
+
 // package.stet lets only the route for decisions call this.
 pub fn Decision.of(
   by: Str,
@@ -87,8 +92,7 @@ pub fn Person.wave(self) -> Str? {
 
 // Whether they have yet to move, and are to keep this resource or may lose it.
 pub spec fn Person.has_decision_about(self, resource: Resource) -> Bool {
-  @stage is :planned(_, decision)
-    and (decision.kept.has(resource) or decision.accepted_losses.has(resource))
+  @stage is :planned(_, decision) and decision.is_about(resource)
 }
 
 // The account that they use today.
@@ -313,6 +317,9 @@ pub type State {
   // By the source's resource.
   pub equivalences: store.Table<Text, Equivalence, store.InMemory, EquivalenceIndexes> =
     store.Table(),
+  // By the target's resource, the source's one that went by its name until their equivalence was
+  // withdrawn. The row stays until it has an equivalent again, which no decision about it outlasts.
+  pub withdrawn: store.Table<Text, Label> = store.Table(),
   // By the source's group.
   pub pairings: store.Table<Text, Pairing, store.InMemory, PairingIndexes> = store.Table(),
   pub waves: store.Table<Text, Wave, store.InMemory, WaveIndexes> = store.Table(),
@@ -431,6 +438,7 @@ pub State is saved_state.Stored {
       people: _,
       names: _,
       equivalences: _,
+      withdrawn: _,
       pairings: _,
       waves: _,
       reports: _,
