@@ -1,6 +1,9 @@
 import tasks
 import server/scenarios
-import ./helpers { ada, load, load_sample, pair_sample, plan_wave, refusal, run_wave, with_server }
+import ./helpers {
+  ada, keep_for_eng, load, load_sample, pair_sample, plan_wave, refusal, run_wave, undo_wave,
+  with_server, with_wiki_at_stake,
+}
 
 with scenarios
 
@@ -59,6 +62,22 @@ test "when two waves want one person at once, only one gets them" {
     statuses =
       simulate(only: [], () => tasks.map_index(2, at => plan_wave("w{at}", ["s1"]).status()))
     expect statuses.sorted() == [201, 409]
+  })
+}
+
+test "a wave isn't run, canceled or rolled back by a request that asks for less than that" {
+  with_wiki_at_stake(() => {
+    keep_for_eng("source:wiki")
+    expect plan_wave("w", ["s1", "s2"]).status() == 201
+    expect ada().post("/waves/w/run", `{"dry_run": true}`).status() == 400
+    expect ada().call("DELETE", "/waves/w", `{"users": ["s1"]}`).status() == 400
+    wave = ada().get("/waves/w")
+    expect wave.text_at("status") == "planned" and wave.int_at("users") == 2
+
+    expect ada().post("/waves/w/run", `{}`).status() == 200
+    expect ada().post("/waves/w/rollback", `{"users": ["s1"]}`).status() == 400
+    expect ada().get("/directories/target/users").int_at("items.size") == 2
+    expect undo_wave("w").status() == 200
   })
 }
 
