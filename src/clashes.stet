@@ -91,7 +91,7 @@ pub fn settle(edit state: State, key: Key, chosen: Text?) {
   state.people.put(key, person)
 }
 
-data Choice is Json { username: Username? = none }
+pub data Choice is Json { username: Username? = none }
 
 fn choose_name(caller: SignedIn<Text>, request: Request, id: PathName, choice: Choice) -> Response {
   key: Key = ("source", id.text)

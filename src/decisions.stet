@@ -24,7 +24,7 @@ data Entry {
   stay_out_of: List<Label> = [],
 }
 
-data Decided is Json { decisions: List<Entry> }
+pub data Decided is Json { decisions: List<Entry> }
 
 fn decide_all(
   caller: SignedIn<Text>,

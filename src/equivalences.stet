@@ -28,7 +28,7 @@ fn list(_: SignedIn<Text>, request: Request, wanted: Wanted) -> Page<Equivalence
 
 data Pair { source: Label, target: Label }
 type Pairs = List<Pair> where it.size <= 5_000, "may have at most 5,000 pairs"
-data Declared is Json { pairs: Pairs }
+pub data Declared is Json { pairs: Pairs }
 
 fn declare_all(caller: SignedIn<Text>, request: Request, declared: Declared) -> Response {
   database.write(request, caller, (state, tx) => {

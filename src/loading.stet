@@ -26,7 +26,7 @@ data UserEntry { id: Label, username: Username, groups: Memberships = [], grants
 type GroupEntries = List<GroupEntry> where it.size <= 2_000, "may have at most 2,000 groups"
 type UserEntries = List<UserEntry> where it.size <= 2_000, "may have at most 2,000 users"
 
-data Batch is Json { groups: GroupEntries = [], users: UserEntries = [] }
+pub data Batch is Json { groups: GroupEntries = [], users: UserEntries = [] }
 
 // `groups` and `users` are how many have been loaded for the company so far.
 data Loaded is Json { groups: Int, users: Int, moved_users_changed: List<Label>? }

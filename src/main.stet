@@ -7,6 +7,7 @@ import server/auth
 import server/config
 import server/http
 import server/saved_state
+import ./bodies { NoBody }
 import ./clashes
 import ./decisions
 import ./directories
@@ -17,8 +18,19 @@ import ./pairings
 import ./proposals
 import ./refusals
 import ./retirement
-import ./state { database }
+import ./state { database, State }
 import ./waves
+
+// No write ignores a body. It either takes one of these, or has refused any but an empty one.
+claim before saved_state.Database<State>.write(_, _, _, _) inside http.run_route {
+  http.has_read<NoBody> called
+    or http.has_read<loading.Batch> called
+    or http.has_read<equivalences.Declared> called
+    or http.has_read<pairings.Chosen> called
+    or http.has_read<clashes.Choice> called
+    or http.has_read<waves.NewWave> called
+    or http.has_read<decisions.Decided> called
+}
 
 fn add_routes(edit router: http.Router<Text>) {
   // Rule 6. Only an administrator can sign in.

@@ -4,7 +4,7 @@ import json
 import tasks
 import server/access_test { Customer }
 import server/request_search
-import server/scenarios { anonymous, Reply }
+import server/scenarios { anonymous, BodyType, Reply }
 import ./helpers {
   ada, administrator, load, load_named, move_sample, pair_sample, plan_wave, resources, rule_on,
   run_wave, undo_wave, who_is, with_server,
@@ -93,38 +93,38 @@ test "someone who has left can be removed, whatever their id" {
   })
 }
 
-// Gives one name to a person, two groups, two resources and a wave, and calls each route that has a
-// name in its path.
-fn reach_everything(name: Str, segment: Str) {
-  script = `
-    POST /directories/source {"groups":[{"name":@,"grants":[@]}]}
-    POST /directories/source {"users":[{"id":@,"username":@,"groups":[@]}]}
-    POST /directories/target {"groups":[{"name":@,"grants":[@]}]}
-    POST /equivalences {"pairs":[{"source":@,"target":@}]}
-    GET /users/source/@
-    GET /directories/source/names/@
-    GET /proposals/@/@
-    PUT /pairings/@ {"target":@}
-    PUT /users/source/@/new-name {}
-    DELETE /users/source/@/new-name
-    POST /waves {"name":@,"users":[@]}
-    DELETE /waves/@/users/@
-    DELETE /waves/@
-    POST /waves {"name":@,"users":[@]}
-    GET /waves/@
-    GET /waves/@/users
-    POST /waves/@/decisions {"decisions":[{"user":@}]}
-    POST /waves/@/run
-    PUT /old-groups/@/retirement
-    DELETE /old-groups/@/retirement
-    POST /waves/@/rollback
-    DELETE /equivalences/@
-    DELETE /pairings/@
-    DELETE /users/source/@
-    `
+// Gives one name to a person, two groups, two resources and a wave, and calls each write, and each
+// read that has a name in its path.
+const tour = `
+  POST /directories/source {"groups":[{"name":@,"grants":[@]}]}
+  POST /directories/source {"users":[{"id":@,"username":@,"groups":[@]}]}
+  POST /directories/target {"groups":[{"name":@,"grants":[@]}]}
+  POST /equivalences {"pairs":[{"source":@,"target":@}]}
+  GET /users/source/@
+  GET /directories/source/names/@
+  GET /proposals/@/@
+  PUT /pairings/@ {"target":@}
+  PUT /users/source/@/new-name {}
+  DELETE /users/source/@/new-name
+  POST /waves {"name":@,"users":[@]}
+  DELETE /waves/@/users/@
+  DELETE /waves/@
+  POST /waves {"name":@,"users":[@]}
+  GET /waves/@
+  GET /waves/@/users
+  POST /waves/@/decisions {"decisions":[{"user":@}]}
+  POST /waves/@/run
+  PUT /old-groups/@/retirement
+  DELETE /old-groups/@/retirement
+  POST /waves/@/rollback
+  DELETE /equivalences/@
+  DELETE /pairings/@
+  DELETE /users/source/@
+  `
 
+fn reach_everything(name: Str, segment: Str) {
   with_server(() => {
-    for line in script.lines() {
+    for line in tour.lines() {
       words = line.words().list()
       body = (words.get(2) else "").replace("@", json.quote(name))
       expect ada().call(words[0], words[1].replace("@", segment), body).status() < 300
@@ -144,6 +144,41 @@ test "every route can reach any name" (parts: [Awkward; 3]) {
 test "an ordinary name only has to be escaped" {
   name = each("R&D/Zürich", "CORP\\jo", "100%", "6162")
   reach_everything(name, name.percent_encode())
+}
+
+// What the tour's writes can change.
+fn lists() -> List<Text> {
+  [
+    ada().get("/directories/source/users").body,
+    ada().get("/directories/target/users").body,
+    ada().get("/directories/target/groups").body,
+    ada().get("/equivalences").body,
+    ada().get("/pairings").body,
+    ada().get("/waves").body,
+    ada().get("/old-groups").body,
+  ]
+}
+
+test "no write ignores a body, and one that takes none takes an empty object" {
+  (empty, body_type) = each((`{}`, BodyType.json), ("\{ }\n", BodyType.form))
+  with_server(() => {
+    for line in tour.lines().filter(it => not it.starts_with("GET")) {
+      words = line.words().list()
+      (method, path) = (words[0], words[1].replace("@", "a"))
+      before = lists()
+      for stray in [`{"dry_run":true}`, `{"users":null}`, `["a"]`, "[]", "null", "a=1", `{}{}`] {
+        expect ada().call(method, path, stray).status() == 400
+      }
+
+      if words.get(2) is some(body) {
+        expect lists() == before
+          and ada().call(method, path, body.replace("@", `"a"`)).status() < 300
+      } else {
+        expect ada().call(method, path, "dry_run=true", :form).status() == 400
+        expect lists() == before and ada().call(method, path, empty, body_type).status() < 300
+      }
+    }
+  })
 }
 
 // Takes two people through every stage, for the next two tests to copy its requests. They call it

@@ -68,7 +68,7 @@ fn list(_: SignedIn<Text>, request: Request, wanted: Wanted) -> Page<PairingView
   })
 }
 
-data Chosen is Json {
+pub data Chosen is Json {
   target: Label,
   accept_gains: List<Resource> = [],
   accept_losses: List<Resource> = [],

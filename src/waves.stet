@@ -80,7 +80,7 @@ fn show(_: SignedIn<Text>, request: Request, name: PathName) -> WaveView {
 // A wave is one change to the store, which other writers wait for.
 type Ids = List<Label> where 1 <= it.size <= 1_000, "must have 1 to 1,000 users"
 
-data NewWave is Json { name: Label, users: Ids }
+pub data NewWave is Json { name: Label, users: Ids }
 
 fn plan(caller: SignedIn<Text>, request: Request, new: NewWave) -> Response {
   refusals.require_no_repeats(new.users.map(id => Text(id)))
