@@ -92,7 +92,7 @@ When the source takes a group or a direct grant from someone who has moved, load
 
 Giving back a name gets 204, even if none is reserved. It's refused with 409 `already_in_wave` for someone in a planned wave, and 409 `user_has_moved` for someone who has moved. The name is then free in the target, unless they once moved under it and came back: a name that they've used stays theirs. Nothing else gives a name back, so to free one that another choice replaced, reserve it for them again first.
 
-A resource is written as `source:wiki` or `target:code`, and one that has an equivalent goes by the target's name. Lists take `limit` (up to 200) and `from`, which is the last page's `next`. A page of large items ends early, so go on until there's no `next`. A refusal has an `error` code and a `message`, and often says who or what it's `about`. A write may be retried under an `Idempotency-Key` header.
+A resource is written as `source:wiki` or `target:code`, and one that has an equivalent goes by the target's name. Lists take `limit` (up to 200) and `from`, which is the last page's `next`. A page of large items ends early, so go on until there's no `next`. A refusal has an `error` code and a `message`, and often says who or what it's `about`. A write that takes no body gets 400 `unexpected_body` if it has one other than `{}`. A write may be retried under an `Idempotency-Key` header.
 
 In a path, percent-encode a name, including its slashes. That isn't enough for one with U+FFFD, or with `.` or `..` between slashes, backslashes or semicolons. Nor is it for one with a leading, trailing or double slash, in a route that takes two names. **Any name can be written as `%20` and then its UTF-8 bytes in hex,** so `./bin` is `%202e2f62696e`. A script should always do that.
 

@@ -4,6 +4,7 @@ import error
 import json { Json }
 import server/http { Request, Response, SignedIn }
 import server/verbs { Verbs }
+import ./bodies { NoBody }
 import ./directories { user_view }
 import ./names
 import ./pages { Page, Wanted }
@@ -101,7 +102,7 @@ fn choose_name(caller: SignedIn<Text>, request: Request, id: PathName, choice: C
   })
 }
 
-fn give_back_name(caller: SignedIn<Text>, request: Request, id: PathName) -> Response {
+fn give_back_name(caller: SignedIn<Text>, request: Request, id: PathName, _: NoBody) -> Response {
   database.write(request, caller, (state, _) => {
     give_back(edit state, ("source", id.text))
     http.empty(204)

@@ -4,6 +4,7 @@ import json { Json }
 import server/http { Request, Response, SignedIn }
 import server/verbs { Verbs }
 import ./access
+import ./bodies { NoBody }
 import ./pages { Page, Wanted }
 import ./path_names { PathName }
 import ./refusals
@@ -122,7 +123,7 @@ fn require_undecided(state: State, target: Label) {
   }
 }
 
-fn withdraw(caller: SignedIn<Text>, request: Request, source: PathName) -> Response {
+fn withdraw(caller: SignedIn<Text>, request: Request, source: PathName, _: NoBody) -> Response {
   database.write(request, caller, (state, _) => {
     equivalence = error.found(state.equivalences.get(source.text))
 

@@ -4,6 +4,7 @@ import error
 import json { Json }
 import server/http { Request, Response, SignedIn }
 import server/verbs { Verbs }
+import ./bodies { NoBody }
 import ./guarantees
 import ./names
 import ./path_names { PathName }
@@ -269,6 +270,7 @@ fn remove_user(
   request: Request,
   origin: Company,
   id: PathName,
+  _: NoBody,
 ) -> Response {
   key: Key = (origin.name, id.text)
   database.write(request, caller, (state, _) => {

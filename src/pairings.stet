@@ -5,6 +5,7 @@ import json { Json }
 import server/http { Request, Response, SignedIn }
 import server/verbs { Verbs }
 import ./access
+import ./bodies { NoBody }
 import ./loading { require_group }
 import ./pages { Page, PageSize }
 import ./path_names { PathName }
@@ -167,7 +168,7 @@ fn require_relevant(state: State, source: Str, pairing: Pairing) {
   }
 }
 
-fn unpair(caller: SignedIn<Text>, request: Request, source: PathName) -> Response {
+fn unpair(caller: SignedIn<Text>, request: Request, source: PathName, _: NoBody) -> Response {
   database.write(request, caller, (state, _) => {
     if not state.pairings.has(source.text) { fail error.not_found() }
     state.pairings.remove(source.text)

@@ -3,6 +3,7 @@ import error
 import json { Json }
 import server/http { Request, Response, SignedIn }
 import server/verbs { Verbs }
+import ./bodies { NoBody }
 import ./guarantees
 import ./pages { Page, PageSize }
 import ./path_names { PathName }
@@ -57,7 +58,7 @@ fn list(_: SignedIn<Text>, request: Request, wanted: Wanted) -> Page<OldGroup> {
   })
 }
 
-fn retire(caller: SignedIn<Text>, request: Request, name: PathName) -> Response {
+fn retire(caller: SignedIn<Text>, request: Request, name: PathName, _: NoBody) -> Response {
   key: Key = ("source", name.text)
   database.write(request, caller, (state, tx) => {
     group = error.found(state.groups.get(key))
@@ -72,7 +73,7 @@ fn retire(caller: SignedIn<Text>, request: Request, name: PathName) -> Response 
   })
 }
 
-fn reinstate(caller: SignedIn<Text>, request: Request, name: PathName) -> Response {
+fn reinstate(caller: SignedIn<Text>, request: Request, name: PathName, _: NoBody) -> Response {
   key: Key = ("source", name.text)
   database.write(request, caller, (state, _) => {
     group = error.found(state.groups.get(key))

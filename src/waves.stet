@@ -5,6 +5,7 @@ import json { Json }
 import server/http { Request, Response, SignedIn }
 import server/verbs { Verbs }
 import ./access
+import ./bodies { NoBody }
 import ./clashes
 import ./covering { ByPairing }
 import ./guarantees
@@ -173,7 +174,7 @@ fn enlist(edit state: State, id: Str, wave: Str) {
   clashes.settle(edit state, key, chosen: none)
 }
 
-fn cancel(caller: SignedIn<Text>, request: Request, name: PathName) -> Response {
+fn cancel(caller: SignedIn<Text>, request: Request, name: PathName, _: NoBody) -> Response {
   database.write(request, caller, (state, _) => {
     _ = planned_wave(state, name.text)
     release_all(edit state, name.text)
@@ -212,7 +213,13 @@ spec fn is_released_if(is_chosen: Bool, before: State, after: State, key: Key) -
   }
 }
 
-fn leave_out(caller: SignedIn<Text>, request: Request, name: PathName, id: PathName) -> Response {
+fn leave_out(
+  caller: SignedIn<Text>,
+  request: Request,
+  name: PathName,
+  id: PathName,
+  _: NoBody,
+) -> Response {
   database.write(request, caller, (state, _) => {
     _ = planned_wave(state, name.text)
     release(edit state, ("source", id.text), name.text)
@@ -226,7 +233,7 @@ fn release(edit state: State, key: Key, wave: Str) {
   state.people.put(key, Person { ..person, stage: :unplanned })
 }
 
-fn run(caller: SignedIn<Text>, request: Request, name: PathName) -> Response {
+fn run(caller: SignedIn<Text>, request: Request, name: PathName, _: NoBody) -> Response {
   database.write(request, caller, (state, tx) => {
     var wave = planned_wave(state, name.text)
     require_manageable(state, name.text)
@@ -309,7 +316,7 @@ fn swapped_resources(state: State, people: [Key]) -> Set<Label> {
 }
 
 // The wave stays as a record, and its people are free to join another.
-fn roll_back(caller: SignedIn<Text>, request: Request, name: PathName) -> Response {
+fn roll_back(caller: SignedIn<Text>, request: Request, name: PathName, _: NoBody) -> Response {
   database.write(request, caller, (state, tx) => {
     var wave = error.found(state.waves.get(name.text))
     if wave.status() != :moved {
