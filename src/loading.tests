@@ -2,8 +2,8 @@ import json
 import tasks
 import server/scenarios { day, kill, move_clock, Reply, start }
 import ./helpers {
-  ada, equate, load, move_sample, pair_sample, pair_up, plan_wave, refusal, resources, run_wave,
-  undo_wave, with_server,
+  ada, equate, keep_for_eng, load, load_named, move_sample, pair_sample, pair_up, plan_wave,
+  refusal, resources, run_wave, undo_wave, with_server, with_wiki_at_stake,
 }
 
 with scenarios
@@ -237,5 +237,29 @@ test "a revocation that races a rollback holds, whichever comes first" {
 
     expect replies.map(reply => reply.status()) == [200, 200]
     expect resources("s1") == `["target:code"]`
+  })
+}
+
+test "a load names the removed people that it brings back" {
+  with_wiki_at_stake(() => {
+    keep_for_eng("source:wiki")
+    expect plan_wave("w", ["s1"]).status() == 201 and run_wave("w").status() == 200
+    for id in ["s1", "s2"] { expect ada().delete("/users/source/{id}").status() == 204 }
+    kill()
+    start([])
+
+    stale = `
+      {"users":[{"id":"s2","username":"mlee","groups":["eng"]},
+        {"id":"s3","username":"kwong","groups":["eng"]},
+        {"id":"s1","username":"jsmith","groups":["eng"]}]}
+      `
+
+    expect load("source", stale).body == `{"groups":1,"users":3,"returned_users":["s1","s2"]}`
+    expect resources("s1") == `["source:wiki"]`
+    expect load("source", stale).body == `{"groups":1,"users":3}`
+
+    expect load_named("target", "t1", "bo").body == `{"groups":2,"users":1}`
+    expect ada().delete("/users/target/t1").status() == 204
+    expect load_named("target", "t1", "bo").body == `{"groups":2,"users":1,"returned_users":["t1"]}`
   })
 }
