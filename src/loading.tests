@@ -263,3 +263,34 @@ test "a load names the removed people that it brings back" {
     expect load_named("target", "t1", "bo").body == `{"groups":2,"users":1,"returned_users":["t1"]}`
   })
 }
+
+type Id = a | b | c
+
+// Some people are removed from a company, and then a batch is loaded into it.
+data Turnover { company: Company, removed: [Id; 2], loaded: [Id; 3], is_renamed: Bool }
+
+data Returns is Json { returned_users: List<Text>? }
+
+// Both companies use the same ids.
+test "a load names just those who had been removed, in either company" (turnovers: [Turnover; 6]) {
+  with_server(() => {
+    var gone = Set<(Company, Text)>()
+    for at, turnover in turnovers {
+      company = turnover.company
+      for id in turnover.removed {
+        if ada().delete("/users/{company}/{id}").status() == 204 { gone.add((company, id.name)) }
+      }
+
+      ids = Set.of(turnover.loaded.map(id => Text(id.name))).keys()
+      suffix = if turnover.is_renamed { at } else { 0 }
+      users =
+        ids.map(id => Text(json.object().put("id", id).put("username", "{id}{suffix}").finish()))
+      reply = load(company.name, "\{\"users\":[{users.join(",")}]}")
+      back = ids.filter(id => gone.has((company, id))).sorted()
+      expect reply.status() == 200
+      expect json.decode<Returns>(reply.body).returned_users
+        == if back.is_empty() { none } else { back }
+      for id in back { _ = gone.swap_remove((company, id)) }
+    }
+  })
+}

@@ -91,6 +91,7 @@ data Model {
   rulings: Map<Text, Ruling> = Map(),  // The decision of each source group's pairing.
   retired: Set<Text> = Set(),
   movers: Map<Text, Mover> = Map(),
+  dismissed: Set<Text> = Set(),              // Those who have been removed, and haven't come back.
   native: Text? = none,                      // The name of the target's one person.
   titles: Map<(Side, Text), Title> = Map(),  // Every name that has been given out.
   moved_under: Set<Text> = Set(),            // The names that people have had after a move.
@@ -248,7 +249,7 @@ fn Model.apply(edit self, step: Step) {
       _ = is_done(ada().delete("/users/source/{who}"), [
         ("404 not_found", not @movers.has(who.name)),
       ])
-      _ = @movers.swap_remove(who.name)
+      if @movers.swap_remove(who.name) is not none { @dismissed.add(who.name) }
       for _, edit title in @titles {
         if title.owner == who.name { title.alias_until = 0 }
       }
@@ -360,6 +361,12 @@ fn Model.enroll(edit self, who: Who, name: Str, teams: [Team], things: [Thing]) 
   ])
 
   if not is_loaded { return }
+  if @dismissed.swap_remove(who.name) {
+    expect reply.json_at("returned_users") == json.encode(["{who}"])
+  } else {
+    expect not reply.contains("returned_users")
+  }
+
   @take_name(:source, name, who.name)
   if was.name != name { @leave_name(:source, was.name) }
   @movers[who.name] = Mover { ..was, name, home }
