@@ -18,6 +18,7 @@ These are the readings that the program takes, until the owner says otherwise.
 9. Giving back a name changes nobody's username, groups or resources, and nobody else's reservation.
 10. Everyone in a planned wave has a name reserved for them.
 11. No pairing keeps for me what my own decision gives up, or gives up what it keeps, whatever that resource is now called.
+12. A load never brings back someone who was removed without naming them.
 
 ## Settled questions
 SPEC.md is a short brief. The owner has decided on these readings of it.

@@ -90,6 +90,8 @@ A wave's `by_pairing` shows what each pairing accepted or kept for a person, and
 
 When the source takes a group or a direct grant from someone who has moved, load them without it. That changes their *old account*, the one that a rollback would give them, and not their account in the target. So that you can revoke it there too, the load's reply lists the ids of those people in `moved_users_changed`, if there are any. And `GET /users/source/:id` has `not_in_source` for anyone who has moved: the resources that they have and their old account doesn't give, including accepted gains.
 
+Loading someone who was removed brings them back, with the groups and grants that the load lists. So that a stale export doesn't go unnoticed, the reply to a load of either company lists their ids in `returned_users`, if there are any.
+
 Giving back a name gets 204, even if none is reserved. It's refused with 409 `already_in_wave` for someone in a planned wave, and 409 `user_has_moved` for someone who has moved. The name is then free in the target, unless they once moved under it and came back: a name that they've used stays theirs. Nothing else gives a name back, so to free one that another choice replaced, reserve it for them again first.
 
 A resource is written as `source:wiki` or `target:code`, and one that has an equivalent goes by the target's name. Lists take `limit` (up to 200) and `from`, which is the last page's `next`. A page of large items ends early, so go on until there's no `next`. A refusal has an `error` code and a `message`, and often says who or what it's `about`. A write that takes no body gets 400 `unexpected_body` if it has one other than `{}`. A write may be retried under an `Idempotency-Key` header.

@@ -30,7 +30,12 @@ type UserEntries = List<UserEntry> where it.size <= 2_000, "may have at most 2,0
 pub data Batch is Json { groups: GroupEntries = [], users: UserEntries = [] }
 
 // `groups` and `users` are how many have been loaded for the company so far.
-data Loaded is Json { groups: Int, users: Int, moved_users_changed: List<Label>? }
+data Loaded is Json {
+  groups: Int,
+  users: Int,
+  moved_users_changed: List<Label>?,
+  returned_users: List<Label>?,
+}
 
 fn load_batch(
   caller: SignedIn<Text>,
@@ -45,11 +50,13 @@ fn load_batch(
     // This comes first, so that a group that it takes from someone can change in the same batch.
     changed = revoke_all(edit state, company, batch.users)
     load_groups(edit state, company, batch.groups)
+    returned = returning(state, company, batch.users)
     load_users(edit state, company, batch.users, names.alias_end(tx.now))
     http.json_of(200, Loaded {
       groups: state.groups.count_under(company.name),
       users: state.people.count_under(company.name),
       moved_users_changed: if changed.is_empty() { none } else { changed },
+      returned_users: if returned.is_empty() { none } else { returned },
     })
   })
 }
@@ -182,6 +189,11 @@ fn load_group(edit state: State, company: Company, entry: GroupEntry) {
 
   accepted_changes = known.accepted_changes + if entry.accept_for_moved { 1 } else { 0 }
   state.groups.put(key, Group { ..known, grants, accepted_changes })
+}
+
+// The sorted ids of those who have been removed, and whom these entries would bring back.
+fn returning(state: State, company: Company, entries: [UserEntry]) -> List<Label> {
+  tidy(entries.map(entry => entry.id).filter(id => state.was_removed((company.name, id))))
 }
 
 fn load_users(edit state: State, company: Company, entries: [UserEntry], alias_end: Moment) {

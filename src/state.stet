@@ -162,10 +162,11 @@ pub PersonIndexes is store.Indexes<Key, Person> {
 // back.
 pub data Name { owner: Key, alias_until: Moment? = none }
 
-pub data NameIndexes { alias_of: store.Index<Key> }
+pub data NameIndexes { owner: store.Index<Key>, alias_of: store.Index<Key> }
 
 pub NameIndexes is store.Indexes<Key, Name> {
   fn add_keys(edit self, _key: Key, name: Name) {
+    @owner.add(name.owner)
     if name.alias_until is not none { @alias_of.add(name.owner) }
   }
 }
@@ -369,6 +370,11 @@ pub spec fn State.all_have_own_names(self) -> Bool {
 
 pub spec fn State.has_same_owners(self, other: State) -> Bool {
   every name: Key { @names.row(name)?.owner == other.names.row(name)?.owner }
+}
+
+// Removing someone leaves them the name that they were loaded with, as it has in every release.
+pub fn State.was_removed(self, person: Key) -> Bool {
+  not @people.has(person) and @names.count_by(it => it.owner, person) > 0
 }
 
 pub spec fn State.has_record_of(self, name: Str) -> Bool {
