@@ -1,8 +1,8 @@
 import tasks
 import server/scenarios { anonymous, day, kill, move_clock, start }
 import ./helpers {
-  ada, choose, give_name_back, load, load_named, load_sample, plan_wave, refusal, run_wave,
-  undo_wave, who_is, with_server,
+  ada, choose, give_name_back, give_replaced_back, keep_for_eng, load, load_named, load_sample,
+  plan_wave, refusal, run_wave, undo_wave, who_is, with_server, with_wiki_at_stake,
 }
 import ./state { Name }
 
@@ -289,5 +289,41 @@ test "whatever fails, a name is given back whole or not at all" {
     } else {
       expect reply.end is not :status(204) and who_is("target", "john") == "404 name_reserved"
     }
+  })
+}
+
+test "a replaced name can be given back after a move, but one that was moved under can't" {
+  with_wiki_at_stake(() => {
+    keep_for_eng("source:wiki")
+    expect plan_wave("w", ["s2"]).status() == 201 and choose("s2", "mary").status() == 200
+    expect run_wave("w").status() == 200
+    expect refusal(load_named("target", "t2", "mlee")) == "409 name_taken"
+
+    before = ada().get("/users/source/s2").body
+    expect give_replaced_back("s2", "MLee").status() == 204
+    expect load_named("target", "t2", "mlee").status() == 200
+    expect ada().get("/users/source/s2").body == before
+    expect who_is("target", "mary") == "current s2" and who_is("source", "mlee") == "alias s2"
+    for name in ["mlee", "mary"] {
+      expect refusal(give_replaced_back("s2", name)) == "409 does_not_apply"
+    }
+
+    expect undo_wave("w").status() == 200 and choose("s2", "maria").status() == 200
+    expect refusal(give_replaced_back("s2", "mary")) == "409 does_not_apply"
+    expect who_is("target", "mary") == "alias s2"
+  })
+}
+
+test "a replaced name can be given back once the source has given it to someone else" {
+  with_wiki_at_stake(() => {
+    expect choose("s2", "john").status() == 200 and choose("s2", "mary").status() == 200
+    expect load_named("source", "s4", "john").status() == 200 and open_clashes() == ["s4 john-2"]
+    expect refusal(give_replaced_back("s1", "john")) == "409 does_not_apply"
+    expect give_replaced_back("s9", "john").status() == 404
+    expect refusal(give_replaced_back("s2", "mary")) == "409 does_not_apply"
+
+    expect give_replaced_back("s2", "john").status() == 204
+    expect new_name("s2") == "mary" and open_clashes() == []
+    expect choose("s4", "john").status() == 200
   })
 }

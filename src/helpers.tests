@@ -83,6 +83,10 @@ pub fn choose(id: Str, username: Str) -> Reply {
 
 pub fn give_name_back(id: Str) -> Reply { ada().delete("/users/source/{id}/new-name") }
 
+pub fn give_replaced_back(id: Str, name: Str) -> Reply {
+  ada().delete("/users/source/{id}/replaced-names/{name}")
+}
+
 pub fn plan_wave(name: Str, users: List<Text>) -> Reply {
   ada().post("/waves", json.object().put("name", name).put("users", users).finish())
 }
