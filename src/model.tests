@@ -5,8 +5,8 @@ import arrays
 import json { Json }
 import server/scenarios { day, move_clock, Reply }
 import ./helpers {
-  ada, equate, give_name_back, load, load_named, pair_up, plan_wave, put_pairing, refusal, rule_on,
-  run_wave, undo_wave, who_is, with_server,
+  ada, equate, give_name_back, give_replaced_back, load, load_named, pair_up, plan_wave,
+  put_pairing, refusal, rule_on, run_wave, undo_wave, who_is, with_server,
 }
 
 with scenarios
@@ -47,6 +47,7 @@ type Step =
   | unpair(Team)
   | choose_name(Who, Handle?)
   | give_back(Who)
+  | give_back_replaced(Who, Handle)
   | plan(List<Who>)
   | leave_out(Who)
   | decide(Who, Stance)
@@ -271,6 +272,7 @@ fn Model.apply(edit self, step: Step) {
     }
     :choose_name(who, handle) => @choose_name(who.name, handle.map(at => Text(handles[at])))
     :give_back(who) => @give_back(who.name)
+    :give_back_replaced(who, handle) => @give_back_replaced(who.name, handles[handle])
     :plan(people) => @plan(Set.of(people.map(who => "{who}")).keys())
     :leave_out(who) => @leave_out(who)
     :decide(who, stance) => @decide(who, stance)
@@ -499,6 +501,19 @@ fn Model.give_back(edit self, id: Str) {
   if not is_given_back { return }
   name = @movers[id].new_name.take() else return
   if not @moved_under.has(name) { _ = @titles.swap_remove((:target, name)) }
+}
+
+fn Model.give_back_replaced(edit self, id: Str, name: Str) {
+  is_spare = @titles.get((:target, name))?.owner == id
+    and @movers.get(id)?.new_name != name
+    and not @moved_under.has(name)
+
+  is_given_back = is_done(give_replaced_back(id, name.upper_ascii()), [
+    ("404 not_found", not @movers.has(id)),
+    ("409 does_not_apply", @movers.has(id) and not is_spare),
+  ])
+
+  if is_given_back { _ = @titles.swap_remove((:target, name)) }
 }
 
 fn Model.plan(edit self, ids: [Text]) {
@@ -839,21 +854,27 @@ type NameStep =
   | reserve
   | reserve_another
   | give_back
+  | give_back_replaced
+  | plan
   | move
   | roll_back
   | leave_and_return
   | hire
   | offer_to_q
+  | rename_q
 
 table steps_for(step: NameStep) -> List<Step> {
-  :reserve          => [:choose_name(:p, 4)]
-  :reserve_another  => [:choose_name(:p, 3)]
-  :give_back        => [:give_back(:p)]
-  :move             => [:decide(:p, accept_all), :move(:p)]
-  :roll_back        => [:roll_back(:p)]
-  :leave_and_return => [:dismiss(:p), :enroll(:p, 0, [], [])]
-  :hire             => [:hire(4)]
-  :offer_to_q       => [:choose_name(:q, 4)]
+  :reserve            => [:choose_name(:p, 4)]
+  :reserve_another    => [:choose_name(:p, 3)]
+  :give_back          => [:give_back(:p)]
+  :give_back_replaced => [:give_back_replaced(:q, 4), :give_back_replaced(:p, 4)]
+  :plan               => [:plan([:p])]
+  :move               => [:decide(:p, accept_all), :move(:p)]
+  :roll_back          => [:roll_back(:p)]
+  :leave_and_return   => [:dismiss(:p), :enroll(:p, 0, [], [])]
+  :hire               => [:hire(4)]
+  :offer_to_q         => [:choose_name(:q, 4)]
+  :rename_q           => [:enroll(:q, 4, [], [])]
 }
 
 test "the server agrees with a plain model about giving back names" (story: [NameStep; 6]) {
@@ -861,6 +882,14 @@ test "the server agrees with a plain model about giving back names" (story: [Nam
   var steps: List<Step> = [:cancel(:p), :choose_name(:p, 4)]
   for step in story { steps.extend(steps_for(step)) }
   play(steps + [:choose_name(:p, 4), :give_back(:p), :hire(4)])
+}
+
+// Whatever has happened since, a name that p had reserved and never used can go to someone else.
+test "the server agrees with a plain model about replaced names" (story: [NameStep; 5]) {
+  set_time_limit(120s)
+  var steps: List<Step> = [:cancel(:p), :choose_name(:p, 4)]
+  for step in story { steps.extend(steps_for(step)) }
+  play(steps + [:choose_name(:p, 3), :give_back_replaced(:p, 4), :hire(4)])
 }
 
 // One source group's grants, and its pairing.
