@@ -15,7 +15,7 @@ These are the readings that the program takes, until the owner says otherwise.
 6. Only an administrator can see or change anything.
 7. While I'm moved, loading me never adds to my *old account*, the one that a rollback would give me, and never changes my account in the target.
 8. A pairing's decision never reaches anyone that it doesn't *cover*, never accepts a gain that its target group doesn't give, and never takes away what another of my groups gives me. It covers those who are in its source group when their wave runs, unless they stay out of its target group.
-9. Giving back a name changes nobody's username, groups or resources, and nobody else's reservation.
+9. Giving back a name changes nobody's username, groups or resources, and nobody else's reservation. Giving back a replaced name doesn't change its owner's reservation either.
 10. Everyone in a planned wave has a name reserved for them.
 11. No pairing keeps for me what my own decision gives up, or gives up what it keeps, whatever that resource is now called.
 12. A load never brings back someone who was removed without naming them.
@@ -45,7 +45,7 @@ SPEC.md is a short brief. The owner has decided on these readings of it.
 - Usernames are stored in lower case, and match whatever their case or Unicode composition. All other names are compared exactly.
 - Any name that someone stops using, by a rename, a move or a rollback, becomes an alias in the company where they used it. The names of someone who's removed are retired at once, and stay retired if they come back, but for the one that they come back with.
 - In a clash it's the source's person who gets a new name: the first free one of NAME-2, NAME-3 and so on, with NAME shortened if the whole would be over 200 bytes. A reserved name stays theirs until it's given back, even if it's never used, and a later rename in the source doesn't change it. Choosing the name that's already reserved for them does nothing, even if the source has since given it to someone else.
-- Only the name that's reserved now can be given back, and only for someone who's in no wave. Cancelling a wave, leaving someone out, choosing another name and removing a person give nothing back. Nor is a name freed in the source, if it's also theirs there.
+- The name that's reserved now can only be given back for someone who's in no wave. One that was reserved before can be given back at any stage, whether another choice replaced it, or they were removed and have come back. Cancelling a wave, leaving someone out, choosing another name and removing a person give nothing back. Nor is a name freed in the source, if it's also theirs there.
 - Resources that only share a name aren't equivalent. Both resources of an equivalence have to be granted somewhere in their directories.
 - Overlap is the resources that two groups share, over those that either grants. A tie goes to the group that adds fewer, and then to the first by name. Groups that share nothing aren't proposed.
 - Several source groups may be paired with one target group. An unpaired group gives its members nothing after their move, so its resources count as losses unless they have them another way.

@@ -66,6 +66,7 @@ api POST /waves/pilot/rollback
 | `GET /clashes` | Lists the unsettled username clashes, each with a suggestion |
 | `PUT /users/source/:id/new-name` | Reserves `{"username": …}` in the target, or with `{}` the suggestion. Planning a wave does this for anyone who still needs it |
 | `DELETE /users/source/:id/new-name` | Gives back the name that's reserved for someone who's in no wave (below) |
+| `DELETE /users/source/:id/replaced-names/:name` | Gives back a name that was once reserved for someone, and that they never used (below) |
 | `GET`, `POST /waves`, `GET`, `DELETE /waves/:name` | Lists, plans, shows and cancels waves |
 | `GET /waves/:name/users` | Shows what each move would do, or did. `?blocked=true` keeps those with an unaccepted difference |
 | `DELETE /waves/:name/users/:id` | Leaves someone out of a planned wave |
@@ -92,7 +93,9 @@ When the source takes a group or a direct grant from someone who has moved, load
 
 Loading someone who was removed brings them back, with the groups and grants that the load lists. So that a stale export doesn't go unnoticed, the reply to a load of either company lists their ids in `returned_users`, if there are any.
 
-Giving back a name gets 204, even if none is reserved. It's refused with 409 `already_in_wave` for someone in a planned wave, and 409 `user_has_moved` for someone who has moved. The name is then free in the target, unless they once moved under it and came back: a name that they've used stays theirs. Nothing else gives a name back, so to free one that another choice replaced, reserve it for them again first.
+Giving back a name gets 204, even if none is reserved. It's refused with 409 `already_in_wave` for someone in a planned wave, and 409 `user_has_moved` for someone who has moved. The name is then free in the target, unless they once moved under it and came back: a name that they've used stays theirs.
+
+A name that was once reserved for someone, and isn't now, stays theirs until it's given back under `replaced-names`. That gets 204, even if they're in a wave or have moved, and changes nothing but that the name is free in the target. It gets 409 `does_not_apply` for a name that they've moved under, the one that's reserved now, or any other.
 
 A resource is written as `source:wiki` or `target:code`, and one that has an equivalent goes by the target's name. Lists take `limit` (up to 200) and `from`, which is the last page's `next`. A page of large items ends early, so go on until there's no `next`. A refusal has an `error` code and a `message`, and often says who or what it's `about`. A write that takes no body gets 400 `unexpected_body` if it has one other than `{}`. A write may be retried under an `Idempotency-Key` header.
 

@@ -17,6 +17,7 @@ pub fn add_routes(edit router: http.Router<Text>) {
   router.read("GET /clashes", list)
   router.write("PUT /users/source/:id*/new-name", choose_name)
   router.write("DELETE /users/source/:id*/new-name", give_back_name)
+  router.write("DELETE /users/source/:id*/replaced-names/:name*", give_back_replaced_name)
 }
 
 data Holder { origin: Text, id: Text }
@@ -146,4 +147,39 @@ fn give_back(edit state: State, key: Key) {
   if person.loaded.company != :source { panic("one of the source's people was loaded elsewhere") }
   names.free_if_unused(edit state, name, key)
   state.people.put(key, Person { ..person, new_name: none })
+}
+
+fn give_back_replaced_name(
+  caller: SignedIn<Text>,
+  request: Request,
+  id: PathName,
+  name: PathName,
+  _: NoBody,
+) -> Response {
+  database.write(request, caller, (state, _) => {
+    give_back_replaced(edit state, ("source", id.text), folded(name.text))
+    http.empty(204)
+  })
+}
+
+// Frees a name that was once reserved for one of the source's people. A reservation is the only way
+// that they come to own a name in the target.
+fn give_back_replaced(edit state: State, key: Key, name: Str) {
+  person = error.found(state.people.get(key))
+  if state.names.get(("target", name))?.owner != key
+      or person.new_name == name
+      or state.was_moved_into(name) {
+    fail refusals.conflict(
+      "does_not_apply",
+      `{username} isn't a name that {user} once had reserved, has no longer, and never moved under.`,
+      [("user", key.1), ("username", name)],
+    )
+  }
+
+  if person.loaded.company != :source { panic("one of the source's people was loaded elsewhere") }
+  if person.stage is :moved(_, account) and account.username == name {
+    panic("a move isn't in its wave's record")
+  }
+
+  names.free_if_unused(edit state, name, key)
 }

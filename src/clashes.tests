@@ -327,3 +327,38 @@ test "a replaced name can be given back once the source has given it to someone 
     expect choose("s4", "john").status() == 200
   })
 }
+
+test "a name that a removal retired can be given back once they return, unless they moved under it" {
+  with_three_people(() => {
+    has_moved = each(false, true)
+    if has_moved { move_s2_as_john() } else { expect choose("s2", "john").status() == 200 }
+    expect ada().delete("/users/source/s2").status() == 204
+    expect give_replaced_back("s2", "john").status() == 404
+    expect load_named("source", "s2", "mlee").status() == 200
+
+    if has_moved {
+      expect refusal(give_replaced_back("s2", "john")) == "409 does_not_apply"
+      expect_only_s2_may_have_john()
+    } else {
+      expect give_replaced_back("s2", "john").status() == 204
+      expect choose("s1", "john").status() == 200
+    }
+  })
+}
+
+test "when a replaced name is given back as it's reserved again, it ends up reserved" {
+  with_three_people(() => {
+    expect choose("s2", "john").status() == 200 and choose("s2", "mary").status() == 200
+    expect plan_wave("first", ["s2"]).status() == 201
+    statuses = simulate(only: [], () => tasks.map_index(2, at => {
+      if at == 0 {
+        choose("s2", "john").status()
+      } else {
+        give_replaced_back("s2", "john").status()
+      }
+    }))
+
+    expect statuses == [200, 204] or statuses == [200, 409]
+    expect new_name("s2") == "john" and who_is("target", "john") == "404 name_reserved"
+  })
+}

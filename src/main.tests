@@ -105,6 +105,8 @@ const tour = `
   GET /proposals/@/@
   PUT /pairings/@ {"target":@}
   PUT /users/source/@/new-name {}
+  PUT /users/source/@/new-name {"username":"other"}
+  DELETE /users/source/@/replaced-names/@
   DELETE /users/source/@/new-name
   POST /waves {"name":@,"users":[@]}
   DELETE /waves/@/users/@
@@ -152,6 +154,7 @@ fn lists() -> List<Text> {
     ada().get("/directories/source/users").body,
     ada().get("/directories/target/users").body,
     ada().get("/directories/target/groups").body,
+    who_is("target", "a"),
     ada().get("/equivalences").body,
     ada().get("/pairings").body,
     ada().get("/waves").body,
@@ -195,7 +198,10 @@ fn set_up(name: Str) -> Customer {
     PUT /pairings/@-eng {"target":"@-dev","accept_gains":["target:@-prod"],"accept_losses":["source:@-wiki"],"keep":["source:@-ci"]}
     PUT /pairings/@-idle {"target":"@-dev"}
     PUT /users/source/@-1/new-name {"username":"@-new"}
+    PUT /users/source/@-3/new-name {"username":"@-slip"}
+    PUT /users/source/@-3/new-name {"username":"@-typo"}
     PUT /users/source/@-3/new-name {"username":"@-spare"}
+    DELETE /users/source/@-3/replaced-names/@-typo
     DELETE /users/source/@-3/new-name
     PUT /old-groups/@-idle/retirement
     POST /waves {"name":"@-trial","users":["@-2"]}

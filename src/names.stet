@@ -39,7 +39,7 @@ pub fn assign(edit state: State, company: Company, name: Str, person: Key) {
   }
 }
 
-// Frees the name that was reserved for them in the target. If they've moved under it before, it
+// Frees a name that was reserved for them in the target. If they've moved under it before, it
 // stays theirs, like any other name that they've used.
 pub fn free_if_unused(edit state: State, name: Str, person: Key) {
   key: Key = ("target", name)

@@ -10,13 +10,14 @@ pub fn names_keep_their_owners(before: State, after: State) -> Bool {
   })
 }
 
-// Whether it was their reservation, they're still here without one, and nobody has moved under it.
+// Whether it was only ever reserved for them, and they're still here. If it was their reservation
+// they now have none, and otherwise that hasn't changed.
 fn is_given_back(before: State, after: State, name: Key, owner: Key) -> Bool {
   name.0 == "target"
     and owner.0 == "source"
-    and before.people.get(owner)?.new_name == name.1
-    and after.people.get(owner) is some(person)
-    and person.new_name is none
+    and before.people.get(owner) is some(was)
+    and after.people.get(owner) is some(now)
+    and (if was.new_name == name.1 { now.new_name is none } else { now.new_name == was.new_name })
     and after.reports.count_by(it => it.new_name, name.1) == 0
 }
 

@@ -70,17 +70,31 @@ test "a name is only freed by giving back a reservation that was never used" {
     }
   }) == rule
 
-  before.reports.insert(("first", "1"), MoveReport {
+  record_move(edit before, "ann")
+  expect broken_by(before, state => give_back(edit state, reserved)) == rule
+}
+
+fn record_move(edit state: State, new_name: Str) {
+  state.reports.insert(("first", "1"), MoveReport {
     old_name: "ann",
-    new_name: "ann",
+    new_name,
     groups: [],
     grants: [],
     gains: [],
     losses: [],
     decided_by: none,
   })
+}
 
-  expect broken_by(before, state => give_back(edit state, reserved)) == rule
+test "a replaced name is only freed if its owner is here, and has never moved under it" {
+  rule = "a name is never given to someone else"
+  replaced: Key = ("target", "annie")
+  var before = with_reservation()
+  expect broken_by(before, state => state.names.remove(replaced)) == ""
+  expect broken_by(before, state => state.names.put(replaced, Name { owner: bo })) == rule
+
+  if each(true, false) { record_move(edit before, "annie") } else { before.people.remove(ann) }
+  expect broken_by(before, state => state.names.remove(replaced)) == rule
 }
 
 test "a person only takes a name that's theirs" {
