@@ -1,6 +1,6 @@
 import server/scenarios { day, move_clock, start }
 import ./helpers {
-  ada, load, load_named, load_sample, move_sample, pair_sample, refusal, undo_wave, who_is,
+  ada, choose, load, load_named, load_sample, move_sample, pair_sample, refusal, undo_wave, who_is,
   with_server,
 }
 
@@ -95,5 +95,20 @@ test "a retired name isn't given to someone else with an invisible character in 
     expect load_named("source", "s4", disguised).status() == 400
     choice = json.object().put("username", disguised).finish()
     expect ada().put("/users/source/s1/new-name", choice).status() == 400
+  })
+}
+
+test "a username with a blank or a format character can't be loaded or chosen" {
+  with_server(() => {
+    load_sample()
+    blank = each("\u{2800}", "\u{1d159}", "\u{fff9}", "\u{fffb}", "\u{13430}")
+    for name in ["jsmith{blank}", "{blank}"] {
+      for company in ["source", "target"] { expect load_named(company, "9", name).status() == 400 }
+      expect choose("s2", name).status() == 400
+    }
+
+    for name in ["José", "山田", "प्रिया", "jsmith\u{2801}"] {
+      for company in ["source", "target"] { expect load_named(company, name, name).status() == 200 }
+    }
   })
 }
