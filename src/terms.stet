@@ -79,4 +79,24 @@ test "no invisible character makes a name into another one" {
   }
 }
 
+test "a username may have any character but those that README.md lists" {
+  // The range is the private-use characters that stand for bytes which aren't UTF-8.
+  var refused = Set.of([0x2800, 0x1d159])
+  for code in 0x10fe80..=0x10feff { refused.add(code) }
+  for property in ["Cc", "Cf", "White_Space", "Default_Ignorable_Code_Point"] {
+    ranges = unicode.property_ranges(property) else panic("it's a property")
+    for range in ranges.chunks(2) {
+      for code in range[0]..=range[1] { refused.add(code) }
+    }
+  }
+
+  var wrong = List<Text>()
+  for code in 0..=0x10ffff {
+    char = Char.of(u32(code)) else continue
+    if (Username.of("j{char}o") is none) != refused.has(code) { wrong.push(code.hex(4)) }
+  }
+
+  expect wrong == []
+}
+
 expect Username.of(each("José", "Jose\u{301}", "o'neil", "山田", "प्रिया")) is not none
