@@ -30,7 +30,8 @@ SPEC.md is a short brief. The owner has decided on these readings of it.
 - **Can one resource be equivalent to several?** No. Two resources with one equivalent would give the holders of each the other's access.
 - **May an equivalence be declared after a move?** Yes. Whoever holds the source's resource, moved or not, then counts as holding the target's. It's the administrator's word that the two are one, so it needs no other acceptance.
 - **Is a retired name barred in both companies?** A name that the service suggests or an administrator chooses has to be free in both. A loaded name only has to be free in its own company, since that company has already given it out.
-- **May a username have an invisible character?** No, since it would pass for another name. That includes the joiners U+200C and U+200D, which some Persian and Indic names use. One that an earlier release stored is kept, but can't be loaded again.
+- **May a username have an invisible character?** Not one of those that README.md lists, since it would pass for another name. They include the joiners U+200C and U+200D, which some Persian and Indic names use.
+- **What becomes of a stored username that could no longer be loaded?** It's kept, even through a move. Choose another name first to avoid that.
 - **Are names that look alike the same name?** No, so jsmith with a Cyrillic or a full-width letter doesn't clash with jsmith, even if that's retired.
 - **Should a username keep its own spelling?** It doesn't. Only its case-folded form is stored, so Weiß is shown and moved as weiss, and one company can't have both.
 - **Who manages a person after their move?** The service keeps the account that the move made, and can't edit it, short of rolling the wave back or removing the person. Leave moved people out of later loads of the target. It pushes nothing to a real directory.

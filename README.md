@@ -97,6 +97,15 @@ Giving back a name gets 204, even if none is reserved. It's refused with 409 `al
 
 A name that was once reserved for someone, and isn't now, stays theirs until it's given back under `replaced-names`. That gets 204, even if they're in a wave or have moved, and changes nothing but that the name is free in the target. It gets 409 `does_not_apply` for a name that they've moved under, the one that's reserved now, or any other.
 
+A username that's loaded or chosen gets 400 if it has any of these:
+
+- White space, or a control character.
+- A format character (Unicode's category Cf), or any other that Unicode calls default ignorable.
+- U+2800, the blank braille pattern, or U+1D159, the null notehead.
+- One of the private-use characters U+10FE80 to U+10FEFF.
+
+Other characters may still look blank, or like another letter, depending on the font.
+
 A resource is written as `source:wiki` or `target:code`, and one that has an equivalent goes by the target's name. Lists take `limit` (up to 200) and `from`, which is the last page's `next`. A page of large items ends early, so go on until there's no `next`. A refusal has an `error` code and a `message`, and often says who or what it's `about`. A write that takes no body gets 400 `unexpected_body` if it has one other than `{}`. A write may be retried under an `Idempotency-Key` header.
 
 In a path, percent-encode a name, including its slashes. That isn't enough for one with U+FFFD, or with `.` or `..` between slashes, backslashes or semicolons. Nor is it for one with a leading, trailing or double slash, in a route that takes two names. **Any name can be written as `%20` and then its UTF-8 bytes in hex,** so `./bin` is `%202e2f62696e`. A script should always do that.

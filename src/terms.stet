@@ -35,9 +35,17 @@ pub const max_username_bytes = 200
 // A username as someone typed it. A few letters take more bytes in lower case.
 pub type Username = Text
   where is_label(it)
-      and not it.chars.any(char => char.is_space() or unicode.is_default_ignorable(char))
+      and not it.chars.any(char => is_hard_to_see(char))
       and folded(it).size <= max_username_bytes,
     "must be 1 to 200 bytes of printable text, even in lower case, with nothing blank or invisible"
+
+// With one of these, a name could pass for someone else's.
+fn is_hard_to_see(char: Char) -> Bool {
+  char.is_space()
+    or unicode.is_default_ignorable(char)
+    or unicode.category(char) is :format
+    or char is '\u{2800}' | '\u{1d159}'  // The blank braille pattern, and the null notehead.
+}
 
 // The one spelling in which a username is stored and compared, so that JSmith clashes with jsmith.
 pub fn folded(username: Str) -> Text { unicode.name_key(username) }
