@@ -3,8 +3,7 @@
 ## Open questions
 These are the readings that the program takes, until the owner says otherwise.
 
-- **Does giving back free a name that its owner has used?** No. Someone who moved and was rolled back still has that name reserved. Giving it back gets 204 and ends the reservation, but the name stays their alias and is then retired, as rule 3 requires. That holds even if they've been removed and have come back since.
-- **Does it free a name that was retired without ever being used?** Yes, once it's reserved for them again. The ticket says so of a name that another choice replaced, and the program treats one that their removal retired in the same way.
+- **Can the target's name come back while a decision uses it?** No. If someone's decision gives up target:docs, and wiki's equivalence to docs is withdrawn, declaring that same equivalence again still gets 409 `decision_out_of_date`. So only the source's name can come back, and this person is blocked until their decision is replaced.
 
 ## Rules that must always hold
 1. Moving me leaves my resources exactly the same, apart from the gains and losses that an administrator accepted for me in that wave, or for a pairing that covered me. Keeping never gives me something that I didn't have. A decision about one resource never passes to another. No later edit of a group or an equivalence quietly adds to that difference.
@@ -39,6 +38,10 @@ SPEC.md is a short brief. The owner has decided on these readings of it.
 - **Can one load take a group from a moved person, and change that group's grants?** Yes, with no `accept_for_moved` on their account, just as two loads in that order could.
 - **How is access revoked from a moved person whose username can no longer be loaded?** An earlier release could store one with an invisible character, or of over 200 bytes. A load that has it gets 400, and any other name is a rename, so the only ways are to remove them, or to roll their wave back and then load them under a new name.
 - **Is a resource undecided if it's in the wrong list?** Yes. If groups change so that a pairing's accepted gain becomes a loss, or the other way around, the old item doesn't fit and doesn't count. So the resource shows in `undecided`, and also in the list that it was put in.
+- **Does giving back free a name that its owner has used?** No. Someone who moved and was rolled back still has that name reserved. Giving it back gets 204 and ends the reservation, but the name stays their alias and is then retired, as rule 3 requires. That holds even if they've been removed and have come back since.
+- **Does it free a name that was retired without ever being used?** Yes. One that their removal retired is treated like one that another choice replaced, once they've come back.
+- **May an equivalence that no move relied on be withdrawn, if a moved person's groups have come to rely on it?** Yes. Accepting those groups' change for moved people covers that too.
+- **Is the preview of a wave that has outgrown its limits refused?** No, but it may time out.
 
 ## Other rules
 - A load replaces the groups and users that it names, and leaves the rest. It's saved whole or not at all. Groups are never removed, but can be emptied.
@@ -46,7 +49,7 @@ SPEC.md is a short brief. The owner has decided on these readings of it.
 - Usernames are stored in lower case, and match whatever their case or Unicode composition. All other names are compared exactly.
 - Any name that someone stops using, by a rename, a move or a rollback, becomes an alias in the company where they used it. The names of someone who's removed are retired at once, and stay retired if they come back, but for the one that they come back with.
 - In a clash it's the source's person who gets a new name: the first free one of NAME-2, NAME-3 and so on, with NAME shortened if the whole would be over 200 bytes. A reserved name stays theirs until it's given back, even if it's never used, and a later rename in the source doesn't change it. Choosing the name that's already reserved for them does nothing, even if the source has since given it to someone else.
-- The name that's reserved now can only be given back for someone who's in no wave. One that was reserved before can be given back at any stage, whether another choice replaced it, or they were removed and have come back. Cancelling a wave, leaving someone out, choosing another name and removing a person give nothing back. Nor is a name freed in the source, if it's also theirs there.
+- The name that's reserved now can only be given back for someone who's in no wave. One that was reserved before can be given back at any stage. Cancelling a wave, leaving someone out, choosing another name and removing a person give nothing back. Nor is a name freed in the source, if it's also theirs there.
 - Resources that only share a name aren't equivalent. Both resources of an equivalence have to be granted somewhere in their directories.
 - Overlap is the resources that two groups share, over those that either grants. A tie goes to the group that adds fewer, and then to the first by name. Groups that share nothing aren't proposed.
 - Several source groups may be paired with one target group. An unpaired group gives its members nothing after their move, so its resources count as losses unless they have them another way.

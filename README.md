@@ -85,9 +85,11 @@ A pairing takes the first three lists beside its `target`, and each `PUT` replac
 
 - A gain is accepted, or a resource that they'd lose is kept, if any pairing that covers them says so.
 - A loss is accepted only if each of their groups that grants it has a pairing that covers them and accepts it.
-- A person's own decision comes first.
+- A person's own decision comes first. If an equivalence has since changed the name of a resource that it keeps or gives up, no pairing settles that loss. They're blocked by it until the decision is replaced or the name comes back.
 
 A wave's `by_pairing` shows what each pairing accepted or kept for a person, and who made it.
+
+A wave can outgrow its limits after it's planned, if its people's groups do. Running it then gets 409 `wave_too_large`, and previewing it may time out. Leave some people out, or cancel it and plan smaller ones.
 
 When the source takes a group or a direct grant from someone who has moved, load them without it. That changes their *old account*, the one that a rollback would give them, and not their account in the target. So that you can revoke it there too, the load's reply lists the ids of those people in `moved_users_changed`, if there are any. And `GET /users/source/:id` has `not_in_source` for anyone who has moved: the resources that they have and their old account doesn't give, including accepted gains.
 
