@@ -165,6 +165,19 @@ fn give_back_replaced_name(
 // Frees a name that was once reserved for one of the source's people. A reservation is the only way
 // that they come to own a name in the target.
 fn give_back_replaced(edit state: State, key: Key, name: Str) {
+  // Rule 9. Nothing changes but that this name is free in the target.
+  claim identical(state, State { ..old state, names: state.names })
+  claim state.names.differs_only_at((old state).names, ("target", name))
+  claim if succeeds { state.owner_of(:target, name) is none } else { identical(state, old state) }
+  claim succeeds
+    == ((old state).people.row(key) is some(was)
+      and (old state).owner_of(:target, name) == key
+      and was.new_name != name
+      and not (old state).has_record_of(name))
+
+  // Everyone still owns the names that they use, and the one that's reserved for them.
+  claim if (old state).all_have_own_names() { state.all_have_own_names() }
+
   person = error.found(state.people.get(key))
   if state.names.get(("target", name))?.owner != key
       or person.new_name == name

@@ -3,7 +3,7 @@
 import ./access
 import ./moves
 import ./state { Account, Key, State }
-import ./terms { Resource }
+import ./terms { Label, Resource }
 
 // Rules 1 and 8: a move makes only the differences that were accepted before this change began, and
 // the account that it made is never edited.
@@ -17,7 +17,6 @@ pub spec fn moves_are_accepted(before: State, after: State) -> Bool {
 }
 
 // Rule 8, from the side of someone who has moved.
-// difference.
 pub proof fn pairings_do_no_harm(before: State, after: State, key: Key, resource: Resource) {
   claim if moves.has_moved(before, after, key)
       and before.people.row(key) is some(was)
@@ -44,6 +43,50 @@ pub proof fn pairings_do_no_harm(before: State, after: State, key: Key, resource
 
     (if has and not had { is_fair_gain or decision.accepted_gains.has(resource) })
       and (if had and is_still_mine { has or decision.accepted_losses.has(resource) })
+  }
+}
+
+// Whether a decision that uses this name is about that one of the source's resources.
+spec fn refers_to(state: State, named: Resource, source: Label) -> Bool {
+  match named.company {
+    :source => named.name == source
+    :target => state.equivalences.row(source)?.target == named.name
+      or state.withdrawn.row(named.name) == source
+  }
+}
+
+// Rule 11, from the side of someone who has moved.
+pub proof fn own_decisions_come_first(
+  before: State,
+  after: State,
+  key: Key,
+  named: Resource,
+  source: Label,
+) {
+  claim if moves.has_moved(before, after, key)
+      and before.people.row(key) is some(was)
+      and was.stage is :planned(_, decision)
+      and after.people.row(key)?.stage is some(:moved(_, account))
+      and refers_to(before, named, source) {
+    resource = access.merged(before, Resource { company: :source, name: source })
+
+    // What I was to give up doesn't become a direct grant, unless my decision keeps it too.
+    (if decision.accepted_losses.has(named) and access.holds(after, account, resource) {
+      access.holds(before, was.loaded, resource) or decision.kept.has(resource)
+    })
+      // I don't lose what I was to keep, unless my decision gives it up too.
+      and (if decision.kept.has(named) and access.reaches(before, was.loaded, resource) {
+        access.reaches(after, account, resource) or decision.accepted_losses.has(resource)
+      })
+  }
+}
+
+// Rule 11: no change loses track of the resource that a decision is about.
+pub spec fn decisions_keep_their_subjects(before: State, after: State) -> Bool {
+  every named: Resource, source: Label {
+    if before.has_decision_about(named) and refers_to(before, named, source) {
+      refers_to(after, named, source)
+    }
   }
 }
 

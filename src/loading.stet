@@ -193,6 +193,13 @@ fn load_group(edit state: State, company: Company, entry: GroupEntry) {
 
 // The sorted ids of those who have been removed, and whom these entries would bring back.
 fn returning(state: State, company: Company, entries: [UserEntry]) -> List<Label> {
+  claim every id: Label {
+    result.has(id)
+      == (entries.any(entry => entry.id == id)
+        and state.people.row((company.name, id)) is none
+        and state.has_name_of((company.name, id)))
+  }
+
   tidy(entries.map(entry => entry.id).filter(id => state.was_removed((company.name, id))))
 }
 

@@ -28,13 +28,12 @@ pub spec fn would_reach(
   would_reach_alone(state, account, decision, resource)
     or (access.reaches(state, account, resource)
       and covering.any_decides(state, account, decision, :keep, resource)
-      and not decision.accepted_losses.has(resource)
       and not is_spoken_for(state, decision, resource))
 }
 
 // Whether their own decision keeps this resource or gives it up, whatever it was called then.
 pub spec fn is_spoken_for(state: State, decision: Decision, resource: Resource) -> Bool {
-  any named: Resource {
+  decision.is_about(resource) or any named: Resource {
     decision.is_about(named) and access.current_name(state, named) == resource
   }
 }
@@ -45,7 +44,7 @@ fn spoken_for(state: State, decision: Decision) -> Set<Resource> {
   }
 
   named = decision.kept.union(decision.accepted_losses)
-  Set.of(named.keys().map(resource => access.current_name(state, resource)))
+  named.union(Set.of(named.keys().map(resource => access.current_name(state, resource))))
 }
 
 // What they'd have if no pairing had a decision.
@@ -103,10 +102,10 @@ pub fn outlook(
     }
   }
 
-  // Keeping never gives them something that they didn't have.
+  // Keeping never gives them something that they didn't have, or that their decision gives up.
   claim every resource: Resource {
     if access.holds(state, result.account, resource) {
-      access.reaches(state, person.loaded, resource)
+      may_hold(state, person.loaded, decision, resource)
     }
   }
 
@@ -292,7 +291,6 @@ pub spec fn is_cleared(state: State, person: Person) -> Bool {
 }
 
 // Whether they've moved with their wave, and have the same resources but for accepted differences.
-// Each of their direct grants is of something that they had.
 pub spec fn has_moved(before: State, after: State, key: Key) -> Bool {
   before.people.row(key) is some(was)
     and was.stage is :planned(wave, decision)
@@ -308,9 +306,41 @@ pub spec fn has_moved(before: State, after: State, key: Key) -> Bool {
       has = access.reaches(after, account, resource)
       is_accepted(before, was.loaded, decision, resource, has)
         and (if access.holds(after, account, resource) {
-          access.reaches(before, was.loaded, resource)
+          may_hold(before, was.loaded, decision, resource)
         })
     }
+}
+
+// Whether a move may make it a direct grant. It has to be something that they had, and no pairing
+// can keep what their own decision is about.
+pub spec fn may_hold(
+  state: State,
+  account: Account,
+  decision: Decision,
+  resource: Resource,
+) -> Bool {
+  access.reaches(state, account, resource)
+    and (access.holds(state, account, resource)
+      or decision.kept.has(resource)
+      or not is_spoken_for(state, decision, resource))
+}
+
+// Whether all that a move's outlook reads, besides the person, is the same in both.
+spec fn has_same_access(one: State, another: State) -> Bool {
+  identical(one.groups, another.groups)
+    and identical(one.equivalences, another.equivalences)
+    and identical(one.withdrawn, another.withdrawn)
+    and identical(one.pairings, another.pairings)
+}
+
+// Other people's moves, before or after theirs, make no difference to it.
+pub proof fn stays_moved(before: State, after: State, first: State, last: State, key: Key) {
+  require has_moved(before, after, key)
+  require has_same_access(first, before), has_same_access(after, last)
+  require identical(first.people.row(key), before.people.row(key))
+  require identical(after.people.row(key), last.people.row(key))
+  require guarantees.owners_stay(after, last)
+  claim has_moved(first, last, key)
 }
 
 // Fails if their resources would change in a way that nobody has accepted.

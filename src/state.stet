@@ -372,8 +372,14 @@ pub spec fn State.has_same_owners(self, other: State) -> Bool {
   every name: Key { @names.row(name)?.owner == other.names.row(name)?.owner }
 }
 
+pub spec fn State.has_name_of(self, person: Key) -> Bool {
+  any name: Key { @names.row(name)?.owner == person }
+}
+
 // Removing someone leaves them the name that they were loaded with, as it has in every release.
 pub fn State.was_removed(self, person: Key) -> Bool {
+  claim result == (@people.row(person) is none and @has_name_of(person))
+
   not @people.has(person) and @names.count_by(it => it.owner, person) > 0
 }
 
@@ -503,6 +509,7 @@ pub State is saved_state.Stored {
     if not tx.skips_proof {
       proved require guarantees.moves_are_accepted(before, after)
       proved require guarantees.decisions_keep_their_meaning(before, after)
+      proved require guarantees.decisions_keep_their_subjects(before, after)
       proved require guarantees.names_stay_sound(before, after)
       proved require guarantees.moves_are_recorded(before, after)
       proved require guarantees.records_stay(before, after)

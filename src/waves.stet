@@ -298,8 +298,14 @@ fn move_all(edit state: State, wave: Str, alias_end: Moment) {
       and identical(state.people.row(key), some(person))
       and moves.is_cleared(state, person) == moves.is_cleared(old state, person)
 
+    spec earlier = state
     record = moves.move_across(edit state, edit cache, key, alias_end)
+    spec moved = state
     records.save(edit state, wave, key.1, record)
+    proof moves.stays_moved(earlier, moved, old state, state, key)
+    prove every other in people[..at] { moves.has_moved(old state, state, other) } by {
+      moves.stays_moved(old state, earlier, old state, state, other)
+    }
   }
 }
 
