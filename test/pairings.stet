@@ -87,10 +87,45 @@ fn move_many_groups_into_one(api: web.Client) {
   check(entries == List.filled(200, 1_000), "a pairing's share is missing")
 }
 
+// A wave at its limit, in which everyone's own decision gives up 500 resources that their pairing
+// keeps. The equivalences that it named them by are then withdrawn.
+fn block_everyone(api: web.Client) {
+  names = numbered("w", 500)
+  load_group(api, "source", "wide", names)
+  load_group(api, "target", "unpaired", names)
+  load_group(api, "target", "nothing", [])
+  decide(api, "wide", "nothing", gains: [], kept: names)
+  pairs = names.map(name => Text(json.object().put("source", name).put("target", name).finish()))
+  send(api, "POST", "/equivalences", batch("pairs", pairs))
+
+  plan(api, "renamed", wave_size, ["wide"])
+  losses = names.map(name => "target:{name}")
+  for ids in numbered("renamed", wave_size).chunks(200) {
+    decisions =
+      ids.map(id => Text(json.object().put("user", id).put("accept_losses", losses).finish()))
+    send(api, "POST", "/waves/renamed/decisions", batch("decisions", decisions))
+  }
+
+  for name in names { send(api, "DELETE", "/equivalences/{name}") }
+
+  var from = "", blocked_losses = 0
+  loop {
+    page = fetch(api, "/waves/renamed/users?blocked=true&limit=200&from={from}")
+    for person in page.at("items").items() {
+      blocked_losses += person.at("blocked_by").at("losses").items().count()
+    }
+
+    from = page.at("next").opt_text() else break
+  }
+
+  check(blocked_losses == wave_size * names.size, "a pairing overrode someone's own decision")
+}
+
 fn main() {
   api = client()
   var server = start()
   move_one_group(api)
   move_many_groups_into_one(api)
+  block_everyone(api)
   check(exec.stop(server, :term, 10s) is :exited(0), "the server didn't stop cleanly")
 }

@@ -127,6 +127,21 @@ fn give_back_names(api: web.Client) {
   send(api, "POST", "/directories/target", batch("users", hired))
 }
 
+// The target's new people from `give_back_names` come back in a full batch.
+fn bring_back(api: web.Client) {
+  ids = List.filled_by(batch_size, at => Text("n{wave_size + at}-2"))
+  for id in ids[..wave_size] { send(api, "DELETE", "/users/target/{id}") }
+
+  body = batch("users", ids.reversed().map(id => user(id, [])))
+  reply = api.request("/directories/target", web.Request {
+    method: "POST",
+    body: :bytes("application/json", body),
+  })
+
+  returned = json.parse(reply.body).at("returned_users").decode<List<Text>>()
+  check(returned == ids[..wave_size], "the load didn't name just those who came back")
+}
+
 pub fn client() -> web.Client {
   url = settings.url("URL") else panic("URL isn't set")
   web.Client { site: web.site(url), auth: web.bearer_from_secret(token, url), timeout: 2m }
@@ -156,6 +171,7 @@ fn main() {
   check(fetch(api, "/users/source/u999").at("username").text() == "n999", "the rollback is lost")
 
   give_back_names(api)
+  bring_back(api)
   move_direct_grants(api)
   check(exec.stop(server, :term, 10s) is :exited(0), "the server didn't stop cleanly")
 }
