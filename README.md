@@ -123,11 +123,14 @@ The numbers are those of NOTES.md's rules.
    - A pairing only accepts a gain that its target group gives. It never takes away a direct grant. Nor does it take away what another of their groups gives, unless that group's pairing accepts the loss too (rule 8).
    - Everyone joins a wave with nothing decided about them. A decision or a pairing is only made or replaced in the caller's own name, and the compiler lets no other route fill in its lists.
    - While a person's decision or a pairing keeps or gives up a resource by the target's name, that name can't come to mean another resource.
+   - No pairing keeps what a person's own decision gives up, or accepts the loss of what it keeps, however often that resource changes its name (rule 11).
 2. No two people in a company share a name. Everyone owns the name that they use, the one that they'd go back to and the one that's reserved for them. No new name has over 200 bytes. Everyone in a planned wave has one reserved (rule 10).
-3. A name is never taken from its owner or given to someone else in that company, whether it's in use, an alias or retired. The one exception is a reserved name that's given back, if nobody has ever moved under it.
+3. A name is never taken from its owner or given to someone else in that company, whether it's in use, an alias or retired. The one exception is a name that is or was reserved and is given back, if nobody has ever moved under it.
 4. A wave's people move together and come back together. Nobody is dropped from a wave as it runs, unless they're removed altogether. A move and a rollback leave a person's old account as it is. In between, it keeps its name, and never gains a membership or a direct grant (rule 7).
 5. Nobody is in a retired group.
 6. Every route but `/healthz` needs its caller to sign in.
+
+Also, no route calls `database.write` until it has read its body, or had it checked by `NoBody`. Which bodies that refuses is only tested.
 
 **Proved of one step.** That a route gives the step the right values, and sends what it returns, is only tested, unless this says otherwise.
 
@@ -135,24 +138,26 @@ The numbers are those of NOTES.md's rules.
 |-|-|
 | Recording decisions stores just the four lists that were sent for each person named, and changes nobody else. The route hands it the request's own wave and decisions | Reading the JSON, and which decisions are refused |
 | Making a pairing stores just the target and the three lists that were sent, and changes nothing else. Its decision is refused just when an item isn't that kind of difference between the two groups, or is in two lists. `undecided` has exactly the gains that aren't accepted, and the losses that are neither accepted nor kept | Reading the JSON, the refusal of an unknown group, the lists' order, and the `?undecided=true` filter |
-| After a move, a person has just these resources: those that they held directly, those that their groups' partners give (unless they stay out), and those that their own decision or a covering pairing keeps. A pairing adds no direct grant of what they'd have anyway, or of a loss that their own decision accepts | Which groups they join, that a direct grant stays one if a new group gives it too, `by_pairing`, and that a wave's record is saved and read back as it was |
+| After a move, a person has just these resources: those that they held directly, those that their groups' partners give (unless they stay out), and those that their own decision or a covering pairing keeps. A pairing adds no direct grant of what they'd have anyway, or of what their own decision is about, by any name | Which groups they join, that a direct grant stays one if a new group gives it too, `by_pairing`, and that a wave's record is saved and read back as it was |
 | Moving a wave's people moves all of them and nobody else. It's refused just when one of them has a difference that isn't accepted | The refusal, before that, of a wave that's too large or has already run |
 | Moving them back gives each their old account. It's refused just when one would return to a retired group | The refusal, before that, of a wave that hasn't run or is already rolled back |
 | The gains and losses in a wave's preview are exactly the real ones, and someone is shown as blocked just when one of theirs isn't accepted. A pairing's preview has those that a wave would with that pairing made and nothing decided, among the resources that its two groups grant | Who is listed, what `blocked_by` lists, and which pairings are proposed |
 | Declaring an equivalence opens no new difference between a moved person's old account and their new one | That it's saved, and which are refused |
 | A change to a group only counts as accepted for moved people if its load has `accept_for_moved`. Loading someone who was removed leaves them no alias | What a load saves of groups, and which loads are refused |
+| `returned_users` has just those in the batch who aren't here and own a name | That those are the people who were removed (rule 12), and that the ids are sorted |
 | Once a load's users are saved, each has just the username, groups and direct grants that it listed. For a moved person that's their old account, so it's what a rollback gives | That nothing but a load takes from an old account |
 | Loading a moved person with the same username, and only some of their old groups and grants, takes the rest from their old account. Their account in the target stays as it is. `moved_users_changed` has just the people who lost something | That the rest of the load doesn't then refuse that person, and that the ids are sorted |
 | `not_in_source` is there just for a moved person, and has exactly the resources that they have and their old account doesn't give | Its order |
 | A lookup finds only a name's owner, and finds them just while they're here and either use the name or have it as an alias that hasn't ended | How spellings are matched, that a name that's left becomes an alias, and for how long |
 | Giving back ends that person's reservation, and frees that name in the target unless someone has moved under it. It changes nothing else, and everyone else still owns their names (rule 9). It's refused just for an unknown person or one who's in a wave | Which refusal they get, and that they're listed in the clashes again |
+| Giving back a replaced name frees it in the target, and changes nothing else (rule 9). It's refused just for an unknown person, or a name that isn't theirs there, is their reservation or has been moved under | Which refusal they get, and how spellings are matched |
 | A suggested name has at most 200 bytes. One that's suggested or newly reserved isn't anyone else's in either company, even as a retired name | That a suggestion is the first such name, that the name that's reserved is the one that was chosen, and that a free name isn't refused |
 | An old group is called ready just when it has no member and isn't retired | The list's filter and pages |
 
 **Where all of the proofs stop.**
 
-- They match a decision to a resource by the name that it goes by now. Declaring or withdrawing its equivalence changes that name, and an earlier decision about it then stops counting. So a person's own decision is only proved to come first while the name stays the same. Otherwise a pairing can override it with no warning, which is a bug (see REVIEWS.md).
-- They compare usernames by their stored spelling, so it's only tested that case and invisible characters can't disguise one.
+- They go by the withdrawals that are on record, and earlier releases recorded none. So a pairing can still override a decision that uses the target's name for a resource, if an earlier release withdrew that equivalence. Replace such a decision.
+- They compare usernames by their stored spelling, so it's only tested that case can't disguise one, and that the characters listed above are refused.
 - They don't rule out a panic or a time limit, which fails the request and saves nothing.
 - They trust the store to keep its rows and indexes.
 - They start from a new server, and show that each change keeps the rules. Nothing checks that an earlier release's data kept rules 2 to 5 and 10.

@@ -1,4 +1,5 @@
 # Reviews
+Both bugs below have since been fixed, and the owner has answered each question. README.md and NOTES.md say what holds today.
 
 ## 2027-01-07, of 7307b4c
 One bug was found. Everything below was seen in the built server.

@@ -319,7 +319,8 @@ pub type State {
   pub equivalences: store.Table<Text, Equivalence, store.InMemory, EquivalenceIndexes> =
     store.Table(),
   // By the target's resource, the source's one that went by its name until their equivalence was
-  // withdrawn. The row stays until it has an equivalent again, which no decision about it outlasts.
+  // withdrawn. The row goes when it gets an equivalent again, which it can't while a decision
+  // uses that name.
   pub withdrawn: store.Table<Text, Label> = store.Table(),
   // By the source's group.
   pub pairings: store.Table<Text, Pairing, store.InMemory, PairingIndexes> = store.Table(),
