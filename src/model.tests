@@ -1,7 +1,6 @@
 // Takes generated steps on the real server and on a plain model, which is written from the spec and
 // calls none of the server's code. There are few of each thing, so that the steps run into each
 // other.
-import arrays
 import json { Json }
 import server/scenarios { day, move_clock, Reply }
 import ./helpers {
@@ -944,7 +943,11 @@ test "the server agrees with a plain model about decisions whose resources chang
   steps.extend(earlier.steps())
   steps.push(:decide(:p, Stance { keeps, accepts_losses: not keeps, passes_over }))
   for renaming in later { steps.extend(renaming.steps()) }
-  fates = arrays.map(pairing_keeps, is_kept => if is_kept { Fate.kept } else { Fate.lost })
+  var fates = [Fate.lost; 3]
+  for at, is_kept in pairing_keeps {
+    if is_kept { fates[at] = :kept }
+  }
+
   play(steps + [:pair_with(:g, :g, Policy { gained: [false; 3], fates })])
 }
 
