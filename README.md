@@ -1,6 +1,6 @@
 # Two Directories Become One
 
-An HTTP service that moves the people of one company, the *source*, into the directory of another, the *target*, without quietly widening anyone's access. Administrators load both directories, say which resources are equivalent, pair up groups, and move people in waves that can be rolled back. NOTES.md has the rules, what the owner has decided where the brief is silent, and the questions that are still open.
+An HTTP service that moves the people of one company, the *source*, into the directory of another, the *target*, without quietly widening anyone's access. Administrators load both directories, say which resources are equivalent, pair up groups, and move people in waves that can be rolled back. It pushes nothing to a real directory. NOTES.md has the rules.
 
 ## Running it
 
@@ -102,7 +102,7 @@ A name that was once reserved for someone, and isn't now, stays theirs until it'
 A username that's loaded or chosen gets 400 if it has any of these:
 
 - White space, or a control character.
-- A format character (Unicode's category Cf), or any other that Unicode calls default ignorable.
+- A format character (Unicode's category Cf), or any other that Unicode calls default ignorable. They include the joiners U+200C and U+200D, which some Persian and Indic names use.
 - U+2800, the blank braille pattern, or U+1D159, the null notehead.
 - One of the private-use characters U+10FE80 to U+10FEFF.
 
@@ -119,14 +119,14 @@ The numbers are those of NOTES.md's rules.
 **Proved of every route,** including any that's added later (`State.rules` and src/guarantees.stet):
 
 1. A move leaves a person's resources the same, apart from the gains and losses that are accepted by their own decision, or by the pairings that cover them.
-   - Each direct grant that a move makes is of something that they had. The account that it makes is never edited (rule 7).
-   - A pairing only accepts a gain that its target group gives. It never takes away a direct grant. Nor does it take away what another of their groups gives, unless that group's pairing accepts the loss too (rule 8).
+   - Each direct grant that a move makes is of something that they had. The account that it makes is never edited (rule 4).
+   - A pairing only accepts a gain that its target group gives. It never takes away a direct grant. Nor does it take away what another of their groups gives, unless that group's pairing accepts the loss too.
    - Everyone joins a wave with nothing decided about them. A decision or a pairing is only made or replaced in the caller's own name, and the compiler lets no other route fill in its lists.
    - While a person's decision or a pairing keeps or gives up a resource by the target's name, that name can't come to mean another resource.
-   - No pairing keeps what a person's own decision gives up, or accepts the loss of what it keeps, however often that resource changes its name (rule 11).
-2. No two people in a company share a name. Everyone owns the name that they use, the one that they'd go back to and the one that's reserved for them. No new name has over 200 bytes. Everyone in a planned wave has one reserved (rule 10).
+   - No pairing keeps what a person's own decision gives up, or accepts the loss of what it keeps, however often that resource changes its name.
+2. No two people in a company share a name. Everyone owns the name that they use, the one that they'd go back to and the one that's reserved for them. No new name has over 200 bytes. Everyone in a planned wave has one reserved (rule 7).
 3. A name is never taken from its owner or given to someone else in that company, whether it's in use, an alias or retired. The one exception is a name that is or was reserved and is given back, if nobody has ever moved under it.
-4. A wave's people move together and come back together. Nobody is dropped from a wave as it runs, unless they're removed altogether. A move and a rollback leave a person's old account as it is. In between, it keeps its name, and never gains a membership or a direct grant (rule 7).
+4. A wave's people move together and come back together. Nobody is dropped from a wave as it runs, unless they're removed altogether. A move and a rollback leave a person's old account as it is. In between, it keeps its name, and never gains a membership or a direct grant.
 5. Nobody is in a retired group.
 6. Every route but `/healthz` needs its caller to sign in.
 
@@ -144,13 +144,13 @@ Also, no route calls `database.write` until it has read its body, or had it chec
 | The gains and losses in a wave's preview are exactly the real ones, and someone is shown as blocked just when one of theirs isn't accepted. A pairing's preview has those that a wave would with that pairing made and nothing decided, among the resources that its two groups grant | Who is listed, what `blocked_by` lists, and which pairings are proposed |
 | Declaring an equivalence opens no new difference between a moved person's old account and their new one | That it's saved, and which are refused |
 | A change to a group only counts as accepted for moved people if its load has `accept_for_moved`. Loading someone who was removed leaves them no alias | What a load saves of groups, and which loads are refused |
-| `returned_users` has just those in the batch who aren't here and own a name | That those are the people who were removed (rule 12), and that the ids are sorted |
+| `returned_users` has just those in the batch who aren't here and own a name | That those are the people who were removed (rule 8), and that the ids are sorted |
 | Once a load's users are saved, each has just the username, groups and direct grants that it listed. For a moved person that's their old account, so it's what a rollback gives | That nothing but a load takes from an old account |
 | Loading a moved person with the same username, and only some of their old groups and grants, takes the rest from their old account. Their account in the target stays as it is. `moved_users_changed` has just the people who lost something | That the rest of the load doesn't then refuse that person, and that the ids are sorted |
 | `not_in_source` is there just for a moved person, and has exactly the resources that they have and their old account doesn't give | Its order |
 | A lookup finds only a name's owner, and finds them just while they're here and either use the name or have it as an alias that hasn't ended | How spellings are matched, that a name that's left becomes an alias, and for how long |
-| Giving back ends that person's reservation, and frees that name in the target unless someone has moved under it. It changes nothing else, and everyone else still owns their names (rule 9). It's refused just for an unknown person or one who's in a wave | Which refusal they get, and that they're listed in the clashes again |
-| Giving back a replaced name frees it in the target, and changes nothing else (rule 9). It's refused just for an unknown person, or a name that isn't theirs there, is their reservation or has been moved under | Which refusal they get, and how spellings are matched |
+| Giving back ends that person's reservation, and frees that name in the target unless someone has moved under it. It changes nothing else, and everyone else still owns their names (rule 3). It's refused just for an unknown person or one who's in a wave | Which refusal they get, and that they're listed in the clashes again |
+| Giving back a replaced name frees it in the target, and changes nothing else (rule 3). It's refused just for an unknown person, or a name that isn't theirs there, is their reservation or has been moved under | Which refusal they get, and how spellings are matched |
 | A suggested name has at most 200 bytes. One that's suggested or newly reserved isn't anyone else's in either company, even as a retired name | That a suggestion is the first such name, that the name that's reserved is the one that was chosen, and that a free name isn't refused |
 | An old group is called ready just when it has no member and isn't retired | The list's filter and pages |
 
@@ -160,7 +160,7 @@ Also, no route calls `database.write` until it has read its body, or had it chec
 - They compare usernames by their stored spelling, so it's only tested that case can't disguise one, and that the characters listed above are refused.
 - They don't rule out a panic or a time limit, which fails the request and saves nothing.
 - They trust the store to keep its rows and indexes.
-- They start from a new server, and show that each change keeps the rules. Nothing checks that an earlier release's data kept rules 2 to 5 and 10.
+- They start from a new server, and show that each change keeps the rules. Nothing checks that an earlier release's data kept rules 2 to 5 and 7.
 
 **Checked on every write,** by separate code that saves nothing if it fails (src/rules.stet). These two parts of rule 1 aren't proved:
 

@@ -112,7 +112,7 @@ fn give_back_name(caller: SignedIn<Text>, request: Request, id: PathName, _: NoB
 
 // Ends the reservation of one of the source's people, if they have one.
 fn give_back(edit state: State, key: Key) {
-  // Rule 9. Nothing changes but their reservation, and who owns that name.
+  // Rule 3. Nothing changes but their reservation, and who owns that name.
   claim identical(state, State { ..old state, people: state.people, names: state.names })
   claim state.people.differs_only_at((old state).people, key)
   claim if fails { identical(state, old state) }
@@ -165,7 +165,7 @@ fn give_back_replaced_name(
 // Frees a name that was once reserved for one of the source's people. A reservation is the only way
 // that they come to own a name in the target.
 fn give_back_replaced(edit state: State, key: Key, name: Str) {
-  // Rule 9. Nothing changes but that this name is free in the target.
+  // Rule 3. Nothing changes but that this name is free in the target.
   claim identical(state, State { ..old state, names: state.names })
   claim state.names.differs_only_at((old state).names, ("target", name))
   claim if succeeds { state.owner_of(:target, name) is none } else { identical(state, old state) }

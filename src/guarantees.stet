@@ -5,7 +5,7 @@ import ./moves
 import ./state { Account, Key, State }
 import ./terms { Label, Resource }
 
-// Rules 1 and 8: a move makes only the differences that were accepted before this change began, and
+// Rule 1: a move makes only the differences that were accepted before this change began, and
 // the account that it made is never edited.
 pub spec fn moves_are_accepted(before: State, after: State) -> Bool {
   every key: Key {
@@ -16,7 +16,7 @@ pub spec fn moves_are_accepted(before: State, after: State) -> Bool {
   }
 }
 
-// Rule 8, from the side of someone who has moved.
+// Rule 1, about pairings, from the side of someone who has moved.
 pub proof fn pairings_do_no_harm(before: State, after: State, key: Key, resource: Resource) {
   claim if moves.has_moved(before, after, key)
       and before.people.row(key) is some(was)
@@ -55,7 +55,7 @@ spec fn refers_to(state: State, named: Resource, source: Label) -> Bool {
   }
 }
 
-// Rule 11, from the side of someone who has moved.
+// Rule 1, about their own decision, from the side of someone who has moved.
 pub proof fn own_decisions_come_first(
   before: State,
   after: State,
@@ -81,7 +81,7 @@ pub proof fn own_decisions_come_first(
   }
 }
 
-// Rule 11: no change loses track of the resource that a decision is about.
+// Rule 1: no change loses track of the resource that a decision is about.
 pub spec fn decisions_keep_their_subjects(before: State, after: State) -> Bool {
   every named: Resource, source: Label {
     if before.has_decision_about(named) and refers_to(before, named, source) {
