@@ -1,8 +1,9 @@
 import server/scenarios
 import ./helpers {
-  ada, equate, load, pair_sample, pair_up, plan_wave, refusal, resources, rule_on, run_wave,
-  with_server,
+  ada, equate, listed, load, pair_sample, pair_up, plan_wave, put_pairing, refusal, resources,
+  rule_on, run_wave, with_server,
 }
+import ./worlds { clearing, with_one_pairing }
 
 with scenarios
 
@@ -126,5 +127,56 @@ test "a decision doesn't pass to another resource when equivalences are correcte
     expect rule_on("first", `{"user":"s1","keep":["target:code"]}`).status() == 204
     expect run_wave("first").status() == 200
     expect ada().get("/waves/first/users").json_at("items.0.losses") == "[]"
+  })
+}
+
+test "a request's decisions are saved together or not at all" {
+  with_one_pairing(() => {
+    expect plan_wave("w", ["s1", "s2", "s3"]).status() == 201
+    stray = rule_on("w", clearing("s1") + `,{"user":"s2","keep":["target:prod"]}`)
+    expect refusal(stray) == "409 does_not_apply"
+    expect stray.json_at("about") == `{"user":"s2","item":"target:prod"}`
+    expect refusal(rule_on("w", "{clearing("s1")},{clearing("s1")}")) == "400 listed_twice"
+    expect listed("/waves/w/users?blocked=true") == ["s1", "s2", "s3"]
+
+    expect rule_on("w", "{clearing("s1")},{clearing("s3")}").status() == 204
+    expect listed("/waves/w/users?blocked=true") == ["s2"]
+  })
+}
+
+test "a refusal names one item that doesn't apply, and a pairing's goes by the items' order" {
+  with_one_pairing(() => {
+    expect plan_wave("w", ["s1"]).status() == 201
+    (gain, keep, stay_out) =
+      (`"accept_gains":["target:docs"]`, `"keep":["source:crm"]`, `"stay_out_of":["writers"]`)
+
+    for (reply, item) in [
+      (rule_on("w", "\{\"user\":\"s1\",{gain},{keep},{stay_out}}"), "target:docs"),
+      (rule_on("w", "\{\"user\":\"s1\",{keep},{stay_out}}"), "source:crm"),
+      (rule_on("w", "\{\"user\":\"s1\",{stay_out}}"), "writers"),
+      (put_pairing("eng", "\{\"target\":\"dev\",{gain},{keep}}"), "source:crm"),
+    ] {
+      expect refusal(reply) == "409 does_not_apply" and reply.text_at("about.item") == item
+    }
+  })
+}
+
+test "the target's name for a resource can't come back while a decision uses it" {
+  with_one_pairing(() => {
+    expect equate("wiki", "docs").status() == 204 and plan_wave("w", ["s1"]).status() == 201
+    decision = `
+      {"user":"s1","accept_gains":["target:prod"],"accept_losses":["source:ci","target:docs"]}
+      `
+
+    expect rule_on("w", decision).status() == 204 and listed("/waves/w/users?blocked=true") == []
+    expect ada().delete("/equivalences/wiki").status() == 204
+
+    refused = equate("wiki", "docs")
+    expect refusal(refused) == "409 decision_out_of_date"
+    expect refused.json_at("about") == `{"user":"s1","resource":"target:docs"}`
+    expect ada().get("/waves/w/users").json_at("items.0.blocked_by")
+      == `{"gains":[],"losses":["source:wiki"]}`
+
+    expect rule_on("w", `{"user":"s1"}`).status() == 204 and equate("wiki", "docs").status() == 204
   })
 }

@@ -1,5 +1,8 @@
 import server/scenarios
-import ./helpers { ada, load, load_sample, resources, with_server }
+import ./helpers {
+  ada, listed, load, load_named, load_sample, move_wave, resources, who_is, with_server,
+}
+import ./worlds { clear_eng, with_one_pairing }
 
 with scenarios
 
@@ -28,5 +31,18 @@ test "an id may have a slash" {
   with_server(() => {
     _ = load("source", `{"users":[{"id":"eu/7","username":"Zoë"}]}`)
     expect ada().get("/users/source/eu%2F7").text_at("username") == "zoë"
+  })
+}
+
+test "two people in the target may have one id, if they came from different companies" {
+  with_one_pairing(() => {
+    expect load_named("target", "s1", "dee").status() == 200
+    clear_eng()
+    move_wave("w", ["s1"])
+    expect listed("/directories/target/users?limit=1", ["username", "origin"])
+      == ["al source", "dee target"]
+
+    expect ada().delete("/users/target/s1").status() == 204
+    expect who_is("target", "dee") == "410 name_retired" and who_is("target", "al") == "current s1"
   })
 }

@@ -1,8 +1,9 @@
 import server/scenarios
 import ./helpers {
-  ada, equate, equate_sample, load, load_sample, move_sample, pair_sample, refusal, resources,
-  undo_wave, with_server,
+  ada, administrator, equate, equate_sample, load, load_sample, move_sample, pair_sample, refusal,
+  resources, undo_wave, with_server,
 }
+import ./worlds { with_one_pairing }
 
 with scenarios
 
@@ -57,5 +58,13 @@ test "an equivalence that a move relied on stays until that's rolled back" {
 
     _ = undo_wave("first")
     expect ada().delete("/equivalences/git").status() == 204
+  })
+}
+
+test "declaring an equivalence again changes nothing" {
+  with_one_pairing(() => {
+    again = `{"pairs":[{"source":"git","target":"code"}]}`
+    expect administrator("max").post("/equivalences", again).status() == 204
+    expect ada().get("/equivalences").text_at("items.0.declared_by") == "ada"
   })
 }

@@ -159,3 +159,22 @@ pub fn keep_for_eng(resource: Text) {
   body = json.object().put("target", "dev").put("keep", [resource]).finish()
   expect put_pairing("eng", body).status() == 200
 }
+
+// Plans and runs a wave that nobody blocks.
+pub fn move_wave(name: Str, users: List<Text>) {
+  expect plan_wave(name, users).status() == 201 and run_wave(name).status() == 200
+}
+
+// These fields of each item in a list, as in "s1 al", following `next` to the end. The path ends
+// with a query.
+pub fn listed(path: Str, fields: [Str] = ["id"]) -> List<Text> {
+  var items = List<Text>(), from = ""
+  loop {
+    page = ada().get("{path}&from={from}")
+    for at in 0..page.int_at("items.size") {
+      items.push(fields.map(field => page.text_at("items.{at}.{field}")).join(" "))
+    }
+
+    from = json.parse(page.body).at("next").opt_text() else return items
+  }
+}

@@ -2,9 +2,10 @@ import json
 import tasks
 import server/scenarios { day, kill, move_clock, Reply, start }
 import ./helpers {
-  ada, equate, keep_for_eng, load, load_named, move_sample, pair_sample, pair_up, plan_wave,
-  refusal, resources, run_wave, undo_wave, with_server, with_wiki_at_stake,
+  ada, equate, keep_for_eng, load, load_named, move_sample, move_wave, pair_sample, pair_up,
+  plan_wave, refusal, resources, run_wave, undo_wave, with_server, with_wiki_at_stake,
 }
+import ./worlds { clear_eng, with_one_pairing }
 
 with scenarios
 
@@ -292,5 +293,19 @@ test "a load names just those who had been removed, in either company" (turnover
         == if back.is_empty() { none } else { back }
       for id in back { _ = gone.swap_remove((company, id)) }
     }
+  })
+}
+
+test "one load can both revoke and bring back, and does neither if it's refused" {
+  with_one_pairing(() => {
+    clear_eng()
+    move_wave("w", ["s1"])
+    expect ada().delete("/users/source/s2").status() == 204
+    both = `{"id":"s1","username":"al"},{"id":"s2","username":"bo"}`
+    clashing = `{"id":"s4","username":"cy"}`
+    expect refusal(load("source", "\{\"users\":[{both},{clashing}]}")) == "409 name_taken"
+    expect ada().get("/users/source/s2").status() == 404
+    expect load("source", "\{\"users\":[{both}]}").body
+      == `{"groups":2,"users":3,"moved_users_changed":["s1"],"returned_users":["s2"]}`
   })
 }

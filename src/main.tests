@@ -7,7 +7,7 @@ import server/request_search
 import server/scenarios { anonymous, BodyType, Reply }
 import ./helpers {
   ada, administrator, load, load_named, move_sample, pair_sample, plan_wave, resources, rule_on,
-  run_wave, undo_wave, who_is, with_server,
+  run_wave, who_is, with_server,
 }
 
 with scenarios

@@ -1,9 +1,10 @@
 import tasks
 import server/scenarios { Reply }
 import ./helpers {
-  ada, load, move_sample, pair_sample, plan_wave, refusal, rule_on, run_wave, undo_wave, who_is,
-  with_server,
+  ada, administrator, listed, load, move_sample, pair_sample, plan_wave, refusal, rule_on, run_wave,
+  undo_wave, who_is, with_server,
 }
+import ./worlds { with_one_pairing }
 
 with scenarios
 
@@ -57,5 +58,17 @@ test "of a retirement and a rollback at the same time, only one happens" {
     })
 
     expect replies.count(reply => reply.status() == 409) == 1
+  })
+}
+
+test "retiring a retired group, or reinstating one that isn't, changes nothing" {
+  with_one_pairing(() => {
+    for name in ["ada", "max"] {
+      expect administrator(name).put("/old-groups/idle/retirement", "").status() == 204
+    }
+
+    expect listed("/old-groups?status=retired", ["name", "retired.by"]) == ["idle ada"]
+    expect ada().delete("/old-groups/eng/retirement").status() == 204
+    expect listed("/old-groups?status=in_use", ["name"]) == ["eng"]
   })
 }

@@ -1,9 +1,10 @@
 import tasks
 import server/scenarios
 import ./helpers {
-  ada, keep_for_eng, load, load_sample, pair_sample, plan_wave, refusal, run_wave, undo_wave,
-  with_server, with_wiki_at_stake,
+  ada, keep_for_eng, listed, load, load_sample, move_wave, pair_sample, plan_wave, refusal, rule_on,
+  run_wave, undo_wave, with_server, with_wiki_at_stake,
 }
+import ./worlds { clear_eng, clearing, with_one_pairing }
 
 with scenarios
 
@@ -100,5 +101,38 @@ test "a wave with too many grants is refused, even if it grew after it was plann
     expect refusal(run_wave("all")) == "409 wave_too_large"
     _ = ada().delete("/waves/all/users/u0")
     expect refusal(run_wave("all")) == "409 loss_not_accepted"
+  })
+}
+
+test "a wave's people are listed in pages, before and after it runs" {
+  with_one_pairing(() => {
+    expect plan_wave("w", ["s1", "s2", "s3"]).status() == 201
+    expect rule_on("w", clearing("s2")).status() == 204
+    first = ada().get("/waves/w/users?blocked=true&limit=1")
+    expect first.int_at("items.size") == 1 and first.text_at("items.0.id") == "s1"
+    expect listed("/waves/w/users?blocked=true&limit=1") == ["s1", "s3"]
+    for limit in [0, 201] {
+      expect ada().get("/waves/w/users?limit={limit}").status() == 400
+    }
+
+    clear_eng()
+    expect run_wave("w").status() == 200
+    expect listed("/waves/w/users?blocked=true") == []
+    expect listed("/waves/w/users?limit=1") == ["s1", "s2", "s3"]
+  })
+}
+
+test "a wave that's rolled back stays as a record, even of someone who was removed" {
+  with_one_pairing(() => {
+    clear_eng()
+    move_wave("w", ["s1", "s2"])
+    expect ada().delete("/users/source/s2").status() == 204 and undo_wave("w").status() == 200
+    wave = ada().get("/waves/w")
+    expect wave.text_at("status") == "rolled_back" and wave.int_at("users") == 2
+    expect listed("/waves/w/users?limit=50") == ["s1", "s2"]
+
+    expect refusal(ada().delete("/waves/w")) == "409 wave_not_planned"
+    expect refusal(ada().delete("/waves/w/users/s1")) == "409 wave_not_planned"
+    expect refusal(plan_wave("w", ["s3"])) == "409 wave_exists"
   })
 }
