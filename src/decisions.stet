@@ -5,7 +5,7 @@ import json { Json }
 import server/http { Request, Response, SignedIn }
 import server/verbs { Verbs }
 import ./access
-import ./moves
+import ./outlooks
 import ./path_names { PathName }
 import ./refusals
 import ./state { database, Decision, Key, Person, State }
@@ -109,9 +109,9 @@ fn not_in_wave(id: Str) -> error.Error {
 
 // Nothing can be accepted in advance, and a misspelled name doesn't pass unnoticed.
 fn require_relevant(state: State, id: Str, person: Person, decision: Decision) {
-  difference = moves.outlook_alone(state, person, decision).difference
+  difference = outlooks.outlook_alone(state, person, decision).difference
   held = access.resources_of(state, person.loaded)
-  offered = moves.partners(state, person.loaded.groups)
+  offered = outlooks.partners(state, person.loaded.groups)
 
   strays = in_order(decision.accepted_gains.difference(difference.gains))
     + in_order(decision.accepted_losses.difference(difference.losses))

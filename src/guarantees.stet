@@ -1,7 +1,7 @@
 // What's proved of every change, about the whole of the stored data. None of this runs. rules.stet
 // has the tests that do, which only look at the rows that changed.
 import ./access
-import ./moves
+import ./move_spec
 import ./state { Account, Key, State }
 import ./terms { Label, Resource }
 
@@ -11,14 +11,14 @@ pub spec fn moves_are_accepted(before: State, after: State) -> Bool {
   every key: Key {
     if after.people.row(key) is some(now) and now.stage is :moved(_, _) {
       identical(before.people.row(key)?.stage, some(now.stage))
-        or moves.has_moved(before, after, key)
+        or move_spec.has_moved(before, after, key)
     }
   }
 }
 
 // Rule 1, about pairings, from the side of someone who has moved.
 pub proof fn pairings_do_no_harm(before: State, after: State, key: Key, resource: Resource) {
-  claim if moves.has_moved(before, after, key)
+  claim if move_spec.has_moved(before, after, key)
       and before.people.row(key) is some(was)
       and was.stage is :planned(_, decision)
       and after.people.row(key)?.stage is some(:moved(_, account)) {
@@ -63,7 +63,7 @@ pub proof fn own_decisions_come_first(
   named: Resource,
   source: Label,
 ) {
-  claim if moves.has_moved(before, after, key)
+  claim if move_spec.has_moved(before, after, key)
       and before.people.row(key) is some(was)
       and was.stage is :planned(_, decision)
       and after.people.row(key)?.stage is some(:moved(_, account))

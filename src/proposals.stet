@@ -4,7 +4,7 @@ import json { Json }
 import server/http { Request, SignedIn }
 import server/verbs { Verbs }
 import ./access { Difference, granted_by }
-import ./moves
+import ./move_spec
 import ./overlaps
 import ./pages { Page, Wanted }
 import ./path_names { PathName }
@@ -118,7 +118,7 @@ fn effect_on(state: State, account: Account, trial: Trial) -> Difference {
         and is_made(trial, state, paired) {
       is_theirs = trial.granted.has(resource) or trial.offered.has(resource)
       before = access.reaches(paired, account, resource)
-      after = moves.would_reach_alone(paired, account, Decision.blank(), resource)
+      after = move_spec.would_reach_alone(paired, account, Decision.blank(), resource)
       result.gains.has(resource) == (is_theirs and after and not before)
         and result.losses.has(resource) == (is_theirs and before and not after)
     }
@@ -184,7 +184,7 @@ proof fn after_pairing(
 ) {
   require account.is_in(:source, trial.source), is_made(trial, state, paired)
   claim access.reaches(paired, account, resource) == access.reaches(state, account, resource)
-  claim moves.would_reach_alone(paired, account, Decision.blank(), resource)
+  claim move_spec.would_reach_alone(paired, account, Decision.blank(), resource)
     == (access.holds(state, account, resource)
       or access.gives(state, :target, trial.target, resource)
       or any group in account.groups {

@@ -9,8 +9,10 @@ import ./bodies { NoBody }
 import ./clashes
 import ./covering { ByPairing }
 import ./guarantees
+import ./move_spec
 import ./moves
 import ./names
+import ./outlooks
 import ./pages { Page, PageSize, Wanted }
 import ./path_names { PathName }
 import ./records { Record }
@@ -139,7 +141,7 @@ pub fn require_manageable(state: State, wave: Str) {
     account = row.value().loaded
     total += account.grants.size
       + account.groups.sum(name => state.group(:source, name).grants.size)
-      + moves.partners(state, account.groups).sum(name => state.group(:target, name).grants.size)
+      + outlooks.partners(state, account.groups).sum(name => state.group(:target, name).grants.size)
 
     if total > max_grants {
       fail refusals.conflict(
@@ -250,7 +252,7 @@ fn move_all(edit state: State, wave: Str, alias_end: Moment) {
   claim if succeeds {
     every key: Key {
       if (old state).is_in_wave(key, wave) {
-        moves.has_moved(old state, state, key)
+        move_spec.has_moved(old state, state, key)
       } else {
         identical(state.people.row(key), (old state).people.row(key))
       }
@@ -265,7 +267,7 @@ fn move_all(edit state: State, wave: Str, alias_end: Moment) {
     state.has_same_owners(old state)
       and succeeds == every key: Key {
         if (old state).is_in_wave(key, wave) and (old state).people.row(key) is some(person) {
-          moves.is_cleared(old state, person)
+          move_spec.is_cleared(old state, person)
         }
       }
   }
@@ -278,7 +280,7 @@ fn move_all(edit state: State, wave: Str, alias_end: Moment) {
     invariant guarantees.moves_are_recorded(old state, state)
     invariant every other: Key {
       if people[..at].has(other) {
-        moves.has_moved(old state, state, other)
+        move_spec.has_moved(old state, state, other)
       } else {
         identical(state.people.row(other), (old state).people.row(other))
       }
@@ -286,7 +288,7 @@ fn move_all(edit state: State, wave: Str, alias_end: Moment) {
 
     invariant if (old state).all_have_own_names() {
       state.has_same_owners(old state) and every other in people[..at] {
-        (old state).people.row(other) is some(person) and moves.is_cleared(old state, person)
+        (old state).people.row(other) is some(person) and move_spec.is_cleared(old state, person)
       }
     }
 
@@ -296,15 +298,15 @@ fn move_all(edit state: State, wave: Str, alias_end: Moment) {
     prove (old state).is_in_wave(key, wave)
       and (old state).people.row(key) is some(person)
       and identical(state.people.row(key), some(person))
-      and moves.is_cleared(state, person) == moves.is_cleared(old state, person)
+      and move_spec.is_cleared(state, person) == move_spec.is_cleared(old state, person)
 
     spec earlier = state
     record = moves.move_across(edit state, edit cache, key, alias_end)
     spec moved = state
     records.save(edit state, wave, key.1, record)
-    proof moves.stays_moved(earlier, moved, old state, state, key)
-    prove every other in people[..at] { moves.has_moved(old state, state, other) } by {
-      moves.stays_moved(old state, earlier, old state, state, other)
+    proof move_spec.stays_moved(earlier, moved, old state, state, key)
+    prove every other in people[..at] { move_spec.has_moved(old state, state, other) } by {
+      move_spec.stays_moved(old state, earlier, old state, state, other)
     }
   }
 }
@@ -437,16 +439,16 @@ fn Previewer.preview(edit self, person: Person) -> Preview {
   claim if person.stage is :planned(_, decided) {
     every resource: Resource {
       had = access.reaches(@state, person.loaded, resource)
-      has = moves.would_reach(@state, person.loaded, decided, resource)
+      has = move_spec.would_reach(@state, person.loaded, decided, resource)
       result.record.report.gains.has(resource) == (has and not had)
         and result.record.report.losses.has(resource) == (had and not has)
     }
   }
 
-  claim (result.blocked_by is none) == moves.is_cleared(@state, person)
+  claim (result.blocked_by is none) == move_spec.is_cleared(@state, person)
 
   :planned(_, decision) = person.stage else panic("someone in a planned wave has moved")
-  outlook = moves.outlook(@state, edit @cache, person, decision)
+  outlook = outlooks.outlook(@state, edit @cache, person, decision)
   (gains, losses) = (in_order(outlook.unaccepted.gains), in_order(outlook.unaccepted.losses))
   prove if gains.first() is some(resource) { outlook.unaccepted.gains.has(resource) }
   prove if losses.first() is some(resource) { outlook.unaccepted.losses.has(resource) }
