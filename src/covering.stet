@@ -102,19 +102,15 @@ spec fn is_narrowed(pairing: Pairing, state: State, source: Str) -> Bool {
 }
 
 pub fn Cache.covers(edit self, state: State, account: Account, decision: Decision) -> Covers {
-  spec is_fresh = (old self).is_true_of(state)
-  claim if is_fresh {
-    @is_true_of(state) and are_covers_of(result, state, account, decision)
-  }
+  proved require @is_true_of(state)
+  claim @is_true_of(state), are_covers_of(result, state, account, decision)
 
   var covers = Covers()
   for at, group in account.groups {
-    invariant if is_fresh {
-      @is_true_of(state) and every source: Label, choice: Choice, resource: Resource {
-        (covers.get(source) is some(found) and lists(found.value, choice, resource))
-          == (account.groups[..at].has(source)
-            and decides(state, source, decision, choice, resource))
-      }
+    invariant @is_true_of(state)
+    invariant every source: Label, choice: Choice, resource: Resource {
+      (covers.get(source) is some(found) and lists(found.value, choice, resource))
+        == (account.groups[..at].has(source) and decides(state, source, decision, choice, resource))
     }
 
     pairing = @look_up(state, group) else continue
@@ -126,10 +122,9 @@ pub fn Cache.covers(edit self, state: State, account: Account, decision: Decisio
 
 // Returns none if the group is unpaired, or its pairing has no decision.
 fn Cache.look_up(edit self, state: State, source: Label) -> Frozen<Pairing>? {
-  claim if (old self).is_true_of(state) {
-    @is_true_of(state) and (if result is some(found) { is_narrowed(found.value, state, source) })
-  }
-
+  proved require @is_true_of(state)
+  claim @is_true_of(state)
+  claim if result is some(found) { is_narrowed(found.value, state, source) }
   claim if result is none {
     every choice: Choice, resource: Resource { not counts(state, source, choice, resource) }
   }
@@ -151,6 +146,27 @@ pub data Settled {
   kept: Set<Resource> = Set(),
 }
 
+// Whether it has this resource in just the lists that the pairings which cover them call for.
+pub spec fn settles_rightly(
+  state: State,
+  account: Account,
+  decision: Decision,
+  open: Difference,
+  settled: Settled,
+  resource: Resource,
+) -> Bool {
+  is_kept = any_decides(state, account, decision, :keep, resource)
+  settled.gains.has(resource)
+      == (open.gains.has(resource)
+        and any_decides(state, account, decision, :accept_gain, resource))
+    and settled.kept.has(resource) == (open.losses.has(resource) and is_kept)
+    and settled.losses.has(resource)
+      == (open.losses.has(resource)
+        and not is_kept
+        and any_decides(state, account, decision, :accept_loss, resource)
+        and all_give_up(state, account, decision, resource))
+}
+
 // `open` is the difference that the person's own decision leaves to their pairings.
 pub fn settle(state: State, account: Account, covers: Covers, open: Difference) -> Settled {
   // Whatever the pairings say, they settle nothing but what was open.
@@ -163,16 +179,7 @@ pub fn settle(state: State, account: Account, covers: Covers, open: Difference) 
 
   claim every decision: Decision, resource: Resource {
     if are_covers_of(covers, state, account, decision) {
-      is_kept = any_decides(state, account, decision, :keep, resource)
-      result.gains.has(resource)
-          == (open.gains.has(resource)
-            and any_decides(state, account, decision, :accept_gain, resource))
-        and result.kept.has(resource) == (open.losses.has(resource) and is_kept)
-        and result.losses.has(resource)
-          == (open.losses.has(resource)
-            and not is_kept
-            and any_decides(state, account, decision, :accept_loss, resource)
-            and all_give_up(state, account, decision, resource))
+      settles_rightly(state, account, decision, open, result, resource)
     }
   } by {
     read_from_covers(covers, state, account, decision, resource)

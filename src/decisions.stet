@@ -109,7 +109,7 @@ fn not_in_wave(id: Str) -> error.Error {
 
 // Nothing can be accepted in advance, and a misspelled name doesn't pass unnoticed.
 fn require_relevant(state: State, id: Str, person: Person, decision: Decision) {
-  difference = outlooks.outlook_alone(state, person, decision).difference
+  difference = outlooks.outcome_alone(state, person, decision).difference
   held = access.resources_of(state, person.loaded)
   offered = outlooks.partners(state, person.loaded.groups)
 

@@ -3,6 +3,7 @@
 import ./access
 import ./covering
 import ./guarantees
+import ./outlooks { Outcome }
 import ./state { Account, Decision, Key, Person, State }
 import ./terms { Resource }
 
@@ -61,6 +62,68 @@ pub spec fn is_accepted(
         and covering.all_give_up(state, account, decision, resource))
     else => true
   }
+}
+
+// Whether it's what moving them now should do.
+pub spec fn is_outcome(state: State, person: Person, decision: Decision, outcome: Outcome) -> Bool {
+  outcome.account.company == :target
+    and outcome.account.username == person.new_name
+    and every resource: Resource {
+      access.reaches(state, outcome.account, resource)
+        == would_reach(state, person.loaded, decision, resource)
+    }
+    // Keeping never gives them something that they didn't have, or that their decision gives up.
+    and every resource: Resource {
+      if access.holds(state, outcome.account, resource) {
+        may_hold(state, person.loaded, decision, resource)
+      }
+    }
+    // Nor does a pairing add a direct grant of what they'd have anyway.
+    and every resource: Resource {
+      if access.holds(state, outcome.account, resource)
+          and would_reach_alone(state, person.loaded, decision, resource) {
+        access.holds(state, person.loaded, resource) or decision.kept.has(resource)
+      }
+    }
+    // It shows every difference and nothing else, and holds back just those that aren't accepted.
+    and every resource: Resource {
+      before = access.reaches(state, person.loaded, resource)
+      after = access.reaches(state, outcome.account, resource)
+      is_open = not is_accepted(state, person.loaded, decision, resource, has: after)
+      outcome.difference.gains.has(resource) == (after and not before)
+        and outcome.difference.losses.has(resource) == (before and not after)
+        and outcome.unaccepted.gains.has(resource) == (after and is_open)
+        and outcome.unaccepted.losses.has(resource) == (before and is_open)
+    }
+}
+
+// Whether it's what moving them should do if no pairing had a decision.
+pub spec fn is_outcome_alone(
+  state: State,
+  person: Person,
+  decision: Decision,
+  outcome: Outcome,
+) -> Bool {
+  outcome.account.company == :target
+    and outcome.account.username == person.new_name
+    and every resource: Resource {
+      access.reaches(state, outcome.account, resource)
+        == would_reach_alone(state, person.loaded, decision, resource)
+    }
+    and every grant in outcome.account.grants {
+      access.holds(state, person.loaded, grant)
+        or (decision.kept.has(grant) and access.reaches(state, person.loaded, grant))
+    }
+    and every resource: Resource {
+      before = access.reaches(state, person.loaded, resource)
+      after = access.reaches(state, outcome.account, resource)
+      outcome.difference.gains.has(resource) == (after and not before)
+        and outcome.difference.losses.has(resource) == (before and not after)
+        and outcome.unaccepted.gains.has(resource)
+          == (after and not before and not decision.accepted_gains.has(resource))
+        and outcome.unaccepted.losses.has(resource)
+          == (before and not after and not decision.accepted_losses.has(resource))
+    }
 }
 
 // Whether they're in a planned wave, and each difference that their move would make is accepted.

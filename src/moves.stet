@@ -39,13 +39,14 @@ pub fn move_across(
 
   person = state.people.get(key) else panic("someone in a wave doesn't exist")
   :planned(wave, decision) = person.stage else panic("someone in a planned wave has moved")
-  move = outlooks.outlook(state, edit cache, person, decision)
-  require_none(key.1, move.unaccepted)
+  outlook = outlooks.outlook(state, edit cache, person, decision)
+  require_none(key.1, outlook.outcome.unaccepted)
 
-  names.assign(edit state, :target, move.account.username, key)
+  account = outlook.outcome.account
+  names.assign(edit state, :target, account.username, key)
   names.keep_as_alias(edit state, person.loaded, alias_end)
-  state.people.put(key, Person { ..person, stage: :moved(wave, move.account) })
-  move.record(person, decision)
+  state.people.put(key, Person { ..person, stage: :moved(wave, account) })
+  outlook.record(person, decision)
 }
 
 fn require_none(id: Str, difference: Difference) {

@@ -1,4 +1,6 @@
 // What moving someone now would do. A preview shows it, and a move carries it out.
+part outlooks_proof
+
 import ./access { Difference }
 import ./covering { Covers, Settled }
 import ./move_spec
@@ -6,23 +8,12 @@ import ./records { Record }
 import ./state { Account, Decision, MoveReport, Person, State }
 import ./terms { in_order, Label, Resource, tidy }
 
-// What moving someone now would do.
-pub data Outlook {
-  account: Account,
-  difference: Difference,
-  unaccepted: Difference,
-  covers: Covers = Map(),
-  settled: Settled = Settled {},
-}
+// The account that a move would make, the difference in resources, and the part of that which holds
+// the move back.
+pub data Outcome { account: Account, difference: Difference, unaccepted: Difference }
 
-fn spoken_for(state: State, decision: Decision) -> Set<Resource> {
-  claim every resource: Resource {
-    result.has(resource) == move_spec.is_spoken_for(state, decision, resource)
-  }
-
-  named = decision.kept.union(decision.accepted_losses)
-  named.union(Set.of(named.keys().map(resource => access.current_name(state, resource))))
-}
+// A move's outcome, and the part that pairings have in it.
+pub data Outlook { outcome: Outcome, covers: Covers, settled: Settled }
 
 // It's worked out afresh each time, since groups, pairings and equivalences can change after a wave
 // is planned. The person's own decision comes first, and their pairings settle what it leaves.
@@ -32,132 +23,23 @@ pub fn outlook(
   person: Person,
   decision: Decision,
 ) -> Outlook {
-  spec is_fresh = (old cache).is_true_of(state)
-  claim result.account.company == :target, result.account.username == person.new_name
-  claim if is_fresh { cache.is_true_of(state) }
-  claim if is_fresh {
-    every resource: Resource {
-      access.reaches(state, result.account, resource)
-        == move_spec.would_reach(state, person.loaded, decision, resource)
-    }
-  }
+  proved require cache.is_true_of(state)
+  claim cache.is_true_of(state)
+  claim move_spec.is_outcome(state, person, decision, result.outcome)
 
-  // Keeping never gives them something that they didn't have, or that their decision gives up.
-  claim every resource: Resource {
-    if access.holds(state, result.account, resource) {
-      move_spec.may_hold(state, person.loaded, decision, resource)
-    }
-  }
-
-  // Nor does a pairing add a direct grant of what they'd have anyway.
-  claim every resource: Resource {
-    if access.holds(state, result.account, resource)
-        and move_spec.would_reach_alone(state, person.loaded, decision, resource) {
-      access.holds(state, person.loaded, resource) or decision.kept.has(resource)
-    }
-  }
-
-  // It shows every difference and nothing else, and holds back just those that aren't accepted.
-  claim if is_fresh {
-    every resource: Resource {
-      before = access.reaches(state, person.loaded, resource)
-      after = access.reaches(state, result.account, resource)
-      is_open = not move_spec.is_accepted(state, person.loaded, decision, resource, has: after)
-      result.difference.gains.has(resource) == (after and not before)
-        and result.difference.losses.has(resource) == (before and not after)
-        and result.unaccepted.gains.has(resource) == (after and is_open)
-        and result.unaccepted.losses.has(resource) == (before and is_open)
-    }
-  }
-
-  var move = outlook_alone(state, person, decision)
+  var outcome = outcome_alone(state, person, decision)
   covers = cache.covers(state, person.loaded, decision)
-
-  // A decision only counts by the name that it used. By any other, the loss stays unaccepted.
-  open = Difference {
-    gains: move.unaccepted.gains,
-    losses: move.unaccepted.losses.difference(spoken_for(state, decision)),
-  }
-
+  open = left_to_pairings(state, decision, outcome.unaccepted)
   settled = covering.settle(state, person.loaded, covers, open)
-  prove if is_fresh {
-    covering.are_covers_of(covers, state, person.loaded, decision)
-  }
-
-  prove every resource: Resource {
-    if is_fresh and settled.losses.has(resource) {
-      move_spec.is_accepted(state, person.loaded, decision, resource, has: false)
-    }
-  }
-
-  prove every resource: Resource {
-    if is_fresh
-        and move.unaccepted.losses.has(resource)
-        and not settled.kept.has(resource)
-        and not settled.losses.has(resource) {
-      not move_spec.is_accepted(state, person.loaded, decision, resource, has: false)
-    }
-  }
-
-  prove every resource: Resource {
-    if is_fresh and move.unaccepted.gains.has(resource) {
-      settled.gains.has(resource)
-        == move_spec.is_accepted(state, person.loaded, decision, resource, has: true)
-    }
-  }
-
-  spec alone = move.account
-  if not settled.kept.is_empty() {
-    move.account.grants = in_order(Set.of(move.account.grants).union(settled.kept))
-  }
-
-  prove every resource: Resource {
-    move.account.grants.has(resource) == (alone.grants.has(resource) or settled.kept.has(resource))
-  }
-
-  prove every grant in move.account.grants { access.reaches(state, person.loaded, grant) }
-  proof grants_as_named(state, person.loaded, alone)
-  proof grants_as_named(state, person.loaded, move.account)
-  prove every resource: Resource {
-    access.reaches(state, move.account, resource)
-      == (access.reaches(state, alone, resource) or settled.kept.has(resource))
-  }
-
-  move.difference.losses.remove_all(settled.kept)
-  move.unaccepted.gains.remove_all(settled.gains)
-  move.unaccepted.losses.remove_all(settled.kept)
-  move.unaccepted.losses.remove_all(settled.losses)
-  prove every resource: Resource {
-    if settled.losses.has(resource) { not access.holds(state, person.loaded, resource) }
-  }
-
-  Outlook { ..move, covers, settled }
+  spec alone = outcome
+  outcome.apply(settled)
+  proof settling_gives_the_outcome(state, person, decision, alone, open, settled, outcome)
+  Outlook { outcome, covers, settled }
 }
 
-// The outlook if no pairing had a decision.
-pub fn outlook_alone(state: State, person: Person, decision: Decision) -> Outlook {
-  claim every resource: Resource {
-    access.reaches(state, result.account, resource)
-      == move_spec.would_reach_alone(state, person.loaded, decision, resource)
-  }
-
-  claim result.account.company == :target, result.account.username == person.new_name
-  claim every grant in result.account.grants {
-    access.holds(state, person.loaded, grant)
-      or (decision.kept.has(grant) and access.reaches(state, person.loaded, grant))
-  }
-
-  // It shows every difference and nothing else, and holds back just those that aren't accepted.
-  claim every resource: Resource {
-    before = access.reaches(state, person.loaded, resource)
-    after = access.reaches(state, result.account, resource)
-    result.difference.gains.has(resource) == (after and not before)
-      and result.difference.losses.has(resource) == (before and not after)
-      and result.unaccepted.gains.has(resource)
-        == (after and not before and not decision.accepted_gains.has(resource))
-      and result.unaccepted.losses.has(resource)
-        == (before and not after and not decision.accepted_losses.has(resource))
-  }
+// The outcome if no pairing had a decision.
+pub fn outcome_alone(state: State, person: Person, decision: Decision) -> Outcome {
+  claim move_spec.is_outcome_alone(state, person, decision, result)
 
   had = access.resources_of(state, person.loaded)
   kept = decision.kept.intersection(had)
@@ -184,16 +66,7 @@ pub fn outlook_alone(state: State, person: Person, decision: Decision) -> Outloo
     losses: difference.losses.difference(decision.accepted_losses),
   }
 
-  Outlook { account, difference, unaccepted }
-}
-
-// What an account reaches already goes by the name that it counts as, so a grant of it means no
-// more.
-proof fn grants_as_named(state: State, had: Account, account: Account) {
-  require every grant in account.grants { access.reaches(state, had, grant) }
-  claim every resource: Resource {
-    access.holds(state, account, resource) == account.grants.has(resource)
-  }
+  Outcome { account, difference, unaccepted }
 }
 
 pub fn partners(state: State, source_groups: [Label]) -> List<Label> {
@@ -208,14 +81,48 @@ pub fn partners(state: State, source_groups: [Label]) -> List<Label> {
   tidy(source_groups.filter_map(group => state.partner(group)))
 }
 
+// A decision only counts by the name that it used. By any other, the loss stays unaccepted, and no
+// pairing may settle it.
+fn left_to_pairings(state: State, decision: Decision, unaccepted: Difference) -> Difference {
+  claim is_left_to_pairings(state, decision, unaccepted, result)
+
+  Difference {
+    gains: unaccepted.gains,
+    losses: unaccepted.losses.difference(spoken_for(state, decision)),
+  }
+}
+
+fn spoken_for(state: State, decision: Decision) -> Set<Resource> {
+  claim every resource: Resource {
+    result.has(resource) == move_spec.is_spoken_for(state, decision, resource)
+  }
+
+  named = decision.kept.union(decision.accepted_losses)
+  named.union(Set.of(named.keys().map(resource => access.current_name(state, resource))))
+}
+
+// What pairings keep becomes a direct grant, and what they accept no longer holds the move back.
+fn Outcome.apply(edit self, settled: Settled) {
+  claim is_applied(old self, settled, self)
+
+  if not settled.kept.is_empty() {
+    @account.grants = in_order(Set.of(@account.grants).union(settled.kept))
+  }
+
+  @difference.losses.remove_all(settled.kept)
+  @unaccepted.gains.remove_all(settled.gains)
+  @unaccepted.losses.remove_all(settled.kept)
+  @unaccepted.losses.remove_all(settled.losses)
+}
+
 pub fn Outlook.record(self, person: Person, decision: Decision) -> Record {
   report = MoveReport {
     old_name: person.loaded.username,
-    new_name: @account.username,
-    groups: @account.groups,
-    grants: @account.grants,
-    gains: in_order(@difference.gains),
-    losses: in_order(@difference.losses),
+    new_name: @outcome.account.username,
+    groups: @outcome.account.groups,
+    grants: @outcome.account.grants,
+    gains: in_order(@outcome.difference.gains),
+    losses: in_order(@outcome.difference.losses),
     decided_by: decision.by,
   }
 

@@ -449,9 +449,10 @@ fn Previewer.preview(edit self, person: Person) -> Preview {
 
   :planned(_, decision) = person.stage else panic("someone in a planned wave has moved")
   outlook = outlooks.outlook(@state, edit @cache, person, decision)
-  (gains, losses) = (in_order(outlook.unaccepted.gains), in_order(outlook.unaccepted.losses))
-  prove if gains.first() is some(resource) { outlook.unaccepted.gains.has(resource) }
-  prove if losses.first() is some(resource) { outlook.unaccepted.losses.has(resource) }
+  (gains, losses) =
+    (in_order(outlook.outcome.unaccepted.gains), in_order(outlook.outcome.unaccepted.losses))
+  prove if gains.first() is some(resource) { outlook.outcome.unaccepted.gains.has(resource) }
+  prove if losses.first() is some(resource) { outlook.outcome.unaccepted.losses.has(resource) }
 
   Preview {
     record: outlook.record(person, decision),
