@@ -104,7 +104,7 @@ fn require_resource(state: State, company: Company, name: Str) {
 // new one could turn the decision into one about a resource that its administrator never
 // considered.
 fn require_undecided(state: State, target: Label) {
-  claim fails == state.has_decision_about(Resource { company: :target, name: target })
+  claim fails == state.keeps_or_gives_up(Resource { company: :target, name: target })
 
   if state.people.all_with_key(it => it.decided, target).keys().first() is some((_, id)) {
     fail refusals.conflict(

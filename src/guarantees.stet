@@ -82,20 +82,20 @@ pub proof fn own_decisions_come_first(
 }
 
 // Rule 1: no change loses track of the resource that a decision is about.
-pub spec fn decisions_keep_their_subjects(before: State, after: State) -> Bool {
+pub spec fn no_decision_loses_its_resource(before: State, after: State) -> Bool {
   every named: Resource, source: Label {
-    if before.has_decision_about(named) and refers_to(before, named, source) {
+    if before.keeps_or_gives_up(named) and refers_to(before, named, source) {
       refers_to(after, named, source)
     }
   }
 }
 
-// What an administrator has said to keep or give up never comes to mean another of the source's
-// resources.
-pub spec fn decisions_keep_their_meaning(before: State, after: State) -> Bool {
+// Rule 1: what an administrator has said to keep or give up never comes to mean another of the
+// source's resources.
+pub spec fn no_decision_passes_to_another_resource(before: State, after: State) -> Bool {
   every name: Text, resource: Resource {
     if resource.company == :target
-        and before.has_decision_about(resource)
+        and before.keeps_or_gives_up(resource)
         and access.counts_as(after, :source, name, resource) {
       access.counts_as(before, :source, name, resource)
     }

@@ -17,13 +17,17 @@ pub spec fn would_reach(
   would_reach_alone(state, account, decision, resource)
     or (access.reaches(state, account, resource)
       and covering.any_decides(state, account, decision, :keep, resource)
-      and not is_spoken_for(state, decision, resource))
+      and not keeps_or_gives_up_by_any_name(state, decision, resource))
 }
 
 // Whether their own decision keeps this resource or gives it up, whatever it was called then.
-pub spec fn is_spoken_for(state: State, decision: Decision, resource: Resource) -> Bool {
-  decision.is_about(resource) or any named: Resource {
-    decision.is_about(named) and access.current_name(state, named) == resource
+pub spec fn keeps_or_gives_up_by_any_name(
+  state: State,
+  decision: Decision,
+  resource: Resource,
+) -> Bool {
+  decision.keeps_or_gives_up(resource) or any named: Resource {
+    decision.keeps_or_gives_up(named) and access.current_name(state, named) == resource
   }
 }
 
@@ -44,7 +48,8 @@ pub spec fn would_reach_alone(
 }
 
 // Whether it's no change for them to have this resource, or not to, or is one that's been accepted.
-// No pairing can accept the loss of a direct grant, or of what their own decision is about.
+// No pairing can accept the loss of a direct grant, or of what their own decision keeps or gives
+// up.
 pub spec fn is_accepted(
   state: State,
   account: Account,
@@ -57,7 +62,7 @@ pub spec fn is_accepted(
       or covering.any_decides(state, account, decision, :accept_gain, resource)
     (true, false) => decision.accepted_losses.has(resource)
       or (not access.holds(state, account, resource)
-        and not is_spoken_for(state, decision, resource)
+        and not keeps_or_gives_up_by_any_name(state, decision, resource)
         and covering.any_decides(state, account, decision, :accept_loss, resource)
         and covering.all_give_up(state, account, decision, resource))
     else => true
@@ -156,7 +161,7 @@ pub spec fn has_moved(before: State, after: State, key: Key) -> Bool {
 }
 
 // Whether a move may make it a direct grant. It has to be something that they had, and no pairing
-// can keep what their own decision is about.
+// can keep what their own decision keeps or gives up.
 pub spec fn may_hold(
   state: State,
   account: Account,
@@ -166,7 +171,7 @@ pub spec fn may_hold(
   access.reaches(state, account, resource)
     and (access.holds(state, account, resource)
       or decision.kept.has(resource)
-      or not is_spoken_for(state, decision, resource))
+      or not keeps_or_gives_up_by_any_name(state, decision, resource))
 }
 
 // Whether all that a move's outlook reads, besides the person, is the same in both.

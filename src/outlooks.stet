@@ -88,16 +88,16 @@ fn left_to_pairings(state: State, decision: Decision, unaccepted: Difference) ->
 
   Difference {
     gains: unaccepted.gains,
-    losses: unaccepted.losses.difference(spoken_for(state, decision)),
+    losses: unaccepted.losses.difference(kept_or_given_up_by_any_name(state, decision)),
   }
 }
 
-fn spoken_for(state: State, decision: Decision) -> Set<Resource> {
+fn kept_or_given_up_by_any_name(state: State, decision: Decision) -> Set<Resource> {
   claim every resource: Resource {
-    result.has(resource) == move_spec.is_spoken_for(state, decision, resource)
+    result.has(resource) == move_spec.keeps_or_gives_up_by_any_name(state, decision, resource)
   }
 
-  named = decision.kept.union(decision.accepted_losses)
+  named = decision.kept_or_given_up()
   named.union(Set.of(named.keys().map(resource => access.current_name(state, resource))))
 }
 

@@ -11,7 +11,7 @@ spec fn is_left_to_pairings(
     open.gains.has(resource) == unaccepted.gains.has(resource)
       and open.losses.has(resource)
         == (unaccepted.losses.has(resource)
-          and not move_spec.is_spoken_for(state, decision, resource))
+          and not move_spec.keeps_or_gives_up_by_any_name(state, decision, resource))
   }
 }
 

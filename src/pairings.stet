@@ -39,7 +39,7 @@ fn view(state: State, source: Str, pairing: Pairing) -> PairingView {
           and not pairing.accepted_gains.has(resource))
       and result.undecided.losses.has(resource)
         == (access.is_loss(state, source, pairing.target, resource)
-          and not pairing.has_decision_about(resource))
+          and not pairing.keeps_or_gives_up(resource))
   }
 
   fitting = access.between_groups(state, source, pairing.target)
@@ -52,7 +52,7 @@ fn view(state: State, source: Str, pairing: Pairing) -> PairingView {
     keep: in_order(pairing.kept),
     undecided: Undecided {
       gains: in_order(fitting.gains.difference(pairing.accepted_gains)),
-      losses: in_order(fitting.losses.difference(pairing.accepted_losses).difference(pairing.kept)),
+      losses: in_order(fitting.losses.difference(pairing.kept_or_given_up())),
     },
   }
 }

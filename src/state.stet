@@ -47,10 +47,12 @@ pub Decision is Equal
 
 pub fn Decision.blank() -> Decision { Decision {} }
 
-// Whether it keeps or gives up a resource by this name.
-pub spec fn Decision.is_about(self, resource: Resource) -> Bool {
+// These two only go by the names that the decision uses.
+pub spec fn Decision.keeps_or_gives_up(self, resource: Resource) -> Bool {
   @kept.has(resource) or @accepted_losses.has(resource)
 }
+
+pub fn Decision.kept_or_given_up(self) -> Set<Resource> { @kept.union(@accepted_losses) }
 
 // package.stet lets only the route for decisions call this.
 pub fn Decision.of(
@@ -90,11 +92,6 @@ pub fn Person.wave(self) -> Str? {
   }
 }
 
-// Whether they have yet to move, and are to keep this resource or may lose it.
-pub spec fn Person.has_decision_about(self, resource: Resource) -> Bool {
-  @stage is :planned(_, decision) and decision.is_about(resource)
-}
-
 // The account that they use today.
 pub fn Person.account(self) -> read Account {
   claim match @stage {
@@ -112,7 +109,7 @@ pub data PersonIndexes {
   wave: store.Index<Text>,
   // The company and name of each group that a move took them out of or into, and then the wave.
   moved_through: store.Index<(Text, Text, Text)>,
-  // The target's name for each resource that they're to keep, or may lose.
+  // The target's name for each resource that their decision keeps or gives up, until they move.
   decided: store.Index<Text>,
 }
 
@@ -130,7 +127,8 @@ pub PersonIndexes is store.Indexes<Key, Person> {
     claim every name: Label {
       @decided.has(name)
         == ((old @decided).has(name)
-          or person.has_decision_about(Resource { company: :target, name }))
+          or (person.stage is :planned(_, decided)
+            and decided.keeps_or_gives_up(Resource { company: :target, name })))
     }
 
     account = person.account()
@@ -148,7 +146,7 @@ pub PersonIndexes is store.Indexes<Key, Person> {
     for resource in account.grants { @grant.add((resource.company.name, resource.name)) }
     if person.wave() is some(name) { @wave.add(name) }
     if person.stage is :planned(_, decision) {
-      add_target_names(edit @decided, decision.kept.union(decision.accepted_losses).keys())
+      add_target_names(edit @decided, decision.kept_or_given_up().keys())
     }
 
     if person.stage is :moved(wave, _) {
@@ -223,9 +221,11 @@ pub fn Pairing.narrowed(self, gains: Set<Resource>, losses: Set<Resource>) -> Pa
   }
 }
 
-pub spec fn Pairing.has_decision_about(self, resource: Resource) -> Bool {
+pub spec fn Pairing.keeps_or_gives_up(self, resource: Resource) -> Bool {
   @kept.has(resource) or @accepted_losses.has(resource)
 }
+
+pub fn Pairing.kept_or_given_up(self) -> Set<Resource> { @kept.union(@accepted_losses) }
 
 // `decided` has the target's name for each resource that it keeps or gives up, even one that no
 // longer fits.
@@ -236,10 +236,10 @@ pub PairingIndexes is store.Indexes<Text, Pairing> {
     claim every name: Label {
       @decided.has(name)
         == ((old @decided).has(name)
-          or pairing.has_decision_about(Resource { company: :target, name }))
+          or pairing.keeps_or_gives_up(Resource { company: :target, name }))
     }
 
-    add_target_names(edit @decided, pairing.kept.union(pairing.accepted_losses).keys())
+    add_target_names(edit @decided, pairing.kept_or_given_up().keys())
   }
 }
 
@@ -408,12 +408,13 @@ pub fn State.member_count(self, company: Company, group: Str) -> Int {
   @people.count_by(it => it.group, (company.name, group))
 }
 
-pub spec fn State.has_decision_about(self, resource: Resource) -> Bool {
+// Whether any pairing does, or the decision of anyone who has yet to move.
+pub spec fn State.keeps_or_gives_up(self, resource: Resource) -> Bool {
   any key: Key {
-    @people.row(key) is some(person) and person.has_decision_about(resource)
+    @people.row(key)?.stage is some(:planned(_, decision)) and decision.keeps_or_gives_up(resource)
   }
     or any source: Text {
-      @pairings.row(source) is some(pairing) and pairing.has_decision_about(resource)
+      @pairings.row(source) is some(pairing) and pairing.keeps_or_gives_up(resource)
     }
 }
 
@@ -509,8 +510,8 @@ pub State is saved_state.Stored {
     // Only a test that breaks a rule on purpose skips these, as package.stet makes sure.
     if not tx.skips_proof {
       proved require guarantees.moves_are_accepted(before, after)
-      proved require guarantees.decisions_keep_their_meaning(before, after)
-      proved require guarantees.decisions_keep_their_subjects(before, after)
+      proved require guarantees.no_decision_passes_to_another_resource(before, after)
+      proved require guarantees.no_decision_loses_its_resource(before, after)
       proved require guarantees.names_stay_sound(before, after)
       proved require guarantees.moves_are_recorded(before, after)
       proved require guarantees.records_stay(before, after)
