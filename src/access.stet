@@ -1,7 +1,8 @@
 // What an account can reach. Two equivalent resources count as one, which goes by the target's
 // name.
+import json { Json }
 import ./state { Account, State }
-import ./terms { Company, Resource }
+import ./terms { Company, in_order, Resource }
 
 // The meaning of "their set of resources", for claims.
 pub spec fn reaches(state: State, account: Account, resource: Resource) -> Bool {
@@ -80,6 +81,15 @@ pub data Difference { gains: Set<Resource>, losses: Set<Resource> }
 pub fn difference(had: Set<Resource>, has: Set<Resource>) -> Difference {
   Difference { gains: has.difference(had), losses: had.difference(has) }
 }
+
+// A difference as a reply shows it, in order.
+pub data ListedDifference is Json { gains: List<Resource>, losses: List<Resource> }
+
+pub fn Difference.listed(self) -> ListedDifference {
+  ListedDifference { gains: in_order(@gains), losses: in_order(@losses) }
+}
+
+pub fn ListedDifference.is_empty(self) -> Bool { @gains.is_empty() and @losses.is_empty() }
 
 // Whether it fits a pairing of these two groups as a gain, or as a loss.
 pub spec fn is_gain(state: State, source: Str, target: Str, resource: Resource) -> Bool {

@@ -23,7 +23,7 @@ pub fn add_routes(edit router: http.Router<Text>) {
 data Holder { origin: Text, id: Text }
 data Clash is Json { id: Text, username: Text, held_by: Holder, suggestion: Text }
 
-// The clashes that haven't been settled.
+// The clashes of those who have no name reserved yet.
 fn list(_: SignedIn<Text>, request: Request, wanted: Wanted) -> Page<Clash> {
   database.read(request, state => {
     Page.of(state.people.all().under("source").page(wanted.from, wanted.limit, (key, person) => {
@@ -73,7 +73,7 @@ fn company_that_refuses(state: State, name: Str, person: Key) -> Company? {
 
 // Reserves a name in the target for one of the source's people. With none chosen, they keep the one
 // that's reserved already, or else get the suggestion.
-pub fn settle(edit state: State, key: Key, chosen: Text?) {
+pub fn reserve(edit state: State, key: Key, chosen: Text?) {
   // A name that's newly reserved isn't anyone else's in either company, even as a retired one.
   claim if state.people.row(key)?.new_name is some(reserved)
       and (old state).people.row(key)?.new_name != reserved {
@@ -93,12 +93,12 @@ pub fn settle(edit state: State, key: Key, chosen: Text?) {
   state.people.put(key, person)
 }
 
-pub data Choice is Json { username: Username? = none }
+pub data NewName is Json { username: Username? = none }
 
-fn choose_name(caller: SignedIn<Text>, request: Request, id: PathName, choice: Choice) -> Response {
+fn choose_name(caller: SignedIn<Text>, request: Request, id: PathName, new: NewName) -> Response {
   key: Key = ("source", id.text)
   database.write(request, caller, (state, _) => {
-    settle(edit state, key, choice.username.map(typed => folded(typed)))
+    reserve(edit state, key, new.username.map(typed => folded(typed)))
     http.json_of(200, user_view(key, error.found(state.people.get(key))))
   })
 }

@@ -3,25 +3,23 @@ import ./access { Difference }
 import ./state { Account, Decision, Pairing, State }
 import ./terms { in_order, Label, Resource }
 
-// A pairing's three lists, for claims.
-pub spec type Choice = accept_gain | accept_loss | keep
+// A pairing's three lists, as a request names them. It's only for claims.
+pub spec type DecisionList = accept_gains | accept_losses | keep
 
-spec fn lists(pairing: Pairing, choice: Choice, resource: Resource) -> Bool {
-  match choice {
-    :accept_gain => pairing.accepted_gains.has(resource)
-    :accept_loss => pairing.accepted_losses.has(resource)
+spec fn lists(pairing: Pairing, list: DecisionList, resource: Resource) -> Bool {
+  match list {
+    :accept_gains => pairing.accepted_gains.has(resource)
+    :accept_losses => pairing.accepted_losses.has(resource)
     :keep => pairing.kept.has(resource)
   }
 }
 
 // Whether this group's pairing has the item in that list, and it fits now.
-spec fn counts(state: State, source: Str, choice: Choice, resource: Resource) -> Bool {
-  state.pairings.row(source) is some(pairing)
-    and lists(pairing, choice, resource)
-    and match choice {
-      :accept_gain => access.is_gain(state, source, pairing.target, resource)
-      :accept_loss | :keep => access.is_loss(state, source, pairing.target, resource)
-    }
+spec fn counts(state: State, source: Str, list: DecisionList, resource: Resource) -> Bool {
+  state.pairings.row(source) is some(pairing) and lists(pairing, list, resource) and match list {
+    :accept_gains => access.is_gain(state, source, pairing.target, resource)
+    :accept_losses | :keep => access.is_loss(state, source, pairing.target, resource)
+  }
 }
 
 // Whether it counts for a member of that group, who has this decision of their own.
@@ -29,22 +27,22 @@ spec fn decides(
   state: State,
   source: Str,
   decision: Decision,
-  choice: Choice,
+  list: DecisionList,
   resource: Resource,
 ) -> Bool {
   state.pairings.row(source) is some(pairing)
     and not decision.declined_groups.has(pairing.target)
-    and counts(state, source, choice, resource)
+    and counts(state, source, list, resource)
 }
 
 pub spec fn any_decides(
   state: State,
   account: Account,
   decision: Decision,
-  choice: Choice,
+  list: DecisionList,
   resource: Resource,
 ) -> Bool {
-  any group in account.groups { decides(state, group, decision, choice, resource) }
+  any group in account.groups { decides(state, group, decision, list, resource) }
 }
 
 // Whether each of their groups that grants it has a pairing that covers them and accepts its loss.
@@ -56,7 +54,7 @@ pub spec fn all_give_up(
 ) -> Bool {
   every group in account.groups {
     if access.gives(state, :source, group, resource) {
-      decides(state, group, decision, :accept_loss, resource)
+      decides(state, group, decision, :accept_losses, resource)
     }
   }
 }
@@ -71,9 +69,9 @@ pub spec fn are_covers_of(
   account: Account,
   decision: Decision,
 ) -> Bool {
-  every group: Label, choice: Choice, resource: Resource {
-    (covers.get(group) is some(pairing) and lists(pairing.value, choice, resource))
-      == (account.groups.has(group) and decides(state, group, decision, choice, resource))
+  every group: Label, list: DecisionList, resource: Resource {
+    (covers.get(group) is some(pairing) and lists(pairing.value, list, resource))
+      == (account.groups.has(group) and decides(state, group, decision, list, resource))
   }
 }
 
@@ -96,8 +94,8 @@ pub spec fn Cache.is_true_of(self, state: State) -> Bool {
 // Whether it's that group's pairing, with just the items that count.
 spec fn is_narrowed(pairing: Pairing, state: State, source: Str) -> Bool {
   state.pairings.row(source)?.target == pairing.target
-    and every choice: Choice, resource: Resource {
-      lists(pairing, choice, resource) == counts(state, source, choice, resource)
+    and every list: DecisionList, resource: Resource {
+      lists(pairing, list, resource) == counts(state, source, list, resource)
     }
 }
 
@@ -108,9 +106,9 @@ pub fn Cache.covers(edit self, state: State, account: Account, decision: Decisio
   var covers = Covers()
   for at, group in account.groups {
     invariant @is_true_of(state)
-    invariant every source: Label, choice: Choice, resource: Resource {
-      (covers.get(source) is some(found) and lists(found.value, choice, resource))
-        == (account.groups[..at].has(source) and decides(state, source, decision, choice, resource))
+    invariant every source: Label, list: DecisionList, resource: Resource {
+      (covers.get(source) is some(found) and lists(found.value, list, resource))
+        == (account.groups[..at].has(source) and decides(state, source, decision, list, resource))
     }
 
     pairing = @look_up(state, group) else continue
@@ -126,7 +124,7 @@ fn Cache.look_up(edit self, state: State, source: Label) -> Frozen<Pairing>? {
   claim @is_true_of(state)
   claim if result is some(found) { is_narrowed(found.value, state, source) }
   claim if result is none {
-    every choice: Choice, resource: Resource { not counts(state, source, choice, resource) }
+    every list: DecisionList, resource: Resource { not counts(state, source, list, resource) }
   }
 
   if @pairings.get(source) is some(known) { return known }
@@ -158,12 +156,12 @@ pub spec fn settles_rightly(
   is_kept = any_decides(state, account, decision, :keep, resource)
   settled.gains.has(resource)
       == (open.gains.has(resource)
-        and any_decides(state, account, decision, :accept_gain, resource))
+        and any_decides(state, account, decision, :accept_gains, resource))
     and settled.kept.has(resource) == (open.losses.has(resource) and is_kept)
     and settled.losses.has(resource)
       == (open.losses.has(resource)
         and not is_kept
-        and any_decides(state, account, decision, :accept_loss, resource)
+        and any_decides(state, account, decision, :accept_losses, resource)
         and all_give_up(state, account, decision, resource))
 }
 
@@ -192,7 +190,7 @@ pub fn settle(state: State, account: Account, covers: Covers, open: Difference) 
   })
 
   prove every resource: Resource {
-    gains.has(resource) == (open.gains.has(resource) and any_lists(covers, :accept_gain, resource))
+    gains.has(resource) == (open.gains.has(resource) and any_lists(covers, :accept_gains, resource))
   }
 
   prove every resource: Resource {
@@ -203,7 +201,7 @@ pub fn settle(state: State, account: Account, covers: Covers, open: Difference) 
     losses.has(resource)
       == (open.losses.has(resource)
         and not kept.has(resource)
-        and any_lists(covers, :accept_loss, resource))
+        and any_lists(covers, :accept_losses, resource))
   }
 
   if not losses.is_empty() { losses.remove_all(not_given_up(state, account, covers)) }
@@ -236,8 +234,8 @@ spec fn holds_on(state: State, covers: Covers, group: Label, resource: Resource)
     and not (covers.get(group) is some(pairing) and pairing.accepted_losses.has(resource))
 }
 
-spec fn any_lists(covers: Covers, choice: Choice, resource: Resource) -> Bool {
-  any _, pairing in covers { lists(pairing.value, choice, resource) }
+spec fn any_lists(covers: Covers, list: DecisionList, resource: Resource) -> Bool {
+  any _, pairing in covers { lists(pairing.value, list, resource) }
 }
 
 proof fn read_from_covers(
@@ -248,8 +246,8 @@ proof fn read_from_covers(
   resource: Resource,
 ) {
   require are_covers_of(covers, state, account, decision)
-  claim every choice: Choice {
-    any_decides(state, account, decision, choice, resource) == any_lists(covers, choice, resource)
+  claim every list: DecisionList {
+    any_decides(state, account, decision, list, resource) == any_lists(covers, list, resource)
   }
 
   claim all_give_up(state, account, decision, resource)
@@ -257,12 +255,12 @@ proof fn read_from_covers(
 
   prove every group: Label {
     (covers.get(group) is some(pairing) and pairing.accepted_gains.has(resource))
-      == (account.groups.has(group) and decides(state, group, decision, :accept_gain, resource))
+      == (account.groups.has(group) and decides(state, group, decision, :accept_gains, resource))
   }
 
   prove every group: Label {
     (covers.get(group) is some(pairing) and pairing.accepted_losses.has(resource))
-      == (account.groups.has(group) and decides(state, group, decision, :accept_loss, resource))
+      == (account.groups.has(group) and decides(state, group, decision, :accept_losses, resource))
   }
 }
 

@@ -24,34 +24,36 @@ data Entry {
   stay_out_of: List<Label> = [],
 }
 
-pub data Decided is Json { decisions: List<Entry> }
+pub data NewDecisions is Json { decisions: List<Entry> }
 
 fn decide_all(
   caller: SignedIn<Text>,
   request: Request,
   name: PathName,
-  decided: Decided,
+  new: NewDecisions,
 ) -> Response {
-  claim before record(_, wave, entries, _) { wave == name.text and entries == decided.decisions }
+  claim before save_decisions(_, wave, entries, _) {
+    wave == name.text and entries == new.decisions
+  }
 
-  refusals.require_no_repeats(decided.decisions.map(entry => Text(entry.user)))
+  refusals.require_no_repeats(new.decisions.map(entry => Text(entry.user)))
   database.write(request, caller, (state, tx) => {
-    record(edit state, name.text, decided.decisions, tx.user_id)
+    save_decisions(edit state, name.text, new.decisions, tx.user_id)
     http.empty(204)
   })
 }
 
-fn record(edit state: State, wave: Str, entries: [Entry], administrator: Str) {
+fn save_decisions(edit state: State, wave: Str, entries: [Entry], administrator: Str) {
   // Each person who's listed gets just what was sent about them, and nothing else changes.
   claim identical(state, State { ..old state, people: state.people })
-  claim if succeeds { are_recorded(old state, state, wave, entries, administrator) }
+  claim if succeeds { are_saved(old state, state, wave, entries, administrator) }
 
   _ = waves.planned_wave(state, wave)
   waves.require_manageable(state, wave)
-  for entry in entries { decide(edit state, wave, entry, administrator) }
+  for entry in entries { save_decision(edit state, wave, entry, administrator) }
 }
 
-spec fn are_recorded(
+spec fn are_saved(
   before: State,
   after: State,
   wave: Str,
@@ -88,8 +90,8 @@ spec fn says_just(decision: Decision, entry: Entry) -> Bool {
 }
 
 // Replaces any earlier decision about this person.
-fn decide(edit state: State, wave: Str, entry: Entry, administrator: Str) {
-  claim if succeeds { are_recorded(old state, state, wave, [entry], administrator) }
+fn save_decision(edit state: State, wave: Str, entry: Entry, administrator: Str) {
+  claim if succeeds { are_saved(old state, state, wave, [entry], administrator) }
 
   key: Key = ("source", entry.user)
   person = state.people.get(key) else fail not_in_wave(entry.user)

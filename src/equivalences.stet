@@ -29,11 +29,11 @@ fn list(_: SignedIn<Text>, request: Request, wanted: Wanted) -> Page<Equivalence
 
 data Pair { source: Label, target: Label }
 type Pairs = List<Pair> where it.size <= 5_000, "may have at most 5,000 pairs"
-pub data Declared is Json { pairs: Pairs }
+pub data NewEquivalences is Json { pairs: Pairs }
 
-fn declare_all(caller: SignedIn<Text>, request: Request, declared: Declared) -> Response {
+fn declare_all(caller: SignedIn<Text>, request: Request, new: NewEquivalences) -> Response {
   database.write(request, caller, (state, tx) => {
-    for pair in declared.pairs { declare(edit state, pair, tx.user_id) }
+    for pair in new.pairs { declare(edit state, pair, tx.user_id) }
     http.empty(204)
   })
 }

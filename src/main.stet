@@ -25,11 +25,11 @@ import ./waves
 claim before saved_state.Database<State>.write(_, _, _, _) inside http.run_route {
   http.has_read<NoBody> called
     or http.has_read<loading.Batch> called
-    or http.has_read<equivalences.Declared> called
-    or http.has_read<pairings.Chosen> called
-    or http.has_read<clashes.Choice> called
+    or http.has_read<equivalences.NewEquivalences> called
+    or http.has_read<pairings.NewPairing> called
+    or http.has_read<clashes.NewName> called
     or http.has_read<waves.NewWave> called
-    or http.has_read<decisions.Decided> called
+    or http.has_read<decisions.NewDecisions> called
 }
 
 fn add_routes(edit router: http.Router<Text>) {

@@ -59,11 +59,11 @@ pub spec fn is_accepted(
 ) -> Bool {
   match (access.reaches(state, account, resource), has) {
     (false, true) => decision.accepted_gains.has(resource)
-      or covering.any_decides(state, account, decision, :accept_gain, resource)
+      or covering.any_decides(state, account, decision, :accept_gains, resource)
     (true, false) => decision.accepted_losses.has(resource)
       or (not access.holds(state, account, resource)
         and not keeps_or_gives_up_by_any_name(state, decision, resource)
-        and covering.any_decides(state, account, decision, :accept_loss, resource)
+        and covering.any_decides(state, account, decision, :accept_losses, resource)
         and covering.all_give_up(state, account, decision, resource))
     else => true
   }

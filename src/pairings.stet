@@ -4,7 +4,7 @@ import error
 import json { Json }
 import server/http { Request, Response, SignedIn }
 import server/verbs { Verbs }
-import ./access
+import ./access { Difference, ListedDifference }
 import ./bodies { NoBody }
 import ./loading { require_group }
 import ./pages { Page, PageSize }
@@ -19,8 +19,6 @@ pub fn add_routes(edit router: http.Router<Text>) {
   router.write("DELETE /pairings/:source*", unpair)
 }
 
-data Undecided { gains: List<Resource>, losses: List<Resource> }
-
 data PairingView is Json {
   source: Text,
   target: Text,
@@ -28,7 +26,7 @@ data PairingView is Json {
   accept_gains: List<Resource>,
   accept_losses: List<Resource>,
   keep: List<Resource>,
-  undecided: Undecided,
+  undecided: ListedDifference,
 }
 
 fn view(state: State, source: Str, pairing: Pairing) -> PairingView {
@@ -43,6 +41,11 @@ fn view(state: State, source: Str, pairing: Pairing) -> PairingView {
   }
 
   fitting = access.between_groups(state, source, pairing.target)
+  undecided = Difference {
+    gains: fitting.gains.difference(pairing.accepted_gains),
+    losses: fitting.losses.difference(pairing.kept_or_given_up()),
+  }
+
   PairingView {
     source,
     target: pairing.target,
@@ -50,10 +53,7 @@ fn view(state: State, source: Str, pairing: Pairing) -> PairingView {
     accept_gains: in_order(pairing.accepted_gains),
     accept_losses: in_order(pairing.accepted_losses),
     keep: in_order(pairing.kept),
-    undecided: Undecided {
-      gains: in_order(fitting.gains.difference(pairing.accepted_gains)),
-      losses: in_order(fitting.losses.difference(pairing.kept_or_given_up())),
-    },
+    undecided: undecided.listed(),
   }
 }
 
@@ -63,38 +63,37 @@ fn list(_: SignedIn<Text>, request: Request, wanted: Wanted) -> Page<PairingView
   database.read(request, state => {
     Page.of(state.pairings.all().page(wanted.from, wanted.limit, (source, pairing) => {
       shown = view(state, source, pairing)
-      is_decided = shown.undecided.gains.is_empty() and shown.undecided.losses.is_empty()
-      if wanted.undecided and is_decided { none } else { some(shown) }
+      if wanted.undecided and shown.undecided.is_empty() { none } else { some(shown) }
     }))
   })
 }
 
-pub data Chosen is Json {
+pub data NewPairing is Json {
   target: Label,
   accept_gains: List<Resource> = [],
   accept_losses: List<Resource> = [],
   keep: List<Resource> = [],
 }
 
-fn pair(caller: SignedIn<Text>, request: Request, source: PathName, chosen: Chosen) -> Response {
+fn pair(caller: SignedIn<Text>, request: Request, source: PathName, new: NewPairing) -> Response {
   database.write(request, caller, (state, tx) => {
-    pairing = record(edit state, source.text, chosen, tx.user_id)
+    pairing = save_pairing(edit state, source.text, new, tx.user_id)
     http.json_of(200, view(state, source.text, pairing))
   })
 }
 
 // Replaces any earlier pairing of this group, and all of its decision.
-fn record(edit state: State, source: Str, chosen: Chosen, administrator: Str) -> Pairing {
+fn save_pairing(edit state: State, source: Str, new: NewPairing, administrator: Str) -> Pairing {
   // The pairing gets just what was sent, and nothing else changes.
   claim identical(state, State { ..old state, pairings: state.pairings })
   claim state.pairings.differs_only_at((old state).pairings, source)
   claim if succeeds {
     identical(state.pairings.row(source), some(result))
-      and result.target == chosen.target
+      and result.target == new.target
       and every resource: Resource {
-        result.accepted_gains.has(resource) == chosen.accept_gains.has(resource)
-          and result.accepted_losses.has(resource) == chosen.accept_losses.has(resource)
-          and result.kept.has(resource) == chosen.keep.has(resource)
+        result.accepted_gains.has(resource) == new.accept_gains.has(resource)
+          and result.accepted_losses.has(resource) == new.accept_losses.has(resource)
+          and result.kept.has(resource) == new.keep.has(resource)
       }
   }
 
@@ -103,9 +102,8 @@ fn record(edit state: State, source: Str, chosen: Chosen, administrator: Str) ->
   }
 
   if not state.groups.has(("source", source)) { fail error.not_found() }
-  require_group(state, :target, chosen.target)
-  pairing =
-    Pairing.of(chosen.target, administrator, chosen.accept_gains, chosen.accept_losses, chosen.keep)
+  require_group(state, :target, new.target)
+  pairing = Pairing.of(new.target, administrator, new.accept_gains, new.accept_losses, new.keep)
 
   require_relevant(state, source, pairing)
   state.pairings.put(source, pairing)

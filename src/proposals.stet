@@ -1,15 +1,16 @@
 // Proposes pairings by how far two groups' resources overlap, and shows who each would affect.
 import error
+import format
 import json { Json }
 import server/http { Request, SignedIn }
 import server/verbs { Verbs }
-import ./access { Difference, granted_by }
+import ./access { Difference, granted_by, ListedDifference }
 import ./move_spec
 import ./overlaps
 import ./pages { Page, Wanted }
 import ./path_names { PathName }
 import ./state { Account, database, Decision, State }
-import ./terms { Company, in_order, Label, Resource }
+import ./terms { Resource }
 
 pub fn add_routes(edit router: http.Router<Text>) {
   router.read("GET /proposals", list)
@@ -18,8 +19,8 @@ pub fn add_routes(edit router: http.Router<Text>) {
 
 const candidates_shown = 3
 
-// `gains` and `losses` are those of someone who has nothing but the source group.
-data Candidate { target: Text, overlap_percent: Int, gains: List<Resource>, losses: List<Resource> }
+// `difference` is that of someone who has nothing but the source group.
+data Candidate { target: Text, overlap_percent: Int, difference: format.Flat<ListedDifference> }
 
 data Proposal is Json {
   source: Text,
@@ -48,17 +49,17 @@ fn list(_: SignedIn<Text>, request: Request, wanted: Wanted) -> Page<Proposal> {
 fn candidates(state: State, edit finder: overlaps.Finder, source: Str) -> List<Candidate> {
   granted = granted_by(state, :source, source)
   finder.best(state, granted, candidates_shown).map(overlap => {
-    offered = granted_by(state, :target, overlap.target)
+    // This is `access.between_groups`, without reading the source group again for each candidate.
+    difference = access.difference(granted, granted_by(state, :target, overlap.target))
     Candidate {
       target: overlap.target,
       overlap_percent: 100 * overlap.shared / overlap.either,
-      gains: in_order(offered.difference(granted)),
-      losses: in_order(granted.difference(offered)),
+      difference: format.Flat(difference.listed()),
     }
   })
 }
 
-data Effect is Json { id: Text, username: Text, gains: List<Resource>, losses: List<Resource> }
+data Effect is Json { id: Text, username: Text, difference: format.Flat<ListedDifference> }
 
 fn list_effects(
   _: SignedIn<Text>,
@@ -77,13 +78,8 @@ fn list_effects(
     members = state.people.all_with_key(it => it.group, ("source", source.text))
     Page.of(members.page(wanted.from, wanted.limit, ((_, id), person) => {
       account = person.account()
-      effect = effect_on(state, account, trial)
-      some(Effect {
-        id,
-        username: account.username,
-        gains: in_order(effect.gains),
-        losses: in_order(effect.losses),
-      })
+      difference = effect_on(state, account, trial).listed()
+      some(Effect { id, username: account.username, difference: format.Flat(difference) })
     }))
   })
 }

@@ -4,7 +4,7 @@ import format
 import json { Json }
 import server/http { Request, Response, SignedIn }
 import server/verbs { Verbs }
-import ./access
+import ./access { ListedDifference }
 import ./bodies { NoBody }
 import ./clashes
 import ./covering { ByPairing }
@@ -18,7 +18,7 @@ import ./path_names { PathName }
 import ./records { Record }
 import ./refusals
 import ./state { database, Decision, Key, MoveReport, Person, Stamp, State, Wave, WaveStatus }
-import ./terms { in_order, Label, Resource }
+import ./terms { Label, Resource }
 
 pub fn add_routes(edit router: http.Router<Text>) {
   router.read("GET /waves", list)
@@ -173,7 +173,7 @@ fn enlist(edit state: State, id: Str, wave: Str) {
   if person.wave() is some(other) { fail refusals.already_in_wave(id, other) }
 
   state.people.put(key, Person { ..person, stage: :planned(wave, Decision.blank()) })
-  clashes.settle(edit state, key, chosen: none)
+  clashes.reserve(edit state, key, chosen: none)
 }
 
 fn cancel(caller: SignedIn<Text>, request: Request, name: PathName, _: NoBody) -> Response {
@@ -378,16 +378,14 @@ spec fn can_return(state: State, wave: Str) -> Bool {
   }
 }
 
-data Unaccepted { gains: List<Resource>, losses: List<Resource> }
-
 data MoveView is Json {
   id: Text,
   report: format.Flat<MoveReport>,
   by_pairing: List<ByPairing>?,
-  blocked_by: Unaccepted?,
+  blocked_by: ListedDifference?,
 }
 
-fn move_view(id: Str, take record: Record, take blocked_by: Unaccepted?) -> MoveView {
+fn move_view(id: Str, take record: Record, take blocked_by: ListedDifference?) -> MoveView {
   shares = covering.by_pairing(record.covers, record.settled)
   MoveView {
     id,
@@ -425,7 +423,7 @@ fn list_users(
   })
 }
 
-data Preview { record: Record, blocked_by: Unaccepted? }
+data Preview { record: Record, blocked_by: ListedDifference? }
 
 // Previews moves in one state, and remembers its pairings from one person to the next. A proof
 // can't follow a cache through the store's `page`, so it's this type that keeps the cache current.
@@ -449,17 +447,12 @@ fn Previewer.preview(edit self, person: Person) -> Preview {
 
   :planned(_, decision) = person.stage else panic("someone in a planned wave has moved")
   outlook = outlooks.outlook(@state, edit @cache, person, decision)
-  (gains, losses) =
-    (in_order(outlook.outcome.unaccepted.gains), in_order(outlook.outcome.unaccepted.losses))
-  prove if gains.first() is some(resource) { outlook.outcome.unaccepted.gains.has(resource) }
-  prove if losses.first() is some(resource) { outlook.outcome.unaccepted.losses.has(resource) }
+  unaccepted = outlook.outcome.unaccepted.listed()
+  prove if unaccepted.gains.first() is some(gain) { outlook.outcome.unaccepted.gains.has(gain) }
+  prove if unaccepted.losses.first() is some(loss) { outlook.outcome.unaccepted.losses.has(loss) }
 
   Preview {
     record: outlook.record(person, decision),
-    blocked_by: if gains.is_empty() and losses.is_empty() {
-      none
-    } else {
-      Unaccepted { gains, losses }
-    },
+    blocked_by: if unaccepted.is_empty() { none } else { unaccepted },
   }
 }
