@@ -9,6 +9,4 @@ limits src/main.stet
   // No other route can accept a difference.
   only src/decisions may use src/state.Decision.of
   only src/pairings may use src/state.Pairing.of
-  // No other route can give a name back.
-  only src/clashes may use src/names.free_if_unused
   nobody may use saved_state.Tx.skip_proof

@@ -197,7 +197,7 @@ fn returning(state: State, company: Company, entries: [UserEntry]) -> List<Label
     result.has(id)
       == (entries.any(entry => entry.id == id)
         and state.people.row((company.name, id)) is none
-        and state.has_name_of((company.name, id)))
+        and state.is_owner_of_any_name((company.name, id)))
   }
 
   tidy(entries.map(entry => entry.id).filter(id => state.was_removed((company.name, id))))

@@ -17,6 +17,7 @@ import ./names
 import ./pairings
 import ./proposals
 import ./refusals
+import ./reservations
 import ./retirement
 import ./state { database, State }
 import ./waves
@@ -27,7 +28,7 @@ claim before saved_state.Database<State>.write(_, _, _, _) inside http.run_route
     or http.has_read<loading.Batch> called
     or http.has_read<equivalences.NewEquivalences> called
     or http.has_read<pairings.NewPairing> called
-    or http.has_read<clashes.NewName> called
+    or http.has_read<reservations.NewName> called
     or http.has_read<waves.NewWave> called
     or http.has_read<decisions.NewDecisions> called
 }
@@ -54,6 +55,7 @@ fn add_administrators_routes(edit router: http.Router<Text>) {
   pairings.add_routes(edit router)
   proposals.add_routes(edit router)
   clashes.add_routes(edit router)
+  reservations.add_routes(edit router)
   waves.add_routes(edit router)
   decisions.add_routes(edit router)
   retirement.add_routes(edit router)

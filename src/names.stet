@@ -1,6 +1,6 @@
 // Usernames and aliases. A company's name has one owner for good, unless it's only reserved and is
-// given back. So whether it's in use, an alias or retired only decides whether it still leads to
-// them.
+// given back (reservations.stet). So whether it's in use, an alias or retired only decides whether
+// it still leads to them.
 import error
 import json { Json }
 import settings
@@ -31,20 +31,20 @@ pub fn is_free_for(state: State, company: Company, name: Str, person: Key) -> Bo
   held.owner == person
 }
 
+// A new name has to be free in the source too. Otherwise it would start another clash, or pass on
+// a name that was retired there.
+pub fn company_that_refuses(state: State, name: Str, person: Key) -> Company? {
+  if not is_free_for(state, :target, name, person) { return :target }
+  if not is_free_for(state, :source, name, person) { return :source }
+  none
+}
+
 // Makes the name theirs, or fails if it's someone else's, even as a retired one.
 pub fn assign(edit state: State, company: Company, name: Str, person: Key) {
   if not is_free_for(state, company, name, person) { fail taken(company, name) }
   if not state.names.has((company.name, name)) {
     state.names.insert((company.name, name), Name { owner: person })
   }
-}
-
-// Frees a name that was reserved for them in the target. If they've moved under it before, it
-// stays theirs, like any other name that they've used.
-pub fn free_if_unused(edit state: State, name: Str, person: Key) {
-  key: Key = ("target", name)
-  if state.names.get(key)?.owner != person { panic("a reserved name isn't its owner's") }
-  if not state.was_moved_into(name) { state.names.remove(key) }
 }
 
 pub fn taken(company: Company, name: Str) -> error.Error {

@@ -373,27 +373,15 @@ pub spec fn State.has_same_owners(self, other: State) -> Bool {
   every name: Key { @names.row(name)?.owner == other.names.row(name)?.owner }
 }
 
-pub spec fn State.has_name_of(self, person: Key) -> Bool {
+pub spec fn State.is_owner_of_any_name(self, person: Key) -> Bool {
   any name: Key { @names.row(name)?.owner == person }
 }
 
 // Removing someone leaves them the name that they were loaded with, as it has in every release.
 pub fn State.was_removed(self, person: Key) -> Bool {
-  claim result == (@people.row(person) is none and @has_name_of(person))
+  claim result == (@people.row(person) is none and @is_owner_of_any_name(person))
 
   not @people.has(person) and @names.count_by(it => it.owner, person) > 0
-}
-
-pub spec fn State.has_record_of(self, name: Str) -> Bool {
-  any key: (Text, Text) { @reports.row(key)?.new_name == name }
-}
-
-// Whether a move has ever given someone this name in the target. Only the waves' records can say,
-// since removing a person ends their aliases and may leave no other sign.
-pub fn State.was_moved_into(self, name: Str) -> Bool {
-  claim result == @has_record_of(name)
-
-  @reports.count_by(it => it.new_name, name) > 0
 }
 
 pub spec fn State.has_member(self, company: Company, group: Str) -> Bool {

@@ -6,7 +6,6 @@ import server/http { Request, Response, SignedIn }
 import server/verbs { Verbs }
 import ./access { ListedDifference }
 import ./bodies { NoBody }
-import ./clashes
 import ./covering { ByPairing }
 import ./guarantees
 import ./move_spec
@@ -17,6 +16,7 @@ import ./pages { Page, PageSize, Wanted }
 import ./path_names { PathName }
 import ./records { Record }
 import ./refusals
+import ./reservations
 import ./state { database, Decision, Key, MoveReport, Person, Stamp, State, Wave, WaveStatus }
 import ./terms { Label, Resource }
 
@@ -173,7 +173,7 @@ fn enlist(edit state: State, id: Str, wave: Str) {
   if person.wave() is some(other) { fail refusals.already_in_wave(id, other) }
 
   state.people.put(key, Person { ..person, stage: :planned(wave, Decision.blank()) })
-  clashes.reserve(edit state, key, chosen: none)
+  reservations.reserve(edit state, key, chosen: none)
 }
 
 fn cancel(caller: SignedIn<Text>, request: Request, name: PathName, _: NoBody) -> Response {
