@@ -10,6 +10,7 @@ import ./path_names { PathName }
 import ./refusals
 import ./state { database, Decision, Key, Person, State }
 import ./terms { in_order, Label, Resource }
+import ./wave_limits
 import ./waves
 
 pub fn add_routes(edit router: http.Router<Text>) {
@@ -49,7 +50,7 @@ fn save_decisions(edit state: State, wave: Str, entries: [Entry], administrator:
   claim if succeeds { are_saved(old state, state, wave, entries, administrator) }
 
   _ = waves.planned_wave(state, wave)
-  waves.require_manageable(state, wave)
+  wave_limits.require_manageable(state, wave)
   for entry in entries { save_decision(edit state, wave, entry, administrator) }
 }
 

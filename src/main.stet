@@ -15,10 +15,12 @@ import ./equivalences
 import ./loading
 import ./names
 import ./pairings
+import ./previews
 import ./proposals
 import ./refusals
 import ./reservations
 import ./retirement
+import ./runs
 import ./state { database, State }
 import ./waves
 
@@ -57,7 +59,9 @@ fn add_administrators_routes(edit router: http.Router<Text>) {
   clashes.add_routes(edit router)
   reservations.add_routes(edit router)
   waves.add_routes(edit router)
+  previews.add_routes(edit router)
   decisions.add_routes(edit router)
+  runs.add_routes(edit router)
   retirement.add_routes(edit router)
 }
 

@@ -1,31 +1,12 @@
 import tasks
 import server/scenarios
 import ./helpers {
-  ada, keep_for_eng, listed, load, load_sample, move_wave, pair_sample, plan_wave, refusal, rule_on,
-  run_wave, undo_wave, with_server, with_wiki_at_stake,
+  ada, keep_for_eng, listed, load_sample, move_wave, plan_wave, refusal, undo_wave, with_server,
+  with_wiki_at_stake,
 }
-import ./worlds { clear_eng, clearing, with_one_pairing }
+import ./worlds { clear_eng, with_one_pairing }
 
 with scenarios
-
-test "a planned wave shows what each move would do as things stand" {
-  with_server(() => {
-    pair_sample()
-    expect plan_wave("first", ["s1", "s3"]).status() == 201
-    users = ada().get("/waves/first/users")
-    expect users.text_at("items.0.new_name") == "jsmith-2"
-      and users.text_at("items.1.new_name") == "cy"
-    expect users.json_at("items.0.groups") == `["developers"]`
-    expect users.json_at("items.0.grants") == `["source:vpn"]`
-    expect users.json_at("items.0.gains") == `["target:prod"]`
-    expect users.json_at("items.0.losses") == `["target:docs"]`
-    expect users.json_at("items.1.gains") == "[]" and users.json_at("items.1.losses") == "[]"
-
-    _ = ada().delete("/pairings/sales")
-    expect ada().get("/waves/first/users").json_at("items.1.losses")
-      == `["target:docs","target:leads"]`
-  })
-}
 
 test "a person is in one wave at a time" {
   with_server(() => {
@@ -79,46 +60,6 @@ test "a wave isn't run, canceled or rolled back by a request that asks for less 
     expect ada().post("/waves/w/rollback", `{"users": ["s1"]}`).status() == 400
     expect ada().get("/directories/target/users").int_at("items.size") == 2
     expect undo_wave("w").status() == 200
-  })
-}
-
-fn load_wide_group(size: Int) {
-  group = json.object().put("name", "wide").put("grants", List.filled_by(size, at => "r{at}"))
-  expect load("source", "\{\"groups\":[{group.finish()}]}").status() == 200
-}
-
-test "a wave with too many grants is refused, even if it grew after it was planned" {
-  with_server(() => {
-    load_wide_group(1_000)
-    ids = List.filled_by(501, at => "u{at}")
-    users = ids.map(id => "\{\"id\":\"{id}\",\"username\":\"{id}\",\"groups\":[\"wide\"]}")
-    expect load("source", "\{\"users\":[{users.join(",")}]}").status() == 200
-    expect refusal(plan_wave("all", ids)) == "409 wave_too_large"
-
-    load_wide_group(1)
-    expect plan_wave("all", ids).status() == 201
-    load_wide_group(1_000)
-    expect refusal(run_wave("all")) == "409 wave_too_large"
-    _ = ada().delete("/waves/all/users/u0")
-    expect refusal(run_wave("all")) == "409 loss_not_accepted"
-  })
-}
-
-test "a wave's people are listed in pages, before and after it runs" {
-  with_one_pairing(() => {
-    expect plan_wave("w", ["s1", "s2", "s3"]).status() == 201
-    expect rule_on("w", clearing("s2")).status() == 204
-    first = ada().get("/waves/w/users?blocked=true&limit=1")
-    expect first.int_at("items.size") == 1 and first.text_at("items.0.id") == "s1"
-    expect listed("/waves/w/users?blocked=true&limit=1") == ["s1", "s3"]
-    for limit in [0, 201] {
-      expect ada().get("/waves/w/users?limit={limit}").status() == 400
-    }
-
-    clear_eng()
-    expect run_wave("w").status() == 200
-    expect listed("/waves/w/users?blocked=true") == []
-    expect listed("/waves/w/users?limit=1") == ["s1", "s2", "s3"]
   })
 }
 

@@ -1,0 +1,42 @@
+import server/scenarios
+import ./helpers { ada, listed, pair_sample, plan_wave, rule_on, run_wave, with_server }
+import ./worlds { clear_eng, clearing, with_one_pairing }
+
+with scenarios
+
+test "a planned wave shows what each move would do as things stand" {
+  with_server(() => {
+    pair_sample()
+    expect plan_wave("first", ["s1", "s3"]).status() == 201
+    users = ada().get("/waves/first/users")
+    expect users.text_at("items.0.new_name") == "jsmith-2"
+      and users.text_at("items.1.new_name") == "cy"
+    expect users.json_at("items.0.groups") == `["developers"]`
+    expect users.json_at("items.0.grants") == `["source:vpn"]`
+    expect users.json_at("items.0.gains") == `["target:prod"]`
+    expect users.json_at("items.0.losses") == `["target:docs"]`
+    expect users.json_at("items.1.gains") == "[]" and users.json_at("items.1.losses") == "[]"
+
+    _ = ada().delete("/pairings/sales")
+    expect ada().get("/waves/first/users").json_at("items.1.losses")
+      == `["target:docs","target:leads"]`
+  })
+}
+
+test "a wave's people are listed in pages, before and after it runs" {
+  with_one_pairing(() => {
+    expect plan_wave("w", ["s1", "s2", "s3"]).status() == 201
+    expect rule_on("w", clearing("s2")).status() == 204
+    first = ada().get("/waves/w/users?blocked=true&limit=1")
+    expect first.int_at("items.size") == 1 and first.text_at("items.0.id") == "s1"
+    expect listed("/waves/w/users?blocked=true&limit=1") == ["s1", "s3"]
+    for limit in [0, 201] {
+      expect ada().get("/waves/w/users?limit={limit}").status() == 400
+    }
+
+    clear_eng()
+    expect run_wave("w").status() == 200
+    expect listed("/waves/w/users?blocked=true") == []
+    expect listed("/waves/w/users?limit=1") == ["s1", "s2", "s3"]
+  })
+}
