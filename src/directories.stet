@@ -6,6 +6,7 @@ import server/verbs { Verbs }
 import ./access
 import ./pages { Page, Wanted }
 import ./path_names { PathName }
+import ./refusals
 import ./state { database, Key, Person, State }
 import ./terms { Company, Label, Resource, in_order }
 
@@ -95,4 +96,11 @@ fn full_view(state: State, key: Key, person: Person) -> UserView {
   }
 
   view
+}
+
+pub fn require_group(state: State, company: Company, name: Str) {
+  if not state.groups.has((company.name, name)) {
+    about: List<(Text, Text)> = [("company", company.name), ("group", name)]
+    fail refusals.conflict("unknown_group", `The {company} company has no group {group}.`, about)
+  }
 }

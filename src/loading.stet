@@ -4,30 +4,22 @@ import error
 import json { Json }
 import server/http { Request, Response, SignedIn }
 import server/verbs { Verbs }
+import ./batches { Batch, GroupEntry, UserEntry }
 import ./bodies { NoBody }
+import ./directories
 import ./guarantees
 import ./names
+import ./old_accounts
 import ./path_names { PathName }
 import ./refusals
 import ./retirement
 import ./state { Account, database, Group, Key, Person, State }
-import ./terms { Company, folded, Label, Resource, tidy, Username }
+import ./terms { Company, Label, tidy }
 
 pub fn add_routes(edit router: http.Router<Text>) {
   router.write("POST /directories/:company", load_batch)
   router.write("DELETE /users/:origin/:id*", remove_user)
 }
-
-type Grants = List<Label> where it.size <= 1_000, "may have at most 1,000 resources"
-type Memberships = List<Label> where it.size <= 200, "may have at most 200 groups"
-
-data GroupEntry { name: Label, grants: Grants, accept_for_moved: Bool = false }
-data UserEntry { id: Label, username: Username, groups: Memberships = [], grants: Grants = [] }
-
-type GroupEntries = List<GroupEntry> where it.size <= 2_000, "may have at most 2,000 groups"
-type UserEntries = List<UserEntry> where it.size <= 2_000, "may have at most 2,000 users"
-
-pub data Batch is Json { groups: GroupEntries = [], users: UserEntries = [] }
 
 // `groups` and `users` are how many have been loaded for the company so far.
 data Loaded is Json {
@@ -47,11 +39,9 @@ fn load_batch(
   refusals.require_no_repeats(batch.users.map(user => Text(user.id)))
 
   database.write(request, caller, (state, tx) => {
-    // This comes first, so that a group that it takes from someone can change in the same batch.
-    changed = revoke_all(edit state, company, batch.users)
+    changed = old_accounts.revoke_all(edit state, company, batch.users)
     load_groups(edit state, company, batch.groups)
-    returned = returning(state, company, batch.users)
-    load_users(edit state, company, batch.users, names.alias_end(tx.now))
+    returned = load_users(edit state, company, batch.users, names.alias_end(tx.now))
     http.json_of(200, Loaded {
       groups: state.groups.count_under(company.name),
       users: state.people.count_under(company.name),
@@ -59,102 +49,6 @@ fn load_batch(
       returned_users: if returned.is_empty() { none } else { returned },
     })
   })
-}
-
-fn UserEntry.account(self, company: Company) -> Account {
-  claim is_as_listed(result, company, self)
-
-  Account {
-    company,
-    username: folded(@username),
-    groups: tidy(@groups),
-    grants: tidy(@grants).map(name => Resource { company, name }),
-  }
-}
-
-// Whether the account has just the name, groups and direct grants that the entry lists.
-spec fn is_as_listed(account: Account, company: Company, entry: UserEntry) -> Bool {
-  account.company == company
-    and account.username == folded(entry.username)
-    and every name: Label { account.groups.has(name) == entry.groups.has(name) }
-    and every grant: Resource {
-      account.grants.has(grant) == (grant.company == company and entry.grants.has(grant.name))
-    }
-}
-
-// Returns the sorted ids of the moved people who had something taken away.
-fn revoke_all(edit state: State, company: Company, entries: [UserEntry]) -> List<Label> {
-  claim only_revokes(old state, state)
-  claim every id: Label {
-    result.has(id) == has_lost_access(old state, state, (company.name, id))
-  }
-
-  var changed = List<Label>()
-  for entry in entries {
-    invariant only_revokes(old state, state)
-    invariant every id: Label {
-      changed.has(id) == has_lost_access(old state, state, (company.name, id))
-    }
-
-    if revoke(edit state, company, entry) { changed.push(entry.id) }
-  }
-
-  tidy(changed)
-}
-
-// Whether nobody has changed, but for moved people's old accounts, which have gained nothing.
-spec fn only_revokes(before: State, after: State) -> Bool {
-  every key: Key {
-    if before.people.row(key) is some(was) and was.stage is :moved(_, _) {
-      after.people.row(key) is some(now)
-        and identical(now, Person { ..was, loaded: now.loaded })
-        and is_part_of(now.loaded, was.loaded)
-    } else {
-      identical(after.people.row(key), before.people.row(key))
-    }
-  }
-}
-
-spec fn has_lost_access(before: State, after: State, key: Key) -> Bool {
-  before.people.row(key) is some(was)
-    and after.people.row(key) is some(now)
-    and not is_part_of(was.loaded, now.loaded)
-}
-
-spec fn is_part_of(part: Account, whole: Account) -> Bool {
-  part.company == whole.company
-    and part.username == whole.username
-    and every name in part.groups { whole.groups.has(name) }
-    and every grant in part.grants { whole.grants.has(grant) }
-}
-
-// If they've moved, and the entry only takes groups or grants away, it becomes their old account.
-// Returns whether that changed it. `load_user` refuses any other change to them.
-fn revoke(edit state: State, company: Company, entry: UserEntry) -> Bool {
-  claim if (old state).people.row((company.name, entry.id)) is some(was)
-      and was.stage is :moved(_, _)
-      and is_part_of(entry.account(company), was.loaded) {
-    state.people.row((company.name, entry.id)) is some(now)
-      and is_as_listed(now.loaded, company, entry)
-  }
-
-  key: Key = (company.name, entry.id)
-  person = state.people.get(key) else return false
-  if person.stage is not :moved(_, _) { return false }
-
-  loaded = entry.account(company)
-  if not is_within(loaded, person.loaded) or is_within(person.loaded, loaded) { return false }
-  state.people.put(key, Person { ..person, loaded })
-  true
-}
-
-fn is_within(part: Account, whole: Account) -> Bool {
-  claim result == is_part_of(part, whole)
-
-  part.company == whole.company
-    and part.username == whole.username
-    and Set.of(whole.groups).has_all(Set.of(part.groups))
-    and Set.of(whole.grants).has_all(Set.of(part.grants))
 }
 
 fn load_groups(edit state: State, company: Company, entries: [GroupEntry]) {
@@ -191,37 +85,45 @@ fn load_group(edit state: State, company: Company, entry: GroupEntry) {
   state.groups.put(key, Group { ..known, grants, accepted_changes })
 }
 
-// The sorted ids of those who have been removed, and whom these entries would bring back.
-fn returning(state: State, company: Company, entries: [UserEntry]) -> List<Label> {
-  claim every id: Label {
-    result.has(id)
-      == (entries.any(entry => entry.id == id)
-        and state.people.row((company.name, id)) is none
-        and state.is_owner_of_any_name((company.name, id)))
-  }
-
-  tidy(entries.map(entry => entry.id).filter(id => state.was_removed((company.name, id))))
-}
-
-fn load_users(edit state: State, company: Company, entries: [UserEntry], alias_end: Moment) {
+// Returns the sorted ids of those who had been removed, and whom these entries bring back.
+fn load_users(
+  edit state: State,
+  company: Company,
+  entries: [UserEntry],
+  alias_end: Moment,
+) -> List<Label> {
   claim if succeeds { is_safe_load(old state, state) }
 
   // A load that's saved leaves nobody with a group or a grant that it left out, even after a
   // rollback.
   claim if succeeds { are_as_listed(state, company, entries) }
 
+  claim if succeeds {
+    every id: Label {
+      result.has(id)
+        == (entries.any(entry => entry.id == id)
+          and (old state).people.row((company.name, id)) is none
+          and (old state).is_owner_of_any_name((company.name, id)))
+    }
+  }
+
+  // This has to come first. Once they're loaded, nothing shows that they had been removed.
+  returning =
+    tidy(entries.map(entry => entry.id).filter(id => state.was_removed((company.name, id))))
   for entry in entries {
     invariant is_safe_load(old state, state)
 
     load_user(edit state, company, entry, alias_end)
   }
+
+  returning
 }
 
 // The route refuses a batch that lists an id twice.
 spec fn are_as_listed(state: State, company: Company, entries: [UserEntry]) -> Bool {
   every listed in entries {
     state.people.row((company.name, listed.id)) is some(person) and any entry in entries {
-      entry.id == listed.id and is_as_listed(person.loaded, company, entry)
+      entry.id == listed.id and batches.is_as_listed(person.loaded, company, entry)
     }
   }
 }
@@ -259,22 +161,26 @@ fn load_user(edit state: State, company: Company, entry: UserEntry, alias_end: M
   claim if succeeds { are_as_listed(state, company, [entry]) }
   claim state.people.differs_only_at((old state).people, (company.name, entry.id))
 
-  for group in entry.groups { require_group(state, company, group) }
+  for group in entry.groups { directories.require_group(state, company, group) }
 
   key: Key = (company.name, entry.id)
-  loaded = entry.account(company)
+  if state.people.read(key, person => person.stage is :moved(_, _)) == true {
+    old_accounts.require_as_listed(state, company, entry)
+  } else {
+    save_account(edit state, key, entry.account(company), alias_end)
+  }
+}
+
+// This is for someone who's new, has come back or hasn't moved.
+fn save_account(edit state: State, key: Key, take loaded: Account, alias_end: Moment) {
+  known = state.people.get(key)
 
   // If they were removed, that retired their names, and coming back mustn't revive an alias.
-  if not state.people.has(key) { names.end_aliases(edit state, key) }
+  if known is none { names.end_aliases(edit state, key) }
 
-  var person = state.people.get(key) else Person { loaded }
-  if person.stage is :moved(_, _) {
-    if person.loaded == loaded { return }
-    fail refusals.has_moved(entry.id)
-  }
-
+  var person = known else Person { loaded }
   retirement.require_no_retired_group(state, loaded)
-  names.assign(edit state, company, loaded.username, key)
+  names.assign(edit state, loaded.company, loaded.username, key)
   if person.loaded.username != loaded.username {
     names.keep_as_alias(edit state, person.loaded, alias_end)
   }
@@ -297,11 +203,4 @@ fn remove_user(
     state.people.remove(key)
     http.empty(204)
   })
-}
-
-pub fn require_group(state: State, company: Company, name: Str) {
-  if not state.groups.has((company.name, name)) {
-    about: List<(Text, Text)> = [("company", company.name), ("group", name)]
-    fail refusals.conflict("unknown_group", `The {company} company has no group {group}.`, about)
-  }
 }

@@ -7,6 +7,7 @@ import server/auth
 import server/config
 import server/http
 import server/saved_state
+import ./batches
 import ./bodies { NoBody }
 import ./clashes
 import ./decisions
@@ -27,7 +28,7 @@ import ./waves
 // No write ignores a body. It either takes one of these, or has refused any but an empty one.
 claim before saved_state.Database<State>.write(_, _, _, _) inside http.run_route {
   http.has_read<NoBody> called
-    or http.has_read<loading.Batch> called
+    or http.has_read<batches.Batch> called
     or http.has_read<equivalences.NewEquivalences> called
     or http.has_read<pairings.NewPairing> called
     or http.has_read<reservations.NewName> called

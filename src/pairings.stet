@@ -6,7 +6,7 @@ import server/http { Request, Response, SignedIn }
 import server/verbs { Verbs }
 import ./access { Difference, ListedDifference }
 import ./bodies { NoBody }
-import ./loading { require_group }
+import ./directories
 import ./pages { Page, PageSize }
 import ./path_names { PathName }
 import ./refusals
@@ -102,7 +102,7 @@ fn save_pairing(edit state: State, source: Str, new: NewPairing, administrator: 
   }
 
   if not state.groups.has(("source", source)) { fail error.not_found() }
-  require_group(state, :target, new.target)
+  directories.require_group(state, :target, new.target)
   pairing = Pairing.of(new.target, administrator, new.accept_gains, new.accept_losses, new.keep)
 
   require_relevant(state, source, pairing)
