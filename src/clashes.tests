@@ -1,6 +1,6 @@
 import server/scenarios
 import ./helpers {
-  ada, choose, load, load_named, load_sample, plan_wave, refusal, run_wave, who_is, with_server,
+  ada, choose, load_named, load_sample, plan_wave, refusal, run_wave, who_is, with_server,
 }
 import ./state { Name }
 import ./terms { folded, Username }
@@ -18,16 +18,15 @@ test "a clash is listed until it's settled, and loading the directory again does
     expect ada().get("/clashes").json_at("items") == "[]"
     expect who_is("source", "jsmith") == "current s1" and who_is("target", "jsmith") == "current t1"
     expect who_is("target", "jsmith-2") == "404 name_reserved"
-    expect refusal(load("target", `{"users":[{"id":"t2","username":"jsmith-2"}]}`))
-      == "409 name_taken"
+    expect refusal(load_named("target", "t2", "jsmith-2")) == "409 name_taken"
   })
 }
 
 test "a new name is one that nobody else has ever had, in either company" {
   with_server(() => {
     load_sample()
-    _ = load("source", `{"users":[{"id":"s4","username":"jsmith-2"}]}`)
-    _ = load("target", `{"users":[{"id":"t2","username":"jsmith-3"}]}`)
+    _ = load_named("source", "s4", "jsmith-2")
+    _ = load_named("target", "t2", "jsmith-3")
     for gone in ["source/s4", "target/t2", "target/t1"] { _ = ada().delete("/users/{gone}") }
 
     expect ada().get("/clashes").text_at("items.0.suggestion") == "jsmith-4"

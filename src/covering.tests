@@ -2,10 +2,11 @@ import json
 import tasks
 import server/scenarios { kill, start }
 import ./helpers {
-  ada, administrator, decide_for_eng, equate, keep_for_eng, load, pair_inexactly, pair_up,
-  plan_wave, put_pairing, refusal, resources, rule_on, run_wave, undo_wave, with_server,
+  ada, administrator, decide_for_eng, equate, keep_for_eng, load, load_named, pair_inexactly,
+  pair_up, plan_wave, put_pairing, refusal, resources, rule_on, run_wave, undo_wave, with_server,
   with_wiki_at_stake,
 }
+import /test/support/entries { group, user }
 
 with scenarios
 
@@ -159,15 +160,15 @@ test "a decision that's cleared, or dropped by unpairing, accepts nothing" {
 test "an item counts only while it fits" {
   with_server(() => {
     plan_decided(["s1", "s2"])
-    _ = load("target", `{"groups":[{"name":"dev","grants":["code","billing"]}]}`)
-    _ = load("source", `{"groups":[{"name":"eng","grants":["git","wiki"]}]}`)
+    _ = load("target", groups: [group("dev", ["code", "billing"])])
+    _ = load("source", groups: [group("eng", ["git", "wiki"])])
     expect shown(0, "blocked_by") == `{"gains":["target:billing"],"losses":[]}`
     expect shown(0, "grants") == "[]"
     expect shown(1, "blocked_by")
       == `{"gains":["target:billing","target:prod"],"losses":["source:wiki"]}`
 
     // Nor does eng keep ci when it comes from another group.
-    _ = load("source", `{"groups":[{"name":"ops","grants":["pager","ci"]}]}`)
+    _ = load("source", groups: [group("ops", ["pager", "ci"])])
     expect shown(1, "blocked_by.losses") == `["source:ci"]`
   })
 }
@@ -176,7 +177,7 @@ test "a decision covers later members and later waves, and never changes a past 
   with_server(() => {
     pair_inexactly()
     decide_for_eng()
-    _ = load("source", `{"users":[{"id":"s4","username":"di","groups":["eng"],"grants":["wiki"]}]}`)
+    _ = load("source", users: [user("s4", "di", ["eng"], ["wiki"])])
     expect plan_wave("trial", ["s1", "s4"]).status() == 201 and run_wave("trial").status() == 200
     expect ada().get("/waves/trial/users").json_at("items.1.losses") == "[]"
     expect shares(1, "trial") == ["eng source:ci target:prod"]
@@ -202,7 +203,7 @@ test "a wave's record is what its preview showed, whatever happens afterward" {
     preview = ada().get("/waves/first/users").body
     expect not preview.contains("covered_by") and run_wave("first").status() == 200
     expect pair_up("ops", "dev").status() == 200
-    expect load("source", `{"users":[{"id":"s2","username":"bo"}]}`).status() == 200
+    expect load_named("source", "s2", "bo").status() == 200
     expect ada().delete("/users/source/s3").status() == 204 and undo_wave("first").status() == 200
 
     // A later wave saves the same pairing with another decision.
@@ -223,8 +224,7 @@ test "one decision moves a wave of 1,000, and proposals don't take it into accou
     expect ada().get("/proposals").body == proposals
 
     ids = List.filled_by(1_000, at => Text("u{at}"))
-    users = ids.map(id => "\{\"id\":\"{id}\",\"username\":\"{id}\",\"groups\":[\"eng\"]}")
-    expect load("source", "\{\"users\":[{users.join(",")}]}").status() == 200
+    expect load("source", users: ids.map(id => user(id, id, ["eng"]))).status() == 200
     expect plan_wave("first", ids).status() == 201
     expect ada().get("/waves/first/users?blocked=true").body == `{"items":[]}`
     expect run_wave("first").status() == 200

@@ -4,6 +4,7 @@ import ./helpers {
   rule_on, run_wave, with_server,
 }
 import ./worlds { clearing, with_one_pairing }
+import /test/support/entries { group, user }
 
 with scenarios
 
@@ -46,14 +47,11 @@ test "an acceptance doesn't cover a later gain, or another person" {
   with_server(() => {
     plan_first()
     _ = rule_on("first", accept_both)
-    _ = load(
-      "target",
-      `{"groups":[{"name":"developers","grants":["code","builds","prod","payroll"]}]}`,
-    )
+    _ = load("target", groups: [group("developers", ["code", "builds", "prod", "payroll"])])
     expect run_wave("first").json_at("about") == `{"user":"s1","resource":"target:payroll"}`
 
     pair_sample()
-    _ = load("target", `{"groups":[{"name":"field","grants":["leads","docs","prod"]}]}`)
+    _ = load("target", groups: [group("field", ["leads", "docs", "prod"])])
     expect run_wave("first").json_at("about") == `{"user":"s3","resource":"target:prod"}`
   })
 }
@@ -62,7 +60,7 @@ test "a resource that's revoked after the decision to keep it isn't brought back
   with_server(() => {
     plan_first()
     _ = rule_on("first", `{"user":"s1","accept_gains":["target:prod"],"keep":["target:docs"]}`)
-    _ = load("source", `{"groups":[{"name":"eng","grants":["git","ci"]}]}`)
+    _ = load("source", groups: [group("eng", ["git", "ci"])])
     expect run_wave("first").status() == 200 and not resources("s1").contains("docs")
   })
 }
@@ -97,16 +95,11 @@ test "a decision has to be about the move as it stands" {
 
 test "a decision doesn't pass to another resource when equivalences are corrected" {
   with_server(() => {
-    source = `
-      {"groups":[{"name":"eng","grants":["wiki","git"]}],
-       "users":[{"id":"s1","username":"jo","groups":["eng"]}]}
-      `
+    source =
+      load("source", groups: [group("eng", ["wiki", "git"])], users: [user("s1", "jo", ["eng"])])
 
-    _ = load("source", source)
-    _ = load(
-      "target",
-      `{"groups":[{"name":"dev","grants":["pages"]},{"name":"ops","grants":["code"]}]}`,
-    )
+    expect source.status() == 200
+    _ = load("target", groups: [group("dev", ["pages"]), group("ops", ["code"])])
     _ = pair_up("eng", "dev")
     _ = plan_wave("first", ["s1"])
 

@@ -1,7 +1,5 @@
 import server/scenarios
-import ./helpers {
-  ada, listed, load, load_named, load_sample, move_wave, resources, who_is, with_server,
-}
+import ./helpers { ada, listed, load_named, load_sample, move_wave, resources, who_is, with_server }
 import ./worlds { clear_eng, with_one_pairing }
 
 with scenarios
@@ -29,7 +27,7 @@ test "groups and people are listed by company, in pages" {
 
 test "an id may have a slash" {
   with_server(() => {
-    _ = load("source", `{"users":[{"id":"eu/7","username":"Zoë"}]}`)
+    _ = load_named("source", "eu/7", "Zoë")
     expect ada().get("/users/source/eu%2F7").text_at("username") == "zoë"
   })
 }

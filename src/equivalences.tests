@@ -4,6 +4,7 @@ import ./helpers {
   resources, undo_wave, with_server,
 }
 import ./worlds { with_one_pairing }
+import /test/support/entries { equivalent, group }
 
 with scenarios
 
@@ -24,7 +25,7 @@ test "equivalent resources count as one, under the target's name" {
 test "resources that only share a name aren't equivalent" {
   with_server(() => {
     load_sample()
-    _ = load("target", `{"groups":[{"name":"remote","grants":["vpn"]}]}`)
+    _ = load("target", groups: [group("remote", ["vpn"])])
     expect resources("s1").contains("source:vpn")
     expect equate("vpn", "vpn").status() == 204
     expect resources("s1").contains("target:vpn")
@@ -40,7 +41,7 @@ test "a resource has at most one equivalent, and has to exist" {
     expect refusal(equate("ci", "bilds")) == "409 unknown_resource"
     expect refusal(equate("prod", "builds")) == "409 unknown_resource"
 
-    both = `{"pairs":[{"source":"ci","target":"docs"},{"source":"wiki","target":"docs"}]}`
+    both = equivalent([("ci", "docs"), ("wiki", "docs")])
     expect refusal(ada().post("/equivalences", both)) == "409 already_equivalent"
     expect ada().get("/equivalences").int_at("items.size") == 1
   })
@@ -63,7 +64,7 @@ test "an equivalence that a move relied on stays until that's rolled back" {
 
 test "declaring an equivalence again changes nothing" {
   with_one_pairing(() => {
-    again = `{"pairs":[{"source":"git","target":"code"}]}`
+    again = equivalent([("git", "code")])
     expect administrator("max").post("/equivalences", again).status() == 204
     expect ada().get("/equivalences").text_at("items.0.declared_by") == "ada"
   })

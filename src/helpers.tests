@@ -2,6 +2,7 @@
 import json
 import server/scenarios { Reply, TestClient, as_user }
 import ./main
+import /test/support/entries { batch, equivalent, Group, group, User, user }
 
 pub fn with_server(scene: fn()) {
   tokens = "ADMIN_TOKENS=ada:ada-0123456789abcdef,max:max-0123456789abcdef"
@@ -14,12 +15,13 @@ pub fn administrator(name: Str) -> TestClient {
 
 pub fn ada() -> TestClient { administrator("ada") }
 
-pub fn load(company: Str, batch: Str) -> Reply { ada().post("/directories/{company}", batch) }
+pub fn load(company: Str, groups: List<Group>? = none, users: List<User>? = none) -> Reply {
+  ada().post("/directories/{company}", batch(groups, users))
+}
 
 // Loads someone who has no groups or grants.
 pub fn load_named(company: Str, id: Str, username: Str) -> Reply {
-  user = json.object().put("id", id).put("username", username).finish()
-  load(company, "\{\"users\":[{user}]}")
+  load(company, users: [user(id, username)])
 }
 
 // A refusal's status and code, as in "409 name_taken".
@@ -27,20 +29,20 @@ pub fn refusal(reply: Reply) -> Text { "{reply.status()} {reply.text_at("error")
 
 // The source's jsmith clashes with the target's. The target's developers can also reach prod.
 pub fn load_sample() {
-  source = `
-    {"groups":[{"name":"eng","grants":["git","ci","wiki"]},{"name":"sales","grants":["crm","wiki"]}],
-     "users":[{"id":"s1","username":"JSmith","groups":["eng"],"grants":["vpn"]},
-       {"id":"s2","username":"bo","groups":["eng","sales"]},
-       {"id":"s3","username":"cy","groups":["sales"]}]}
-    `
+  source_groups = [group("eng", ["git", "ci", "wiki"]), group("sales", ["crm", "wiki"])]
+  source_users = [
+    user("s1", "JSmith", ["eng"], ["vpn"]),
+    user("s2", "bo", ["eng", "sales"]),
+    user("s3", "cy", ["sales"]),
+  ]
+  target_groups = [
+    group("developers", ["code", "builds", "prod"]),
+    group("field", ["leads", "docs"]),
+  ]
+  target_users = [user("t1", "jsmith", ["developers"])]
 
-  target = `
-    {"groups":[{"name":"developers","grants":["code","builds","prod"]},
-       {"name":"field","grants":["leads","docs"]}],
-     "users":[{"id":"t1","username":"jsmith","groups":["developers"]}]}
-    `
-
-  expect load("source", source).status() == 200 and load("target", target).status() == 200
+  expect load("source", source_groups, source_users).status() == 200
+  expect load("target", target_groups, target_users).status() == 200
 }
 
 // What one of the source's people can reach, as JSON.
@@ -54,8 +56,7 @@ pub fn who_is(company: Str, name: Str) -> Text {
 }
 
 pub fn equate(source: Str, target: Str) -> Reply {
-  pair = json.object().put("source", source).put("target", target).finish()
-  ada().post("/equivalences", "\{\"pairs\":[{pair}]}")
+  ada().post("/equivalences", equivalent([(source, target)]))
 }
 
 // This leaves the source's vpn and the target's prod without an equivalent.
@@ -109,18 +110,16 @@ pub fn move_sample(wave: Str) {
 // Two inexact pairings, with nothing decided. Both groups gain prod and lose the wiki, and eng also
 // loses ci.
 pub fn pair_inexactly() {
-  source = `
-    {"groups":[{"name":"eng","grants":["git","wiki","ci"]},{"name":"ops","grants":["pager","wiki"]}],
-     "users":[{"id":"s1","username":"al","groups":["eng"]},
-       {"id":"s2","username":"bo","groups":["eng","ops"]},
-       {"id":"s3","username":"cy","groups":["ops"]}]}
-    `
+  source_groups = [group("eng", ["git", "wiki", "ci"]), group("ops", ["pager", "wiki"])]
+  source_users = [
+    user("s1", "al", ["eng"]),
+    user("s2", "bo", ["eng", "ops"]),
+    user("s3", "cy", ["ops"]),
+  ]
+  target_groups = [group("dev", ["code", "prod"]), group("sre", ["page", "prod"])]
 
-  target = `
-    {"groups":[{"name":"dev","grants":["code","prod"]},{"name":"sre","grants":["page","prod"]}]}
-    `
-
-  expect load("source", source).status() == 200 and load("target", target).status() == 200
+  expect load("source", source_groups, source_users).status() == 200
+  expect load("target", target_groups).status() == 200
   expect equate("git", "code").status() == 204 and equate("pager", "page").status() == 204
   expect pair_up("eng", "dev").status() == 200 and pair_up("ops", "sre").status() == 200
 }
@@ -140,15 +139,13 @@ pub fn decide_for_eng() {
 // s1 (jsmith) and s2 (mlee) have the wiki through eng, whose partner dev grants nothing. Nothing is
 // decided, and the target's docs and notes have no equivalents.
 pub fn with_wiki_at_stake(scene: fn()) {
-  source = `
-    {"groups":[{"name":"eng","grants":["wiki"]}],
-     "users":[{"id":"s1","username":"jsmith","groups":["eng"]},
-       {"id":"s2","username":"mlee","groups":["eng"]}]}
-    `
+  source_groups = [group("eng", ["wiki"])]
+  source_users = [user("s1", "jsmith", ["eng"]), user("s2", "mlee", ["eng"])]
+  target_groups = [group("dev", []), group("writers", ["docs", "notes"])]
 
-  target = `{"groups":[{"name":"dev","grants":[]},{"name":"writers","grants":["docs","notes"]}]}`
   with_server(() => {
-    expect load("source", source).status() == 200 and load("target", target).status() == 200
+    expect load("source", source_groups, source_users).status() == 200
+    expect load("target", target_groups).status() == 200
     expect pair_up("eng", "dev").status() == 200
     scene()
   })

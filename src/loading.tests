@@ -5,41 +5,40 @@ import ./helpers {
   resources, run_wave, undo_wave, with_server, with_wiki_at_stake,
 }
 import ./worlds { clear_eng, with_one_pairing }
+import /test/support/entries { group, User, user }
 
 with scenarios
 
 test "batches add up, company by company, and outlast a crash" {
   with_server(() => {
-    expect load("source", `{"groups":[{"name":"eng","grants":["git"]}]}`).int_at("groups") == 1
-    expect load("source", `{"groups":[{"name":"eng","grants":["ci"]}]}`).int_at("groups") == 1
-    expect load("target", `{"groups":[{"name":"eng","grants":[]}]}`).int_at("groups") == 1
+    expect load("source", groups: [group("eng", ["git"])]).int_at("groups") == 1
+    expect load("source", groups: [group("eng", ["ci"])]).int_at("groups") == 1
+    expect load("target", groups: [group("eng", [])]).int_at("groups") == 1
     kill()
     start([])
-    expect load("source", `{"groups":[{"name":"hr","grants":[]}]}`).int_at("groups") == 2
+    expect load("source", groups: [group("hr", [])]).int_at("groups") == 2
   })
 }
 
 test "a batch that can't be read is refused whole" {
   with_server(() => {
-    twice = `{"groups":[{"name":"eng","grants":["git"]},{"name":"eng","grants":[]}]}`
-    expect refusal(load("source", twice)) == "400 listed_twice"
-    expect load("source", `{"groups":[{"name":"","grants":[]}]}`).status() == 400
-    expect load("source", `{"groups":[{"name":"a","grants":[],"groups":["b"]}]}`).status() == 400
-    expect load("third", `{}`).status() == 404
-    expect load("source", `{}`).int_at("groups") == 0
+    twice = [group("eng", ["git"]), group("eng", [])]
+    expect refusal(load("source", groups: twice)) == "400 listed_twice"
+    expect load("source", groups: [group("", [])]).status() == 400
+    nested = `{"groups":[{"name":"a","grants":[],"groups":["b"]}]}`
+    expect ada().post("/directories/source", nested).status() == 400
+    expect load("third").status() == 404
+    expect load("source").int_at("groups") == 0
   })
 }
 
 test "a user's groups have to be in their own company, or nothing in the batch is saved" {
   with_server(() => {
-    _ = load("target", `{"groups":[{"name":"eng","grants":["git"]}]}`)
-    reply = load(
-      "source",
-      `{"users":[{"id":"1","username":"a"},{"id":"2","username":"b","groups":["eng"]}]}`,
-    )
+    _ = load("target", groups: [group("eng", ["git"])])
+    reply = load("source", users: [user("1", "a"), user("2", "b", ["eng"])])
     expect refusal(reply) == "409 unknown_group" and reply.text_at("about.group") == "eng"
     expect reply.text_at("message") == `The "source" company has no group "eng".`
-    expect load("source", `{}`).int_at("users") == 0
+    expect load("source").int_at("users") == 0
   })
 }
 
@@ -47,17 +46,16 @@ test "a group that people have moved into or out of only changes if that's accep
   with_server(() => {
     pair_sample()
     move_sample("first")
-    wider = `{"groups":[{"name":"field","grants":["leads","docs","payroll"]}]}`
-    expect refusal(load("target", wider)) == "409 affects_moved_users"
-    expect refusal(load("source", `{"groups":[{"name":"sales","grants":["git"]}]}`))
-      == "409 affects_moved_users"
+    wider = [group("field", ["leads", "docs", "payroll"])]
+    expect refusal(load("target", groups: wider)) == "409 affects_moved_users"
+    expect refusal(load("source", groups: [group("sales", ["git"])])) == "409 affects_moved_users"
 
-    expect load("target", wider.replace(`"grants"`, `"accept_for_moved":true,"grants"`)).status()
-      == 200
+    accepted = [group("field", ["leads", "docs", "payroll"], accept_for_moved: true)]
+    expect load("target", groups: accepted).status() == 200
     expect resources("s3").contains("payroll")
 
     _ = undo_wave("first")
-    expect load("source", `{"groups":[{"name":"sales","grants":["git"]}]}`).status() == 200
+    expect load("source", groups: [group("sales", ["git"])]).status() == 200
   })
 }
 
@@ -69,15 +67,16 @@ test "a load names the removed people that it brings back" {
     kill()
     start([])
 
-    stale = `
-      {"users":[{"id":"s2","username":"mlee","groups":["eng"]},
-        {"id":"s3","username":"kwong","groups":["eng"]},
-        {"id":"s1","username":"jsmith","groups":["eng"]}]}
-      `
+    stale = [
+      user("s2", "mlee", ["eng"]),
+      user("s3", "kwong", ["eng"]),
+      user("s1", "jsmith", ["eng"]),
+    ]
 
-    expect load("source", stale).body == `{"groups":1,"users":3,"returned_users":["s1","s2"]}`
+    expect load("source", users: stale).body
+      == `{"groups":1,"users":3,"returned_users":["s1","s2"]}`
     expect resources("s1") == `["source:wiki"]`
-    expect load("source", stale).body == `{"groups":1,"users":3}`
+    expect load("source", users: stale).body == `{"groups":1,"users":3}`
 
     expect load_named("target", "t1", "bo").body == `{"groups":2,"users":1}`
     expect ada().delete("/users/target/t1").status() == 204
@@ -104,9 +103,7 @@ test "a load names just those who had been removed, in either company" (turnover
 
       ids = Set.of(turnover.loaded.map(id => Text(id.name))).keys()
       suffix = if turnover.is_renamed { at } else { 0 }
-      users =
-        ids.map(id => Text(json.object().put("id", id).put("username", "{id}{suffix}").finish()))
-      reply = load(company.name, "\{\"users\":[{users.join(",")}]}")
+      reply = load(company.name, users: ids.map(id => user(id, "{id}{suffix}")))
       back = ids.filter(id => gone.has((company, id))).sorted()
       expect reply.status() == 200
       expect json.decode<Returns>(reply.body).returned_users
@@ -121,11 +118,10 @@ test "one load can both revoke and bring back, and does neither if it's refused"
     clear_eng()
     move_wave("w", ["s1"])
     expect ada().delete("/users/source/s2").status() == 204
-    both = `{"id":"s1","username":"al"},{"id":"s2","username":"bo"}`
-    clashing = `{"id":"s4","username":"cy"}`
-    expect refusal(load("source", "\{\"users\":[{both},{clashing}]}")) == "409 name_taken"
+    both: List<User> = [user("s1", "al"), user("s2", "bo")]
+    expect refusal(load("source", users: both + [user("s4", "cy")])) == "409 name_taken"
     expect ada().get("/users/source/s2").status() == 404
-    expect load("source", "\{\"users\":[{both}]}").body
+    expect load("source", users: both).body
       == `{"groups":2,"users":3,"moved_users_changed":["s1"],"returned_users":["s2"]}`
   })
 }

@@ -9,6 +9,7 @@ import ./helpers {
   ada, administrator, load, load_named, move_sample, pair_sample, plan_wave, resources, rule_on,
   run_wave, who_is, with_server,
 }
+import /test/support/entries { group }
 
 with scenarios
 
@@ -69,9 +70,13 @@ test "a group that's widened while a wave runs gives its people nothing" {
     pair_sample()
     before = resources("s3")
     _ = plan_wave("first", ["s3"])
-    wider = `{"groups":[{"name":"field","grants":["leads","docs","payroll"]}]}`
+    wider = [group("field", ["leads", "docs", "payroll"])]
     replies = simulate(only: [], () => {
-      tasks.map_index(2, at => if at == 0 { run_wave("first") } else { load("target", wider) })
+      tasks.map_index(2, at => if at == 0 {
+        run_wave("first")
+      } else {
+        load("target", groups: wider)
+      })
     })
 
     expect replies.map(reply => reply.status()).sorted() == [200, 409]

@@ -7,6 +7,7 @@ import ./helpers {
   ada, equate, give_name_back, give_replaced_back, load, load_named, pair_up, plan_wave,
   put_pairing, refusal, rule_on, run_wave, undo_wave, who_is, with_server,
 }
+import /test/support/entries { group, user }
 
 with scenarios
 
@@ -237,8 +238,6 @@ fn is_done(reply: Reply, refusals: [(Text, Bool)]) -> Bool {
   due.is_empty()
 }
 
-fn batch(kind: Str, entry: Str) -> Text { "\{\"{kind}\":[{entry}]}" }
-
 fn Model.apply(edit self, step: Step) {
   match step {
     :grant(side, team, things, is_accepted) => @grant(side, team, things, is_accepted)
@@ -296,11 +295,7 @@ fn Model.apply(edit self, step: Step) {
 }
 
 fn Model.grant(edit self, side: Side, team: Team, things: [Thing], is_accepted: Bool) {
-  entry = json.object()
-    .put("name", team.name)
-    .put("grants", things.map(thing => "{thing}"))
-    .put("accept_for_moved", is_accepted)
-  reply = load(side.name, batch("groups", entry.finish()))
+  reply = load(side.name, groups: [group(team.name, things.map(thing => "{thing}"), is_accepted)])
   if things.size > 1_000 {
     expect reply.status() == 400
     return
@@ -336,13 +331,8 @@ fn Model.leave_name(edit self, side: Side, name: Str) {
 }
 
 fn Model.enroll(edit self, who: Who, name: Str, teams: [Team], things: [Thing]) {
-  user = json.object()
-    .put("id", who.name)
-    .put("username", name)
-    .put("groups", teams.map(team => "{team}"))
-    .put("grants", things.map(thing => "{thing}"))
-
-  reply = load("source", batch("users", user.finish()))
+  listed = user(who.name, name, teams.map(team => "{team}"), things.map(thing => "{thing}"))
+  reply = load("source", users: [listed])
   if teams.size > 200 or things.size > 1_000 {
     expect reply.status() == 400
     return

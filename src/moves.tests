@@ -1,8 +1,9 @@
 import server/scenarios { day, move_clock }
 import ./helpers {
-  ada, load, move_sample, pair_sample, plan_wave, refusal, resources, run_wave, undo_wave, who_is,
-  with_server,
+  ada, load, load_named, move_sample, pair_sample, plan_wave, refusal, resources, run_wave,
+  undo_wave, who_is, with_server,
 }
+import /test/support/entries { user }
 
 with scenarios
 
@@ -26,7 +27,7 @@ test "a move that changes nobody's resources goes through, and is recorded" {
 test "one person's gain or loss holds back their whole wave" {
   with_server(() => {
     pair_sample()
-    _ = load("source", `{"users":[{"id":"s4","username":"di","groups":["eng"],"grants":["wiki"]}]}`)
+    _ = load("source", users: [user("s4", "di", ["eng"], ["wiki"])])
     _ = plan_wave("first", ["s3", "s4"])
     gain = run_wave("first")
     expect refusal(gain) == "409 gain_not_accepted"
@@ -42,7 +43,7 @@ test "one person's gain or loss holds back their whole wave" {
 test "a moved person's old name is an alias in their old company, until it's retired" {
   with_server(() => {
     pair_sample()
-    _ = load("source", `{"users":[{"id":"s1","username":"jsmith","groups":["sales"]}]}`)
+    _ = load("source", users: [user("s1", "jsmith", ["sales"])])
     _ = plan_wave("first", ["s1"])
     _ = run_wave("first")
     expect who_is("source", "jsmith") == "alias s1" and who_is("target", "jsmith") == "current t1"
@@ -63,8 +64,7 @@ test "a wave that has moved can't be changed, and its people can't be given more
     expect refusal(plan_wave("second", ["s3"])) == "409 already_in_wave"
     expect refusal(ada().put("/users/source/s3/new-name", `{"username":"x"}`))
       == "409 user_has_moved"
-    expect refusal(load("source", `{"users":[{"id":"s3","username":"cy","groups":["eng"]}]}`))
-      == "409 user_has_moved"
+    expect refusal(load("source", users: [user("s3", "cy", ["eng"])])) == "409 user_has_moved"
 
     // Loading them just as they were is harmless.
     pair_sample()
@@ -85,8 +85,7 @@ test "a rollback gives back the old name, groups and grants, even after the alia
 
     move_clock(day * 90)
     expect who_is("target", "jsmith-2") == "404 name_reserved"
-    expect refusal(load("target", `{"users":[{"id":"t2","username":"jsmith-2"}]}`))
-      == "409 name_taken"
+    expect refusal(load_named("target", "t2", "jsmith-2")) == "409 name_taken"
   })
 }
 

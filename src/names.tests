@@ -3,6 +3,7 @@ import ./helpers {
   ada, choose, load, load_named, load_sample, move_sample, pair_sample, refusal, undo_wave, who_is,
   with_server,
 }
+import /test/support/entries { user }
 
 with scenarios
 
@@ -13,10 +14,10 @@ test "a name leads to one person in each company, however it's typed" {
     load_sample()
     expect who_is("source", "jsmith") == "current s1" and who_is("target", "JSMITH") == "current t1"
     expect who_is("target", "bo") == "404 not_found"
-    expect refusal(load("source", `{"users":[{"id":"s4","username":"BO"}]}`)) == "409 name_taken"
+    expect refusal(load_named("source", "s4", "BO")) == "409 name_taken"
 
-    twins = `{"users":[{"id":"s4","username":"di"},{"id":"s5","username":"Di"}]}`
-    expect refusal(load("source", twins)) == "409 name_taken"
+    twins = [user("s4", "di"), user("s5", "Di")]
+    expect refusal(load("source", users: twins)) == "409 name_taken"
   })
 }
 
@@ -26,11 +27,11 @@ test "an old name is an alias for a while, and then it's retired, but stays its 
     rename_bo("robert")
     move_clock(day * 90 - 1m)
     expect who_is("source", "bo") == "alias s2" and who_is("source", "robert") == "current s2"
-    expect refusal(load("source", `{"users":[{"id":"s4","username":"bo"}]}`)) == "409 name_taken"
+    expect refusal(load_named("source", "s4", "bo")) == "409 name_taken"
 
     move_clock(1m)
     expect who_is("source", "bo") == "410 name_retired"
-    expect refusal(load("source", `{"users":[{"id":"s4","username":"bo"}]}`)) == "409 name_taken"
+    expect refusal(load_named("source", "s4", "bo")) == "409 name_taken"
 
     rename_bo("bo")
     expect who_is("source", "bo") == "current s2" and who_is("source", "robert") == "alias s2"
@@ -53,15 +54,14 @@ test "the names of someone who leaves are retired at once" {
     expect ada().delete("/users/source/s2").status() == 204
     expect ada().delete("/users/source/s2").status() == 404
     expect who_is("source", each("bo", "robert")) == "410 name_retired"
-    expect refusal(load("source", `{"users":[{"id":"s4","username":"robert"}]}`))
-      == "409 name_taken"
+    expect refusal(load_named("source", "s4", "robert")) == "409 name_taken"
   })
 }
 
 test "someone who comes back has only the name that they come back with" {
   with_server(() => {
     load_sample()
-    expect load("source", `{"users":[{"id":"s3","username":"cyril"}]}`).status() == 200
+    expect load_named("source", "s3", "cyril").status() == 200
     for name in ["k1", "k2", each("k2", "k1")] { rename_bo(name) }
     expect ada().delete("/users/source/s2").status() == 204
 

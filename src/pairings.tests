@@ -3,6 +3,7 @@ import ./helpers {
   ada, administrator, decide_for_eng, equate, load, load_sample, pair_inexactly, pair_up,
   put_pairing, refusal, resources, with_server,
 }
+import /test/support/entries { group }
 
 with scenarios
 
@@ -99,8 +100,8 @@ test "later loads leave the lists as they are, and change what's undecided" {
   with_server(() => {
     pair_inexactly()
     decide_for_eng()
-    _ = load("target", `{"groups":[{"name":"dev","grants":["code","billing"]}]}`)
-    _ = load("source", `{"groups":[{"name":"eng","grants":["git","wiki"]}]}`)
+    _ = load("target", groups: [group("dev", ["code", "billing"])])
+    _ = load("source", groups: [group("eng", ["git", "wiki"])])
     expect lists_of_eng() == as_decided
     expect eng("undecided") == `{"gains":["target:billing"],"losses":[]}`
 

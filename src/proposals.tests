@@ -1,6 +1,7 @@
 import json
 import server/scenarios
 import ./helpers { ada, equate, equate_sample, load, load_sample, pair_up, plan_wave, with_server }
+import /test/support/entries { group, user }
 
 with scenarios
 
@@ -24,10 +25,12 @@ test "of groups that overlap equally, the one that widens least comes first" {
   with_server(() => {
     load_sample()
     equate_sample()
-    groups = `
-      {"groups":[{"name":"all","grants":["leads","docs","x","y"]},{"name":"readers","grants":["docs"]},
-        {"name":"empty","grants":[]},{"name":"writers","grants":["docs"]}]}
-      `
+    groups = [
+      group("all", ["leads", "docs", "x", "y"]),
+      group("readers", ["docs"]),
+      group("empty", []),
+      group("writers", ["docs"]),
+    ]
 
     _ = load("target", groups)
     sales = ada().get("/proposals")
@@ -58,13 +61,12 @@ test "a proposal shows what each member would gain and lose, given all else that
 
 test "a pairing's preview doesn't count on an unpaired group, any more than the wave does" {
   with_server(() => {
-    source = `
-      {"groups":[{"name":"a","grants":["wiki"]},{"name":"b","grants":["wiki","crm"]}],
-       "users":[{"id":"s1","username":"jo","groups":["a","b"]}]}
-      `
+    source = load("source", groups: [group("a", ["wiki"]), group("b", ["wiki", "crm"])], users: [
+      user("s1", "jo", ["a", "b"]),
+    ])
 
-    _ = load("source", source)
-    _ = load("target", `{"groups":[{"name":"t","grants":[]}]}`)
+    expect source.status() == 200
+    _ = load("target", groups: [group("t", [])])
     expect ada().get("/proposals/a/t").json_at("items.0.losses") == `["source:wiki"]`
 
     // The wave also shows the loss of crm, which has nothing to do with this pairing.
@@ -78,12 +80,11 @@ test "a pairing's preview doesn't count on an unpaired group, any more than the 
 type Grants = [Bool; 5]
 
 fn load_drawn(company: Str, groups: [Grants]) {
-  entries = List.filled_by(groups.size, at => {
-    grants = [0, 1, 2, 3, 4].filter(nth => groups[at][nth]).map(nth => "r{nth}")
-    Text(json.object().put("name", "g{at}").put("grants", grants).finish())
+  drawn = List.filled_by(groups.size, at => {
+    group("g{at}", [0, 1, 2, 3, 4].filter(nth => groups[at][nth]).map(nth => "r{nth}"))
   })
 
-  expect load(company, "\{\"groups\":[{entries.join(",")}]}").status() == 200
+  expect load(company, groups: drawn).status() == 200
 }
 
 // As NOTES.md words it: by overlap, then by how few it adds, and then by name.

@@ -5,6 +5,7 @@ import ./helpers {
   undo_wave, who_is, with_server,
 }
 import ./worlds { with_one_pairing }
+import /test/support/entries { user }
 
 with scenarios
 
@@ -40,8 +41,8 @@ test "nobody is loaded or rolled back into a retired group, until it's reinstate
     expect ada().get("/old-groups?status=retired").text_at("items.0.retired.by") == "ada"
     expect ada().get("/proposals").int_at("items.size") == 1
 
-    newcomer = `{"users":[{"id":"s4","username":"di","groups":["sales"]}]}`
-    expect refusal(load("source", newcomer)) == "409 group_retired"
+    newcomer = [user("s4", "di", ["sales"])]
+    expect refusal(load("source", users: newcomer)) == "409 group_retired"
     expect refusal(undo_wave("first")) == "409 group_retired"
     expect who_is("target", "jsmith-2") == "current s1"
 
