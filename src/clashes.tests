@@ -25,9 +25,11 @@ test "a clash is listed until it's settled, and loading the directory again does
 test "a new name is one that nobody else has ever had, in either company" {
   with_server(() => {
     load_sample()
-    _ = load_named("source", "s4", "jsmith-2")
-    _ = load_named("target", "t2", "jsmith-3")
-    for gone in ["source/s4", "target/t2", "target/t1"] { _ = ada().delete("/users/{gone}") }
+    expect load_named("source", "s4", "jsmith-2").status() == 200
+    expect load_named("target", "t2", "jsmith-3").status() == 200
+    for gone in ["source/s4", "target/t2", "target/t1"] {
+      expect ada().delete("/users/{gone}").status() == 204
+    }
 
     expect ada().get("/clashes").text_at("items.0.suggestion") == "jsmith-4"
     for name in ["JSmith", "jsmith-2", "jsmith-3", "bo"] {

@@ -160,15 +160,15 @@ test "a decision that's cleared, or dropped by unpairing, accepts nothing" {
 test "an item counts only while it fits" {
   with_server(() => {
     plan_decided(["s1", "s2"])
-    _ = load("target", groups: [group("dev", ["code", "billing"])])
-    _ = load("source", groups: [group("eng", ["git", "wiki"])])
+    expect load("target", groups: [group("dev", ["code", "billing"])]).status() == 200
+    expect load("source", groups: [group("eng", ["git", "wiki"])]).status() == 200
     expect shown(0, "blocked_by") == `{"gains":["target:billing"],"losses":[]}`
     expect shown(0, "grants") == "[]"
     expect shown(1, "blocked_by")
       == `{"gains":["target:billing","target:prod"],"losses":["source:wiki"]}`
 
     // Nor does eng keep ci when it comes from another group.
-    _ = load("source", groups: [group("ops", ["pager", "ci"])])
+    expect load("source", groups: [group("ops", ["pager", "ci"])]).status() == 200
     expect shown(1, "blocked_by.losses") == `["source:ci"]`
   })
 }
@@ -177,7 +177,7 @@ test "a decision covers later members and later waves, and never changes a past 
   with_server(() => {
     pair_inexactly()
     decide_for_eng()
-    _ = load("source", users: [user("s4", "di", ["eng"], ["wiki"])])
+    expect load("source", users: [user("s4", "di", ["eng"], ["wiki"])]).status() == 200
     expect plan_wave("trial", ["s1", "s4"]).status() == 201 and run_wave("trial").status() == 200
     expect ada().get("/waves/trial/users").json_at("items.1.losses") == "[]"
     expect shares(1, "trial") == ["eng source:ci target:prod"]
@@ -196,7 +196,9 @@ test "a wave's record is what its preview showed, whatever happens afterward" {
     plan_decided(["s1", "s2", "s3"])
     decision = `{"target":"sre","accept_gains":["target:prod"],"accept_losses":["source:wiki"]}`
     expect administrator("max").put("/pairings/ops", decision).status() == 200
-    _ = rule_on("first", `{"user":"s2","accept_gains":["target:prod"],"keep":["target:page"]}`)
+    expect rule_on("first", `{"user":"s2","accept_gains":["target:prod"],"keep":["target:page"]}`)
+        .status()
+      == 204
     expect shares(1) == ["eng source:ci source:wiki", "ops source:wiki"]
     expect shown(1, "by_pairing.1.paired_by") == `"max"`
 

@@ -18,7 +18,7 @@ const accept_both = `{"user":"s1","accept_gains":["target:prod"],"accept_losses"
 test "a wave moves once every difference is accepted, and records who accepted" {
   with_server(() => {
     plan_first()
-    _ = rule_on("first", `{"user":"s1","accept_gains":["target:prod"]}`)
+    expect rule_on("first", `{"user":"s1","accept_gains":["target:prod"]}`).status() == 204
     blocked = ada().get("/waves/first/users?blocked=true")
     expect blocked.int_at("items.size") == 1
     expect blocked.json_at("items.0.blocked_by") == `{"gains":[],"losses":["target:docs"]}`
@@ -46,12 +46,14 @@ test "someone can stay out of a wider group, and keep their resources as grants 
 test "an acceptance doesn't cover a later gain, or another person" {
   with_server(() => {
     plan_first()
-    _ = rule_on("first", accept_both)
-    _ = load("target", groups: [group("developers", ["code", "builds", "prod", "payroll"])])
+    expect rule_on("first", accept_both).status() == 204
+    expect load("target", groups: [group("developers", ["code", "builds", "prod", "payroll"])])
+        .status()
+      == 200
     expect run_wave("first").json_at("about") == `{"user":"s1","resource":"target:payroll"}`
 
     pair_sample()
-    _ = load("target", groups: [group("field", ["leads", "docs", "prod"])])
+    expect load("target", groups: [group("field", ["leads", "docs", "prod"])]).status() == 200
     expect run_wave("first").json_at("about") == `{"user":"s3","resource":"target:prod"}`
   })
 }
@@ -59,8 +61,10 @@ test "an acceptance doesn't cover a later gain, or another person" {
 test "a resource that's revoked after the decision to keep it isn't brought back" {
   with_server(() => {
     plan_first()
-    _ = rule_on("first", `{"user":"s1","accept_gains":["target:prod"],"keep":["target:docs"]}`)
-    _ = load("source", groups: [group("eng", ["git", "ci"])])
+    expect rule_on("first", `{"user":"s1","accept_gains":["target:prod"],"keep":["target:docs"]}`)
+        .status()
+      == 204
+    expect load("source", groups: [group("eng", ["git", "ci"])]).status() == 200
     expect run_wave("first").status() == 200 and not resources("s1").contains("docs")
   })
 }
@@ -68,9 +72,9 @@ test "a resource that's revoked after the decision to keep it isn't brought back
 test "a decision ends when its person is left out of the wave" {
   with_server(() => {
     plan_first()
-    _ = rule_on("first", accept_both)
-    _ = ada().delete("/waves/first/users/s1")
-    _ = plan_wave("second", ["s1"])
+    expect rule_on("first", accept_both).status() == 204
+    expect ada().delete("/waves/first/users/s1").status() == 204
+    expect plan_wave("second", ["s1"]).status() == 201
     expect refusal(run_wave("second")) == "409 gain_not_accepted"
   })
 }
@@ -99,9 +103,9 @@ test "a decision doesn't pass to another resource when equivalences are correcte
       load("source", groups: [group("eng", ["wiki", "git"])], users: [user("s1", "jo", ["eng"])])
 
     expect source.status() == 200
-    _ = load("target", groups: [group("dev", ["pages"]), group("ops", ["code"])])
-    _ = pair_up("eng", "dev")
-    _ = plan_wave("first", ["s1"])
+    expect load("target", groups: [group("dev", ["pages"]), group("ops", ["code"])]).status() == 200
+    expect pair_up("eng", "dev").status() == 200
+    expect plan_wave("first", ["s1"]).status() == 201
 
     // Jo is to keep git, and may lose the wiki, which by mistake goes by target:code.
     expect equate("wiki", "code").status() == 204

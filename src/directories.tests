@@ -27,7 +27,7 @@ test "groups and people are listed by company, in pages" {
 
 test "an id may have a slash" {
   with_server(() => {
-    _ = load_named("source", "eu/7", "Zoë")
+    expect load_named("source", "eu/7", "Zoë").status() == 200
     expect ada().get("/users/source/eu%2F7").text_at("username") == "zoë"
   })
 }

@@ -25,7 +25,7 @@ test "equivalent resources count as one, under the target's name" {
 test "resources that only share a name aren't equivalent" {
   with_server(() => {
     load_sample()
-    _ = load("target", groups: [group("remote", ["vpn"])])
+    expect load("target", groups: [group("remote", ["vpn"])]).status() == 200
     expect resources("s1").contains("source:vpn")
     expect equate("vpn", "vpn").status() == 204
     expect resources("s1").contains("target:vpn")
@@ -57,7 +57,7 @@ test "an equivalence that a move relied on stays until that's rolled back" {
     expect equate("vpn", "prod").status() == 204
       and ada().delete("/equivalences/vpn").status() == 204
 
-    _ = undo_wave("first")
+    expect undo_wave("first").status() == 200
     expect ada().delete("/equivalences/git").status() == 204
   })
 }

@@ -103,7 +103,10 @@ pub fn undo_wave(name: Str) -> Reply { ada().post("/waves/{name}/rollback", "") 
 // Plans and runs a wave of the sample's s1 and s3.
 pub fn move_sample(wave: Str) {
   expect plan_wave(wave, ["s1", "s3"]).status() == 201
-  _ = rule_on(wave, `{"user":"s1","accept_gains":["target:prod"],"accept_losses":["target:docs"]}`)
+  expect rule_on(
+    wave,
+    `{"user":"s1","accept_gains":["target:prod"],"accept_losses":["target:docs"]}`,
+  ).status() == 204
   expect run_wave(wave).status() == 200
 }
 

@@ -34,7 +34,7 @@ test "a batch that can't be read is refused whole" {
 
 test "a user's groups have to be in their own company, or nothing in the batch is saved" {
   with_server(() => {
-    _ = load("target", groups: [group("eng", ["git"])])
+    expect load("target", groups: [group("eng", ["git"])]).status() == 200
     reply = load("source", users: [user("1", "a"), user("2", "b", ["eng"])])
     expect refusal(reply) == "409 unknown_group" and reply.text_at("about.group") == "eng"
     expect reply.text_at("message") == `The "source" company has no group "eng".`
@@ -54,7 +54,7 @@ test "a group that people have moved into or out of only changes if that's accep
     expect load("target", groups: accepted).status() == 200
     expect resources("s3").contains("payroll")
 
-    _ = undo_wave("first")
+    expect undo_wave("first").status() == 200
     expect load("source", groups: [group("sales", ["git"])]).status() == 200
   })
 }

@@ -40,8 +40,10 @@ fn send_once(path: Str) -> Reply { ada().with_header("idempotency-key", "once").
 test "whatever fails, a wave moves whole or not at all, and a retry finishes it" {
   with_server(() => {
     pair_sample()
-    _ = plan_wave("first", ["s1", "s3"])
-    _ = rule_on("first", `{"user":"s1","accept_gains":["target:prod"],"keep":["target:docs"]}`)
+    expect plan_wave("first", ["s1", "s3"]).status() == 201
+    expect rule_on("first", `{"user":"s1","accept_gains":["target:prod"],"keep":["target:docs"]}`)
+        .status()
+      == 204
     reply = simulate(() => send_once("/waves/first/run"))
 
     found = whereabouts()
@@ -69,7 +71,7 @@ test "a group that's widened while a wave runs gives its people nothing" {
   with_server(() => {
     pair_sample()
     before = resources("s3")
-    _ = plan_wave("first", ["s3"])
+    expect plan_wave("first", ["s3"]).status() == 201
     wider = [group("field", ["leads", "docs", "payroll"])]
     replies = simulate(only: [], () => {
       tasks.map_index(2, at => if at == 0 {

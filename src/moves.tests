@@ -11,14 +11,14 @@ test "a move that changes nobody's resources goes through, and is recorded" {
   with_server(() => {
     pair_sample()
     before = resources("s3")
-    _ = plan_wave("first", ["s3"])
+    expect plan_wave("first", ["s3"]).status() == 201
     expect run_wave("first").text_at("status") == "moved"
     expect resources("s3") == before
     expect ada().get("/users/source/s3").json_at("groups") == `["field"]`
     expect ada().get("/directories/target/users").int_at("items.size") == 2
     expect ada().get("/directories/source/users").int_at("items.size") == 2
 
-    _ = ada().delete("/pairings/sales")
+    expect ada().delete("/pairings/sales").status() == 204
     expect ada().get("/waves/first/users").json_at("items.0.groups") == `["field"]`
     expect ada().get("/waves/first").text_at("moved.by") == "ada"
   })
@@ -27,13 +27,13 @@ test "a move that changes nobody's resources goes through, and is recorded" {
 test "one person's gain or loss holds back their whole wave" {
   with_server(() => {
     pair_sample()
-    _ = load("source", users: [user("s4", "di", ["eng"], ["wiki"])])
-    _ = plan_wave("first", ["s3", "s4"])
+    expect load("source", users: [user("s4", "di", ["eng"], ["wiki"])]).status() == 200
+    expect plan_wave("first", ["s3", "s4"]).status() == 201
     gain = run_wave("first")
     expect refusal(gain) == "409 gain_not_accepted"
     expect gain.json_at("about") == `{"user":"s4","resource":"target:prod"}`
 
-    _ = ada().delete("/pairings/eng")
+    expect ada().delete("/pairings/eng").status() == 204
     expect refusal(run_wave("first")) == "409 loss_not_accepted"
     expect ada().get("/users/source/s3").text_at("company") == "source"
     expect who_is("target", "cy") == "404 name_reserved"
@@ -43,9 +43,9 @@ test "one person's gain or loss holds back their whole wave" {
 test "a moved person's old name is an alias in their old company, until it's retired" {
   with_server(() => {
     pair_sample()
-    _ = load("source", users: [user("s1", "jsmith", ["sales"])])
-    _ = plan_wave("first", ["s1"])
-    _ = run_wave("first")
+    expect load("source", users: [user("s1", "jsmith", ["sales"])]).status() == 200
+    expect plan_wave("first", ["s1"]).status() == 201
+    expect run_wave("first").status() == 200
     expect who_is("source", "jsmith") == "alias s1" and who_is("target", "jsmith") == "current t1"
     expect who_is("target", "jsmith-2") == "current s1"
     move_clock(day * 90)
@@ -56,8 +56,8 @@ test "a moved person's old name is an alias in their old company, until it's ret
 test "a wave that has moved can't be changed, and its people can't be given more" {
   with_server(() => {
     pair_sample()
-    _ = plan_wave("first", ["s3"])
-    _ = run_wave("first")
+    expect plan_wave("first", ["s3"]).status() == 201
+    expect run_wave("first").status() == 200
     expect refusal(run_wave("first")) == "409 wave_not_planned"
     expect refusal(ada().delete("/waves/first")) == "409 wave_not_planned"
     expect refusal(ada().delete("/waves/first/users/s3")) == "409 wave_not_planned"
@@ -75,7 +75,7 @@ test "a wave that has moved can't be changed, and its people can't be given more
 test "a rollback gives back the old name, groups and grants, even after the alias has ended" {
   with_server(() => {
     pair_sample()
-    _ = ada().put("/users/source/s1/new-name", `{}`)
+    expect ada().put("/users/source/s1/new-name", `{}`).status() == 200
     before = ada().get("/users/source/s1").body
     move_sample("first")
     move_clock(day * 100)
@@ -93,13 +93,13 @@ test "a wave is rolled back once, and its people can move again with new accepta
   with_server(() => {
     pair_sample()
     move_sample("first")
-    _ = undo_wave("first")
+    expect undo_wave("first").status() == 200
     expect refusal(run_wave("first")) == "409 wave_not_planned"
 
-    _ = plan_wave("unaccepted", ["s1"])
+    expect plan_wave("unaccepted", ["s1"]).status() == 201
     expect refusal(undo_wave("unaccepted")) == "409 wave_not_moved"
     expect refusal(run_wave("unaccepted")) == "409 gain_not_accepted"
-    _ = ada().delete("/waves/unaccepted")
+    expect ada().delete("/waves/unaccepted").status() == 204
 
     move_sample("second")
     expect refusal(undo_wave("first")) == "409 wave_not_moved"
@@ -112,7 +112,7 @@ test "a rollback doesn't bring back someone who has left" {
   with_server(() => {
     pair_sample()
     move_sample("first")
-    _ = ada().delete("/users/source/s1")
+    expect ada().delete("/users/source/s1").status() == 204
     expect undo_wave("first").status() == 200 and who_is("source", "cy") == "current s3"
     expect who_is("source", "jsmith") == "410 name_retired"
   })

@@ -100,8 +100,8 @@ test "later loads leave the lists as they are, and change what's undecided" {
   with_server(() => {
     pair_inexactly()
     decide_for_eng()
-    _ = load("target", groups: [group("dev", ["code", "billing"])])
-    _ = load("source", groups: [group("eng", ["git", "wiki"])])
+    expect load("target", groups: [group("dev", ["code", "billing"])]).status() == 200
+    expect load("source", groups: [group("eng", ["git", "wiki"])]).status() == 200
     expect lists_of_eng() == as_decided
     expect eng("undecided") == `{"gains":["target:billing"],"losses":[]}`
 

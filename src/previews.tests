@@ -17,7 +17,7 @@ test "a planned wave shows what each move would do as things stand" {
     expect users.json_at("items.0.losses") == `["target:docs"]`
     expect users.json_at("items.1.gains") == "[]" and users.json_at("items.1.losses") == "[]"
 
-    _ = ada().delete("/pairings/sales")
+    expect ada().delete("/pairings/sales").status() == 204
     expect ada().get("/waves/first/users").json_at("items.1.losses")
       == `["target:docs","target:leads"]`
   })

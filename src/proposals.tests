@@ -11,7 +11,7 @@ test "the groups that overlap most are proposed, with what each adds and takes a
     expect ada().get("/proposals").int_at("items.0.candidates.size") == 0
 
     equate_sample()
-    _ = pair_up("sales", "field")
+    expect pair_up("sales", "field").status() == 200
     proposals = ada().get("/proposals")
     expect proposals.json_at("items.0.candidates.0")
       == `{"target":"developers","overlap_percent":50,"gains":["target:prod"],"losses":["target:docs"]}`
@@ -32,7 +32,7 @@ test "of groups that overlap equally, the one that widens least comes first" {
       group("writers", ["docs"]),
     ]
 
-    _ = load("target", groups)
+    expect load("target", groups).status() == 200
     sales = ada().get("/proposals")
     expect sales.int_at("items.1.candidates.size") == 3
     expect [0, 1, 2].map(at => sales.text_at("items.1.candidates.{at}.target"))
@@ -51,9 +51,9 @@ test "a proposal shows what each member would gain and lose, given all else that
     // Bo has the wiki through sales too, but only keeps it if that's paired with a group that has
     // it.
     expect effects.json_at("items.1.losses") == `["target:docs"]`
-    _ = pair_up("sales", "field")
+    expect pair_up("sales", "field").status() == 200
     expect ada().get("/proposals/eng/developers").json_at("items.1.losses") == "[]"
-    _ = pair_up("sales", "developers")
+    expect pair_up("sales", "developers").status() == 200
     expect ada().get("/proposals/eng/developers").json_at("items.1.losses") == `["target:docs"]`
     expect ada().get("/proposals/eng/sales").status() == 404
   })
@@ -66,7 +66,7 @@ test "a pairing's preview doesn't count on an unpaired group, any more than the 
     ])
 
     expect source.status() == 200
-    _ = load("target", groups: [group("t", [])])
+    expect load("target", groups: [group("t", [])]).status() == 200
     expect ada().get("/proposals/a/t").json_at("items.0.losses") == `["source:wiki"]`
 
     // The wave also shows the loss of crm, which has nothing to do with this pairing.

@@ -14,8 +14,8 @@ fn retire_group(name: Str) -> Reply { ada().put("/old-groups/{name}/retirement",
 fn move_everyone() {
   pair_sample()
   move_sample("first")
-  _ = plan_wave("second", ["s2"])
-  _ = rule_on("second", `{"user":"s2","accept_gains":["target:prod"]}`)
+  expect plan_wave("second", ["s2"]).status() == 201
+  expect rule_on("second", `{"user":"s2","accept_gains":["target:prod"]}`).status() == 204
   expect ada().get("/old-groups?status=ready").json_at("items") == "[]"
   expect refusal(retire_group("eng")) == "409 group_in_use"
   expect run_wave("second").status() == 200
@@ -27,7 +27,7 @@ test "a group is ready to retire once its last member has moved, and until one c
     expect ada().get("/old-groups?status=ready").json_at("items.0")
       == `{"name":"eng","status":"ready","members":0,"needed_to_roll_back":["first","second"]}`
 
-    _ = undo_wave("first")
+    expect undo_wave("first").status() == 200
     expect ada().get("/old-groups").json_at("items.0")
       == `{"name":"eng","status":"in_use","members":1,"needed_to_roll_back":["second"]}`
   })

@@ -20,7 +20,7 @@ test "a wave with too many grants is refused, even if it grew after it was plann
     expect plan_wave("all", ids).status() == 201
     load_wide_group(1_000)
     expect refusal(run_wave("all")) == "409 wave_too_large"
-    _ = ada().delete("/waves/all/users/u0")
+    expect ada().delete("/waves/all/users/u0").status() == 204
     expect refusal(run_wave("all")) == "409 loss_not_accepted"
   })
 }

@@ -11,7 +11,7 @@ with scenarios
 test "a person is in one wave at a time" {
   with_server(() => {
     load_sample()
-    _ = plan_wave("first", ["s1", "s2"])
+    expect plan_wave("first", ["s1", "s2"]).status() == 201
     load_sample()
     expect refusal(plan_wave("second", ["s3", "s2"])) == "409 already_in_wave"
     expect ada().get("/waves").int_at("items.size") == 1
@@ -30,7 +30,7 @@ test "a person is in one wave at a time" {
 test "a wave needs a new name, and people of the source" {
   with_server(() => {
     load_sample()
-    _ = plan_wave("first", ["s1"])
+    expect plan_wave("first", ["s1"]).status() == 201
     expect refusal(plan_wave("first", ["s2"])) == "409 wave_exists"
     expect refusal(plan_wave("second", ["t1"])) == "409 unknown_user"
     expect refusal(plan_wave("second", ["s2", "s2"])) == "400 listed_twice"
