@@ -1,38 +1,35 @@
 import server/scenarios
-import ./helpers {
-  ada, choose, load_named, load_sample, plan_wave, refusal, run_wave, who_is, with_server,
-}
+import ./helpers { ada, choose, load_named, plan_wave, refusal, run_wave, who_is, with_server }
+import ./worlds { load_sample, with_sample }
 import ./state { Name }
 import ./terms { folded, Username }
 
 with scenarios
 
 test "a clash is listed until it's settled, and loading the directory again doesn't undo that" {
-  with_server(() => {
-    load_sample()
+  with_sample(() => {
     expect ada().get("/clashes").json_at("items")
-      == `[{"id":"s1","username":"jsmith","held_by":{"origin":"target","id":"t1"},"suggestion":"jsmith-2"}]`
+      == `[{"id":"s1","username":"al","held_by":{"origin":"target","id":"t1"},"suggestion":"al-2"}]`
 
-    expect ada().put("/users/source/s1/new-name", `{}`).text_at("new_name") == "jsmith-2"
+    expect ada().put("/users/source/s1/new-name", `{}`).text_at("new_name") == "al-2"
     load_sample()
     expect ada().get("/clashes").json_at("items") == "[]"
-    expect who_is("source", "jsmith") == "current s1" and who_is("target", "jsmith") == "current t1"
-    expect who_is("target", "jsmith-2") == "404 name_reserved"
-    expect refusal(load_named("target", "t2", "jsmith-2")) == "409 name_taken"
+    expect who_is("source", "al") == "current s1" and who_is("target", "al") == "current t1"
+    expect who_is("target", "al-2") == "404 name_reserved"
+    expect refusal(load_named("target", "t2", "al-2")) == "409 name_taken"
   })
 }
 
 test "a new name is one that nobody else has ever had, in either company" {
-  with_server(() => {
-    load_sample()
-    expect load_named("source", "s4", "jsmith-2").status() == 200
-    expect load_named("target", "t2", "jsmith-3").status() == 200
+  with_sample(() => {
+    expect load_named("source", "s4", "al-2").status() == 200
+    expect load_named("target", "t2", "al-3").status() == 200
     for gone in ["source/s4", "target/t2", "target/t1"] {
       expect ada().delete("/users/{gone}").status() == 204
     }
 
-    expect ada().get("/clashes").text_at("items.0.suggestion") == "jsmith-4"
-    for name in ["JSmith", "jsmith-2", "jsmith-3", "bo"] {
+    expect ada().get("/clashes").text_at("items.0.suggestion") == "al-4"
+    for name in ["Al", "al-2", "al-3", "bo"] {
       expect refusal(choose("s1", name)) == "409 name_taken"
     }
 

@@ -1,22 +1,19 @@
 import server/scenarios
 import ./helpers {
-  ada, equate, listed, load, pair_sample, pair_up, plan_wave, put_pairing, refusal, resources,
-  rule_on, run_wave, with_server,
+  ada, equate, listed, load, pair_up, plan_wave, put_pairing, refusal, resources, rule_on, run_wave,
+  with_server,
 }
-import ./worlds { clearing, with_one_pairing }
+import ./worlds { clearing, load_sample, pair_sample, with_one_pairing, with_paired_sample }
 import /test/support/entries { group, user }
 
 with scenarios
 
-fn plan_first() {
-  pair_sample()
-  expect plan_wave("first", ["s1", "s3"]).status() == 201
-}
+fn plan_first() { expect plan_wave("first", ["s1", "s3"]).status() == 201 }
 
 const accept_both = `{"user":"s1","accept_gains":["target:prod"],"accept_losses":["target:docs"]}`
 
 test "a wave moves once every difference is accepted, and records who accepted" {
-  with_server(() => {
+  with_paired_sample(() => {
     plan_first()
     expect rule_on("first", `{"user":"s1","accept_gains":["target:prod"]}`).status() == 204
     blocked = ada().get("/waves/first/users?blocked=true")
@@ -34,24 +31,25 @@ test "a wave moves once every difference is accepted, and records who accepted" 
 }
 
 test "someone can stay out of a wider group, and keep their resources as grants of their own" {
-  with_server(() => {
+  with_paired_sample(() => {
     plan_first()
     before = resources("s1")
-    keep = `{"user":"s1","stay_out_of":["developers"],"keep":["target:code","target:builds","target:docs"]}`
+    keep =
+      `{"user":"s1","stay_out_of":["dev"],"keep":["target:code","target:builds","target:docs"]}`
     expect rule_on("first", keep).status() == 204 and run_wave("first").status() == 200
     expect resources("s1") == before and ada().get("/users/source/s1").json_at("groups") == "[]"
   })
 }
 
 test "an acceptance doesn't cover a later gain, or another person" {
-  with_server(() => {
+  with_paired_sample(() => {
     plan_first()
     expect rule_on("first", accept_both).status() == 204
-    expect load("target", groups: [group("developers", ["code", "builds", "prod", "payroll"])])
-        .status()
+    expect load("target", groups: [group("dev", ["code", "builds", "prod", "payroll"])]).status()
       == 200
     expect run_wave("first").json_at("about") == `{"user":"s1","resource":"target:payroll"}`
 
+    load_sample()
     pair_sample()
     expect load("target", groups: [group("field", ["leads", "docs", "prod"])]).status() == 200
     expect run_wave("first").json_at("about") == `{"user":"s3","resource":"target:prod"}`
@@ -59,7 +57,7 @@ test "an acceptance doesn't cover a later gain, or another person" {
 }
 
 test "a resource that's revoked after the decision to keep it isn't brought back" {
-  with_server(() => {
+  with_paired_sample(() => {
     plan_first()
     expect rule_on("first", `{"user":"s1","accept_gains":["target:prod"],"keep":["target:docs"]}`)
         .status()
@@ -70,7 +68,7 @@ test "a resource that's revoked after the decision to keep it isn't brought back
 }
 
 test "a decision ends when its person is left out of the wave" {
-  with_server(() => {
+  with_paired_sample(() => {
     plan_first()
     expect rule_on("first", accept_both).status() == 204
     expect ada().delete("/waves/first/users/s1").status() == 204
@@ -80,7 +78,7 @@ test "a decision ends when its person is left out of the wave" {
 }
 
 test "a decision has to be about the move as it stands" {
-  with_server(() => {
+  with_paired_sample(() => {
     plan_first()
     for stray in [
       `{"user":"s3","accept_gains":["target:prod"]}`,
@@ -100,14 +98,14 @@ test "a decision has to be about the move as it stands" {
 test "a decision doesn't pass to another resource when equivalences are corrected" {
   with_server(() => {
     source =
-      load("source", groups: [group("eng", ["wiki", "git"])], users: [user("s1", "jo", ["eng"])])
+      load("source", groups: [group("eng", ["wiki", "git"])], users: [user("s1", "al", ["eng"])])
 
     expect source.status() == 200
     expect load("target", groups: [group("dev", ["pages"]), group("ops", ["code"])]).status() == 200
     expect pair_up("eng", "dev").status() == 200
     expect plan_wave("first", ["s1"]).status() == 201
 
-    // Jo is to keep git, and may lose the wiki, which by mistake goes by target:code.
+    // Al is to keep git, and may lose the wiki, which by mistake goes by target:code.
     expect equate("wiki", "code").status() == 204
     decision = `{"user":"s1","keep":["source:git"],"accept_losses":["target:code"],"accept_gains":["target:pages"]}`
     expect rule_on("first", decision).status() == 204

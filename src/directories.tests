@@ -1,20 +1,18 @@
 import server/scenarios
-import ./helpers { ada, listed, load_named, load_sample, move_wave, resources, who_is, with_server }
-import ./worlds { clear_eng, with_one_pairing }
+import ./helpers { ada, listed, load_named, move_wave, resources, who_is, with_server }
+import ./worlds { clear_eng, with_one_pairing, with_sample }
 
 with scenarios
 
 test "a person reaches what their groups and their own grants give" {
-  with_server(() => {
-    load_sample()
+  with_sample(() => {
     expect resources("s1") == `["source:ci","source:git","source:vpn","source:wiki"]`
     expect ada().get("/users/target/s1").status() == 404
   })
 }
 
 test "groups and people are listed by company, in pages" {
-  with_server(() => {
-    load_sample()
+  with_sample(() => {
     expect ada().get("/directories/source/groups").json_at("items.0")
       == `{"name":"eng","grants":["ci","git","wiki"],"members":2}`
 

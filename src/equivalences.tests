@@ -1,16 +1,12 @@
 import server/scenarios
-import ./helpers {
-  ada, administrator, equate, equate_sample, load, load_sample, move_sample, pair_sample, refusal,
-  resources, undo_wave, with_server,
-}
-import ./worlds { with_one_pairing }
+import ./helpers { ada, administrator, equate, load, refusal, resources, undo_wave }
+import ./worlds { equate_sample, move_sample, with_one_pairing, with_paired_sample, with_sample }
 import /test/support/entries { equivalent, group }
 
 with scenarios
 
 test "equivalent resources count as one, under the target's name" {
-  with_server(() => {
-    load_sample()
+  with_sample(() => {
     equate_sample()
     expect resources("s1") == `["source:vpn","target:builds","target:code","target:docs"]`
     expect ada().get("/equivalences").json_at("items.0")
@@ -23,8 +19,7 @@ test "equivalent resources count as one, under the target's name" {
 }
 
 test "resources that only share a name aren't equivalent" {
-  with_server(() => {
-    load_sample()
+  with_sample(() => {
     expect load("target", groups: [group("remote", ["vpn"])]).status() == 200
     expect resources("s1").contains("source:vpn")
     expect equate("vpn", "vpn").status() == 204
@@ -33,8 +28,7 @@ test "resources that only share a name aren't equivalent" {
 }
 
 test "a resource has at most one equivalent, and has to exist" {
-  with_server(() => {
-    load_sample()
+  with_sample(() => {
     expect equate("git", "code").status() == 204 and equate("git", "code").status() == 204
     expect refusal(equate("git", "prod")) == "409 already_equivalent"
     expect refusal(equate("ci", "code")) == "409 already_equivalent"
@@ -48,8 +42,7 @@ test "a resource has at most one equivalent, and has to exist" {
 }
 
 test "an equivalence that a move relied on stays until that's rolled back" {
-  with_server(() => {
-    pair_sample()
+  with_paired_sample(() => {
     move_sample("first")
     expect refusal(ada().delete("/equivalences/git")) == "409 equivalence_in_use"
 

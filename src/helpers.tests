@@ -27,24 +27,6 @@ pub fn load_named(company: Str, id: Str, username: Str) -> Reply {
 // A refusal's status and code, as in "409 name_taken".
 pub fn refusal(reply: Reply) -> Text { "{reply.status()} {reply.text_at("error")}" }
 
-// The source's jsmith clashes with the target's. The target's developers can also reach prod.
-pub fn load_sample() {
-  source_groups = [group("eng", ["git", "ci", "wiki"]), group("sales", ["crm", "wiki"])]
-  source_users = [
-    user("s1", "JSmith", ["eng"], ["vpn"]),
-    user("s2", "bo", ["eng", "sales"]),
-    user("s3", "cy", ["sales"]),
-  ]
-  target_groups = [
-    group("developers", ["code", "builds", "prod"]),
-    group("field", ["leads", "docs"]),
-  ]
-  target_users = [user("t1", "jsmith", ["developers"])]
-
-  expect load("source", source_groups, source_users).status() == 200
-  expect load("target", target_groups, target_users).status() == 200
-}
-
 // What one of the source's people can reach, as JSON.
 pub fn resources(id: Str) -> Text { ada().get("/users/source/{id}").json_at("resources") }
 
@@ -59,23 +41,8 @@ pub fn equate(source: Str, target: Str) -> Reply {
   ada().post("/equivalences", equivalent([(source, target)]))
 }
 
-// This leaves the source's vpn and the target's prod without an equivalent.
-pub fn equate_sample() {
-  for (source, target) in [("git", "code"), ("ci", "builds"), ("wiki", "docs"), ("crm", "leads")] {
-    expect equate(source, target).status() == 204
-  }
-}
-
 pub fn pair_up(source: Str, target: Str) -> Reply {
   ada().put("/pairings/{source}", json.object().put("target", target).finish())
-}
-
-// The whole sample, ready for waves. Moving s1 would add prod and take away the wiki, moving s2
-// would add prod, and moving s3 changes nothing.
-pub fn pair_sample() {
-  load_sample()
-  equate_sample()
-  expect pair_up("eng", "developers").status() == 200 and pair_up("sales", "field").status() == 200
 }
 
 pub fn choose(id: Str, username: Str) -> Reply {
@@ -99,16 +66,6 @@ pub fn rule_on(wave: Str, decision: Str) -> Reply {
 }
 
 pub fn undo_wave(name: Str) -> Reply { ada().post("/waves/{name}/rollback", "") }
-
-// Plans and runs a wave of the sample's s1 and s3.
-pub fn move_sample(wave: Str) {
-  expect plan_wave(wave, ["s1", "s3"]).status() == 201
-  expect rule_on(
-    wave,
-    `{"user":"s1","accept_gains":["target:prod"],"accept_losses":["target:docs"]}`,
-  ).status() == 204
-  expect run_wave(wave).status() == 200
-}
 
 // Two inexact pairings, with nothing decided. Both groups gain prod and lose the wiki, and eng also
 // loses ci.

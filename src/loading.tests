@@ -1,11 +1,11 @@
 import json
 import server/scenarios { kill, start }
 import ./helpers {
-  ada, keep_for_eng, load, load_named, move_sample, move_wave, pair_sample, plan_wave, refusal,
-  resources, run_wave, undo_wave, with_server, with_wiki_at_stake,
+  ada, keep_for_eng, load, load_named, move_wave, plan_wave, refusal, resources, run_wave,
+  undo_wave, with_server, with_wiki_at_stake,
 }
-import ./worlds { clear_eng, with_one_pairing }
-import /test/support/entries { group, User, user }
+import ./worlds { clear_eng, move_sample, with_one_pairing, with_paired_sample }
+import /test/support/entries { group, user, User }
 
 with scenarios
 
@@ -43,8 +43,7 @@ test "a user's groups have to be in their own company, or nothing in the batch i
 }
 
 test "a group that people have moved into or out of only changes if that's accepted" {
-  with_server(() => {
-    pair_sample()
+  with_paired_sample(() => {
     move_sample("first")
     wider = [group("field", ["leads", "docs", "payroll"])]
     expect refusal(load("target", groups: wider)) == "409 affects_moved_users"

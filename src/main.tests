@@ -6,9 +6,10 @@ import server/access_test { Customer }
 import server/request_search
 import server/scenarios { anonymous, BodyType, Reply }
 import ./helpers {
-  ada, administrator, load, load_named, move_sample, pair_sample, plan_wave, resources, rule_on,
-  run_wave, who_is, with_server,
+  ada, administrator, load, load_named, plan_wave, resources, rule_on, run_wave, who_is,
+  with_server,
 }
+import ./worlds { move_sample, with_paired_sample }
 import /test/support/entries { group }
 
 with scenarios
@@ -27,7 +28,7 @@ fn whereabouts() -> List<Text> {
     ada().get("/waves/first").text_at("status"),
     ada().get("/users/source/s1").text_at("company"),
     ada().get("/users/source/s3").text_at("company"),
-    who_is("source", "jsmith"),
+    who_is("source", "al"),
     who_is("source", "cy"),
   ]
 }
@@ -38,8 +39,7 @@ const across: List<Text> = ["target", "target", "alias s1", "alias s3"]
 fn send_once(path: Str) -> Reply { ada().with_header("idempotency-key", "once").post(path, "") }
 
 test "whatever fails, a wave moves whole or not at all, and a retry finishes it" {
-  with_server(() => {
-    pair_sample()
+  with_paired_sample(() => {
     expect plan_wave("first", ["s1", "s3"]).status() == 201
     expect rule_on("first", `{"user":"s1","accept_gains":["target:prod"],"keep":["target:docs"]}`)
         .status()
@@ -54,8 +54,7 @@ test "whatever fails, a wave moves whole or not at all, and a retry finishes it"
 }
 
 test "whatever fails, a wave is rolled back whole or not at all, and a retry finishes it" {
-  with_server(() => {
-    pair_sample()
+  with_paired_sample(() => {
     move_sample("first")
     reply = simulate(() => send_once("/waves/first/rollback"))
 
@@ -68,8 +67,7 @@ test "whatever fails, a wave is rolled back whole or not at all, and a retry fin
 }
 
 test "a group that's widened while a wave runs gives its people nothing" {
-  with_server(() => {
-    pair_sample()
+  with_paired_sample(() => {
     before = resources("s3")
     expect plan_wave("first", ["s3"]).status() == 201
     wider = [group("field", ["leads", "docs", "payroll"])]

@@ -1,15 +1,14 @@
 import server/scenarios { day, move_clock }
 import ./helpers {
-  ada, load, load_named, move_sample, pair_sample, plan_wave, refusal, resources, run_wave,
-  undo_wave, who_is, with_server,
+  ada, load, load_named, plan_wave, refusal, resources, run_wave, undo_wave, who_is,
 }
+import ./worlds { load_sample, move_sample, pair_sample, with_paired_sample }
 import /test/support/entries { user }
 
 with scenarios
 
 test "a move that changes nobody's resources goes through, and is recorded" {
-  with_server(() => {
-    pair_sample()
+  with_paired_sample(() => {
     before = resources("s3")
     expect plan_wave("first", ["s3"]).status() == 201
     expect run_wave("first").text_at("status") == "moved"
@@ -25,8 +24,7 @@ test "a move that changes nobody's resources goes through, and is recorded" {
 }
 
 test "one person's gain or loss holds back their whole wave" {
-  with_server(() => {
-    pair_sample()
+  with_paired_sample(() => {
     expect load("source", users: [user("s4", "di", ["eng"], ["wiki"])]).status() == 200
     expect plan_wave("first", ["s3", "s4"]).status() == 201
     gain = run_wave("first")
@@ -41,21 +39,19 @@ test "one person's gain or loss holds back their whole wave" {
 }
 
 test "a moved person's old name is an alias in their old company, until it's retired" {
-  with_server(() => {
-    pair_sample()
-    expect load("source", users: [user("s1", "jsmith", ["sales"])]).status() == 200
+  with_paired_sample(() => {
+    expect load("source", users: [user("s1", "al", ["sales"])]).status() == 200
     expect plan_wave("first", ["s1"]).status() == 201
     expect run_wave("first").status() == 200
-    expect who_is("source", "jsmith") == "alias s1" and who_is("target", "jsmith") == "current t1"
-    expect who_is("target", "jsmith-2") == "current s1"
+    expect who_is("source", "al") == "alias s1" and who_is("target", "al") == "current t1"
+    expect who_is("target", "al-2") == "current s1"
     move_clock(day * 90)
-    expect who_is("source", "jsmith") == "410 name_retired"
+    expect who_is("source", "al") == "410 name_retired"
   })
 }
 
 test "a wave that has moved can't be changed, and its people can't be given more" {
-  with_server(() => {
-    pair_sample()
+  with_paired_sample(() => {
     expect plan_wave("first", ["s3"]).status() == 201
     expect run_wave("first").status() == 200
     expect refusal(run_wave("first")) == "409 wave_not_planned"
@@ -67,31 +63,30 @@ test "a wave that has moved can't be changed, and its people can't be given more
     expect refusal(load("source", users: [user("s3", "cy", ["eng"])])) == "409 user_has_moved"
 
     // Loading them just as they were is harmless.
+    load_sample()
     pair_sample()
     expect who_is("target", "cy") == "current s3"
   })
 }
 
 test "a rollback gives back the old name, groups and grants, even after the alias has ended" {
-  with_server(() => {
-    pair_sample()
+  with_paired_sample(() => {
     expect ada().put("/users/source/s1/new-name", `{}`).status() == 200
     before = ada().get("/users/source/s1").body
     move_sample("first")
     move_clock(day * 100)
     expect undo_wave("first").text_at("status") == "rolled_back"
     expect ada().get("/users/source/s1").body == before
-    expect who_is("source", "jsmith") == "current s1" and who_is("target", "jsmith-2") == "alias s1"
+    expect who_is("source", "al") == "current s1" and who_is("target", "al-2") == "alias s1"
 
     move_clock(day * 90)
-    expect who_is("target", "jsmith-2") == "404 name_reserved"
-    expect refusal(load_named("target", "t2", "jsmith-2")) == "409 name_taken"
+    expect who_is("target", "al-2") == "404 name_reserved"
+    expect refusal(load_named("target", "t2", "al-2")) == "409 name_taken"
   })
 }
 
 test "a wave is rolled back once, and its people can move again with new acceptances" {
-  with_server(() => {
-    pair_sample()
+  with_paired_sample(() => {
     move_sample("first")
     expect undo_wave("first").status() == 200
     expect refusal(run_wave("first")) == "409 wave_not_planned"
@@ -103,17 +98,16 @@ test "a wave is rolled back once, and its people can move again with new accepta
 
     move_sample("second")
     expect refusal(undo_wave("first")) == "409 wave_not_moved"
-    expect who_is("target", "jsmith-2") == "current s1"
+    expect who_is("target", "al-2") == "current s1"
     expect ada().get("/waves/first/users").json_at("items.0.gains") == `["target:prod"]`
   })
 }
 
 test "a rollback doesn't bring back someone who has left" {
-  with_server(() => {
-    pair_sample()
+  with_paired_sample(() => {
     move_sample("first")
     expect ada().delete("/users/source/s1").status() == 204
     expect undo_wave("first").status() == 200 and who_is("source", "cy") == "current s3"
-    expect who_is("source", "jsmith") == "410 name_retired"
+    expect who_is("source", "al") == "410 name_retired"
   })
 }

@@ -1,18 +1,17 @@
 import server/scenarios { kill, start }
 import ./helpers {
-  ada, administrator, decide_for_eng, equate, load, load_sample, pair_inexactly, pair_up,
-  put_pairing, refusal, resources, with_server,
+  ada, administrator, decide_for_eng, equate, load, pair_inexactly, pair_up, put_pairing, refusal,
+  resources, with_server,
 }
+import ./worlds { with_sample }
 import /test/support/entries { group }
 
 with scenarios
 
 test "a source group is paired with one target group, which others may share" {
-  with_server(() => {
-    load_sample()
+  with_sample(() => {
     before = resources("s2")
-    expect pair_up("eng", "developers").status() == 200
-      and pair_up("sales", "field").status() == 200
+    expect pair_up("eng", "dev").status() == 200 and pair_up("sales", "field").status() == 200
     expect pair_up("eng", "field").status() == 200
     expect ada().get("/pairings").json_at("items.0")
       == `{"source":"eng","target":"field","paired_by":"ada",`
@@ -27,10 +26,9 @@ test "a source group is paired with one target group, which others may share" {
 }
 
 test "each group of a pairing has to be in its own company" {
-  with_server(() => {
-    load_sample()
+  with_sample(() => {
     expect refusal(pair_up("eng", "sales")) == "409 unknown_group"
-    expect pair_up("developers", "field").status() == 404
+    expect pair_up("dev", "field").status() == 404
   })
 }
 

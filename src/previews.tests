@@ -1,17 +1,15 @@
 import server/scenarios
-import ./helpers { ada, listed, pair_sample, plan_wave, rule_on, run_wave, with_server }
-import ./worlds { clear_eng, clearing, with_one_pairing }
+import ./helpers { ada, listed, plan_wave, rule_on, run_wave }
+import ./worlds { clear_eng, clearing, with_one_pairing, with_paired_sample }
 
 with scenarios
 
 test "a planned wave shows what each move would do as things stand" {
-  with_server(() => {
-    pair_sample()
+  with_paired_sample(() => {
     expect plan_wave("first", ["s1", "s3"]).status() == 201
     users = ada().get("/waves/first/users")
-    expect users.text_at("items.0.new_name") == "jsmith-2"
-      and users.text_at("items.1.new_name") == "cy"
-    expect users.json_at("items.0.groups") == `["developers"]`
+    expect users.text_at("items.0.new_name") == "al-2" and users.text_at("items.1.new_name") == "cy"
+    expect users.json_at("items.0.groups") == `["dev"]`
     expect users.json_at("items.0.grants") == `["source:vpn"]`
     expect users.json_at("items.0.gains") == `["target:prod"]`
     expect users.json_at("items.0.losses") == `["target:docs"]`

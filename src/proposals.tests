@@ -1,20 +1,20 @@
 import json
 import server/scenarios
-import ./helpers { ada, equate, equate_sample, load, load_sample, pair_up, plan_wave, with_server }
+import ./helpers { ada, equate, load, pair_up, plan_wave, with_server }
+import ./worlds { equate_sample, with_sample }
 import /test/support/entries { group, user }
 
 with scenarios
 
 test "the groups that overlap most are proposed, with what each adds and takes away" {
-  with_server(() => {
-    load_sample()
+  with_sample(() => {
     expect ada().get("/proposals").int_at("items.0.candidates.size") == 0
 
     equate_sample()
     expect pair_up("sales", "field").status() == 200
     proposals = ada().get("/proposals")
     expect proposals.json_at("items.0.candidates.0")
-      == `{"target":"developers","overlap_percent":50,"gains":["target:prod"],"losses":["target:docs"]}`
+      == `{"target":"dev","overlap_percent":50,"gains":["target:prod"],"losses":["target:docs"]}`
     expect proposals.int_at("items.0.candidates.1.overlap_percent") == 25
     expect proposals.int_at("items.1.candidates.0.overlap_percent") == 100
     expect proposals.text_at("items.1.paired_with") == "field"
@@ -22,8 +22,7 @@ test "the groups that overlap most are proposed, with what each adds and takes a
 }
 
 test "of groups that overlap equally, the one that widens least comes first" {
-  with_server(() => {
-    load_sample()
+  with_sample(() => {
     equate_sample()
     groups = [
       group("all", ["leads", "docs", "x", "y"]),
@@ -41,20 +40,19 @@ test "of groups that overlap equally, the one that widens least comes first" {
 }
 
 test "a proposal shows what each member would gain and lose, given all else that they hold" {
-  with_server(() => {
-    load_sample()
+  with_sample(() => {
     equate_sample()
-    effects = ada().get("/proposals/eng/developers")
+    effects = ada().get("/proposals/eng/dev")
     expect effects.json_at("items.0")
-      == `{"id":"s1","username":"jsmith","gains":["target:prod"],"losses":["target:docs"]}`
+      == `{"id":"s1","username":"al","gains":["target:prod"],"losses":["target:docs"]}`
 
     // Bo has the wiki through sales too, but only keeps it if that's paired with a group that has
     // it.
     expect effects.json_at("items.1.losses") == `["target:docs"]`
     expect pair_up("sales", "field").status() == 200
-    expect ada().get("/proposals/eng/developers").json_at("items.1.losses") == "[]"
-    expect pair_up("sales", "developers").status() == 200
-    expect ada().get("/proposals/eng/developers").json_at("items.1.losses") == `["target:docs"]`
+    expect ada().get("/proposals/eng/dev").json_at("items.1.losses") == "[]"
+    expect pair_up("sales", "dev").status() == 200
+    expect ada().get("/proposals/eng/dev").json_at("items.1.losses") == `["target:docs"]`
     expect ada().get("/proposals/eng/sales").status() == 404
   })
 }
@@ -62,7 +60,7 @@ test "a proposal shows what each member would gain and lose, given all else that
 test "a pairing's preview doesn't count on an unpaired group, any more than the wave does" {
   with_server(() => {
     source = load("source", groups: [group("a", ["wiki"]), group("b", ["wiki", "crm"])], users: [
-      user("s1", "jo", ["a", "b"]),
+      user("s1", "al", ["a", "b"]),
     ])
 
     expect source.status() == 200

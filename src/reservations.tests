@@ -2,15 +2,15 @@ import json
 import tasks
 import server/scenarios { anonymous, day, kill, move_clock, start }
 import ./helpers {
-  ada, choose, give_name_back, give_replaced_back, keep_for_eng, load_named, load_sample, plan_wave,
-  refusal, run_wave, undo_wave, who_is, with_server, with_wiki_at_stake,
+  ada, choose, give_name_back, give_replaced_back, keep_for_eng, load_named, plan_wave, refusal,
+  run_wave, undo_wave, who_is, with_server, with_wiki_at_stake,
 }
+import ./worlds { with_sample }
 
 with scenarios
 
 test "when two people ask for one name at once, only one gets it" {
-  with_server(() => {
-    load_sample()
+  with_sample(() => {
     statuses =
       simulate(only: [], () => tasks.map_index(2, at => choose("s{at + 1}", "boss").status()))
     expect statuses.sorted() == [200, 409]

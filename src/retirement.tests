@@ -1,10 +1,9 @@
 import tasks
 import server/scenarios { Reply }
 import ./helpers {
-  ada, administrator, listed, load, move_sample, pair_sample, plan_wave, refusal, rule_on, run_wave,
-  undo_wave, who_is, with_server,
+  ada, administrator, listed, load, plan_wave, refusal, rule_on, run_wave, undo_wave, who_is,
 }
-import ./worlds { with_one_pairing }
+import ./worlds { load_sample, move_sample, pair_sample, with_one_pairing, with_paired_sample }
 import /test/support/entries { user }
 
 with scenarios
@@ -12,7 +11,6 @@ with scenarios
 fn retire_group(name: Str) -> Reply { ada().put("/old-groups/{name}/retirement", "") }
 
 fn move_everyone() {
-  pair_sample()
   move_sample("first")
   expect plan_wave("second", ["s2"]).status() == 201
   expect rule_on("second", `{"user":"s2","accept_gains":["target:prod"]}`).status() == 204
@@ -22,7 +20,7 @@ fn move_everyone() {
 }
 
 test "a group is ready to retire once its last member has moved, and until one comes back" {
-  with_server(() => {
+  with_paired_sample(() => {
     move_everyone()
     expect ada().get("/old-groups?status=ready").json_at("items.0")
       == `{"name":"eng","status":"ready","members":0,"needed_to_roll_back":["first","second"]}`
@@ -34,9 +32,10 @@ test "a group is ready to retire once its last member has moved, and until one c
 }
 
 test "nobody is loaded or rolled back into a retired group, until it's reinstated" {
-  with_server(() => {
+  with_paired_sample(() => {
     move_everyone()
     expect retire_group("sales").status() == 204 and retire_group("field").status() == 404
+    load_sample()
     pair_sample()
     expect ada().get("/old-groups?status=retired").text_at("items.0.retired.by") == "ada"
     expect ada().get("/proposals").int_at("items.size") == 1
@@ -44,7 +43,7 @@ test "nobody is loaded or rolled back into a retired group, until it's reinstate
     newcomer = [user("s4", "di", ["sales"])]
     expect refusal(load("source", users: newcomer)) == "409 group_retired"
     expect refusal(undo_wave("first")) == "409 group_retired"
-    expect who_is("target", "jsmith-2") == "current s1"
+    expect who_is("target", "al-2") == "current s1"
 
     expect ada().delete("/old-groups/sales/retirement").status() == 204
     expect undo_wave("first").status() == 200
@@ -52,7 +51,7 @@ test "nobody is loaded or rolled back into a retired group, until it's reinstate
 }
 
 test "of a retirement and a rollback at the same time, only one happens" {
-  with_server(() => {
+  with_paired_sample(() => {
     move_everyone()
     replies = simulate(only: [], () => {
       tasks.map_index(2, at => if at == 0 { retire_group("eng") } else { undo_wave("first") })

@@ -1,16 +1,14 @@
 import tasks
 import server/scenarios
 import ./helpers {
-  ada, keep_for_eng, listed, load_sample, move_wave, plan_wave, refusal, undo_wave, with_server,
-  with_wiki_at_stake,
+  ada, keep_for_eng, listed, move_wave, plan_wave, refusal, undo_wave, with_wiki_at_stake,
 }
-import ./worlds { clear_eng, with_one_pairing }
+import ./worlds { clear_eng, load_sample, with_one_pairing, with_sample }
 
 with scenarios
 
 test "a person is in one wave at a time" {
-  with_server(() => {
-    load_sample()
+  with_sample(() => {
     expect plan_wave("first", ["s1", "s2"]).status() == 201
     load_sample()
     expect refusal(plan_wave("second", ["s3", "s2"])) == "409 already_in_wave"
@@ -28,8 +26,7 @@ test "a person is in one wave at a time" {
 }
 
 test "a wave needs a new name, and people of the source" {
-  with_server(() => {
-    load_sample()
+  with_sample(() => {
     expect plan_wave("first", ["s1"]).status() == 201
     expect refusal(plan_wave("first", ["s2"])) == "409 wave_exists"
     expect refusal(plan_wave("second", ["t1"])) == "409 unknown_user"
@@ -39,8 +36,7 @@ test "a wave needs a new name, and people of the source" {
 }
 
 test "when two waves want one person at once, only one gets them" {
-  with_server(() => {
-    load_sample()
+  with_sample(() => {
     statuses =
       simulate(only: [], () => tasks.map_index(2, at => plan_wave("w{at}", ["s1"]).status()))
     expect statuses.sorted() == [201, 409]

@@ -1,5 +1,7 @@
-// Where the scenes start.
-import ./helpers { equate, load, pair_up, put_pairing, with_server }
+// The two mergers that scenes start from. In both, the source's s1, s2 and s3 are al, bo and cy.
+// Each function whose name begins with `with_` starts the server, and the others are steps in a
+// scene.
+import ./helpers { equate, load, pair_up, plan_wave, put_pairing, rule_on, run_wave, with_server }
 import /test/support/entries { group, user }
 
 // Everyone is in eng (git, wiki, ci), which is paired with dev (code, prod), and git is equivalent
@@ -27,4 +29,55 @@ pub fn clearing(id: Str) -> Text {
 pub fn clear_eng() {
   body = `{"target":"dev","accept_gains":["target:prod"],"keep":["source:ci","source:wiki"]}`
   expect put_pairing("eng", body).status() == 200
+}
+
+// The source has eng (git, ci, wiki) and sales (crm, wiki), and the target has dev (code, builds,
+// prod) and field (leads, docs). Al is in eng and has a vpn of their own, Bo is in both, and Cy is
+// in sales. The target's t1 is also called al.
+pub fn with_sample(scene: fn()) {
+  with_server(() => {
+    load_sample()
+    scene()
+  })
+}
+
+// The sample, ready for waves. Moving s1 would add prod and take away the wiki, moving s2 would add
+// prod, and moving s3 changes nothing.
+pub fn with_paired_sample(scene: fn()) {
+  with_sample(() => {
+    pair_sample()
+    scene()
+  })
+}
+
+pub fn load_sample() {
+  source_groups = [group("eng", ["git", "ci", "wiki"]), group("sales", ["crm", "wiki"])]
+  source_users = [
+    user("s1", "AL", ["eng"], ["vpn"]),
+    user("s2", "bo", ["eng", "sales"]),
+    user("s3", "cy", ["sales"]),
+  ]
+
+  target_groups = [group("dev", ["code", "builds", "prod"]), group("field", ["leads", "docs"])]
+  expect load("source", source_groups, source_users).status() == 200
+  expect load("target", target_groups, [user("t1", "al", ["dev"])]).status() == 200
+}
+
+// This leaves the source's vpn and the target's prod without an equivalent.
+pub fn equate_sample() {
+  for (source, target) in [("git", "code"), ("ci", "builds"), ("wiki", "docs"), ("crm", "leads")] {
+    expect equate(source, target).status() == 204
+  }
+}
+
+pub fn pair_sample() {
+  equate_sample()
+  expect pair_up("eng", "dev").status() == 200 and pair_up("sales", "field").status() == 200
+}
+
+// Plans and runs a wave of s1 and s3, in the paired sample.
+pub fn move_sample(wave: Str) {
+  accept_both = `{"user":"s1","accept_gains":["target:prod"],"accept_losses":["target:docs"]}`
+  expect plan_wave(wave, ["s1", "s3"]).status() == 201
+  expect rule_on(wave, accept_both).status() == 204 and run_wave(wave).status() == 200
 }
