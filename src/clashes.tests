@@ -1,5 +1,5 @@
 import server/scenarios
-import ./helpers { ada, choose, load_named, plan_wave, refusal, run_wave, who_is, with_server }
+import ./helpers { ada, choose, load_named, move_wave, refusal, who_is, with_server }
 import ./worlds { load_sample, with_sample }
 import ./state { Name }
 import ./terms { folded, Username }
@@ -43,7 +43,7 @@ test "a long name is shortened to make room for its number" {
     (long, settled) = ("a".repeat(200), "a".repeat(198) + "-2")
     for company in ["source", "target"] { expect load_named(company, "1", long).status() == 200 }
     expect ada().get("/clashes").text_at("items.0.suggestion") == settled
-    expect plan_wave("first", ["1"]).status() == 201 and run_wave("first").status() == 200
+    move_wave("first", ["1"])
     expect ada().get("/users/source/1").text_at("username") == settled
   })
 }

@@ -2,17 +2,16 @@ import json
 import tasks
 import server/scenarios { kill, start }
 import ./helpers {
-  ada, administrator, decide_for_eng, equate, keep_for_eng, load, load_named, pair_inexactly,
-  pair_up, plan_wave, put_pairing, refusal, resources, rule_on, run_wave, undo_wave, with_server,
-  with_wiki_at_stake,
+  ada, administrator, decide_in, equate, load, load_named, move_wave, pair_up, plan_wave,
+  put_pairing, refusal, resources, roll_back_wave, run_wave,
 }
+import ./worlds { decide_for_eng, with_one_pairing, with_two_pairings }
 import /test/support/entries { group, user }
 
 with scenarios
 
 // Plans the wave "first", once eng's pairing has its decision.
 fn plan_decided(users: List<Text>) {
-  pair_inexactly()
   decide_for_eng()
   expect plan_wave("first", users).status() == 201
 }
@@ -44,18 +43,17 @@ fn expect_s1_moved_by_eng() {
 }
 
 test "a pairing's decision moves someone who has none of their own" {
-  with_server(() => {
-    pair_inexactly()
+  with_two_pairings(() => {
     decide_for_eng()
     kill()
     start([])
-    expect plan_wave("first", ["s1"]).status() == 201 and run_wave("first").status() == 200
+    move_wave("first", ["s1"])
     expect_s1_moved_by_eng()
   })
 }
 
 test "a loss needs every group that grants it, but one pairing can keep it" {
-  with_server(() => {
+  with_two_pairings(() => {
     plan_decided(["s1", "s2", "s3"])
     expect shown(1, "blocked_by") == `{"gains":[],"losses":["source:wiki"]}`
     expect shown(2, "blocked_by") == `{"gains":["target:prod"],"losses":["source:wiki"]}`
@@ -73,49 +71,62 @@ test "a loss needs every group that grants it, but one pairing can keep it" {
 }
 
 test "a person's own decision comes first, and staying out leaves them uncovered" {
-  with_server(() => {
+  with_two_pairings(() => {
     plan_decided(["s1"])
-    expect rule_on("first", `{"user":"s1","stay_out_of":["dev"]}`).status() == 204
+    expect decide_in("first", `{"user":"s1","stay_out_of":["dev"]}`).status() == 204
     expect shown(0, "blocked_by")
       == `{"gains":[],"losses":["source:ci","source:wiki","target:code"]}`
     expect shares(0) is none
 
     own = `{"user":"s1","accept_losses":["source:ci"],"keep":["source:wiki"]}`
-    expect rule_on("first", own).status() == 204 and run_wave("first").status() == 200
+    expect decide_in("first", own).status() == 204 and run_wave("first").status() == 200
     expect direct_grants("s1") == `["source:wiki"]` and shares(0) == ["eng target:prod"]
   })
 }
 
+// Has eng's pairing accept the gain of prod and the loss of ci, and decide about the wiki by the
+// name that's given.
+fn decide_about_wiki(accept_losses: List<Text> = [], keep: List<Text> = []) {
+  body = json.object()
+    .put("target", "dev")
+    .put("accept_gains", ["target:prod"])
+    .put("accept_losses", accept_losses + ["source:ci"])
+    .put("keep", keep)
+
+  expect put_pairing("eng", body.finish()).status() == 200
+}
+
 // The first person of the wave "first" is blocked by this loss alone, and no pairing settles it.
 fn expect_blocked_by_loss_of(resource: Str) {
-  expect shown(0, "grants") == "[]" and shares(0) is none
+  expect shown(0, "grants") == "[]" and shares(0) == ["eng source:ci target:prod"]
   expect shown(0, "blocked_by") == `{"gains":[],"losses":["@"]}`.replace("@", resource)
   expect refusal(run_wave("first")) == "409 loss_not_accepted"
 }
 
 test "a pairing doesn't keep what a person's own decision gives up by another name" {
-  with_wiki_at_stake(() => {
+  with_one_pairing(() => {
     expect plan_wave("first", ["s1", "s2"]).status() == 201
-    expect rule_on("first", `{"user":"s1","accept_losses":["source:wiki"]}`).status() == 204
+    expect decide_in("first", `{"user":"s1","accept_losses":["source:wiki"]}`).status() == 204
     expect equate("wiki", "docs").status() == 204
-    keep_for_eng("target:docs")
+    decide_about_wiki(keep: ["target:docs"])
     expect_blocked_by_loss_of("target:docs")
     expect shown(1, "grants") == `["target:docs"]`
     expect ada().get("/waves/first/users?blocked=true").int_at("items.size") == 1
-    expect ada().get("/directories/source/users").int_at("items.size") == 2
+    expect ada().get("/directories/source/users").int_at("items.size") == 3
 
-    expect rule_on("first", `{"user":"s1","accept_losses":["target:docs"]}`).status() == 204
+    expect decide_in("first", `{"user":"s1","accept_losses":["target:docs"]}`).status() == 204
     expect run_wave("first").status() == 200
-    expect resources("s1") == "[]" and resources("s2") == `["target:docs"]`
+    expect resources("s1") == `["target:code","target:prod"]`
+    expect resources("s2") == `["target:code","target:docs","target:prod"]`
   })
 }
 
 test "a pairing doesn't give up what a person's own decision keeps by another name" {
-  with_wiki_at_stake(() => {
+  with_one_pairing(() => {
     expect plan_wave("first", ["s1"]).status() == 201
-    expect rule_on("first", `{"user":"s1","keep":["source:wiki"]}`).status() == 204
+    expect decide_in("first", `{"user":"s1","keep":["source:wiki"]}`).status() == 204
     expect equate("wiki", "docs").status() == 204
-    expect put_pairing("eng", `{"target":"dev","accept_losses":["target:docs"]}`).status() == 200
+    decide_about_wiki(accept_losses: ["target:docs"])
     expect_blocked_by_loss_of("target:docs")
 
     expect ada().delete("/equivalences/wiki").status() == 204
@@ -125,26 +136,27 @@ test "a pairing doesn't give up what a person's own decision keeps by another na
 }
 
 test "a person's own decision still comes first after a withdrawal, a crash and a new name" {
-  with_wiki_at_stake(() => {
-    keep_for_eng("source:wiki")
+  with_one_pairing(() => {
+    decide_about_wiki(keep: ["source:wiki"])
     expect equate("wiki", "docs").status() == 204 and plan_wave("first", ["s1"]).status() == 201
-    expect rule_on("first", `{"user":"s1","accept_losses":["target:docs"]}`).status() == 204
+    expect decide_in("first", `{"user":"s1","accept_losses":["target:docs"]}`).status() == 204
     expect administrator(each("ada", "max")).delete("/equivalences/wiki").status() == 204
     kill()
     start([])
     expect_blocked_by_loss_of("source:wiki")
 
+    expect load("target", groups: [group("writers", ["docs", "notes"])]).status() == 200
     expect equate("wiki", "notes").status() == 204
-    keep_for_eng("target:notes")
+    decide_about_wiki(keep: ["target:notes"])
     expect_blocked_by_loss_of("target:notes")
 
-    expect rule_on("first", `{"user":"s1"}`).status() == 204 and run_wave("first").status() == 200
+    expect decide_in("first", `{"user":"s1"}`).status() == 204 and run_wave("first").status() == 200
     expect direct_grants("s1") == `["target:notes"]`
   })
 }
 
 test "a decision that's cleared, or dropped by unpairing, accepts nothing" {
-  with_server(() => {
+  with_two_pairings(() => {
     plan_decided(["s1"])
     if each(false, true) {
       expect ada().delete("/pairings/eng").status() == 204
@@ -158,7 +170,7 @@ test "a decision that's cleared, or dropped by unpairing, accepts nothing" {
 }
 
 test "an item counts only while it fits" {
-  with_server(() => {
+  with_two_pairings(() => {
     plan_decided(["s1", "s2"])
     expect load("target", groups: [group("dev", ["code", "billing"])]).status() == 200
     expect load("source", groups: [group("eng", ["git", "wiki"])]).status() == 200
@@ -174,29 +186,28 @@ test "an item counts only while it fits" {
 }
 
 test "a decision covers later members and later waves, and never changes a past move" {
-  with_server(() => {
-    pair_inexactly()
+  with_two_pairings(() => {
     decide_for_eng()
     expect load("source", users: [user("s4", "di", ["eng"], ["wiki"])]).status() == 200
-    expect plan_wave("trial", ["s1", "s4"]).status() == 201 and run_wave("trial").status() == 200
+    move_wave("trial", ["s1", "s4"])
     expect ada().get("/waves/trial/users").json_at("items.1.losses") == "[]"
     expect shares(1, "trial") == ["eng source:ci target:prod"]
 
-    expect undo_wave("trial").status() == 200 and direct_grants("s1") == "[]"
+    expect roll_back_wave("trial").status() == 200 and direct_grants("s1") == "[]"
     expect ada().get("/users/source/s1").json_at("groups") == `["eng"]`
 
-    expect plan_wave("first", ["s1"]).status() == 201 and run_wave("first").status() == 200
+    move_wave("first", ["s1"])
     expect ada().delete("/pairings/eng").status() == 204
     expect_s1_moved_by_eng()
   })
 }
 
 test "a wave's record is what its preview showed, whatever happens afterward" {
-  with_server(() => {
+  with_two_pairings(() => {
     plan_decided(["s1", "s2", "s3"])
     decision = `{"target":"sre","accept_gains":["target:prod"],"accept_losses":["source:wiki"]}`
     expect administrator("max").put("/pairings/ops", decision).status() == 200
-    expect rule_on("first", `{"user":"s2","accept_gains":["target:prod"],"keep":["target:page"]}`)
+    expect decide_in("first", `{"user":"s2","accept_gains":["target:prod"],"keep":["target:page"]}`)
         .status()
       == 204
     expect shares(1) == ["eng source:ci source:wiki", "ops source:wiki"]
@@ -206,7 +217,8 @@ test "a wave's record is what its preview showed, whatever happens afterward" {
     expect not preview.contains("covered_by") and run_wave("first").status() == 200
     expect pair_up("ops", "dev").status() == 200
     expect load_named("source", "s2", "bo").status() == 200
-    expect ada().delete("/users/source/s3").status() == 204 and undo_wave("first").status() == 200
+    expect ada().delete("/users/source/s3").status() == 204
+      and roll_back_wave("first").status() == 200
 
     // A later wave saves the same pairing with another decision.
     keep = `{"target":"dev","accept_gains":["target:prod"],"keep":["source:ci","source:wiki"]}`
@@ -219,8 +231,7 @@ test "a wave's record is what its preview showed, whatever happens afterward" {
 }
 
 test "one decision moves a wave of 1,000, and proposals don't take it into account" {
-  with_server(() => {
-    pair_inexactly()
+  with_two_pairings(() => {
     proposals = ada().get("/proposals").body
     decide_for_eng()
     expect ada().get("/proposals").body == proposals
@@ -236,7 +247,7 @@ test "one decision moves a wave of 1,000, and proposals don't take it into accou
 }
 
 test "a decision that's cleared while a wave runs applies whole or not at all" {
-  with_server(() => {
+  with_two_pairings(() => {
     plan_decided(["s1"])
     before = resources("s1")
     replies = simulate(only: [], () => {

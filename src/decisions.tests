@@ -1,7 +1,7 @@
 import server/scenarios
 import ./helpers {
-  ada, equate, listed, load, pair_up, plan_wave, put_pairing, refusal, resources, rule_on, run_wave,
-  with_server,
+  ada, decide_in, equate, listed, load, pair_up, plan_wave, put_pairing, refusal, resources,
+  run_wave, with_server,
 }
 import ./worlds { clearing, load_sample, pair_sample, with_one_pairing, with_paired_sample }
 import /test/support/entries { group, user }
@@ -15,18 +15,18 @@ const accept_both = `{"user":"s1","accept_gains":["target:prod"],"accept_losses"
 test "a wave moves once every difference is accepted, and records who accepted" {
   with_paired_sample(() => {
     plan_first()
-    expect rule_on("first", `{"user":"s1","accept_gains":["target:prod"]}`).status() == 204
+    expect decide_in("first", `{"user":"s1","accept_gains":["target:prod"]}`).status() == 204
     blocked = ada().get("/waves/first/users?blocked=true")
     expect blocked.int_at("items.size") == 1
     expect blocked.json_at("items.0.blocked_by") == `{"gains":[],"losses":["target:docs"]}`
     expect refusal(run_wave("first")) == "409 loss_not_accepted"
 
-    expect rule_on("first", accept_both).status() == 204
+    expect decide_in("first", accept_both).status() == 204
     expect ada().get("/waves/first/users?blocked=true").json_at("items") == "[]"
     expect run_wave("first").status() == 200
     expect resources("s1") == `["source:vpn","target:builds","target:code","target:prod"]`
     expect ada().get("/waves/first/users").text_at("items.0.decided_by") == "ada"
-    expect refusal(rule_on("first", accept_both)) == "409 wave_not_planned"
+    expect refusal(decide_in("first", accept_both)) == "409 wave_not_planned"
   })
 }
 
@@ -36,7 +36,7 @@ test "someone can stay out of a wider group, and keep their resources as grants 
     before = resources("s1")
     keep =
       `{"user":"s1","stay_out_of":["dev"],"keep":["target:code","target:builds","target:docs"]}`
-    expect rule_on("first", keep).status() == 204 and run_wave("first").status() == 200
+    expect decide_in("first", keep).status() == 204 and run_wave("first").status() == 200
     expect resources("s1") == before and ada().get("/users/source/s1").json_at("groups") == "[]"
   })
 }
@@ -44,7 +44,7 @@ test "someone can stay out of a wider group, and keep their resources as grants 
 test "an acceptance doesn't cover a later gain, or another person" {
   with_paired_sample(() => {
     plan_first()
-    expect rule_on("first", accept_both).status() == 204
+    expect decide_in("first", accept_both).status() == 204
     expect load("target", groups: [group("dev", ["code", "builds", "prod", "payroll"])]).status()
       == 200
     expect run_wave("first").json_at("about") == `{"user":"s1","resource":"target:payroll"}`
@@ -59,7 +59,7 @@ test "an acceptance doesn't cover a later gain, or another person" {
 test "a resource that's revoked after the decision to keep it isn't brought back" {
   with_paired_sample(() => {
     plan_first()
-    expect rule_on("first", `{"user":"s1","accept_gains":["target:prod"],"keep":["target:docs"]}`)
+    expect decide_in("first", `{"user":"s1","accept_gains":["target:prod"],"keep":["target:docs"]}`)
         .status()
       == 204
     expect load("source", groups: [group("eng", ["git", "ci"])]).status() == 200
@@ -70,7 +70,7 @@ test "a resource that's revoked after the decision to keep it isn't brought back
 test "a decision ends when its person is left out of the wave" {
   with_paired_sample(() => {
     plan_first()
-    expect rule_on("first", accept_both).status() == 204
+    expect decide_in("first", accept_both).status() == 204
     expect ada().delete("/waves/first/users/s1").status() == 204
     expect plan_wave("second", ["s1"]).status() == 201
     expect refusal(run_wave("second")) == "409 gain_not_accepted"
@@ -87,11 +87,11 @@ test "a decision has to be about the move as it stands" {
       `{"user":"s1","keep":["target:prod"]}`,
       `{"user":"s1","stay_out_of":["field"]}`,
     ] {
-      expect refusal(rule_on("first", stray)) == "409 does_not_apply"
+      expect refusal(decide_in("first", stray)) == "409 does_not_apply"
     }
 
-    expect refusal(rule_on("first", `{"user":"s2"}`)) == "409 not_in_wave"
-    expect rule_on("first", `{"user":"s1","accept_gains":["prod"]}`).status() == 400
+    expect refusal(decide_in("first", `{"user":"s2"}`)) == "409 not_in_wave"
+    expect decide_in("first", `{"user":"s1","accept_gains":["prod"]}`).status() == 400
   })
 }
 
@@ -108,7 +108,7 @@ test "a decision doesn't pass to another resource when equivalences are correcte
     // Al is to keep git, and may lose the wiki, which by mistake goes by target:code.
     expect equate("wiki", "code").status() == 204
     decision = `{"user":"s1","keep":["source:git"],"accept_losses":["target:code"],"accept_gains":["target:pages"]}`
-    expect rule_on("first", decision).status() == 204
+    expect decide_in("first", decision).status() == 204
 
     expect ada().delete("/equivalences/wiki").status() == 204
     expect equate("wiki", "pages").status() == 204
@@ -116,10 +116,10 @@ test "a decision doesn't pass to another resource when equivalences are correcte
     expect refusal(refused) == "409 decision_out_of_date"
     expect refused.json_at("about") == `{"user":"s1","resource":"target:code"}`
 
-    expect rule_on("first", `{"user":"s1"}`).status() == 204
+    expect decide_in("first", `{"user":"s1"}`).status() == 204
     expect equate("git", "code").status() == 204
     expect refusal(run_wave("first")) == "409 loss_not_accepted"
-    expect rule_on("first", `{"user":"s1","keep":["target:code"]}`).status() == 204
+    expect decide_in("first", `{"user":"s1","keep":["target:code"]}`).status() == 204
     expect run_wave("first").status() == 200
     expect ada().get("/waves/first/users").json_at("items.0.losses") == "[]"
   })
@@ -128,13 +128,13 @@ test "a decision doesn't pass to another resource when equivalences are correcte
 test "a request's decisions are saved together or not at all" {
   with_one_pairing(() => {
     expect plan_wave("w", ["s1", "s2", "s3"]).status() == 201
-    stray = rule_on("w", clearing("s1") + `,{"user":"s2","keep":["target:prod"]}`)
+    stray = decide_in("w", clearing("s1") + `,{"user":"s2","keep":["target:prod"]}`)
     expect refusal(stray) == "409 does_not_apply"
     expect stray.json_at("about") == `{"user":"s2","item":"target:prod"}`
-    expect refusal(rule_on("w", "{clearing("s1")},{clearing("s1")}")) == "400 listed_twice"
+    expect refusal(decide_in("w", "{clearing("s1")},{clearing("s1")}")) == "400 listed_twice"
     expect listed("/waves/w/users?blocked=true") == ["s1", "s2", "s3"]
 
-    expect rule_on("w", "{clearing("s1")},{clearing("s3")}").status() == 204
+    expect decide_in("w", "{clearing("s1")},{clearing("s3")}").status() == 204
     expect listed("/waves/w/users?blocked=true") == ["s2"]
   })
 }
@@ -146,9 +146,9 @@ test "a refusal names one item that doesn't apply, and a pairing's goes by the i
       (`"accept_gains":["target:docs"]`, `"keep":["source:crm"]`, `"stay_out_of":["writers"]`)
 
     for (reply, item) in [
-      (rule_on("w", "\{\"user\":\"s1\",{gain},{keep},{stay_out}}"), "target:docs"),
-      (rule_on("w", "\{\"user\":\"s1\",{keep},{stay_out}}"), "source:crm"),
-      (rule_on("w", "\{\"user\":\"s1\",{stay_out}}"), "writers"),
+      (decide_in("w", "\{\"user\":\"s1\",{gain},{keep},{stay_out}}"), "target:docs"),
+      (decide_in("w", "\{\"user\":\"s1\",{keep},{stay_out}}"), "source:crm"),
+      (decide_in("w", "\{\"user\":\"s1\",{stay_out}}"), "writers"),
       (put_pairing("eng", "\{\"target\":\"dev\",{gain},{keep}}"), "source:crm"),
     ] {
       expect refusal(reply) == "409 does_not_apply" and reply.text_at("about.item") == item
@@ -163,7 +163,7 @@ test "the target's name for a resource can't come back while a decision uses it"
       {"user":"s1","accept_gains":["target:prod"],"accept_losses":["source:ci","target:docs"]}
       `
 
-    expect rule_on("w", decision).status() == 204 and listed("/waves/w/users?blocked=true") == []
+    expect decide_in("w", decision).status() == 204 and listed("/waves/w/users?blocked=true") == []
     expect ada().delete("/equivalences/wiki").status() == 204
 
     refused = equate("wiki", "docs")
@@ -172,6 +172,7 @@ test "the target's name for a resource can't come back while a decision uses it"
     expect ada().get("/waves/w/users").json_at("items.0.blocked_by")
       == `{"gains":[],"losses":["source:wiki"]}`
 
-    expect rule_on("w", `{"user":"s1"}`).status() == 204 and equate("wiki", "docs").status() == 204
+    expect decide_in("w", `{"user":"s1"}`).status() == 204
+      and equate("wiki", "docs").status() == 204
   })
 }

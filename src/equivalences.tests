@@ -1,5 +1,5 @@
 import server/scenarios
-import ./helpers { ada, administrator, equate, load, refusal, resources, undo_wave }
+import ./helpers { ada, administrator, equate, load, refusal, resources, roll_back_wave }
 import ./worlds { equate_sample, move_sample, with_one_pairing, with_paired_sample, with_sample }
 import /test/support/entries { equivalent, group }
 
@@ -50,7 +50,7 @@ test "an equivalence that a move relied on stays until that's rolled back" {
     expect equate("vpn", "prod").status() == 204
       and ada().delete("/equivalences/vpn").status() == 204
 
-    expect undo_wave("first").status() == 200
+    expect roll_back_wave("first").status() == 200
     expect ada().delete("/equivalences/git").status() == 204
   })
 }

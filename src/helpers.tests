@@ -61,61 +61,13 @@ pub fn plan_wave(name: Str, users: List<Text>) -> Reply {
 
 pub fn run_wave(name: Str) -> Reply { ada().post("/waves/{name}/run", "") }
 
-pub fn rule_on(wave: Str, decision: Str) -> Reply {
+pub fn decide_in(wave: Str, decision: Str) -> Reply {
   ada().post("/waves/{wave}/decisions", "\{\"decisions\":[{decision}]}")
 }
 
-pub fn undo_wave(name: Str) -> Reply { ada().post("/waves/{name}/rollback", "") }
-
-// Two inexact pairings, with nothing decided. Both groups gain prod and lose the wiki, and eng also
-// loses ci.
-pub fn pair_inexactly() {
-  source_groups = [group("eng", ["git", "wiki", "ci"]), group("ops", ["pager", "wiki"])]
-  source_users = [
-    user("s1", "al", ["eng"]),
-    user("s2", "bo", ["eng", "ops"]),
-    user("s3", "cy", ["ops"]),
-  ]
-  target_groups = [group("dev", ["code", "prod"]), group("sre", ["page", "prod"])]
-
-  expect load("source", source_groups, source_users).status() == 200
-  expect load("target", target_groups).status() == 200
-  expect equate("git", "code").status() == 204 and equate("pager", "page").status() == 204
-  expect pair_up("eng", "dev").status() == 200 and pair_up("ops", "sre").status() == 200
-}
+pub fn roll_back_wave(name: Str) -> Reply { ada().post("/waves/{name}/rollback", "") }
 
 pub fn put_pairing(source: Str, body: Str) -> Reply { ada().put("/pairings/{source}", body) }
-
-// Decides about each of eng's differences, after `pair_inexactly`.
-pub fn decide_for_eng() {
-  body = `
-    {"target":"dev","accept_gains":["target:prod"],"accept_losses":["source:wiki"],
-     "keep":["source:ci"]}
-    `
-
-  expect put_pairing("eng", body).status() == 200
-}
-
-// s1 (jsmith) and s2 (mlee) have the wiki through eng, whose partner dev grants nothing. Nothing is
-// decided, and the target's docs and notes have no equivalents.
-pub fn with_wiki_at_stake(scene: fn()) {
-  source_groups = [group("eng", ["wiki"])]
-  source_users = [user("s1", "jsmith", ["eng"]), user("s2", "mlee", ["eng"])]
-  target_groups = [group("dev", []), group("writers", ["docs", "notes"])]
-
-  with_server(() => {
-    expect load("source", source_groups, source_users).status() == 200
-    expect load("target", target_groups).status() == 200
-    expect pair_up("eng", "dev").status() == 200
-    scene()
-  })
-}
-
-// Has eng's pairing with dev keep this resource, and decide nothing else.
-pub fn keep_for_eng(resource: Text) {
-  body = json.object().put("target", "dev").put("keep", [resource]).finish()
-  expect put_pairing("eng", body).status() == 200
-}
 
 // Plans and runs a wave that nobody blocks.
 pub fn move_wave(name: Str, users: List<Text>) {

@@ -1,8 +1,7 @@
 import json
 import server/scenarios { kill, start }
 import ./helpers {
-  ada, keep_for_eng, load, load_named, move_wave, plan_wave, refusal, resources, run_wave,
-  undo_wave, with_server, with_wiki_at_stake,
+  ada, load, load_named, move_wave, refusal, resources, roll_back_wave, with_server,
 }
 import ./worlds { clear_eng, move_sample, with_one_pairing, with_paired_sample }
 import /test/support/entries { group, user, User }
@@ -53,33 +52,29 @@ test "a group that people have moved into or out of only changes if that's accep
     expect load("target", groups: accepted).status() == 200
     expect resources("s3").contains("payroll")
 
-    expect undo_wave("first").status() == 200
+    expect roll_back_wave("first").status() == 200
     expect load("source", groups: [group("sales", ["git"])]).status() == 200
   })
 }
 
 test "a load names the removed people that it brings back" {
-  with_wiki_at_stake(() => {
-    keep_for_eng("source:wiki")
-    expect plan_wave("w", ["s1"]).status() == 201 and run_wave("w").status() == 200
+  with_one_pairing(() => {
+    clear_eng()
+    move_wave("w", ["s1"])
     for id in ["s1", "s2"] { expect ada().delete("/users/source/{id}").status() == 204 }
     kill()
     start([])
 
-    stale = [
-      user("s2", "mlee", ["eng"]),
-      user("s3", "kwong", ["eng"]),
-      user("s1", "jsmith", ["eng"]),
-    ]
+    stale = [user("s2", "bo", ["eng"]), user("s4", "di", ["eng"]), user("s1", "al", ["eng"])]
 
     expect load("source", users: stale).body
-      == `{"groups":1,"users":3,"returned_users":["s1","s2"]}`
-    expect resources("s1") == `["source:wiki"]`
-    expect load("source", users: stale).body == `{"groups":1,"users":3}`
+      == `{"groups":2,"users":4,"returned_users":["s1","s2"]}`
+    expect resources("s1") == `["source:ci","source:wiki","target:code"]`
+    expect load("source", users: stale).body == `{"groups":2,"users":4}`
 
-    expect load_named("target", "t1", "bo").body == `{"groups":2,"users":1}`
+    expect load_named("target", "t1", "ed").body == `{"groups":2,"users":1}`
     expect ada().delete("/users/target/t1").status() == 204
-    expect load_named("target", "t1", "bo").body == `{"groups":2,"users":1,"returned_users":["t1"]}`
+    expect load_named("target", "t1", "ed").body == `{"groups":2,"users":1,"returned_users":["t1"]}`
   })
 }
 

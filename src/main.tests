@@ -6,7 +6,7 @@ import server/access_test { Customer }
 import server/request_search
 import server/scenarios { anonymous, BodyType, Reply }
 import ./helpers {
-  ada, administrator, load, load_named, plan_wave, resources, rule_on, run_wave, who_is,
+  ada, administrator, decide_in, load, load_named, plan_wave, resources, run_wave, who_is,
   with_server,
 }
 import ./worlds { move_sample, with_paired_sample }
@@ -41,7 +41,7 @@ fn send_once(path: Str) -> Reply { ada().with_header("idempotency-key", "once").
 test "whatever fails, a wave moves whole or not at all, and a retry finishes it" {
   with_paired_sample(() => {
     expect plan_wave("first", ["s1", "s3"]).status() == 201
-    expect rule_on("first", `{"user":"s1","accept_gains":["target:prod"],"keep":["target:docs"]}`)
+    expect decide_in("first", `{"user":"s1","accept_gains":["target:prod"],"keep":["target:docs"]}`)
         .status()
       == 204
     reply = simulate(() => send_once("/waves/first/run"))

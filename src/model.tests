@@ -4,8 +4,8 @@
 import json { Json }
 import server/scenarios { day, move_clock, Reply }
 import ./helpers {
-  ada, equate, give_name_back, give_replaced_back, load, load_named, pair_up, plan_wave,
-  put_pairing, refusal, rule_on, run_wave, undo_wave, who_is, with_server,
+  ada, decide_in, equate, give_name_back, give_replaced_back, load, load_named, pair_up, plan_wave,
+  put_pairing, refusal, roll_back_wave, run_wave, who_is, with_server,
 }
 import /test/support/entries { group, user }
 
@@ -579,7 +579,7 @@ fn Model.decide(edit self, who: Who, stance: Stance) {
     .put("keep", mover.ruling.keeps)
     .put("stay_out_of", Team.all.filter(team => team == stance.stays_out_of).map(team => "{team}"))
 
-  is_decided = is_done(rule_on(wave, decision.finish()), [
+  is_decided = is_done(decide_in(wave, decision.finish()), [
     ("409 wave_not_planned", @has_moved(wave)),
     ("409 does_not_apply", shuns is some(group) and not @partners_of(mover).has(group)),
   ])
@@ -629,7 +629,7 @@ fn Model.move(edit self, who: Who) {
 
 fn Model.roll_back(edit self, who: Who) {
   wave = @wave_for(who) else return
-  is_back = is_done(undo_wave(wave), [
+  is_back = is_done(roll_back_wave(wave), [
     ("409 wave_not_moved", not @has_moved(wave)),
     ("409 group_retired", @people_in(wave).any(id => @has_retired_group(@movers[id].home))),
   ])

@@ -1,6 +1,6 @@
 import server/scenarios { day, move_clock }
 import ./helpers {
-  ada, load, load_named, plan_wave, refusal, resources, run_wave, undo_wave, who_is,
+  ada, load, load_named, move_wave, plan_wave, refusal, resources, roll_back_wave, run_wave, who_is,
 }
 import ./worlds { load_sample, move_sample, pair_sample, with_paired_sample }
 import /test/support/entries { user }
@@ -41,8 +41,7 @@ test "one person's gain or loss holds back their whole wave" {
 test "a moved person's old name is an alias in their old company, until it's retired" {
   with_paired_sample(() => {
     expect load("source", users: [user("s1", "al", ["sales"])]).status() == 200
-    expect plan_wave("first", ["s1"]).status() == 201
-    expect run_wave("first").status() == 200
+    move_wave("first", ["s1"])
     expect who_is("source", "al") == "alias s1" and who_is("target", "al") == "current t1"
     expect who_is("target", "al-2") == "current s1"
     move_clock(day * 90)
@@ -52,8 +51,7 @@ test "a moved person's old name is an alias in their old company, until it's ret
 
 test "a wave that has moved can't be changed, and its people can't be given more" {
   with_paired_sample(() => {
-    expect plan_wave("first", ["s3"]).status() == 201
-    expect run_wave("first").status() == 200
+    move_wave("first", ["s3"])
     expect refusal(run_wave("first")) == "409 wave_not_planned"
     expect refusal(ada().delete("/waves/first")) == "409 wave_not_planned"
     expect refusal(ada().delete("/waves/first/users/s3")) == "409 wave_not_planned"
@@ -75,7 +73,7 @@ test "a rollback gives back the old name, groups and grants, even after the alia
     before = ada().get("/users/source/s1").body
     move_sample("first")
     move_clock(day * 100)
-    expect undo_wave("first").text_at("status") == "rolled_back"
+    expect roll_back_wave("first").text_at("status") == "rolled_back"
     expect ada().get("/users/source/s1").body == before
     expect who_is("source", "al") == "current s1" and who_is("target", "al-2") == "alias s1"
 
@@ -88,16 +86,16 @@ test "a rollback gives back the old name, groups and grants, even after the alia
 test "a wave is rolled back once, and its people can move again with new acceptances" {
   with_paired_sample(() => {
     move_sample("first")
-    expect undo_wave("first").status() == 200
+    expect roll_back_wave("first").status() == 200
     expect refusal(run_wave("first")) == "409 wave_not_planned"
 
     expect plan_wave("unaccepted", ["s1"]).status() == 201
-    expect refusal(undo_wave("unaccepted")) == "409 wave_not_moved"
+    expect refusal(roll_back_wave("unaccepted")) == "409 wave_not_moved"
     expect refusal(run_wave("unaccepted")) == "409 gain_not_accepted"
     expect ada().delete("/waves/unaccepted").status() == 204
 
     move_sample("second")
-    expect refusal(undo_wave("first")) == "409 wave_not_moved"
+    expect refusal(roll_back_wave("first")) == "409 wave_not_moved"
     expect who_is("target", "al-2") == "current s1"
     expect ada().get("/waves/first/users").json_at("items.0.gains") == `["target:prod"]`
   })
@@ -107,7 +105,7 @@ test "a rollback doesn't bring back someone who has left" {
   with_paired_sample(() => {
     move_sample("first")
     expect ada().delete("/users/source/s1").status() == 204
-    expect undo_wave("first").status() == 200 and who_is("source", "cy") == "current s3"
+    expect roll_back_wave("first").status() == 200 and who_is("source", "cy") == "current s3"
     expect who_is("source", "al") == "410 name_retired"
   })
 }

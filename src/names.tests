@@ -1,5 +1,5 @@
 import server/scenarios { day, move_clock, start }
-import ./helpers { ada, choose, load, load_named, refusal, undo_wave, who_is, with_server }
+import ./helpers { ada, choose, load, load_named, refusal, roll_back_wave, who_is, with_server }
 import ./worlds { load_sample, move_sample, with_paired_sample, with_sample }
 import /test/support/entries { user }
 
@@ -72,7 +72,7 @@ test "someone who comes back has only the name that they come back with" {
 test "coming back doesn't revive the alias that a move or a rollback left" {
   with_paired_sample(() => {
     move_sample("first")
-    if each(false, true) { expect undo_wave("first").status() == 200 }
+    if each(false, true) { expect roll_back_wave("first").status() == 200 }
     expect ada().delete("/users/source/s1").status() == 204
     expect load_named("source", "s1", "jo").status() == 200
     expect who_is("source", "al") == "410 name_retired"

@@ -1,6 +1,6 @@
 import tasks
 import server/scenarios { day, kill, move_clock, Reply, start }
-import ./helpers { ada, load, move_wave, refusal, resources, undo_wave }
+import ./helpers { ada, load, move_wave, refusal, resources, roll_back_wave }
 import ./worlds { move_sample, with_paired_sample }
 import /test/support/entries { group, user, User }
 
@@ -31,7 +31,7 @@ test "a rollback doesn't give back what a load has taken, even after a crash" {
     expect load_revocation().status() == 200 and resources("s2") == "[]"
     kill()
     start([])
-    expect undo_wave("w").status() == 200
+    expect roll_back_wave("w").status() == 200
 
     al = ada().get("/users/source/s1")
     expect al.text_at("company") == "source" and al.text_at("username") == "al"
@@ -110,7 +110,7 @@ test "a batch that's refused takes nothing from a moved person" {
   with_al_moved(() => {
     clashing = [user("s1", "al"), user("s4", "bo")]
     expect refusal(load("source", users: clashing)) == "409 name_taken"
-    expect undo_wave("w").status() == 200
+    expect roll_back_wave("w").status() == 200
     expect resources("s1") == everything
   })
 }
@@ -118,13 +118,13 @@ test "a batch that's refused takes nothing from a moved person" {
 test "a retired group holds up a rollback until it's taken from the old account" {
   with_al_moved(() => {
     expect ada().put("/old-groups/eng/retirement", "").status() == 204
-    expect refusal(undo_wave("w")) == "409 group_retired"
+    expect refusal(roll_back_wave("w")) == "409 group_retired"
     expect load_al("al", ["eng", "sales"], []).status() == 200
-    expect refusal(undo_wave("w")) == "409 group_retired"
+    expect refusal(roll_back_wave("w")) == "409 group_retired"
 
     expect load_al("al", ["sales"], []).status() == 200
     expect ada().get("/old-groups").json_at("items.0.needed_to_roll_back") == "[]"
-    expect undo_wave("w").status() == 200
+    expect roll_back_wave("w").status() == 200
     expect ada().get("/users/source/s1").json_at("groups") == `["sales"]`
     expect ada().get("/old-groups").text_at("items.0.status") == "retired"
   })
@@ -154,7 +154,7 @@ test "a group can change in the batch that takes it from an old account" {
 
 test "someone who's rolled back moves again without what was revoked" {
   with_al_moved(() => {
-    expect load_revocation().status() == 200 and undo_wave("w").status() == 200
+    expect load_revocation().status() == 200 and roll_back_wave("w").status() == 200
     move_wave("again", ["s1"])
     expect ada().get("/users/source/s1").json_at("groups") == `["dev"]`
     expect resources("s1") == through_eng and not_in_source("s1") == "[]"
@@ -164,7 +164,7 @@ test "someone who's rolled back moves again without what was revoked" {
 test "a revocation that races a rollback holds, whichever comes first" {
   with_al_moved(() => {
     replies = simulate(only: [], () => {
-      tasks.map_index(2, at => if at == 0 { undo_wave("w") } else { load_revocation() })
+      tasks.map_index(2, at => if at == 0 { roll_back_wave("w") } else { load_revocation() })
     })
 
     expect replies.map(reply => reply.status()) == [200, 200]

@@ -1,9 +1,6 @@
 import server/scenarios { kill, start }
-import ./helpers {
-  ada, administrator, decide_for_eng, equate, load, pair_inexactly, pair_up, put_pairing, refusal,
-  resources, with_server,
-}
-import ./worlds { with_sample }
+import ./helpers { ada, administrator, equate, load, pair_up, put_pairing, refusal, resources }
+import ./worlds { decide_for_eng, with_sample, with_two_pairings }
 import /test/support/entries { group }
 
 with scenarios
@@ -46,8 +43,7 @@ fn undecided_groups() -> List<Text> {
 }
 
 test "a pairing shows what's undecided, and its decision outlasts a restart" {
-  with_server(() => {
-    pair_inexactly()
+  with_two_pairings(() => {
     expect eng("undecided") == `{"gains":["target:prod"],"losses":["source:ci","source:wiki"]}`
     expect undecided_groups() == ["eng", "ops"]
 
@@ -60,8 +56,7 @@ test "a pairing shows what's undecided, and its decision outlasts a restart" {
 }
 
 test "each PUT replaces the whole decision" {
-  with_server(() => {
-    pair_inexactly()
+  with_two_pairings(() => {
     decide_for_eng()
     keep = `{"target":"dev","keep":["source:wiki","source:ci","source:wiki"]}`
     reply = administrator("max").put("/pairings/eng", keep)
@@ -74,8 +69,7 @@ test "each PUT replaces the whole decision" {
 }
 
 test "a decision is refused if an item doesn't fit, or is in two lists" {
-  with_server(() => {
-    pair_inexactly()
+  with_two_pairings(() => {
     decide_for_eng()
     for (stray, item) in [
       (`{"target":"dev","accept_gains":["target:code"]}`, "target:code"),
@@ -95,8 +89,7 @@ test "a decision is refused if an item doesn't fit, or is in two lists" {
 }
 
 test "later loads leave the lists as they are, and change what's undecided" {
-  with_server(() => {
-    pair_inexactly()
+  with_two_pairings(() => {
     decide_for_eng()
     expect load("target", groups: [group("dev", ["code", "billing"])]).status() == 200
     expect load("source", groups: [group("eng", ["git", "wiki"])]).status() == 200
@@ -111,8 +104,7 @@ test "later loads leave the lists as they are, and change what's undecided" {
 }
 
 test "a pairing's decision doesn't pass to another resource when equivalences are corrected" {
-  with_server(() => {
-    pair_inexactly()
+  with_two_pairings(() => {
     decision = each(
       `{"target":"sre","keep":["target:code"]}`,
       `{"target":"sre","accept_losses":["target:code"]}`,

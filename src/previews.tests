@@ -1,5 +1,5 @@
 import server/scenarios
-import ./helpers { ada, listed, plan_wave, rule_on, run_wave }
+import ./helpers { ada, decide_in, listed, plan_wave, run_wave }
 import ./worlds { clear_eng, clearing, with_one_pairing, with_paired_sample }
 
 with scenarios
@@ -24,7 +24,7 @@ test "a planned wave shows what each move would do as things stand" {
 test "a wave's people are listed in pages, before and after it runs" {
   with_one_pairing(() => {
     expect plan_wave("w", ["s1", "s2", "s3"]).status() == 201
-    expect rule_on("w", clearing("s2")).status() == 204
+    expect decide_in("w", clearing("s2")).status() == 204
     first = ada().get("/waves/w/users?blocked=true&limit=1")
     expect first.int_at("items.size") == 1 and first.text_at("items.0.id") == "s1"
     expect listed("/waves/w/users?blocked=true&limit=1") == ["s1", "s3"]

@@ -2,29 +2,26 @@ import json
 import tasks
 import server/scenarios { anonymous, day, kill, move_clock, start }
 import ./helpers {
-  ada, choose, give_name_back, give_replaced_back, keep_for_eng, load_named, plan_wave, refusal,
-  run_wave, undo_wave, who_is, with_server, with_wiki_at_stake,
+  ada, choose, give_name_back, give_replaced_back, load_named, move_wave, plan_wave, refusal,
+  roll_back_wave, run_wave, who_is,
 }
-import ./worlds { with_sample }
+import ./worlds { clear_eng, with_one_pairing }
 
 with scenarios
 
 test "when two people ask for one name at once, only one gets it" {
-  with_sample(() => {
+  with_clash(() => {
     statuses =
       simulate(only: [], () => tasks.map_index(2, at => choose("s{at + 1}", "boss").status()))
     expect statuses.sorted() == [200, 409]
   })
 }
 
-// Nobody has a group or a grant, and only jsmith clashes.
-fn with_three_people(scene: fn()) {
-  with_server(() => {
-    for (id, username) in [("s1", "jsmith"), ("s2", "mlee"), ("s3", "kwong")] {
-      expect load_named("source", id, username).status() == 200
-    }
-
-    expect load_named("target", "t1", "jsmith").status() == 200
+// Nobody's move is blocked, and only al clashes.
+fn with_clash(scene: fn()) {
+  with_one_pairing(() => {
+    clear_eng()
+    expect load_named("target", "t1", "al").status() == 200
     scene()
   })
 }
@@ -35,7 +32,7 @@ fn new_name(id: Str) -> Text? {
   json.parse(user.body).at("new_name").opt_text()
 }
 
-// Each clash's person and suggestion, as in "s1 jsmith-2".
+// Each clash's person and suggestion, as in "s1 al-2".
 fn open_clashes() -> List<Text> {
   json.parse(ada().get("/clashes").body)
     .at("items")
@@ -44,63 +41,63 @@ fn open_clashes() -> List<Text> {
 }
 
 test "a name that's given back can go to the right person" {
-  with_three_people(() => {
+  with_clash(() => {
     expect choose("s2", "john").status() == 200
     expect refusal(choose("s1", "john")) == "409 name_taken"
     expect give_name_back("s2").status() == 204
 
     kill()
     start([])
-    expect ada().get("/users/source/s2").text_at("username") == "mlee" and new_name("s2") is none
+    expect ada().get("/users/source/s2").text_at("username") == "bo" and new_name("s2") is none
     expect who_is("target", "john") == "404 not_found"
     expect choose("s1", "john").status() == 200
-    expect plan_wave("first", ["s1"]).status() == 201 and run_wave("first").status() == 200
+    move_wave("first", ["s1"])
     expect who_is("target", "john") == "current s1"
   })
 }
 
 test "a name that a canceled wave reserved can be given back, and the target can then load it" {
-  with_three_people(() => {
+  with_clash(() => {
     expect plan_wave("first", ["s1", "s2"]).status() == 201
     expect ada().delete("/waves/first").status() == 204
-    expect refusal(load_named("target", "t2", "mlee")) == "409 name_taken"
+    expect refusal(load_named("target", "t2", "bo")) == "409 name_taken"
     expect give_name_back("s2").status() == 204
 
     // It's still their name in the source.
-    expect who_is("source", "mlee") == "current s2"
-    expect refusal(choose("s3", "mlee")) == "409 name_taken"
+    expect who_is("source", "bo") == "current s2"
+    expect refusal(choose("s3", "bo")) == "409 name_taken"
 
-    expect load_named("target", "t2", "mlee").status() == 200
-    expect open_clashes() == ["s2 mlee-2"]
+    expect load_named("target", "t2", "bo").status() == 200
+    expect open_clashes() == ["s2 bo-2"]
     expect plan_wave("second", ["s1", "s2"]).status() == 201
-    expect new_name("s1") == "jsmith-2" and new_name("s2") == "mlee-2"
+    expect new_name("s1") == "al-2" and new_name("s2") == "bo-2"
   })
 }
 
 test "a name that's given back is suggested again, and its clash is listed again" {
-  with_three_people(() => {
-    expect choose("s3", "jsmith-2").status() == 200 and open_clashes() == ["s1 jsmith-3"]
-    expect give_name_back("s3").status() == 204 and open_clashes() == ["s1 jsmith-2"]
-    expect choose("s1", "jsmith-2").status() == 200 and open_clashes() == []
-    expect give_name_back("s1").status() == 204 and open_clashes() == ["s1 jsmith-2"]
+  with_clash(() => {
+    expect choose("s3", "al-2").status() == 200 and open_clashes() == ["s1 al-3"]
+    expect give_name_back("s3").status() == 204 and open_clashes() == ["s1 al-2"]
+    expect choose("s1", "al-2").status() == 200 and open_clashes() == []
+    expect give_name_back("s1").status() == 204 and open_clashes() == ["s1 al-2"]
   })
 }
 
 test "a name isn't given back for someone who's in a wave" {
-  with_three_people(() => {
+  with_clash(() => {
     expect plan_wave("first", ["s1", "s2"]).status() == 201
-    expect refusal(give_name_back("s2")) == "409 already_in_wave" and new_name("s2") == "mlee"
+    expect refusal(give_name_back("s2")) == "409 already_in_wave" and new_name("s2") == "bo"
     expect ada().delete("/waves/first/users/s2").status() == 204
     expect give_name_back("s2").status() == 204
 
     expect run_wave("first").status() == 200
-    expect ada().get("/users/source/s1").text_at("username") == "jsmith-2"
-    expect refusal(give_name_back("s1")) == "409 user_has_moved" and new_name("s1") == "jsmith-2"
+    expect ada().get("/users/source/s1").text_at("username") == "al-2"
+    expect refusal(give_name_back("s1")) == "409 user_has_moved" and new_name("s1") == "al-2"
   })
 }
 
 test "giving back needs one of the source's people and a token, but no reservation" {
-  with_three_people(() => {
+  with_clash(() => {
     expect give_name_back("s3").status() == 204
     expect give_name_back("s9").status() == 404 and give_name_back("t1").status() == 404
     expect ada().delete("/users/target/t1/new-name").status() == 404
@@ -111,7 +108,7 @@ test "giving back needs one of the source's people and a token, but no reservati
 }
 
 test "only the name that's reserved now is given back" {
-  with_three_people(() => {
+  with_clash(() => {
     expect choose("s2", "john").status() == 200 and choose("s2", "mary").status() == 200
     expect give_name_back("s2").status() == 204
     expect choose("s3", "mary").status() == 200
@@ -129,13 +126,13 @@ fn expect_only_s2_may_have_john() {
 
 fn move_s2_as_john() {
   expect choose("s2", "john").status() == 200
-  expect plan_wave("first", ["s2"]).status() == 201 and run_wave("first").status() == 200
+  move_wave("first", ["s2"])
 }
 
 test "a name that someone has moved under stays theirs when it's given back" {
-  with_three_people(() => {
+  with_clash(() => {
     move_s2_as_john()
-    expect undo_wave("first").status() == 200
+    expect roll_back_wave("first").status() == 200
     has_ended = each(false, true)
     if has_ended { move_clock(day * 90) }
 
@@ -146,11 +143,11 @@ test "a name that someone has moved under stays theirs when it's given back" {
 }
 
 test "a name that someone has moved under stays theirs after they're removed and come back" {
-  with_three_people(() => {
+  with_clash(() => {
     move_s2_as_john()
-    if each(false, true) { expect undo_wave("first").status() == 200 }
+    if each(false, true) { expect roll_back_wave("first").status() == 200 }
     expect ada().delete("/users/source/s2").status() == 204
-    expect load_named("source", "s2", "mlee").status() == 200
+    expect load_named("source", "s2", "bo").status() == 200
 
     kill()
     start([])
@@ -161,20 +158,20 @@ test "a name that someone has moved under stays theirs after they're removed and
 }
 
 test "someone who was rolled back can free a name that they haven't used" {
-  with_three_people(() => {
+  with_clash(() => {
     move_s2_as_john()
-    expect undo_wave("first").status() == 200
+    expect roll_back_wave("first").status() == 200
     expect choose("s2", "mary").status() == 200 and give_name_back("s2").status() == 204
     expect choose("s1", "mary").status() == 200 and who_is("target", "john") == "alias s2"
   })
 }
 
 test "removing someone gives nothing back" {
-  with_three_people(() => {
+  with_clash(() => {
     expect choose("s2", "john").status() == 200
     expect ada().delete("/users/source/s2").status() == 204
     expect give_name_back("s2").status() == 404
-    expect load_named("source", "s2", "mlee").status() == 200
+    expect load_named("source", "s2", "bo").status() == 200
     expect give_name_back("s2").status() == 204
     expect_only_s2_may_have_john()
 
@@ -183,7 +180,7 @@ test "removing someone gives nothing back" {
 }
 
 test "removing someone whose id ends in /new-name isn't taken for giving back" {
-  with_three_people(() => {
+  with_clash(() => {
     expect load_named("source", "s2/new-name", "odd").status() == 200
     expect choose("s2", "john").status() == 200
     expect ada().delete("/users/source/s2%2Fnew-name").status() == 204
@@ -192,19 +189,19 @@ test "removing someone whose id ends in /new-name isn't taken for giving back" {
 }
 
 test "when a name is given back as its owner's wave is planned, they still have one" {
-  with_three_people(() => {
+  with_clash(() => {
     expect choose("s2", "john").status() == 200
     statuses = simulate(only: [], () => tasks.map_index(2, at => {
       if at == 0 { plan_wave("first", ["s2"]).status() } else { give_name_back("s2").status() }
     }))
 
-    expect (statuses == [201, 204] and new_name("s2") == "mlee")
+    expect (statuses == [201, 204] and new_name("s2") == "bo")
       or (statuses == [201, 409] and new_name("s2") == "john")
   })
 }
 
 test "whatever fails, a name is given back whole or not at all" {
-  with_three_people(() => {
+  with_clash(() => {
     expect choose("s2", "john").status() == 200
     reply = simulate(() => give_name_back("s2"))
     if new_name("s2") is none {
@@ -216,29 +213,29 @@ test "whatever fails, a name is given back whole or not at all" {
 }
 
 test "a replaced name can be given back after a move, but one that was moved under can't" {
-  with_wiki_at_stake(() => {
-    keep_for_eng("source:wiki")
+  with_one_pairing(() => {
+    clear_eng()
     expect plan_wave("w", ["s2"]).status() == 201 and choose("s2", "mary").status() == 200
     expect run_wave("w").status() == 200
-    expect refusal(load_named("target", "t2", "mlee")) == "409 name_taken"
+    expect refusal(load_named("target", "t2", "bo")) == "409 name_taken"
 
     before = ada().get("/users/source/s2").body
-    expect give_replaced_back("s2", "MLee").status() == 204
-    expect load_named("target", "t2", "mlee").status() == 200
+    expect give_replaced_back("s2", "Bo").status() == 204
+    expect load_named("target", "t2", "bo").status() == 200
     expect ada().get("/users/source/s2").body == before
-    expect who_is("target", "mary") == "current s2" and who_is("source", "mlee") == "alias s2"
-    for name in ["mlee", "mary"] {
+    expect who_is("target", "mary") == "current s2" and who_is("source", "bo") == "alias s2"
+    for name in ["bo", "mary"] {
       expect refusal(give_replaced_back("s2", name)) == "409 does_not_apply"
     }
 
-    expect undo_wave("w").status() == 200 and choose("s2", "maria").status() == 200
+    expect roll_back_wave("w").status() == 200 and choose("s2", "maria").status() == 200
     expect refusal(give_replaced_back("s2", "mary")) == "409 does_not_apply"
     expect who_is("target", "mary") == "alias s2"
   })
 }
 
 test "a replaced name can be given back once the source has given it to someone else" {
-  with_wiki_at_stake(() => {
+  with_one_pairing(() => {
     expect choose("s2", "john").status() == 200 and choose("s2", "mary").status() == 200
     expect load_named("source", "s4", "john").status() == 200 and open_clashes() == ["s4 john-2"]
     expect refusal(give_replaced_back("s1", "john")) == "409 does_not_apply"
@@ -252,12 +249,12 @@ test "a replaced name can be given back once the source has given it to someone 
 }
 
 test "a name that a removal retired can be given back once they return, unless they moved under it" {
-  with_three_people(() => {
+  with_clash(() => {
     has_moved = each(false, true)
     if has_moved { move_s2_as_john() } else { expect choose("s2", "john").status() == 200 }
     expect ada().delete("/users/source/s2").status() == 204
     expect give_replaced_back("s2", "john").status() == 404
-    expect load_named("source", "s2", "mlee").status() == 200
+    expect load_named("source", "s2", "bo").status() == 200
 
     if has_moved {
       expect refusal(give_replaced_back("s2", "john")) == "409 does_not_apply"
@@ -270,7 +267,7 @@ test "a name that a removal retired can be given back once they return, unless t
 }
 
 test "when a replaced name is given back as it's reserved again, it ends up reserved" {
-  with_three_people(() => {
+  with_clash(() => {
     expect choose("s2", "john").status() == 200 and choose("s2", "mary").status() == 200
     expect plan_wave("first", ["s2"]).status() == 201
     statuses = simulate(only: [], () => tasks.map_index(2, at => {

@@ -1,8 +1,6 @@
 import tasks
 import server/scenarios
-import ./helpers {
-  ada, keep_for_eng, listed, move_wave, plan_wave, refusal, undo_wave, with_wiki_at_stake,
-}
+import ./helpers { ada, listed, move_wave, plan_wave, refusal, roll_back_wave }
 import ./worlds { clear_eng, load_sample, with_one_pairing, with_sample }
 
 with scenarios
@@ -44,8 +42,8 @@ test "when two waves want one person at once, only one gets them" {
 }
 
 test "a wave isn't run, canceled or rolled back by a request that asks for less than that" {
-  with_wiki_at_stake(() => {
-    keep_for_eng("source:wiki")
+  with_one_pairing(() => {
+    clear_eng()
     expect plan_wave("w", ["s1", "s2"]).status() == 201
     expect ada().post("/waves/w/run", `{"dry_run": true}`).status() == 400
     expect ada().call("DELETE", "/waves/w", `{"users": ["s1"]}`).status() == 400
@@ -55,7 +53,7 @@ test "a wave isn't run, canceled or rolled back by a request that asks for less 
     expect ada().post("/waves/w/run", `{}`).status() == 200
     expect ada().post("/waves/w/rollback", `{"users": ["s1"]}`).status() == 400
     expect ada().get("/directories/target/users").int_at("items.size") == 2
-    expect undo_wave("w").status() == 200
+    expect roll_back_wave("w").status() == 200
   })
 }
 
@@ -63,7 +61,7 @@ test "a wave that's rolled back stays as a record, even of someone who was remov
   with_one_pairing(() => {
     clear_eng()
     move_wave("w", ["s1", "s2"])
-    expect ada().delete("/users/source/s2").status() == 204 and undo_wave("w").status() == 200
+    expect ada().delete("/users/source/s2").status() == 204 and roll_back_wave("w").status() == 200
     wave = ada().get("/waves/w")
     expect wave.text_at("status") == "rolled_back" and wave.int_at("users") == 2
     expect listed("/waves/w/users?limit=50") == ["s1", "s2"]

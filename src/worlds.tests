@@ -1,7 +1,7 @@
 // The two mergers that scenes start from. In both, the source's s1, s2 and s3 are al, bo and cy.
 // Each function whose name begins with `with_` starts the server, and the others are steps in a
 // scene.
-import ./helpers { equate, load, pair_up, plan_wave, put_pairing, rule_on, run_wave, with_server }
+import ./helpers { decide_in, equate, load, pair_up, plan_wave, put_pairing, run_wave, with_server }
 import /test/support/entries { group, user }
 
 // Everyone is in eng (git, wiki, ci), which is paired with dev (code, prod), and git is equivalent
@@ -20,7 +20,20 @@ pub fn with_one_pairing(scene: fn()) {
   })
 }
 
-// After `with_one_pairing`, this decision leaves that person nothing to be blocked by.
+// This adds ops (pager, wiki), which is paired with sre (page, prod), and pager is equivalent to
+// page. So its members would gain prod and lose the wiki too. Bo is now in both groups, and Cy only
+// in ops.
+pub fn with_two_pairings(scene: fn()) {
+  with_one_pairing(() => {
+    members = [user("s2", "bo", ["eng", "ops"]), user("s3", "cy", ["ops"])]
+    expect load("source", [group("ops", ["pager", "wiki"])], members).status() == 200
+    expect load("target", groups: [group("sre", ["page", "prod"])]).status() == 200
+    expect equate("pager", "page").status() == 204 and pair_up("ops", "sre").status() == 200
+    scene()
+  })
+}
+
+// In either of those, this decision leaves a member of eng nothing to be blocked by.
 pub fn clearing(id: Str) -> Text {
   `{"user":"@","accept_gains":["target:prod"],"keep":["source:ci","source:wiki"]}`.replace("@", id)
 }
@@ -28,6 +41,16 @@ pub fn clearing(id: Str) -> Text {
 // Has eng's pairing decide the same for all of its members.
 pub fn clear_eng() {
   body = `{"target":"dev","accept_gains":["target:prod"],"keep":["source:ci","source:wiki"]}`
+  expect put_pairing("eng", body).status() == 200
+}
+
+// Has eng's pairing use each of its three lists.
+pub fn decide_for_eng() {
+  body = `
+    {"target":"dev","accept_gains":["target:prod"],"accept_losses":["source:wiki"],
+     "keep":["source:ci"]}
+    `
+
   expect put_pairing("eng", body).status() == 200
 }
 
@@ -79,5 +102,5 @@ pub fn pair_sample() {
 pub fn move_sample(wave: Str) {
   accept_both = `{"user":"s1","accept_gains":["target:prod"],"accept_losses":["target:docs"]}`
   expect plan_wave(wave, ["s1", "s3"]).status() == 201
-  expect rule_on(wave, accept_both).status() == 204 and run_wave(wave).status() == 200
+  expect decide_in(wave, accept_both).status() == 204 and run_wave(wave).status() == 200
 }
