@@ -98,6 +98,27 @@ test "someone who has left can be removed, whatever their id" {
   })
 }
 
+// One line of a script, which has a method, a path and any body, with no spaces inside them.
+data Line { method: Text, path: Text, body: Text }
+
+// Each `@` stands for a name, which may be written one way in a path and another in a body.
+fn lines_of(script: Str, in_path: Str, in_body: Str) -> List<Line> {
+  script.lines().map(line => {
+    words = line.words().list()
+    Line {
+      method: words[0],
+      path: words[1].replace("@", in_path),
+      body: (words.get(2) else "").replace("@", in_body),
+    }
+  })
+}
+
+fn send_all(lines: [Line]) {
+  for line in lines {
+    expect ada().call(line.method, line.path, line.body).status() < 300
+  }
+}
+
 // Gives one name to a person, two groups, two resources and a wave, and calls each write, and each
 // read that has a name in its path.
 const tour = `
@@ -130,13 +151,7 @@ const tour = `
   `
 
 fn reach_everything(name: Str, segment: Str) {
-  with_server(() => {
-    for line in tour.lines() {
-      words = line.words().list()
-      body = (words.get(2) else "").replace("@", json.quote(name))
-      expect ada().call(words[0], words[1].replace("@", segment), body).status() < 300
-    }
-  })
+  with_server(() => send_all(lines_of(tour, segment, json.quote(name))))
 }
 
 const awkward: List<Text> = ["a", "/", "\\", ".", "..", ";", "%2e", "%", "?", "#", "é", "\u{fffd}"]
@@ -170,17 +185,15 @@ fn lists() -> List<Text> {
 test "no write ignores a body, and one that takes none takes an empty object" {
   (empty, body_type) = each((`{}`, BodyType.json), ("\{ }\n", BodyType.form))
   with_server(() => {
-    for line in tour.lines().filter(it => not it.starts_with("GET")) {
-      words = line.words().list()
-      (method, path) = (words[0], words[1].replace("@", "a"))
+    for line in lines_of(tour, "a", `"a"`).filter(it => it.method != "GET") {
+      Line { method, path, body } = line
       before = lists()
       for stray in [`{"dry_run":true}`, `{"users":null}`, `["a"]`, "[]", "null", "a=1", `{}{}`] {
         expect ada().call(method, path, stray).status() == 400
       }
 
-      if words.get(2) is some(body) {
-        expect lists() == before
-          and ada().call(method, path, body.replace("@", `"a"`)).status() < 300
+      if not body.is_empty() {
+        expect lists() == before and ada().call(method, path, body).status() < 300
       } else {
         expect ada().call(method, path, "dry_run=true", :form).status() == 400
         expect lists() == before and ada().call(method, path, empty, body_type).status() < 300
@@ -222,11 +235,7 @@ fn set_up(name: Str) -> Customer {
     GET /directories/source/names/@
     `
 
-  for line in script.replace("@", name).lines() {
-    words = line.words().list()
-    expect ada().call(words[0], words[1], words.get(2) else "").status() < 300
-  }
-
+  send_all(lines_of(script, name, name))
   Customer { people: [ada(), administrator("max")] }
 }
 
