@@ -3,26 +3,26 @@
 //
 //     PROGRAM=$PWD/tmp/main DATA=$(mktemp -d) PORT=8099 URL=http://127.0.0.1:8099 \
 //       stet run slow/heaviest_wave.stet
-import exec
-import json
 import web
-import /test/run { batch, check, client, fetch, send, start, user, wave_size }
+import /test/support/entries { User, user }
+import /test/support/server {
+  check, client, equate, fetch, kill_and_restart, load, new_wave, plan, send, start, stop,
+  wave_size, with_json,
+}
 
 // Loads each id and its grants into both companies.
 fn load_with_equivalents(api: web.Client, people: [(Text, List<Text>)]) {
-  var sources = List<Text>(), targets = List<Text>(), pairs = List<Text>()
+  var sources = List<User>(), targets = List<User>(), pairs = List<(Text, Text)>()
   for (id, grants) in people {
     equivalents = grants.map(name => Text(name.pad_end(200, 't')))
-    sources.push(user(id, grants))
-    targets.push(user(id, equivalents))
-    for at, name in grants {
-      pairs.push(json.object().put("source", name).put("target", equivalents[at]).finish())
-    }
+    sources.push(user(id, id, grants: grants))
+    targets.push(user(id, id, grants: equivalents))
+    for at, name in grants { pairs.push((name, equivalents[at])) }
   }
 
-  send(api, "POST", "/directories/source", batch("users", sources))
-  send(api, "POST", "/directories/target", batch("users", targets))
-  send(api, "POST", "/equivalences", batch("pairs", pairs))
+  load(api, "source", users: sources)
+  load(api, "target", users: targets)
+  equate(api, pairs)
 }
 
 // Each grant is someone's own, with its own equivalent. The source's names for them come to the
@@ -36,20 +36,17 @@ fn move_heaviest_wave(api: web.Client) {
     }))
   }
 
-  wave = json.object().put("name", "heavy").put("users", ids).finish()
-  send(api, "POST", "/waves", wave)
+  plan(api, "heavy", ids)
   send(api, "DELETE", "/waves/heavy")
 
   // With longer names for one person, it's refused when it's planned.
   longer = List.filled_by(500, nth => Text("{nth}".pad_end(121, 'r')))
   load_with_equivalents(api, [("heavier", longer)])
-  heavier = json.object().put("name", "heavier").put("users", ids[1..] + ["heavier"]).finish()
-  reply =
-    api.send("/waves", web.Request { method: "POST", body: :bytes("application/json", heavier) })
+  reply = api.send("/waves", with_json("POST", new_wave("heavier", ids[1..] + ["heavier"])))
   :response(refusal) = reply else panic("the server didn't answer")
   check(refusal.body.contains("wave_too_large"), "a wave that's over the limit wasn't refused")
 
-  send(api, "POST", "/waves", wave)
+  plan(api, "heavy", ids)
   send(api, "POST", "/waves/heavy/run")
 }
 
@@ -58,9 +55,8 @@ fn main() {
   var server = start()
   move_heaviest_wave(api)
 
-  _ = exec.stop(server, :kill, 0s)
-  server = start()
+  server = kill_and_restart(server)
   check(fetch(api, "/waves/heavy").at("status").text() == "moved", "the move is lost")
   send(api, "POST", "/waves/heavy/rollback")
-  check(exec.stop(server, :term, 10s) is :exited(0), "the server didn't stop cleanly")
+  stop(server)
 }

@@ -4,10 +4,11 @@
 //
 //     PROGRAM=$PWD/tmp/main DATA=$(mktemp -d) PORT=8099 URL=http://127.0.0.1:8099 \
 //       stet run slow/widest_move.stet
-import exec
 import web
-import /test/pairings { decide, load_group, numbered, plan, run_as_previewed }
-import /test/run { check, client, fetch, send, start, wave_size }
+import /test/support/decided_waves { decide, load_group, plan_new_people, run_as_previewed }
+import /test/support/server {
+  check, client, fetch, kill_and_restart, numbered, send, start, stop, wave_size,
+}
 
 // They gain 200,000 resources, lose 100,000 and keep 100,000.
 fn move_widest_person(api: web.Client) {
@@ -19,7 +20,7 @@ fn move_widest_person(api: web.Client) {
     decide(api, group, group, gains, losses: had[..500], kept: had[500..])
   }
 
-  plan(api, "widest", 1, groups)
+  plan_new_people(api, "widest", 1, groups)
   _ = run_as_previewed(api, "widest")
 }
 
@@ -28,7 +29,7 @@ fn keep_everything(api: web.Client) {
   load_group(api, "source", "keepers", kept)
   load_group(api, "target", "nothing", [])
   decide(api, "keepers", "nothing", gains: [], kept: kept)
-  plan(api, "keeping", wave_size, ["keepers"])
+  plan_new_people(api, "keeping", wave_size, ["keepers"])
   _ = run_as_previewed(api, "keeping")
 }
 
@@ -38,13 +39,12 @@ fn main() {
   move_widest_person(api)
   keep_everything(api)
 
-  _ = exec.stop(server, :kill, 0s)
-  server = start()
+  server = kill_and_restart(server)
   record = fetch(api, "/waves/widest/users")
   sizes =
     ["gains", "losses", "grants"].map(list => record.at("items").item(0).at(list).items().count())
   check(sizes == [200_000, 100_000, 100_000], "part of the record is lost")
 
   for wave in ["widest", "keeping"] { send(api, "POST", "/waves/{wave}/rollback") }
-  check(exec.stop(server, :term, 10s) is :exited(0), "the server didn't stop cleanly")
+  stop(server)
 }

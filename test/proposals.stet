@@ -1,8 +1,8 @@
 // Times full pages of proposals in the built server, for groups that overlap heavily in each way.
-import exec
 import json
 import web
-import /test/run { batch, check, client, fetch, send, start }
+import /test/support/entries { group }
+import /test/support/server { check, client, equate_by_name, fetch, load, numbered, start, stop }
 
 const source_groups = 200
 
@@ -18,20 +18,17 @@ const shapes: List<Shape> = [
 
 fn group_name(at: Int) -> Text { "g{at.zero_pad(4)}" }
 
-fn load(api: web.Client, shape: Shape) {
+fn load_shape(api: web.Client, shape: Shape) {
   for (company, count) in [("source", source_groups), ("target", shape.target_groups)] {
     groups = List.filled_by(count, at => {
       grants = List.filled_by(shape.grants, offset => "r{(at + offset) % shape.resources}")
-      Text(json.object().put("name", group_name(at)).put("grants", grants).finish())
+      group(group_name(at), grants)
     })
 
-    for some_groups in groups.chunks(200) {
-      send(api, "POST", "/directories/{company}", batch("groups", some_groups))
-    }
+    for some_groups in groups.chunks(200) { load(api, company, groups: copy some_groups) }
   }
 
-  pairs = List.filled_by(shape.resources, at => "\{\"source\":\"r{at}\",\"target\":\"r{at}\"}")
-  send(api, "POST", "/equivalences", batch("pairs", pairs))
+  equate_by_name(api, numbered("r", shape.resources))
 }
 
 fn check_candidates(proposal: json.Node, shape: Shape) {
@@ -69,11 +66,11 @@ fn check_pages(api: web.Client, shape: Shape) {
 
 fn main() {
   api = client()
-  var server = start()
+  server = start()
   for shape in shapes {
-    load(api, shape)
+    load_shape(api, shape)
     check_pages(api, shape)
   }
 
-  check(exec.stop(server, :term, 10s) is :exited(0), "the server didn't stop cleanly")
+  stop(server)
 }
