@@ -106,19 +106,23 @@ table steps_for(step: NameStep) -> List<Step> {
   :rename_q           => [:load_user(:q, 4, [], [])]
 }
 
-test "the server agrees with a plain model about giving back names" (story: [NameStep; 6]) {
-  set_time_limit(120s)
+// p starts in no wave, with that name reserved. After the story and the last steps, the target's
+// person tries to take it.
+fn play_with_name(story: [NameStep], last_steps: List<Step>) {
   var steps: List<Step> = [:cancel(:p), :choose_name(:p, 4)]
   for step in story { steps.extend(steps_for(step)) }
-  play(steps + [:choose_name(:p, 4), :give_back(:p), :load_target_user(4)])
+  play(steps + last_steps + [:load_target_user(4)])
+}
+
+test "the server agrees with a plain model about giving back names" (story: [NameStep; 6]) {
+  set_time_limit(120s)
+  play_with_name(story, [:choose_name(:p, 4), :give_back(:p)])
 }
 
 // Whatever has happened since, a name that p had reserved and never used can go to someone else.
 test "the server agrees with a plain model about replaced names" (story: [NameStep; 5]) {
   set_time_limit(120s)
-  var steps: List<Step> = [:cancel(:p), :choose_name(:p, 4)]
-  for step in story { steps.extend(steps_for(step)) }
-  play(steps + [:choose_name(:p, 3), :give_back_replaced(:p, 4), :load_target_user(4)])
+  play_with_name(story, [:choose_name(:p, 3), :give_back_replaced(:p, 4)])
 }
 
 // One source group's grants, and its pairing.
