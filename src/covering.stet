@@ -105,7 +105,6 @@ pub fn Cache.covers(edit self, state: State, account: Account, decision: Decisio
 
   var covers = Covers()
   for at, group in account.groups {
-    invariant @is_true_of(state)
     invariant every source: Label, list: DecisionList, resource: Resource {
       (covers.get(source) is some(found) and lists(found.value, list, resource))
         == (account.groups[..at].has(source) and decides(state, source, decision, list, resource))

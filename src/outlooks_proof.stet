@@ -50,20 +50,7 @@ proof fn settling_gives_the_outcome(
   require is_applied(alone, settled, outcome)
   claim move_spec.is_outcome(state, person, decision, outcome)
 
-  prove every resource: Resource {
-    if settled.losses.has(resource) {
-      move_spec.is_accepted(state, person.loaded, decision, resource, has: false)
-    }
-  }
-
-  prove every resource: Resource {
-    if alone.unaccepted.losses.has(resource)
-        and not settled.kept.has(resource)
-        and not settled.losses.has(resource) {
-      not move_spec.is_accepted(state, person.loaded, decision, resource, has: false)
-    }
-  }
-
+  // Pairings settle just the open gains that count as accepted.
   prove every resource: Resource {
     if alone.unaccepted.gains.has(resource) {
       settled.gains.has(resource)
@@ -71,17 +58,12 @@ proof fn settling_gives_the_outcome(
     }
   }
 
-  prove every grant in outcome.account.grants { access.reaches(state, person.loaded, grant) }
-
+  // All that the new account reaches beyond the one without pairings is what they keep.
   grants_as_named(state, person.loaded, alone.account)
   grants_as_named(state, person.loaded, outcome.account)
   prove every resource: Resource {
     access.reaches(state, outcome.account, resource)
       == (access.reaches(state, alone.account, resource) or settled.kept.has(resource))
-  }
-
-  prove every resource: Resource {
-    if settled.losses.has(resource) { not access.holds(state, person.loaded, resource) }
   }
 }
 
