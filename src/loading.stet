@@ -39,6 +39,7 @@ fn load_batch(
   refusals.require_no_repeats(batch.users.map(user => Text(user.id)))
 
   database.write(request, caller, (state, tx) => {
+    // This comes first, so that a group that it takes from someone can change in the same batch.
     changed = old_accounts.revoke_all(edit state, company, batch.users)
     load_groups(edit state, company, batch.groups)
     returned = load_users(edit state, company, batch.users, names.alias_end(tx.now))
